@@ -1,0 +1,60 @@
+// The digits that one number has given so far.
+//
+// A number is 2^exponent * (d1 / 256 + d2 / 256^2 + …). Comments count places from 1, as that does,
+// and call the part in parentheses the mantissa. Every stream keeps this promise, and it's all that
+// an operation assumes of its operands: the first n digits are within 256^-n of the mantissa. With
+// n = 0, that says that the mantissa is between -1 and 1.
+
+pub const digit_bits = 8
+pub const radix = 1 << digit_bits
+
+// There are nearly twice as many digits as the radix needs. So a digit that turns out to be one too
+// high or too low can be made up for by those after it.
+pub type Digit = i16 where -255 <= it <= 255
+
+// This leaves room to add two exponents in an Int.
+pub const max_exponent = 1 << 60
+pub type Exponent = Int where -max_exponent <= it <= max_exponent
+
+pub type Stream {
+  pub readonly digits: List<Digit> = [],
+  // This is chosen along with the first digit, and means nothing until then.
+  pub readonly exponent: Exponent = 0,
+  // The digits are the exact value, so all later ones are 0.
+  pub readonly is_finished: Bool = false,
+}
+
+// Zero has no digits and the lowest exponent, so that it never sets the scale of a sum or of a
+// comparison.
+pub fn Stream.exact(take digits: List<Digit>, exponent: Exponent) -> Stream {
+  if digits.all(digit => digit == 0) {
+    return Stream { exponent: -max_exponent, is_finished: true }
+  }
+
+  Stream { digits, exponent, is_finished: true }
+}
+
+// Returns whole * 2^power, with a mantissa whose size is from 3/8 to 3/4.
+pub fn Stream.of_binary(whole: Int, power: Int) -> Stream {
+  // The bits are moved to the top of nine digits, which is room for any Int.
+  width = bits_to_hold(u64(i128(whole).abs()))
+  var rest = i128(whole) << (9 * digit_bits - width), shift = 9 * digit_bits
+  var digits = List<Digit>()
+  digits.reserve(9)
+  while rest != 0 {
+    shift -= digit_bits
+    digit = (((rest << 1) >> shift) + 1) >> 1
+    digits.push(Digit(digit))
+    rest -= digit << shift
+  }
+
+  Stream.exact(digits, width + power)
+}
+
+// Returns the least width for which size < 3/4 * 2^width.
+pub fn bits_to_hold(size: u64) -> Int { (size + size / 3).bit_width() }
+
+// Returns the digit at a place, which is 0 before the first place or after an exact number's last.
+pub fn Stream.at(self, place: Int) -> Int {
+  if place < 1 or (@is_finished and place > @digits.size) { 0 } else { @digits[place - 1] }
+}

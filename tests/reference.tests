@@ -1,0 +1,62 @@
+// The slow calculation that the package is tested against. It's interval arithmetic on big
+// integers, rounded outward, and it shares no code with the package.
+import big { Integer }
+
+const precision = 20_000  // In bits. The longest prefix that's tested has 8,000.
+
+// The true value is between low * 2^power and high * 2^power.
+pub data Interval { low: Integer, high: Integer, power: Int }
+
+pub fn exactly(whole: Integer, power: Int) -> Interval {
+  Interval { low: whole, high: whole, power: if whole.is_zero() { 0 } else { power } }
+}
+
+pub fn of_int(value: Int) -> Interval { exactly(Integer.from_int(value), 0) }
+
+pub fn of_float(value: F64) -> Interval {
+  bits = value.bits()
+  biased = Int((bits >> 52) & 0x7ff)
+  whole = Int(bits & ((1 << 52) - 1)) + if biased == 0 { 0 } else { 1 << 52 }
+  exactly(Integer.from_int(if value < 0.0 { -whole } else { whole }), max(biased, 1) - 1075)
+}
+
+pub fn of_digits(digits: [Int], exponent: Int) -> Interval {
+  var whole = Integer.from_int(0)
+  for digit in digits { whole = whole.mul_int(256).add_int(digit) }
+  exactly(whole, exponent - 8 * digits.size)
+}
+
+pub fn Interval.is_zero(self) -> Bool { @low.is_zero() and @high.is_zero() }
+
+pub fn Interval.negate(self) -> Interval {
+  Interval { low: @high.neg(), high: @low.neg(), power: @power }
+}
+
+pub fn Interval.add(self, other: Interval) -> Interval {
+  power = min(@power, other.power)
+  rounded(
+    @low.shl(@power - power).add(other.low.shl(other.power - power)),
+    @high.shl(@power - power).add(other.high.shl(other.power - power)),
+    power,
+  )
+}
+
+pub fn Interval.subtract(self, other: Interval) -> Interval { @add(other.negate()) }
+
+// Whether every value in the interval is at most 2^power from zero.
+pub fn Interval.is_within(self, power: Int) -> Bool {
+  [@low, @high].all(end => {
+    end.is_zero()
+      or end.magnitude.bit_length() + @power <= power
+      or (end.magnitude.count_ones() == 1 and end.magnitude.bit_length() + @power == power + 1)
+  })
+}
+
+fn rounded(low: Integer, high: Integer, power: Int) -> Interval {
+  if low.is_zero() and high.is_zero() { return of_int(0) }
+  extra = max(max(low.magnitude.bit_length(), high.magnitude.bit_length()) - precision, 0)
+  Interval { low: low.shr(extra), high: high.neg().shr(extra).neg(), power: power + extra }
+}
+
+expect of_int(8).is_within(3) and of_int(-7).is_within(3) and not of_int(-9).is_within(3)
+expect of_float(-0.75).subtract(of_digits([-1, 64], 8)).is_zero()
