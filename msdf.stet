@@ -2,7 +2,10 @@
 
 pub module
 
+import ./network { Network }
+import ./problem
 import ./stream { Stream, digit_bits, radix }
+import ./units/adder { Adder }
 
 // A digit in radix 256, from -255 to 255.
 pub type Digit = stream.Digit
@@ -13,18 +16,10 @@ pub type Exponent = stream.Exponent
 // A number of digits. Past this many, a multiplier's residual would need more than 64 bits.
 pub type Count = Int where 1 <= it <= 1 << 30
 
-pub type Problem = not_finite
-
-Problem is Shown {
-  fn text(self) -> Text {
-    match self {
-      :not_finite => "the float is infinite or not a number"
-    }
-  }
-}
+pub type Problem = problem.Problem
 
 // Stands for a real number in the Calculator that made it, and means nothing in any other.
-pub type Number { index: u32 }
+pub type Number { id: network.Id }
 
 Number is Equal
 
@@ -48,11 +43,9 @@ pub fn Prefix.to_float(self) -> F64 {
 }
 
 // Holds numbers, and the digits that they've given. Dropping it frees them all.
-pub type Calculator { nodes: List<Node> }
+pub type Calculator { network: Network }
 
-type Node { stream: Stream }
-
-pub fn Calculator.new() -> Calculator { Calculator { nodes: [] } }
+pub fn Calculator.new() -> Calculator { Calculator { network: Network() } }
 
 pub fn Calculator.int(edit self, value: Int) -> Number { @constant(Stream.of_binary(value, 0)) }
 
@@ -69,24 +62,50 @@ pub fn Calculator.from_digits(edit self, take digits: List<Digit>, exponent: Exp
   @constant(Stream.exact(digits, exponent))
 }
 
+pub fn Calculator.add(edit self, x: Number, y: Number) -> Number {
+  if @is_constant_zero(y) { x } else { @operation(:add(x.id, y.id, Adder(1))) }
+}
+
+pub fn Calculator.subtract(edit self, x: Number, y: Number) -> Number {
+  if @is_constant_zero(y) { x } else { @operation(:add(x.id, y.id, Adder(-1))) }
+}
+
+pub fn Calculator.negate(edit self, x: Number) -> Number {
+  zero = @int(0)
+  @subtract(zero, x)
+}
+
 // Returns one digit of x. The leading digit has index 0.
-pub fn Calculator.digit(edit self, x: Number, index: Int) -> Digit {
+pub fn Calculator.digit(edit self, x: Number, index: Int) -> Digit fails Problem {
   require 0 <= index < 1 << 30
 
+  @network.pull(x.id, index + 1)
   Digit(@stream(x).at(index + 1))
 }
 
 // Returns the first `count` digits of x.
-pub fn Calculator.prefix(edit self, x: Number, count: Count) -> Prefix {
+pub fn Calculator.prefix(edit self, x: Number, count: Count) -> Prefix fails Problem {
+  @network.pull(x.id, count)
   known = @stream(x)
   var digits = copy known.digits.first_items(count)
   digits.grow_to(count, 0)
   Prefix { digits, exponent: known.exponent }
 }
 
+// Returns how many digits x has given so far. An exact result stops at its last one.
+pub fn Calculator.digits_known(self, x: Number) -> Int { @stream(x).digits.size }
+
+// Returns how many digits all the operations have computed so far. Constants aren't counted.
+pub fn Calculator.digits_computed(self) -> Int { @network.digits_computed }
+
 fn Calculator.constant(edit self, take value: Stream) -> Number {
-  @nodes.push(Node { stream: value })
-  Number { index: u32(@nodes.size - 1) }
+  Number { id: @network.insert(:constant, value) }
 }
 
-fn Calculator.stream(self, x: Number) -> read Stream { @nodes[x.index].stream }
+fn Calculator.operation(edit self, operation: network.Operation) -> Number {
+  Number { id: @network.insert(operation) }
+}
+
+fn Calculator.stream(self, x: Number) -> read Stream { @network.stream(x.id) }
+
+fn Calculator.is_constant_zero(self, x: Number) -> Bool { @stream(x).is_constant_zero() }

@@ -5,6 +5,8 @@
 // an operation assumes of its operands: the first n digits are within 256^-n of the mantissa. With
 // n = 0, that says that the mantissa is between -1 and 1.
 
+import ./problem { Problem }
+
 pub const digit_bits = 8
 pub const radix = 1 << digit_bits
 
@@ -23,6 +25,8 @@ pub type Stream {
   // The digits are the exact value, so all later ones are 0.
   pub readonly is_finished: Bool = false,
 }
+
+pub fn Stream.new() -> Stream { Stream {} }
 
 // Zero has no digits and the lowest exponent, so that it never sets the scale of a sum or of a
 // comparison.
@@ -58,3 +62,26 @@ pub fn bits_to_hold(size: u64) -> Int { (size + size / 3).bit_width() }
 pub fn Stream.at(self, place: Int) -> Int {
   if place < 1 or (@is_finished and place > @digits.size) { 0 } else { @digits[place - 1] }
 }
+
+// Whether the first `count` digits can be read.
+pub fn Stream.has(self, count: Int) -> Bool { @digits.size >= count or @is_finished }
+
+// Whether every digit after this place is known to be 0.
+pub fn Stream.ends_by(self, place: Int) -> Bool { @is_finished and @digits.size <= place }
+
+// Whether it's the constant 0. A result that cancels to 0 has digits, so it doesn't count.
+pub fn Stream.is_constant_zero(self) -> Bool { @ends_by(0) }
+
+pub fn Stream.start(edit self, exponent: Int) fails Problem {
+  require not @has(1)
+
+  @exponent = Exponent.of(exponent) else fail :out_of_range
+}
+
+pub fn Stream.push(edit self, digit: Digit) {
+  require not @is_finished
+
+  @digits.push(digit)
+}
+
+pub fn Stream.finish(edit self) { @is_finished = true }

@@ -1,5 +1,28 @@
+import random { Rng }
 import ../msdf { Calculator, Number }
 import ./reference { Interval }
+
+// A number, and what the slow calculation says that it is.
+pub data Known { number: Number, truth: Interval }
+
+pub fn known_digits(edit calculator: Calculator, digits: [Int], exponent: Int) -> Known {
+  Known {
+    number: calculator.from_digits(digits.map(digit => msdf.Digit(digit)), exponent),
+    truth: reference.of_digits(digits, exponent),
+  }
+}
+
+// Returns a constant that strains an operation's error bounds. It has long runs of the largest
+// digits, and often leading digits that cancel.
+pub fn awkward(edit calculator: Calculator, edit rng: Rng, size: Int) -> Known {
+  var digits = List<Int>()
+  while digits.size < size {
+    digit = [255, -255, 0, 1, -1, 64, 128, rng.between(-255, 255)][rng.below(8)]
+    digits.grow_by(if rng.chance(0.7) { 1 } else { rng.between(1, size) }, digit)
+  }
+
+  known_digits(edit calculator, digits[..size], rng.between(-20, 20))
+}
 
 // Checks each of x's first `count` prefixes against its stated error.
 pub fn expect_prefixes(edit calculator: Calculator, x: Number, truth: Interval, count: Int) {
