@@ -2,6 +2,7 @@
 
 pub module
 
+import ./comparison
 import ./network { Network }
 import ./problem
 import ./stream { Stream, digit_bits, radix }
@@ -16,6 +17,10 @@ pub type Exponent = stream.Exponent
 // A number of digits. Past this many, a multiplier's residual would need more than 64 bits.
 pub type Count = Int where 1 <= it <= 1 << 30
 
+// One of less, greater and undecided.
+pub type Order = comparison.Order
+
+// Says why a number or a digit was refused.
 pub type Problem = problem.Problem
 
 // Stands for a real number in the Calculator that made it, and means nothing in any other.
@@ -45,7 +50,14 @@ pub fn Prefix.to_float(self) -> F64 {
 // Holds numbers, and the digits that they've given. Dropping it frees them all.
 pub type Calculator { network: Network }
 
-pub fn Calculator.new() -> Calculator { Calculator { network: Network() } }
+// Every Calculator begins with this constant.
+const zero = Number { id: 0 }
+
+pub fn Calculator.new() -> Calculator {
+  var calculator = Calculator { network: Network() }
+  _ = calculator.int(0)
+  calculator
+}
 
 pub fn Calculator.int(edit self, value: Int) -> Number { @constant(Stream.of_binary(value, 0)) }
 
@@ -70,10 +82,7 @@ pub fn Calculator.subtract(edit self, x: Number, y: Number) -> Number {
   if @is_constant_zero(y) { x } else { @operation(:add(x.id, y.id, Adder(-1))) }
 }
 
-pub fn Calculator.negate(edit self, x: Number) -> Number {
-  zero = @int(0)
-  @subtract(zero, x)
-}
+pub fn Calculator.negate(edit self, x: Number) -> Number { @subtract(zero, x) }
 
 // Returns one digit of x. The leading digit has index 0.
 pub fn Calculator.digit(edit self, x: Number, index: Int) -> Digit fails Problem {
@@ -90,6 +99,18 @@ pub fn Calculator.prefix(edit self, x: Number, count: Count) -> Prefix fails Pro
   var digits = copy known.digits.first_items(count)
   digits.grow_to(count, 0)
   Prefix { digits, exponent: known.exponent }
+}
+
+// Pulls digits until the order of x and y is certain, and at most `limit` from each. Equal numbers
+// are :undecided. So may be any two that differ by at most 4 units in the last place of their
+// prefixes of that length, taking the prefix with the greater exponent.
+pub fn Calculator.compare(edit self, x: Number, y: Number, limit: Count) -> Order fails Problem {
+  comparison.compare(edit @network, x.id, y.id, limit)
+}
+
+// Compares x with zero.
+pub fn Calculator.sign(edit self, x: Number, limit: Count) -> Order fails Problem {
+  @compare(x, zero, limit)
 }
 
 // Returns how many digits x has given so far. An exact result stops at its last one.

@@ -36,3 +36,17 @@ pub fn expect_prefix(edit calculator: Calculator, x: Number, truth: Interval, si
   value = reference.of_digits(prefix.digits.map(digit => Int(digit)), prefix.exponent)
   expect truth.subtract(value).is_within(prefix.error_exponent())
 }
+
+// Checks that a declared order is the true one, and that only close numbers are left undecided.
+pub fn expect_order(edit calculator: Calculator, x: Known, y: Known, limit: Int) {
+  gap = x.truth.subtract(y.truth)
+  match calculator.compare(x.number, y.number, limit) {
+    :less => expect gap.is_negative()
+    :greater => expect gap.is_positive()
+    :undecided => {
+      x_error = calculator.prefix(x.number, limit).error_exponent()
+      y_error = calculator.prefix(y.number, limit).error_exponent()
+      expect gap.is_within(max(x_error, y_error) + 2)
+    }
+  }
+}

@@ -28,6 +28,10 @@ pub fn of_digits(digits: [Int], exponent: Int) -> Interval {
 
 pub fn Interval.is_zero(self) -> Bool { @low.is_zero() and @high.is_zero() }
 
+pub fn Interval.is_positive(self) -> Bool { @low.sign() > 0 }
+
+pub fn Interval.is_negative(self) -> Bool { @high.sign() < 0 }
+
 pub fn Interval.negate(self) -> Interval {
   Interval { low: @high.neg(), high: @low.neg(), power: @power }
 }

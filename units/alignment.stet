@@ -23,3 +23,8 @@ pub fn Alignment.term(self, stream: Stream, column: Int) -> Int {
 pub fn Alignment.ends_by(self, stream: Stream, column: Int) -> Bool {
   stream.ends_by(max(column - @skip, 0))
 }
+
+// Returns the most that the terms after this column can add up to, in this column's units.
+pub fn Alignment.error(self, stream: Stream, column: Int) -> Int {
+  if @ends_by(stream, column) { 0 } else { @weight.abs() }
+}

@@ -1,0 +1,66 @@
+import random
+import ../msdf { Calculator, Number, Order }
+import ./helpers { Known, awkward, expect_order, known_digits }
+
+test "Ints compare as Ints do" (a: Int, b: Int) {
+  var calculator = Calculator()
+  expected: Order = if a < b { :less } else if a > b { :greater } else { :undecided }
+  expect calculator.compare(calculator.int(a), calculator.int(b), 12) == expected
+}
+
+test "numbers that differ only far down are ordered rightly or not at all" {
+  var rng = random.new(3)
+  for _ in 0..500 {
+    var calculator = Calculator()
+    x = awkward(edit calculator, edit rng, rng.between(1, 12))
+    nudge = known_digits(edit calculator, [rng.between(-3, 3)], -rng.below(100))
+    y = Known { number: calculator.add(x.number, nudge.number), truth: x.truth.add(nudge.truth) }
+    other = awkward(edit calculator, edit rng, rng.between(1, 12))
+    for limit in 1..=16 {
+      expect_order(edit calculator, x, y, limit)
+      expect_order(edit calculator, y, x, limit)
+      expect_order(edit calculator, x, other, limit)
+    }
+  }
+}
+
+test "two spellings of one value are undecided, though their first digits are far apart" {
+  var calculator = Calculator()
+  from_above = calculator.from_digits([2] + List.filled(20, -255) + [-255], 0)
+  from_below = calculator.from_digits([1] + List.filled(20, 0) + [1], 0)
+  limit = each(1, 2, 21, 22, 1 << 30)
+  expect calculator.compare(from_above, from_below, limit) == :undecided
+}
+
+// Returns a sum of 2,000 digits, which are all the same apart from one.
+fn long_sum(edit calculator: Calculator, odd_one: Int) -> Number {
+  x = calculator.from_digits(List.filled_by(2000, at => if at == odd_one { 90 } else { 50 }), 0)
+  calculator.add(x, x)
+}
+
+test "a comparison stops at the first digit that settles it" {
+  var calculator = Calculator()
+  place = each(1, 2, 40)
+  x = long_sum(edit calculator, place - 1)
+  y = long_sum(edit calculator, 1999)
+  expect calculator.compare(x, y, 1000) == :greater
+  expect calculator.digits_known(x) == place and calculator.digits_known(y) == place
+}
+
+test "equal numbers stop at the limit, and a higher limit carries on from there" {
+  var calculator = Calculator()
+  x = long_sum(edit calculator, 0)
+  y = long_sum(edit calculator, 0)
+  for limit in [1, 10, 1000] {
+    expect calculator.compare(x, y, limit) == :undecided
+    expect calculator.digits_computed() == 2 * limit
+  }
+}
+
+test "the sign of a tiny number takes one digit" {
+  var calculator = Calculator()
+  tiny = calculator.from_digits([100, 1], -1_000_000)
+  expect calculator.sign(tiny, 1) == :greater
+  expect calculator.sign(calculator.negate(tiny), 1) == :less
+  expect calculator.sign(calculator.subtract(tiny, tiny), 1 << 30) == :undecided
+}
