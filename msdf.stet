@@ -7,6 +7,7 @@ import ./network { Network }
 import ./problem
 import ./stream { Stream, digit_bits, radix }
 import ./units/adder { Adder }
+import ./units/multiplier { Multiplier }
 
 // A digit in radix 256, from -255 to 255.
 pub type Digit = stream.Digit
@@ -83,6 +84,11 @@ pub fn Calculator.subtract(edit self, x: Number, y: Number) -> Number {
 }
 
 pub fn Calculator.negate(edit self, x: Number) -> Number { @subtract(zero, x) }
+
+pub fn Calculator.multiply(edit self, x: Number, y: Number) -> Number {
+  if @is_constant_zero(x) or @is_constant_zero(y) { return zero }
+  @operation(:multiply(x.id, y.id, Multiplier()))
+}
 
 // Returns one digit of x. The leading digit has index 0.
 pub fn Calculator.digit(edit self, x: Number, index: Int) -> Digit fails Problem {

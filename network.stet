@@ -4,6 +4,7 @@ import ./problem { Problem }
 import ./stream { Stream }
 import ./units/adder { Adder }
 import ./units/alignment { Alignment }
+import ./units/multiplier { Multiplier }
 
 // To give digit n, an operation reads its operands as far as digit n + delay.
 pub const delay = 1
@@ -11,7 +12,7 @@ pub const delay = 1
 // A node's position in its network. Operands always come before the nodes that use them.
 pub type Id = u32
 
-pub type Operation = constant | add(Id, Id, Adder)
+pub type Operation = constant | add(Id, Id, Adder) | multiply(Id, Id, Multiplier)
 
 type Node { stream: Stream, operation: Operation }
 
@@ -60,6 +61,7 @@ fn Network.unmet_need(self, demand: Demand) -> Demand? {
     :add(x, y, _) => {
       @unmet(x, @aligned_count(x, y, count)) else @unmet(y, @aligned_count(y, x, count))
     }
+    :multiply(x, y, _) => @unmet(x, count) else @unmet(y, count)
   }
 }
 
@@ -80,7 +82,8 @@ fn run(edit node: Node, earlier: [Node], count: Int) -> Int fails Problem {
   edit out = node.stream
   match edit node.operation {
     :constant => {}
-    :add(x, y, adder) => adder.run(earlier[x].stream, earlier[y].stream, edit out, count)
+    :add(x, y, unit) => unit.run(earlier[x].stream, earlier[y].stream, edit out, count)
+    :multiply(x, y, unit) => unit.run(earlier[x].stream, earlier[y].stream, edit out, count)
   }
 
   out.digits.size - before

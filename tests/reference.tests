@@ -47,6 +47,12 @@ pub fn Interval.add(self, other: Interval) -> Interval {
 
 pub fn Interval.subtract(self, other: Interval) -> Interval { @add(other.negate()) }
 
+pub fn Interval.multiply(self, other: Interval) -> Interval {
+  var ends = [@low, @high].flat_map(end => [end.mul(other.low), end.mul(other.high)])
+  ends.sort_with((a, b) => a.compare(b) < 0)
+  rounded(ends[0], ends[3], @power + other.power)
+}
+
 // Whether every value in the interval is at most 2^power from zero.
 pub fn Interval.is_within(self, power: Int) -> Bool {
   [@low, @high].all(end => {
