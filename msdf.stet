@@ -8,6 +8,7 @@ import ./problem
 import ./stream { Stream, digit_bits, radix }
 import ./units/adder { Adder }
 import ./units/multiplier { Multiplier }
+import ./units/scaler { Scaler, is_scaled }
 
 // A digit in radix 256, from -255 to 255.
 pub type Digit = stream.Digit
@@ -49,13 +50,17 @@ pub fn Prefix.to_float(self) -> F64 {
 }
 
 // Holds numbers, and the digits that they've given. Dropping it frees them all.
-pub type Calculator { network: Network }
+pub type Calculator {
+  network: Network,
+  // What `rescale` returned for each number, so that a shared divisor is only rescaled once.
+  rescaled: Map<network.Id, Number>,
+}
 
 // Every Calculator begins with this constant.
 const zero = Number { id: 0 }
 
 pub fn Calculator.new() -> Calculator {
-  var calculator = Calculator { network: Network() }
+  var calculator = Calculator { network: Network(), rescaled: Map() }
   _ = calculator.int(0)
   calculator
 }
@@ -88,6 +93,25 @@ pub fn Calculator.negate(edit self, x: Number) -> Number { @subtract(zero, x) }
 pub fn Calculator.multiply(edit self, x: Number, y: Number) -> Number {
   if @is_constant_zero(x) or @is_constant_zero(y) { return zero }
   @operation(:multiply(x.id, y.id, Multiplier()))
+}
+
+// Returns the same value without the leading zeros that cancellation leaves, so that its first
+// digit is at least 65 in size. It fails with :near_zero if `sign(x, limit)` is undecided.
+pub fn Calculator.rescale(edit self, x: Number, limit: Count) -> Number fails Problem {
+  if @sign(x, limit) == :undecided { fail :near_zero }
+  if is_scaled(@stream(x)) { return x }
+  if @rescaled.get(x.id) is some(scaled) { return scaled }
+
+  // The sign was certain within the limit, so this reads at most two digits past it.
+  var scaler = Scaler()
+  while not scaler.has_lead() {
+    @network.pull(x.id, scaler.places + 1)
+    scaler.extend_lead(@stream(x))
+  }
+
+  scaled = @operation(:rescale(x.id, scaler))
+  @rescaled[x.id] = scaled
+  scaled
 }
 
 // Returns one digit of x. The leading digit has index 0.

@@ -5,6 +5,7 @@ import ./stream { Stream }
 import ./units/adder { Adder }
 import ./units/alignment { Alignment }
 import ./units/multiplier { Multiplier }
+import ./units/scaler { Scaler }
 
 // To give digit n, an operation reads its operands as far as digit n + delay.
 pub const delay = 1
@@ -12,7 +13,11 @@ pub const delay = 1
 // A node's position in its network. Operands always come before the nodes that use them.
 pub type Id = u32
 
-pub type Operation = constant | add(Id, Id, Adder) | multiply(Id, Id, Multiplier)
+pub type Operation =
+  | constant
+  | add(Id, Id, Adder)
+  | multiply(Id, Id, Multiplier)
+  | rescale(Id, Scaler)
 
 type Node { stream: Stream, operation: Operation }
 
@@ -62,6 +67,7 @@ fn Network.unmet_need(self, demand: Demand) -> Demand? {
       @unmet(x, @aligned_count(x, y, count)) else @unmet(y, @aligned_count(y, x, count))
     }
     :multiply(x, y, _) => @unmet(x, count) else @unmet(y, count)
+    :rescale(x, scaler) => @unmet(x, scaler.places + demand.count - 1)
   }
 }
 
@@ -84,6 +90,7 @@ fn run(edit node: Node, earlier: [Node], count: Int) -> Int fails Problem {
     :constant => {}
     :add(x, y, unit) => unit.run(earlier[x].stream, earlier[y].stream, edit out, count)
     :multiply(x, y, unit) => unit.run(earlier[x].stream, earlier[y].stream, edit out, count)
+    :rescale(x, unit) => unit.run(earlier[x].stream, edit out, count)
   }
 
   out.digits.size - before

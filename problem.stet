@@ -1,9 +1,10 @@
-pub type Problem = not_finite | out_of_range
+pub type Problem = not_finite | near_zero | out_of_range
 
 pub Problem is Shown {
   fn text(self) -> Text {
     match self {
       :not_finite => "the float is infinite or not a number"
+      :near_zero => "the number can't be told from zero within the digit limit"
       :out_of_range => "a result's power of two is outside -2^60 to 2^60"
     }
   }
