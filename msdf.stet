@@ -7,6 +7,7 @@ import ./network { Network }
 import ./problem
 import ./stream { Stream, digit_bits, radix }
 import ./units/adder { Adder }
+import ./units/divider { Divider }
 import ./units/multiplier { Multiplier }
 import ./units/scaler { Scaler, is_scaled }
 
@@ -93,6 +94,13 @@ pub fn Calculator.negate(edit self, x: Number) -> Number { @subtract(zero, x) }
 pub fn Calculator.multiply(edit self, x: Number, y: Number) -> Number {
   if @is_constant_zero(x) or @is_constant_zero(y) { return zero }
   @operation(:multiply(x.id, y.id, Multiplier()))
+}
+
+// Reads the leading digits of y straight away, and fails with :near_zero if `sign(y, limit)` is
+// undecided. The limit has no effect on how many digits the quotient can give.
+pub fn Calculator.divide(edit self, x: Number, y: Number, limit: Count) -> Number fails Problem {
+  divisor = @rescale(y, limit)
+  if @is_constant_zero(x) { zero } else { @operation(:divide(x.id, divisor.id, Divider())) }
 }
 
 // Returns the same value without the leading zeros that cancellation leaves, so that its first

@@ -4,6 +4,7 @@ import ./problem { Problem }
 import ./stream { Stream }
 import ./units/adder { Adder }
 import ./units/alignment { Alignment }
+import ./units/divider { Divider }
 import ./units/multiplier { Multiplier }
 import ./units/scaler { Scaler }
 
@@ -17,6 +18,7 @@ pub type Operation =
   | constant
   | add(Id, Id, Adder)
   | multiply(Id, Id, Multiplier)
+  | divide(Id, Id, Divider)
   | rescale(Id, Scaler)
 
 type Node { stream: Stream, operation: Operation }
@@ -66,7 +68,7 @@ fn Network.unmet_need(self, demand: Demand) -> Demand? {
     :add(x, y, _) => {
       @unmet(x, @aligned_count(x, y, count)) else @unmet(y, @aligned_count(y, x, count))
     }
-    :multiply(x, y, _) => @unmet(x, count) else @unmet(y, count)
+    :multiply(x, y, _) | :divide(x, y, _) => @unmet(x, count) else @unmet(y, count)
     :rescale(x, scaler) => @unmet(x, scaler.places + demand.count - 1)
   }
 }
@@ -90,6 +92,7 @@ fn run(edit node: Node, earlier: [Node], count: Int) -> Int fails Problem {
     :constant => {}
     :add(x, y, unit) => unit.run(earlier[x].stream, earlier[y].stream, edit out, count)
     :multiply(x, y, unit) => unit.run(earlier[x].stream, earlier[y].stream, edit out, count)
+    :divide(x, y, unit) => unit.run(earlier[x].stream, earlier[y].stream, edit out, count)
     :rescale(x, unit) => unit.run(earlier[x].stream, edit out, count)
   }
 

@@ -63,6 +63,9 @@ pub fn Stream.at(self, place: Int) -> Int {
   if place < 1 or (@is_finished and place > @digits.size) { 0 } else { @digits[place - 1] }
 }
 
+// Returns the first two digits as a whole number, which is within 1 of the mantissa times 256^2.
+pub fn Stream.first_two(self) -> Int { @at(1) * radix + @at(2) }
+
 // Whether the first `count` digits can be read.
 pub fn Stream.has(self, count: Int) -> Bool { @digits.size >= count or @is_finished }
 

@@ -2,7 +2,7 @@
 // integers, rounded outward, and it shares no code with the package.
 import big { Integer }
 
-const precision = 20_000  // In bits. The longest prefix that's tested has 8,000.
+const precision = 10_000  // In bits. The longest prefix that's tested has 8,000.
 
 // The true value is between low * 2^power and high * 2^power.
 pub data Interval { low: Integer, high: Integer, power: Int }
@@ -48,9 +48,23 @@ pub fn Interval.add(self, other: Interval) -> Interval {
 pub fn Interval.subtract(self, other: Interval) -> Interval { @add(other.negate()) }
 
 pub fn Interval.multiply(self, other: Interval) -> Interval {
-  var ends = [@low, @high].flat_map(end => [end.mul(other.low), end.mul(other.high)])
-  ends.sort_with((a, b) => a.compare(b) < 0)
-  rounded(ends[0], ends[3], @power + other.power)
+  ends = [@low, @high].flat_map(end => [end.mul(other.low), end.mul(other.high)])
+  hull(ends, @power + other.power)
+}
+
+pub fn Interval.divide(self, other: Interval) -> Interval {
+  expect other.is_positive() or other.is_negative()
+  var ends = List<Integer>()
+  extra = precision + other.high.magnitude.bit_length()
+  for end in [@low, @high] {
+    for divisor in [other.low, other.high] {
+      division = end.shl(extra).div_rem_floor(divisor) else panic("the divisor isn't zero")
+      ends.push(division.quotient)
+      if not division.remainder.is_zero() { ends.push(division.quotient.add_int(1)) }
+    }
+  }
+
+  hull(ends, @power - other.power - extra)
 }
 
 // Whether every value in the interval is at most 2^power from zero.
@@ -60,6 +74,11 @@ pub fn Interval.is_within(self, power: Int) -> Bool {
       or end.magnitude.bit_length() + @power <= power
       or (end.magnitude.count_ones() == 1 and end.magnitude.bit_length() + @power == power + 1)
   })
+}
+
+fn hull(take ends: List<Integer>, power: Int) -> Interval {
+  ends.sort_with((a, b) => a.compare(b) < 0)
+  rounded(ends[0], ends[ends.size - 1], power)
 }
 
 fn rounded(low: Integer, high: Integer, power: Int) -> Interval {

@@ -1,7 +1,7 @@
 // Multiplies. Digit n needs n + 1 digits of each operand, and takes time in proportion to n.
 
 import ../stream { Stream, digit_bits, radix }
-import ./products { column, guard_places, head_part }
+import ./products { all_are_due, column, guard_places, head_part }
 import ./residual { Residual }
 
 // The unread digits of each operand can change the product by up to 2^40 units, and so can the
@@ -28,7 +28,9 @@ pub fn Multiplier.run(edit self, x: Stream, y: Stream, edit out: Stream, count: 
     }
 
     out.push(@residual.take_digit())
-    if @residual.is_zero() and has_read_all(x, y, place) { out.finish() }
+    if @residual.is_zero() and x.ends_by(place) and y.ends_by(place) {
+      if all_are_due(x.digits, y.digits, place) { out.finish() }
+    }
   }
 }
 
@@ -39,9 +41,4 @@ fn Multiplier.read(edit self, x: Stream, y: Stream, place: Int) -> Int {
   amount = x_digit * @y_head + y_digit * @x_head + column(x.digits, y.digits, place)
   @x_head += head_part(x_digit, place, guard_places)
   amount
-}
-
-// Whether every product of two digits has been added by this place.
-fn has_read_all(x: Stream, y: Stream, place: Int) -> Bool {
-  x.ends_by(place) and y.ends_by(place) and x.digits.size + y.digits.size <= place + guard_places
 }

@@ -34,6 +34,13 @@ pub fn column(xs: [Digit], ys: [Digit], place: Int) -> Int {
   reversed_dot(xs[first - 1..last], ys[total - last - 1..total - first])
 }
 
+// Whether no product of these digits is put off past `place`, apart from those that are 0.
+pub fn all_are_due(xs: [Digit], ys: [Digit], place: Int) -> Bool {
+  last_x = xs.find_last_where(digit => digit != 0) else return true
+  last_y = ys.find_last_where(digit => digit != 0) else return true
+  (last_x + 1) + (last_y + 1) <= place + guard_places
+}
+
 fn reversed_dot(xs: [Digit], ys: [Digit]) -> Int {
   require xs.size == ys.size
 
