@@ -10,6 +10,7 @@ import ./units/adder { Adder }
 import ./units/divider { Divider }
 import ./units/multiplier { Multiplier }
 import ./units/scaler { Scaler, is_scaled }
+import ./units/square_root { SquareRoot }
 
 // A digit in radix 256, from -255 to 255.
 pub type Digit = stream.Digit
@@ -101,6 +102,19 @@ pub fn Calculator.multiply(edit self, x: Number, y: Number) -> Number {
 pub fn Calculator.divide(edit self, x: Number, y: Number, limit: Count) -> Number fails Problem {
   divisor = @rescale(y, limit)
   if @is_constant_zero(x) { zero } else { @operation(:divide(x.id, divisor.id, Divider())) }
+}
+
+// Reads the leading digits of x straight away. It fails with :negative_root if `sign(x, limit)` is
+// :less, and with :near_zero if that's undecided, unless x has come out as exactly 0 by then.
+pub fn Calculator.sqrt(edit self, x: Number, limit: Count) -> Number fails Problem {
+  match @sign(x, limit) {
+    :less => fail :negative_root
+    :undecided => if @stream(x).is_zero_by(limit) { zero } else { fail :near_zero }
+    :greater => {
+      radicand = @rescale(x, limit)
+      @operation(:sqrt(radicand.id, SquareRoot()))
+    }
+  }
 }
 
 // Returns the same value without the leading zeros that cancellation leaves, so that its first

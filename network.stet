@@ -7,6 +7,7 @@ import ./units/alignment { Alignment }
 import ./units/divider { Divider }
 import ./units/multiplier { Multiplier }
 import ./units/scaler { Scaler }
+import ./units/square_root { SquareRoot }
 
 // To give digit n, an operation reads its operands as far as digit n + delay.
 pub const delay = 1
@@ -19,6 +20,7 @@ pub type Operation =
   | add(Id, Id, Adder)
   | multiply(Id, Id, Multiplier)
   | divide(Id, Id, Divider)
+  | sqrt(Id, SquareRoot)
   | rescale(Id, Scaler)
 
 type Node { stream: Stream, operation: Operation }
@@ -69,6 +71,7 @@ fn Network.unmet_need(self, demand: Demand) -> Demand? {
       @unmet(x, @aligned_count(x, y, count)) else @unmet(y, @aligned_count(y, x, count))
     }
     :multiply(x, y, _) | :divide(x, y, _) => @unmet(x, count) else @unmet(y, count)
+    :sqrt(x, _) => @unmet(x, count)
     :rescale(x, scaler) => @unmet(x, scaler.places + demand.count - 1)
   }
 }
@@ -93,6 +96,7 @@ fn run(edit node: Node, earlier: [Node], count: Int) -> Int fails Problem {
     :add(x, y, unit) => unit.run(earlier[x].stream, earlier[y].stream, edit out, count)
     :multiply(x, y, unit) => unit.run(earlier[x].stream, earlier[y].stream, edit out, count)
     :divide(x, y, unit) => unit.run(earlier[x].stream, earlier[y].stream, edit out, count)
+    :sqrt(x, unit) => unit.run(earlier[x].stream, edit out, count)
     :rescale(x, unit) => unit.run(earlier[x].stream, edit out, count)
   }
 

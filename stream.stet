@@ -75,6 +75,11 @@ pub fn Stream.ends_by(self, place: Int) -> Bool { @is_finished and @digits.size 
 // Whether it's the constant 0. A result that cancels to 0 has digits, so it doesn't count.
 pub fn Stream.is_constant_zero(self) -> Bool { @ends_by(0) }
 
+// Whether the digits up to this place show that the value is exactly 0.
+pub fn Stream.is_zero_by(self, place: Int) -> Bool {
+  @ends_by(place) and @digits.all(digit => digit == 0)
+}
+
 pub fn Stream.start(edit self, exponent: Int) fails Problem {
   require not @has(1)
 

@@ -67,6 +67,18 @@ pub fn Interval.divide(self, other: Interval) -> Interval {
   hull(ends, @power - other.power - extra)
 }
 
+pub fn Interval.sqrt(self) -> Interval {
+  expect @low.sign() >= 0
+  extra = 2 * precision + @power.floor_mod(2)
+  high = @high.magnitude.shl(extra)
+  root = high.sqrt()
+  rounded(
+    @low.magnitude.shl(extra).sqrt().to_integer(),
+    root.to_integer().add_int(if root.mul(root) == high { 0 } else { 1 }),
+    (@power - extra) / 2,
+  )
+}
+
 // Whether every value in the interval is at most 2^power from zero.
 pub fn Interval.is_within(self, power: Int) -> Bool {
   [@low, @high].all(end => {

@@ -1,0 +1,63 @@
+import random
+import ../msdf { Calculator }
+import ./helpers { awkward, expect_prefix, expect_prefixes, known_digits }
+import ./reference
+
+test "roots of awkward digits are within their errors, and negative ones are refused" {
+  var rng = random.new(9)
+  for _ in 0..600 {
+    var calculator = Calculator()
+    x = awkward(edit calculator, edit rng, rng.between(1, 16))
+    if x.truth.is_negative() {
+      expect calculator.sqrt(x.number, 16) fails :negative_root
+    } else {
+      root = calculator.sqrt(x.number, 16)
+      expect_prefixes(edit calculator, root, x.truth.sqrt(), 24)
+    }
+  }
+}
+
+test "the ends of the scaled range, with the most that unread digits can hide" {
+  var calculator = Calculator()
+  digits = [each(64, 65, 255), each(255, 0, -255)] + List.filled(20, each(255, -255))
+  x = known_digits(edit calculator, digits, each(-1, 0))
+  root = calculator.sqrt(x.number, 1)
+  expect_prefixes(edit calculator, root, x.truth.sqrt(), 50)
+}
+
+test "the root of 2, to 1,000 digits" {
+  var calculator = Calculator()
+  root = calculator.sqrt(calculator.int(2), 1)
+  expect_prefixes(edit calculator, root, reference.of_int(2).sqrt(), 1000)
+}
+
+test "an exact root stops" (a: Int) {
+  var calculator = Calculator()
+  x = calculator.int(a)
+  root = calculator.sqrt(calculator.multiply(x, x), 1)
+  truth = if a < 0 { reference.of_int(a).negate() } else { reference.of_int(a) }
+  expect_prefix(edit calculator, root, truth, 1000)
+  expect calculator.digits_known(root) <= 20
+}
+
+test "a square root reads one digit ahead" {
+  var calculator = Calculator()
+  x = calculator.divide(calculator.int(1), calculator.int(3), 1)
+  root = calculator.sqrt(x, 1)
+  for index in 0..50 {
+    _ = calculator.digit(root, index)
+    expect calculator.digits_known(x) == index + 2
+  }
+}
+
+test "a radicand near zero is refused, unless it has come out exact" {
+  var calculator = Calculator()
+  two = calculator.int(2)
+  root = calculator.sqrt(two, 1)
+  endless_zero = calculator.subtract(calculator.multiply(root, root), two)
+  expect calculator.sqrt(endless_zero, 100) fails :near_zero
+  expect calculator.sqrt(calculator.from_digits([0, 0, 0, -1], 0), 3) fails :near_zero
+
+  exact_zero = calculator.subtract(calculator.multiply(two, two), calculator.int(4))
+  expect calculator.prefix(calculator.sqrt(exact_zero, 100), 4).digits == [0, 0, 0, 0]
+}
