@@ -27,3 +27,20 @@ pub fn compare(edit numbers: Network, x: Id, y: Id, limit: Int) -> Order fails P
 
   :undecided
 }
+
+// Returns the positions of the numbers that may be the least. They race in rounds of more and more
+// digits, so that two that tie aren't followed to the limit when a third beats them both.
+pub fn least(edit numbers: Network, ids: [Id], limit: Int) -> List<Int> fails Problem {
+  var contenders = List.filled_by(ids.size, at => at), depth = 0
+  while contenders.size > 1 and depth < limit {
+    depth = min(depth + depth / 2 + 1, limit)
+    var leader = ids[contenders[0]]
+    for at in contenders {
+      if compare(edit numbers, ids[at], leader, depth) == :less { leader = ids[at] }
+    }
+
+    contenders = contenders.filter(at => compare(edit numbers, ids[at], leader, depth) != :greater)
+  }
+
+  contenders
+}

@@ -165,6 +165,13 @@ pub fn Calculator.sign(edit self, x: Number, limit: Count) -> Order fails Proble
   @compare(x, zero, limit)
 }
 
+// Returns the positions in xs of the numbers that may be the least, in order. The true least is
+// always among them. So one position is a certain answer, and several are undecided within the
+// limit.
+pub fn Calculator.least(edit self, xs: [Number], limit: Count) -> List<Int> fails Problem {
+  comparison.least(edit @network, xs.map(x => x.id), limit)
+}
+
 // Returns how many digits x has given so far. An exact result stops at its last one.
 pub fn Calculator.digits_known(self, x: Number) -> Int { @stream(x).digits.size }
 

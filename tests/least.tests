@@ -1,0 +1,42 @@
+import ../msdf { Calculator, Number }
+
+fn over_seven(edit calculator: Calculator, n: Int) -> Number {
+  calculator.divide(calculator.int(n), calculator.int(7), 1)
+}
+
+test "it finds exactly the least numbers, given enough digits" (values: List<Int>) {
+  var calculator = Calculator()
+  xs = values.map(n => over_seven(edit calculator, n))
+  expected = List.filled_by(values.size, at => at).filter(at => values[at] == values.min())
+  expect calculator.least(xs, 12) == expected
+}
+
+test "too few digits never lose the least" (nudges: List<i16>) {
+  var calculator = Calculator()
+  xs = nudges.map(nudge => over_seven(edit calculator, 1_000_000 + Int(nudge)))
+  for limit in 1..=4 {
+    found = calculator.least(xs, limit)
+    for at, nudge in nudges { expect nudge != nudges.min() or found.has(at) }
+  }
+}
+
+test "numbers that tie but lose aren't followed to the limit" {
+  var calculator = Calculator()
+  xs = [500, 500, 500, 20].map(n => over_seven(edit calculator, n))
+  expect calculator.least(xs, 1000) == [3]
+  expect calculator.digits_computed() == 4
+}
+
+test "a tie for the lead stops at the limit, and the losers stop long before" {
+  var calculator = Calculator()
+  xs = [20, 500, 20].map(n => over_seven(edit calculator, n))
+  expect calculator.least(xs, 1000) == [0, 2]
+  expect xs.map(x => calculator.digits_known(x)) == [1000, 1, 1000]
+}
+
+test "one number or none takes no digits" {
+  var calculator = Calculator()
+  expect calculator.least([], 5) == []
+  expect calculator.least([over_seven(edit calculator, 1)], 5) == [0]
+  expect calculator.digits_computed() == 0
+}
