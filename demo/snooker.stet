@@ -1,0 +1,107 @@
+// Finds the next collision on a snooker table whose balls roll at steady speeds. Lengths are in
+// millimeters from the center of the table, times are in seconds, and there are no pockets.
+import msdf { Calculator, Count, Number }
+
+pub const ball_diameter = 52.5
+
+// How far a ball's center can get from the table's, along each axis.
+pub const reach = [(3569.0 - ball_diameter) / 2.0, (1778.0 - ball_diameter) / 2.0]
+
+// Balls start inside the cushions, and apart from each other.
+pub data Ball { position: [F64; 2], velocity: [F64; 2] }
+
+// `ball`, `first` and `second` are positions in the list of balls, and an axis is 0 or 1.
+pub type Collision = cushion(ball: Int, axis: Int) | balls(first: Int, second: Int)
+
+// Whether each decision stops as soon as it's certain, or first works its numbers out to the limit.
+pub type Effort = on_demand | full_length
+
+pub data Forecast {
+  // One collision if the first is certain, several if their order is undecided, and none if
+  // nothing is moving.
+  first: List<Collision>,
+  digits_computed: Int,
+}
+
+type Vector = [Number; 2]
+type Motion { position: Vector, velocity: Vector }
+
+// Fails with :near_zero if the limit is too low to tell whether two balls meet, as it always is
+// when they just graze.
+pub fn forecast(balls: [Ball], limit: Count, effort: Effort) -> Forecast {
+  var solver = Solver { math: Calculator(), limit, effort }
+  motions = balls.map(ball => {
+    Motion { position: solver.vector(ball.position), velocity: solver.vector(ball.velocity) }
+  })
+
+  contact_squared = solver.math.float(ball_diameter * ball_diameter)
+  var collisions = List<Collision>(), times = List<Number>()
+  for at, ball in balls {
+    for axis in 0..2 {
+      if ball.velocity[axis] == 0.0 { continue }
+      collisions.push(:cushion(at, axis))
+      times.push(solver.cushion_time(motions[at], axis, reach[axis].copysign(ball.velocity[axis])))
+    }
+
+    for other in 0..at {
+      if balls[other].velocity == ball.velocity { continue }
+      time = solver.meeting_time(motions[other], motions[at], contact_squared) else continue
+      collisions.push(:balls(other, at))
+      times.push(time)
+    }
+  }
+
+  for time in times { solver.prepare(time) }
+  first = solver.math.least(times, limit).map(at => collisions[at])
+  Forecast { first, digits_computed: solver.math.digits_computed() }
+}
+
+type Solver { math: Calculator, limit: Count, effort: Effort }
+
+fn Solver.cushion_time(edit self, ball: Motion, axis: Int, cushion: F64) -> Number {
+  distance = @math.subtract(@math.float(cushion), ball.position[axis])
+  @math.divide(distance, ball.velocity[axis], @limit)
+}
+
+// Returns the smaller t for which |gap - t * approach| is one diameter, if that's in the future.
+fn Solver.meeting_time(edit self, a: Motion, b: Motion, contact_squared: Number) -> Number? {
+  gap = @difference(b.position, a.position)
+  approach = @difference(a.velocity, b.velocity)
+  closing = @dot(gap, approach)
+  @prepare(closing)
+  if @math.sign(closing, @limit) == :less { return none }
+
+  speed_squared = @dot(approach, approach)
+  miss = @cross(gap, approach)
+  discriminant =
+    @math.subtract(@math.multiply(speed_squared, contact_squared), @math.multiply(miss, miss))
+
+  @prepare(discriminant)
+  if @math.sign(discriminant, @limit) == :less { return none }
+  if [closing, discriminant].any(x => @math.sign(x, @limit) == :undecided) {
+    fail msdf.Problem.near_zero
+  }
+
+  @math.divide(@math.subtract(closing, @math.sqrt(discriminant, @limit)), speed_squared, @limit)
+}
+
+// Is called on each number that a decision is about to depend on.
+fn Solver.prepare(edit self, x: Number) {
+  if @effort == :full_length { _ = @math.digit(x, @limit - 1) }
+}
+
+fn Solver.vector(edit self, parts: [F64; 2]) -> Vector {
+  [@math.float(parts[0]), @math.float(parts[1])]
+}
+
+fn Solver.difference(edit self, u: Vector, v: Vector) -> Vector {
+  [@math.subtract(u[0], v[0]), @math.subtract(u[1], v[1])]
+}
+
+fn Solver.dot(edit self, u: Vector, v: Vector) -> Number {
+  @math.add(@math.multiply(u[0], v[0]), @math.multiply(u[1], v[1]))
+}
+
+fn Solver.cross(edit self, u: Vector, v: Vector) -> Number {
+  @math.subtract(@math.multiply(u[0], v[1]), @math.multiply(u[1], v[0]))
+}

@@ -1,0 +1,79 @@
+import ../tests/reference { Interval, of_float }
+import ./tables
+
+fn ball(x: F64, y: F64, x_speed: F64, y_speed: F64) -> Ball {
+  Ball { position: [x, y], velocity: [x_speed, y_speed] }
+}
+
+fn first(balls: [Ball], limit: Int = 32) -> List<Collision> {
+  forecast(balls, limit, :on_demand).first
+}
+
+test "a ball hits what's in its way, and otherwise the cushion" {
+  cue = ball(0.0, 0.0, 1000.0, 0.0)
+  expect first([cue, ball(500.0, 52.0, 0.0, 0.0)]) == [:balls(0, 1)]
+  expect first([cue, ball(500.0, 53.0, 0.0, 0.0)]) == [:cushion(0, 0)]
+  expect first([cue, ball(-500.0, 0.0, 0.0, 0.0)]) == [:cushion(0, 0)]
+  expect first([cue, ball(0.0, 100.0, 0.0, 0.0)]) == [:cushion(0, 0)]
+  expect first([ball(0.0, 0.0, 0.0, 0.0), ball(99.0, 0.0, 0.0, 0.0)]) == []
+}
+
+test "an exact graze is reported, and not guessed at" {
+  expect first([ball(0.0, 0.0, 1000.0, 0.0), ball(500.0, 52.5, 0.0, 0.0)]) fails :near_zero
+}
+
+test "a split is a tie, until one ball moves by far less than a float's time could show" {
+  reds = [ball(500.0, 30.0, 0.0, 0.0), ball(500.0, -30.0, 0.0, 0.0)]
+  expect first([ball(0.0, 0.0, 700.0, 0.0)] + reds) == [:balls(0, 1), :balls(0, 2)]
+  expect first([ball(0.0, 1.0e-40, 700.0, 0.0)] + reds) == [:balls(0, 1)]
+  expect first([ball(0.0, -1.0e-40, 700.0, 0.0)] + reds) == [:balls(0, 2)]
+  expect first([ball(0.0, -1.0e-40, 700.0, 0.0)] + reds, 8) == [:balls(0, 1), :balls(0, 2)]
+}
+
+// Works out every collision's time by the slow calculation, and by the school formula for a
+// quadratic, which isn't the one that `forecast` uses.
+fn slow_times(balls: [Ball]) -> List<(Collision, Interval)> {
+  var times = List<(Collision, Interval)>()
+  for at, one in balls {
+    for axis, side in [3569.0, 1778.0] {
+      edge = (side / 2.0 - 26.25) * one.velocity[axis].sign()
+      distance = of_float(edge).subtract(of_float(one.position[axis]))
+      times.push((:cushion(at, axis), distance.divide(of_float(one.velocity[axis]))))
+    }
+
+    for other, two in balls[..at] {
+      var a = of_float(0.0), half_b = of_float(0.0), c = of_float(-52.5 * 52.5)
+      for axis in 0..2 {
+        p = of_float(one.position[axis]).subtract(of_float(two.position[axis]))
+        v = of_float(one.velocity[axis]).subtract(of_float(two.velocity[axis]))
+        (a, half_b, c) = (a.add(v.multiply(v)), half_b.add(p.multiply(v)), c.add(p.multiply(p)))
+      }
+
+      discriminant = half_b.multiply(half_b).subtract(a.multiply(c))
+      if discriminant.is_negative() { continue }
+      time = half_b.negate().subtract(discriminant.sqrt()).divide(a)
+      if time.is_positive() { times.push((:balls(other, at), time)) }
+    }
+  }
+
+  times
+}
+
+test "the first collision on made-up tables agrees with the slow calculation" {
+  var ties = 0
+  for number in 0..300 {
+    balls = tables.made_up(number)
+    times = slow_times(balls)
+    expected = times
+      .filter(((_, time)) => not times.any(((_, other)) => time.subtract(other).is_positive()))
+      .map(((collision, _)) => collision)
+
+    on_demand = forecast(balls, 32, :on_demand)
+    full_length = forecast(balls, 32, :full_length)
+    expect on_demand.first == expected and full_length.first == expected
+    expect on_demand.digits_computed < full_length.digits_computed / 2
+    if expected.size > 1 { ties += 1 }
+  }
+
+  expect ties > 0
+}
