@@ -16,54 +16,62 @@ pub type Collision = cushion(ball: Int, axis: Int) | balls(first: Int, second: I
 // Whether each decision stops as soon as it's certain, or first works its numbers out to the limit.
 pub type Effort = on_demand | full_length
 
-pub data Forecast {
-  // One collision if the first is certain, several if their order is undecided, and none if
-  // nothing is moving.
-  first: List<Collision>,
-  digits_computed: Int,
-}
+pub type Outcome =
+  | certain(Collision)
+  | tie(List<Collision>)  // One of these is first, but the limit is too low to say which.
+  | graze                 // The limit is too low to say whether two balls meet at all.
+  | at_rest
+
+pub data Forecast { outcome: Outcome, digits_computed: Int }
 
 type Vector = [Number; 2]
 type Motion { position: Vector, velocity: Vector }
 
-// Fails with :near_zero if the limit is too low to tell whether two balls meet, as it always is
-// when they just graze.
 pub fn forecast(balls: [Ball], limit: Count, effort: Effort) -> Forecast {
   var solver = Solver { math: Calculator(), limit, effort }
+  outcome = solver.outcome(balls) catch msdf.Problem.near_zero { :graze }
+  Forecast { outcome, digits_computed: solver.math.digits_computed() }
+}
+
+type Solver { math: Calculator, limit: Count, effort: Effort }
+
+fn Solver.outcome(edit self, balls: [Ball]) -> Outcome {
   motions = balls.map(ball => {
-    Motion { position: solver.vector(ball.position), velocity: solver.vector(ball.velocity) }
+    Motion { position: @vector(ball.position), velocity: @vector(ball.velocity) }
   })
 
-  contact_squared = solver.math.float(ball_diameter * ball_diameter)
+  contact_squared = @math.float(ball_diameter * ball_diameter)
   var collisions = List<Collision>(), times = List<Number>()
   for at, ball in balls {
     for axis in 0..2 {
       if ball.velocity[axis] == 0.0 { continue }
       collisions.push(:cushion(at, axis))
-      times.push(solver.cushion_time(motions[at], axis, reach[axis].copysign(ball.velocity[axis])))
+      times.push(@cushion_time(motions[at], axis, reach[axis].copysign(ball.velocity[axis])))
     }
 
     for other in 0..at {
       if balls[other].velocity == ball.velocity { continue }
-      time = solver.meeting_time(motions[other], motions[at], contact_squared) else continue
+      time = @meeting_time(motions[other], motions[at], contact_squared) else continue
       collisions.push(:balls(other, at))
       times.push(time)
     }
   }
 
-  for time in times { solver.prepare(time) }
-  first = solver.math.least(times, limit).map(at => collisions[at])
-  Forecast { first, digits_computed: solver.math.digits_computed() }
+  for time in times { @prepare(time) }
+  match @math.least(times, @limit) {
+    [] => :at_rest
+    [first] => :certain(collisions[first])
+    tied => :tie(tied.map(at => collisions[at]))
+  }
 }
-
-type Solver { math: Calculator, limit: Count, effort: Effort }
 
 fn Solver.cushion_time(edit self, ball: Motion, axis: Int, cushion: F64) -> Number {
   distance = @math.subtract(@math.float(cushion), ball.position[axis])
   @math.divide(distance, ball.velocity[axis], @limit)
 }
 
-// Returns the smaller t for which |gap - t * approach| is one diameter, if that's in the future.
+// Returns the smaller t for which |gap - t * approach| is one diameter, if that's in the future. It
+// fails with :near_zero if it can't tell whether there is one.
 fn Solver.meeting_time(edit self, a: Motion, b: Motion, contact_squared: Number) -> Number? {
   gap = @difference(b.position, a.position)
   approach = @difference(a.velocity, b.velocity)

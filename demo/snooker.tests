@@ -5,29 +5,27 @@ fn ball(x: F64, y: F64, x_speed: F64, y_speed: F64) -> Ball {
   Ball { position: [x, y], velocity: [x_speed, y_speed] }
 }
 
-fn first(balls: [Ball], limit: Int = 32) -> List<Collision> {
-  forecast(balls, limit, :on_demand).first
-}
+fn first(balls: [Ball], limit: Int = 32) -> Outcome { forecast(balls, limit, :on_demand).outcome }
 
 test "a ball hits what's in its way, and otherwise the cushion" {
   cue = ball(0.0, 0.0, 1000.0, 0.0)
-  expect first([cue, ball(500.0, 52.0, 0.0, 0.0)]) == [:balls(0, 1)]
-  expect first([cue, ball(500.0, 53.0, 0.0, 0.0)]) == [:cushion(0, 0)]
-  expect first([cue, ball(-500.0, 0.0, 0.0, 0.0)]) == [:cushion(0, 0)]
-  expect first([cue, ball(0.0, 100.0, 0.0, 0.0)]) == [:cushion(0, 0)]
-  expect first([ball(0.0, 0.0, 0.0, 0.0), ball(99.0, 0.0, 0.0, 0.0)]) == []
+  expect first([cue, ball(500.0, 52.0, 0.0, 0.0)]) == :certain(:balls(0, 1))
+  expect first([cue, ball(500.0, 53.0, 0.0, 0.0)]) == :certain(:cushion(0, 0))
+  expect first([cue, ball(-500.0, 0.0, 0.0, 0.0)]) == :certain(:cushion(0, 0))
+  expect first([cue, ball(0.0, 100.0, 0.0, 0.0)]) == :certain(:cushion(0, 0))
+  expect first([ball(0.0, 0.0, 0.0, 0.0), ball(99.0, 0.0, 0.0, 0.0)]) == :at_rest
 }
 
 test "an exact graze is reported, and not guessed at" {
-  expect first([ball(0.0, 0.0, 1000.0, 0.0), ball(500.0, 52.5, 0.0, 0.0)]) fails :near_zero
+  expect first([ball(0.0, 0.0, 1000.0, 0.0), ball(500.0, 52.5, 0.0, 0.0)]) == :graze
 }
 
 test "a split is a tie, until one ball moves by far less than a float's time could show" {
   reds = [ball(500.0, 30.0, 0.0, 0.0), ball(500.0, -30.0, 0.0, 0.0)]
-  expect first([ball(0.0, 0.0, 700.0, 0.0)] + reds) == [:balls(0, 1), :balls(0, 2)]
-  expect first([ball(0.0, 1.0e-40, 700.0, 0.0)] + reds) == [:balls(0, 1)]
-  expect first([ball(0.0, -1.0e-40, 700.0, 0.0)] + reds) == [:balls(0, 2)]
-  expect first([ball(0.0, -1.0e-40, 700.0, 0.0)] + reds, 8) == [:balls(0, 1), :balls(0, 2)]
+  expect first([ball(0.0, 0.0, 700.0, 0.0)] + reds) == :tie([:balls(0, 1), :balls(0, 2)])
+  expect first([ball(0.0, 1.0e-40, 700.0, 0.0)] + reds) == :certain(:balls(0, 1))
+  expect first([ball(0.0, -1.0e-40, 700.0, 0.0)] + reds) == :certain(:balls(0, 2))
+  expect first([ball(0.0, -1.0e-40, 700.0, 0.0)] + reds, 8) == :tie([:balls(0, 1), :balls(0, 2)])
 }
 
 // Works out every collision's time by the slow calculation, and by the school formula for a
@@ -70,7 +68,8 @@ test "the first collision on made-up tables agrees with the slow calculation" {
 
     on_demand = forecast(balls, 32, :on_demand)
     full_length = forecast(balls, 32, :full_length)
-    expect on_demand.first == expected and full_length.first == expected
+    outcome: Outcome = if expected is [only] { :certain(only) } else { :tie(expected) }
+    expect on_demand.outcome == outcome and full_length.outcome == outcome
     expect on_demand.digits_computed < full_length.digits_computed / 2
     if expected.size > 1 { ties += 1 }
   }
