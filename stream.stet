@@ -84,6 +84,7 @@ pub fn Stream.start(edit self, exponent: Int) fails Problem {
   require not @has(1)
 
   @exponent = Exponent.of(exponent) else fail :out_of_range
+  @digits.reserve(16)  // Most numbers never need more, so they allocate once.
 }
 
 pub fn Stream.push(edit self, digit: Digit) {

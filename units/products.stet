@@ -17,6 +17,12 @@ pub const guard_places = 5
 
 const max_place = 1 << 32
 
+// This many digits fill a vector.
+const lanes = 16
+
+// This many products of two digits can be added up in an i32.
+const block = 1 << 15
+
 // Returns what a digit adds to a head that holds the first `places` digits as a whole number.
 pub fn head_part(digit: Int, place: Int, places: Int) -> Int {
   if place <= places { digit << (digit_bits * (places - place)) } else { 0 }
@@ -31,7 +37,12 @@ pub fn column(xs: [Digit], ys: [Digit], place: Int) -> Int {
   first = total - min(ys.size, place - 1)
   last = min(xs.size, place - 1)
   if first > last { return 0 }
-  reversed_dot(xs[first - 1..last], ys[total - last - 1..total - first])
+  (x_part, y_part) = (xs[first - 1..last], ys[total - last - 1..total - first])
+  if x_part.size < 2 * lanes {
+    reversed_dot(x_part, y_part)
+  } else {
+    long_reversed_dot(x_part, y_part)
+  }
 }
 
 // Whether no product of these digits is put off past `place`, apart from those that are 0.
@@ -46,5 +57,21 @@ fn reversed_dot(xs: [Digit], ys: [Digit]) -> Int {
 
   var total = 0
   for at, x in xs { total += Int(x) * ys[ys.size - 1 - at] }
+  total
+}
+
+// Adds in 32 bits, a block at a time, so that vectors can take twice as many products at once.
+simd fn long_reversed_dot(xs: [Digit], ys: [Digit]) -> Int {
+  require xs.size == ys.size
+
+  var total = 0
+  for from in 0..xs.size by block {
+    size = min(block, xs.size - from)
+    (x_part, y_part) = (xs[from..from + size], ys[ys.size - from - size..ys.size - from])
+    var sum: i32 = 0
+    for at in 0..size { sum = sum +% i32(x_part[at]) * i32(y_part[size - 1 - at]) }
+    total += sum
+  }
+
   total
 }
