@@ -61,3 +61,10 @@ test "squaring again and again is refused once it's out of range" {
   for _ in 0..10 { x = calculator.multiply(x, x) }
   expect calculator.sign(x, 1) fails :out_of_range
 }
+
+test "a product that's only just too small is refused each time that it's asked for" {
+  var calculator = Calculator()
+  x = calculator.from_digits([128, 128], -(1 << 59))
+  square = calculator.multiply(x, x)
+  for _ in 0..10 { expect calculator.prefix(square, 2) fails :out_of_range }
+}

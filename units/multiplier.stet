@@ -19,6 +19,7 @@ pub fn Multiplier.run(edit self, x: Stream, y: Stream, edit out: Stream, count: 
   while not out.has(count) {
     place = out.digits.size + 2
     if place == 2 {
+      self = Multiplier()  // An earlier start may have failed after it had read these digits.
       first = @read(x, y, 1)
       @residual = Residual(first * radix + @read(x, y, 2), error_bits)
       out.start(x.exponent + y.exponent + @residual.shift - digit_bits * (guard_places + 1))
