@@ -9,6 +9,8 @@ pub type Order = less | greater | undecided
 
 // Adds up x - y a column at a time, until the total is more than the remaining digits could undo.
 pub fn compare(edit numbers: Network, x: Id, y: Id, limit: Int) -> Order fails Problem {
+  claim numbers.continues(old numbers)
+
   if x == y { return :undecided }
   numbers.pull(x, 1)
   numbers.pull(y, 1)
@@ -31,6 +33,8 @@ pub fn compare(edit numbers: Network, x: Id, y: Id, limit: Int) -> Order fails P
 // Returns the positions of the numbers that may be the least. They race in rounds of more and more
 // digits, so that two that tie aren't followed to the limit when a third beats them both.
 pub fn least(edit numbers: Network, ids: [Id], limit: Int) -> List<Int> fails Problem {
+  claim numbers.continues(old numbers)
+
   var contenders = List.filled_by(ids.size, at => at), depth = 0
   while contenders.size > 1 and depth < limit {
     depth = min(depth + depth / 2 + 1, limit)

@@ -57,6 +57,8 @@ pub type Calculator {
   // What `rescale` returned for each number, so that a shared divisor is only rescaled once.
   rescaled: Map<network.Id, Number>,
 }
+  // No call changes a digit that has been given, even a call that fails.
+  claim every pub method { @network.continues((old self).network) }
 
 // Every Calculator begins with this constant.
 const zero = Number { id: 0 }
@@ -139,6 +141,7 @@ pub fn Calculator.rescale(edit self, x: Number, limit: Count) -> Number fails Pr
 // Returns one digit of x. The leading digit has index 0.
 pub fn Calculator.digit(edit self, x: Number, index: Int) -> Digit fails Problem {
   require 0 <= index < 1 << 30
+  claim if succeeds { @has_given(x, index, result) }
 
   @network.pull(x.id, index + 1)
   Digit(@stream(x).at(index + 1))
@@ -146,11 +149,20 @@ pub fn Calculator.digit(edit self, x: Number, index: Int) -> Digit fails Problem
 
 // Returns the first `count` digits of x.
 pub fn Calculator.prefix(edit self, x: Number, count: Count) -> Prefix fails Problem {
+  claim if succeeds {
+    result.digits.size == count and result.exponent == @stream(x).exponent
+  }
+
+  claim if succeeds {
+    every index, digit in result.digits { @has_given(x, index, digit) }
+  }
+
   @network.pull(x.id, count)
   known = @stream(x)
-  var digits = copy known.digits.first_items(count)
-  digits.grow_to(count, 0)
-  Prefix { digits, exponent: known.exponent }
+  Prefix {
+    digits: List.filled_by(count, index => Digit(known.at(index + 1))),
+    exponent: known.exponent,
+  }
 }
 
 // Pulls digits until the order of x and y is certain, and at most `limit` from each. Equal numbers
@@ -189,3 +201,13 @@ fn Calculator.operation(edit self, operation: network.Operation) -> Number {
 fn Calculator.stream(self, x: Number) -> read Stream { @network.stream(x.id) }
 
 fn Calculator.is_constant_zero(self, x: Number) -> Bool { @stream(x).is_constant_zero() }
+
+// This digit of x is on record, where the claim on Calculator keeps it from changing.
+spec fn Calculator.has_given(self, x: Number, index: Int, digit: Int) -> Bool {
+  known = @stream(x)
+  if index < known.digits.size {
+    known.digits[index] == digit
+  } else {
+    known.is_finished and digit == 0
+  }
+}

@@ -48,10 +48,15 @@ pub fn Network.stream(self, id: Id) -> read Stream { @nodes[id].stream }
 
 // Computes whichever of a node's first `count` digits it hasn't given yet.
 pub fn Network.pull(edit self, id: Id, count: Int) fails Problem {
+  claim @continues(old self)
+  claim if (old self).stream(id).has(count) { succeeds and identical(self, old self) }
+
   if @stream(id).has(count) { return }
   @waiting.clear()  // A pull that failed leaves its demands behind.
   var demand = Demand { id, count }
   loop {
+    invariant @continues(old self)
+
     if @unmet_need(demand) is some(need) {
       @waiting.push(demand)
       demand = need
@@ -89,6 +94,8 @@ fn Network.aligned_count(self, id: Id, other: Id, columns: Int) -> Int {
 
 // Returns how many digits it computed.
 fn run(edit node: Node, earlier: [Node], count: Int) -> Int fails Problem {
+  claim node.stream.continues(old node.stream)
+
   before = node.stream.digits.size
   edit out = node.stream
   match edit node.operation {
@@ -101,4 +108,10 @@ fn run(edit node: Node, earlier: [Node], count: Int) -> Int fails Problem {
   }
 
   out.digits.size - before
+}
+
+// No number has gone, and none has taken back anything that it gave.
+pub spec fn Network.continues(self, earlier: Network) -> Bool {
+  @nodes.size >= earlier.nodes.size
+    and every id, node in earlier.nodes { @nodes[id].stream.continues(node.stream) }
 }

@@ -94,3 +94,12 @@ pub fn Stream.push(edit self, digit: Digit) {
 }
 
 pub fn Stream.finish(edit self) { @is_finished = true }
+
+// Everything that the earlier stream gave still stands: its digits, their place values, and the
+// zeros that follow an exact number.
+pub spec fn Stream.continues(self, earlier: Stream) -> Bool {
+  @digits.size >= earlier.digits.size
+    and (every at, digit in earlier.digits { @digits[at] == digit })
+    and (if earlier.digits.size > 0 or earlier.is_finished { @exponent == earlier.exponent })
+    and (if earlier.is_finished { @is_finished and @digits.size == earlier.digits.size })
+}

@@ -11,9 +11,13 @@ pub fn Adder.new(sign: Int) -> Adder { Adder { sign, residual: Residual.unstarte
 
 // Gives digits until `out` has `count` of them or is exact.
 pub fn Adder.run(edit self, x: Stream, y: Stream, edit out: Stream, count: Int) {
+  claim out.continues(old out)
+
   left = Alignment(x, y)
   right = Alignment(y, x, @sign)
   while not out.has(count) {
+    invariant out.continues(old out)
+
     column = out.digits.size + 2
     total = left.term(x, column) + right.term(y, column)
     if column == 2 {

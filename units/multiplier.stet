@@ -16,7 +16,11 @@ pub fn Multiplier.new() -> Multiplier {
 
 // Gives digits until `out` has `count` of them or is exact.
 pub fn Multiplier.run(edit self, x: Stream, y: Stream, edit out: Stream, count: Int) {
+  claim out.continues(old out)
+
   while not out.has(count) {
+    invariant out.continues(old out)
+
     place = out.digits.size + 2
     if place == 2 {
       self = Multiplier()  // An earlier start may have failed after it had read these digits.

@@ -28,8 +28,11 @@ pub fn Scaler.extend_lead(edit self, x: Stream) {
 // Gives digits until `out` has `count` of them or is exact.
 pub fn Scaler.run(edit self, x: Stream, edit out: Stream, count: Int) {
   require @has_lead()
+  claim out.continues(old out)
 
   while not out.has(count) {
+    invariant out.continues(old out)
+
     place = @places + out.digits.size
     if place == @places {
       @residual = Residual(@lead, 0)

@@ -20,8 +20,12 @@ pub fn SquareRoot.new() -> SquareRoot { SquareRoot {} }
 
 // Gives digits until `out` has `count` of them or is exact.
 pub fn SquareRoot.run(edit self, x: Stream, edit out: Stream, count: Int) {
+  claim out.continues(old out)
+
   if not out.has(1) { @start(x, edit out) }
   while not out.has(count) {
+    invariant out.continues(old out)
+
     place = out.digits.size + 2
     @residual = @residual * radix + x.at(place) * @x_weight - column(out.digits, out.digits, place)
 
