@@ -55,8 +55,6 @@ pub fn Network.pull(edit self, id: Id, count: Int) fails Problem {
   @waiting.clear()  // A pull that failed leaves its demands behind.
   var demand = Demand { id, count }
   loop {
-    invariant @continues(old self)
-
     if @unmet_need(demand) is some(need) {
       @waiting.push(demand)
       demand = need

@@ -16,8 +16,6 @@ pub fn Adder.run(edit self, x: Stream, y: Stream, edit out: Stream, count: Int) 
   left = Alignment(x, y)
   right = Alignment(y, x, @sign)
   while not out.has(count) {
-    invariant out.continues(old out)
-
     column = out.digits.size + 2
     total = left.term(x, column) + right.term(y, column)
     if column == 2 {

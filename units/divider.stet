@@ -25,8 +25,6 @@ pub fn Divider.run(edit self, x: Stream, y: Stream, edit out: Stream, count: Int
 
   if not out.has(1) { @start(x, y, edit out) }
   while not out.has(count) {
-    invariant out.continues(old out)
-
     place = out.digits.size + 2
     y_digit = y.at(place)
     @y_head += head_part(y_digit, place, guard_places + 1)

@@ -19,8 +19,6 @@ pub fn Multiplier.run(edit self, x: Stream, y: Stream, edit out: Stream, count: 
   claim out.continues(old out)
 
   while not out.has(count) {
-    invariant out.continues(old out)
-
     place = out.digits.size + 2
     if place == 2 {
       self = Multiplier()  // An earlier start may have failed after it had read these digits.

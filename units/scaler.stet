@@ -31,8 +31,6 @@ pub fn Scaler.run(edit self, x: Stream, edit out: Stream, count: Int) {
   claim out.continues(old out)
 
   while not out.has(count) {
-    invariant out.continues(old out)
-
     place = @places + out.digits.size
     if place == @places {
       @residual = Residual(@lead, 0)

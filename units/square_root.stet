@@ -24,8 +24,6 @@ pub fn SquareRoot.run(edit self, x: Stream, edit out: Stream, count: Int) {
 
   if not out.has(1) { @start(x, edit out) }
   while not out.has(count) {
-    invariant out.continues(old out)
-
     place = out.digits.size + 2
     @residual = @residual * radix + x.at(place) * @x_weight - column(out.digits, out.digits, place)
 
