@@ -12,3 +12,13 @@
 5. Each operation gives a digit after a short fixed delay, however long a carry would have been.
 6. A subexpression computes each digit once, however many expressions use it.
 7. A divisor that may be zero, or a square root of what may be negative, is refused. It never hangs or gives wrong digits.
+
+## Other rules
+- An infinite float or a NaN is refused with `:not_finite`.
+- A result whose exponent would be outside -2^60 to 2^60 fails with `:out_of_range` each time that its digits are asked for. Other numbers are unharmed.
+- A count or a limit is from 1 to 2^30 digits, and a Calculator holds up to 2^32 numbers. Going past either is a panic.
+- A limit is on the digits that are read from the numbers being compared. Their operands give one more for each operation in between, and `rescale`, `divide` and `sqrt` may read two past the limit once the sign is certain.
+- A comparison of numbers that are known to be exactly equal is undecided at once, without running to the limit.
+- A result that comes out exact stops computing. Its later digits are 0, and aren't counted as computed. Nor are the digits of constants.
+- The constant 0 has the exponent -2^60.
+- In the example, a table where two balls can't be told from just grazing is undecided, even if something else would have happened sooner.
