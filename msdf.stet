@@ -18,7 +18,7 @@ pub type Digit = stream.Digit
 // A power of two, from -2^60 to 2^60.
 pub type Exponent = stream.Exponent
 
-// A number of digits. Past this many, a multiplier's residual would need more than 64 bits.
+// A number of digits. The error bounds in units/ hold up to 2^32, and this leaves room for delays.
 pub type Count = Int where 1 <= it <= 1 << 30
 
 // One of less, greater and undecided.
