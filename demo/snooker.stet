@@ -24,8 +24,8 @@ pub type Outcome =
 
 pub data Forecast { outcome: Outcome, digits_computed: Int }
 
-type Vector = [Number; 2]
-type Motion { position: Vector, velocity: Vector }
+pub type Vector = [Number; 2]
+pub data Motion { position: Vector, velocity: Vector }
 
 pub fn forecast(balls: [Ball], limit: Count, effort: Effort) -> Forecast {
   var solver = Solver { math: Calculator(), limit, effort }
@@ -33,7 +33,7 @@ pub fn forecast(balls: [Ball], limit: Count, effort: Effort) -> Forecast {
   Forecast { outcome, digits_computed: solver.math.digits_computed() }
 }
 
-type Solver { math: Calculator, limit: Count, effort: Effort }
+pub data Solver { math: Calculator, limit: Count, effort: Effort }
 
 fn Solver.outcome(edit self, balls: [Ball]) -> Outcome {
   motions = balls.map(ball => {
@@ -65,14 +65,14 @@ fn Solver.outcome(edit self, balls: [Ball]) -> Outcome {
   }
 }
 
-fn Solver.cushion_time(edit self, ball: Motion, axis: Int, cushion: F64) -> Number {
+pub fn Solver.cushion_time(edit self, ball: Motion, axis: Int, cushion: F64) -> Number {
   distance = @math.subtract(@math.float(cushion), ball.position[axis])
   @math.divide(distance, ball.velocity[axis], @limit)
 }
 
 // Returns the smaller t for which |gap - t * approach| is one diameter, if that's in the future. It
 // fails with :near_zero if it can't tell whether there is one.
-fn Solver.meeting_time(edit self, a: Motion, b: Motion, contact_squared: Number) -> Number? {
+pub fn Solver.meeting_time(edit self, a: Motion, b: Motion, contact_squared: Number) -> Number? {
   gap = @difference(b.position, a.position)
   approach = @difference(a.velocity, b.velocity)
   closing = @dot(gap, approach)
@@ -98,15 +98,15 @@ fn Solver.prepare(edit self, x: Number) {
   if @effort == :full_length { _ = @math.digit(x, @limit - 1) }
 }
 
-fn Solver.vector(edit self, parts: [F64; 2]) -> Vector {
+pub fn Solver.vector(edit self, parts: [F64; 2]) -> Vector {
   [@math.float(parts[0]), @math.float(parts[1])]
 }
 
-fn Solver.difference(edit self, u: Vector, v: Vector) -> Vector {
+pub fn Solver.difference(edit self, u: Vector, v: Vector) -> Vector {
   [@math.subtract(u[0], v[0]), @math.subtract(u[1], v[1])]
 }
 
-fn Solver.dot(edit self, u: Vector, v: Vector) -> Number {
+pub fn Solver.dot(edit self, u: Vector, v: Vector) -> Number {
   @math.add(@math.multiply(u[0], v[0]), @math.multiply(u[1], v[1]))
 }
 
