@@ -1,0 +1,51 @@
+// Takes the square root of a scaled, positive number. Digit n needs n + 1 digits of the operand,
+// and takes time in proportion to n.
+//
+// The residual is x / 2^scale - given^2, in the units of products.stet, where `given` is the root's
+// digits so far. What's left to give is exactly residual / (root + given), so each digit is that
+// ratio, rounded, with a first estimate standing in for the root. The unread digits of x and the
+// products that are put off can change the residual by 2^41 units, and the divisor is about 2^46 or
+// more, so that's 1/32 of a place. The estimate is right to 1 part in 2^14, which adds under 1/64.
+// So as in residual.stet, the error is under 1/4 of a place.
+
+import ./stream { Digit, Stream, digit_bits, radix }
+import ./products { all_are_due, column, guard_places, head_part }
+import ./scaler { is_scaled }
+
+// x_weight is what one unit of x's newest digit adds to the residual. The estimate has the same
+// units as the head.
+pub type SquareRoot { x_weight: Int = 0, estimate: Int = 0, head: Int = 0, residual: Int = 0 }
+
+pub fn SquareRoot.new() -> SquareRoot { SquareRoot {} }
+
+// Gives digits until `out` has `count` of them or is exact.
+pub fn SquareRoot.run(edit self, x: Stream, edit out: Stream, count: Int) {
+  if not out.has(1) { @start(x, edit out) }
+  while not out.has(count) {
+    place = out.digits.size + 2
+    @residual = @residual * radix + x.at(place) * @x_weight - column(out.digits, out.digits, place)
+
+    divisor = @estimate + @head
+    digit = (2 * @residual + divisor).floor_div(2 * divisor)
+    part = head_part(digit, place - 1, guard_places + 1)
+    @residual -= digit * (2 * @head + part)
+    @head += part
+    out.push(Digit(digit))
+    if @residual == 0 and x.ends_by(place) and all_are_due(out.digits, out.digits, place) {
+      out.finish()
+    }
+  }
+}
+
+// Chooses a scale that makes the exponent even and the root's mantissa from 1/4 to 3/4, and takes
+// in the first digit.
+fn SquareRoot.start(edit self, x: Stream, edit out: Stream) {
+  require is_scaled(x), x.at(1) > 0
+
+  scale = 2 - x.exponent.floor_mod(2)
+  out.start((x.exponent + scale) / 2)
+  @x_weight = 1 << (digit_bits * guard_places - scale)
+  three_places = (x.first_two() << (4 * digit_bits - scale)).isqrt()
+  @estimate = head_part(three_places, 3, guard_places + 1)
+  @residual = x.at(1) * @x_weight
+}
