@@ -20,7 +20,7 @@ pub type Divider { x_weight: Int = 0, y_head: Int = 0, quotient_head: Int = 0, r
 pub fn Divider.new() -> Divider { Divider {} }
 
 // Gives digits until `out` has `count` of them or is exact.
-pub fn Divider.run(edit self, x: Stream, y: Stream, edit out: Stream, count: Int) {
+pub simd fn Divider.run(edit self, x: Stream, y: Stream, edit out: Stream, count: Int) {
   claim out.continues(old out)
 
   if not out.has(1) { @start(x, y, edit out) }

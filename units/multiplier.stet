@@ -15,7 +15,7 @@ pub fn Multiplier.new() -> Multiplier {
 }
 
 // Gives digits until `out` has `count` of them or is exact.
-pub fn Multiplier.run(edit self, x: Stream, y: Stream, edit out: Stream, count: Int) {
+pub simd fn Multiplier.run(edit self, x: Stream, y: Stream, edit out: Stream, count: Int) {
   claim out.continues(old out)
 
   while not out.has(count) {
@@ -38,7 +38,7 @@ pub fn Multiplier.run(edit self, x: Stream, y: Stream, edit out: Stream, count: 
 }
 
 // Takes in both operands' digits at a place, and returns the products that are due.
-fn Multiplier.read(edit self, x: Stream, y: Stream, place: Int) -> Int {
+inline fn Multiplier.read(edit self, x: Stream, y: Stream, place: Int) -> Int {
   (x_digit, y_digit) = (x.at(place), y.at(place))
   @y_head += head_part(y_digit, place, guard_places)
   amount = x_digit * @y_head + y_digit * @x_head + column(x.digits, y.digits, place)

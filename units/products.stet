@@ -17,8 +17,9 @@ pub const guard_places = 5
 
 const max_place = 1 << 32
 
-// This many digits fill a vector.
-const lanes = 16
+// This many digits fill the widest vector, and the narrowest.
+const wide = 32
+const narrow = 8
 
 // This many products of two digits can be added up in an i32.
 const block = 1 << 15
@@ -30,7 +31,7 @@ pub fn head_part(digit: Int, place: Int, places: Int) -> Int {
 
 // Returns the column that's due when the operands reach `place`. It leaves out the digits at that
 // place and after it, and those past the end of either list.
-pub fn column(xs: [Digit], ys: [Digit], place: Int) -> Int {
+pub inline fn column(xs: [Digit], ys: [Digit], place: Int) -> Int {
   require place <= max_place
 
   total = place + guard_places
@@ -38,8 +39,12 @@ pub fn column(xs: [Digit], ys: [Digit], place: Int) -> Int {
   last = min(xs.size, place - 1)
   if first > last { return 0 }
   (x_part, y_part) = (xs[first - 1..last], ys[total - last - 1..total - first])
-  if x_part.size < 2 * lanes {
+  if x_part.size < narrow {
     reversed_dot(x_part, y_part)
+  } else if x_part.size < wide {
+    vector_dot<narrow>(x_part, y_part)
+  } else if x_part.size <= block {
+    vector_dot<wide>(x_part, y_part)
   } else {
     long_reversed_dot(x_part, y_part)
   }
@@ -52,7 +57,7 @@ pub fn all_are_due(xs: [Digit], ys: [Digit], place: Int) -> Bool {
   (last_x + 1) + (last_y + 1) <= place + guard_places
 }
 
-fn reversed_dot(xs: [Digit], ys: [Digit]) -> Int {
+inline fn reversed_dot(xs: [Digit], ys: [Digit]) -> Int {
   require xs.size == ys.size
 
   var total = 0
@@ -60,7 +65,6 @@ fn reversed_dot(xs: [Digit], ys: [Digit]) -> Int {
   total
 }
 
-// Adds in 32 bits, a block at a time, so that vectors can take twice as many products at once.
 simd fn long_reversed_dot(xs: [Digit], ys: [Digit]) -> Int {
   require xs.size == ys.size
 
@@ -68,10 +72,52 @@ simd fn long_reversed_dot(xs: [Digit], ys: [Digit]) -> Int {
   for from in 0..xs.size by block {
     size = min(block, xs.size - from)
     (x_part, y_part) = (xs[from..from + size], ys[ys.size - from - size..ys.size - from])
-    var sum: i32 = 0
-    for at in 0..size { sum = sum +% i32(x_part[at]) * i32(y_part[size - 1 - at]) }
-    total += sum
+    total += if size < wide {
+      reversed_dot(x_part, y_part)
+    } else {
+      vector_dot<wide>(x_part, y_part)
+    }
   }
 
   total
+}
+
+// Adds in 32 bits, which a block's products can't overflow, so that one instruction can multiply a
+// vector of digits and add the products in pairs.
+inline fn vector_dot<lanes>(xs: [Digit], ys: [Digit]) -> Int {
+  require xs.size == ys.size, lanes <= xs.size <= block
+
+  // The last vector overlaps the one before it, so the digits that they share are left out of it.
+  rest = (xs.size - 1) % lanes + 1
+  shared = i16(lanes - rest)
+  var last = [i16(0); lanes], sums = [i32(0); lanes / 2]
+  for k in 0..lanes { last[k] = xs[xs.size - lanes + k] }
+  for k in 0..lanes {
+    last[k] = if i16(k) < shared { 0 } else { last[k] }
+  }
+
+  add_products<lanes>(edit sums, last, ys[..lanes])
+
+  var at: Size = 0
+  while at + lanes < xs.size {
+    var row = [i16(0); lanes]
+    for k in 0..lanes { row[k] = xs[at + k] }
+    add_products<lanes>(edit sums, row, ys[ys.size - at - lanes..ys.size - at])
+    at += lanes
+  }
+
+  var total: i32 = 0
+  for k in 0..lanes / 2 { total = total +% sums[k] }
+  total
+}
+
+inline fn add_products<lanes>(edit sums: [i32; lanes / 2], xs: [i16; lanes], ys: [Digit]) {
+  require ys.size == lanes
+
+  var back = [i16(0); lanes]
+  for k in 0..lanes { back[k] = ys[lanes - 1 - k] }
+  for k in 0..lanes / 2 {
+    pair = i32(xs[2 * k]) * i32(back[2 * k]) +% i32(xs[2 * k + 1]) * i32(back[2 * k + 1])
+    sums[k] = sums[k] +% pair
+  }
 }

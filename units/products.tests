@@ -18,3 +18,15 @@ test "the fullest column doesn't wrap around, on either side of a block's end" {
   ys = List.filled(size, Digit(sign * 255))
   expect long_reversed_dot(List.filled(size, Digit(255)), ys) == sign * size * 255 * 255
 }
+
+test "a column of each length, around every width of vector" {
+  size = each(1..=3 * wide + 2)
+  xs = List.filled_by(size + guard_places, at => Digit(at * 37 % 511 - 255))
+  ys = List.filled_by(size + guard_places, at => Digit(255 - at * 91 % 511))
+  var expected = 0
+  for at in 0..size {
+    expected += Int(xs[guard_places + at]) * ys[ys.size - 1 - at]
+  }
+
+  expect column(xs, ys, xs.size + 1) == expected
+}

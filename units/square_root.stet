@@ -19,7 +19,7 @@ pub type SquareRoot { x_weight: Int = 0, estimate: Int = 0, head: Int = 0, resid
 pub fn SquareRoot.new() -> SquareRoot { SquareRoot {} }
 
 // Gives digits until `out` has `count` of them or is exact.
-pub fn SquareRoot.run(edit self, x: Stream, edit out: Stream, count: Int) {
+pub simd fn SquareRoot.run(edit self, x: Stream, edit out: Stream, count: Int) {
   claim out.continues(old out)
 
   if not out.has(1) { @start(x, edit out) }
