@@ -1,6 +1,7 @@
 // The operations that have been joined together, and the order in which they run.
 
 import ./problem { Problem }
+import ./schedule { Needs, Schedule, delay }
 import ./stream { Stream }
 import ./units/adder { Adder }
 import ./units/alignment { Alignment }
@@ -9,11 +10,7 @@ import ./units/multiplier { Multiplier }
 import ./units/scaler { Scaler }
 import ./units/square_root { SquareRoot }
 
-// To give digit n, an operation reads its operands as far as digit n + delay.
-pub const delay = 1
-
-// A node's position in its network. Operands always come before the nodes that use them.
-pub type Id = u32
+pub type Id = schedule.Id
 
 pub type Operation =
   | constant
@@ -34,34 +31,71 @@ pub type Network {
   // call stack, so this stands in for recursion. It's kept here to save allocating it for each
   // pull.
   waiting: List<Demand>,
+  schedule: Schedule,
   pub readonly digits_computed: Int,
 }
 
-pub fn Network.new() -> Network { Network { nodes: [], waiting: [], digits_computed: 0 } }
+pub fn Network.new() -> Network {
+  Network { nodes: [], waiting: [], schedule: Schedule(), digits_computed: 0 }
+}
 
 pub fn Network.insert(edit self, operation: Operation, take known: Stream = Stream()) -> Id {
+  id = Id(@nodes.size)
+  @schedule.add(Needs { x: 0, y: 0 }, 0)
+  if known.is_finished { @schedule.finish(id) }
   @nodes.push(Node { stream: known, operation })
-  Id(@nodes.size - 1)
+  id
 }
 
 pub fn Network.stream(self, id: Id) -> read Stream { @nodes[id].stream }
 
 // Computes whichever of a node's first `count` digits it hasn't given yet.
 pub fn Network.pull(edit self, id: Id, count: Int) fails Problem {
-  claim @continues(old self)
-  claim if (old self).stream(id).has(count) { succeeds and identical(self, old self) }
+  tested claim @continues(old self)
+  tested claim if (old self).stream(id).has(count) { succeeds and identical(self, old self) }
 
   if @stream(id).has(count) { return }
   @waiting.clear()  // A pull that failed leaves its demands behind.
   var demand = Demand { id, count }
   loop {
-    if @unmet_need(demand) is some(need) {
+    if @stream(demand.id).has(1) {
+      @extend(demand)
+    } else if @unmet_need(demand) is some(need) {
       @waiting.push(demand)
       demand = need
+      continue
     } else {
       @digits_computed += run(edit @nodes[demand.id], @nodes[..demand.id], demand.count)
-      demand = @waiting.pop() else return
+      @schedule.set(demand.id, @needs(demand.id), demand.count)
+      if @stream(demand.id).is_finished { @schedule.finish(demand.id) }
     }
+
+    demand = @waiting.pop() else return
+  }
+}
+
+// Meets a demand on a node that has started. So has all that it depends on, so every delay is
+// known.
+fn Network.extend(edit self, demand: Demand) fails Problem {
+  @schedule.plan(demand.id, demand.count)
+  for at in reverse 0..@schedule.due.size {
+    id = @schedule.due[at]
+    @digits_computed += run(edit @nodes[id], @nodes[..id], @schedule.wanted(id))
+    if @stream(id).is_finished { @schedule.finish(id) }
+  }
+}
+
+// Node 0 is a constant, so it stands in for a missing operand.
+fn Network.needs(self, id: Id) -> Needs {
+  match @nodes[id].operation {
+    :constant => Needs { x: 0, y: 0 }
+    :add(x, y, _) => {
+      (large, small) = if @stream(x).exponent < @stream(y).exponent { (y, x) } else { (x, y) }
+      Needs { x: large, y: small, y_ahead: delay - Alignment(@stream(small), @stream(large)).skip }
+    }
+    :multiply(x, y, _) | :divide(x, y, _) => Needs { x, y }
+    :sqrt(x, _) => Needs { x, y: 0 }
+    :rescale(x, scaler) => Needs { x: 0, y: x, y_ahead: scaler.places - 1 }
   }
 }
 
@@ -92,7 +126,7 @@ fn Network.aligned_count(self, id: Id, other: Id, columns: Int) -> Int {
 
 // Returns how many digits it computed.
 fn run(edit node: Node, earlier: [Node], count: Int) -> Int fails Problem {
-  claim node.stream.continues(old node.stream)
+  tested claim node.stream.continues(old node.stream)
 
   before = node.stream.digits.size
   edit out = node.stream

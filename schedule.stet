@@ -1,0 +1,85 @@
+// Works out how many digits each operation has to give, before any of them runs.
+//
+// Following one demand at a time would come back to a shared operand whenever a longer path to it
+// turned up. Here demands are passed on from the last operation to the first, so each has heard
+// from all its users before it asks its own operands, and it only has to run once.
+
+// An operation's position. Operands always come before the operations that use them.
+pub type Id = u32
+
+// To give digit n, an operation reads its operands as far as digit n + delay.
+pub const delay = 1
+
+// To give n digits, an operation needs n + delay of x, and n + y_ahead of y.
+pub data Needs { x: Id, y: Id, y_ahead: Int = delay }
+
+// `wanted` is the most digits that have been asked for, or `endless` if they have all been given.
+type Entry { needs: Needs, wanted: Int }
+
+const endless = Int.max_value()
+
+// A group has a bit for each of this many operations.
+const group_size = 64
+
+pub type Schedule {
+  entries: List<Entry> = [],
+  // The operations whose demands haven't been passed on yet, and the groups that have any.
+  pending: List<u64> = [],
+  pending_groups: Heap<Int> = Heap(),
+  // The operations that the last plan has to run, from last to first.
+  pub readonly due: List<Id> = [],
+}
+
+pub fn Schedule.new() -> Schedule { Schedule {} }
+
+// Adds an operation that has given `known` digits.
+pub fn Schedule.add(edit self, needs: Needs, known: Int) {
+  if @entries.size % group_size == 0 { @pending.push(0) }
+  @entries.push(Entry { needs, wanted: known })
+}
+
+pub fn Schedule.set(edit self, id: Id, needs: Needs, known: Int) {
+  @entries[id] = Entry { needs, wanted: known }
+}
+
+// Notes that a result is exact, so that it's never due again.
+pub fn Schedule.finish(edit self, id: Id) { @entries[id].wanted = endless }
+
+pub fn Schedule.wanted(self, id: Id) -> Int { @entries[id].wanted }
+
+// Lists in `due` what has to run for an operation to have `count` digits. It takes those digits as
+// given from now on, so the caller has to run them all.
+pub simd fn Schedule.plan(edit self, id: Id, count: Int) {
+  @due.clear()
+  var group = Int(id) / group_size, members: u64 = 0
+  @ask(id, count, group, edit members)
+  loop {
+    while members != 0 {
+      bit = members.bit_width() - 1
+      members ^= u64(1) << bit
+      next = Id(group * group_size + bit)
+      @due.push(next)
+      Entry { needs, wanted } = @entries[next]
+      @ask(needs.x, wanted + delay, group, edit members)
+      @ask(needs.y, wanted + needs.y_ahead, group, edit members)
+    }
+
+    group = @pending_groups.pop(is_later) else return
+    members = replace(edit @pending[group], 0)
+  }
+}
+
+// `members` stands in for the pending bits of the current group.
+inline fn Schedule.ask(edit self, id: Id, count: Int, current: Int, edit members: u64) {
+  if @entries[id].wanted >= count { return }
+  @entries[id].wanted = count
+  (group, bit) = (Int(id) / group_size, u64(1) << (Int(id) % group_size))
+  if group == current {
+    members |= bit
+  } else {
+    if @pending[group] == 0 { @pending_groups.push(group, is_later) }
+    @pending[group] |= bit
+  }
+}
+
+fn is_later(a: Int, b: Int) -> Bool { a > b }
