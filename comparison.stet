@@ -1,6 +1,7 @@
 // Puts numbers in order from as few digits as it can.
 
-import ./network { Id, Network }
+import ./network { Network }
+import ./node { Id }
 import ./problem { Problem }
 import ./stream { radix }
 import ./units/alignment { Alignment }
@@ -9,19 +10,24 @@ pub type Order = less | greater | undecided
 
 // Adds up x - y a column at a time, until the total is more than the remaining digits could undo.
 pub fn compare(edit numbers: Network, x: Id, y: Id, limit: Int) -> Order fails Problem {
-  claim numbers.continues(old numbers)
+  tested claim numbers.continues(old numbers)
 
   if x == y { return :undecided }
   numbers.pull(x, 1)
   numbers.pull(y, 1)
-  left = Alignment(numbers.stream(x), numbers.stream(y))
-  right = Alignment(numbers.stream(y), numbers.stream(x))
+  left = Alignment(numbers.node(x), numbers.node(y))
+  right = Alignment(numbers.node(y), numbers.node(x))
   var gap = 0
   for column in 1..=limit {
-    numbers.pull(x, column - left.skip)
-    numbers.pull(y, column - right.skip)
-    gap = gap * radix + left.term(numbers.stream(x), column) - right.term(numbers.stream(y), column)
-    error = left.error(numbers.stream(x), column) + right.error(numbers.stream(y), column)
+    (x_place, y_place) = (left.places(column), right.places(column))
+    numbers.pull(x, x_place)
+    numbers.pull(y, y_place)
+    gap = gap * radix + numbers.at(x, x_place) * left.weight - numbers.at(y, y_place) * right.weight
+
+    // The digits after these add up to at most one unit of these places.
+    x_error = if numbers.ends_by(x, x_place) { 0 } else { Int(left.weight) }
+    y_error = if numbers.ends_by(y, y_place) { 0 } else { Int(right.weight) }
+    error = x_error + y_error
     if gap > error { return :greater }
     if gap < -error { return :less }
     if error == 0 { break }  // They're exactly equal, so more digits wouldn't help.
@@ -33,7 +39,7 @@ pub fn compare(edit numbers: Network, x: Id, y: Id, limit: Int) -> Order fails P
 // Returns the positions of the numbers that may be the least. They race in rounds of more and more
 // digits, so that two that tie aren't followed to the limit when a third beats them both.
 pub fn least(edit numbers: Network, ids: [Id], limit: Int) -> List<Int> fails Problem {
-  claim numbers.continues(old numbers)
+  tested claim numbers.continues(old numbers)
 
   var contenders = List.filled_by(ids.size, at => at), depth = 0
   while contenders.size > 1 and depth < limit {

@@ -4,13 +4,10 @@ pub module
 
 import ./comparison
 import ./network { Network }
+import ./node { Id, Kind, Node }
 import ./problem
-import ./stream { Stream, digit_bits, radix }
-import ./units/adder { Adder }
-import ./units/divider { Divider }
-import ./units/multiplier { Multiplier }
-import ./units/scaler { Scaler, is_scaled }
-import ./units/square_root { SquareRoot }
+import ./stream { digit_bits, radix }
+import ./units/scaler { is_scaled, least_prefix }
 
 // A digit in radix 256, from -255 to 255.
 pub type Digit = stream.Digit
@@ -28,7 +25,7 @@ pub type Order = comparison.Order
 pub type Problem = problem.Problem
 
 // Stands for a real number in the Calculator that made it, and means nothing in any other.
-pub type Number { id: network.Id }
+pub type Number { id: Id }
 
 Number is Equal
 
@@ -55,55 +52,53 @@ pub fn Prefix.to_float(self) -> F64 {
 pub type Calculator {
   network: Network,
   // What `rescale` returned for each number, so that a shared divisor is only rescaled once.
-  rescaled: Map<network.Id, Number>,
+  rescaled: Map<Id, Number>,
 }
   // No call changes a digit that has been given, even a call that fails.
   claim every pub method { @network.continues((old self).network) }
 
 // Every Calculator begins with this constant.
-const zero = Number { id: 0 }
+const zero = Number { id: network.zero }
 
-pub fn Calculator.new() -> Calculator {
-  var calculator = Calculator { network: Network(), rescaled: Map() }
-  _ = calculator.int(0)
-  calculator
+pub fn Calculator.new() -> Calculator { Calculator { network: Network(), rescaled: Map() } }
+
+pub fn Calculator.int(edit self, value: Int) -> Number {
+  Number { id: @network.insert_binary(value, 0) }
 }
-
-pub fn Calculator.int(edit self, value: Int) -> Number { @constant(Stream.of_binary(value, 0)) }
 
 // Returns the float's exact value. So 0.1 is the float that's nearest to a tenth, and not a tenth.
 pub fn Calculator.float(edit self, value: F64) -> Number fails Problem {
   if not value.is_finite() { fail :not_finite }
   (fraction, power) = value.frexp()
   whole = (fraction * F64(1 << 53)).to_int() else panic("a float has 53 significant bits")
-  @constant(Stream.of_binary(whole, power - 53))
+  Number { id: @network.insert_binary(whole, power - 53) }
 }
 
 // Returns exactly 2^exponent * (digits[0] / 256 + digits[1] / 256^2 + …).
 pub fn Calculator.from_digits(edit self, take digits: List<Digit>, exponent: Exponent) -> Number {
-  @constant(Stream.exact(digits, exponent))
+  Number { id: @network.insert_digits(digits, exponent) }
 }
 
 pub fn Calculator.add(edit self, x: Number, y: Number) -> Number {
-  if @is_constant_zero(y) { x } else { @operation(:add(x.id, y.id, Adder(1))) }
+  if @is_constant_zero(y) { x } else { @operation(:add, x.id, y.id) }
 }
 
 pub fn Calculator.subtract(edit self, x: Number, y: Number) -> Number {
-  if @is_constant_zero(y) { x } else { @operation(:add(x.id, y.id, Adder(-1))) }
+  if @is_constant_zero(y) { x } else { @operation(:subtract, x.id, y.id) }
 }
 
 pub fn Calculator.negate(edit self, x: Number) -> Number { @subtract(zero, x) }
 
 pub fn Calculator.multiply(edit self, x: Number, y: Number) -> Number {
   if @is_constant_zero(x) or @is_constant_zero(y) { return zero }
-  @operation(:multiply(x.id, y.id, Multiplier()))
+  @operation(:multiply, x.id, y.id)
 }
 
 // Reads the leading digits of y straight away, and fails with :near_zero if `sign(y, limit)` is
 // undecided. The limit has no effect on how many digits the quotient can give.
 pub fn Calculator.divide(edit self, x: Number, y: Number, limit: Count) -> Number fails Problem {
   divisor = @rescale(y, limit)
-  if @is_constant_zero(x) { zero } else { @operation(:divide(x.id, divisor.id, Divider())) }
+  if @is_constant_zero(x) { zero } else { @operation(:divide, x.id, divisor.id) }
 }
 
 // Reads the leading digits of x straight away. It fails with :negative_root if `sign(x, limit)` is
@@ -111,10 +106,10 @@ pub fn Calculator.divide(edit self, x: Number, y: Number, limit: Count) -> Numbe
 pub fn Calculator.sqrt(edit self, x: Number, limit: Count) -> Number fails Problem {
   match @sign(x, limit) {
     :less => fail :negative_root
-    :undecided => if @stream(x).is_zero_by(limit) { zero } else { fail :near_zero }
+    :undecided => if @is_zero_by(x, limit) { zero } else { fail :near_zero }
     :greater => {
       radicand = @rescale(x, limit)
-      @operation(:sqrt(radicand.id, SquareRoot()))
+      @operation(:sqrt, radicand.id, 0)
     }
   }
 }
@@ -123,17 +118,18 @@ pub fn Calculator.sqrt(edit self, x: Number, limit: Count) -> Number fails Probl
 // digit is at least 65 in size. It fails with :near_zero if `sign(x, limit)` is undecided.
 pub fn Calculator.rescale(edit self, x: Number, limit: Count) -> Number fails Problem {
   if @sign(x, limit) == :undecided { fail :near_zero }
-  if is_scaled(@stream(x)) { return x }
+  if is_scaled(@network.node(x.id)) { return x }
   if @rescaled.get(x.id) is some(scaled) { return scaled }
 
   // The sign was certain within the limit, so this reads at most two digits past it.
-  var scaler = Scaler()
-  while not scaler.has_lead() {
-    @network.pull(x.id, scaler.places + 1)
-    scaler.extend_lead(@stream(x))
+  var prefix = 0, places: u32 = 0
+  while prefix.abs() < least_prefix {
+    places += 1
+    @network.pull(x.id, places)
+    prefix = prefix * radix + @network.at(x.id, places)
   }
 
-  scaled = @operation(:rescale(x.id, scaler))
+  scaled = @operation(:rescale, x.id, places)
   @rescaled[x.id] = scaled
   scaled
 }
@@ -141,27 +137,26 @@ pub fn Calculator.rescale(edit self, x: Number, limit: Count) -> Number fails Pr
 // Returns one digit of x. The leading digit has index 0.
 pub fn Calculator.digit(edit self, x: Number, index: Int) -> Digit fails Problem {
   require 0 <= index < 1 << 30
-  claim if succeeds { @has_given(x, index, result) }
+  tested claim if succeeds and @network.is_valid() { @has_given(x, index, result) }
 
   @network.pull(x.id, index + 1)
-  Digit(@stream(x).at(index + 1))
+  Digit(@network.at(x.id, index + 1))
 }
 
 // Returns the first `count` digits of x.
 pub fn Calculator.prefix(edit self, x: Number, count: Count) -> Prefix fails Problem {
-  claim if succeeds {
-    result.digits.size == count and result.exponent == @stream(x).exponent
+  tested claim if succeeds {
+    result.digits.size == count and result.exponent == @network.node(x.id).exponent
   }
 
-  claim if succeeds {
+  tested claim if succeeds and @network.is_valid() {
     every index, digit in result.digits { @has_given(x, index, digit) }
   }
 
   @network.pull(x.id, count)
-  known = @stream(x)
   Prefix {
-    digits: List.filled_by(count, index => Digit(known.at(index + 1))),
-    exponent: known.exponent,
+    digits: List.filled_by(count, index => Digit(@network.at(x.id, index + 1))),
+    exponent: @network.node(x.id).exponent,
   }
 }
 
@@ -185,29 +180,30 @@ pub fn Calculator.least(edit self, xs: [Number], limit: Count) -> List<Int> fail
 }
 
 // Returns how many digits x has given so far. An exact result stops at its last one.
-pub fn Calculator.digits_known(self, x: Number) -> Int { @stream(x).digits.size }
+pub fn Calculator.digits_known(self, x: Number) -> Int { @network.size(x.id) }
 
 // Returns how many digits all the operations have computed so far. Constants aren't counted.
 pub fn Calculator.digits_computed(self) -> Int { @network.digits_computed }
 
-fn Calculator.constant(edit self, take value: Stream) -> Number {
-  Number { id: @network.insert(:constant, value) }
+inline fn Calculator.operation(edit self, kind: Kind, x: Id, y: Id) -> Number {
+  Number { id: @network.insert(Node(kind, x, y)) }
 }
 
-fn Calculator.operation(edit self, operation: network.Operation) -> Number {
-  Number { id: @network.insert(operation) }
+inline fn Calculator.is_constant_zero(self, x: Number) -> Bool {
+  @network.node(x.id).is_constant_zero()
 }
 
-fn Calculator.stream(self, x: Number) -> read Stream { @network.stream(x.id) }
-
-fn Calculator.is_constant_zero(self, x: Number) -> Bool { @stream(x).is_constant_zero() }
+// Whether the digits up to this place show that the value is exactly 0.
+fn Calculator.is_zero_by(self, x: Number, place: Int) -> Bool {
+  @network.ends_by(x.id, place)
+    and @network.size(x.id).all_below(index => @network.at(x.id, index + 1) == 0)
+}
 
 // This digit of x is on record, where the claim on Calculator keeps it from changing.
 spec fn Calculator.has_given(self, x: Number, index: Int, digit: Int) -> Bool {
-  known = @stream(x)
-  if index < known.digits.size {
-    known.digits[index] == digit
+  if index < @network.size(x.id) {
+    @network.at(x.id, index + 1) == digit
   } else {
-    known.is_finished and digit == 0
+    @network.is_finished(x.id) and digit == 0
   }
 }

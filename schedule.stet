@@ -38,14 +38,12 @@ pub fn Schedule.add(edit self, needs: Needs, known: Int) {
   @entries.push(Entry { needs, wanted: known })
 }
 
-pub fn Schedule.set(edit self, id: Id, needs: Needs, known: Int) {
-  @entries[id] = Entry { needs, wanted: known }
-}
-
 // Notes that a result is exact, so that it's never due again.
 pub fn Schedule.finish(edit self, id: Id) { @entries[id].wanted = endless }
 
-pub fn Schedule.wanted(self, id: Id) -> Int { @entries[id].wanted }
+pub inline fn Schedule.needs(self, id: Id) -> Needs { @entries[id].needs }
+
+pub inline fn Schedule.wanted(self, id: Id) -> Int { @entries[id].wanted }
 
 // Lists in `due` what has to run for an operation to have `count` digits. It takes those digits as
 // given from now on, so the caller has to run them all.

@@ -1,32 +1,63 @@
 // Adds or subtracts. Digit n needs n + 1 columns of the operands, and takes constant time.
 
+import ../node { Node, lead_size, rounded }
+import ../problem { Problem }
 import ../stream { Stream, digit_bits }
-import ./alignment { Alignment }
-import ./residual { Residual }
+import ./alignment { Alignment, Weight, error_bits }
+import ./residual { Residual, choose_shift }
 
-// `sign` is 1 to add the right operand, and -1 to subtract it.
-pub type Adder { sign: Int, residual: Residual }
+// The most digits that the operands' leads are enough for.
+pub const max_lead = lead_size - 1
 
-pub fn Adder.new(sign: Int) -> Adder { Adder { sign, residual: Residual.unstarted() } }
+// Extends out's lead to `count` digits, and returns how many it computed. `sign` is 1 to add y, and
+// -1 to subtract it. Each prefix is the total of one more column, rounded.
+pub inline fn lead(x: Node, y: Node, sign: Int, edit out: Node, count: Int) -> Int fails Problem {
+  require 1 <= count <= max_lead
 
-// Gives digits until `out` has `count` of them or is exact.
-pub fn Adder.run(edit self, x: Stream, y: Stream, edit out: Stream, count: Int) {
+  (left, right) = (Alignment(x, y), Alignment(y, x, sign))
+  given = Int(out.known)
+  if given == 0 {
+    shift = choose_shift(left.total(x, 2) + right.total(y, 2), error_bits)
+    out.start(max(x.exponent, y.exponent) + shift - 2 * digit_bits, shift)
+  }
+
+  shift = Int(out.shift)
+  out.extend(count, size => rounded(left.total(x, size + 1) + right.total(y, size + 1), shift))
+  if not (x.ends_by(count + 1) and y.ends_by(count + 1)) { return count - given }
+
+  out.end_if_exact(given, (size, prefix) => {
+    x.ends_by(left.places(size + 1))
+      and y.ends_by(right.places(size + 1))
+      and left.total(x, size + 1) + right.total(y, size + 1) == prefix << shift
+  })
+
+  out.size() - given
+}
+
+pub type Adder { residual: Residual, x_weight: Weight, y_weight: Weight }
+
+// Carries on from out's lead.
+pub fn Adder.new(x: Node, left: Alignment, y: Node, right: Alignment, out: Node) -> Adder {
+  require left.skip == 0
+
+  columns = Int(out.known) + 1
+  Adder {
+    residual: Residual.after_lead(left.total(x, columns) + right.total(y, columns), out),
+    x_weight: left.weight,
+    y_weight: right.weight,
+  }
+}
+
+// Gives digits until `out` has `count` of them or is exact. y's digits are `skip` columns behind.
+pub inline fn Adder.run(edit self, x: Stream, y: Stream, skip: Int, edit out: Stream, count: Int) {
   claim out.continues(old out)
 
-  left = Alignment(x, y)
-  right = Alignment(y, x, @sign)
   while not out.has(count) {
     column = out.digits.size + 2
-    total = left.term(x, column) + right.term(y, column)
-    if column == 2 {
-      estimate = (left.term(x, 1) + right.term(y, 1)) * stream.radix + total
-      @residual = Residual(estimate, alignment.error_bits)
-      out.start(max(x.exponent, y.exponent) + @residual.shift - 2 * digit_bits)
-    } else {
-      @residual.absorb(total)
-    }
-
+    @residual.absorb(x.at(column) * @x_weight + y.at(column - skip) * @y_weight)
     out.push(@residual.take_digit())
-    if @residual.is_zero() and left.ends_by(x, column) and right.ends_by(y, column) { out.finish() }
+    if @residual.is_zero() and x.ends_by(column) and y.ends_by(max(column - skip, 0)) {
+      out.finish()
+    }
   }
 }

@@ -7,23 +7,70 @@
 // least 2^46, so that's 10/64 of a place. The head is right to 1 part in 2^14, which adds under
 // 1/64. So as in residual.stet, the error is under 1/4 of a place.
 
-import ../stream { Digit, Stream, bits_to_hold, digit_bits, radix }
+import ../node { Node }
+import ../problem { Problem }
+import ../stream { Digit, Stream, bits_to_hold, digit_bits, nearest, radix }
 import ./products { all_are_due, column, guard_places, head_part }
 import ./scaler { is_scaled }
 
 // Scaling x up by more than 8 would make its unread digits count for too much.
 const least_scale = -3
 
-// x_weight is what one unit of x's newest digit adds to the residual.
-pub type Divider { x_weight: Int = 0, y_head: Int = 0, quotient_head: Int = 0, residual: Int = 0 }
+// Up to here, each prefix is a ratio of two prefixes, rounded, and working it out fits in an Int.
+pub const max_lead = 3
 
-pub fn Divider.new() -> Divider { Divider {} }
+// Extends out's lead to `count` digits, and returns how many it computed.
+pub inline fn lead(x: Node, y: Node, edit out: Node, count: Int) -> Int fails Problem {
+  require 1 <= count <= max_lead, is_scaled(y)
+
+  given = Int(out.known)
+  if given == 0 {
+    // This scale keeps the quotient's mantissa within 3/4.
+    fraction_bits = 16
+    largest = ((x.prefix(2).abs() + 1) << fraction_bits).ceil_div(y.prefix(2).abs() - 1)
+    scale = max(bits_to_hold(u64(largest)) - fraction_bits, least_scale)
+    out.start(x.exponent - y.exponent + scale, digit_bits - scale)
+  }
+
+  shift = Int(out.shift)
+  out.extend(count, size => nearest(dividend(x, size, shift), y.prefix(size + 1)))
+  if not (x.ends_by(count + 1) and y.ends_by(count + 1)) { return count - given }
+
+  out.end_if_exact(given, (size, prefix) => {
+    x.ends_by(size + 1)
+      and y.ends_by(size + 1)
+      and dividend(x, size, shift) == prefix * y.prefix(size + 1)
+  })
+
+  out.size() - given
+}
+
+// Returns what to divide by y's next longer prefix, to get a prefix of the quotient.
+inline fn dividend(x: Node, size: Int, shift: Int) -> Int {
+  x.prefix(size + 1) << (shift + digit_bits * (size - 1))
+}
+
+// x_weight is what one unit of x's newest digit adds to the residual.
+pub type Divider { x_weight: Int, y_head: Int, quotient_head: Int, residual: Int }
+
+// Carries on from out's lead.
+pub fn Divider.new(x: Node, y: Node, out: Node) -> Divider {
+  place = Int(out.known) + 1
+  x_weight = 1 << (digit_bits * (guard_places - 1) + out.shift)
+  y_head = head_part(y.prefix(place), place, guard_places + 1)
+  quotient = out.prefix(place - 1)
+  Divider {
+    x_weight,
+    y_head,
+    quotient_head: head_part(quotient, place - 1, guard_places),
+    residual: Int(i128(x.prefix(place)) * x_weight - i128(quotient) * y_head),
+  }
+}
 
 // Gives digits until `out` has `count` of them or is exact.
 pub simd fn Divider.run(edit self, x: Stream, y: Stream, edit out: Stream, count: Int) {
   claim out.continues(old out)
 
-  if not out.has(1) { @start(x, y, edit out) }
   while not out.has(count) {
     place = out.digits.size + 2
     y_digit = y.at(place)
@@ -31,7 +78,7 @@ pub simd fn Divider.run(edit self, x: Stream, y: Stream, edit out: Stream, count
     due = y_digit * @quotient_head + column(out.digits, y.digits, place)
     @residual = @residual * radix + x.at(place) * @x_weight - due
 
-    digit = (2 * @residual + @y_head).floor_div(2 * @y_head)
+    digit = nearest(@residual, @y_head)
     @residual -= digit * @y_head
     @quotient_head += head_part(digit, place - 1, guard_places)
     out.push(Digit(digit))
@@ -39,17 +86,4 @@ pub simd fn Divider.run(edit self, x: Stream, y: Stream, edit out: Stream, count
       if all_are_due(out.digits, y.digits, place) { out.finish() }
     }
   }
-}
-
-// Chooses a scale that keeps the quotient's mantissa within 3/4, and takes in the first digits.
-fn Divider.start(edit self, x: Stream, y: Stream, edit out: Stream) {
-  require is_scaled(y)
-
-  fraction_bits = 16
-  largest = ((x.first_two().abs() + 1) << fraction_bits).ceil_div(y.first_two().abs() - 1)
-  scale = max(bits_to_hold(u64(largest)) - fraction_bits, least_scale)
-  out.start(x.exponent - y.exponent + scale)
-  @x_weight = 1 << (digit_bits * guard_places - scale)
-  @y_head = head_part(y.at(1), 1, guard_places + 1)
-  @residual = x.at(1) * @x_weight
 }

@@ -1,47 +1,71 @@
 // Multiplies. Digit n needs n + 1 digits of each operand, and takes time in proportion to n.
 
-import ../stream { Stream, digit_bits, radix }
+import ../node { Node, rounded }
+import ../problem { Problem }
+import ../stream { Stream, digit_bits }
 import ./products { all_are_due, column, guard_places, head_part }
-import ./residual { Residual }
+import ./residual { Residual, choose_shift }
 
 // The unread digits of each operand can change the product by up to 2^40 units, and so can the
 // products that have been put off.
 const error_bits = digit_bits * guard_places + 2
 
+// No product of digits is put off this early, so each prefix is a product of two prefixes, rounded.
+pub const max_lead = guard_places - 1
+
+// Extends out's lead to `count` digits, and returns how many it computed.
+pub inline fn lead(x: Node, y: Node, edit out: Node, count: Int) -> Int fails Problem {
+  require 1 <= count <= max_lead
+
+  given = Int(out.known)
+  if given == 0 {
+    shift = choose_shift(Int(total(x, y, 2)), error_bits)
+    out.start(x.exponent + y.exponent + shift - digit_bits * (guard_places + 1), shift)
+  }
+
+  // The low bits are too far down to affect the rounding, and the rest fit in an Int.
+  shift = Int(out.shift)
+  out.extend(count, size => rounded(Int(total(x, y, size + 1) >> 32), shift - 32))
+  if not (x.ends_by(count + 1) and y.ends_by(count + 1)) { return count - given }
+
+  out.end_if_exact(given, (size, prefix) => {
+    x.ends_by(size + 1) and y.ends_by(size + 1) and total(x, y, size + 1) == i128(prefix) << shift
+  })
+
+  out.size() - given
+}
+
+// Returns the product of the digits as far as a place, in the residual's units.
+inline fn total(x: Node, y: Node, place: Int) -> i128 { i128(x.prefix(place)) * head(y, place) }
+
+inline fn head(x: Node, place: Int) -> Int { head_part(x.prefix(place), place, guard_places) }
+
 pub type Multiplier { x_head: Int, y_head: Int, residual: Residual }
 
-pub fn Multiplier.new() -> Multiplier {
-  Multiplier { x_head: 0, y_head: 0, residual: Residual.unstarted() }
+// Carries on from out's lead.
+pub fn Multiplier.new(x: Node, y: Node, out: Node) -> Multiplier {
+  place = Int(out.known) + 1
+  Multiplier {
+    x_head: head(x, place),
+    y_head: head(y, place),
+    residual: Residual.after_lead(total(x, y, place), out),
+  }
 }
 
 // Gives digits until `out` has `count` of them or is exact.
-pub simd fn Multiplier.run(edit self, x: Stream, y: Stream, edit out: Stream, count: Int) {
+pub inline fn Multiplier.run(edit self, x: Stream, y: Stream, edit out: Stream, count: Int) {
   claim out.continues(old out)
 
   while not out.has(count) {
     place = out.digits.size + 2
-    if place == 2 {
-      self = Multiplier()  // An earlier start may have failed after it had read these digits.
-      first = @read(x, y, 1)
-      @residual = Residual(first * radix + @read(x, y, 2), error_bits)
-      out.start(x.exponent + y.exponent + @residual.shift - digit_bits * (guard_places + 1))
-    } else {
-      amount = @read(x, y, place)
-      @residual.absorb(amount)
-    }
+    (x_digit, y_digit) = (x.at(place), y.at(place))
+    @y_head += head_part(y_digit, place, guard_places)
+    @residual.absorb(x_digit * @y_head + y_digit * @x_head + column(x.digits, y.digits, place))
+    @x_head += head_part(x_digit, place, guard_places)
 
     out.push(@residual.take_digit())
     if @residual.is_zero() and x.ends_by(place) and y.ends_by(place) {
       if all_are_due(x.digits, y.digits, place) { out.finish() }
     }
   }
-}
-
-// Takes in both operands' digits at a place, and returns the products that are due.
-inline fn Multiplier.read(edit self, x: Stream, y: Stream, place: Int) -> Int {
-  (x_digit, y_digit) = (x.at(place), y.at(place))
-  @y_head += head_part(y_digit, place, guard_places)
-  amount = x_digit * @y_head + y_digit * @x_head + column(x.digits, y.digits, place)
-  @x_head += head_part(x_digit, place, guard_places)
-  amount
 }

@@ -24,8 +24,9 @@ const narrow = 8
 // This many products of two digits can be added up in an i32.
 const block = 1 << 15
 
-// Returns what a digit adds to a head that holds the first `places` digits as a whole number.
-pub fn head_part(digit: Int, place: Int, places: Int) -> Int {
+// Returns what a digit adds to a head that holds the first `places` digits as a whole number. It
+// works for a prefix that ends at this place too.
+pub inline fn head_part(digit: Int, place: Int, places: Int) -> Int {
   if place <= places { digit << (digit_bits * (places - place)) } else { 0 }
 }
 

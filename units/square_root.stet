@@ -8,27 +8,41 @@
 // more, so that's 1/32 of a place. The estimate is right to 1 part in 2^14, which adds under 1/64.
 // So as in residual.stet, the error is under 1/4 of a place.
 
-import ../stream { Digit, Stream, digit_bits, radix }
+import ../node { Node }
+import ../problem { Problem }
+import ../stream { Digit, Stream, digit_bits, nearest, radix }
 import ./products { all_are_due, column, guard_places, head_part }
 import ./scaler { is_scaled }
 
 // x_weight is what one unit of x's newest digit adds to the residual. The estimate has the same
 // units as the head.
-pub type SquareRoot { x_weight: Int = 0, estimate: Int = 0, head: Int = 0, residual: Int = 0 }
+pub type SquareRoot { x_weight: Int, estimate: Int, head: Int = 0, residual: Int }
 
-pub fn SquareRoot.new() -> SquareRoot { SquareRoot {} }
+// Chooses a scale that makes the exponent even and the root's mantissa from 1/4 to 3/4, and takes
+// in the first digit.
+pub fn SquareRoot.start(x: Node, edit out: Node) -> SquareRoot fails Problem {
+  require is_scaled(x), x.prefix(1) > 0
+
+  scale = 2 - x.exponent.floor_mod(2)
+  out.start((x.exponent + scale) / 2, 0)
+  x_weight = 1 << (digit_bits * guard_places - scale)
+  three_places = (x.prefix(2) << (4 * digit_bits - scale)).isqrt()
+  SquareRoot {
+    x_weight,
+    estimate: head_part(three_places, 3, guard_places + 1),
+    residual: x.prefix(1) * x_weight,
+  }
+}
 
 // Gives digits until `out` has `count` of them or is exact.
 pub simd fn SquareRoot.run(edit self, x: Stream, edit out: Stream, count: Int) {
   claim out.continues(old out)
 
-  if not out.has(1) { @start(x, edit out) }
   while not out.has(count) {
     place = out.digits.size + 2
     @residual = @residual * radix + x.at(place) * @x_weight - column(out.digits, out.digits, place)
 
-    divisor = @estimate + @head
-    digit = (2 * @residual + divisor).floor_div(2 * divisor)
+    digit = nearest(@residual, @estimate + @head)
     part = head_part(digit, place - 1, guard_places + 1)
     @residual -= digit * (2 * @head + part)
     @head += part
@@ -37,17 +51,4 @@ pub simd fn SquareRoot.run(edit self, x: Stream, edit out: Stream, count: Int) {
       out.finish()
     }
   }
-}
-
-// Chooses a scale that makes the exponent even and the root's mantissa from 1/4 to 3/4, and takes
-// in the first digit.
-fn SquareRoot.start(edit self, x: Stream, edit out: Stream) {
-  require is_scaled(x), x.at(1) > 0
-
-  scale = 2 - x.exponent.floor_mod(2)
-  out.start((x.exponent + scale) / 2)
-  @x_weight = 1 << (digit_bits * guard_places - scale)
-  three_places = (x.first_two() << (4 * digit_bits - scale)).isqrt()
-  @estimate = head_part(three_places, 3, guard_places + 1)
-  @residual = x.at(1) * @x_weight
 }

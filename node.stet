@@ -1,0 +1,212 @@
+// What every number has, however few digits are asked of it.
+//
+// Most numbers only ever give their first few digits. So a node has room for those, which are its
+// *lead*, and needs no allocation. It keeps them as *prefixes*: prefix n is the first n digits as a
+// whole number, which is what an operation on so few digits multiplies or adds.
+
+import ./problem { Problem }
+import ./stream { Digit, Exponent, Stream, bits_to_hold, digit_bits, max_exponent, radix }
+
+// A node's position in its network. Operands always come before the nodes that use them.
+pub type Id = u32
+
+// A lead has this many digits.
+pub const lead_size = 6
+
+// A constant of up to this many bits fits in a node: all of its lead, and one more digit.
+pub const constant_bits = digit_bits * (lead_size + 1)
+
+// A staged node has handed its work over to the pipeline, which keeps its lead up to date.
+pub type Kind = constant | add | subtract | multiply | divide | sqrt | rescale | staged
+
+// Each unit has its own use for this, which says how it scaled its result.
+pub type Shift = u8 where it <= 54
+
+pub type Prefix = Int where -(1 << 48) < it < 1 << 48
+
+// The `end` of a number that isn't known to end within its lead.
+const open: u8 = 255
+
+// The fields are as narrow as they can be, since a simulation makes millions of nodes.
+pub type Node {
+  // This is chosen along with the first digit, and means nothing until then.
+  pub readonly exponent: Exponent = 0,
+  fifth: Fifth = 0,
+  fourth: Fourth = 0,
+  third: Third = 0,
+  second: Second = 0,
+  first: Digit = 0,
+  sixth_digit: Digit = 0,
+  // These are the operands. But a constant's x is its seventh digit plus 256, a staged node's x is
+  // its position in the pipeline, and a rescaling's y is how many digits it has to read to start.
+  pub readonly x: Id,
+  pub readonly y: Id,
+  pub readonly kind: Kind,
+  // How many of the lead's digits can be read, counting the zeros after an exact number's last.
+  pub readonly known: Known = 0,
+  // How many digits an exact number has.
+  end: u8 = open,
+  pub readonly shift: Shift = 0,
+}
+
+type Known = u8 where it <= 6
+type Second = i32 where -(1 << 16) < it < 1 << 16
+type Third = i32 where -(1 << 24) < it < 1 << 24
+type Fourth = Int where -(1 << 32) < it < 1 << 32
+type Fifth = Int where -(1 << 40) < it < 1 << 40
+
+pub inline fn Node.new(kind: Kind, x: Id, y: Id) -> Node { Node { kind, x, y } }
+
+// Zero has no digits and the lowest exponent, so that it never sets the scale of a sum or of a
+// comparison.
+pub fn Node.zero() -> Node {
+  Node { kind: :constant, x: radix, y: 0, exponent: -max_exponent, known: lead_size, end: 0 }
+}
+
+// Returns whole * 2^power, with a mantissa whose size is from 3/8 to 3/4.
+pub inline fn Node.of_binary(whole: Int, power: Int) -> Node {
+  require -(1 << (constant_bits - 1)) < whole < 1 << (constant_bits - 1)
+
+  if whole == 0 { return Node.zero() }
+  width = bits_to_hold(u64(whole.abs()))
+  seventh = whole << (constant_bits - width)
+  size = (width - whole.trailing_zeros()).ceil_div(digit_bits)
+  fifth = rounded(seventh, 2 * digit_bits)
+  sixth = rounded(seventh, digit_bits)
+  Node {
+    exponent: width + power,
+    first: Digit(rounded(seventh, 6 * digit_bits)),
+    second: Second(rounded(seventh, 5 * digit_bits)),
+    third: Third(rounded(seventh, 4 * digit_bits)),
+    fourth: rounded(seventh, 3 * digit_bits),
+    fifth,
+    sixth_digit: Digit(sixth - fifth * radix),
+    x: Id(seventh - sixth * radix + radix),
+    y: 0,
+    kind: :constant,
+    known: lead_size,
+    end: if size <= lead_size { u8(size) } else { open },
+  }
+}
+
+// Returns an exact number that's too long for a node. It still has to be staged.
+pub fn Node.of_stream(stream: Stream, exponent: Exponent) -> Node {
+  var node = Node { kind: :staged, x: 0, y: 0, exponent }
+  node.follow(stream)
+  node
+}
+
+// Returns value / 2^shift, rounded to the nearest whole number, and up from a half.
+pub inline fn rounded(value: Int, shift: Int) -> Int { (value + ((1 << shift) >> 1)) >> shift }
+
+// Returns the first `count` digits as a whole number, which is 0 for a count below 1.
+pub inline fn Node.prefix(self, count: Int) -> Prefix {
+  require count <= lead_size
+
+  match count {
+    1 => Int(@first)
+    2 => Int(@second)
+    3 => Int(@third)
+    4 => Int(@fourth)
+    5 => Int(@fifth)
+    6 => @fifth * radix + @sixth_digit
+    else => 0
+  }
+}
+
+// Returns a digit that the node holds, or one of the zeros on either side of them.
+pub inline fn Node.at(self, place: Int) -> Int {
+  if place <= lead_size {
+    @prefix(place) - @prefix(place - 1) * radix
+  } else if place == lead_size + 1 and @kind == :constant {
+    Int(@x) - radix
+  } else {
+    0
+  }
+}
+
+// Returns how many digits the node holds.
+pub fn Node.size(self) -> Int {
+  if @end != open { Int(@end) } else if @kind == :constant { lead_size + 1 } else { Int(@known) }
+}
+
+pub inline fn Node.has_started(self) -> Bool { @known > 0 }
+
+// Whether the lead shows that every digit after this place is 0.
+pub inline fn Node.ends_by(self, place: Int) -> Bool { Int(@end) <= min(place, lead_size) }
+
+// Whether it's the constant 0. A result that cancels to 0 has digits, so it doesn't count.
+pub inline fn Node.is_constant_zero(self) -> Bool { @end == 0 }
+
+// Whether the node holds every digit of an exact number.
+pub fn Node.is_whole(self) -> Bool { @end != open or @kind == :constant }
+
+pub inline fn Node.start(edit self, exponent: Int, shift: Int) fails Problem {
+  @exponent = Exponent.of(exponent) else fail :out_of_range
+  @shift = Shift(shift)
+}
+
+// Stores the prefixes after those that are known, up to `count`. It's written out so that where
+// count is a constant, each prefix gets straight-line code.
+pub inline fn Node.extend(edit self, count: Int, prefix: fn(Int) -> Int) {
+  require count <= lead_size
+
+  known = @known
+  if known < 1 { @first = Digit(prefix(1)) }
+  if count >= 2 and known < 2 { @second = Second(prefix(2)) }
+  if count >= 3 and known < 3 { @third = Third(prefix(3)) }
+  if count >= 4 and known < 4 { @fourth = prefix(4) }
+  if count >= 5 and known < 5 { @fifth = prefix(5) }
+  if count >= 6 and known < 6 { @sixth_digit = Digit(prefix(6) - @fifth * radix) }
+  @known = Known(count)
+}
+
+// Ends the number at the first prefix after `given` that's its exact value, if there is one.
+pub inline fn Node.end_if_exact(edit self, given: Int, is_exact: fn(Int, Prefix) -> Bool) {
+  for count in given + 1..=Int(@known) {
+    if is_exact(count, @prefix(count)) { return @finish(count) }
+  }
+}
+
+fn Node.finish(edit self, size: Int) {
+  whole = @prefix(size)
+  @extend(lead_size, count => whole << (digit_bits * (count - size)))
+  @end = u8(size)
+}
+
+pub fn Node.stage(edit self, position: u32) { (@kind, @x) = (:staged, position) }
+
+// Takes whatever a staged node's stream has added to its lead.
+pub fn Node.follow(edit self, stream: Stream) {
+  var prefixes = [0; lead_size + 1]
+  count = min(stream.digits.size, lead_size)
+  for place in 1..=count {
+    prefixes[place] = prefixes[place - 1] * radix + stream.at(place)
+  }
+
+  @extend(count, place => prefixes[place])
+  if stream.ends_by(lead_size) { @finish(count) }
+}
+
+// An exact number's lead is all known, and is padded with zeros.
+pub spec fn Node.is_valid(self) -> Bool {
+  (if @is_whole() { @known == lead_size })
+    and (if @end != open { @end <= lead_size and (@kind != :constant or @x == radix) })
+    and every place in Int(@end) + 1..=lead_size { @at(place) == 0 }
+}
+
+// Whether the lead has just what a staged node's stream says that it should.
+pub spec fn Node.matches(self, stream: Stream) -> Bool {
+  count = if stream.is_finished { lead_size } else { min(stream.digits.size, lead_size) }
+  @known == count
+    and @end == (if stream.ends_by(lead_size) { stream.digits.size } else { open })
+    and every place in 1..=count { @at(place) == stream.at(place) }
+}
+
+// Returns the digits that the node holds.
+pub fn Node.stream(self) -> Stream {
+  var stream = Stream()
+  for place in 1..=@size() { stream.push(Digit(@at(place))) }
+  if @is_whole() { stream.finish() }
+  stream
+}
