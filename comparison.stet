@@ -8,6 +8,14 @@ import ./units/alignment { Alignment }
 
 pub type Order = less | greater | undecided
 
+// Compares x with zero. Its first digit nearly always settles that.
+pub inline fn sign(edit numbers: Network, x: Id, limit: Int) -> Order fails Problem {
+  numbers.pull(x, 1)
+  first = numbers.node(x).prefix(1)
+  if first.abs() <= 1 { return compare(edit numbers, x, network.zero, limit) }
+  if first > 0 { :greater } else { :less }
+}
+
 // Adds up x - y a column at a time, until the total is more than the remaining digits could undo.
 pub fn compare(edit numbers: Network, x: Id, y: Id, limit: Int) -> Order fails Problem {
   tested claim numbers.continues(old numbers)

@@ -169,7 +169,7 @@ pub fn Calculator.compare(edit self, x: Number, y: Number, limit: Count) -> Orde
 
 // Compares x with zero.
 pub fn Calculator.sign(edit self, x: Number, limit: Count) -> Order fails Problem {
-  @compare(x, zero, limit)
+  comparison.sign(edit @network, x.id, limit)
 }
 
 // Returns the positions in xs of the numbers that may be the least, in order. The true least is

@@ -98,13 +98,80 @@ inline fn Network.has(self, id: Id, count: Int) -> Bool {
 }
 
 // Computes whichever of a node's first `count` digits it hasn't given yet.
-pub fn Network.pull(edit self, id: Id, count: Int) fails Problem {
+pub inline fn Network.pull(edit self, id: Id, count: Int) fails Problem {
   tested claim @continues(old self)
   tested claim if (old self).is_valid() and (old self).has(id, count) {
     succeeds and identical(self, old self)
   }
 
   if @has(id, count) { return }
+  match count {
+    1 => @pull_lead<1>(id)
+    2 => @pull_lead<2>(id)
+    3 => @pull_lead<3>(id)
+    4 => @pull_lead<4>(id)
+    5 => @pull_lead<5>(id)
+    else => @pull_far(id, count)
+  }
+}
+
+// Meets a small demand within the nodes, if it can. Each count has its own copy of the functions
+// that do this, which have no loops, and call the next count's. So the recursion is never deeper
+// than a lead is long.
+inline fn Network.pull_lead<count>(edit self, id: Id) fails Problem {
+  node = @nodes[id]
+  if node.known >= count { return }
+  if count > adder.max_lead {
+    @pull_far(id, count)
+  } else if node.kind is :add | :subtract {
+    earlier = @nodes[..id]
+    if earlier[node.x].known > count and earlier[node.y].known > count {
+      @run(id, (edit out, x, y) => adder.lead<count>(x, y, edit out))
+    } else {
+      @pull_sum<count>(id)
+    }
+  } else if count <= multiplier.max_lead and node.kind == :multiply {
+    @pull_product<count>(id)
+  } else if count <= divider.max_lead and node.kind == :divide {
+    @pull_quotient<count>(id)
+  } else {
+    @pull_far(id, count)
+  }
+}
+
+simd fn Network.pull_sum<count>(edit self, id: Id) fails Problem {
+  (left, right) = (@nodes[id].x, @nodes[id].y)
+  @pull_term<count + delay>(left, right)
+  @pull_term<count + delay>(right, left)
+  @run(id, (edit out, x, y) => adder.lead<count>(x, y, edit out))
+}
+
+// Pulls the digits of a node that fall in the first columns of its sum with another.
+inline fn Network.pull_term<columns>(edit self, id: Id, other: Id) fails Problem {
+  count = @aligned_count(id, other, columns)
+  if count == columns {
+    @pull_lead<columns>(id)
+  } else if @nodes[id].known < count {
+    @pull_far(id, count)
+  }
+}
+
+simd fn Network.pull_product<count>(edit self, id: Id) fails Problem {
+  (left, right) = (@nodes[id].x, @nodes[id].y)
+  @pull_lead<count + delay>(left)
+  @pull_lead<count + delay>(right)
+  @run(id, (edit out, x, y) => multiplier.lead<count>(x, y, edit out))
+}
+
+fn Network.pull_quotient<count>(edit self, id: Id) fails Problem {
+  (left, right) = (@nodes[id].x, @nodes[id].y)
+  @pull_lead<count + delay>(left)
+  @pull_lead<count + delay>(right)
+  @run(id, (edit out, x, y) => divider.lead<count>(x, y, edit out))
+}
+
+// Meets any demand, with the pipeline's help.
+fn Network.pull_far(edit self, id: Id, count: Int) fails Problem {
   @unstarted.clear()  // A pull that failed leaves its demands behind.
   var demand = Demand { id, count }
   loop {
@@ -159,10 +226,9 @@ inline fn Network.aligned_count(self, id: Id, other: Id, columns: Int) -> Int {
 fn Network.start(edit self, id: Id) fails Problem {
   (x, y) = (@nodes[id].x, @nodes[id].y)
   match @nodes[id].kind {
-    :add => @run(id, (edit out, a, b) => adder.lead(a, b, 1, edit out, 1))
-    :subtract => @run(id, (edit out, a, b) => adder.lead(a, b, -1, edit out, 1))
-    :multiply => @run(id, (edit out, a, b) => multiplier.lead(a, b, edit out, 1))
-    :divide => @run(id, (edit out, a, b) => divider.lead(a, b, edit out, 1))
+    :add | :subtract => @run(id, (edit out, a, b) => adder.lead<1>(a, b, edit out))
+    :multiply => @run(id, (edit out, a, b) => multiplier.lead<1>(a, b, edit out))
+    :divide => @run(id, (edit out, a, b) => divider.lead<1>(a, b, edit out))
     :sqrt => {
       @stage(x)
       radicand = @nodes[x]
@@ -224,8 +290,7 @@ fn resume(node: Node, x: Node, y: Node) -> (Unit, Needs) {
   match node.kind {
     :add | :subtract => {
       // Only the pipeline's second operand can lag, so that has to be the smaller.
-      sign = if node.kind == :add { 1 } else { -1 }
-      (left, right) = (Alignment(x, y), Alignment(y, x, sign))
+      (left, right) = (Alignment(x, y), Alignment(y, x, adder.sign(node)))
       if left.skip > 0 {
         (:add(Adder(y, right, x, left, node)), Needs { x: y.x, y: x.x, y_ahead: delay - left.skip })
       } else {

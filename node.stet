@@ -22,8 +22,6 @@ pub type Kind = constant | add | subtract | multiply | divide | sqrt | rescale |
 // Each unit has its own use for this, which says how it scaled its result.
 pub type Shift = u8 where it <= 54
 
-pub type Prefix = Int where -(1 << 48) < it < 1 << 48
-
 // The `end` of a number that isn't known to end within its lead.
 const open: u8 = 255
 
@@ -31,12 +29,12 @@ const open: u8 = 255
 pub type Node {
   // This is chosen along with the first digit, and means nothing until then.
   pub readonly exponent: Exponent = 0,
-  fifth: Fifth = 0,
-  fourth: Fourth = 0,
-  third: Third = 0,
-  second: Second = 0,
-  first: Digit = 0,
-  sixth_digit: Digit = 0,
+  fifth: Wide = 0,
+  fourth: Wide = 0,
+  third: i32 = 0,
+  second: i32 = 0,
+  first: i16 = 0,
+  sixth_digit: i16 = 0,
   // These are the operands. But a constant's x is its seventh digit plus 256, a staged node's x is
   // its position in the pipeline, and a rescaling's y is how many digits it has to read to start.
   pub readonly x: Id,
@@ -50,10 +48,7 @@ pub type Node {
 }
 
 type Known = u8 where it <= 6
-type Second = i32 where -(1 << 16) < it < 1 << 16
-type Third = i32 where -(1 << 24) < it < 1 << 24
-type Fourth = Int where -(1 << 32) < it < 1 << 32
-type Fifth = Int where -(1 << 40) < it < 1 << 40
+type Wide = Int where -(1 << 40) < it < 1 << 40
 
 pub inline fn Node.new(kind: Kind, x: Id, y: Id) -> Node { Node { kind, x, y } }
 
@@ -75,12 +70,12 @@ pub inline fn Node.of_binary(whole: Int, power: Int) -> Node {
   sixth = rounded(seventh, digit_bits)
   Node {
     exponent: width + power,
-    first: Digit(rounded(seventh, 6 * digit_bits)),
-    second: Second(rounded(seventh, 5 * digit_bits)),
-    third: Third(rounded(seventh, 4 * digit_bits)),
+    first: i16(rounded(seventh, 6 * digit_bits)),
+    second: i32(rounded(seventh, 5 * digit_bits)),
+    third: i32(rounded(seventh, 4 * digit_bits)),
     fourth: rounded(seventh, 3 * digit_bits),
     fifth,
-    sixth_digit: Digit(sixth - fifth * radix),
+    sixth_digit: i16(sixth - fifth * radix),
     x: Id(seventh - sixth * radix + radix),
     y: 0,
     kind: :constant,
@@ -100,7 +95,7 @@ pub fn Node.of_stream(stream: Stream, exponent: Exponent) -> Node {
 pub inline fn rounded(value: Int, shift: Int) -> Int { (value + ((1 << shift) >> 1)) >> shift }
 
 // Returns the first `count` digits as a whole number, which is 0 for a count below 1.
-pub inline fn Node.prefix(self, count: Int) -> Prefix {
+pub inline fn Node.prefix(self, count: Int) -> Int {
   require count <= lead_size
 
   match count {
@@ -146,23 +141,22 @@ pub inline fn Node.start(edit self, exponent: Int, shift: Int) fails Problem {
   @shift = Shift(shift)
 }
 
-// Stores the prefixes after those that are known, up to `count`. It's written out so that where
+// Stores the prefixes after the first `known`, up to `count`. It's written out so that where
 // count is a constant, each prefix gets straight-line code.
-pub inline fn Node.extend(edit self, count: Int, prefix: fn(Int) -> Int) {
+pub inline fn Node.extend(edit self, known: Int, count: Int, prefix: fn(Int) -> Int) {
   require count <= lead_size
 
-  known = @known
-  if known < 1 { @first = Digit(prefix(1)) }
-  if count >= 2 and known < 2 { @second = Second(prefix(2)) }
-  if count >= 3 and known < 3 { @third = Third(prefix(3)) }
+  if known < 1 { @first = i16(prefix(1)) }
+  if count >= 2 and known < 2 { @second = i32(prefix(2)) }
+  if count >= 3 and known < 3 { @third = i32(prefix(3)) }
   if count >= 4 and known < 4 { @fourth = prefix(4) }
   if count >= 5 and known < 5 { @fifth = prefix(5) }
-  if count >= 6 and known < 6 { @sixth_digit = Digit(prefix(6) - @fifth * radix) }
+  if count >= 6 and known < 6 { @sixth_digit = i16(prefix(6) - @fifth * radix) }
   @known = Known(count)
 }
 
 // Ends the number at the first prefix after `given` that's its exact value, if there is one.
-pub inline fn Node.end_if_exact(edit self, given: Int, is_exact: fn(Int, Prefix) -> Bool) {
+pub inline fn Node.end_if_exact(edit self, given: Int, is_exact: fn(Int, Int) -> Bool) {
   for count in given + 1..=Int(@known) {
     if is_exact(count, @prefix(count)) { return @finish(count) }
   }
@@ -170,7 +164,7 @@ pub inline fn Node.end_if_exact(edit self, given: Int, is_exact: fn(Int, Prefix)
 
 fn Node.finish(edit self, size: Int) {
   whole = @prefix(size)
-  @extend(lead_size, count => whole << (digit_bits * (count - size)))
+  @extend(size, lead_size, count => whole << (digit_bits * (count - size)))
   @end = u8(size)
 }
 
@@ -184,7 +178,7 @@ pub fn Node.follow(edit self, stream: Stream) {
     prefixes[place] = prefixes[place - 1] * radix + stream.at(place)
   }
 
-  @extend(count, place => prefixes[place])
+  @extend(@known, count, place => prefixes[place])
   if stream.ends_by(lead_size) { @finish(count) }
 }
 

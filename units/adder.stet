@@ -1,5 +1,6 @@
 // Adds or subtracts. Digit n needs n + 1 columns of the operands, and takes constant time.
 
+import hint
 import ../node { Node, lead_size, rounded }
 import ../problem { Problem }
 import ../stream { Stream, digit_bits }
@@ -9,22 +10,32 @@ import ./residual { Residual, choose_shift }
 // The most digits that the operands' leads are enough for.
 pub const max_lead = lead_size - 1
 
-// Extends out's lead to `count` digits, and returns how many it computed. `sign` is 1 to add y, and
-// -1 to subtract it. Each prefix is the total of one more column, rounded.
-pub inline fn lead(x: Node, y: Node, sign: Int, edit out: Node, count: Int) -> Int fails Problem {
-  require 1 <= count <= max_lead
+// The shifts that choose_shift can come to, for a sum.
+type Shift = Int where error_bits + 2 <= it <= 2 * digit_bits + 2
 
-  (left, right) = (Alignment(x, y), Alignment(y, x, sign))
-  given = Int(out.known)
-  if given == 0 {
-    shift = choose_shift(left.total(x, 2) + right.total(y, 2), error_bits)
-    out.start(max(x.exponent, y.exponent) + shift - 2 * digit_bits, shift)
+// Extends out's lead to `count` digits, and returns how many it computed. It has straight-line code
+// for the usual case, where the operands are of like size and the sum can't be exact yet.
+pub simd fn lead<count>(x: Node, y: Node, edit out: Node) -> Int fails Problem {
+  top = max(x.exponent, y.exponent)
+  (x_lower, y_lower) = (top - x.exponent, top - y.exponent)
+  if x_lower + y_lower >= digit_bits or (x.ends_by(count + 1) and y.ends_by(count + 1)) {
+    return any_lead(x, y, edit out, count)
   }
 
-  shift = Int(out.shift)
-  out.extend(count, size => rounded(left.total(x, size + 1) + right.total(y, size + 1), shift))
-  if not (x.ends_by(count + 1) and y.ends_by(count + 1)) { return count - given }
+  given = Int(out.known)
+  extend(x, Alignment.near(x_lower), y, Alignment.near(y_lower, sign(out)), edit out, count)
+  count - given
+}
 
+fn any_lead(x: Node, y: Node, edit out: Node, count: Int) -> Int fails Problem {
+  require 1 <= count <= max_lead
+
+  hint.no_inline()
+
+  (left, right) = (Alignment(x, y), Alignment(y, x, sign(out)))
+  given = Int(out.known)
+  extend(x, left, y, right, edit out, count)
+  shift = out.shift
   out.end_if_exact(given, (size, prefix) => {
     x.ends_by(left.places(size + 1))
       and y.ends_by(right.places(size + 1))
@@ -32,6 +43,28 @@ pub inline fn lead(x: Node, y: Node, sign: Int, edit out: Node, count: Int) -> I
   })
 
   out.size() - given
+}
+
+// Each prefix is the total of one more column, rounded.
+inline fn extend(x: Node, left: Alignment, y: Node, right: Alignment, edit out: Node, count: Int)
+    fails Problem {
+  if out.has_started() {
+    shift = Shift(out.shift)
+    out.extend(
+      out.known,
+      count,
+      size => rounded(left.total(x, size + 1) + right.total(y, size + 1), shift),
+    )
+  } else {
+    shift = Shift(choose_shift(left.total(x, 2) + right.total(y, 2), error_bits))
+    out.start(max(x.exponent, y.exponent) + shift - 2 * digit_bits, shift)
+    out.extend(0, count, size => rounded(left.total(x, size + 1) + right.total(y, size + 1), shift))
+  }
+}
+
+// Returns what the second operand is multiplied by.
+pub inline fn sign(out: Node) -> Int {
+  if out.kind == :add { 1 } else { -1 }
 }
 
 pub type Adder { residual: Residual, x_weight: Weight, y_weight: Weight }

@@ -12,7 +12,7 @@ pub const error_bits = digit_bits + 1
 pub data Alignment { skip: Skip, weight: Weight }
 
 pub type Skip = Int where 0 <= it <= 1 << 58
-pub type Weight = i16 where -256 <= it <= 256
+pub type Weight = Int where -256 <= it <= 256
 
 pub inline fn Alignment.new(number: Node, other: Node, sign: Int = 1) -> Alignment {
   lower_by = max(other.exponent - number.exponent, 0)
@@ -20,6 +20,13 @@ pub inline fn Alignment.new(number: Node, other: Node, sign: Int = 1) -> Alignme
     skip: lower_by / digit_bits,
     weight: Weight(sign * (radix >> (lower_by % digit_bits))),
   }
+}
+
+// For a number whose exponent is less than a digit's bits below the other's.
+pub inline fn Alignment.near(lower_by: Int, sign: Int = 1) -> Alignment {
+  require 0 <= lower_by < digit_bits
+
+  Alignment { skip: 0, weight: sign * (radix >> lower_by) }
 }
 
 // Returns the number's share of the first columns, in the units of the last of them.

@@ -7,6 +7,7 @@
 // least 2^46, so that's 10/64 of a place. The head is right to 1 part in 2^14, which adds under
 // 1/64. So as in residual.stet, the error is under 1/4 of a place.
 
+import hint
 import ../node { Node }
 import ../problem { Problem }
 import ../stream { Digit, Stream, bits_to_hold, digit_bits, nearest, radix }
@@ -20,8 +21,8 @@ const least_scale = -3
 pub const max_lead = 3
 
 // Extends out's lead to `count` digits, and returns how many it computed.
-pub inline fn lead(x: Node, y: Node, edit out: Node, count: Int) -> Int fails Problem {
-  require 1 <= count <= max_lead, is_scaled(y)
+pub simd fn lead<count>(x: Node, y: Node, edit out: Node) -> Int fails Problem {
+  require is_scaled(y)
 
   given = Int(out.known)
   if given == 0 {
@@ -33,9 +34,16 @@ pub inline fn lead(x: Node, y: Node, edit out: Node, count: Int) -> Int fails Pr
   }
 
   shift = Int(out.shift)
-  out.extend(count, size => nearest(dividend(x, size, shift), y.prefix(size + 1)))
-  if not (x.ends_by(count + 1) and y.ends_by(count + 1)) { return count - given }
+  out.extend(given, count, size => nearest(dividend(x, size, shift), y.prefix(size + 1)))
+  if x.ends_by(count + 1) and y.ends_by(count + 1) { return end_if_exact(x, y, edit out, given) }
+  count - given
+}
 
+// Returns how many digits there are after the first `given`.
+fn end_if_exact(x: Node, y: Node, edit out: Node, given: Int) -> Int {
+  hint.no_inline()
+
+  shift = out.shift
   out.end_if_exact(given, (size, prefix) => {
     x.ends_by(size + 1)
       and y.ends_by(size + 1)

@@ -1,5 +1,6 @@
 // Multiplies. Digit n needs n + 1 digits of each operand, and takes time in proportion to n.
 
+import hint
 import ../node { Node, rounded }
 import ../problem { Problem }
 import ../stream { Stream, digit_bits }
@@ -13,21 +14,42 @@ const error_bits = digit_bits * guard_places + 2
 // No product of digits is put off this early, so each prefix is a product of two prefixes, rounded.
 pub const max_lead = guard_places - 1
 
-// Extends out's lead to `count` digits, and returns how many it computed.
-pub inline fn lead(x: Node, y: Node, edit out: Node, count: Int) -> Int fails Problem {
-  require 1 <= count <= max_lead
+// The shifts that choose_shift can come to, for a product.
+type Shift = Int where error_bits + 2 <= it <= error_bits + 7
 
+// Extends out's lead to `count` digits, and returns how many it computed.
+pub simd fn lead<count>(x: Node, y: Node, edit out: Node) -> Int fails Problem {
   given = Int(out.known)
-  if given == 0 {
-    shift = choose_shift(Int(total(x, y, 2)), error_bits)
+  if given > 0 {
+    shift = Shift(out.shift)
+    out.extend(given, count, size => product(x, y, size, shift))
+  } else {
+    shift = Shift(
+      choose_shift((x.prefix(2) * y.prefix(2)) << (digit_bits * (guard_places - 2)), error_bits)
+    )
     out.start(x.exponent + y.exponent + shift - digit_bits * (guard_places + 1), shift)
+    out.extend(0, count, size => product(x, y, size, shift))
   }
 
-  // The low bits are too far down to affect the rounding, and the rest fit in an Int.
-  shift = Int(out.shift)
-  out.extend(count, size => rounded(Int(total(x, y, size + 1) >> 32), shift - 32))
-  if not (x.ends_by(count + 1) and y.ends_by(count + 1)) { return count - given }
+  if x.ends_by(count + 1) and y.ends_by(count + 1) { return end_if_exact(x, y, edit out, given) }
+  count - given
+}
 
+// Returns total(x, y, size + 1) / 2^shift, rounded, in the fewest bits that will do.
+inline fn product(x: Node, y: Node, size: Int, shift: Shift) -> Int {
+  dropped = shift - digit_bits * (max_lead - size)
+  if size < 3 {
+    return rounded(x.prefix(size + 1) * y.prefix(size + 1), dropped)
+  }
+
+  rounded(Int((i128(x.prefix(size + 1)) * y.prefix(size + 1)) >> 32), dropped - 32)
+}
+
+// Returns how many digits there are after the first `given`.
+fn end_if_exact(x: Node, y: Node, edit out: Node, given: Int) -> Int {
+  hint.no_inline()
+
+  shift = out.shift
   out.end_if_exact(given, (size, prefix) => {
     x.ends_by(size + 1) and y.ends_by(size + 1) and total(x, y, size + 1) == i128(prefix) << shift
   })
