@@ -10,7 +10,7 @@ pub type Order = less | greater | undecided
 
 // Compares x with zero. Its first digit nearly always settles that.
 pub inline fn sign(edit numbers: Network, x: Id, limit: Int) -> Order fails Problem {
-  numbers.pull(x, 1)
+  numbers.start(x)
   first = numbers.node(x).prefix(1)
   if first.abs() <= 1 { return compare(edit numbers, x, network.zero, limit) }
   if first > 0 { :greater } else { :less }
@@ -21,8 +21,8 @@ pub fn compare(edit numbers: Network, x: Id, y: Id, limit: Int) -> Order fails P
   tested claim numbers.continues(old numbers)
 
   if x == y { return :undecided }
-  numbers.pull(x, 1)
-  numbers.pull(y, 1)
+  numbers.start(x)
+  numbers.start(y)
   left = Alignment(numbers.node(x), numbers.node(y))
   right = Alignment(numbers.node(y), numbers.node(x))
   var gap = 0

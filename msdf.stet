@@ -79,17 +79,17 @@ pub fn Calculator.from_digits(edit self, take digits: List<Digit>, exponent: Exp
   Number { id: @network.insert_digits(digits, exponent) }
 }
 
-pub fn Calculator.add(edit self, x: Number, y: Number) -> Number {
+pub inline fn Calculator.add(edit self, x: Number, y: Number) -> Number {
   if @is_constant_zero(y) { x } else { @operation(:add, x.id, y.id) }
 }
 
-pub fn Calculator.subtract(edit self, x: Number, y: Number) -> Number {
+pub inline fn Calculator.subtract(edit self, x: Number, y: Number) -> Number {
   if @is_constant_zero(y) { x } else { @operation(:subtract, x.id, y.id) }
 }
 
 pub fn Calculator.negate(edit self, x: Number) -> Number { @subtract(zero, x) }
 
-pub fn Calculator.multiply(edit self, x: Number, y: Number) -> Number {
+pub inline fn Calculator.multiply(edit self, x: Number, y: Number) -> Number {
   if @is_constant_zero(x) or @is_constant_zero(y) { return zero }
   @operation(:multiply, x.id, y.id)
 }
@@ -168,7 +168,7 @@ pub fn Calculator.compare(edit self, x: Number, y: Number, limit: Count) -> Orde
 }
 
 // Compares x with zero.
-pub fn Calculator.sign(edit self, x: Number, limit: Count) -> Order fails Problem {
+pub inline fn Calculator.sign(edit self, x: Number, limit: Count) -> Order fails Problem {
   comparison.sign(edit @network, x.id, limit)
 }
 
@@ -183,7 +183,7 @@ pub fn Calculator.least(edit self, xs: [Number], limit: Count) -> List<Int> fail
 pub fn Calculator.digits_known(self, x: Number) -> Int { @network.size(x.id) }
 
 // Returns how many digits all the operations have computed so far. Constants aren't counted.
-pub fn Calculator.digits_computed(self) -> Int { @network.digits_computed }
+pub fn Calculator.digits_computed(self) -> Int { @network.digits_computed() }
 
 inline fn Calculator.operation(edit self, kind: Kind, x: Id, y: Id) -> Number {
   Number { id: @network.insert(Node(kind, x, y)) }

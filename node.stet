@@ -4,6 +4,7 @@
 // *lead*, and needs no allocation. It keeps them as *prefixes*: prefix n is the first n digits as a
 // whole number, which is what an operation on so few digits multiplies or adds.
 
+import hint
 import ./problem { Problem }
 import ./stream { Digit, Exponent, Stream, bits_to_hold, digit_bits, max_exponent, radix }
 
@@ -17,7 +18,7 @@ pub const lead_size = 6
 pub const constant_bits = digit_bits * (lead_size + 1)
 
 // A staged node has handed its work over to the pipeline, which keeps its lead up to date.
-pub type Kind = constant | add | subtract | multiply | divide | sqrt | rescale | staged
+pub type Kind = add | subtract | multiply | divide | sqrt | rescale | constant | staged
 
 // Each unit has its own use for this, which says how it scaled its result.
 pub type Shift = u8 where it <= 54
@@ -92,7 +93,7 @@ pub fn Node.of_stream(stream: Stream, exponent: Exponent) -> Node {
 }
 
 // Returns value / 2^shift, rounded to the nearest whole number, and up from a half.
-pub inline fn rounded(value: Int, shift: Int) -> Int { (value + ((1 << shift) >> 1)) >> shift }
+pub inline fn rounded(value: Int, shift: Int) -> Int { (value + (1 << (shift - 1))) >> shift }
 
 // Returns the first `count` digits as a whole number, which is 0 for a count below 1.
 pub inline fn Node.prefix(self, count: Int) -> Int {
@@ -125,6 +126,8 @@ pub fn Node.size(self) -> Int {
   if @end != open { Int(@end) } else if @kind == :constant { lead_size + 1 } else { Int(@known) }
 }
 
+pub inline fn Node.is_sum(self) -> Bool { Int(@kind) <= Int(Kind.subtract) }
+
 pub inline fn Node.has_started(self) -> Bool { @known > 0 }
 
 // Whether the lead shows that every digit after this place is 0.
@@ -137,7 +140,14 @@ pub inline fn Node.is_constant_zero(self) -> Bool { @end == 0 }
 pub fn Node.is_whole(self) -> Bool { @end != open or @kind == :constant }
 
 pub inline fn Node.start(edit self, exponent: Int, shift: Int) fails Problem {
-  @exponent = Exponent.of(exponent) else fail :out_of_range
+  // The first test is only a cheaper way to pass the second, since its limits fit in an
+  // instruction.
+  if not (-(1 << 30) <= exponent < 1 << 30) {
+    hint.cold_path()
+    if not (-max_exponent <= exponent <= max_exponent) { fail :out_of_range }
+  }
+
+  @exponent = exponent
   @shift = Shift(shift)
 }
 

@@ -3,15 +3,17 @@
 // quick.
 
 import ./node { Node, lead_size }
+import ./problem { Problem }
 import ./schedule { Id, Needs, Schedule, delay }
 import ./stream { Stream }
 import ./units/adder { Adder }
+import ./units/alignment { Alignment }
 import ./units/divider { Divider }
 import ./units/multiplier { Multiplier }
 import ./units/scaler { Scaler }
 import ./units/square_root { SquareRoot }
 
-pub type Unit =
+type Unit =
   | exact
   | add(Adder)
   | multiply(Multiplier)
@@ -21,27 +23,17 @@ pub type Unit =
 
 type Stage { stream: Stream, unit: Unit, node: node.Id }
 
-pub type Pipeline { stages: List<Stage> = [], schedule: Schedule = Schedule() }
+pub type Pipeline {
+  stages: List<Stage> = [],
+  schedule: Schedule = Schedule(),
+  // The nodes that are waiting for their operands to be staged, in place of recursion.
+  waiting: List<node.Id> = [],
+}
 
 // Stage 0 has no operands, so it's exact. It stands in for a missing operand.
-pub const no_operand: Id = 0
+const no_operand: Id = 0
 
 pub fn Pipeline.new() -> Pipeline { Pipeline {} }
-
-// Adds a stage that carries on from the digits in `stream`, and returns its position.
-pub fn Pipeline.insert(
-  edit self,
-  node: node.Id,
-  take stream: Stream,
-  unit: Unit,
-  needs: Needs,
-) -> Id {
-  id = Id(@stages.size)
-  @schedule.add(needs, stream.digits.size)
-  if stream.is_finished { @schedule.finish(id) }
-  @stages.push(Stage { stream, unit, node })
-  id
-}
 
 pub fn Pipeline.size(self) -> Int { @stages.size }
 
@@ -52,10 +44,93 @@ pub spec fn Pipeline.serves(self, id: Id, node: node.Id) -> Bool {
   id < @stages.size and @stages[id].node == node
 }
 
-// Computes whichever of a stage's first `count` digits it hasn't given yet, and returns how many
-// digits that took in all.
-pub simd fn Pipeline.pull(edit self, id: Id, count: Int, edit nodes: [Node]) -> Int {
-  @schedule.plan(id, count)
+// Stages a number whose digits are all in `stream`.
+pub fn Pipeline.add_exact(edit self, edit number: Node, id: node.Id, take stream: Stream) {
+  @add(edit number, id, stream, :exact, Needs { x: no_operand, y: no_operand })
+}
+
+// A root has no lead of its own, so it's staged from the start.
+pub fn Pipeline.start_root(edit self, edit nodes: [Node], id: node.Id) fails Problem {
+  @stage(edit nodes, nodes[id].x)
+  x = nodes[nodes[id].x]
+  unit = SquareRoot.start(x, edit nodes[id])
+  @add(edit nodes[id], id, Stream(), :sqrt(unit), Needs { x: x.x, y: no_operand })
+}
+
+// So is a rescaling.
+pub fn Pipeline.start_rescaling(edit self, edit nodes: [Node], id: node.Id) fails Problem {
+  @stage(edit nodes, nodes[id].x)
+  (x, places) = (nodes[nodes[id].x], Int(nodes[id].y))
+  unit = Scaler.start(x, @stream(x.x), places, edit nodes[id])
+  @add(edit nodes[id], id, Stream(), :rescale(unit), Needs {
+    x: no_operand,
+    y: x.x,
+    y_ahead: places - 1,
+  })
+}
+
+// Takes over a started node, after all that it still depends on.
+fn Pipeline.stage(edit self, edit nodes: [Node], id: node.Id) {
+  if nodes[id].kind == :staged { return }
+  var next = id
+  loop {
+    (x, y) = (nodes[next].x, nodes[next].y)
+    if nodes[next].is_whole() {
+      stream = nodes[next].stream()
+      @add_exact(edit nodes[next], next, stream)
+    } else if nodes[x].kind != :staged or nodes[y].kind != :staged {
+      @waiting.push(next)
+      next = if nodes[x].kind != :staged { x } else { y }
+      continue
+    } else {
+      (unit, needs) = resume(nodes[next], nodes[x], nodes[y])
+      stream = nodes[next].stream()
+      @add(edit nodes[next], next, stream, unit, needs)
+    }
+
+    next = @waiting.pop() else return
+  }
+}
+
+// Returns the unit that carries on from a node's lead, and what it needs of the staged operands.
+fn resume(out: Node, x: Node, y: Node) -> (Unit, Needs) {
+  match out.kind {
+    :add | :subtract => {
+      // Only the pipeline's second operand can lag, so that has to be the smaller.
+      (left, right) = (Alignment(x, y), Alignment(y, x, adder.sign(out)))
+      if left.skip > 0 {
+        (:add(Adder(y, right, x, left, out)), Needs { x: y.x, y: x.x, y_ahead: delay - left.skip })
+      } else {
+        (:add(Adder(x, left, y, right, out)), Needs { x: x.x, y: y.x, y_ahead: delay - right.skip })
+      }
+    }
+    :multiply => (:multiply(Multiplier(x, y, out)), Needs { x: x.x, y: y.x })
+    :divide => (:divide(Divider(x, y, out)), Needs { x: x.x, y: y.x })
+    :constant | :sqrt | :rescale | :staged => panic("these never stop partway through a lead")
+  }
+}
+
+// Adds a stage that carries on from the digits in `stream`.
+inline fn Pipeline.add(
+  edit self,
+  edit number: Node,
+  id: node.Id,
+  take stream: Stream,
+  unit: Unit,
+  needs: Needs,
+) {
+  position = Id(@stages.size)
+  @schedule.add(needs, stream.digits.size)
+  if stream.is_finished { @schedule.finish(position) }
+  @stages.push(Stage { stream, unit, node: id })
+  number.stage(position)
+}
+
+// Computes whichever of a started node's first `count` digits it hasn't given yet, and returns how
+// many digits that took in all.
+pub simd fn Pipeline.pull(edit self, edit nodes: [Node], id: node.Id, count: Int) -> Int {
+  @stage(edit nodes, id)
+  @schedule.plan(nodes[id].x, count)
   var computed = 0
   for at in reverse 0..@schedule.due.size {
     next = @schedule.due[at]

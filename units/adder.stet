@@ -15,26 +15,25 @@ type Shift = Int where error_bits + 2 <= it <= 2 * digit_bits + 2
 
 // Extends out's lead to `count` digits, and returns how many it computed. It has straight-line code
 // for the usual case, where the operands are of like size and the sum can't be exact yet.
-pub simd fn lead<count>(x: Node, y: Node, edit out: Node) -> Int fails Problem {
+pub inline fn lead<count>(x: Node, y: Node, edit out: Node) -> Int fails Problem {
   top = max(x.exponent, y.exponent)
   (x_lower, y_lower) = (top - x.exponent, top - y.exponent)
   if x_lower + y_lower >= digit_bits or (x.ends_by(count + 1) and y.ends_by(count + 1)) {
-    return any_lead(x, y, edit out, count)
+    hint.cold_path()
+    return any_lead<count>(x, y, edit out)
   }
 
-  given = Int(out.known)
   extend(x, Alignment.near(x_lower), y, Alignment.near(y_lower, sign(out)), edit out, count)
-  count - given
 }
 
-fn any_lead(x: Node, y: Node, edit out: Node, count: Int) -> Int fails Problem {
-  require 1 <= count <= max_lead
-
+simd fn any_lead<count>(x: Node, y: Node, edit out: Node) -> Int fails Problem {
   hint.no_inline()
 
   (left, right) = (Alignment(x, y), Alignment(y, x, sign(out)))
   given = Int(out.known)
-  extend(x, left, y, right, edit out, count)
+  _ = extend(x, left, y, right, edit out, count)
+  if not (x.ends_by(count + 1) and y.ends_by(count + 1)) { return count - given }
+
   shift = out.shift
   out.end_if_exact(given, (size, prefix) => {
     x.ends_by(left.places(size + 1))
@@ -45,26 +44,37 @@ fn any_lead(x: Node, y: Node, edit out: Node, count: Int) -> Int fails Problem {
   out.size() - given
 }
 
-// Each prefix is the total of one more column, rounded.
-inline fn extend(x: Node, left: Alignment, y: Node, right: Alignment, edit out: Node, count: Int)
-    fails Problem {
-  if out.has_started() {
+// Each prefix is the total of one more column, rounded. Returns how many it stored.
+inline fn extend(
+  x: Node,
+  left: Alignment,
+  y: Node,
+  right: Alignment,
+  edit out: Node,
+  count: Int,
+) -> Int fails Problem {
+  given = Int(out.known)
+  if given > 0 {
     shift = Shift(out.shift)
     out.extend(
-      out.known,
+      given,
       count,
       size => rounded(left.total(x, size + 1) + right.total(y, size + 1), shift),
     )
+    count - given
   } else {
     shift = Shift(choose_shift(left.total(x, 2) + right.total(y, 2), error_bits))
     out.start(max(x.exponent, y.exponent) + shift - 2 * digit_bits, shift)
     out.extend(0, count, size => rounded(left.total(x, size + 1) + right.total(y, size + 1), shift))
+    count
   }
 }
 
 // Returns what the second operand is multiplied by.
 pub inline fn sign(out: Node) -> Int {
-  if out.kind == :add { 1 } else { -1 }
+  require out.is_sum()
+
+  1 - 2 * Int(out.kind)
 }
 
 pub type Adder { residual: Residual, x_weight: Weight, y_weight: Weight }

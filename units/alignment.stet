@@ -26,7 +26,7 @@ pub inline fn Alignment.new(number: Node, other: Node, sign: Int = 1) -> Alignme
 pub inline fn Alignment.near(lower_by: Int, sign: Int = 1) -> Alignment {
   require 0 <= lower_by < digit_bits
 
-  Alignment { skip: 0, weight: sign * (radix >> lower_by) }
+  Alignment { skip: 0, weight: (sign * radix) >> lower_by }
 }
 
 // Returns the number's share of the first columns, in the units of the last of them.

@@ -21,7 +21,7 @@ const least_scale = -3
 pub const max_lead = 3
 
 // Extends out's lead to `count` digits, and returns how many it computed.
-pub simd fn lead<count>(x: Node, y: Node, edit out: Node) -> Int fails Problem {
+pub inline fn lead<count>(x: Node, y: Node, edit out: Node) -> Int fails Problem {
   require is_scaled(y)
 
   given = Int(out.known)

@@ -18,15 +18,15 @@ pub const max_lead = guard_places - 1
 type Shift = Int where error_bits + 2 <= it <= error_bits + 7
 
 // Extends out's lead to `count` digits, and returns how many it computed.
-pub simd fn lead<count>(x: Node, y: Node, edit out: Node) -> Int fails Problem {
+pub inline fn lead<count>(x: Node, y: Node, edit out: Node) -> Int fails Problem {
   given = Int(out.known)
   if given > 0 {
     shift = Shift(out.shift)
     out.extend(given, count, size => product(x, y, size, shift))
   } else {
-    shift = Shift(
-      choose_shift((x.prefix(2) * y.prefix(2)) << (digit_bits * (guard_places - 2)), error_bits)
-    )
+    // The first estimate ends with this many zeros, and it's quicker to leave them off.
+    zeros = digit_bits * (guard_places - 2)
+    shift = Shift(choose_shift(x.prefix(2) * y.prefix(2), error_bits - zeros) + zeros)
     out.start(x.exponent + y.exponent + shift - digit_bits * (guard_places + 1), shift)
     out.extend(0, count, size => product(x, y, size, shift))
   }

@@ -1,0 +1,197 @@
+// Meets demands for digits, by first meeting the demands that they make on their operands.
+//
+// The nodes are passed to each function as a slice, which can stay in registers. Reached through a
+// list in `self`, they would have to be found again after every call.
+
+import ./node { Id, Node, lead_size }
+import ./pipeline { Pipeline }
+import ./problem { Problem }
+import ./schedule { delay }
+import ./units/adder
+import ./units/alignment { Alignment }
+import ./units/divider
+import ./units/multiplier
+
+// Asks for a node's first `count` digits.
+type Demand { id: Id, count: Int }
+
+pub type Puller {
+  pub pipeline: Pipeline = Pipeline(),
+  // The demands that are waiting for their operands. A chain of operations can be deeper than the
+  // call stack, so this stands in for recursion. It's kept to save allocating it for each pull.
+  waiting: List<Demand> = [],
+  pub readonly digits_computed: Int = 0,
+}
+
+pub fn Puller.new() -> Puller { Puller {} }
+
+// Whether a node's first `count` digits can be read.
+pub inline fn Puller.has(self, node: Node, count: Int) -> Bool {
+  if count <= lead_size {
+    node.known >= count
+  } else if node.kind == :staged {
+    @pipeline.stream(node.x).has(count)
+  } else {
+    node.is_whole()
+  }
+}
+
+// Computes whichever of a node's first `count` digits it hasn't given yet.
+pub fn Puller.pull(edit self, edit nodes: [Node], id: Id, count: Int) fails Problem {
+  match count {
+    1 => @pull_first(edit nodes, id)
+    2 => @pull_lead<2>(edit nodes, id)
+    3 => @pull_lead<3>(edit nodes, id)
+    4 => @pull_lead<4>(edit nodes, id)
+    5 => @pull_lead<5>(edit nodes, id)
+    else => if not @has(nodes[id], count) { @pull_far(edit nodes, id, count) }
+  }
+}
+
+pub simd fn Puller.pull_first(edit self, edit nodes: [Node], id: Id) fails Problem {
+  if nodes[id].is_sum() and not nodes[id].has_started() {
+    @sum<1>(edit nodes[..id], edit nodes[id])
+  } else {
+    @pull_lead<1>(edit nodes, id)
+  }
+}
+
+// Meets a small demand within the nodes, if it can. Each count has its own copy of the functions
+// that do this, which have no loops, and call the next count's. So the recursion is never deeper
+// than a lead is long.
+inline fn Puller.pull_lead<count>(edit self, edit nodes: [Node], id: Id) fails Problem {
+  if nodes[id].known >= count { return }
+  (kind, x, y) = (nodes[id].kind, nodes[id].x, nodes[id].y)
+  if count > adder.max_lead {
+    @pull_far(edit nodes, id, count)
+  } else if nodes[id].is_sum() {
+    earlier = nodes[..id]
+    if earlier[x].known > count and earlier[y].known > count {
+      @digits_computed += adder.lead<count>(nodes[..id][x], nodes[..id][y], edit nodes[id])
+    } else {
+      @pull_sum<count>(edit nodes[..id], edit nodes[id])
+    }
+  } else if count <= multiplier.max_lead and kind == :multiply {
+    @pull_product<count>(edit nodes[..id], edit nodes[id])
+  } else if count <= divider.max_lead and kind == :divide {
+    @pull_quotient<count>(edit nodes[..id], edit nodes[id])
+  } else {
+    @pull_far(edit nodes, id, count)
+  }
+}
+
+simd fn Puller.pull_sum<count>(edit self, edit earlier: [Node], edit out: Node) fails Problem {
+  @sum<count>(edit earlier, edit out)
+}
+
+inline fn Puller.sum<count>(edit self, edit earlier: [Node], edit out: Node) fails Problem {
+  (x, y) = (out.x, out.y)
+  @pull_term<count + delay>(edit earlier, x, y)
+  @pull_term<count + delay>(edit earlier, y, x)
+  @digits_computed += adder.lead<count>(earlier[x], earlier[y], edit out)
+}
+
+// Pulls the digits of a node that fall in the first columns of its sum with another.
+inline fn Puller.pull_term<columns>(edit self, edit nodes: [Node], id: Id, other: Id)
+    fails Problem {
+  count = aligned_count(nodes[id], nodes[other], columns)
+  if count == columns {
+    if columns <= multiplier.max_lead
+        and nodes[id].kind == :multiply
+        and nodes[id].known < columns {
+      @product<columns>(edit nodes[..id], edit nodes[id])
+    } else {
+      @pull_lead<columns>(edit nodes, id)
+    }
+  } else if nodes[id].known < count {
+    @pull_far(edit nodes, id, count)
+  }
+}
+
+simd fn Puller.pull_product<count>(edit self, edit earlier: [Node], edit out: Node) fails Problem {
+  @product<count>(edit earlier, edit out)
+}
+
+inline fn Puller.product<count>(edit self, edit earlier: [Node], edit out: Node) fails Problem {
+  (x, y) = (out.x, out.y)
+  @pull_lead<count + delay>(edit earlier, x)
+  @pull_lead<count + delay>(edit earlier, y)
+  @digits_computed += multiplier.lead<count>(earlier[x], earlier[y], edit out)
+}
+
+simd fn Puller.pull_quotient<count>(edit self, edit earlier: [Node], edit out: Node) fails Problem {
+  (x, y) = (out.x, out.y)
+  @pull_lead<count + delay>(edit earlier, x)
+  @pull_lead<count + delay>(edit earlier, y)
+  @digits_computed += divider.lead<count>(earlier[x], earlier[y], edit out)
+}
+
+// Meets any demand, with the pipeline's help.
+fn Puller.pull_far(edit self, edit nodes: [Node], id: Id, count: Int) fails Problem {
+  @waiting.clear()  // A pull that failed leaves its demands behind.
+  var demand = Demand { id, count }
+  loop {
+    if not nodes[demand.id].has_started() {
+      if @unmet_need(nodes, demand) is some(need) {
+        @waiting.push(demand)
+        demand = need
+        continue
+      }
+
+      @start(edit nodes, demand.id)
+    }
+
+    // All that a started node depends on has started too, so the pipeline can plan the rest.
+    if not @has(nodes[demand.id], demand.count) {
+      @digits_computed += @pipeline.pull(edit nodes, demand.id, demand.count)
+    }
+
+    demand = @waiting.pop() else return
+  }
+}
+
+// Returns a demand on an operand that has to be met before this one can be.
+fn Puller.unmet_need(self, nodes: [Node], demand: Demand) -> Demand? {
+  (x, y) = (nodes[demand.id].x, nodes[demand.id].y)
+  count = demand.count + delay
+  match nodes[demand.id].kind {
+    :add | :subtract => {
+      @unmet(nodes, x, aligned_count(nodes[x], nodes[y], count))
+        else @unmet(nodes, y, aligned_count(nodes[y], nodes[x], count))
+    }
+    :multiply | :divide => @unmet(nodes, x, count) else @unmet(nodes, y, count)
+    :sqrt => @unmet(nodes, x, count)
+    :rescale => @unmet(nodes, x, Int(y) + demand.count - 1)
+    :constant | :staged => none
+  }
+}
+
+inline fn Puller.unmet(self, nodes: [Node], id: Id, count: Int) -> Demand? {
+  if @has(nodes[id], count) { none } else { Demand { id, count } }
+}
+
+// Returns how many of a node's digits fall in the first columns of its sum with another. The
+// smaller of the two needs fewer, but that can only be told once both have exponents.
+inline fn aligned_count(node: Node, other: Node, columns: Int) -> Int {
+  if node.has_started() and other.has_started() {
+    columns - Alignment(node, other).skip
+  } else {
+    columns
+  }
+}
+
+// Chooses a node's exponent, once its operands are ready. A root or a rescaling is staged, and the
+// others give their first digit.
+fn Puller.start(edit self, edit nodes: [Node], id: Id) fails Problem {
+  (x, y) = (nodes[id].x, nodes[id].y)
+  match nodes[id].kind {
+    :add | :subtract =>
+      @digits_computed += adder.lead<1>(nodes[..id][x], nodes[..id][y], edit nodes[id])
+    :multiply =>
+      @digits_computed += multiplier.lead<1>(nodes[..id][x], nodes[..id][y], edit nodes[id])
+    :divide => @digits_computed += divider.lead<1>(nodes[..id][x], nodes[..id][y], edit nodes[id])
+    :sqrt => @pipeline.start_root(edit nodes, id)
+    :rescale => @pipeline.start_rescaling(edit nodes, id)
+    :constant | :staged => {}
+  }
+}
