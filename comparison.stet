@@ -12,17 +12,33 @@ pub type Order = less | greater | undecided
 pub inline fn sign(edit numbers: Network, x: Id, limit: Int) -> Order fails Problem {
   numbers.start(x)
   first = numbers.node(x).prefix(1)
-  if first.abs() <= 1 { return compare(edit numbers, x, network.zero, limit) }
+  if first.abs() <= 1 {
+    return compare_by_columns(edit numbers, x, network.zero, limit)
+  }
+
   if first > 0 { :greater } else { :less }
 }
 
-// Adds up x - y a column at a time, until the total is more than the remaining digits could undo.
-pub fn compare(edit numbers: Network, x: Id, y: Id, limit: Int) -> Order fails Problem {
-  tested claim numbers.continues(old numbers)
-
+// Their first digits usually settle it, so this looks at those without a loop or a call.
+pub inline fn compare(edit numbers: Network, x: Id, y: Id, limit: Int) -> Order fails Problem {
   if x == y { return :undecided }
   numbers.start(x)
   numbers.start(y)
+  (a, b) = (numbers.node(x), numbers.node(y))
+  (left, right) = (Alignment(a, b), Alignment(b, a))
+  gap = left.total(a, 1) - right.total(b, 1)
+  if gap.abs() <= left.weight + right.weight {
+    return compare_by_columns(edit numbers, x, y, limit)
+  }
+
+  if gap > 0 { :greater } else { :less }
+}
+
+// Adds up x - y a column at a time, until the total is more than the remaining digits could undo.
+// Both numbers have started.
+fn compare_by_columns(edit numbers: Network, x: Id, y: Id, limit: Int) -> Order fails Problem {
+  tested claim numbers.continues(old numbers)
+
   left = Alignment(numbers.node(x), numbers.node(y))
   right = Alignment(numbers.node(y), numbers.node(x))
   var gap = 0
@@ -46,7 +62,7 @@ pub fn compare(edit numbers: Network, x: Id, y: Id, limit: Int) -> Order fails P
 
 // Returns the positions of the numbers that may be the least. They race in rounds of more and more
 // digits, so that two that tie aren't followed to the limit when a third beats them both.
-pub fn least(edit numbers: Network, ids: [Id], limit: Int) -> List<Int> fails Problem {
+pub simd fn least(edit numbers: Network, ids: [Id], limit: Int) -> List<Int> fails Problem {
   tested claim numbers.continues(old numbers)
 
   var contenders = List.filled_by(ids.size, at => at), depth = 0
@@ -57,7 +73,7 @@ pub fn least(edit numbers: Network, ids: [Id], limit: Int) -> List<Int> fails Pr
       if compare(edit numbers, ids[at], leader, depth) == :less { leader = ids[at] }
     }
 
-    contenders = contenders.filter(at => compare(edit numbers, ids[at], leader, depth) != :greater)
+    contenders.retain(at => compare(edit numbers, ids[at], leader, depth) != :greater)
   }
 
   contenders

@@ -62,16 +62,18 @@ const zero = Number { id: network.zero }
 
 pub fn Calculator.new() -> Calculator { Calculator { network: Network(), rescaled: Map() } }
 
-pub fn Calculator.int(edit self, value: Int) -> Number {
-  Number { id: @network.insert_binary(value, 0) }
-}
+pub fn Calculator.int(edit self, value: Int) -> Number { Number { id: @network.insert_int(value) } }
 
 // Returns the float's exact value. So 0.1 is the float that's nearest to a tenth, and not a tenth.
-pub fn Calculator.float(edit self, value: F64) -> Number fails Problem {
-  if not value.is_finite() { fail :not_finite }
-  (fraction, power) = value.frexp()
-  whole = (fraction * F64(1 << 53)).to_int() else panic("a float has 53 significant bits")
-  Number { id: @network.insert_binary(whole, power - 53) }
+pub simd fn Calculator.float(edit self, value: F64) -> Number fails Problem {
+  bits = value.bits()
+  (biased, fraction) = (Int((bits >> 52) & 0x7ff), Int(bits & ((1 << 52) - 1)))
+  if biased == 0x7ff { fail :not_finite }
+
+  // Only the floats with the lowest exponent have no leading 1.
+  size = fraction + (min(biased, 1) << 52)
+  whole = size * (1 - 2 * Int(bits >> 63))
+  Number { id: @network.insert_binary(whole, max(biased, 1) - 1075) }
 }
 
 // Returns exactly 2^exponent * (digits[0] / 256 + digits[1] / 256^2 + …).
@@ -116,9 +118,13 @@ pub fn Calculator.sqrt(edit self, x: Number, limit: Count) -> Number fails Probl
 
 // Returns the same value without the leading zeros that cancellation leaves, so that its first
 // digit is at least 65 in size. It fails with :near_zero if `sign(x, limit)` is undecided.
-pub fn Calculator.rescale(edit self, x: Number, limit: Count) -> Number fails Problem {
+pub inline fn Calculator.rescale(edit self, x: Number, limit: Count) -> Number fails Problem {
+  @network.start(x.id)
+  if is_scaled(@network.node(x.id)) { x } else { @drop_leading_zeros(x, limit) }
+}
+
+fn Calculator.drop_leading_zeros(edit self, x: Number, limit: Count) -> Number fails Problem {
   if @sign(x, limit) == :undecided { fail :near_zero }
-  if is_scaled(@network.node(x.id)) { return x }
   if @rescaled.get(x.id) is some(scaled) { return scaled }
 
   // The sign was certain within the limit, so this reads at most two digits past it.

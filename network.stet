@@ -1,6 +1,6 @@
 // The numbers that have been joined together, and the digits that they've given.
 
-import ./node { Id, Node, constant_bits, lead_size }
+import ./node { Binary, Id, Node, lead_size }
 import ./problem { Problem }
 import ./puller { Puller }
 import ./stream { Digit, Exponent, Stream, binary_digits }
@@ -23,13 +23,14 @@ pub inline fn Network.insert(edit self, node: Node) -> Id {
 }
 
 // Adds the constant whole * 2^power.
-pub inline fn Network.insert_binary(edit self, whole: Int, power: Int) -> Id {
-  if -(1 << (constant_bits - 1)) < whole < 1 << (constant_bits - 1) {
-    return @insert(Node.of_binary(whole, power))
-  }
+pub inline fn Network.insert_binary(edit self, whole: Binary, power: Int) -> Id {
+  if whole == 0 { @insert(Node.zero()) } else { @insert(Node.of_binary(whole, power)) }
+}
 
-  (digits, width) = binary_digits(whole)
-  @insert_digits(digits, width + power)
+pub fn Network.insert_int(edit self, value: Int) -> Id {
+  if Binary.of(value) is some(small) { return @insert_binary(small, 0) }
+  (digits, exponent) = binary_digits(value)
+  @insert_digits(digits, exponent)
 }
 
 pub fn Network.insert_digits(edit self, take digits: List<Digit>, exponent: Exponent) -> Id {

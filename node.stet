@@ -15,7 +15,8 @@ pub type Id = u32
 pub const lead_size = 6
 
 // A constant of up to this many bits fits in a node: all of its lead, and one more digit.
-pub const constant_bits = digit_bits * (lead_size + 1)
+const constant_bits = digit_bits * (lead_size + 1)
+pub type Binary = Int where -(1 << (constant_bits - 1)) < it < 1 << (constant_bits - 1)
 
 // A staged node has handed its work over to the pipeline, which keeps its lead up to date.
 pub type Kind = add | subtract | multiply | divide | sqrt | rescale | constant | staged
@@ -24,7 +25,7 @@ pub type Kind = add | subtract | multiply | divide | sqrt | rescale | constant |
 pub type Shift = u8 where it <= 54
 
 // The `end` of a number that isn't known to end within its lead.
-const open: u8 = 255
+const open: u8 = lead_size + 1
 
 // The fields are as narrow as they can be, since a simulation makes millions of nodes.
 pub type Node {
@@ -60,13 +61,14 @@ pub fn Node.zero() -> Node {
 }
 
 // Returns whole * 2^power, with a mantissa whose size is from 3/8 to 3/4.
-pub inline fn Node.of_binary(whole: Int, power: Int) -> Node {
-  require -(1 << (constant_bits - 1)) < whole < 1 << (constant_bits - 1)
+pub inline fn Node.of_binary(whole: Binary, power: Int) -> Node {
+  require whole != 0
 
-  if whole == 0 { return Node.zero() }
   width = bits_to_hold(u64(whole.abs()))
   seventh = whole << (constant_bits - width)
-  size = (width - whole.trailing_zeros()).ceil_div(digit_bits)
+  if seventh.abs() > 3 << (constant_bits - 2) { panic("the width leaves a mantissa within 3/4") }
+
+  size = lead_size + 1 - seventh.trailing_zeros() / digit_bits
   fifth = rounded(seventh, 2 * digit_bits)
   sixth = rounded(seventh, digit_bits)
   Node {
@@ -81,7 +83,7 @@ pub inline fn Node.of_binary(whole: Int, power: Int) -> Node {
     y: 0,
     kind: :constant,
     known: lead_size,
-    end: if size <= lead_size { u8(size) } else { open },
+    end: u8(size),
   }
 }
 

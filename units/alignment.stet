@@ -31,7 +31,11 @@ pub inline fn Alignment.near(lower_by: Int, sign: Int = 1) -> Alignment {
 
 // Returns the number's share of the first columns, in the units of the last of them.
 pub inline fn Alignment.total(self, number: Node, columns: Int) -> Int {
-  number.prefix(columns - @skip) * @weight
+  if columns > 2 { return number.prefix(columns - @skip) * @weight }
+
+  // These are what a sign or an order first asks for, and a branch on the skip is hard to predict.
+  (Int(@skip == 0) * number.prefix(columns) + Int(@skip == 1) * number.prefix(columns - 1))
+    * @weight
 }
 
 // Returns how many of the number's digits fall in the first columns.
