@@ -22,7 +22,7 @@ pub type Binary = Int where -(1 << (constant_bits - 1)) < it < 1 << (constant_bi
 pub type Kind = add | subtract | multiply | divide | sqrt | rescale | constant | staged
 
 // Each unit has its own use for this, which says how it scaled its result.
-pub type Shift = u8 where it <= 54
+pub type Shift = u8 where 1 <= it <= 54
 
 // The `end` of a number that isn't known to end within its lead.
 const open: u8 = lead_size + 1
@@ -46,7 +46,7 @@ pub type Node {
   pub readonly known: Known = 0,
   // How many digits an exact number has.
   end: u8 = open,
-  pub readonly shift: Shift = 0,
+  pub readonly shift: Shift = 1,
 }
 
 type Known = u8 where it <= 6

@@ -2,6 +2,7 @@
 // depend on. They're kept apart from the far more numerous others, so that going through them is
 // quick.
 
+import hint
 import ./node { Node, lead_size }
 import ./problem { Problem }
 import ./schedule { Id, Needs, Schedule, delay }
@@ -134,19 +135,45 @@ pub simd fn Pipeline.pull(edit self, edit nodes: [Node], id: node.Id, count: Int
   var computed = 0
   for at in reverse 0..@schedule.due.size {
     next = @schedule.due[at]
+    (needs, wanted) = (@schedule.needs(next), @schedule.wanted(next))
     before = @stages[next].stream.digits.size
-    run(edit @stages[next], @stages[..next], @schedule.needs(next), @schedule.wanted(next))
-
-    stage = @stages[next]
-    computed += stage.stream.digits.size - before
-    if before < lead_size { nodes[stage.node].follow(stage.stream) }
-    if stage.stream.is_finished { @schedule.finish(next) }
+    if before >= lead_size and run_steadily(edit @stages[next], @stages[..next], needs, wanted) {
+      computed += wanted - before
+    } else {
+      computed += @run(edit nodes, next)
+    }
   }
 
   computed
 }
 
-inline fn run(edit stage: Stage, earlier: [Stage], needs: Needs, count: Int) {
+// Nearly all of a long calculation is sums and products whose operands are still going. Those have
+// short loops, which leave out the tests for a stream's two ends.
+inline fn run_steadily(edit stage: Stage, earlier: [Stage], needs: Needs, count: Int) -> Bool {
+  x = earlier[needs.x].stream
+  y = earlier[needs.y].stream
+  if edit stage.unit is :add(unit) {
+    unit.run_steadily(x, y, delay - needs.y_ahead, edit stage.stream, count)
+  } else if edit stage.unit is :multiply(unit) {
+    unit.run_steadily(x, y, edit stage.stream, count)
+  } else {
+    false
+  }
+}
+
+// Runs any stage that's due, and returns how many digits it computed.
+simd fn Pipeline.run(edit self, edit nodes: [Node], id: Id) -> Int {
+  hint.no_inline()
+
+  before = @stages[id].stream.digits.size
+  run_unit(edit @stages[id], @stages[..id], @schedule.needs(id), @schedule.wanted(id))
+  stage = @stages[id]
+  if before < lead_size { nodes[stage.node].follow(stage.stream) }
+  if stage.stream.is_finished { @schedule.finish(id) }
+  stage.stream.digits.size - before
+}
+
+inline fn run_unit(edit stage: Stage, earlier: [Stage], needs: Needs, count: Int) {
   x = earlier[needs.x].stream
   y = earlier[needs.y].stream
   edit out = stage.stream

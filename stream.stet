@@ -12,6 +12,12 @@ pub const radix = 1 << digit_bits
 // high or too low can be made up for by those after it.
 pub type Digit = i16 where -255 <= it <= 255
 
+// Does what Digit(value) does, with one test in place of two.
+pub inline fn to_digit(value: Int) -> Digit {
+  if value is not -255..=255 { panic("a unit's error bound keeps its digits in range") }
+  Digit(value)
+}
+
 // This leaves room to add two exponents in an Int.
 pub const max_exponent = 1 << 60
 pub type Exponent = Int where -max_exponent <= it <= max_exponent
@@ -70,6 +76,13 @@ pub fn Stream.push(edit self, digit: Digit) {
   require not @is_finished
 
   @digits.push(digit)
+}
+
+// Gives digits until there are `count`. It passes `digit` the number that there will then be.
+pub inline fn Stream.extend(edit self, count: Int, digit: fn(Int) -> Digit) {
+  require not @is_finished
+
+  for size in @digits.size + 1..=count { @digits.push(digit(size)) }
 }
 
 pub fn Stream.finish(edit self) { @is_finished = true }

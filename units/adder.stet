@@ -91,14 +91,39 @@ pub fn Adder.new(x: Node, left: Alignment, y: Node, right: Alignment, out: Node)
   }
 }
 
+// Does what `run` does, if each operand has a digit in every column and the sum can't come out
+// exact. Otherwise it does nothing, and returns false.
+pub inline fn Adder.run_steadily(
+  edit self,
+  x: Stream,
+  y: Stream,
+  skip: Int,
+  edit out: Stream,
+  count: Int,
+) -> Bool {
+  (xs, ys) = (x.digits[..], y.digits[..])
+  if x.is_finished
+      or skip < 0
+      or skip > out.digits.size
+      or xs.size <= count
+      or ys.size <= count - skip {
+    return false
+  }
+
+  out.extend(
+    count,
+    size => @residual.next_digit(xs[size] * @x_weight + ys[size - skip] * @y_weight),
+  )
+  true
+}
+
 // Gives digits until `out` has `count` of them or is exact. y's digits are `skip` columns behind.
-pub inline fn Adder.run(edit self, x: Stream, y: Stream, skip: Int, edit out: Stream, count: Int) {
+pub simd fn Adder.run(edit self, x: Stream, y: Stream, skip: Int, edit out: Stream, count: Int) {
   claim out.continues(old out)
 
   while not out.has(count) {
     column = out.digits.size + 2
-    @residual.absorb(x.at(column) * @x_weight + y.at(column - skip) * @y_weight)
-    out.push(@residual.take_digit())
+    out.push(@residual.next_digit(x.at(column) * @x_weight + y.at(column - skip) * @y_weight))
     if @residual.is_zero() and x.ends_by(column) and y.ends_by(max(column - skip, 0)) {
       out.finish()
     }

@@ -3,8 +3,8 @@
 import hint
 import ../node { Node, rounded }
 import ../problem { Problem }
-import ../stream { Stream, digit_bits }
-import ./products { all_are_due, column, guard_places, head_part }
+import ../stream { Digit, Stream, digit_bits }
+import ./products { all_are_due, block, column, guard_places, head_part, narrow, vector_dot, wide }
 import ./residual { Residual, choose_shift }
 
 // The unread digits of each operand can change the product by up to 2^40 units, and so can the
@@ -62,7 +62,9 @@ inline fn total(x: Node, y: Node, place: Int) -> i128 { i128(x.prefix(place)) * 
 
 inline fn head(x: Node, place: Int) -> Int { head_part(x.prefix(place), place, guard_places) }
 
-pub type Multiplier { x_head: Int, y_head: Int, residual: Residual }
+type Head = Int where -(1 << 40) < it < 1 << 40
+
+pub type Multiplier { x_head: Head, y_head: Head, residual: Residual }
 
 // Carries on from out's lead.
 pub fn Multiplier.new(x: Node, y: Node, out: Node) -> Multiplier {
@@ -74,18 +76,88 @@ pub fn Multiplier.new(x: Node, y: Node, out: Node) -> Multiplier {
   }
 }
 
+// Does what `run` does, if the product can't come out exact and each operand is either still going
+// or no longer than a float. Otherwise it does nothing, and returns false.
+pub inline fn Multiplier.run_steadily(
+  edit self,
+  x: Stream,
+  y: Stream,
+  edit out: Stream,
+  count: Int,
+) -> Bool {
+  require out.digits.size > guard_places  // So the heads are complete.
+
+  if not (x.is_finished or y.is_finished) {
+    shortest_column = out.digits.size + 1 - guard_places
+    if count > block or shortest_column < narrow { return false }
+    if shortest_column >= wide {
+      @run_long<wide>(x.digits, y.digits, edit out, count)
+    } else {
+      @run_long<narrow>(x.digits, y.digits, edit out, count)
+    }
+  } else if x.ends_by(short_size) and not y.is_finished {
+    run_short(x, @x_head, y.digits, edit @residual, edit out, count)
+  } else if y.ends_by(short_size) and not x.is_finished {
+    run_short(y, @y_head, x.digits, edit @residual, edit out, count)
+  } else {
+    return false
+  }
+
+  true
+}
+
+// A float has at most this many digits, so its columns have two products.
+const short_size = guard_places + 2
+
+inline fn run_short(
+  short: Stream,
+  head: Head,
+  long: [Digit],
+  edit residual: Residual,
+  edit out: Stream,
+  count: Int,
+) {
+  require count < long.size
+
+  (sixth, seventh) = (short.at(guard_places + 1), short.at(guard_places + 2))
+  out.extend(
+    count,
+    size => residual.next_digit(
+      long[size] * head + long[size - 1] * sixth + long[size - 2] * seventh
+    ),
+  )
+}
+
+simd fn Multiplier.run_long<lanes>(
+  edit self,
+  xs: [Digit],
+  ys: [Digit],
+  edit out: Stream,
+  count: Int,
+) {
+  require out.digits.size >= guard_places + lanes - 1, count <= block
+  require count < xs.size, count < ys.size
+
+  hint.no_inline()
+
+  out.extend(count, size => {
+    older = vector_dot<lanes>(xs[guard_places..size], ys[guard_places..size])
+    @residual.next_digit(xs[size] * @y_head + ys[size] * @x_head + older)
+  })
+}
+
 // Gives digits until `out` has `count` of them or is exact.
-pub inline fn Multiplier.run(edit self, x: Stream, y: Stream, edit out: Stream, count: Int) {
+pub simd fn Multiplier.run(edit self, x: Stream, y: Stream, edit out: Stream, count: Int) {
   claim out.continues(old out)
 
   while not out.has(count) {
     place = out.digits.size + 2
     (x_digit, y_digit) = (x.at(place), y.at(place))
     @y_head += head_part(y_digit, place, guard_places)
-    @residual.absorb(x_digit * @y_head + y_digit * @x_head + column(x.digits, y.digits, place))
+    amount = x_digit * @y_head + y_digit * @x_head + column(x.digits, y.digits, place)
     @x_head += head_part(x_digit, place, guard_places)
 
-    out.push(@residual.take_digit())
+    out.push(@residual.next_digit(amount))
     if @residual.is_zero() and x.ends_by(place) and y.ends_by(place) {
       if all_are_due(x.digits, y.digits, place) { out.finish() }
     }

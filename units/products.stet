@@ -18,11 +18,11 @@ pub const guard_places = 5
 const max_place = 1 << 32
 
 // This many digits fill the widest vector, and the narrowest.
-const wide = 32
-const narrow = 8
+pub const wide = 32
+pub const narrow = 8
 
 // This many products of two digits can be added up in an i32.
-const block = 1 << 15
+pub const block = 1 << 15
 
 // Returns what a digit adds to a head that holds the first `places` digits as a whole number. It
 // works for a prefix that ends at this place too.
@@ -32,23 +32,14 @@ pub inline fn head_part(digit: Int, place: Int, places: Int) -> Int {
 
 // Returns the column that's due when the operands reach `place`. It leaves out the digits at that
 // place and after it, and those past the end of either list.
-pub inline fn column(xs: [Digit], ys: [Digit], place: Int) -> Int {
+pub simd fn column(xs: [Digit], ys: [Digit], place: Int) -> Int {
   require place <= max_place
 
   total = place + guard_places
   first = total - min(ys.size, place - 1)
   last = min(xs.size, place - 1)
   if first > last { return 0 }
-  (x_part, y_part) = (xs[first - 1..last], ys[total - last - 1..total - first])
-  if x_part.size < narrow {
-    reversed_dot(x_part, y_part)
-  } else if x_part.size < wide {
-    vector_dot<narrow>(x_part, y_part)
-  } else if x_part.size <= block {
-    vector_dot<wide>(x_part, y_part)
-  } else {
-    long_reversed_dot(x_part, y_part)
-  }
+  reversed_dot(xs[first - 1..last], ys[total - last - 1..total - first])
 }
 
 // Whether no product of these digits is put off past `place`, apart from those that are 0.
@@ -58,7 +49,22 @@ pub fn all_are_due(xs: [Digit], ys: [Digit], place: Int) -> Bool {
   (last_x + 1) + (last_y + 1) <= place + guard_places
 }
 
+// Returns the first of xs times the last of ys, plus the second times the last but one, and so on.
 inline fn reversed_dot(xs: [Digit], ys: [Digit]) -> Int {
+  require xs.size == ys.size
+
+  if xs.size < narrow {
+    plain_dot(xs, ys)
+  } else if xs.size < wide {
+    vector_dot<narrow>(xs, ys)
+  } else if xs.size <= block {
+    vector_dot<wide>(xs, ys)
+  } else {
+    long_dot(xs, ys)
+  }
+}
+
+inline fn plain_dot(xs: [Digit], ys: [Digit]) -> Int {
   require xs.size == ys.size
 
   var total = 0
@@ -66,18 +72,14 @@ inline fn reversed_dot(xs: [Digit], ys: [Digit]) -> Int {
   total
 }
 
-simd fn long_reversed_dot(xs: [Digit], ys: [Digit]) -> Int {
+simd fn long_dot(xs: [Digit], ys: [Digit]) -> Int {
   require xs.size == ys.size
 
   var total = 0
   for from in 0..xs.size by block {
     size = min(block, xs.size - from)
     (x_part, y_part) = (xs[from..from + size], ys[ys.size - from - size..ys.size - from])
-    total += if size < wide {
-      reversed_dot(x_part, y_part)
-    } else {
-      vector_dot<wide>(x_part, y_part)
-    }
+    total += if size < wide { plain_dot(x_part, y_part) } else { vector_dot<wide>(x_part, y_part) }
   }
 
   total
@@ -85,7 +87,7 @@ simd fn long_reversed_dot(xs: [Digit], ys: [Digit]) -> Int {
 
 // Adds in 32 bits, which a block's products can't overflow, so that one instruction can multiply a
 // vector of digits and add the products in pairs.
-inline fn vector_dot<lanes>(xs: [Digit], ys: [Digit]) -> Int {
+pub inline fn vector_dot<lanes>(xs: [Digit], ys: [Digit]) -> Int {
   require xs.size == ys.size, lanes <= xs.size <= block
 
   // The last vector overlaps the one before it, so the digits that they share are left out of it.

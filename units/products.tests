@@ -16,7 +16,7 @@ test "the fullest column doesn't wrap around, on either side of a block's end" {
   size = each(block - 1, block, block + 1, 3 * block + 17)
   sign = each(1, -1)
   ys = List.filled(size, Digit(sign * 255))
-  expect long_reversed_dot(List.filled(size, Digit(255)), ys) == sign * size * 255 * 255
+  expect reversed_dot(List.filled(size, Digit(255)), ys) == sign * size * 255 * 255
 }
 
 test "a column of each length, around every width of vector" {

@@ -6,12 +6,14 @@
 // left to give, and the next digit is at most 3/4 * 256 + 1 in size. That's why no carry ever has
 // to go back into a digit that was given.
 
-import ../node { Node, Shift, rounded }
-import ../stream { Digit, bits_to_hold, digit_bits, radix }
+import ../node { Node, Shift }
+import ../stream { Digit, bits_to_hold, digit_bits, radix, to_digit }
 
 // The next digit's place value is 2^shift of the value's units. Those get 256 times smaller with
 // each digit, so shift stays the same.
-pub type Residual { value: Int, shift: Shift }
+pub type Residual { value: Value, shift: Shift }
+
+type Value = Int where -(1 << 53) <= it <= 1 << 53
 
 // Chooses the shift from a first estimate of the whole result. That and every later one must be off
 // by at most 2^error_bits units. The scale is the finest that keeps the mantissa within 3/4 and the
@@ -29,13 +31,12 @@ pub inline fn Residual.after_lead(total: i128, out: Node) -> Residual {
   Residual { value: Int(total - i128(out.prefix(out.known)) * (1 << out.shift)), shift: out.shift }
 }
 
-// Moves on a place, and adds what has just become known.
-pub inline fn Residual.absorb(edit self, amount: Int) { @value = @value * radix + amount }
-
-pub inline fn Residual.take_digit(edit self) -> Digit {
-  digit = Digit(rounded(@value, @shift))
-  @value -= Int(digit) << @shift
-  digit
+// Moves on a place, adds what has just become known, and takes out the next digit.
+pub inline fn Residual.next_digit(edit self, amount: Int) -> Digit {
+  half = 1 << (@shift - 1)
+  raised = @value * radix + half + amount
+  @value = (raised & (2 * half - 1)) - half
+  to_digit(raised >> @shift)
 }
 
 pub inline fn Residual.is_zero(self) -> Bool { @value == 0 }

@@ -30,8 +30,7 @@ pub fn Scaler.run(edit self, x: Stream, edit out: Stream, count: Int) {
 
   while not out.has(count) {
     place = @places + out.digits.size
-    @residual.absorb(x.at(place))
-    out.push(@residual.take_digit())
+    out.push(@residual.next_digit(x.at(place)))
     if @residual.is_zero() and x.ends_by(place) { out.finish() }
   }
 }

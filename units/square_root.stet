@@ -24,7 +24,7 @@ pub fn SquareRoot.start(x: Node, edit out: Node) -> SquareRoot fails Problem {
   require is_scaled(x), x.prefix(1) > 0
 
   scale = 2 - x.exponent.floor_mod(2)
-  out.start((x.exponent + scale) / 2, 0)
+  out.start((x.exponent + scale) / 2, scale)
   x_weight = 1 << (digit_bits * guard_places - scale)
   three_places = (x.prefix(2) << (4 * digit_bits - scale)).isqrt()
   SquareRoot {
