@@ -1,5 +1,6 @@
 // The numbers that have been joined together, and the digits that they've given.
 
+import hint
 import ./node { Binary, Id, Node, lead_size }
 import ./problem { Problem }
 import ./puller { Puller }
@@ -8,18 +9,43 @@ import ./stream { Digit, Exponent, Stream, binary_digits }
 // Every network begins with the constant 0.
 pub const zero: Id = 0
 
-pub type Network { nodes: List<Node>, puller: Puller = Puller() }
+pub type Network {
+  nodes: List<Node> = [],
+  // How many nodes there's room for.
+  room: Room = 0,
+  puller: Puller = Puller(),
+}
+
+type Room = Int where 0 <= it <= max_nodes
+
+const max_nodes = 1 << 32
 
 pub fn Network.new() -> Network {
   claim result.is_valid()
 
-  Network { nodes: [Node.zero()] }
+  var network = Network {}
+  _ = network.insert(Node.zero())
+  network
 }
 
 pub inline fn Network.insert(edit self, node: Node) -> Id {
-  id = Id(@nodes.size)
+  id = @nodes.size
+  next = if id < @room { Id(id) } else { @grow() }
   @nodes.push(node)
-  id
+  next
+}
+
+// Growing copies every node, and holds them twice while it does. So a list grows eightfold while
+// the room that it doesn't use, and that's never touched, is a modest amount of address space.
+// Returns the next node's id.
+fn Network.grow(edit self) -> Id {
+  hint.cold_path()
+  hint.no_inline()
+
+  size = @nodes.size
+  @room = min(max(size * (if size < 1 << 19 { 8 } else { 2 }), 16), max_nodes)
+  @nodes.reserve_exact(@room - size)
+  Id(size)
 }
 
 // Adds the constant whole * 2^power.
@@ -35,7 +61,7 @@ pub fn Network.insert_int(edit self, value: Int) -> Id {
 
 pub fn Network.insert_digits(edit self, take digits: List<Digit>, exponent: Exponent) -> Id {
   if digits.all(digit => digit == 0) { return @insert(Node.zero()) }
-  stream = Stream.exact(digits)
+  stream = Stream.of(digits, is_finished: true)
   id = @insert(Node.of_stream(stream, exponent))
   @puller.pipeline.add_exact(edit @nodes[id], id, stream)
   id

@@ -6,7 +6,9 @@
 
 import hint
 import ./problem { Problem }
-import ./stream { Digit, Exponent, Stream, bits_to_hold, digit_bits, max_exponent, radix }
+import ./stream {
+  Digit, Exponent, Stream, bits_to_hold, digit_bits, first_capacity, max_exponent, radix, to_digit,
+}
 
 // A node's position in its network. Operands always come before the nodes that use them.
 pub type Id = u32
@@ -124,7 +126,7 @@ pub inline fn Node.at(self, place: Int) -> Int {
 }
 
 // Returns how many digits the node holds.
-pub fn Node.size(self) -> Int {
+pub inline fn Node.size(self) -> Int {
   if @end != open { Int(@end) } else if @kind == :constant { lead_size + 1 } else { Int(@known) }
 }
 
@@ -183,14 +185,14 @@ fn Node.finish(edit self, size: Int) {
 pub fn Node.stage(edit self, position: u32) { (@kind, @x) = (:staged, position) }
 
 // Takes whatever a staged node's stream has added to its lead.
-pub fn Node.follow(edit self, stream: Stream) {
-  var prefixes = [0; lead_size + 1]
+pub inline fn Node.follow(edit self, stream: Stream) {
   count = min(stream.digits.size, lead_size)
-  for place in 1..=count {
-    prefixes[place] = prefixes[place - 1] * radix + stream.at(place)
-  }
+  var whole = @prefix(@known)
+  @extend(@known, count, place => {
+    whole = whole * radix + stream.digits[place - 1]
+    whole
+  })
 
-  @extend(@known, count, place => prefixes[place])
   if stream.ends_by(lead_size) { @finish(count) }
 }
 
@@ -210,9 +212,16 @@ pub spec fn Node.matches(self, stream: Stream) -> Bool {
 }
 
 // Returns the digits that the node holds.
-pub fn Node.stream(self) -> Stream {
-  var stream = Stream()
-  for place in 1..=@size() { stream.push(Digit(@at(place))) }
-  if @is_whole() { stream.finish() }
-  stream
+pub inline fn Node.stream(self) -> Stream {
+  size = @size()
+  var digits = List.filled(first_capacity, Digit(0))
+  if size >= 1 { digits[0] = to_digit(@at(1)) }
+  if size >= 2 { digits[1] = to_digit(@at(2)) }
+  if size >= 3 { digits[2] = to_digit(@at(3)) }
+  if size >= 4 { digits[3] = to_digit(@at(4)) }
+  if size >= 5 { digits[4] = to_digit(@at(5)) }
+  if size >= 6 { digits[5] = to_digit(@at(6)) }
+  if size >= 7 { digits[6] = to_digit(@at(7)) }
+  digits.truncate(size)
+  Stream.of(digits, @is_whole())
 }

@@ -28,13 +28,18 @@ pub type Stream {
   pub readonly is_finished: Bool = false,
 }
 
+// Most streams never need room for more digits than this, so they allocate once.
+pub const first_capacity = 16
+
 pub fn Stream.new() -> Stream {
   var stream = Stream {}
-  stream.digits.reserve(16)  // Most streams never need more, so they allocate once.
+  stream.digits.reserve(first_capacity)
   stream
 }
 
-pub fn Stream.exact(take digits: List<Digit>) -> Stream { Stream { digits, is_finished: true } }
+pub inline fn Stream.of(take digits: List<Digit>, is_finished: Bool) -> Stream {
+  Stream { digits, is_finished }
+}
 
 // Returns the digits and the exponent of a whole number, with a mantissa from 3/8 to 3/4 in size.
 pub fn binary_digits(whole: Int) -> (List<Digit>, Int) {

@@ -4,7 +4,7 @@ import hint
 import ../node { Node, lead_size, rounded }
 import ../problem { Problem }
 import ../stream { Stream, digit_bits }
-import ./alignment { Alignment, Weight, error_bits }
+import ./alignment { Alignment, Skip, Weight, error_bits }
 import ./residual { Residual, choose_shift }
 
 // The most digits that the operands' leads are enough for.
@@ -91,34 +91,38 @@ pub fn Adder.new(x: Node, left: Alignment, y: Node, right: Alignment, out: Node)
   }
 }
 
-// Does what `run` does, if each operand has a digit in every column and the sum can't come out
-// exact. Otherwise it does nothing, and returns false.
+// Does what `run` does, if an operand is still going, and the other has a digit in every new column
+// or in none of them. Otherwise it does nothing, and returns false.
 pub inline fn Adder.run_steadily(
   edit self,
   x: Stream,
   y: Stream,
-  skip: Int,
+  skip: Skip,
   edit out: Stream,
   count: Int,
 ) -> Bool {
+  require x.has(count + 1)
+
   (xs, ys) = (x.digits[..], y.digits[..])
-  if x.is_finished
-      or skip < 0
-      or skip > out.digits.size
-      or xs.size <= count
-      or ys.size <= count - skip {
+  if x.is_finished {
+    if y.is_finished or xs.size > out.digits.size or skip > out.digits.size { return false }
+    out.extend(count, size => @residual.next_digit(ys[size - skip] * @y_weight))
+  } else if skip <= out.digits.size and count - skip < ys.size {
+    out.extend(
+      count,
+      size => @residual.next_digit(xs[size] * @x_weight + ys[size - skip] * @y_weight),
+    )
+  } else if skip > count or y.ends_by(out.digits.size - skip) {
+    out.extend(count, size => @residual.next_digit(xs[size] * @x_weight))
+  } else {
     return false
   }
 
-  out.extend(
-    count,
-    size => @residual.next_digit(xs[size] * @x_weight + ys[size - skip] * @y_weight),
-  )
   true
 }
 
 // Gives digits until `out` has `count` of them or is exact. y's digits are `skip` columns behind.
-pub simd fn Adder.run(edit self, x: Stream, y: Stream, skip: Int, edit out: Stream, count: Int) {
+pub simd fn Adder.run(edit self, x: Stream, y: Stream, skip: Skip, edit out: Stream, count: Int) {
   claim out.continues(old out)
 
   while not out.has(count) {
