@@ -71,8 +71,11 @@ pub fn Pipeline.start_rescaling(edit self, edit nodes: [Node], id: node.Id) fail
 }
 
 // Takes over a started node, after all that it still depends on.
-fn Pipeline.stage(edit self, edit nodes: [Node], id: node.Id) {
-  if nodes[id].kind == :staged { return }
+inline fn Pipeline.stage(edit self, edit nodes: [Node], id: node.Id) {
+  if nodes[id].kind != :staged { @stage_all(edit nodes, id) }
+}
+
+simd fn Pipeline.stage_all(edit self, edit nodes: [Node], id: node.Id) {
   var next = id
   loop {
     (x, y) = (nodes[next].x, nodes[next].y)

@@ -38,6 +38,11 @@ pub inline fn Puller.has(self, node: Node, count: Int) -> Bool {
 
 // Computes whichever of a node's first `count` digits it hasn't given yet.
 pub fn Puller.pull(edit self, edit nodes: [Node], id: Id, count: Int) fails Problem {
+  if nodes[id].kind == :staged {
+    @digits_computed += @pipeline.pull(edit nodes, id, count)
+    return
+  }
+
   match count {
     1 => @pull_first(edit nodes, id)
     2 => @pull_lead<2>(edit nodes, id)
@@ -127,7 +132,7 @@ simd fn Puller.pull_quotient<count>(edit self, edit earlier: [Node], edit out: N
 }
 
 // Meets any demand, with the pipeline's help.
-fn Puller.pull_far(edit self, edit nodes: [Node], id: Id, count: Int) fails Problem {
+simd fn Puller.pull_far(edit self, edit nodes: [Node], id: Id, count: Int) fails Problem {
   @waiting.clear()  // A pull that failed leaves its demands behind.
   var demand = Demand { id, count }
   loop {
@@ -151,7 +156,7 @@ fn Puller.pull_far(edit self, edit nodes: [Node], id: Id, count: Int) fails Prob
 }
 
 // Returns a demand on an operand that has to be met before this one can be.
-fn Puller.unmet_need(self, nodes: [Node], demand: Demand) -> Demand? {
+inline fn Puller.unmet_need(self, nodes: [Node], demand: Demand) -> Demand? {
   (x, y) = (nodes[demand.id].x, nodes[demand.id].y)
   count = demand.count + delay
   match nodes[demand.id].kind {
@@ -182,7 +187,7 @@ inline fn aligned_count(node: Node, other: Node, columns: Int) -> Int {
 
 // Chooses a node's exponent, once its operands are ready. A root or a rescaling is staged, and the
 // others give their first digit.
-fn Puller.start(edit self, edit nodes: [Node], id: Id) fails Problem {
+inline fn Puller.start(edit self, edit nodes: [Node], id: Id) fails Problem {
   (x, y) = (nodes[id].x, nodes[id].y)
   match nodes[id].kind {
     :add | :subtract =>

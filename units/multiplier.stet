@@ -153,11 +153,15 @@ pub simd fn Multiplier.run(edit self, x: Stream, y: Stream, edit out: Stream, co
   while not out.has(count) {
     place = out.digits.size + 2
     (x_digit, y_digit) = (x.at(place), y.at(place))
-    @y_head += head_part(y_digit, place, guard_places)
-    amount = x_digit * @y_head + y_digit * @x_head + column(x.digits, y.digits, place)
-    @x_head += head_part(x_digit, place, guard_places)
+    var amount = y_digit * @x_head
+    if place <= guard_places {
+      @x_head += head_part(x_digit, place, guard_places)
+      @y_head += head_part(y_digit, place, guard_places)
+    } else {
+      amount += column(x.digits, y.digits, place)
+    }
 
-    out.push(@residual.next_digit(amount))
+    out.push(@residual.next_digit(amount + x_digit * @y_head))
     if @residual.is_zero() and x.ends_by(place) and y.ends_by(place) {
       if all_are_due(x.digits, y.digits, place) { out.finish() }
     }

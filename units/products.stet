@@ -11,6 +11,7 @@
 // The products that are put off total less than 255 * n units. That's under 2^40 for any n up to
 // 2^32, and each operation's error allows for it.
 
+import hint
 import ../stream { Digit, digit_bits }
 
 pub const guard_places = 5
@@ -32,13 +33,20 @@ pub inline fn head_part(digit: Int, place: Int, places: Int) -> Int {
 
 // Returns the column that's due when the operands reach `place`. It leaves out the digits at that
 // place and after it, and those past the end of either list.
-pub simd fn column(xs: [Digit], ys: [Digit], place: Int) -> Int {
+pub inline fn column(xs: [Digit], ys: [Digit], place: Int) -> Int {
   require place <= max_place
 
   total = place + guard_places
   first = total - min(ys.size, place - 1)
   last = min(xs.size, place - 1)
   if first > last { return 0 }
+
+  // With a float, a column has at most two products, which aren't worth a call.
+  if first == last { return Int(xs[first - 1]) * ys[total - first - 1] }
+  if first + 1 == last {
+    return Int(xs[first - 1]) * ys[total - first - 1] + Int(xs[last - 1]) * ys[total - last - 1]
+  }
+
   reversed_dot(xs[first - 1..last], ys[total - last - 1..total - first])
 }
 
@@ -50,8 +58,10 @@ pub fn all_are_due(xs: [Digit], ys: [Digit], place: Int) -> Bool {
 }
 
 // Returns the first of xs times the last of ys, plus the second times the last but one, and so on.
-inline fn reversed_dot(xs: [Digit], ys: [Digit]) -> Int {
+simd fn reversed_dot(xs: [Digit], ys: [Digit]) -> Int {
   require xs.size == ys.size
+
+  hint.no_inline()
 
   if xs.size < narrow {
     plain_dot(xs, ys)
