@@ -105,9 +105,7 @@ inline fn Network.has(self, id: Id, count: Int) -> Bool { @puller.has(@nodes[id]
 // Computes whichever of a node's first `count` digits it hasn't given yet.
 pub inline fn Network.pull(edit self, id: Id, count: Int) fails Problem {
   tested claim @continues(old self)
-  tested claim if (old self).is_valid() and (old self).has(id, count) {
-    succeeds and identical(self, old self)
-  }
+  claim if (old self).has(id, count) { succeeds and identical(self, old self) }
 
   if not @has(id, count) { @puller.pull(edit @nodes, id, count) }
 }
@@ -119,12 +117,11 @@ pub inline fn Network.start(edit self, id: Id) fails Problem {
 
 // Nodes and stages are paired off, and each pair agrees on its digits.
 pub spec fn Network.is_valid(self) -> Bool {
-  @nodes.count(node => node.kind == :staged) == @puller.pipeline.size()
+  pipeline = @puller.pipeline
+  @nodes.size <= max_nodes
+    and @nodes.count(node => node.kind == :staged) == pipeline.size()
     and every id, node in @nodes {
-      node.is_valid()
-        and if node.kind == :staged {
-          @puller.pipeline.serves(node.x, Id(id)) and node.matches(@puller.pipeline.stream(node.x))
-        }
+      node.is_valid() and if node.kind == :staged { pipeline.serves(node, id) }
     }
 }
 

@@ -40,9 +40,9 @@ pub fn Pipeline.size(self) -> Int { @stages.size }
 
 pub inline fn Pipeline.stream(self, id: Id) -> read Stream { @stages[id].stream }
 
-// Whether this stage is the one that gives a node's digits.
-pub spec fn Pipeline.serves(self, id: Id, node: node.Id) -> Bool {
-  id < @stages.size and @stages[id].node == node
+// Whether a staged node and its stage refer to each other, and agree on its digits.
+pub spec fn Pipeline.serves(self, number: Node, id: Int) -> Bool {
+  number.x < @stages.size and @stages[number.x].node == id and number.matches(@stream(number.x))
 }
 
 // Stages a number whose digits are all in `stream`.

@@ -86,6 +86,7 @@ pub fn Stream.push(edit self, digit: Digit) {
 // Gives digits until there are `count`. It passes `digit` the number that there will then be.
 pub inline fn Stream.extend(edit self, count: Int, digit: fn(Int) -> Digit) {
   require not @is_finished
+  claim @continues(old self)
 
   for size in @digits.size + 1..=count { @digits.push(digit(size)) }
 }

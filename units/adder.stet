@@ -102,6 +102,7 @@ pub inline fn Adder.run_steadily(
   count: Int,
 ) -> Bool {
   require x.has(count + 1)
+  claim out.continues(old out)
 
   (xs, ys) = (x.digits[..], y.digits[..])
   if x.is_finished {

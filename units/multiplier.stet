@@ -86,6 +86,7 @@ pub inline fn Multiplier.run_steadily(
   count: Int,
 ) -> Bool {
   require out.digits.size > guard_places  // So the heads are complete.
+  claim out.continues(old out)
 
   if not (x.is_finished or y.is_finished) {
     shortest_column = out.digits.size + 1 - guard_places
@@ -137,6 +138,7 @@ simd fn Multiplier.run_long<lanes>(
 ) {
   require out.digits.size >= guard_places + lanes - 1, count <= block
   require count < xs.size, count < ys.size
+  claim out.continues(old out)
 
   hint.no_inline()
 
