@@ -41,7 +41,7 @@ Every operation has a delay of one: digit n needs n + 1 digits of the operands. 
 - Leading zeros count against a limit, and multiplying adds the operands' together. So `rescale` a small difference before you raise it to a power.
 
 ## The example
-demo/ finds the first collision among 22 rolling balls on each of 3,000 made-up tables. It does that twice: on demand, and with every number that a decision depends on worked to full length first. Both together take about two seconds. Every hundredth table is symmetrical, and those give the ties.
+demo/ finds the first collision among 22 rolling balls on each of 3,000 made-up tables. It does that twice: on demand, and with every number that a decision depends on worked to full length first. Both together take two or three seconds, most of it at full length. Every hundredth table is symmetrical, and those give the ties.
 
     $ stet build demo/main.stet -o tmp/snooker && tmp/snooker
     3,000 tables of 22 balls, to at most 32 digits
@@ -52,13 +52,30 @@ demo/ finds the first collision among 22 rolling balls on each of 3,000 made-up 
     Full length  107,594,747 digits
     Saved         82,714,065 digits (76.9%)
 
-`--tables` and `--digits` change those numbers. bench/main.stet times long results: 200,000 digits of a product, a quotient or a root take about 1.5 seconds.
+`--tables` and `--digits` change those numbers.
+
+## Speed
+bench/simulator.stet times a simulator's calls, on demand and with a limit of 32 digits. These are the best times on one core at 2.1 GHz, and the peak in memory is 27 MB.
+
+| Load | Digits computed | Time |
+|-|-|-|
+| The first collision on each of 30,000 tables | 249,168,328 | 2.2 s |
+| 50 tables, each followed through 100 collisions with nothing rounded | 154,530,750 | 3.2 s |
+
+bench/main.stet times long results: 200,000 digits of a product, a quotient or a root take about 1.5 seconds.
+
+A number's first few digits are much the cheapest. They're worked out within its 48-byte node (node.stet and puller.stet). One that's asked for more gets a stream of digits in the pipeline, as does all that it depends on (pipeline.stet and schedule.stet). Either way, no digit is computed before it's needed.
 
 ## What's proved, and what's tested
-**Proved:** no call changes a digit that has been given, or the exponent that came with it. Asking for digits that a number already has computes nothing.
+**Proved:**
+- Asking for digits that a number already has computes nothing.
+- `from_digits`, `add`, `subtract`, `negate` and `multiply` change no digit that has been given, or its exponent. That assumes that each number's node agrees with its stream, which is only tested.
+- The units that compute long results only add to the end of a stream.
 
 **Only tested:**
+- No other call changes a digit that has been given, or its exponent, and `digit` and `prefix` return those same digits. The claims are written, and marked `tested`.
 - Prefixes are within their stated errors, declared orders are true, and only close numbers are left undecided or refused. These are checked against interval arithmetic of 10,000 bits, on extreme digits, random expressions and 300 of the example's tables. One result of each kind is checked to 70,000 digits. The error bounds are argued in the comments in units/.
 - The delay is one digit, comparisons stop early and keep to their limits, and a shared number's digits are computed once.
+- Digits, orders, failures and counts of work are exactly those of the plain version in tests/plain/, on random calls and on snooker tables.
 
-**Checked at run time:** each digit is in range, each residual fits in 64 bits, and no operand's digit is read before it's computed. A failure there would be a bug, and panics.
+**Checked at run time:** each digit that's returned or put in a stream is in range, and each residual fits in 64 bits. No digit is read from a stream before it's computed. A failure there would be a bug, and panics.

@@ -20,10 +20,12 @@ pub const lead_size = 6
 const constant_bits = digit_bits * (lead_size + 1)
 pub type Binary = Int where -(1 << (constant_bits - 1)) < it < 1 << (constant_bits - 1)
 
-// A staged node has handed its work over to the pipeline, which keeps its lead up to date.
+// A staged node has handed its work over to the pipeline, which keeps its lead up to date. The two
+// sums have to come first, since `is_sum` and the adder's `sign` go by their positions.
 pub type Kind = add | subtract | multiply | divide | sqrt | rescale | constant | staged
 
-// Each unit has its own use for this, which says how it scaled its result.
+// Says how a unit scaled its result, so that it can carry on later. Each has its own way to read
+// it.
 pub type Shift = u8 where 1 <= it <= 54
 
 // The `end` of a number that isn't known to end within its lead.
@@ -89,7 +91,7 @@ pub inline fn Node.of_binary(whole: Binary, power: Int) -> Node {
   }
 }
 
-// Returns an exact number that's too long for a node. It still has to be staged.
+// Returns the node for an exact number whose digits are in a stream, which still has to be staged.
 pub fn Node.of_stream(stream: Stream, exponent: Exponent) -> Node {
   var node = Node { kind: :staged, x: 0, y: 0, exponent }
   node.follow(stream)
@@ -143,6 +145,7 @@ pub inline fn Node.is_constant_zero(self) -> Bool { @end == 0 }
 // Whether the node holds every digit of an exact number.
 pub fn Node.is_whole(self) -> Bool { @end != open or @kind == :constant }
 
+// Sets the scale that goes with the first digit.
 pub inline fn Node.start(edit self, exponent: Int, shift: Int) fails Problem {
   // The first test is only a cheaper way to pass the second, since its limits fit in an
   // instruction.

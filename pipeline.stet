@@ -50,7 +50,7 @@ pub fn Pipeline.add_exact(edit self, edit number: Node, id: node.Id, take stream
   @add(edit number, id, stream, :exact, Needs { x: no_operand, y: no_operand })
 }
 
-// A root has no lead of its own, so it's staged from the start.
+// A root can't be worked out within its node, so it's staged from the start.
 pub fn Pipeline.start_root(edit self, edit nodes: [Node], id: node.Id) fails Problem {
   @stage(edit nodes, nodes[id].x)
   x = nodes[nodes[id].x]

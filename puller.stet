@@ -53,6 +53,7 @@ pub fn Puller.pull(edit self, edit nodes: [Node], id: Id, count: Int) fails Prob
   }
 }
 
+// Is for the first digit, which is all that most signs and orders need.
 pub simd fn Puller.pull_first(edit self, edit nodes: [Node], id: Id) fails Problem {
   if nodes[id].is_sum() and not nodes[id].has_started() {
     @sum<1>(edit nodes[..id], edit nodes[id])
@@ -85,6 +86,9 @@ inline fn Puller.pull_lead<count>(edit self, edit nodes: [Node], id: Id) fails P
   }
 }
 
+// `pull_sum` and `pull_product` are called, and `sum` and `product` are the same code to be
+// inlined. A sum inlines its products, and they inline their operands' adders, so a dot product of
+// differences takes one call.
 simd fn Puller.pull_sum<count>(edit self, edit earlier: [Node], edit out: Node) fails Problem {
   @sum<count>(edit earlier, edit out)
 }

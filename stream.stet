@@ -1,4 +1,4 @@
-// The digits that one number has given so far.
+// The digits that one number has given so far, once they've outgrown its node.
 //
 // A number is 2^exponent * (d1 / 256 + d2 / 256^2 + …). Comments count places from 1, as that does,
 // and call the part in parentheses the mantissa. Every stream keeps this promise, and it's all that
