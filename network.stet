@@ -1,6 +1,5 @@
 // The numbers that have been joined together, and the digits that they've given.
 
-import hint
 import ./node { Binary, Id, Node, lead_size }
 import ./problem { Problem }
 import ./puller { Puller }
@@ -39,9 +38,6 @@ pub inline fn Network.insert(edit self, node: Node) -> Id {
 // the room that it doesn't use, and that's never touched, is a modest amount of address space.
 // Returns the next node's id.
 fn Network.grow(edit self) -> Id {
-  hint.cold_path()
-  hint.no_inline()
-
   size = @nodes.size
   @room = min(max(size * (if size < 1 << 19 { 8 } else { 2 }), 16), max_nodes)
   @nodes.reserve_exact(@room - size)

@@ -4,7 +4,6 @@
 // *lead*, and needs no allocation. It keeps them as *prefixes*: prefix n is the first n digits as a
 // whole number, which is what an operation on so few digits multiplies or adds.
 
-import hint
 import ./problem { Problem }
 import ./stream {
   Digit, Exponent, Stream, bits_to_hold, digit_bits, first_capacity, max_exponent, radix, to_digit,
@@ -150,7 +149,6 @@ pub inline fn Node.start(edit self, exponent: Int, shift: Int) fails Problem {
   // The first test is only a cheaper way to pass the second, since its limits fit in an
   // instruction.
   if not (-(1 << 30) <= exponent < 1 << 30) {
-    hint.cold_path()
     if not (-max_exponent <= exponent <= max_exponent) { fail :out_of_range }
   }
 

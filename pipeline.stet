@@ -2,7 +2,6 @@
 // depend on. They're kept apart from the far more numerous others, so that going through them is
 // quick.
 
-import hint
 import ./node { Node, lead_size }
 import ./problem { Problem }
 import ./schedule { Id, Needs, Schedule, delay }
@@ -166,8 +165,6 @@ inline fn run_steadily(edit stage: Stage, earlier: [Stage], needs: Needs, count:
 
 // Runs any stage that's due, and returns how many digits it computed.
 simd fn Pipeline.run(edit self, edit nodes: [Node], id: Id) -> Int {
-  hint.no_inline()
-
   before = @stages[id].stream.digits.size
   run_unit(edit @stages[id], @stages[..id], @schedule.needs(id), @schedule.wanted(id))
   stage = @stages[id]

@@ -1,6 +1,5 @@
 // Adds or subtracts. Digit n needs n + 1 columns of the operands, and takes constant time.
 
-import hint
 import ../node { Node, lead_size, rounded }
 import ../problem { Problem }
 import ../stream { Stream, digit_bits }
@@ -19,7 +18,6 @@ pub inline fn lead<count>(x: Node, y: Node, edit out: Node) -> Int fails Problem
   top = max(x.exponent, y.exponent)
   (x_lower, y_lower) = (top - x.exponent, top - y.exponent)
   if x_lower + y_lower >= digit_bits or (x.ends_by(count + 1) and y.ends_by(count + 1)) {
-    hint.cold_path()
     return any_lead<count>(x, y, edit out)
   }
 
@@ -27,8 +25,6 @@ pub inline fn lead<count>(x: Node, y: Node, edit out: Node) -> Int fails Problem
 }
 
 simd fn any_lead<count>(x: Node, y: Node, edit out: Node) -> Int fails Problem {
-  hint.no_inline()
-
   (left, right) = (Alignment(x, y), Alignment(y, x, sign(out)))
   given = Int(out.known)
   _ = extend(x, left, y, right, edit out, count)

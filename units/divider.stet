@@ -7,7 +7,6 @@
 // least 2^46, so that's 10/64 of a place. The head is right to 1 part in 2^14, which adds under
 // 1/64. So as in residual.stet, the error is under 1/4 of a place.
 
-import hint
 import ../node { Node }
 import ../problem { Problem }
 import ../stream { Digit, Stream, bits_to_hold, digit_bits, nearest, radix }
@@ -41,8 +40,6 @@ pub inline fn lead<count>(x: Node, y: Node, edit out: Node) -> Int fails Problem
 
 // Returns how many digits there are after the first `given`.
 fn end_if_exact(x: Node, y: Node, edit out: Node, given: Int) -> Int {
-  hint.no_inline()
-
   shift = out.shift
   out.end_if_exact(given, (size, prefix) => {
     x.ends_by(size + 1)

@@ -1,6 +1,5 @@
 // Multiplies. Digit n needs n + 1 digits of each operand, and takes time in proportion to n.
 
-import hint
 import ../node { Node, rounded }
 import ../problem { Problem }
 import ../stream { Digit, Stream, digit_bits }
@@ -47,8 +46,6 @@ inline fn product(x: Node, y: Node, size: Int, shift: Shift) -> Int {
 
 // Returns how many digits there are after the first `given`.
 fn end_if_exact(x: Node, y: Node, edit out: Node, given: Int) -> Int {
-  hint.no_inline()
-
   shift = out.shift
   out.end_if_exact(given, (size, prefix) => {
     x.ends_by(size + 1) and y.ends_by(size + 1) and total(x, y, size + 1) == i128(prefix) << shift
@@ -140,8 +137,6 @@ simd fn Multiplier.run_long<lanes>(
   require count < xs.size, count < ys.size
   claim out.continues(old out)
 
-  hint.no_inline()
-
   out.extend(count, size => {
     older = vector_dot<lanes>(xs[guard_places..size], ys[guard_places..size])
     @residual.next_digit(xs[size] * @y_head + ys[size] * @x_head + older)
@@ -153,6 +148,10 @@ pub simd fn Multiplier.run(edit self, x: Stream, y: Stream, edit out: Stream, co
   claim out.continues(old out)
 
   while not out.has(count) {
+    // A long pull changes to the short loops once its columns fill a vector. This second call also
+    // keeps run_long from being inlined in the pipeline, where it would lose its AVX-512 version.
+    if out.digits.size == guard_places + wide and @run_steadily(x, y, edit out, count) { return }
+
     place = out.digits.size + 2
     (x_digit, y_digit) = (x.at(place), y.at(place))
     var amount = y_digit * @x_head

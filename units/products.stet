@@ -11,7 +11,6 @@
 // The products that are put off total less than 255 * n units. That's under 2^40 for any n up to
 // 2^32, and each operation's error allows for it.
 
-import hint
 import ../stream { Digit, digit_bits }
 
 pub const guard_places = 5
@@ -60,8 +59,6 @@ pub fn all_are_due(xs: [Digit], ys: [Digit], place: Int) -> Bool {
 // Returns the first of xs times the last of ys, plus the second times the last but one, and so on.
 simd fn reversed_dot(xs: [Digit], ys: [Digit]) -> Int {
   require xs.size == ys.size
-
-  hint.no_inline()
 
   if xs.size < narrow {
     plain_dot(xs, ys)
