@@ -29,8 +29,12 @@ pub type Schedule {
   // The operations that the last plan has to run, from last to first.
   pub readonly due: List<Id> = [],
 }
+  // Each group that has a pending operation is in the heap, so a plan will come to it.
+  claim every group, members in @pending { members == 0 or @pending_groups.items().has(group) }
 
 pub fn Schedule.new() -> Schedule { Schedule {} }
+
+pub spec fn Schedule.size(self) -> Int { @entries.size }
 
 // Adds an operation that has given `known` digits.
 pub fn Schedule.add(edit self, needs: Needs, known: Int) {
@@ -48,12 +52,27 @@ pub inline fn Schedule.wanted(self, id: Id) -> Int { @entries[id].wanted }
 // Lists in `due` what has to run for an operation to have `count` digits. It takes those digits as
 // given from now on, so the caller has to run them all.
 pub simd fn Schedule.plan(edit self, id: Id, count: Int) {
+  claim @asks_more_than(old self)
+  claim id < @size() and @wanted(id) >= count
+
+  // No demand is lost: whatever has been asked for more is due.
+  claim every at in 0..@size() {
+    @entries[at].wanted == (old self).entries[at].wanted or @is_due(at)
+  }
+
   @due.clear()
   var group = Int(id) / group_size, members: u64 = 0
   @ask(id, count, group, edit members)
   loop {
+    invariant @asks_more_than(old self) and @wanted(id) >= count
+    invariant @remembers(old self, group, members)
+
     while members != 0 {
+      invariant @asks_more_than(old self) and @wanted(id) >= count
+      invariant @remembers(old self, group, members)
+
       bit = members.bit_width() - 1
+      proof clears_one_bit(members, bit)
       members ^= u64(1) << bit
       next = Id(group * group_size + bit)
       @due.push(next)
@@ -69,15 +88,77 @@ pub simd fn Schedule.plan(edit self, id: Id, count: Int) {
 
 // `members` stands in for the pending bits of the current group.
 inline fn Schedule.ask(edit self, id: Id, count: Int, current: Int, edit members: u64) {
+  claim @asks_more_than(old self) and @due == old @due
+  claim id < @size() and @wanted(id) >= count
+  claim every at in 0..@size() {
+    if (old self).is_pending(at, current, old members)
+        or @entries[at].wanted != (old self).entries[at].wanted {
+      @is_pending(at, current, members)
+    }
+  }
+
   if @entries[id].wanted >= count { return }
   @entries[id].wanted = count
   (group, bit) = (Int(id) / group_size, u64(1) << (Int(id) % group_size))
   if group == current {
+    proof sets_one_bit(members, Int(id) % group_size)
     members |= bit
   } else {
+    proof if group < @pending.size { sets_one_bit(@pending[group], Int(id) % group_size) }
     if @pending[group] == 0 { @pending_groups.push(group, is_later) }
     @pending[group] |= bit
   }
 }
 
 fn is_later(a: Int, b: Int) -> Bool { a > b }
+
+// It has the same operations, and wants no fewer digits of any.
+pub spec fn Schedule.asks_more_than(self, earlier: Schedule) -> Bool {
+  @entries.size == earlier.entries.size and every at, entry in earlier.entries {
+    @entries[at].needs == entry.needs and @entries[at].wanted >= entry.wanted
+  }
+}
+
+// Each operation that has been asked for more is either due or pending.
+spec fn Schedule.remembers(self, earlier: Schedule, current: Int, members: u64) -> Bool {
+  require @entries.size == earlier.entries.size
+
+  every at, entry in earlier.entries {
+    @entries[at].wanted == entry.wanted or @is_due(at) or @is_pending(at, current, members)
+  }
+}
+
+pub spec fn Schedule.is_due(self, id: Int) -> Bool {
+  any due in @due { due == id }
+}
+
+spec fn Schedule.is_pending(self, id: Int, current: Int, members: u64) -> Bool {
+  require id >= 0
+
+  (group, bit) = (id / group_size, id % group_size)
+  (group == current and has_bit(members, bit))
+    or (group < @pending.size and has_bit(@pending[group], bit))
+}
+
+spec fn has_bit(members: u64, bit: Int) -> Bool {
+  opaque
+
+  require 0 <= bit < group_size
+  claim if result { members != 0 }
+
+  (members >> bit) & 1 == 1
+}
+
+proof fn sets_one_bit(members: u64, bit: Int) {
+  require 0 <= bit < group_size
+  claim every other in 0..64 {
+    has_bit(members | (u64(1) << bit), other) == (other == bit or has_bit(members, other))
+  }
+}
+
+proof fn clears_one_bit(members: u64, bit: Int) {
+  require 0 <= bit < group_size
+  claim every other in 0..64 {
+    other == bit or has_bit(members ^ (u64(1) << bit), other) == has_bit(members, other)
+  }
+}
