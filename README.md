@@ -69,11 +69,9 @@ A number's first few digits are much the cheapest. They're worked out within its
 ## What's proved, and what's tested
 **Proved:**
 - Asking for digits that a number already has computes nothing.
-- `from_digits`, `add`, `subtract`, `negate` and `multiply` change no digit that has been given, or its exponent. That assumes that each number's node agrees with its stream, which is only tested.
-- The units that compute long results only add to the end of a stream.
+- No call changes a digit that has been given, or its exponent, and `digit` and `prefix` return those same digits.
 
 **Only tested:**
-- No other call changes a digit that has been given, or its exponent, and `digit` and `prefix` return those same digits. The claims are written, and marked `tested`.
 - Prefixes are within their stated errors, declared orders are true, and only close numbers are left undecided or refused. These are checked against interval arithmetic of 10,000 bits, on extreme digits, random expressions and 300 of the example's tables. One result of each kind is checked to 70,000 digits. The error bounds are argued in the comments in units/.
 - The delay is one digit, comparisons stop early and keep to their limits, and a shared number's digits are computed once.
 - Digits, orders, failures and counts of work are exactly those of the plain version in tests/plain/, on random calls and on snooker tables.

@@ -21,6 +21,8 @@ pub inline fn sign(edit numbers: Network, x: Id, limit: Int) -> Order fails Prob
 
 // Their first digits usually settle it, so this looks at those without a loop or a call.
 pub inline fn compare(edit numbers: Network, x: Id, y: Id, limit: Int) -> Order fails Problem {
+  claim numbers.continues(old numbers)
+
   if x == y { return :undecided }
   numbers.start(x)
   numbers.start(y)
@@ -37,7 +39,7 @@ pub inline fn compare(edit numbers: Network, x: Id, y: Id, limit: Int) -> Order 
 // Adds up x - y a column at a time, until the total is more than the remaining digits could undo.
 // Both numbers have started.
 fn compare_by_columns(edit numbers: Network, x: Id, y: Id, limit: Int) -> Order fails Problem {
-  tested claim numbers.continues(old numbers)
+  claim numbers.continues(old numbers)
 
   left = Alignment(numbers.node(x), numbers.node(y))
   right = Alignment(numbers.node(y), numbers.node(x))
@@ -63,17 +65,25 @@ fn compare_by_columns(edit numbers: Network, x: Id, y: Id, limit: Int) -> Order 
 // Returns the positions of the numbers that may be the least. They race in rounds of more and more
 // digits, so that two that tie aren't followed to the limit when a third beats them both.
 pub simd fn least(edit numbers: Network, ids: [Id], limit: Int) -> List<Int> fails Problem {
-  tested claim numbers.continues(old numbers)
+  claim numbers.continues(old numbers)
 
   var contenders = List.filled_by(ids.size, at => at), depth = 0
   while contenders.size > 1 and depth < limit {
+    invariant numbers.continues(old numbers)
+
     depth = min(depth + depth / 2 + 1, limit)
     var leader = ids[contenders[0]]
     for at in contenders {
+      invariant numbers.continues(old numbers)
+
       if compare(edit numbers, ids[at], leader, depth) == :less { leader = ids[at] }
     }
 
-    contenders.retain(at => compare(edit numbers, ids[at], leader, depth) != :greater)
+    contenders.retain(at => {
+      invariant numbers.continues(old numbers)
+
+      compare(edit numbers, ids[at], leader, depth) != :greater
+    })
   }
 
   contenders

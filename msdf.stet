@@ -54,22 +54,18 @@ pub type Calculator {
   // What `rescale` returned for each number, so that a shared divisor is only rescaled once.
   rescaled: Map<Id, Number>,
 }
+  // No call changes a digit that has been given, even a call that fails.
+  claim every method { @network.continues(old @network) }
 
 // Every Calculator begins with this constant.
 const zero = Number { id: network.zero }
 
 pub fn Calculator.new() -> Calculator { Calculator { network: Network(), rescaled: Map() } }
 
-pub fn Calculator.int(edit self, value: Int) -> Number {
-  tested claim @continues(old self)
-
-  Number { id: @network.insert_int(value) }
-}
+pub fn Calculator.int(edit self, value: Int) -> Number { Number { id: @network.insert_int(value) } }
 
 // Returns the float's exact value. So 0.1 is the float that's nearest to a tenth, and not a tenth.
 pub simd fn Calculator.float(edit self, value: F64) -> Number fails Problem {
-  tested claim @continues(old self)
-
   bits = value.bits()
   (biased, fraction) = (Int((bits >> 52) & 0x7ff), Int(bits & ((1 << 52) - 1)))
   if biased == 0x7ff { fail :not_finite }
@@ -82,32 +78,20 @@ pub simd fn Calculator.float(edit self, value: F64) -> Number fails Problem {
 
 // Returns exactly 2^exponent * (digits[0] / 256 + digits[1] / 256^2 + …).
 pub fn Calculator.from_digits(edit self, take digits: List<Digit>, exponent: Exponent) -> Number {
-  claim @continues(old self)
-
   Number { id: @network.insert_digits(digits, exponent) }
 }
 
 pub inline fn Calculator.add(edit self, x: Number, y: Number) -> Number {
-  claim @continues(old self)
-
   if @is_constant_zero(y) { x } else { @operation(:add, x.id, y.id) }
 }
 
 pub inline fn Calculator.subtract(edit self, x: Number, y: Number) -> Number {
-  claim @continues(old self)
-
   if @is_constant_zero(y) { x } else { @operation(:subtract, x.id, y.id) }
 }
 
-pub fn Calculator.negate(edit self, x: Number) -> Number {
-  claim @continues(old self)
-
-  @subtract(zero, x)
-}
+pub fn Calculator.negate(edit self, x: Number) -> Number { @subtract(zero, x) }
 
 pub inline fn Calculator.multiply(edit self, x: Number, y: Number) -> Number {
-  claim @continues(old self)
-
   if @is_constant_zero(x) or @is_constant_zero(y) { return zero }
   @operation(:multiply, x.id, y.id)
 }
@@ -115,8 +99,6 @@ pub inline fn Calculator.multiply(edit self, x: Number, y: Number) -> Number {
 // Reads the leading digits of y straight away, and fails with :near_zero if `sign(y, limit)` is
 // undecided. The limit has no effect on how many digits the quotient can give.
 pub fn Calculator.divide(edit self, x: Number, y: Number, limit: Count) -> Number fails Problem {
-  tested claim @continues(old self)
-
   divisor = @rescale(y, limit)
   if @is_constant_zero(x) { zero } else { @operation(:divide, x.id, divisor.id) }
 }
@@ -124,8 +106,6 @@ pub fn Calculator.divide(edit self, x: Number, y: Number, limit: Count) -> Numbe
 // Reads the leading digits of x straight away. It fails with :negative_root if `sign(x, limit)` is
 // :less, and with :near_zero if that's undecided, unless x has come out as exactly 0 by then.
 pub fn Calculator.sqrt(edit self, x: Number, limit: Count) -> Number fails Problem {
-  tested claim @continues(old self)
-
   match @sign(x, limit) {
     :less => fail :negative_root
     :undecided => if @is_zero_by(x, limit) { zero } else { fail :near_zero }
@@ -139,8 +119,6 @@ pub fn Calculator.sqrt(edit self, x: Number, limit: Count) -> Number fails Probl
 // Returns the same value without the leading zeros that cancellation leaves, so that its first
 // digit is at least 65 in size. It fails with :near_zero if `sign(x, limit)` is undecided.
 pub inline fn Calculator.rescale(edit self, x: Number, limit: Count) -> Number fails Problem {
-  tested claim @continues(old self)
-
   @network.start(x.id)
   if is_scaled(@network.node(x.id)) { x } else { @drop_leading_zeros(x, limit) }
 }
@@ -165,8 +143,7 @@ fn Calculator.drop_leading_zeros(edit self, x: Number, limit: Count) -> Number f
 // Returns one digit of x. The leading digit has index 0.
 pub fn Calculator.digit(edit self, x: Number, index: Int) -> Digit fails Problem {
   require 0 <= index < 1 << 30
-  tested claim @continues(old self)
-  tested claim if succeeds and @network.is_valid() { @has_given(x, index, result) }
+  claim if succeeds { @has_given(x, index, result) }
 
   @network.pull(x.id, index + 1)
   Digit(@network.at(x.id, index + 1))
@@ -174,13 +151,11 @@ pub fn Calculator.digit(edit self, x: Number, index: Int) -> Digit fails Problem
 
 // Returns the first `count` digits of x.
 pub fn Calculator.prefix(edit self, x: Number, count: Count) -> Prefix fails Problem {
-  tested claim @continues(old self)
-
   claim if succeeds {
     result.digits.size == count and result.exponent == @network.node(x.id).exponent
   }
 
-  tested claim if succeeds and @network.is_valid() {
+  claim if succeeds {
     every index, digit in result.digits { @has_given(x, index, digit) }
   }
 
@@ -195,15 +170,11 @@ pub fn Calculator.prefix(edit self, x: Number, count: Count) -> Prefix fails Pro
 // are :undecided. So may be any two that differ by at most 4 units in the last place of their
 // prefixes of that length, taking the prefix with the greater exponent.
 pub fn Calculator.compare(edit self, x: Number, y: Number, limit: Count) -> Order fails Problem {
-  tested claim @continues(old self)
-
   comparison.compare(edit @network, x.id, y.id, limit)
 }
 
 // Compares x with zero.
 pub inline fn Calculator.sign(edit self, x: Number, limit: Count) -> Order fails Problem {
-  tested claim @continues(old self)
-
   comparison.sign(edit @network, x.id, limit)
 }
 
@@ -211,8 +182,6 @@ pub inline fn Calculator.sign(edit self, x: Number, limit: Count) -> Order fails
 // always among them. So one position is a certain answer, and several are undecided within the
 // limit.
 pub fn Calculator.least(edit self, xs: [Number], limit: Count) -> List<Int> fails Problem {
-  tested claim @continues(old self)
-
   comparison.least(edit @network, xs.map(x => x.id), limit)
 }
 
@@ -223,6 +192,8 @@ pub fn Calculator.digits_known(self, x: Number) -> Int { @network.size(x.id) }
 pub fn Calculator.digits_computed(self) -> Int { @network.digits_computed() }
 
 inline fn Calculator.operation(edit self, kind: Kind, x: Id, y: Id) -> Number {
+  proved require kind != :constant and kind != :staged and (kind != :rescale or y >= 1)
+
   Number { id: @network.insert(Node(kind, x, y)) }
 }
 
@@ -236,13 +207,7 @@ fn Calculator.is_zero_by(self, x: Number, place: Int) -> Bool {
     and @network.size(x.id).all_below(index => @network.at(x.id, index + 1) == 0)
 }
 
-// No call changes a digit that has been given, even a call that fails. Each method that edits a
-// Calculator claims this for itself, since a claim on every method can't be a tested one.
-spec fn Calculator.continues(self, earlier: Calculator) -> Bool {
-  @network.continues(earlier.network)
-}
-
-// This digit of x is on record, where `continues` keeps it from changing.
+// This digit of x is on record, where `Network.continues` keeps it from changing.
 spec fn Calculator.has_given(self, x: Number, index: Int, digit: Int) -> Bool {
   if index < @network.size(x.id) {
     @network.at(x.id, index + 1) == digit

@@ -1,6 +1,7 @@
 // The numbers that have been joined together, and the digits that they've given.
 
 import ./node { Binary, Id, Node, lead_size }
+import ./pipeline
 import ./problem { Problem }
 import ./puller { Puller }
 import ./stream { Digit, Exponent, Stream, binary_digits }
@@ -14,20 +15,25 @@ pub type Network {
   room: Room = 0,
   puller: Puller = Puller(),
 }
+  claim @nodes.size <= max_nodes and @puller.pipeline.is_valid(@nodes)
+  claim @puller.pipeline.is_within(@nodes.size)
+  claim every pub method { @continues(old self) }
 
 type Room = Int where 0 <= it <= max_nodes
 
 const max_nodes = 1 << 32
 
 pub fn Network.new() -> Network {
-  claim result.is_valid()
-
   var network = Network {}
   _ = network.insert(Node.zero())
   network
 }
 
 pub inline fn Network.insert(edit self, node: Node) -> Id {
+  proved require node.is_new()
+  claim result == old @nodes.size and @nodes == old @nodes + [node]
+  claim identical(@puller, old @puller)
+
   id = @nodes.size
   next = if id < @room { Id(id) } else { @grow() }
   @nodes.push(node)
@@ -58,7 +64,8 @@ pub fn Network.insert_int(edit self, value: Int) -> Id {
 pub fn Network.insert_digits(edit self, take digits: List<Digit>, exponent: Exponent) -> Id {
   if digits.all(digit => digit == 0) { return @insert(Node.zero()) }
   stream = Stream.of(digits, is_finished: true)
-  id = @insert(Node.of_stream(stream, exponent))
+  id = @insert(Node.zero())
+  @nodes[id] = Node.of_stream(stream, exponent)
   @puller.pipeline.add_exact(edit @nodes[id], id, stream)
   id
 }
@@ -68,6 +75,8 @@ pub inline fn Network.node(self, id: Id) -> read Node { @nodes[id] }
 // Returns a digit that has been pulled. It's 0 before the first place or after an exact number's
 // last.
 pub inline fn Network.at(self, id: Id, place: Int) -> Int {
+  claim if @has(id, place) and place > @size(id) { @is_finished(id) and result == 0 }
+
   node = @nodes[id]
   if node.kind == :staged { @puller.pipeline.stream(node.x).at(place) } else { node.at(place) }
 }
@@ -96,11 +105,11 @@ pub inline fn Network.ends_by(self, id: Id, place: Int) -> Bool {
 pub fn Network.digits_computed(self) -> Int { @puller.digits_computed }
 
 // Whether the first `count` digits can be read.
-inline fn Network.has(self, id: Id, count: Int) -> Bool { @puller.has(@nodes[id], count) }
+pub inline fn Network.has(self, id: Id, count: Int) -> Bool { @puller.has(@nodes[id], count) }
 
 // Computes whichever of a node's first `count` digits it hasn't given yet.
 pub inline fn Network.pull(edit self, id: Id, count: Int) fails Problem {
-  tested claim @continues(old self)
+  claim if succeeds { @has(id, count) }
   claim if (old self).has(id, count) { succeeds and identical(self, old self) }
 
   if not @has(id, count) { @puller.pull(edit @nodes, id, count) }
@@ -108,27 +117,20 @@ pub inline fn Network.pull(edit self, id: Id, count: Int) fails Problem {
 
 // Does what `pull` does for a count of 1.
 pub inline fn Network.start(edit self, id: Id) fails Problem {
+  claim if succeeds { @has(id, 1) }
+
   if not @nodes[id].has_started() { @puller.pull_first(edit @nodes, id) }
 }
 
-// Nodes and stages are paired off, and each pair agrees on its digits.
-pub spec fn Network.is_valid(self) -> Bool {
-  pipeline = @puller.pipeline
-  @nodes.size <= max_nodes
-    and @nodes.count(node => node.kind == :staged) == pipeline.size()
-    and every id, node in @nodes {
-      node.is_valid() and if node.kind == :staged { pipeline.serves(node, id) }
-    }
-}
-
-// A network that was valid still is. No number has gone, and none has taken back anything that it
-// gave: its digits, their place values, and the zeros that follow an exact number.
+// No number has gone, and none has taken back anything that it gave: its digits, their place
+// values, and the zeros that follow an exact number.
 pub spec fn Network.continues(self, earlier: Network) -> Bool {
-  if earlier.is_valid() {
-    @is_valid()
-      and @nodes.size >= earlier.nodes.size
-      and every id in 0..earlier.nodes.size { @number_continues(earlier, Id(id)) }
-  }
+  opaque
+
+  claim if result { @nodes.size >= earlier.nodes.size }
+
+  @nodes.size >= earlier.nodes.size
+    and every id in 0..earlier.nodes.size { @number_continues(earlier, Id(id)) }
 }
 
 spec fn Network.number_continues(self, earlier: Network, id: Id) -> Bool {
@@ -136,4 +138,30 @@ spec fn Network.number_continues(self, earlier: Network, id: Id) -> Bool {
     and (every place in 1..=earlier.size(id) { @at(id, place) == earlier.at(id, place) })
     and (if earlier.has(id, 1) { @nodes[id].exponent == earlier.nodes[id].exponent })
     and (if earlier.is_finished(id) { @is_finished(id) and @size(id) == earlier.size(id) })
+}
+
+pub proof fn stays(network: Network) {
+  about network.continues(network)
+  claim network.continues(network)
+}
+
+pub proof fn chains(first: Network, second: Network, third: Network) {
+  require second.continues(first), third.continues(second)
+
+  about second.continues(first), third.continues(second)
+  claim third.continues(first)
+}
+
+proof fn pulling_continues(network: Network, earlier: Network) {
+  about network.continues(earlier)
+
+  require network.puller.pipeline.continues(network.nodes, earlier.puller.pipeline, earlier.nodes)
+
+  claim network.continues(earlier)
+
+  prove every id in 0..earlier.nodes.size { network.number_continues(earlier, Id(id)) } by {
+    pipeline.number_continues(
+      network.puller.pipeline, network.nodes, earlier.puller.pipeline, earlier.nodes, id,
+    )
+  }
 }

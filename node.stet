@@ -66,6 +66,7 @@ pub fn Node.zero() -> Node {
 // Returns whole * 2^power, with a mantissa whose size is from 3/8 to 3/4.
 pub inline fn Node.of_binary(whole: Binary, power: Int) -> Node {
   require whole != 0
+  claim result.is_valid() and result.kind == :constant
 
   width = bits_to_hold(u64(whole.abs()))
   seventh = whole << (constant_bits - width)
@@ -92,6 +93,8 @@ pub inline fn Node.of_binary(whole: Binary, power: Int) -> Node {
 
 // Returns the node for an exact number whose digits are in a stream, which still has to be staged.
 pub fn Node.of_stream(stream: Stream, exponent: Exponent) -> Node {
+  claim result.is_valid() and result.matches(stream) and result.kind == :staged
+
   var node = Node { kind: :staged, x: 0, y: 0, exponent }
   node.follow(stream)
   node
@@ -185,8 +188,17 @@ fn Node.finish(edit self, size: Int) {
 
 pub fn Node.stage(edit self, position: u32) { (@kind, @x) = (:staged, position) }
 
+// It's the other node, but for what `stage` changes.
+pub spec fn Node.is_staged_from(self, other: Node) -> Bool {
+  self == Node { ..other, kind: :staged, x: @x }
+}
+
 // Takes whatever a staged node's stream has added to its lead.
 pub inline fn Node.follow(edit self, stream: Stream) {
+  proved require @is_valid() and @is_lead_of(stream) and @kind == :staged
+  claim @is_valid() and @matches(stream) and @continues(old self) and @has_operation_of(old self)
+  claim @exponent == old @exponent and @shift == old @shift
+
   count = min(stream.digits.size, lead_size)
   var whole = @prefix(@known)
   @extend(@known, count, place => {
@@ -200,20 +212,69 @@ pub inline fn Node.follow(edit self, stream: Stream) {
 // An exact number's lead is all known, and is padded with zeros.
 pub spec fn Node.is_valid(self) -> Bool {
   (if @is_whole() { @known == lead_size })
+    and (if @kind == :rescale { @y >= 1 })
     and (if @end != open { @end <= lead_size and (@kind != :constant or @x == radix) })
     and every place in Int(@end) + 1..=lead_size { @at(place) == 0 }
 }
 
+// It's a constant, or an operation that hasn't started.
+pub spec fn Node.is_new(self) -> Bool {
+  @is_valid() and @kind != :staged and (@kind == :constant or not @has_started())
+}
+
+// Whatever the earlier node's lead gave still stands, and so does its scale.
+pub spec fn Node.continues(self, earlier: Node) -> Bool {
+  @known >= earlier.known
+    and (every count in 1..=lead_size {
+      count > earlier.known or @prefix(count) == earlier.prefix(count)
+    })
+    and (if earlier.has_started() { @exponent == earlier.exponent and @shift == earlier.shift })
+    and (if earlier.end == open { @end >= earlier.known } else { @end == earlier.end })
+}
+
+pub spec fn Node.has_operation_of(self, other: Node) -> Bool {
+  @kind == other.kind
+    and @x == other.x
+    and @y == other.y
+    and (@kind != :constant or @end == other.end)
+}
+
+// What a unit needs of a node, to extend its lead to `count` digits.
+pub spec fn Node.can_reach(self, count: Int) -> Bool { @is_valid() and @known < count }
+
+// What a unit has done when it has.
+pub spec fn Node.has_reached(self, count: Int, earlier: Node) -> Bool {
+  @is_valid() and @continues(earlier) and @has_operation_of(earlier) and @known >= count
+}
+
+// Whether the stream has all that the lead has.
+pub spec fn Node.is_lead_of(self, stream: Stream) -> Bool {
+  stream.has(@known)
+    and (if @end != open { stream.is_finished and stream.digits.size == @end })
+    and (if @end == open { stream.digits.size >= @known })
+    and every place in 1..=lead_size { place > @known or @at(place) == stream.digit(place) }
+}
+
+// Whether the stream has just the digits of this exact number.
+pub spec fn Node.is_all_of(self, stream: Stream) -> Bool {
+  stream.is_finished
+    and stream.digits.size == @size()
+    and stream.digit(lead_size + 1) == @at(lead_size + 1)
+}
+
 // Whether the lead has just what a staged node's stream says that it should.
 pub spec fn Node.matches(self, stream: Stream) -> Bool {
-  count = if stream.is_finished { lead_size } else { min(stream.digits.size, lead_size) }
-  @known == count
-    and @end == (if stream.ends_by(lead_size) { stream.digits.size } else { open })
-    and every place in 1..=count { @at(place) == stream.at(place) }
+  @is_lead_of(stream)
+    and @known == (if stream.is_finished { lead_size } else { min(stream.digits.size, lead_size) })
+    and (@end != open) == stream.ends_by(lead_size)
 }
 
 // Returns the digits that the node holds.
 pub inline fn Node.stream(self) -> Stream {
+  proved require @is_valid()
+  claim result.digits.size == @size() and result.is_finished == @is_whole()
+  claim every at, digit in result.digits { digit == @at(at + 1) }
+
   size = @size()
   var digits = List.filled(first_capacity, Digit(0))
   if size >= 1 { digits[0] = to_digit(@at(1)) }
@@ -223,6 +284,17 @@ pub inline fn Node.stream(self) -> Stream {
   if size >= 5 { digits[4] = to_digit(@at(5)) }
   if size >= 6 { digits[5] = to_digit(@at(6)) }
   if size >= 7 { digits[6] = to_digit(@at(7)) }
+  prove every at in 0..7 { at >= size or digits[at] == @at(at + 1) }
   digits.truncate(size)
   Stream.of(digits, @is_whole())
+}
+
+// The digits that the node holds.
+pub spec fn Node.held(self) -> Stream {
+  opaque
+
+  claim result.digits.size == @size() and result.is_finished == @is_whole()
+  claim every at, digit in result.digits { digit == @at(at + 1).clamp(-255, 255) }
+
+  Stream.of(range_list(0, @size()).map(at => Digit(@at(at + 1).clamp(-255, 255))), @is_whole())
 }

@@ -2,6 +2,8 @@
 // depend on. They're kept apart from the far more numerous others, so that going through them is
 // quick.
 
+part proofs/pipeline
+
 import ./node { Node, lead_size }
 import ./problem { Problem }
 import ./schedule { Id, Needs, Schedule, delay }
@@ -21,7 +23,9 @@ type Unit =
   | sqrt(SquareRoot)
   | rescale(Scaler)
 
-type Stage { stream: Stream, unit: Unit, node: node.Id }
+// `origin` is the node as it was before it was staged, when it still named its operation.
+type Stage { stream: Stream, unit: Unit, node: node.Id, origin: ProofOnly<Node> }
+  claim if @unit is :exact { @stream.is_finished }
 
 pub type Pipeline {
   stages: List<Stage> = [],
@@ -39,34 +43,42 @@ pub fn Pipeline.size(self) -> Int { @stages.size }
 
 pub inline fn Pipeline.stream(self, id: Id) -> read Stream { @stages[id].stream }
 
-// Whether a staged node and its stage refer to each other, and agree on its digits.
-pub spec fn Pipeline.serves(self, number: Node, id: Int) -> Bool {
-  number.x < @stages.size and @stages[number.x].node == id and number.matches(@stream(number.x))
-}
-
 // Stages a number whose digits are all in `stream`.
 pub fn Pipeline.add_exact(edit self, edit number: Node, id: node.Id, take stream: Stream) {
+  proved require stream.is_finished
+
   @add(edit number, id, stream, :exact, Needs { x: no_operand, y: no_operand })
 }
 
 // A root can't be worked out within its node, so it's staged from the start.
 pub fn Pipeline.start_root(edit self, edit nodes: [Node], id: node.Id) fails Problem {
+  proved require @is_valid(nodes) and is_ready(nodes, id) and nodes[id].kind == :sqrt
+  claim @follows(nodes, old self, old nodes) and (fails or nodes[id].kind == :staged)
+
   @stage(edit nodes, nodes[id].x)
   x = nodes[nodes[id].x]
+  spec (earlier, before) = (self, nodes)
   unit = SquareRoot.start(x, edit nodes[id])
   @add(edit nodes[id], id, Stream(), :sqrt(unit), Needs { x: x.x, y: no_operand })
+  proof staging_follows(self, nodes, earlier, before, id)
 }
 
 // So is a rescaling.
 pub fn Pipeline.start_rescaling(edit self, edit nodes: [Node], id: node.Id) fails Problem {
+  proved require @is_valid(nodes) and is_ready(nodes, id) and nodes[id].kind == :rescale
+  claim @follows(nodes, old self, old nodes) and (fails or nodes[id].kind == :staged)
+
   @stage(edit nodes, nodes[id].x)
   (x, places) = (nodes[nodes[id].x], Int(nodes[id].y))
+  spec (earlier, before) = (self, nodes)
   unit = Scaler.start(x, @stream(x.x), places, edit nodes[id])
   @add(edit nodes[id], id, Stream(), :rescale(unit), Needs {
     x: no_operand,
     y: x.x,
     y_ahead: places - 1,
   })
+
+  proof staging_follows(self, nodes, earlier, before, id)
 }
 
 // Takes over a started node, after all that it still depends on.
@@ -75,8 +87,21 @@ inline fn Pipeline.stage(edit self, edit nodes: [Node], id: node.Id) {
 }
 
 simd fn Pipeline.stage_all(edit self, edit nodes: [Node], id: node.Id) {
+  proved require @is_valid(nodes) and is_unstaged(nodes, id)
+  claim @follows(nodes, old self, old nodes) and nodes[id].kind == :staged
+  claim every other in Int(id) + 1..nodes.size { identical(nodes[other], (old nodes)[other]) }
+
   var next = id
   loop {
+    invariant @agrees_with(nodes) and @is_idle() and @continues(nodes, old self, old nodes)
+    invariant is_unstaged(nodes, next) and next <= id and (@waiting.first() else next) == id
+    invariant every at, later in @waiting {
+      is_unstaged(nodes, later) and next < later <= id and every k in 0..at { later < @waiting[k] }
+    }
+
+    invariant every other in Int(id) + 1..nodes.size { identical(nodes[other], (old nodes)[other]) }
+
+    spec (earlier, before) = (self, nodes)
     (x, y) = (nodes[next].x, nodes[next].y)
     if nodes[next].is_whole() {
       stream = nodes[next].stream()
@@ -91,6 +116,7 @@ simd fn Pipeline.stage_all(edit self, edit nodes: [Node], id: node.Id) {
       @add(edit nodes[next], next, stream, unit, needs)
     }
 
+    proof staging_follows(self, nodes, earlier, before, next)
     next = @waiting.pop() else return
   }
 }
@@ -122,20 +148,36 @@ inline fn Pipeline.add(
   unit: Unit,
   needs: Needs,
 ) {
+  proved require if unit is :exact { stream.is_finished }
+  claim @has_added(
+    Stage { stream, unit, node: id, origin: proof_only(old number) },
+    needs,
+    old self,
+  )
+  claim number.is_staged_from(old number) and number.x == old @stages.size
+
   position = Id(@stages.size)
   @schedule.add(needs, stream.digits.size)
   if stream.is_finished { @schedule.finish(position) }
-  @stages.push(Stage { stream, unit, node: id })
+  @stages.push(Stage { stream, unit, node: id, origin: proof_only(number) })
   number.stage(position)
 }
 
 // Computes whichever of a started node's first `count` digits it hasn't given yet, and returns how
 // many digits that took in all.
 pub simd fn Pipeline.pull(edit self, edit nodes: [Node], id: node.Id, count: Int) -> Int {
+  proved require @is_valid(nodes) and id < nodes.size and has_scale(nodes[id])
+  claim @follows(nodes, old self, old nodes) and @has(nodes[id], count)
+
   @stage(edit nodes, id)
   @schedule.plan(nodes[id].x, count)
+  spec due = @schedule.due
   var computed = 0
   for at in reverse 0..@schedule.due.size {
+    invariant @agrees_with(nodes) and @continues(nodes, old self, old nodes) and @waiting.is_empty()
+    invariant @schedule.due == due and @owes_only(due[..at])
+    invariant nodes[id].kind == :staged and @schedule.wanted(nodes[id].x) >= count
+
     next = @schedule.due[at]
     (needs, wanted) = (@schedule.needs(next), @schedule.wanted(next))
     before = @stages[next].stream.digits.size
@@ -152,6 +194,8 @@ pub simd fn Pipeline.pull(edit self, edit nodes: [Node], id: node.Id, count: Int
 // Nearly all of a long calculation is sums and products whose operands are still going. Those have
 // short loops, which leave out the tests for a stream's two ends.
 inline fn run_steadily(edit stage: Stage, earlier: [Stage], needs: Needs, count: Int) -> Bool {
+  claim if result { stage.has_run(count, old stage) } else { identical(stage, old stage) }
+
   x = earlier[needs.x].stream
   y = earlier[needs.y].stream
   if edit stage.unit is :add(unit) {
@@ -165,6 +209,9 @@ inline fn run_steadily(edit stage: Stage, earlier: [Stage], needs: Needs, count:
 
 // Runs any stage that's due, and returns how many digits it computed.
 simd fn Pipeline.run(edit self, edit nodes: [Node], id: Id) -> Int {
+  proved require @agrees_with(nodes)
+  claim @agrees_with(nodes) and @continues(nodes, old self, old nodes) and @has_run(id, old self)
+
   before = @stages[id].stream.digits.size
   run_unit(edit @stages[id], @stages[..id], @schedule.needs(id), @schedule.wanted(id))
   stage = @stages[id]
@@ -174,6 +221,8 @@ simd fn Pipeline.run(edit self, edit nodes: [Node], id: Id) -> Int {
 }
 
 inline fn run_unit(edit stage: Stage, earlier: [Stage], needs: Needs, count: Int) {
+  claim stage.has_run(count, old stage)
+
   x = earlier[needs.x].stream
   y = earlier[needs.y].stream
   edit out = stage.stream

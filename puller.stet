@@ -4,7 +4,7 @@
 // list in `self`, they would have to be found again after every call.
 
 import ./node { Id, Node, lead_size }
-import ./pipeline { Pipeline }
+import ./pipeline { Pipeline, has_operands, has_started }
 import ./problem { Problem }
 import ./schedule { delay }
 import ./units/adder
@@ -38,6 +38,10 @@ pub inline fn Puller.has(self, node: Node, count: Int) -> Bool {
 
 // Computes whichever of a node's first `count` digits it hasn't given yet.
 pub fn Puller.pull(edit self, edit nodes: [Node], id: Id, count: Int) fails Problem {
+  proved require @pipeline.is_valid(nodes) and count >= 1
+  claim @pipeline.follows(nodes, old @pipeline, old nodes)
+  claim if succeeds { id < nodes.size and @pipeline.has(nodes[id], count) }
+
   if nodes[id].kind == :staged {
     @digits_computed += @pipeline.pull(edit nodes, id, count)
     return
@@ -55,6 +59,10 @@ pub fn Puller.pull(edit self, edit nodes: [Node], id: Id, count: Int) fails Prob
 
 // Is for the first digit, which is all that most signs and orders need.
 pub simd fn Puller.pull_first(edit self, edit nodes: [Node], id: Id) fails Problem {
+  proved require @pipeline.is_valid(nodes)
+  claim @pipeline.follows(nodes, old @pipeline, old nodes)
+  claim if succeeds { id < nodes.size and nodes[id].known >= 1 }
+
   if nodes[id].is_sum() and not nodes[id].has_started() {
     @sum<1>(edit nodes[..id], edit nodes[id])
   } else {
@@ -66,6 +74,10 @@ pub simd fn Puller.pull_first(edit self, edit nodes: [Node], id: Id) fails Probl
 // that do this, which have no loops, and call the next count's. So the recursion is never deeper
 // than a lead is long.
 inline fn Puller.pull_lead<count>(edit self, edit nodes: [Node], id: Id) fails Problem {
+  proved require @pipeline.is_valid(nodes)
+  claim @pipeline.follows(nodes, old @pipeline, old nodes)
+  claim if succeeds { id < nodes.size and nodes[id].known >= count }
+
   if nodes[id].known >= count { return }
   (kind, x, y) = (nodes[id].kind, nodes[id].x, nodes[id].y)
   if count > adder.max_lead {
@@ -90,10 +102,18 @@ inline fn Puller.pull_lead<count>(edit self, edit nodes: [Node], id: Id) fails P
 // inlined. A sum inlines its products, and they inline their operands' adders, so a dot product of
 // differences takes one call.
 simd fn Puller.pull_sum<count>(edit self, edit earlier: [Node], edit out: Node) fails Problem {
+  proved require @can_extend(earlier, out, count) and out.is_sum()
+  claim @pipeline.follows(earlier, old @pipeline, old earlier)
+  claim if succeeds { has_extended(earlier, out, count, old out) } else { identical(out, old out) }
+
   @sum<count>(edit earlier, edit out)
 }
 
 inline fn Puller.sum<count>(edit self, edit earlier: [Node], edit out: Node) fails Problem {
+  proved require @can_extend(earlier, out, count) and out.is_sum()
+  claim @pipeline.follows(earlier, old @pipeline, old earlier)
+  claim if succeeds { has_extended(earlier, out, count, old out) } else { identical(out, old out) }
+
   (x, y) = (out.x, out.y)
   @pull_term<count + delay>(edit earlier, x, y)
   @pull_term<count + delay>(edit earlier, y, x)
@@ -103,6 +123,14 @@ inline fn Puller.sum<count>(edit self, edit earlier: [Node], edit out: Node) fai
 // Pulls the digits of a node that fall in the first columns of its sum with another.
 inline fn Puller.pull_term<columns>(edit self, edit nodes: [Node], id: Id, other: Id)
     fails Problem {
+  proved require @pipeline.is_valid(nodes)
+  claim @pipeline.follows(nodes, old @pipeline, old nodes)
+  claim if succeeds {
+    id < nodes.size
+      and other < nodes.size
+      and nodes[id].known >= aligned_count((old nodes)[id], (old nodes)[other], columns)
+  }
+
   count = aligned_count(nodes[id], nodes[other], columns)
   if count == columns {
     if columns <= multiplier.max_lead
@@ -118,10 +146,18 @@ inline fn Puller.pull_term<columns>(edit self, edit nodes: [Node], id: Id, other
 }
 
 simd fn Puller.pull_product<count>(edit self, edit earlier: [Node], edit out: Node) fails Problem {
+  proved require @can_extend(earlier, out, count) and out.kind == :multiply
+  claim @pipeline.follows(earlier, old @pipeline, old earlier)
+  claim if succeeds { has_extended(earlier, out, count, old out) } else { identical(out, old out) }
+
   @product<count>(edit earlier, edit out)
 }
 
 inline fn Puller.product<count>(edit self, edit earlier: [Node], edit out: Node) fails Problem {
+  proved require @can_extend(earlier, out, count) and out.kind == :multiply
+  claim @pipeline.follows(earlier, old @pipeline, old earlier)
+  claim if succeeds { has_extended(earlier, out, count, old out) } else { identical(out, old out) }
+
   (x, y) = (out.x, out.y)
   @pull_lead<count + delay>(edit earlier, x)
   @pull_lead<count + delay>(edit earlier, y)
@@ -129,6 +165,10 @@ inline fn Puller.product<count>(edit self, edit earlier: [Node], edit out: Node)
 }
 
 simd fn Puller.pull_quotient<count>(edit self, edit earlier: [Node], edit out: Node) fails Problem {
+  proved require @can_extend(earlier, out, count) and out.kind == :divide
+  claim @pipeline.follows(earlier, old @pipeline, old earlier)
+  claim if succeeds { has_extended(earlier, out, count, old out) } else { identical(out, old out) }
+
   (x, y) = (out.x, out.y)
   @pull_lead<count + delay>(edit earlier, x)
   @pull_lead<count + delay>(edit earlier, y)
@@ -137,9 +177,17 @@ simd fn Puller.pull_quotient<count>(edit self, edit earlier: [Node], edit out: N
 
 // Meets any demand, with the pipeline's help.
 simd fn Puller.pull_far(edit self, edit nodes: [Node], id: Id, count: Int) fails Problem {
+  proved require @pipeline.is_valid(nodes) and count >= 1
+  claim @pipeline.follows(nodes, old @pipeline, old nodes)
+  claim if succeeds { id < nodes.size and @pipeline.has(nodes[id], count) }
+
   @waiting.clear()  // A pull that failed leaves its demands behind.
   var demand = Demand { id, count }
   loop {
+    invariant @pipeline.follows(nodes, old @pipeline, old nodes)
+    invariant (@waiting.first() else demand) == Demand { id, count }
+    invariant demand.count >= 1 and every later in @waiting { later.count >= 1 }
+
     if not nodes[demand.id].has_started() {
       if @unmet_need(nodes, demand) is some(need) {
         @waiting.push(demand)
@@ -161,6 +209,10 @@ simd fn Puller.pull_far(edit self, edit nodes: [Node], id: Id, count: Int) fails
 
 // Returns a demand on an operand that has to be met before this one can be.
 inline fn Puller.unmet_need(self, nodes: [Node], demand: Demand) -> Demand? {
+  proved require @pipeline.is_valid(nodes) and demand.count >= 1
+  claim if result is some(need) { need.count >= 1 }
+  claim if result is none and not nodes[demand.id].has_started() { can_start(nodes, demand.id) }
+
   (x, y) = (nodes[demand.id].x, nodes[demand.id].y)
   count = demand.count + delay
   match nodes[demand.id].kind {
@@ -192,6 +244,10 @@ inline fn aligned_count(node: Node, other: Node, columns: Int) -> Int {
 // Chooses a node's exponent, once its operands are ready. A root or a rescaling is staged, and the
 // others give their first digit.
 inline fn Puller.start(edit self, edit nodes: [Node], id: Id) fails Problem {
+  proved require @pipeline.is_valid(nodes) and can_start(nodes, id)
+  claim @pipeline.follows(nodes, old @pipeline, old nodes) and @waiting == old @waiting
+  claim if succeeds { pipeline.has_scale(nodes[id]) }
+
   (x, y) = (nodes[id].x, nodes[id].y)
   match nodes[id].kind {
     :add | :subtract =>
@@ -202,5 +258,23 @@ inline fn Puller.start(edit self, edit nodes: [Node], id: Id) fails Problem {
     :sqrt => @pipeline.start_root(edit nodes, id)
     :rescale => @pipeline.start_rescaling(edit nodes, id)
     :constant | :staged => {}
+  }
+}
+
+spec fn Puller.can_extend(self, earlier: [Node], out: Node, count: Int) -> Bool {
+  @pipeline.is_valid(earlier) and out.can_reach(count) and has_operands(out, earlier.size, earlier)
+}
+
+spec fn has_extended(earlier: [Node], out: Node, count: Int, was: Node) -> Bool {
+  out.has_reached(count, was) and has_operands(out, earlier.size, earlier)
+}
+
+// Whether a node's operands have given what its first digit needs.
+spec fn can_start(nodes: [Node], id: Id) -> Bool {
+  id < nodes.size and not nodes[id].has_started() and match nodes[id].kind {
+    :add | :subtract | :multiply | :divide =>
+      has_started(nodes, nodes[id].x) and has_started(nodes, nodes[id].y)
+    :sqrt | :rescale => has_started(nodes, nodes[id].x)
+    :constant | :staged => true
   }
 }

@@ -38,6 +38,8 @@ pub spec fn Schedule.size(self) -> Int { @entries.size }
 
 // Adds an operation that has given `known` digits.
 pub fn Schedule.add(edit self, needs: Needs, known: Int) {
+  claim @entries == old @entries + [Entry { needs, wanted: known }]
+
   if @entries.size % group_size == 0 { @pending.push(0) }
   @entries.push(Entry { needs, wanted: known })
 }

@@ -86,12 +86,17 @@ pub fn Stream.push(edit self, digit: Digit) {
 // Gives digits until there are `count`. It passes `digit` the number that there will then be.
 pub inline fn Stream.extend(edit self, count: Int, digit: fn(Int) -> Digit) {
   require not @is_finished
-  claim @continues(old self)
+  claim @extends(old self) and @digits.size == max(count, old @digits.size) and not @is_finished
 
   for size in @digits.size + 1..=count { @digits.push(digit(size)) }
 }
 
 pub fn Stream.finish(edit self) { @is_finished = true }
+
+// Returns the digit at a place, or 0 if there isn't one.
+pub spec fn Stream.digit(self, place: Int) -> Int {
+  if 1 <= place <= @digits.size { @digits[place - 1] } else { 0 }
+}
 
 // Everything that the earlier stream gave still stands: its digits, and the zeros that follow an
 // exact number.
@@ -99,4 +104,10 @@ pub spec fn Stream.continues(self, earlier: Stream) -> Bool {
   @digits.size >= earlier.digits.size
     and (every at, digit in earlier.digits { @digits[at] == digit })
     and (if earlier.is_finished { @is_finished and @digits.size == earlier.digits.size })
+}
+
+// It continues the earlier stream, and has only come to an end with a new digit.
+pub spec fn Stream.extends(self, earlier: Stream) -> Bool {
+  @continues(earlier)
+    and (@is_finished == earlier.is_finished or @digits.size > earlier.digits.size)
 }

@@ -15,6 +15,9 @@ type Shift = Int where error_bits + 2 <= it <= 2 * digit_bits + 2
 // Extends out's lead to `count` digits, and returns how many it computed. It has straight-line code
 // for the usual case, where the operands are of like size and the sum can't be exact yet.
 pub inline fn lead<count>(x: Node, y: Node, edit out: Node) -> Int fails Problem {
+  proved require out.can_reach(count)
+  claim if succeeds { out.has_reached(count, old out) } else { identical(out, old out) }
+
   top = max(x.exponent, y.exponent)
   (x_lower, y_lower) = (top - x.exponent, top - y.exponent)
   if x_lower + y_lower >= digit_bits or (x.ends_by(count + 1) and y.ends_by(count + 1)) {
@@ -98,7 +101,11 @@ pub inline fn Adder.run_steadily(
   count: Int,
 ) -> Bool {
   require x.has(count + 1)
-  claim out.continues(old out)
+  claim if result {
+    out.extends(old out) and out.has(count) and not out.is_finished
+  }
+
+  claim result or (identical(self, old self) and identical(out, old out))
 
   (xs, ys) = (x.digits[..], y.digits[..])
   if x.is_finished {
@@ -120,7 +127,7 @@ pub inline fn Adder.run_steadily(
 
 // Gives digits until `out` has `count` of them or is exact. y's digits are `skip` columns behind.
 pub simd fn Adder.run(edit self, x: Stream, y: Stream, skip: Skip, edit out: Stream, count: Int) {
-  claim out.continues(old out)
+  claim out.extends(old out) and out.has(count)
 
   while not out.has(count) {
     column = out.digits.size + 2

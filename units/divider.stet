@@ -22,6 +22,8 @@ pub const max_lead = 3
 // Extends out's lead to `count` digits, and returns how many it computed.
 pub inline fn lead<count>(x: Node, y: Node, edit out: Node) -> Int fails Problem {
   require is_scaled(y)
+  proved require out.can_reach(count)
+  claim if succeeds { out.has_reached(count, old out) } else { identical(out, old out) }
 
   given = Int(out.known)
   if given == 0 {
@@ -74,7 +76,7 @@ pub fn Divider.new(x: Node, y: Node, out: Node) -> Divider {
 
 // Gives digits until `out` has `count` of them or is exact.
 pub simd fn Divider.run(edit self, x: Stream, y: Stream, edit out: Stream, count: Int) {
-  claim out.continues(old out)
+  claim out.extends(old out) and out.has(count)
 
   while not out.has(count) {
     place = out.digits.size + 2

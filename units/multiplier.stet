@@ -18,6 +18,9 @@ type Shift = Int where error_bits + 2 <= it <= error_bits + 7
 
 // Extends out's lead to `count` digits, and returns how many it computed.
 pub inline fn lead<count>(x: Node, y: Node, edit out: Node) -> Int fails Problem {
+  proved require out.can_reach(count)
+  claim if succeeds { out.has_reached(count, old out) } else { identical(out, old out) }
+
   given = Int(out.known)
   if given > 0 {
     shift = Shift(out.shift)
@@ -83,7 +86,11 @@ pub inline fn Multiplier.run_steadily(
   count: Int,
 ) -> Bool {
   require out.digits.size > guard_places  // So the heads are complete.
-  claim out.continues(old out)
+  claim if result {
+    out.extends(old out) and out.has(count) and not out.is_finished
+  }
+
+  claim result or (identical(self, old self) and identical(out, old out))
 
   if not (x.is_finished or y.is_finished) {
     shortest_column = out.digits.size + 1 - guard_places
@@ -135,7 +142,7 @@ simd fn Multiplier.run_long<lanes>(
 ) {
   require out.digits.size >= guard_places + lanes - 1, count <= block
   require count < xs.size, count < ys.size
-  claim out.continues(old out)
+  claim out.extends(old out) and out.has(count) and not out.is_finished
 
   out.extend(count, size => {
     older = vector_dot<lanes>(xs[guard_places..size], ys[guard_places..size])
@@ -145,7 +152,7 @@ simd fn Multiplier.run_long<lanes>(
 
 // Gives digits until `out` has `count` of them or is exact.
 pub simd fn Multiplier.run(edit self, x: Stream, y: Stream, edit out: Stream, count: Int) {
-  claim out.continues(old out)
+  claim out.extends(old out) and out.has(count)
 
   while not out.has(count) {
     // A long pull changes to the short loops once its columns fill a vector. This second call also

@@ -26,7 +26,7 @@ pub fn Scaler.start(x: Node, digits: Stream, places: Int, edit out: Node) -> Sca
 
 // Gives digits until `out` has `count` of them or is exact.
 pub fn Scaler.run(edit self, x: Stream, edit out: Stream, count: Int) {
-  claim out.continues(old out)
+  claim out.extends(old out) and out.has(count)
 
   while not out.has(count) {
     place = @places + out.digits.size

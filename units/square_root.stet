@@ -36,7 +36,7 @@ pub fn SquareRoot.start(x: Node, edit out: Node) -> SquareRoot fails Problem {
 
 // Gives digits until `out` has `count` of them or is exact.
 pub simd fn SquareRoot.run(edit self, x: Stream, edit out: Stream, count: Int) {
-  claim out.continues(old out)
+  claim out.extends(old out) and out.has(count)
 
   while not out.has(count) {
     place = out.digits.size + 2
