@@ -4,6 +4,8 @@
 // *lead*, and needs no allocation. It keeps them as *prefixes*: prefix n is the first n digits as a
 // whole number, which is what an operation on so few digits multiplies or adds.
 
+part proofs/node
+
 import ./problem { Problem }
 import ./stream {
   Digit, Exponent, Stream, bits_to_hold, digit_bits, first_capacity, max_exponent, radix, to_digit,

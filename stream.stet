@@ -5,6 +5,8 @@
 // an operation assumes of its operands: the first n digits are within 256^-n of the mantissa. With
 // n = 0, that says that the mantissa is between -1 and 1.
 
+part proofs/stream
+
 pub const digit_bits = 8
 pub const radix = 1 << digit_bits
 
@@ -94,8 +96,42 @@ pub inline fn Stream.extend(edit self, count: Int, digit: fn(Int) -> Digit) {
 pub fn Stream.finish(edit self) { @is_finished = true }
 
 // Returns the digit at a place, or 0 if there isn't one.
-pub spec fn Stream.digit(self, place: Int) -> Int {
-  if 1 <= place <= @digits.size { @digits[place - 1] } else { 0 }
+pub spec fn Stream.digit(self, place: Int) -> Int { digit_at(@digits, place) }
+
+pub spec fn digit_at(digits: [Digit], place: Int) -> Int {
+  if 1 <= place <= digits.size { digits[place - 1] } else { 0 }
+}
+
+// Returns the first `count` digits as a whole number.
+pub spec fn Stream.prefix(self, count: Int) -> Int {
+  if count <= 0 { 0 } else { @prefix(count - 1) * radix + @digit(count) }
+}
+
+// Returns 256^count, or 1 for a count below 0.
+pub spec fn radix_power(count: Int) -> Int {
+  claim result >= 1
+
+  if count <= 0 { 1 } else { radix_power(count - 1) * radix }
+}
+
+// Whether the first `count` digits can be read.
+pub spec fn Stream.reaches(self, count: Int) -> Bool { @digits.size >= count or @is_finished }
+
+// Returns a prefix's stated error, in units of its last place. It's 0 if the prefix is exact.
+pub spec fn Stream.error(self, count: Int) -> Int {
+  if @is_finished and @digits.size <= max(count, 0) { 0 } else { 1 }
+}
+
+// Whether the first `count` digits are within their error of the mantissa top / bottom.
+pub spec fn Stream.is_near(self, count: Int, top: Int, bottom: Int) -> Bool {
+  bottom > 0
+    and (top * radix_power(count) - @prefix(count) * bottom).abs() <= @error(count) * bottom
+}
+
+// Whether the digits so far keep the promise at the top of this file. Their shorter prefixes then
+// do too.
+pub spec fn Stream.encloses(self, top: Int, bottom: Int) -> Bool {
+  @is_near(@digits.size, top, bottom)
 }
 
 // Everything that the earlier stream gave still stands: its digits, and the zeros that follow an

@@ -1,10 +1,12 @@
 // Adds or subtracts. Digit n needs n + 1 columns of the operands, and takes constant time.
 
+part proofs/adder
+
 import ../node { Node, lead_size, rounded }
 import ../problem { Problem }
-import ../stream { Stream, digit_bits }
+import ../stream { Stream, digit_bits, radix_power }
 import ./alignment { Alignment, Skip, Weight, error_bits }
-import ./residual { Residual, choose_shift }
+import ./residual { Residual, choose_shift, is_rounded }
 
 // The most digits that the operands' leads are enough for.
 pub const max_lead = lead_size - 1
@@ -17,6 +19,7 @@ type Shift = Int where error_bits + 2 <= it <= 2 * digit_bits + 2
 pub inline fn lead<count>(x: Node, y: Node, edit out: Node) -> Int fails Problem {
   proved require out.can_reach(count)
   claim if succeeds { out.has_reached(count, old out) } else { identical(out, old out) }
+  claim if succeeds and can_lead(x, y, old out, count) { is_lead(x, y, out) }
 
   top = max(x.exponent, y.exponent)
   (x_lower, y_lower) = (top - x.exponent, top - y.exponent)
@@ -24,10 +27,19 @@ pub inline fn lead<count>(x: Node, y: Node, edit out: Node) -> Int fails Problem
     return any_lead<count>(x, y, edit out)
   }
 
+  prove Alignment.near(x_lower) == Alignment(x, y)
+  prove if out.is_sum() {
+    Alignment.near(y_lower, sign(out)) == Alignment(y, x, sign(out))
+  }
+
   extend(x, Alignment.near(x_lower), y, Alignment.near(y_lower, sign(out)), edit out, count)
 }
 
 simd fn any_lead<count>(x: Node, y: Node, edit out: Node) -> Int fails Problem {
+  proved require out.can_reach(count)
+  claim if succeeds { out.has_reached(count, old out) } else { identical(out, old out) }
+  claim if succeeds and can_lead(x, y, old out, count) { is_lead(x, y, out) }
+
   (left, right) = (Alignment(x, y), Alignment(y, x, sign(out)))
   given = Int(out.known)
   _ = extend(x, left, y, right, edit out, count)
@@ -52,6 +64,16 @@ inline fn extend(
   edit out: Node,
   count: Int,
 ) -> Int fails Problem {
+  proved require out.can_reach(count) and count <= max_lead and out.is_sum()
+  proved require left == Alignment(x, y) and right == Alignment(y, x, sign(out))
+  claim if succeeds {
+    out.has_reached(count, old out) and out.size() == count and not out.is_whole()
+  } else {
+    identical(out, old out)
+  }
+
+  claim if succeeds and can_lead(x, y, old out, count) { is_lead(x, y, out) }
+
   given = Int(out.known)
   if given > 0 {
     shift = Shift(out.shift)
@@ -60,11 +82,13 @@ inline fn extend(
       count,
       size => rounded(left.total(x, size + 1) + right.total(y, size + 1), shift),
     )
+    proof if can_lead(x, y, old out, count) { rounding_gives_a_lead(x, y, out, old out, count) }
     count - given
   } else {
     shift = Shift(choose_shift(left.total(x, 2) + right.total(y, 2), error_bits))
     out.start(max(x.exponent, y.exponent) + shift - 2 * digit_bits, shift)
     out.extend(0, count, size => rounded(left.total(x, size + 1) + right.total(y, size + 1), shift))
+    proof if can_lead(x, y, old out, count) { rounding_gives_a_lead(x, y, out, old out, count) }
     count
   }
 }
@@ -81,6 +105,9 @@ pub type Adder { residual: Residual, x_weight: Weight, y_weight: Weight }
 // Carries on from out's lead.
 pub fn Adder.new(x: Node, left: Alignment, y: Node, right: Alignment, out: Node) -> Adder {
   require left.skip == 0
+  claim result.x_weight == left.weight and result.y_weight == right.weight
+  claim result.residual.shift == out.shift
+  claim result.residual.value == rest(x, left, y, right, out, out.known)
 
   columns = Int(out.known) + 1
   Adder {
@@ -106,6 +133,8 @@ pub inline fn Adder.run_steadily(
   }
 
   claim result or (identical(self, old self) and identical(out, old out))
+  claim @has_scale_of(old self)
+  claim if (old self).has_summed(x, y, skip, old out) { @has_summed(x, y, skip, out) }
 
   (xs, ys) = (x.digits[..], y.digits[..])
   if x.is_finished {
@@ -128,12 +157,20 @@ pub inline fn Adder.run_steadily(
 // Gives digits until `out` has `count` of them or is exact. y's digits are `skip` columns behind.
 pub simd fn Adder.run(edit self, x: Stream, y: Stream, skip: Skip, edit out: Stream, count: Int) {
   claim out.extends(old out) and out.has(count)
+  claim @has_scale_of(old self)
+  claim if (old self).has_summed(x, y, skip, old out) { @has_summed(x, y, skip, out) }
 
   while not out.has(count) {
+    invariant out.extends(old out) and @has_scale_of(old self)
+    invariant if (old self).has_summed(x, y, skip, old out) { @has_summed(x, y, skip, out) }
+
+    spec given = out
     column = out.digits.size + 2
     out.push(@residual.next_digit(x.at(column) * @x_weight + y.at(column - skip) * @y_weight))
     if @residual.is_zero() and x.ends_by(column) and y.ends_by(max(column - skip, 0)) {
       out.finish()
     }
+
+    proof stream.prefix_stays(out, given, given.digits.size)
   }
 }

@@ -1,7 +1,7 @@
 // Lines up two numbers whose exponents differ, so that they can be added a column at a time.
 
 import ../node { Node }
-import ../stream { digit_bits, radix }
+import ../stream { Stream, digit_bits, radix }
 
 // After n columns, the total so far is off by at most 2^9 units of column n, since each of the two
 // numbers is off by at most its weight.
@@ -31,6 +31,8 @@ pub inline fn Alignment.near(lower_by: Int, sign: Int = 1) -> Alignment {
 
 // Returns the number's share of the first columns, in the units of the last of them.
 pub inline fn Alignment.total(self, number: Node, columns: Int) -> Int {
+  claim result == @share(number, columns)
+
   if columns > 2 { return number.prefix(columns - @skip) * @weight }
 
   // These are what a sign or an order first asks for, and a branch on the skip is hard to predict.
@@ -40,3 +42,7 @@ pub inline fn Alignment.total(self, number: Node, columns: Int) -> Int {
 
 // Returns how many of the number's digits fall in the first columns.
 pub inline fn Alignment.places(self, columns: Int) -> Int { max(columns - @skip, 0) }
+
+pub spec fn Alignment.share(self, number: Node, columns: Int) -> Int {
+  if 1 <= columns - @skip <= node.lead_size { number.prefix(columns - @skip) * @weight } else { 0 }
+}

@@ -11,7 +11,7 @@ import ../stream { Digit, bits_to_hold, digit_bits, radix, to_digit }
 
 // The next digit's place value is 2^shift of the value's units. Those get 256 times smaller with
 // each digit, so shift stays the same.
-pub type Residual { value: Value, shift: Shift }
+pub type Residual { pub readonly value: Value, pub readonly shift: Shift }
 
 type Value = Int where -(1 << 53) <= it <= 1 << 53
 
@@ -33,6 +33,9 @@ pub inline fn Residual.after_lead(total: i128, out: Node) -> Residual {
 
 // Moves on a place, adds what has just become known, and takes out the next digit.
 pub inline fn Residual.next_digit(edit self, amount: Int) -> Digit {
+  claim @shift == old @shift and @value == old @value * radix + amount - result * (1 << @shift)
+  claim is_rounded(@value, @shift)
+
   half = 1 << (@shift - 1)
   raised = @value * radix + half + amount
   @value = (raised & (2 * half - 1)) - half
@@ -40,3 +43,14 @@ pub inline fn Residual.next_digit(edit self, amount: Int) -> Digit {
 }
 
 pub inline fn Residual.is_zero(self) -> Bool { @value == 0 }
+
+// Whether what's left after a digit is at most half of that digit's place value.
+pub spec fn is_rounded(rest: Int, shift: Shift) -> Bool { 2 * rest.abs() <= 1 << shift }
+
+// Two roundings in a row differ by a digit that's in range, if what came in between is small.
+pub proof fn digit_is_in_range(prefix: Int, next: Int, total: Int, next_total: Int, shift: Shift) {
+  require is_rounded(total - prefix * (1 << shift), shift)
+  require is_rounded(next_total - next * (1 << shift), shift)
+  require (next_total - total * radix).abs() <= 64 * (1 << shift)
+  claim (next - prefix * radix).abs() <= 192
+}
