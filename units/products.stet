@@ -11,11 +11,13 @@
 // The products that are put off total less than 255 * n units. That's under 2^40 for any n up to
 // 2^32, and each operation's error allows for it.
 
-import ../stream { Digit, digit_bits }
+part proofs/columns
+
+import ../stream { Digit, digit_at, digit_bits }
 
 pub const guard_places = 5
 
-const max_place = 1 << 32
+pub const max_place = 1 << 32
 
 // This many digits fill the widest vector, and the narrowest.
 pub const wide = 32
@@ -34,10 +36,12 @@ pub inline fn head_part(digit: Int, place: Int, places: Int) -> Int {
 // place and after it, and those past the end of either list.
 pub inline fn column(xs: [Digit], ys: [Digit], place: Int) -> Int {
   require place <= max_place
+  claim result == column_of(xs, ys, place)
 
   total = place + guard_places
   first = total - min(ys.size, place - 1)
   last = min(xs.size, place - 1)
+  proof column_has_ends(xs, ys, place)
   if first > last { return 0 }
 
   // With a float, a column has at most two products, which aren't worth a call.
@@ -46,6 +50,7 @@ pub inline fn column(xs: [Digit], ys: [Digit], place: Int) -> Int {
     return Int(xs[first - 1]) * ys[total - first - 1] + Int(xs[last - 1]) * ys[total - last - 1]
   }
 
+  proof slices_shift(xs, ys, first - 1, last, total - last - 1)
   reversed_dot(xs[first - 1..last], ys[total - last - 1..total - first])
 }
 
@@ -59,6 +64,7 @@ pub fn all_are_due(xs: [Digit], ys: [Digit], place: Int) -> Bool {
 // Returns the first of xs times the last of ys, plus the second times the last but one, and so on.
 simd fn reversed_dot(xs: [Digit], ys: [Digit]) -> Int {
   require xs.size == ys.size
+  claim result == dot(xs, ys, xs.size)
 
   if xs.size < narrow {
     plain_dot(xs, ys)
@@ -73,18 +79,28 @@ simd fn reversed_dot(xs: [Digit], ys: [Digit]) -> Int {
 
 inline fn plain_dot(xs: [Digit], ys: [Digit]) -> Int {
   require xs.size == ys.size
+  claim result == dot(xs, ys, xs.size)
 
   var total = 0
-  for at, x in xs { total += Int(x) * ys[ys.size - 1 - at] }
+  for at, x in xs {
+    invariant total == dot(xs, ys, at)
+
+    total += Int(x) * ys[ys.size - 1 - at]
+  }
+
   total
 }
 
 simd fn long_dot(xs: [Digit], ys: [Digit]) -> Int {
   require xs.size == ys.size
+  claim result == dot(xs, ys, xs.size)
 
   var total = 0
   for from in 0..xs.size by block {
+    invariant total == dot(xs, ys, min(from, xs.size))
+
     size = min(block, xs.size - from)
+    proof slices_shift(xs, ys, from, from + size, ys.size - from - size)
     (x_part, y_part) = (xs[from..from + size], ys[ys.size - from - size..ys.size - from])
     total += if size < wide { plain_dot(x_part, y_part) } else { vector_dot<wide>(x_part, y_part) }
   }
@@ -96,6 +112,7 @@ simd fn long_dot(xs: [Digit], ys: [Digit]) -> Int {
 // vector of digits and add the products in pairs.
 pub inline fn vector_dot<lanes>(xs: [Digit], ys: [Digit]) -> Int {
   require xs.size == ys.size, lanes <= xs.size <= block
+  claim result == dot(xs, ys, xs.size)
 
   // The last vector overlaps the one before it, so the digits that they share are left out of it.
   rest = (xs.size - 1) % lanes + 1
@@ -107,26 +124,46 @@ pub inline fn vector_dot<lanes>(xs: [Digit], ys: [Digit]) -> Int {
   }
 
   add_products<lanes>(edit sums, last, ys[..lanes])
+  proof row_shifts(xs, ys, last, xs.size - lanes, lanes - rest, lanes)
 
   var at: Size = 0
   while at + lanes < xs.size {
+    invariant at % lanes == 0 and at < xs.size and are_within(sums, at / lanes + 1)
+    invariant sums.sum() == dot(xs, ys, at) + dot(xs, ys, xs.size) - dot(xs, ys, xs.size - rest)
+
     var row = [i16(0); lanes]
     for k in 0..lanes { row[k] = xs[at + k] }
+    proof row_shifts(xs, ys, row, at, 0, lanes)
     add_products<lanes>(edit sums, row, ys[ys.size - at - lanes..ys.size - at])
     at += lanes
   }
 
   var total: i32 = 0
-  for k in 0..lanes / 2 { total = total +% sums[k] }
+  for k in 0..lanes / 2 {
+    invariant total == sums[..k].sum() and Int(total).abs() <= k * max_pair * (block / lanes)
+
+    total = total +% sums[k]
+  }
+
   total
 }
 
 inline fn add_products<lanes>(edit sums: [i32; lanes / 2], xs: [i16; lanes], ys: [Digit]) {
   require ys.size == lanes
+  proved require every x in xs { -255 <= x <= 255 }
+  proved require are_within(sums, block / lanes - 1)
+  claim every k in 0..lanes / 2 { (sums[k] - (old sums)[k]).abs() <= max_pair }
+  claim sums.sum() == (old sums).sum() + row_dot(xs, ys, lanes)
 
   var back = [i16(0); lanes]
   for k in 0..lanes { back[k] = ys[lanes - 1 - k] }
   for k in 0..lanes / 2 {
+    invariant every done in 0..k { (sums[done] - (old sums)[done]).abs() <= max_pair }
+    invariant every later in k..lanes / 2 { sums[later] == (old sums)[later] }
+    invariant sums.sum() == (old sums).sum() + row_dot(xs, ys, 2 * k)
+
+    proof stream.product_is_within(xs[2 * k], 255, back[2 * k], 255)
+    proof stream.product_is_within(xs[2 * k + 1], 255, back[2 * k + 1], 255)
     pair = i32(xs[2 * k]) * i32(back[2 * k]) +% i32(xs[2 * k + 1]) * i32(back[2 * k + 1])
     sums[k] = sums[k] +% pair
   }
