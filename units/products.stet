@@ -11,9 +11,9 @@
 // The products that are put off total less than 255 * n units. That's under 2^40 for any n up to
 // 2^32, and each operation's error allows for it.
 
-part proofs/columns
+part proofs/columns, proofs/products
 
-import ../stream { Digit, digit_at, digit_bits }
+import ../stream { Digit, Stream, digit_at, digit_bits, radix, radix_power }
 
 pub const guard_places = 5
 
@@ -29,6 +29,9 @@ pub const block = 1 << 15
 // Returns what a digit adds to a head that holds the first `places` digits as a whole number. It
 // works for a prefix that ends at this place too.
 pub inline fn head_part(digit: Int, place: Int, places: Int) -> Int {
+  claim result == if place <= places { digit * radix_power(places - place) } else { 0 }
+
+  proof if place <= places { stream.power_is_shift(places - place) }
   if place <= places { digit << (digit_bits * (places - place)) } else { 0 }
 }
 
@@ -56,6 +59,8 @@ pub inline fn column(xs: [Digit], ys: [Digit], place: Int) -> Int {
 
 // Whether no product of these digits is put off past `place`, apart from those that are 0.
 pub fn all_are_due(xs: [Digit], ys: [Digit], place: Int) -> Bool {
+  claim if result { none_put_off(xs, ys, place) }
+
   last_x = xs.find_last_where(digit => digit != 0) else return true
   last_y = ys.find_last_where(digit => digit != 0) else return true
   (last_x + 1) + (last_y + 1) <= place + guard_places

@@ -33,7 +33,7 @@ spec fn are_within(sums: [i32], rows: Int) -> Bool {
   every sum in sums { Int(sum).abs() <= max_pair * rows }
 }
 
-proof fn zeros_add_nothing(xs: [Digit], ys: [Digit], total: Int, from: Int, to: Int) {
+pub proof fn zeros_add_nothing(xs: [Digit], ys: [Digit], total: Int, from: Int, to: Int) {
   require 0 <= from <= to, from >= xs.size or total - to > ys.size
   decreases to
   claim diagonal(xs, ys, total, to) == diagonal(xs, ys, total, from)
