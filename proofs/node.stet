@@ -12,3 +12,10 @@ pub proof fn lead_has_prefixes(node: Node, stream: Stream) {
     count > node.known or node.prefix(count) == stream.prefix(count)
   }
 }
+
+pub proof fn lead_is_small(node: Node, count: Int) {
+  require node.has_digits_in_range(), 0 <= count <= node.known
+  claim node.prefix(count).abs() < stream.radix_power(count)
+
+  if count > 0 { lead_is_small(node, count - 1) }
+}

@@ -76,3 +76,8 @@ pub proof fn product_is_within(a: Int, a_limit: Int, b: Int, b_limit: Int) {
   require a.abs() <= a_limit, b.abs() <= b_limit
   claim (a * b).abs() <= a_limit * b_limit
 }
+
+pub proof fn quotient_is_within(a: Int, limit: Int, factor: Int) {
+  require factor > 0, (a * factor).abs() <= limit * factor
+  claim a.abs() <= limit
+}

@@ -1,10 +1,15 @@
 // Multiplies. Digit n needs n + 1 digits of each operand, and takes time in proportion to n.
 
+part proofs/multiplier
+
 import ../node { Node, rounded }
 import ../problem { Problem }
-import ../stream { Digit, Stream, digit_bits }
-import ./products { all_are_due, block, column, guard_places, head_part, narrow, vector_dot, wide }
-import ./residual { Residual, choose_shift }
+import ../stream { Digit, Stream, digit_bits, radix_power }
+import ./products {
+  all_are_due, block, column, due, guard_places, head_of, head_part, max_place, narrow, put_off,
+  vector_dot, wide,
+}
+import ./residual { Residual, choose_shift, is_rounded }
 
 // The unread digits of each operand can change the product by up to 2^40 units, and so can the
 // products that have been put off.
@@ -20,6 +25,7 @@ type Shift = Int where error_bits + 2 <= it <= error_bits + 7
 pub inline fn lead<count>(x: Node, y: Node, edit out: Node) -> Int fails Problem {
   proved require out.can_reach(count)
   claim if succeeds { out.has_reached(count, old out) } else { identical(out, old out) }
+  claim if succeeds and can_lead(x, y, old out, count) { is_lead(x, y, out) }
 
   given = Int(out.known)
   if given > 0 {
@@ -33,12 +39,16 @@ pub inline fn lead<count>(x: Node, y: Node, edit out: Node) -> Int fails Problem
     out.extend(0, count, size => product(x, y, size, shift))
   }
 
+  proof if can_lead(x, y, old out, count) { rounding_gives_a_lead(x, y, out, old out, count) }
   if x.ends_by(count + 1) and y.ends_by(count + 1) { return end_if_exact(x, y, edit out, given) }
   count - given
 }
 
 // Returns total(x, y, size + 1) / 2^shift, rounded, in the fewest bits that will do.
 inline fn product(x: Node, y: Node, size: Int, shift: Shift) -> Int {
+  proved require 1 <= size <= max_lead
+  claim is_rounded(exact_total(x, y, size + 1) - result * (1 << shift), node.Shift(shift))
+
   dropped = shift - digit_bits * (max_lead - size)
   if size < 3 {
     return rounded(x.prefix(size + 1) * y.prefix(size + 1), dropped)
@@ -68,6 +78,8 @@ pub type Multiplier { x_head: Head, y_head: Head, residual: Residual }
 
 // Carries on from out's lead.
 pub fn Multiplier.new(x: Node, y: Node, out: Node) -> Multiplier {
+  claim if 1 <= out.known <= max_lead { result.carries_on(x, y, out) }
+
   place = Int(out.known) + 1
   Multiplier {
     x_head: head(x, place),
@@ -91,6 +103,8 @@ pub inline fn Multiplier.run_steadily(
   }
 
   claim result or (identical(self, old self) and identical(out, old out))
+  claim @has_scale_of(old self)
+  claim if (old self).has_multiplied(x, y, old out) { @has_multiplied(x, y, out) }
 
   if not (x.is_finished or y.is_finished) {
     shortest_column = out.digits.size + 1 - guard_places
@@ -103,7 +117,9 @@ pub inline fn Multiplier.run_steadily(
   } else if x.ends_by(short_size) and not y.is_finished {
     run_short(x, @x_head, y.digits, edit @residual, edit out, count)
   } else if y.ends_by(short_size) and not x.is_finished {
+    proof products.due_commutes(x, y, out.digits.size + 1)
     run_short(y, @y_head, x.digits, edit @residual, edit out, count)
+    proof products.due_commutes(x, y, out.digits.size + 1)
   } else {
     return false
   }
@@ -122,15 +138,23 @@ inline fn run_short(
   edit out: Stream,
   count: Int,
 ) {
-  require count < long.size
+  spec y = unfinished(long)
+  spec was_sound = head == short.prefix(guard_places) and is_left(old residual, short, y, old out)
+
+  require count < long.size, count < max_place
+  proved require short.ends_by(short_size) and out.digits.size > guard_places
+  claim out.extends(old out) and out.has(count) and not out.is_finished
+  claim residual.shift == old residual.shift
+  claim if was_sound { is_left(residual, short, y, out) }
 
   (sixth, seventh) = (short.at(guard_places + 1), short.at(guard_places + 2))
-  out.extend(
-    count,
-    size => residual.next_digit(
-      long[size] * head + long[size - 1] * sixth + long[size - 2] * seventh
-    ),
-  )
+  out.extend(count, size => {
+    invariant size == out.digits.size + 1 and residual.shift == old residual.shift
+    invariant if was_sound { is_left(residual, short, y, out) }
+
+    proof short_step(short, y, size + 1)
+    residual.next_digit(long[size] * head + long[size - 1] * sixth + long[size - 2] * seventh)
+  })
 }
 
 simd fn Multiplier.run_long<lanes>(
@@ -140,11 +164,21 @@ simd fn Multiplier.run_long<lanes>(
   edit out: Stream,
   count: Int,
 ) {
+  spec x = unfinished(xs)
+  spec y = unfinished(ys)
+
   require out.digits.size >= guard_places + lanes - 1, count <= block
   require count < xs.size, count < ys.size
   claim out.extends(old out) and out.has(count) and not out.is_finished
+  claim @has_scale_of(old self)
+  claim if (old self).has_multiplied(x, y, old out) { @has_multiplied(x, y, out) }
 
   out.extend(count, size => {
+    invariant size == out.digits.size + 1 and @has_scale_of(old self)
+    invariant if (old self).has_multiplied(x, y, old out) { @has_multiplied(x, y, out) }
+
+    proof products.due_grows(x, y, size + 1)
+    proof products.slices_shift(xs, ys, guard_places, size, guard_places)
     older = vector_dot<lanes>(xs[guard_places..size], ys[guard_places..size])
     @residual.next_digit(xs[size] * @y_head + ys[size] * @x_head + older)
   })
@@ -153,12 +187,18 @@ simd fn Multiplier.run_long<lanes>(
 // Gives digits until `out` has `count` of them or is exact.
 pub simd fn Multiplier.run(edit self, x: Stream, y: Stream, edit out: Stream, count: Int) {
   claim out.extends(old out) and out.has(count)
+  claim @has_scale_of(old self)
+  claim if (old self).has_multiplied(x, y, old out) { @has_multiplied(x, y, out) }
 
   while not out.has(count) {
+    invariant out.extends(old out) and @has_scale_of(old self)
+    invariant if (old self).has_multiplied(x, y, old out) { @has_multiplied(x, y, out) }
+
     // A long pull changes to the short loops once its columns fill a vector. This second call also
     // keeps run_long from being inlined in the pipeline, where it would lose its AVX-512 version.
     if out.digits.size == guard_places + wide and @run_steadily(x, y, edit out, count) { return }
 
+    spec given = out
     place = out.digits.size + 2
     (x_digit, y_digit) = (x.at(place), y.at(place))
     var amount = y_digit * @x_head
@@ -172,6 +212,14 @@ pub simd fn Multiplier.run(edit self, x: Stream, y: Stream, edit out: Stream, co
     out.push(@residual.next_digit(amount + x_digit * @y_head))
     if @residual.is_zero() and x.ends_by(place) and y.ends_by(place) {
       if all_are_due(x.digits, y.digits, place) { out.finish() }
+    }
+
+    proof {
+      stream.prefix_stays(out, given, place - 2)
+      products.due_grows(x, y, place)
+      products.head_grows(x, place, guard_places)
+      products.head_grows(y, place, guard_places)
+      if place <= max_place { products.little_is_put_off(x, y, place) }
     }
   }
 }
