@@ -65,6 +65,8 @@ pub inline fn bits_to_hold(size: u64) -> Int { (size + size / 3).bit_width() }
 
 // Returns a ratio, rounded to the nearest whole number, and up from a half.
 pub inline fn nearest(dividend: Int, divisor: Int) -> Int {
+  claim 2 * (dividend - result * divisor).abs() <= divisor.abs()
+
   (2 * dividend + divisor).floor_div(2 * divisor)
 }
 

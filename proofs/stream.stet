@@ -81,3 +81,17 @@ pub proof fn quotient_is_within(a: Int, limit: Int, factor: Int) {
   require factor > 0, (a * factor).abs() <= limit * factor
   claim a.abs() <= limit
 }
+
+// A first digit above 64 in size leaves a mantissa of at least 1/4, with that digit's sign.
+pub proof fn scaled_is_large(stream: Stream, top: Int, bottom: Int) {
+  require stream.encloses(top, bottom), stream.digit(1).abs() > 64
+  claim 4 * top.abs() >= bottom and (top > 0) == (stream.digit(1) > 0)
+
+  every_prefix_is_near(stream, 1, top, bottom)
+  prove stream.prefix(1) == stream.digit(1) and radix_power(1) == radix
+  if stream.digit(1) > 0 {
+    mul_monotonic(65, stream.digit(1), bottom)
+  } else {
+    mul_monotonic(stream.digit(1), -65, bottom)
+  }
+}

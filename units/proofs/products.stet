@@ -197,3 +197,53 @@ proof fn diagonal_commutes(xs: [Digit], ys: [Digit], total: Int, from: Int, to: 
 
   if from < to { diagonal_commutes(xs, ys, total, from, to - 1) }
 }
+
+// A divider or a root learns one of its own digits after it has reached the next place.
+pub proof fn due_gains_digit(later: Stream, x: Stream, y: Stream, place: Int) {
+  require x.digits.size == place - 2, later.digits.size == place - 1
+  require every at, digit in x.digits { later.digits[at] == digit }
+  claim due(later, y, place)
+    == due(x, y, place) + later.digit(place - 1) * head_of(y, place, guard_places + 1)
+
+  rows_share_digits(later, x, y, place, place - 2)
+  unfold due(later, y, place)
+  unfold due(x, y, place)
+  unfold rows(later, y, place, place) 2
+  unfold rows(x, y, place, place) 2
+}
+
+proof fn rows_share_digits(later: Stream, x: Stream, y: Stream, place: Int, count: Int) {
+  require every at in 1..=count { later.digit(at) == x.digit(at) }
+  decreases count
+  claim rows(later, y, place, count) == rows(x, y, place, count)
+
+  if count > 0 { rows_share_digits(later, x, y, place, count - 1) }
+}
+
+pub proof fn head_gains_digit(later: Stream, x: Stream, places: Int) {
+  spec size = later.digits.size
+
+  require later.continues(x), size == x.digits.size + 1, places >= 0
+
+  claim head_of(later, size + 1, places)
+    == head_of(x, size + 1, places)
+      + if size <= places { later.digit(size) * radix_power(places - size) } else { 0 }
+  claim head_of(x, size + 1, places) == head_of(x, size, places)
+
+  stream.prefix_stays(later, x, min(size - 1, places))
+  head_grows(later, size + 1, places)
+  head_grows(later, size, places)
+  head_grows(x, size + 1, places)
+  head_grows(x, size, places)
+}
+
+// A head of six places is as near to its number as its last digit is.
+pub proof fn head_is_near(x: Stream, read: Int, top: Int, bottom: Int) {
+  require x.encloses(top, bottom), x.reaches(read), read >= 2
+  claim (top * (1 << 48) - head_of(x, read, 6) * bottom).abs() <= (1 << 32) * bottom
+
+  place = min(read, 6)
+  stream.every_prefix_is_near(x, place, top, bottom)
+  stream.small_powers()
+  cases place
+}
