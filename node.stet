@@ -190,6 +190,11 @@ fn Node.finish(edit self, size: Int) {
 
 pub fn Node.stage(edit self, position: u32) { (@kind, @x) = (:staged, position) }
 
+// It's the other node, but for what `start` changes.
+pub spec fn Node.is_scaled_from(self, other: Node) -> Bool {
+  self == Node { ..other, exponent: @exponent, shift: @shift }
+}
+
 // It's the other node, but for what `stage` changes.
 pub spec fn Node.is_staged_from(self, other: Node) -> Bool {
   self == Node { ..other, kind: :staged, x: @x }

@@ -136,6 +136,15 @@ pub spec fn Stream.encloses(self, top: Int, bottom: Int) -> Bool {
   @is_near(@digits.size, top, bottom)
 }
 
+// The same, for a mantissa that's the square root of top / bottom.
+pub spec fn Stream.encloses_root(self, top: Int, bottom: Int) -> Bool {
+  size = @digits.size
+  (low, high) = (@prefix(size) - @error(size), @prefix(size) + @error(size))
+  bottom > 0
+    and low >= 0
+    and low * low * bottom <= top * radix_power(size) * radix_power(size) <= high * high * bottom
+}
+
 // Everything that the earlier stream gave still stands: its digits, and the zeros that follow an
 // exact number.
 pub spec fn Stream.continues(self, earlier: Stream) -> Bool {
