@@ -54,6 +54,7 @@ pub type Calculator {
   // What `rescale` returned for each number, so that a shared divisor is only rescaled once.
   rescaled: Map<Id, Number>,
 }
+  claim every _, scaled in @rescaled { scaled.id < @network.count() }
   // No call changes a digit that has been given, even a call that fails.
   claim every method { @network.continues(old @network) }
 
@@ -193,6 +194,7 @@ pub fn Calculator.digits_computed(self) -> Int { @network.digits_computed() }
 
 inline fn Calculator.operation(edit self, kind: Kind, x: Id, y: Id) -> Number {
   proved require kind != :constant and kind != :staged and (kind != :rescale or y >= 1)
+  proved require if kind == :sqrt or kind == :rescale { x < @network.count() }
 
   Number { id: @network.insert(Node(kind, x, y)) }
 }

@@ -30,13 +30,14 @@ pub fn Network.new() -> Network {
 }
 
 pub inline fn Network.insert(edit self, node: Node) -> Id {
-  proved require node.is_new()
+  proved require node.is_new(@nodes.size)
   claim result == old @nodes.size and @nodes == old @nodes + [node]
   claim identical(@puller, old @puller)
 
   id = @nodes.size
   next = if id < @room { Id(id) } else { @grow() }
   @nodes.push(node)
+  proof pipeline.inserting_is_valid(@puller.pipeline, @nodes, old @puller.pipeline, old @nodes)
   next
 }
 
@@ -67,8 +68,12 @@ pub fn Network.insert_digits(edit self, take digits: List<Digit>, exponent: Expo
   id = @insert(Node.zero())
   @nodes[id] = Node.of_stream(stream, exponent)
   @puller.pipeline.add_exact(edit @nodes[id], id, stream)
+  proof pipeline.inserting_is_valid(@puller.pipeline, @nodes, old @puller.pipeline, old @nodes)
   id
 }
+
+// Returns how many numbers there are.
+pub spec fn Network.count(self) -> Int { @nodes.size }
 
 pub inline fn Network.node(self, id: Id) -> read Node { @nodes[id] }
 

@@ -68,7 +68,7 @@ pub fn Node.zero() -> Node {
 // Returns whole * 2^power, with a mantissa whose size is from 3/8 to 3/4.
 pub inline fn Node.of_binary(whole: Binary, power: Int) -> Node {
   require whole != 0
-  claim result.is_valid() and result.kind == :constant
+  claim result.is_new(0) and result.kind == :constant
 
   width = bits_to_hold(u64(whole.abs()))
   seventh = whole << (constant_bits - width)
@@ -225,8 +225,13 @@ pub spec fn Node.is_valid(self) -> Bool {
 }
 
 // It's a constant, or an operation that hasn't started.
-pub spec fn Node.is_new(self) -> Bool {
-  @is_valid() and @kind != :staged and (@kind == :constant or not @has_started())
+pub spec fn Node.is_new(self, id: Int) -> Bool {
+  @is_valid()
+    and @kind != :staged
+    and (@kind == :constant or not @has_started())
+    and @has_digits_in_range()
+    and (if @kind == :constant { @at(lead_size + 1).abs() <= 255 })
+    and (if @kind == :sqrt or @kind == :rescale { @x < id })
 }
 
 // Whatever the earlier node's lead gave still stands, and so does its scale.

@@ -2,7 +2,7 @@
 // depend on. They're kept apart from the far more numerous others, so that going through them is
 // quick.
 
-part proofs/pipeline
+part proofs/pipeline, proofs/soundness
 
 import ./node { Node, lead_size }
 import ./problem { Problem }
@@ -60,6 +60,7 @@ pub fn Pipeline.start_root(edit self, edit nodes: [Node], id: node.Id) fails Pro
   spec (earlier, before) = (self, nodes)
   unit = SquareRoot.start(x, edit nodes[id])
   @add(edit nodes[id], id, Stream(), :sqrt(unit), Needs { x: x.x, y: no_operand })
+  proof square_root.start_is_root(unit, x, earlier.stream(x.x), @stream(nodes[id].x))
   proof staging_follows(self, nodes, earlier, before, id)
 }
 
@@ -94,6 +95,7 @@ simd fn Pipeline.stage_all(edit self, edit nodes: [Node], id: node.Id) {
   var next = id
   loop {
     invariant @agrees_with(nodes) and @is_idle() and @continues(nodes, old self, old nodes)
+    invariant @is_sound(nodes)
     invariant is_unstaged(nodes, next) and next <= id and (@waiting.first() else next) == id
     invariant every at, later in @waiting {
       is_unstaged(nodes, later) and next < later <= id and every k in 0..at { later < @waiting[k] }
@@ -114,6 +116,10 @@ simd fn Pipeline.stage_all(edit self, edit nodes: [Node], id: node.Id) {
       (unit, needs) = resume(nodes[next], nodes[x], nodes[y])
       stream = nodes[next].stream()
       @add(edit nodes[next], next, stream, unit, needs)
+      proof {
+        (a, b) = (before[x], before[y])
+        resuming_is_sound(@stages[nodes[next].x], needs, a, b, @stages[a.x], @stages[b.x])
+      }
     }
 
     proof staging_follows(self, nodes, earlier, before, next)
@@ -123,6 +129,9 @@ simd fn Pipeline.stage_all(edit self, edit nodes: [Node], id: node.Id) {
 
 // Returns the unit that carries on from a node's lead, and what it needs of the staged operands.
 fn resume(out: Node, x: Node, y: Node) -> (Unit, Needs) {
+  proved require is_lead(x, y, out) and not out.is_whole()
+  claim resumes(result.0, result.1, out, x, y)
+
   match out.kind {
     :add | :subtract => {
       // Only the pipeline's second operand can lag, so that has to be the smaller.
@@ -170,18 +179,22 @@ pub simd fn Pipeline.pull(edit self, edit nodes: [Node], id: node.Id, count: Int
   claim @follows(nodes, old self, old nodes) and @has(nodes[id], count)
 
   @stage(edit nodes, id)
+  spec staged = self
   @schedule.plan(nodes[id].x, count)
   spec due = @schedule.due
+  proof planning_is_sound(self, staged, nodes)
   var computed = 0
   for at in reverse 0..@schedule.due.size {
     invariant @agrees_with(nodes) and @continues(nodes, old self, old nodes) and @waiting.is_empty()
-    invariant @schedule.due == due and @owes_only(due[..at])
+    invariant @is_sound(nodes) and @schedule.due == due and @owes_only(due[..at])
     invariant nodes[id].kind == :staged and @schedule.wanted(nodes[id].x) >= count
 
+    spec earlier = self
     next = @schedule.due[at]
     (needs, wanted) = (@schedule.needs(next), @schedule.wanted(next))
     before = @stages[next].stream.digits.size
     if before >= lead_size and run_steadily(edit @stages[next], @stages[..next], needs, wanted) {
+      proof running_is_sound(self, nodes, earlier, nodes, next)
       computed += wanted - before
     } else {
       computed += @run(edit nodes, next)
@@ -195,6 +208,7 @@ pub simd fn Pipeline.pull(edit self, edit nodes: [Node], id: node.Id, count: Int
 // short loops, which leave out the tests for a stream's two ends.
 inline fn run_steadily(edit stage: Stage, earlier: [Stage], needs: Needs, count: Int) -> Bool {
   claim if result { stage.has_run(count, old stage) } else { identical(stage, old stage) }
+  claim runs_soundly(stage, old stage, needs, earlier)
 
   x = earlier[needs.x].stream
   y = earlier[needs.y].stream
@@ -209,7 +223,8 @@ inline fn run_steadily(edit stage: Stage, earlier: [Stage], needs: Needs, count:
 
 // Runs any stage that's due, and returns how many digits it computed.
 simd fn Pipeline.run(edit self, edit nodes: [Node], id: Id) -> Int {
-  proved require @agrees_with(nodes)
+  proved require @agrees_with(nodes) and @is_sound(nodes)
+  claim @is_sound(nodes)
   claim @agrees_with(nodes) and @continues(nodes, old self, old nodes) and @has_run(id, old self)
 
   before = @stages[id].stream.digits.size
@@ -217,11 +232,13 @@ simd fn Pipeline.run(edit self, edit nodes: [Node], id: Id) -> Int {
   stage = @stages[id]
   if before < lead_size { nodes[stage.node].follow(stage.stream) }
   if stage.stream.is_finished { @schedule.finish(id) }
+  proof running_is_sound(self, nodes, old self, old nodes, id)
   stage.stream.digits.size - before
 }
 
 inline fn run_unit(edit stage: Stage, earlier: [Stage], needs: Needs, count: Int) {
   claim stage.has_run(count, old stage)
+  claim runs_soundly(stage, old stage, needs, earlier)
 
   x = earlier[needs.x].stream
   y = earlier[needs.y].stream

@@ -4,7 +4,7 @@
 // list in `self`, they would have to be found again after every call.
 
 import ./node { Id, Node, lead_size }
-import ./pipeline { Pipeline, has_operands, has_started }
+import ./pipeline { Pipeline, has_operands, has_started, is_sound_lead }
 import ./problem { Problem }
 import ./schedule { delay }
 import ./units/adder
@@ -60,7 +60,10 @@ pub fn Puller.pull(edit self, edit nodes: [Node], id: Id, count: Int) fails Prob
 // Is for the first digit, which is all that most signs and orders need.
 pub simd fn Puller.pull_first(edit self, edit nodes: [Node], id: Id) fails Problem {
   proved require @pipeline.is_valid(nodes)
-  claim @pipeline.follows(nodes, old @pipeline, old nodes)
+  claim @pipeline.follows(nodes, old @pipeline, old nodes) by {
+    pipeline.may_widen(@pipeline, nodes, old @pipeline, old nodes, id)
+  }
+
   claim if succeeds { id < nodes.size and nodes[id].known >= 1 }
 
   if nodes[id].is_sum() and not nodes[id].has_started() {
@@ -75,7 +78,10 @@ pub simd fn Puller.pull_first(edit self, edit nodes: [Node], id: Id) fails Probl
 // than a lead is long.
 inline fn Puller.pull_lead<count>(edit self, edit nodes: [Node], id: Id) fails Problem {
   proved require @pipeline.is_valid(nodes)
-  claim @pipeline.follows(nodes, old @pipeline, old nodes)
+  claim @pipeline.follows(nodes, old @pipeline, old nodes) by {
+    pipeline.may_widen(@pipeline, nodes, old @pipeline, old nodes, id)
+  }
+
   claim if succeeds { id < nodes.size and nodes[id].known >= count }
 
   if nodes[id].known >= count { return }
@@ -85,7 +91,9 @@ inline fn Puller.pull_lead<count>(edit self, edit nodes: [Node], id: Id) fails P
   } else if nodes[id].is_sum() {
     earlier = nodes[..id]
     if earlier[x].known > count and earlier[y].known > count {
+      prove adder.can_lead(nodes[x], nodes[y], nodes[id], count)
       @digits_computed += adder.lead<count>(nodes[..id][x], nodes[..id][y], edit nodes[id])
+      proof pipeline.leading_follows(@pipeline, nodes, old nodes, id)
     } else {
       @pull_sum<count>(edit nodes[..id], edit nodes[id])
     }
@@ -117,6 +125,7 @@ inline fn Puller.sum<count>(edit self, edit earlier: [Node], edit out: Node) fai
   (x, y) = (out.x, out.y)
   @pull_term<count + delay>(edit earlier, x, y)
   @pull_term<count + delay>(edit earlier, y, x)
+  proof pipeline.pulling_keeps_lead(out, @pipeline, earlier, old @pipeline, old earlier)
   @digits_computed += adder.lead<count>(earlier[x], earlier[y], edit out)
 }
 
@@ -124,7 +133,10 @@ inline fn Puller.sum<count>(edit self, edit earlier: [Node], edit out: Node) fai
 inline fn Puller.pull_term<columns>(edit self, edit nodes: [Node], id: Id, other: Id)
     fails Problem {
   proved require @pipeline.is_valid(nodes)
-  claim @pipeline.follows(nodes, old @pipeline, old nodes)
+  claim @pipeline.follows(nodes, old @pipeline, old nodes) by {
+    pipeline.may_widen(@pipeline, nodes, old @pipeline, old nodes, id)
+  }
+
   claim if succeeds {
     id < nodes.size
       and other < nodes.size
@@ -161,6 +173,7 @@ inline fn Puller.product<count>(edit self, edit earlier: [Node], edit out: Node)
   (x, y) = (out.x, out.y)
   @pull_lead<count + delay>(edit earlier, x)
   @pull_lead<count + delay>(edit earlier, y)
+  proof pipeline.pulling_keeps_lead(out, @pipeline, earlier, old @pipeline, old earlier)
   @digits_computed += multiplier.lead<count>(earlier[x], earlier[y], edit out)
 }
 
@@ -172,6 +185,7 @@ simd fn Puller.pull_quotient<count>(edit self, edit earlier: [Node], edit out: N
   (x, y) = (out.x, out.y)
   @pull_lead<count + delay>(edit earlier, x)
   @pull_lead<count + delay>(edit earlier, y)
+  proof pipeline.pulling_keeps_lead(out, @pipeline, earlier, old @pipeline, old earlier)
   @digits_computed += divider.lead<count>(earlier[x], earlier[y], edit out)
 }
 
@@ -259,22 +273,34 @@ inline fn Puller.start(edit self, edit nodes: [Node], id: Id) fails Problem {
     :rescale => @pipeline.start_rescaling(edit nodes, id)
     :constant | :staged => {}
   }
+
+  proof if nodes[id].kind != :staged { pipeline.leading_follows(@pipeline, nodes, old nodes, id) }
 }
 
 spec fn Puller.can_extend(self, earlier: [Node], out: Node, count: Int) -> Bool {
-  @pipeline.is_valid(earlier) and out.can_reach(count) and has_operands(out, earlier.size, earlier)
+  @pipeline.is_valid(earlier)
+    and out.can_reach(count)
+    and has_operands(out, earlier.size, earlier)
+    and is_sound_lead(out, earlier.size, earlier)
 }
 
 spec fn has_extended(earlier: [Node], out: Node, count: Int, was: Node) -> Bool {
-  out.has_reached(count, was) and has_operands(out, earlier.size, earlier)
+  out.has_reached(count, was)
+    and has_operands(out, earlier.size, earlier)
+    and is_sound_lead(out, earlier.size, earlier)
 }
 
 // Whether a node's operands have given what its first digit needs.
 spec fn can_start(nodes: [Node], id: Id) -> Bool {
-  id < nodes.size and not nodes[id].has_started() and match nodes[id].kind {
-    :add | :subtract | :multiply | :divide =>
-      has_started(nodes, nodes[id].x) and has_started(nodes, nodes[id].y)
-    :sqrt | :rescale => has_started(nodes, nodes[id].x)
+  if id >= nodes.size or nodes[id].has_started() { return false }
+  (x, y) = (nodes[id].x, nodes[id].y)
+  match nodes[id].kind {
+    :add | :subtract =>
+      x < nodes.size and y < nodes.size and adder.has_columns(nodes[x], nodes[y], 2)
+    :multiply | :divide =>
+      x < nodes.size and y < nodes.size and min(nodes[x].known, nodes[y].known) >= 2
+    :sqrt => x < nodes.size and nodes[x].known >= 2
+    :rescale => has_started(nodes, x)
     :constant | :staged => true
   }
 }

@@ -7,7 +7,7 @@ part of pipeline
 
 pub spec fn Pipeline.is_valid(self, nodes: [Node]) -> Bool {
   opaque
-  @agrees_with(nodes) and @is_idle() and @waiting.is_empty()
+  @agrees_with(nodes) and @is_sound(nodes) and @is_idle() and @waiting.is_empty()
 }
 
 // It's valid, and nothing that the earlier one gave has been taken back.
@@ -67,7 +67,10 @@ spec fn is_unstaged(nodes: [Node], id: node.Id) -> Bool {
 
 // Whether a root or a rescaling can start.
 pub spec fn is_ready(nodes: [Node], id: node.Id) -> Bool {
-  id < nodes.size and not nodes[id].has_started() and has_started(nodes, nodes[id].x)
+  id < nodes.size
+    and not nodes[id].has_started()
+    and has_started(nodes, nodes[id].x)
+    and (nodes[id].kind != :sqrt or nodes[nodes[id].x].known >= 2)
 }
 
 // Each stage has all the digits that have been asked of it.
@@ -86,7 +89,9 @@ spec fn Pipeline.has_run(self, id: Id, earlier: Pipeline) -> Bool {
     and id < @stages.size <= 1 << 32
     and @stages[id].stream.has(@schedule.wanted(id))
     and every at in 0..@stages.size {
-      @schedule.wanted(Id(at)) >= earlier.schedule.wanted(Id(at))
+      @schedule.needs(Id(at)) == earlier.schedule.needs(Id(at))
+        and (at == id or identical(@stages[at], earlier.stages[at]))
+        and @schedule.wanted(Id(at)) >= earlier.schedule.wanted(Id(at))
         and (at == id or @schedule.wanted(Id(at)) == earlier.schedule.wanted(Id(at)))
     }
 }
@@ -175,6 +180,8 @@ pub proof fn describes(pipeline: Pipeline, nodes: [Node], id: Int) {
   about pipeline.is_valid(nodes), nodes[id]
   claim if 0 <= id < nodes.size {
     nodes[id].is_valid()
+      and nodes[id].has_digits_in_range()
+      and is_sound_lead(pipeline.origin(nodes[id]), id, nodes)
       and if nodes[id].kind == :staged {
         pipeline.serves(nodes[id], id)
       } else {
@@ -192,16 +199,58 @@ pub proof fn keeps(pipeline: Pipeline, nodes: [Node], earlier: Pipeline, before:
 
 pub proof fn narrows(pipeline: Pipeline, nodes: [Node], id: Int) {
   require pipeline.is_valid(nodes)
+
+  about pipeline.is_valid(nodes[..id])
   claim if 0 <= id <= nodes.size { pipeline.is_valid(nodes[..id]) }
+  claim if 0 <= id < nodes.size { is_sound_lead(pipeline.origin(nodes[id]), id, nodes[..id]) }
+
+  if 0 <= id <= nodes.size {
+    prove every other in 0..min(id + 1, nodes.size) {
+      is_sound_lead(pipeline.origin(nodes[other]), other, nodes[..id])
+    } by {
+      lead_stays_sound(pipeline.origin(nodes[other]), other, nodes[..id], nodes)
+    }
+  }
+}
+
+pub spec fn has_worked_up_to(
+  pipeline: Pipeline,
+  nodes: [Node],
+  earlier: Pipeline,
+  before: [Node],
+  id: Int,
+) -> Bool {
+  0 <= id < nodes.size
+    and nodes.size == before.size
+    and pipeline.follows(nodes[..id], earlier, before[..id])
+    and (every other in id + 1..nodes.size { identical(nodes[other], before[other]) })
+    and before[id].kind != :staged
+    and nodes[id].has_reached(0, before[id])
+    and (identical(nodes[id], before[id])
+      or (has_operands(nodes[id], id, nodes[..id]) and is_sound_lead(nodes[id], id, nodes[..id])))
+}
+
+// `widens`, for the end of a function that has other paths too.
+pub proof fn may_widen(
+  pipeline: Pipeline,
+  nodes: [Node],
+  earlier: Pipeline,
+  before: [Node],
+  id: Int,
+) {
+  require earlier.is_valid(before)
+  claim if has_worked_up_to(pipeline, nodes, earlier, before, id) {
+    pipeline.follows(nodes, earlier, before)
+  }
+
+  if has_worked_up_to(pipeline, nodes, earlier, before, id) {
+    widens(pipeline, nodes, earlier, before, id)
+  }
 }
 
 // A call that's given just an unstaged node and those before it does no harm to those after it.
-pub proof fn widens(pipeline: Pipeline, nodes: [Node], earlier: Pipeline, before: [Node], id: Int) {
-  require earlier.is_valid(before), 0 <= id < nodes.size, nodes.size == before.size
-  require pipeline.follows(nodes[..id], earlier, before[..id])
-  require every other in id + 1..nodes.size { identical(nodes[other], before[other]) }
-  require before[id].kind != :staged and nodes[id].has_reached(0, before[id])
-  require identical(nodes[id], before[id]) or has_operands(nodes[id], id, nodes[..id])
+proof fn widens(pipeline: Pipeline, nodes: [Node], earlier: Pipeline, before: [Node], id: Int) {
+  require earlier.is_valid(before), has_worked_up_to(pipeline, nodes, earlier, before, id)
   claim pipeline.follows(nodes, earlier, before)
 
   unfold earlier.is_valid(before)
@@ -214,6 +263,18 @@ pub proof fn widens(pipeline: Pipeline, nodes: [Node], earlier: Pipeline, before
   }
 
   prove pipeline.agrees_with(nodes)
+  prove pipeline.continues(nodes, earlier, before)
+  unfold pipeline.is_sound(nodes[..id])
+  unfold earlier.is_sound(before)
+  prove every other in 0..nodes.size {
+    is_sound_lead(pipeline.origin(nodes[other]), other, nodes)
+  } by {
+    if other < id or (other == id and not identical(nodes[id], before[id])) {
+      lead_stays_sound(pipeline.origin(nodes[other]), other, nodes, nodes[..id])
+    } else {
+      lead_stays_sound(pipeline.origin(nodes[other]), other, nodes, before)
+    }
+  }
 }
 
 // No stage belongs to a node past this many.
@@ -260,12 +321,17 @@ proof fn staging_follows(
     and pipeline.stages[position].origin.has_operation_of(before[id])
   require nodes[id].is_valid() and nodes[id].continues(before[id]) and nodes[id].kind == :staged
   require nodes[id].x == position and pipeline.serves(nodes[id], id)
+  require earlier.is_sound(before), pipeline.stage_is_sound(position)
+  require is_sound_lead(pipeline.stages[position].origin, id, before)
 
   claim pipeline.agrees_with(nodes)
+    and pipeline.is_sound(nodes)
     and pipeline.is_idle()
     and pipeline.continues(nodes, earlier, before)
 
   unfold earlier.agrees_with(before)
+  prove pipeline.continues(nodes, earlier, before)
+  stays_sound(pipeline, nodes, earlier, before, id, position)
 }
 
 // The digits that a number has given, wherever they're kept.

@@ -105,9 +105,7 @@ pub type Adder { residual: Residual, x_weight: Weight, y_weight: Weight }
 // Carries on from out's lead.
 pub fn Adder.new(x: Node, left: Alignment, y: Node, right: Alignment, out: Node) -> Adder {
   require left.skip == 0
-  claim result.x_weight == left.weight and result.y_weight == right.weight
-  claim result.residual.shift == out.shift
-  claim result.residual.value == rest(x, left, y, right, out, out.known)
+  claim if not out.is_whole() { result.carries_on(x, left, y, right, out) }
 
   columns = Int(out.known) + 1
   Adder {

@@ -43,6 +43,15 @@ pub spec fn Adder.has_summed(self, x: Stream, y: Stream, skip: Skip, out: Stream
     and @residual.value == stream_rest(out, x, left, y, right, @residual.shift)
 }
 
+// Whether it lines up its operands and scales its result in this way.
+pub spec fn Adder.is_set_to(self, left: Alignment, right: Alignment, skip: Int, out: Node) -> Bool {
+  left.skip == 0
+    and right.skip == skip
+    and @x_weight == left.weight
+    and @y_weight == right.weight
+    and @residual.shift == out.shift
+}
+
 pub spec fn Adder.has_scale_of(self, other: Adder) -> Bool {
   @x_weight == other.x_weight
     and @y_weight == other.y_weight
@@ -51,6 +60,10 @@ pub spec fn Adder.has_scale_of(self, other: Adder) -> Bool {
 
 // The same as `is_sum`, for each prefix of a lead.
 pub spec fn is_lead(x: Node, y: Node, out: Node) -> Bool {
+  opaque
+
+  claim if result { out.has_digits_in_range() }
+
   out.is_sum() and {
     (left, right) = (Alignment(x, y), Alignment(y, x, sign(out)))
     size = out.size()
@@ -82,7 +95,7 @@ pub spec fn has_columns(x: Node, y: Node, columns: Int) -> Bool {
     and y.known >= max(columns - Alignment(y, x).skip, 1)
 }
 
-spec fn has_scale(x: Node, y: Node, out: Node) -> Bool {
+pub spec fn has_scale(x: Node, y: Node, out: Node) -> Bool {
   out.shift >= error_bits + 2
     and out.exponent == max(x.exponent, y.exponent) + out.shift - 2 * digit_bits
 }
@@ -91,6 +104,18 @@ spec fn rest(x: Node, left: Alignment, y: Node, right: Alignment, out: Node, cou
   require 0 <= count <= lead_size
 
   left.share(x, count + 1) + right.share(y, count + 1) - out.prefix(count) * (1 << out.shift)
+}
+
+pub spec fn Adder.carries_on(
+  self,
+  x: Node,
+  left: Alignment,
+  y: Node,
+  right: Alignment,
+  out: Node,
+) -> Bool {
+  @is_set_to(left, right, right.skip, out)
+    and @residual.value == rest(x, left, y, right, out, out.size().clamp(0, lead_size))
 }
 
 proof fn rounding_gives_a_lead(x: Node, y: Node, out: Node, was: Node, count: Int) {
@@ -209,8 +234,10 @@ pub proof fn lead_is_sum(x: Node, y: Node, out: Node, xs: Stream, ys: Stream, ou
 
   claim is_sum(outs, xs, left, ys, right, out.shift)
     and is_sum(outs, ys, right, xs, left, out.shift)
-  claim stream_rest(outs, xs, left, ys, right, out.shift)
-    == rest(x, left, y, right, out, out.size())
+  claim every unit: Adder {
+    (if unit.carries_on(x, left, y, right, out) { unit.has_summed(xs, ys, right.skip, outs) })
+      and if unit.carries_on(y, right, x, left, out) { unit.has_summed(ys, xs, left.skip, outs) }
+  }
 
   node.lead_has_prefixes(x, xs)
   node.lead_has_prefixes(y, ys)
@@ -218,4 +245,25 @@ pub proof fn lead_is_sum(x: Node, y: Node, out: Node, xs: Stream, ys: Stream, ou
   prove outs.digits.size == out.size()
   prove left.share(x, out.size() + 1) == xs.prefix(out.size() + 1 - left.skip) * left.weight
   prove right.share(y, out.size() + 1) == ys.prefix(out.size() + 1 - right.skip) * right.weight
+}
+
+pub proof fn sum_stays(
+  unit: Adder,
+  x: Stream,
+  y: Stream,
+  was_x: Stream,
+  was_y: Stream,
+  skip: Skip,
+  out: Stream,
+) {
+  require unit.has_summed(was_x, was_y, skip, out), x.continues(was_x), y.continues(was_y)
+  claim unit.has_summed(x, y, skip, out)
+
+  stream.prefix_stays(x, was_x, out.digits.size + 1)
+  stream.prefix_stays(y, was_y, out.digits.size + 1 - skip)
+}
+
+pub proof fn lead_stays(x: Node, y: Node, was_x: Node, was_y: Node, out: Node) {
+  require is_lead(was_x, was_y, out), x.continues(was_x), y.continues(was_y)
+  claim is_lead(x, y, out)
 }

@@ -31,6 +31,10 @@ pub spec fn Divider.has_divided(self, x: Stream, y: Stream, out: Stream) -> Bool
 
 // The same as `is_quotient`, for each prefix of a lead.
 pub spec fn is_lead(x: Node, y: Node, out: Node) -> Bool {
+  opaque
+
+  claim if result { out.has_digits_in_range() }
+
   size = out.size()
   1 <= size <= max_lead
     and x.known > size
@@ -303,4 +307,27 @@ proof fn errors_add_up(
     prove (residual * d).abs() + 10 * (1 << 40) * d <= (1 << 48) * b.abs()
     stream.product_is_within(residual * d, (1 << 48) * b.abs() - 10 * (1 << 40) * d, c, c)
   }
+}
+
+pub proof fn quotient_stays(
+  unit: Divider,
+  x: Stream,
+  y: Stream,
+  was_x: Stream,
+  was_y: Stream,
+  out: Stream,
+) {
+  require unit.has_divided(was_x, was_y, out), x.continues(was_x), y.continues(was_y)
+  claim unit.has_divided(x, y, out)
+
+  place = out.digits.size + 1
+  stream.prefix_stays(x, was_x, place)
+  stream.prefix_stays(y, was_y, place)
+  stream.prefix_stays(y, was_y, min(place, guard_places + 1))
+  products.due_stays(out, y, out, was_y, place)
+}
+
+pub proof fn lead_stays(x: Node, y: Node, was_x: Node, was_y: Node, out: Node) {
+  require is_lead(was_x, was_y, out), x.continues(was_x), y.continues(was_y)
+  claim is_lead(x, y, out)
 }

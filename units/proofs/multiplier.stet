@@ -41,6 +41,10 @@ spec fn unfinished(digits: [Digit]) -> Stream { Stream.of(digits, is_finished: f
 
 // The same as `is_product`, for each prefix of a lead.
 pub spec fn is_lead(x: Node, y: Node, out: Node) -> Bool {
+  opaque
+
+  claim if result { out.has_digits_in_range() }
+
   size = out.size()
   1 <= size <= max_lead
     and x.known > size
@@ -254,4 +258,28 @@ proof fn errors_add_up(
   stream.product_is_within(2 * (total - prefix * unit), error * unit, bottom, bottom)
   mul_monotonic(1 << 44, unit, bottom)
   cases error
+}
+
+pub proof fn product_stays(
+  unit: Multiplier,
+  x: Stream,
+  y: Stream,
+  was_x: Stream,
+  was_y: Stream,
+  out: Stream,
+) {
+  require unit.has_multiplied(was_x, was_y, out), x.continues(was_x), y.continues(was_y)
+  claim unit.has_multiplied(x, y, out)
+
+  place = out.digits.size + 1
+  stream.prefix_stays(x, was_x, place)
+  stream.prefix_stays(y, was_y, place)
+  stream.prefix_stays(x, was_x, min(place, guard_places))
+  stream.prefix_stays(y, was_y, min(place, guard_places))
+  products.due_stays(x, y, was_x, was_y, place)
+}
+
+pub proof fn lead_stays(x: Node, y: Node, was_x: Node, was_y: Node, out: Node) {
+  require is_lead(was_x, was_y, out), x.continues(was_x), y.continues(was_y)
+  claim is_lead(x, y, out)
 }

@@ -157,14 +157,16 @@ proof fn row_puts_off_little(x: Stream, y: Stream, place: Int, count: Int) {
 }
 
 pub proof fn due_stays(x: Stream, y: Stream, was_x: Stream, was_y: Stream, place: Int) {
-  require x.continues(was_x), was_x.reaches(place), y.continues(was_y), was_y.reaches(place)
+  require y.continues(was_y), was_y.reaches(place)
+  require every at in 1..=place { x.digit(at) == was_x.digit(at) }
   claim due(x, y, place) == due(was_x, was_y, place)
 
   rows_stay(x, y, was_x, was_y, place, place)
 }
 
 proof fn rows_stay(x: Stream, y: Stream, was_x: Stream, was_y: Stream, place: Int, count: Int) {
-  require x.continues(was_x), was_x.reaches(count), y.continues(was_y), was_y.reaches(place)
+  require y.continues(was_y), was_y.reaches(place)
+  require every at in 1..=count { x.digit(at) == was_x.digit(at) }
   decreases count
   claim rows(x, y, place, count) == rows(was_x, was_y, place, count)
 

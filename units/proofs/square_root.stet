@@ -256,3 +256,11 @@ proof fn errors_add_up(
     mul_monotonic(3 * ((1 << 40) + head) * power, (2 * root - 1) * (1 << 49), c)
   }
 }
+
+pub proof fn root_stays(unit: SquareRoot, x: Stream, was_x: Stream, out: Stream) {
+  require unit.has_rooted(was_x, out), x.continues(was_x)
+  claim unit.has_rooted(x, out)
+
+  stream.prefix_stays(x, was_x, 2)
+  stream.prefix_stays(x, was_x, out.digits.size + 1)
+}
