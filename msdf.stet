@@ -6,7 +6,9 @@ import ./comparison
 import ./network { Network }
 import ./node { Id, Kind, Node }
 import ./problem
-import ./stream { digit_bits, radix }
+import ./proofs/accuracy
+import ./slow { Precision }
+import ./stream { Stream, digit_bits, radix }
 import ./units/scaler { is_scaled, least_prefix }
 
 // A digit in radix 256, from -255 to 255.
@@ -153,11 +155,17 @@ pub fn Calculator.digit(edit self, x: Number, index: Int) -> Digit fails Problem
 // Returns the first `count` digits of x.
 pub fn Calculator.prefix(edit self, x: Number, count: Count) -> Prefix fails Problem {
   claim if succeeds {
-    result.digits.size == count and result.exponent == @network.node(x.id).exponent
+    result.digits.size == count and result.exponent == @network.exponent(x.id)
   }
 
   claim if succeeds {
     every index, digit in result.digits { @has_given(x, index, digit) }
+  }
+
+  claim every precision: Precision {
+    if succeeds { result.is_within_error_of(@value(x, precision), precision) }
+  } by {
+    if succeeds { prefix_is_within_error(self, x, result, precision) }
   }
 
   @network.pull(x.id, count)
@@ -211,9 +219,46 @@ fn Calculator.is_zero_by(self, x: Number, place: Int) -> Bool {
 
 // This digit of x is on record, where `Network.continues` keeps it from changing.
 spec fn Calculator.has_given(self, x: Number, index: Int, digit: Int) -> Bool {
-  if index < @network.size(x.id) {
-    @network.at(x.id, index + 1) == digit
-  } else {
-    @network.is_finished(x.id) and digit == 0
-  }
+  @network.has_given(x.id, index + 1) and @network.record(x.id).digit(index + 1) == digit
+}
+
+// Returns what the slow calculation in slow.stet says that x is.
+spec fn Calculator.value(self, x: Number, precision: Precision) -> Int {
+  @network.value(x.id, precision)
+}
+
+spec fn Prefix.is_within_error_of(self, value: Int, precision: Precision) -> Bool {
+  unit = precision.power(@error_exponent())
+  (value - whole_of(@digits) * unit).abs() <= unit
+}
+
+// Returns digits as a whole number.
+spec fn whole_of(digits: [Digit]) -> Int {
+  Stream.of(digits, is_finished: false).prefix(digits.size)
+}
+
+proof fn prefix_is_within_error(
+  calculator: Calculator,
+  x: Number,
+  prefix: Prefix,
+  precision: Precision,
+) {
+  spec count = prefix.digits.size
+
+  require count >= 1,
+    calculator.network.has_given(x.id, count),
+    prefix.exponent == calculator.network.exponent(x.id)
+  require every index, digit in prefix.digits { calculator.has_given(x, index, digit) }
+
+  claim prefix.is_within_error_of(calculator.value(x, precision), precision)
+
+  (digits, unit) = (calculator.network.record(x.id), precision.power(prefix.error_exponent()))
+  network.is_accurate(calculator.network, x.id, count, precision)
+  stream.same_digits(Stream.of(prefix.digits, is_finished: false), digits, count)
+  accuracy.place_is_whole(prefix.exponent, count, precision)
+  stream.quotient_is_within(
+    calculator.value(x, precision) - digits.prefix(count) * unit,
+    unit,
+    stream.radix_power(count),
+  )
 }

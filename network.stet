@@ -1,9 +1,12 @@
 // The numbers that have been joined together, and the digits that they've given.
 
+part proofs/network
+
 import ./node { Binary, Id, Node, lead_size }
 import ./pipeline
 import ./problem { Problem }
 import ./puller { Puller }
+import ./slow { Formula, Precision }
 import ./stream { Digit, Exponent, Stream, binary_digits }
 
 // Every network begins with the constant 0.
@@ -80,26 +83,34 @@ pub inline fn Network.node(self, id: Id) -> read Node { @nodes[id] }
 // Returns a digit that has been pulled. It's 0 before the first place or after an exact number's
 // last.
 pub inline fn Network.at(self, id: Id, place: Int) -> Int {
-  claim if @has(id, place) and place > @size(id) { @is_finished(id) and result == 0 }
+  claim if @has_given(id, place) { result == @record(id).digit(place) }
 
+  proof has_lead(self, id)
   node = @nodes[id]
   if node.kind == :staged { @puller.pipeline.stream(node.x).at(place) } else { node.at(place) }
 }
 
 // Returns how many digits a number has given.
 pub fn Network.size(self, id: Id) -> Int {
+  claim id < @count() and result == @record(id).digits.size
+
   node = @nodes[id]
   if node.kind == :staged { @puller.pipeline.stream(node.x).digits.size } else { node.size() }
 }
 
 // Whether it has given all the digits of its exact value.
 pub fn Network.is_finished(self, id: Id) -> Bool {
+  claim id < @count() and result == @record(id).is_finished
+
   node = @nodes[id]
   if node.kind == :staged { @puller.pipeline.stream(node.x).is_finished } else { node.is_whole() }
 }
 
 // Whether every digit after this place is known to be 0.
 pub inline fn Network.ends_by(self, id: Id, place: Int) -> Bool {
+  claim id < @count() and result == @record(id).ends_by(place)
+
+  proof has_lead(self, id)
   if place <= lead_size {
     @nodes[id].ends_by(place)
   } else {
@@ -110,63 +121,69 @@ pub inline fn Network.ends_by(self, id: Id, place: Int) -> Bool {
 pub fn Network.digits_computed(self) -> Int { @puller.digits_computed }
 
 // Whether the first `count` digits can be read.
-pub inline fn Network.has(self, id: Id, count: Int) -> Bool { @puller.has(@nodes[id], count) }
+inline fn Network.has(self, id: Id, count: Int) -> Bool {
+  claim result == @has_given(id, count)
+
+  proof has_lead(self, id)
+  @puller.has(@nodes[id], count)
+}
 
 // Computes whichever of a node's first `count` digits it hasn't given yet.
 pub inline fn Network.pull(edit self, id: Id, count: Int) fails Problem {
-  claim if succeeds { @has(id, count) }
-  claim if (old self).has(id, count) { succeeds and identical(self, old self) }
+  claim if succeeds { @has_given(id, count) } by { has_lead(self, id) }
+  claim if (old self).has_given(id, count) { succeeds and identical(self, old self) }
 
   if not @has(id, count) { @puller.pull(edit @nodes, id, count) }
 }
 
 // Does what `pull` does for a count of 1.
 pub inline fn Network.start(edit self, id: Id) fails Problem {
-  claim if succeeds { @has(id, 1) }
+  claim if succeeds { @has_given(id, 1) } by { has_lead(self, id) }
 
   if not @nodes[id].has_started() { @puller.pull_first(edit @nodes, id) }
 }
 
-// No number has gone, and none has taken back anything that it gave: its digits, their place
-// values, and the zeros that follow an exact number.
+// Returns the digits that a number has given.
+pub spec fn Network.record(self, id: Int) -> Stream {
+  require 0 <= id < @count()
+
+  @puller.pipeline.record(@nodes[id])
+}
+
+// Returns what each number was made from.
+pub spec fn Network.formulas(self) -> List<Formula> { @puller.pipeline.formulas(@nodes) }
+
+// Returns what the slow calculation says that a number is.
+pub spec fn Network.value(self, id: Int, precision: Precision) -> Int {
+  opaque
+  slow.value(@formulas(), id, precision)
+}
+
+// Whether a number's first `count` digits are on record, and so is its exponent.
+pub spec fn Network.has_given(self, id: Int, count: Int) -> Bool {
+  0 <= id < @count() and @record(id).reaches(count)
+}
+
+pub spec fn Network.exponent(self, id: Int) -> Int {
+  require 0 <= id < @count()
+
+  @nodes[id].exponent
+}
+
+// No number has gone or changed its meaning, and none has taken back anything that it gave: its
+// digits, their place values, and the zeros that follow an exact number.
 pub spec fn Network.continues(self, earlier: Network) -> Bool {
   opaque
 
-  claim if result { @nodes.size >= earlier.nodes.size }
+  claim if result { @count() >= earlier.count() }
 
-  @nodes.size >= earlier.nodes.size
-    and every id in 0..earlier.nodes.size { @number_continues(earlier, Id(id)) }
+  @count() >= earlier.count() and every id in 0..earlier.count() { @number_continues(earlier, id) }
 }
 
-spec fn Network.number_continues(self, earlier: Network, id: Id) -> Bool {
-  @size(id) >= earlier.size(id)
-    and (every place in 1..=earlier.size(id) { @at(id, place) == earlier.at(id, place) })
-    and (if earlier.has(id, 1) { @nodes[id].exponent == earlier.nodes[id].exponent })
-    and (if earlier.is_finished(id) { @is_finished(id) and @size(id) == earlier.size(id) })
-}
+spec fn Network.number_continues(self, earlier: Network, id: Int) -> Bool {
+  require 0 <= id < earlier.count() <= @count()
 
-pub proof fn stays(network: Network) {
-  about network.continues(network)
-  claim network.continues(network)
-}
-
-pub proof fn chains(first: Network, second: Network, third: Network) {
-  require second.continues(first), third.continues(second)
-
-  about second.continues(first), third.continues(second)
-  claim third.continues(first)
-}
-
-proof fn pulling_continues(network: Network, earlier: Network) {
-  about network.continues(earlier)
-
-  require network.puller.pipeline.continues(network.nodes, earlier.puller.pipeline, earlier.nodes)
-
-  claim network.continues(earlier)
-
-  prove every id in 0..earlier.nodes.size { network.number_continues(earlier, Id(id)) } by {
-    pipeline.number_continues(
-      network.puller.pipeline, network.nodes, earlier.puller.pipeline, earlier.nodes, id,
-    )
-  }
+  @record(id).continues(earlier.record(id))
+    and (if earlier.has_given(id, 1) { @exponent(id) == earlier.exponent(id) })
+    and @formulas()[id] == earlier.formulas()[id]
 }

@@ -2,12 +2,14 @@
 // depend on. They're kept apart from the far more numerous others, so that going through them is
 // quick.
 
-part proofs/pipeline, proofs/soundness
+part proofs/pipeline, proofs/soundness, proofs/values
 
 import ./node { Node, lead_size }
 import ./problem { Problem }
+import ./proofs/accuracy { fits }
 import ./schedule { Id, Needs, Schedule, delay }
-import ./stream { Stream }
+import ./slow { Formula, Precision }
+import ./stream { Stream, digit_bits }
 import ./units/adder { Adder }
 import ./units/alignment { Alignment }
 import ./units/divider { Divider }

@@ -52,7 +52,7 @@ spec fn Pipeline.stage_is_sound(self, at: Int) -> Bool {
 spec fn Stage.is_sound(self, needs: Needs, x: Stage, y: Stage) -> Bool {
   opaque
   out = @origin
-  match @unit {
+  (@unit is :exact | :sqrt(_) | :rescale(_) or out.has_started()) and match @unit {
     :exact =>
       out.kind == :staged or (out.is_whole() and out.is_all_of(@stream) and out.is_lead_of(@stream))
     :add(unit) => out.is_sum() and {

@@ -95,3 +95,10 @@ pub proof fn scaled_is_large(stream: Stream, top: Int, bottom: Int) {
     mul_monotonic(stream.digit(1), -65, bottom)
   }
 }
+
+pub proof fn same_digits(a: Stream, b: Stream, count: Int) {
+  require every place in 1..=count { a.digit(place) == b.digit(place) }
+  claim a.prefix(count) == b.prefix(count)
+
+  if count > 0 { same_digits(a, b, count - 1) }
+}

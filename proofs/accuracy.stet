@@ -1,0 +1,328 @@
+// Takes each unit's error bound, which is about fractions, to the slow calculation's fixed point.
+
+import ../node { Node }
+import ../slow { Precision, least_bits, two_to }
+import ../stream { Stream, digit_bits, radix_power }
+import ../units/adder
+import ../units/alignment { Alignment }
+import ../units/divider
+import ../units/multiplier
+import ../units/scaler { Scaler }
+import ../units/square_root
+
+// Whether a number's digits are within their error of a value.
+pub spec fn fits(digits: Stream, number: Node, value: Int, precision: Precision) -> Bool {
+  digits.encloses(value, precision.power(number.exponent))
+}
+
+// Each place of a number is a whole number of the slow calculation's units.
+pub proof fn place_is_whole(exponent: Int, place: Int, precision: Precision) {
+  require place >= 0, exponent - digit_bits * place >= -least_bits
+  claim precision.power(exponent)
+    == precision.power(exponent - digit_bits * place) * radix_power(place)
+
+  slow.powers_multiply(exponent - digit_bits * place + precision.bits, digit_bits * place)
+  stream.power_is_shift(place)
+  unfold two_to(digit_bits * place)
+}
+
+pub proof fn power_shifts(exponent: Int, shift: Int, precision: Precision) {
+  require shift >= 0, exponent >= -least_bits
+  claim precision.power(exponent + shift) == precision.power(exponent) * (1 << shift)
+
+  slow.powers_multiply(exponent + precision.bits, shift)
+  unfold two_to(shift)
+}
+
+// a * b == c * d, for four powers.
+proof fn powers_agree(a: Int, b: Int, c: Int, d: Int, precision: Precision) {
+  require a + b == c + d, min(a, b) >= -least_bits, min(c, d) >= -least_bits
+  claim precision.power(a) * precision.power(b) == precision.power(c) * precision.power(d)
+
+  slow.powers_multiply(a + precision.bits, b + precision.bits)
+  slow.powers_multiply(c + precision.bits, d + precision.bits)
+}
+
+proof fn fraction_may_change(digits: Stream, top: Int, bottom: Int, new_top: Int, new_bottom: Int) {
+  require digits.encloses(top, bottom), new_bottom > 0, top * new_bottom == new_top * bottom
+  claim digits.encloses(new_top, new_bottom)
+
+  size = digits.digits.size
+  (power, prefix, error) = (radix_power(size), digits.prefix(size), digits.error(size))
+  stream.product_is_within(top * power - prefix * bottom, error * bottom, new_bottom, new_bottom)
+  prove (new_top * power - prefix * new_bottom) * bottom
+    == (top * power - prefix * bottom) * new_bottom
+  stream.quotient_is_within(new_top * power - prefix * new_bottom, error * new_bottom, bottom)
+}
+
+// The ends of a prefix's error are whole numbers of units, so rounding can't take a value past
+// them.
+proof fn rounding_stays_inside(
+  digits: Stream,
+  number: Node,
+  top: Int,
+  bottom: Int,
+  value: Int,
+  precision: Precision,
+) {
+  require bottom > 0, digits.encloses(top, bottom * precision.power(number.exponent))
+  require (top - value * bottom).abs() < bottom
+  claim fits(digits, number, value, precision)
+
+  size = digits.digits.size
+  (power, prefix, error) = (radix_power(size), digits.prefix(size), digits.error(size))
+  unit = precision.power(number.exponent - digit_bits * size)
+  place_is_whole(number.exponent, size, precision)
+  stream.quotient_is_within(top - prefix * unit * bottom, error * unit * bottom, power)
+  whole_is_within(value - prefix * unit, error * unit, bottom)
+  stream.product_is_within(value - prefix * unit, error * unit, power, power)
+}
+
+proof fn whole_is_within(a: Int, limit: Int, factor: Int) {
+  require factor > 0, (a * factor).abs() < (limit + 1) * factor
+  claim a.abs() <= limit
+}
+
+pub proof fn constant_fits(digits: Stream, number: Node, precision: Precision) {
+  spec size = digits.digits.size
+
+  claim fits(
+    digits,
+    number,
+    digits.prefix(size) * precision.power(number.exponent - digit_bits * size),
+    precision,
+  )
+
+  place_is_whole(number.exponent, size, precision)
+}
+
+// Returns what a number's digits are multiplied by, before they're moved down by whole places.
+spec fn lag(number: Node, other: Node) -> Int {
+  1 << (max(other.exponent - number.exponent, 0) % digit_bits)
+}
+
+pub proof fn aligning_fits(
+  digits: Stream,
+  number: Node,
+  other: Node,
+  value: Int,
+  precision: Precision,
+) {
+  spec top = max(number.exponent, other.exponent)
+  spec left = Alignment(number, other)
+
+  require fits(digits, number, value, precision)
+
+  claim digits.encloses(value * lag(number, other) * radix_power(left.skip), precision.power(top))
+  claim lag(number, other) * left.weight == 256 and left.weight > 0
+  claim Alignment(number, other, -1) == Alignment { skip: left.skip, weight: -left.weight }
+
+  bits = (top - number.exponent) % digit_bits
+  place_is_whole(top, left.skip, precision)
+  power_shifts(number.exponent, bits, precision)
+  fraction_may_change(
+    digits,
+    value,
+    precision.power(number.exponent),
+    value * lag(number, other) * radix_power(left.skip),
+    precision.power(top),
+  )
+  cases bits
+}
+
+pub proof fn sum_fits(
+  outs: Stream,
+  out: Node,
+  xs: Stream,
+  x: Node,
+  ys: Stream,
+  y: Node,
+  a: Int,
+  b: Int,
+  precision: Precision,
+) {
+  spec left = Alignment(x, y)
+  spec right = Alignment(y, x, adder.sign(out))
+
+  require out.is_sum(),
+    adder.has_scale(x, y, out),
+    adder.is_sum(outs, xs, left, ys, right, out.shift)
+  require fits(xs, x, a, precision), fits(ys, y, b, precision)
+
+  claim fits(outs, out, if out.kind == :add { a + b } else { a - b }, precision)
+
+  top = max(x.exponent, y.exponent)
+  total = if out.kind == :add { a + b } else { a - b }
+  aligning_fits(xs, x, y, a, precision)
+  aligning_fits(ys, y, x, b, precision)
+  adder.sum_is_within(
+    outs,
+    xs,
+    left,
+    ys,
+    right,
+    out.shift,
+    a * lag(x, y),
+    b * lag(y, x),
+    precision.power(top),
+  )
+  prove a * lag(x, y) * left.weight + b * lag(y, x) * right.weight == total * 256
+  power_shifts(top, out.shift, precision)
+  power_shifts(out.exponent, 16, precision)
+  fraction_may_change(
+    outs,
+    total * 65_536,
+    precision.power(top + out.shift),
+    total,
+    precision.power(out.exponent),
+  )
+}
+
+pub proof fn product_fits(
+  outs: Stream,
+  out: Node,
+  xs: Stream,
+  x: Node,
+  ys: Stream,
+  y: Node,
+  a: Int,
+  b: Int,
+  precision: Precision,
+) {
+  require multiplier.has_scale(x, y, out), multiplier.is_product(outs, xs, ys, out.shift)
+  require fits(xs, x, a, precision), fits(ys, y, b, precision)
+  claim fits(outs, out, precision.product(a, b), precision)
+
+  (c, d, one) = (precision.power(x.exponent), precision.power(y.exponent), precision.power(0))
+  multiplier.product_is_within(outs, xs, ys, out.shift, a, c, b, d)
+  power_shifts(y.exponent, out.shift, precision)
+  power_shifts(out.exponent, 48, precision)
+  powers_agree(x.exponent, y.exponent + out.shift, 0, out.exponent + 48, precision)
+  prove c * d * (1 << out.shift) == one * precision.power(out.exponent) * (1 << 48)
+  fraction_may_change(
+    outs,
+    a * b * (1 << 48),
+    c * d * (1 << out.shift),
+    a * b,
+    one * precision.power(out.exponent),
+  )
+  rounding_stays_inside(outs, out, a * b, one, precision.product(a, b), precision)
+}
+
+pub proof fn quotient_fits(
+  outs: Stream,
+  out: Node,
+  xs: Stream,
+  x: Node,
+  ys: Stream,
+  y: Node,
+  a: Int,
+  b: Int,
+  precision: Precision,
+) {
+  require divider.has_scale(x, y, out), divider.is_quotient(outs, xs, ys, divider.weight_of(out))
+  require fits(xs, x, a, precision), fits(ys, y, b, precision)
+  claim fits(outs, out, precision.quotient(a, b), precision)
+
+  (c, d, one) = (precision.power(x.exponent), precision.power(y.exponent), precision.power(0))
+  (weight, own) = (divider.weight_of(out), precision.power(out.exponent))
+  (top, bottom) = (a * b.sign(), b.abs())
+  divider.quotient_is_within(outs, xs, ys, weight, a, c, b, d)
+  power_shifts(y.exponent, out.shift, precision)
+  power_shifts(x.exponent, 8, precision)
+  powers_agree(y.exponent + out.shift, out.exponent, 0, x.exponent + 8, precision)
+  prove d * weight * own == one * c * (1 << 40)
+  multiply_both_sides(d * weight * own, one * c * (1 << 40), top * bottom)
+  fraction_may_change(outs, top * d * weight, c * bottom * (1 << 40), top * one, bottom * own)
+  rounding_stays_inside(outs, out, top * one, bottom, precision.quotient(a, b), precision)
+}
+
+pub proof fn root_fits(
+  outs: Stream,
+  out: Node,
+  xs: Stream,
+  x: Node,
+  weight: Int,
+  a: Int,
+  precision: Precision,
+) {
+  require square_root.has_scale(x, out, weight),
+    square_root.is_root(outs, xs, weight),
+    fits(xs, x, a, precision)
+  claim fits(outs, out, precision.root(a), precision)
+
+  size = outs.digits.size
+  (c, one, own) = (precision.power(x.exponent), precision.power(0), precision.power(out.exponent))
+  (power, unit) = (radix_power(size), precision.power(out.exponent - digit_bits * size))
+  (prefix, error) = (outs.prefix(size), outs.error(size))
+  square_root.root_is_within(outs, xs, weight, a, c)
+  place_is_whole(out.exponent, size, precision)
+  power_shifts(x.exponent, out.shift, precision)
+  powers_agree(out.exponent, out.exponent, 0, x.exponent + out.shift, precision)
+  prove own * own * weight == one * c * (1 << 40) by { cases out.shift == 1 }
+  squares_scale(prefix - error, prefix + error, c * (1 << 40), a, weight, power, unit, one)
+  mul_nonnegative(a, one)
+  mul_nonnegative(prefix - error, unit)
+  root_is_between((prefix - error) * unit, (prefix + error) * unit, a * one, precision.root(a))
+  stream.product_is_within(precision.root(a) - prefix * unit, error * unit, power, power)
+}
+
+proof fn squares_scale(
+  low: Int,
+  high: Int,
+  bottom: Int,
+  a: Int,
+  weight: Int,
+  power: Int,
+  unit: Int,
+  one: Int,
+) {
+  require bottom > 0, low * low * bottom <= a * weight * power * power <= high * high * bottom
+  require unit * power * (unit * power) * weight == one * bottom
+  claim low * unit * (low * unit) <= a * one <= high * unit * (high * unit)
+
+  mul_monotonic(low * low * bottom, a * weight * power * power, unit * unit)
+  mul_monotonic(a * weight * power * power, high * high * bottom, unit * unit)
+  multiply_both_sides(unit * power * (unit * power) * weight, one * bottom, a)
+  factor_cancels(low * unit * (low * unit), a * one, bottom)
+  factor_cancels(a * one, high * unit * (high * unit), bottom)
+}
+
+pub proof fn factor_cancels(a: Int, b: Int, factor: Int) {
+  require factor > 0, a * factor <= b * factor
+  claim a <= b
+}
+
+proof fn root_is_between(low: Int, high: Int, square: Int, root: Int) {
+  require 0 <= low <= high, root >= 0, low * low <= square <= high * high
+  require root * root <= square < (root + 1) * (root + 1)
+  claim low <= root <= high
+
+  product_grows(root + 1, root + 1, low, low)
+  product_grows(high + 1, high + 1, root, root)
+}
+
+pub proof fn rescaling_fits(
+  outs: Stream,
+  out: Node,
+  xs: Stream,
+  x: Node,
+  unit: Scaler,
+  a: Int,
+  precision: Precision,
+) {
+  require scaler.has_scale(x, out, unit.places), unit.residual.shift == out.shift
+  require unit.has_rescaled(xs, outs), outs.digits.size > 0, fits(xs, x, a, precision)
+  claim fits(outs, out, a, precision)
+
+  scaler.rescaling_is_within(unit, xs, outs, a, precision.power(x.exponent))
+  power_shifts(x.exponent, out.shift, precision)
+  place_is_whole(x.exponent + out.shift, unit.places - 1, precision)
+  fraction_may_change(
+    outs,
+    a * radix_power(unit.places - 1),
+    precision.power(x.exponent + out.shift),
+    a,
+    precision.power(out.exponent),
+  )
+}

@@ -1,0 +1,97 @@
+// The slow calculation that the claims compare with. It's only for proofs, and is never built.
+//
+// A proof has no real numbers, so this works in fixed point, and rounds each product, quotient and
+// root. The claims hold at every precision from 2^61 bits up. The results tend to the true values
+// as the precision grows, so what holds at them all holds of the true values too.
+
+// This is more than any exponent and any number of digits could call for.
+pub const least_bits = 1 << 61
+
+// A value is a whole number of units of 2^-bits.
+pub spec data Precision { bits: Int } where bits >= least_bits
+
+// Returns 2^exponent, in those units.
+pub spec fn Precision.power(self, exponent: Int) -> Int { two_to(exponent + @bits) }
+
+// What a number was made from. An operand is a position among the earlier formulas.
+pub spec type Formula =
+  | constant(Int, Int)  // The first of these, times 2 to the power of the second.
+  | add(Int, Int)
+  | subtract(Int, Int)
+  | multiply(Int, Int)
+  | divide(Int, Int)
+  | sqrt(Int)
+  | same(Int)
+
+// Returns the value of the formula at a position, or 0 if there's none.
+pub spec fn value(formulas: [Formula], id: Int, precision: Precision) -> Int {
+  decreases (max(id, 0), 1)
+
+  if not (0 <= id < formulas.size) { return 0 }
+  match formulas[id] {
+    :constant(whole, power) => whole * precision.power(power)
+    :add(x, y) => operand(formulas, id, x, precision) + operand(formulas, id, y, precision)
+    :subtract(x, y) => operand(formulas, id, x, precision) - operand(formulas, id, y, precision)
+    :multiply(x, y) =>
+      precision.product(operand(formulas, id, x, precision), operand(formulas, id, y, precision))
+    :divide(x, y) =>
+      precision.quotient(operand(formulas, id, x, precision), operand(formulas, id, y, precision))
+    :sqrt(x) => precision.root(operand(formulas, id, x, precision))
+    :same(x) => operand(formulas, id, x, precision)
+  }
+}
+
+spec fn operand(formulas: [Formula], user: Int, id: Int, precision: Precision) -> Int {
+  decreases (max(user, 0), 0)
+
+  if 0 <= id < user { value(formulas, id, precision) } else { 0 }
+}
+
+pub spec fn Precision.product(self, x: Int, y: Int) -> Int { x * y / @power(0) }
+
+// A claim on `divide` says that y is never 0.
+pub spec fn Precision.quotient(self, x: Int, y: Int) -> Int {
+  if y == 0 { 0 } else { x * @power(0) / y }
+}
+
+// A claim on `sqrt` says that x is never below 0.
+pub spec fn Precision.root(self, x: Int) -> Int { whole_root(x * @power(0)) }
+
+// Whether x is less than y, by a margin that's the same however high the precision is.
+pub spec fn Precision.is_below(self, x: Int, y: Int) -> Bool { x + @power(-least_bits) <= y }
+
+pub spec fn two_to(count: Int) -> Int {
+  opaque
+
+  claim result >= 1
+
+  if count <= 0 { 1 } else { 1 << count }
+}
+
+spec fn whole_root(n: Int) -> Int {
+  claim result >= 0 and if n >= 0 { result * result <= n < (result + 1) * (result + 1) }
+
+  if n <= 0 { return 0 }
+  below = whole_root(n - 1)
+  if (below + 1) * (below + 1) <= n { below + 1 } else { below }
+}
+
+pub proof fn powers_multiply(a: Int, b: Int) {
+  require a >= 0, b >= 0
+  claim two_to(a + b) == two_to(a) * two_to(b)
+
+  shift_of_sum(a, b)
+}
+
+// Later formulas make no difference to a value.
+pub proof fn value_stays(formulas: [Formula], earlier: [Formula], id: Int, precision: Precision) {
+  require earlier.is_prefix_of(formulas), 0 <= id < earlier.size
+  decreases id
+  claim value(formulas, id, precision) == value(earlier, id, precision)
+
+  prove every other in 0..id {
+    value(formulas, other, precision) == value(earlier, other, precision)
+  } by {
+    value_stays(formulas, earlier, other, precision)
+  }
+}
