@@ -5,6 +5,7 @@ pub module
 import ./comparison
 import ./network { Network }
 import ./node { Id, Kind, Node }
+import ./pipeline
 import ./problem
 import ./proofs/accuracy
 import ./slow { Precision }
@@ -56,7 +57,9 @@ pub type Calculator {
   // What `rescale` returned for each number, so that a shared divisor is only rescaled once.
   rescaled: Map<Id, Number>,
 }
-  claim every _, scaled in @rescaled { scaled.id < @network.count() }
+  claim every id, scaled in @rescaled {
+    id < scaled.id < @network.count() and @network.formulas()[scaled.id] == :same(id)
+  }
   // No call changes a digit that has been given, even a call that fails.
   claim every method { @network.continues(old @network) }
 
@@ -65,10 +68,22 @@ const zero = Number { id: network.zero }
 
 pub fn Calculator.new() -> Calculator { Calculator { network: Network(), rescaled: Map() } }
 
-pub fn Calculator.int(edit self, value: Int) -> Number { Number { id: @network.insert_int(value) } }
+pub fn Calculator.int(edit self, value: Int) -> Number {
+  claim @has(result)
+    and every precision: Precision { @value(result, precision) == value * precision.power(0) }
+
+  Number { id: @network.insert_int(value) }
+}
 
 // Returns the float's exact value. So 0.1 is the float that's nearest to a tenth, and not a tenth.
 pub simd fn Calculator.float(edit self, value: F64) -> Number fails Problem {
+  claim if value.is_finite() { succeeds } else { fails :not_finite }
+  claim every precision: Precision {
+    if succeeds {
+      @has(result) and @value(result, precision) == precision.of_float(value.bits())
+    }
+  }
+
   bits = value.bits()
   (biased, fraction) = (Int((bits >> 52) & 0x7ff), Int(bits & ((1 << 52) - 1)))
   if biased == 0x7ff { fail :not_finite }
@@ -81,20 +96,52 @@ pub simd fn Calculator.float(edit self, value: F64) -> Number fails Problem {
 
 // Returns exactly 2^exponent * (digits[0] / 256 + digits[1] / 256^2 + …).
 pub fn Calculator.from_digits(edit self, take digits: List<Digit>, exponent: Exponent) -> Number {
+  claim @has(result) and every precision: Precision {
+    @value(result, precision) == whole_of(digits) * precision.power(exponent - 8 * digits.size)
+  }
+
   Number { id: @network.insert_digits(digits, exponent) }
 }
 
 pub inline fn Calculator.add(edit self, x: Number, y: Number) -> Number {
+  claim every precision: Precision {
+    if (old self).has(x) {
+      @has(result) and @value(result, precision) == @value(x, precision) + @value(y, precision)
+    }
+  }
+
   if @is_constant_zero(y) { x } else { @operation(:add, x.id, y.id) }
 }
 
 pub inline fn Calculator.subtract(edit self, x: Number, y: Number) -> Number {
+  claim every precision: Precision {
+    if (old self).has(x) {
+      @has(result) and @value(result, precision) == @value(x, precision) - @value(y, precision)
+    }
+  }
+
   if @is_constant_zero(y) { x } else { @operation(:subtract, x.id, y.id) }
 }
 
-pub fn Calculator.negate(edit self, x: Number) -> Number { @subtract(zero, x) }
+pub fn Calculator.negate(edit self, x: Number) -> Number {
+  claim every precision: Precision {
+    if (old self).has(x) {
+      @has(result) and @value(result, precision) == -@value(x, precision)
+    }
+  }
+
+  @subtract(zero, x)
+}
 
 pub inline fn Calculator.multiply(edit self, x: Number, y: Number) -> Number {
+  claim every precision: Precision {
+    if (old self).has(x) and (old self).has(y) {
+      @has(result)
+        and @value(result, precision)
+          == precision.product(@value(x, precision), @value(y, precision))
+    }
+  }
+
   if @is_constant_zero(x) or @is_constant_zero(y) { return zero }
   @operation(:multiply, x.id, y.id)
 }
@@ -102,6 +149,14 @@ pub inline fn Calculator.multiply(edit self, x: Number, y: Number) -> Number {
 // Reads the leading digits of y straight away, and fails with :near_zero if `sign(y, limit)` is
 // undecided. The limit has no effect on how many digits the quotient can give.
 pub fn Calculator.divide(edit self, x: Number, y: Number, limit: Count) -> Number fails Problem {
+  claim every precision: Precision {
+    if succeeds and (old self).has(x) and (old self).has(y) {
+      @has(result)
+        and @value(result, precision)
+          == precision.quotient(@value(x, precision), @value(y, precision))
+    }
+  }
+
   divisor = @rescale(y, limit)
   if @is_constant_zero(x) { zero } else { @operation(:divide, x.id, divisor.id) }
 }
@@ -109,6 +164,12 @@ pub fn Calculator.divide(edit self, x: Number, y: Number, limit: Count) -> Numbe
 // Reads the leading digits of x straight away. It fails with :negative_root if `sign(x, limit)` is
 // :less, and with :near_zero if that's undecided, unless x has come out as exactly 0 by then.
 pub fn Calculator.sqrt(edit self, x: Number, limit: Count) -> Number fails Problem {
+  claim every precision: Precision {
+    if succeeds and (old self).has(x) {
+      @has(result) and @value(result, precision) == precision.root(@value(x, precision))
+    }
+  }
+
   match @sign(x, limit) {
     :less => fail :negative_root
     :undecided => if @is_zero_by(x, limit) { zero } else { fail :near_zero }
@@ -122,11 +183,21 @@ pub fn Calculator.sqrt(edit self, x: Number, limit: Count) -> Number fails Probl
 // Returns the same value without the leading zeros that cancellation leaves, so that its first
 // digit is at least 65 in size. It fails with :near_zero if `sign(x, limit)` is undecided.
 pub inline fn Calculator.rescale(edit self, x: Number, limit: Count) -> Number fails Problem {
+  claim if succeeds { (old self).has(x) and @has(result) }
+  claim every precision: Precision {
+    if succeeds { @value(result, precision) == @value(x, precision) }
+  }
+
   @network.start(x.id)
   if is_scaled(@network.node(x.id)) { x } else { @drop_leading_zeros(x, limit) }
 }
 
 fn Calculator.drop_leading_zeros(edit self, x: Number, limit: Count) -> Number fails Problem {
+  claim if succeeds { (old self).has(x) and @has(result) }
+  claim every precision: Precision {
+    if succeeds { @value(result, precision) == @value(x, precision) }
+  }
+
   if @sign(x, limit) == :undecided { fail :near_zero }
   if @rescaled.get(x.id) is some(scaled) { return scaled }
 
@@ -203,16 +274,31 @@ pub fn Calculator.digits_computed(self) -> Int { @network.digits_computed() }
 inline fn Calculator.operation(edit self, kind: Kind, x: Id, y: Id) -> Number {
   proved require kind != :constant and kind != :staged and (kind != :rescale or y >= 1)
   proved require if kind == :sqrt or kind == :rescale { x < @network.count() }
+  claim result.id == (old @network).count() and @has(result) and identical(@rescaled, old @rescaled)
+  claim @network.formulas()[result.id] == pipeline.formula_of(kind, x, y)
 
   Number { id: @network.insert(Node(kind, x, y)) }
 }
 
 inline fn Calculator.is_constant_zero(self, x: Number) -> Bool {
+  claim @has(x)
+  claim every precision: Precision {
+    if result { @value(x, precision) == 0 }
+  } by {
+    network.zeros_are_zero(@network, x.id, precision)
+  }
+
   @network.node(x.id).is_constant_zero()
 }
 
 // Whether the digits up to this place show that the value is exactly 0.
 fn Calculator.is_zero_by(self, x: Number, place: Int) -> Bool {
+  claim every precision: Precision {
+    if result { @value(x, precision) == 0 }
+  } by {
+    network.zeros_are_zero(@network, x.id, precision)
+  }
+
   @network.ends_by(x.id, place)
     and @network.size(x.id).all_below(index => @network.at(x.id, index + 1) == 0)
 }
@@ -221,6 +307,9 @@ fn Calculator.is_zero_by(self, x: Number, place: Int) -> Bool {
 spec fn Calculator.has_given(self, x: Number, index: Int, digit: Int) -> Bool {
   @network.has_given(x.id, index + 1) and @network.record(x.id).digit(index + 1) == digit
 }
+
+// Whether x could be one of this Calculator's numbers.
+spec fn Calculator.has(self, x: Number) -> Bool { x.id < @network.count() }
 
 // Returns what the slow calculation in slow.stet says that x is.
 spec fn Calculator.value(self, x: Number, precision: Precision) -> Int {
@@ -234,7 +323,7 @@ spec fn Prefix.is_within_error_of(self, value: Int, precision: Precision) -> Boo
 
 // Returns digits as a whole number.
 spec fn whole_of(digits: [Digit]) -> Int {
-  Stream.of(digits, is_finished: false).prefix(digits.size)
+  Stream.of(digits, is_finished: true).prefix(digits.size)
 }
 
 proof fn prefix_is_within_error(
@@ -254,7 +343,7 @@ proof fn prefix_is_within_error(
 
   (digits, unit) = (calculator.network.record(x.id), precision.power(prefix.error_exponent()))
   network.is_accurate(calculator.network, x.id, count, precision)
-  stream.same_digits(Stream.of(prefix.digits, is_finished: false), digits, count)
+  stream.same_digits(Stream.of(prefix.digits, is_finished: true), digits, count)
   accuracy.place_is_whole(prefix.exponent, count, precision)
   stream.quotient_is_within(
     calculator.value(x, precision) - digits.prefix(count) * unit,

@@ -5,6 +5,7 @@ part proofs/network
 import ./node { Binary, Id, Node, lead_size }
 import ./pipeline
 import ./problem { Problem }
+import ./proofs/accuracy
 import ./puller { Puller }
 import ./slow { Formula, Precision }
 import ./stream { Digit, Exponent, Stream, binary_digits }
@@ -13,29 +14,37 @@ import ./stream { Digit, Exponent, Stream, binary_digits }
 pub const zero: Id = 0
 
 pub type Network {
-  nodes: List<Node> = [],
+  nodes: List<Node>,
   // How many nodes there's room for.
-  room: Room = 0,
-  puller: Puller = Puller(),
+  room: Room,
+  puller: Puller,
 }
   claim @nodes.size <= max_nodes and @puller.pipeline.is_valid(@nodes)
   claim @puller.pipeline.is_within(@nodes.size)
+  claim @count() > zero
+    and @nodes[zero].is_constant_zero()
+    and @nodes[zero].exponent == -stream.max_exponent
   claim every pub method { @continues(old self) }
 
 type Room = Int where 0 <= it <= max_nodes
 
+const first_room = 16
 const max_nodes = 1 << 32
 
 pub fn Network.new() -> Network {
-  var network = Network {}
-  _ = network.insert(Node.zero())
-  network
+  var nodes = List<Node>()
+  nodes.reserve_exact(first_room)
+  nodes.push(Node.zero())
+  Network { nodes, room: first_room, puller: Puller() }
 }
 
 pub inline fn Network.insert(edit self, node: Node) -> Id {
   proved require node.is_new(@nodes.size)
   claim result == old @nodes.size and @nodes == old @nodes + [node]
   claim identical(@puller, old @puller)
+  claim if node.kind != :constant {
+    @formulas()[result] == pipeline.formula_of(node.kind, node.x, node.y)
+  }
 
   id = @nodes.size
   next = if id < @room { Id(id) } else { @grow() }
@@ -49,28 +58,56 @@ pub inline fn Network.insert(edit self, node: Node) -> Id {
 // Returns the next node's id.
 fn Network.grow(edit self) -> Id {
   size = @nodes.size
-  @room = min(max(size * (if size < 1 << 19 { 8 } else { 2 }), 16), max_nodes)
+  @room = min(size * (if size < 1 << 19 { 8 } else { 2 }), max_nodes)
   @nodes.reserve_exact(@room - size)
   Id(size)
 }
 
 // Adds the constant whole * 2^power.
 pub inline fn Network.insert_binary(edit self, whole: Binary, power: Int) -> Id {
+  claim result < @count()
+  claim every precision: Precision {
+    @value(result, precision) == whole * precision.power(power)
+  } by {
+    if whole != 0 { binary_has_value(self, result, whole, power, precision) }
+  }
+
   if whole == 0 { @insert(Node.zero()) } else { @insert(Node.of_binary(whole, power)) }
 }
 
 pub fn Network.insert_int(edit self, value: Int) -> Id {
+  claim result < @count()
+  claim every precision: Precision { @value(result, precision) == value * precision.power(0) } by {
+    if Binary.of(value) is none {
+      constant_has_value(self, result, 9, value, 72 - @exponent(result), precision)
+    }
+  }
+
   if Binary.of(value) is some(small) { return @insert_binary(small, 0) }
   (digits, exponent) = binary_digits(value)
   @insert_digits(digits, exponent)
 }
 
 pub fn Network.insert_digits(edit self, take digits: List<Digit>, exponent: Exponent) -> Id {
+  spec given = Stream.of(old digits, is_finished: true)
+
+  claim result < @count()
+  claim if any digit in digits { digit != 0 } {
+    identical(@record(result), given) and @exponent(result) == exponent
+  }
+
+  claim every precision: Precision {
+    @value(result, precision)
+      == given.prefix(digits.size) * precision.power(exponent - 8 * digits.size)
+  } by {
+    if every digit in digits { digit == 0 } { stream.zeros_pad(given, 0, digits.size) }
+  }
+
   if digits.all(digit => digit == 0) { return @insert(Node.zero()) }
-  stream = Stream.of(digits, is_finished: true)
+  exact = Stream.of(digits, is_finished: true)
   id = @insert(Node.zero())
-  @nodes[id] = Node.of_stream(stream, exponent)
-  @puller.pipeline.add_exact(edit @nodes[id], id, stream)
+  @nodes[id] = Node.of_stream(exact, exponent)
+  @puller.pipeline.add_exact(edit @nodes[id], id, exact)
   proof pipeline.inserting_is_valid(@puller.pipeline, @nodes, old @puller.pipeline, old @nodes)
   id
 }

@@ -68,7 +68,7 @@ pub fn Node.zero() -> Node {
 // Returns whole * 2^power, with a mantissa whose size is from 3/8 to 3/4.
 pub inline fn Node.of_binary(whole: Binary, power: Int) -> Node {
   require whole != 0
-  claim result.is_new(0) and result.kind == :constant
+  claim result.is_new(0) and result.is_binary(whole, power)
 
   width = bits_to_hold(u64(whole.abs()))
   seventh = whole << (constant_bits - width)
@@ -222,6 +222,14 @@ pub spec fn Node.is_valid(self) -> Bool {
     and (if @kind == :rescale { @y >= 1 })
     and (if @end != open { @end <= lead_size and (@kind != :constant or @x == radix) })
     and every place in Int(@end) + 1..=lead_size { @at(place) == 0 }
+}
+
+// It's the constant whole * 2^power.
+pub spec fn Node.is_binary(self, whole: Int, power: Int) -> Bool {
+  width = @exponent - power
+  @kind == :constant
+    and 0 <= width <= constant_bits
+    and @prefix(lead_size) * radix + @at(lead_size + 1) == whole * (1 << (constant_bits - width))
 }
 
 // It's a constant, or an operation that hasn't started.

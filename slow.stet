@@ -57,6 +57,18 @@ pub spec fn Precision.quotient(self, x: Int, y: Int) -> Int {
 // A claim on `sqrt` says that x is never below 0.
 pub spec fn Precision.root(self, x: Int) -> Int { whole_root(x * @power(0)) }
 
+// Returns the exact value of a finite float, from its IEEE 754 bits.
+pub spec fn Precision.of_float(self, bits: u64) -> Int {
+  (biased, fraction) = (bits / (1 << 52) % 2048, bits % (1 << 52))
+  size = if biased == 0 {
+    fraction * @power(-1074)
+  } else {
+    ((1 << 52) + fraction) * @power(biased - 1075)
+  }
+
+  if bits >= 1 << 63 { -size } else { size }
+}
+
 // Whether x is less than y, by a margin that's the same however high the precision is.
 pub spec fn Precision.is_below(self, x: Int, y: Int) -> Bool { x + @power(-least_bits) <= y }
 

@@ -45,12 +45,18 @@ pub inline fn Stream.of(take digits: List<Digit>, is_finished: Bool) -> Stream {
 
 // Returns the digits and the exponent of a whole number, with a mantissa from 3/8 to 3/4 in size.
 pub fn binary_digits(whole: Int) -> (List<Digit>, Int) {
+  claim 0 <= result.1 <= 72 and result.0.size <= 9
+  claim Stream.of(result.0, is_finished: true).prefix(9) == whole * (1 << (72 - result.1))
+
   // The bits are moved to the top of nine digits, which is room for any Int.
   width = bits_to_hold(u64(i128(whole).abs()))
   var rest = i128(whole) << (9 * digit_bits - width), shift = 9 * digit_bits
   var digits = List<Digit>()
   digits.reserve(9)
   while rest != 0 {
+    invariant shift == 72 - 8 * digits.size and digits.size <= 9
+    invariant Stream.of(digits, is_finished: true).prefix(9) + rest == whole * (1 << (72 - width))
+
     shift -= digit_bits
     digit = (((rest << 1) >> shift) + 1) >> 1
     digits.push(Digit(digit))

@@ -73,3 +73,94 @@ pub proof fn is_accurate(network: Network, id: Int, count: Int, precision: Preci
     precision.power(network.exponent(id)),
   )
 }
+
+// A number's value is that of its formula.
+pub proof fn value_unfolds(network: Network, id: Int, precision: Precision) {
+  about network.value(id, precision)
+  claim if 0 <= id < network.count() {
+    match network.formulas()[id] {
+      :constant(whole, power) => network.value(id, precision) == whole * precision.power(power)
+      :add(x, y) => if 0 <= x < id and 0 <= y < id {
+        network.value(id, precision) == network.value(x, precision) + network.value(y, precision)
+      }
+      :subtract(x, y) => if 0 <= x < id and 0 <= y < id {
+        network.value(id, precision) == network.value(x, precision) - network.value(y, precision)
+      }
+      :multiply(x, y) => if 0 <= x < id and 0 <= y < id {
+        network.value(id, precision)
+          == precision.product(network.value(x, precision), network.value(y, precision))
+      }
+      :divide(x, y) => if 0 <= x < id and 0 <= y < id {
+        network.value(id, precision)
+          == precision.quotient(network.value(x, precision), network.value(y, precision))
+      }
+      :sqrt(x) => if 0 <= x < id {
+        network.value(id, precision) == precision.root(network.value(x, precision))
+      }
+      :same(x) => if 0 <= x < id { network.value(id, precision) == network.value(x, precision) }
+    }
+  }
+}
+
+// An exact number that has no digit but 0 is 0.
+pub proof fn zeros_are_zero(network: Network, id: Int, precision: Precision) {
+  spec is_zero = 0 <= id < network.count()
+    and network.record(id).is_finished
+    and every place in 1..=network.record(id).digits.size { network.record(id).digit(place) == 0 }
+
+  claim if is_zero { network.value(id, precision) == 0 }
+
+  has_lead(network, id)
+  if is_zero {
+    size = network.record(id).digits.size
+    is_accurate(network, id, size, precision)
+    stream.zeros_pad(network.record(id), 0, size)
+  }
+}
+
+// An exact number is whole * 2^power if its first `count` digits are `whole` shifted left.
+proof fn constant_has_value(
+  network: Network,
+  id: Int,
+  count: Int,
+  whole: Int,
+  shift: Int,
+  precision: Precision,
+) {
+  spec power = network.exponent(id) - 8 * count + shift
+
+  require 0 <= id < network.count(),
+    network.record(id).ends_by(count),
+    shift >= 0,
+    0 <= count <= 1 << 56
+  require network.record(id).prefix(count) == whole * (1 << shift)
+
+  claim network.value(id, precision) == whole * precision.power(power)
+
+  is_accurate(network, id, count, precision)
+  accuracy.place_is_whole(network.exponent(id), count, precision)
+  accuracy.power_shifts(power - shift, shift, precision)
+  stream.quotient_is_within(
+    network.value(id, precision) - whole * precision.power(power),
+    0,
+    stream.radix_power(count),
+  )
+}
+
+proof fn binary_has_value(network: Network, id: Int, whole: Int, power: Int, precision: Precision) {
+  require 0 <= id < network.count(), network.nodes[id].is_binary(whole, power)
+  claim network.value(id, precision) == whole * precision.power(power)
+
+  has_lead(network, id)
+  pipeline.describes(network.puller.pipeline, network.nodes, id)
+  node.lead_has_prefixes(network.nodes[id], network.record(id))
+  constant_has_value(network, id, 7, whole, 56 - (network.exponent(id) - power), precision)
+}
+
+pub proof fn zero_is_zero(network: Network, precision: Precision) {
+  about network.value(zero, precision)
+  claim network.value(zero, precision) == 0
+
+  has_lead(network, zero)
+  zeros_are_zero(network, zero, precision)
+}

@@ -5,14 +5,21 @@ part of pipeline
 pub spec fn Pipeline.formula(self, number: Node) -> Formula {
   (out, digits) = (@origin(number), @record(number))
   size = digits.digits.size
-  match out.kind {
-    :constant | :staged => :constant(digits.prefix(size), number.exponent - digit_bits * size)
-    :add => :add(out.x, out.y)
-    :subtract => :subtract(out.x, out.y)
-    :multiply => :multiply(out.x, out.y)
-    :divide => :divide(out.x, out.y)
-    :sqrt => :sqrt(out.x)
-    :rescale => :same(out.x)
+  if out.kind is :constant | :staged {
+    :constant(digits.prefix(size), number.exponent - digit_bits * size)
+  } else {
+    formula_of(out.kind, out.x, out.y)
+  }
+}
+
+pub spec fn formula_of(kind: node.Kind, x: Int, y: Int) -> Formula {
+  match kind {
+    :add => :add(x, y)
+    :subtract => :subtract(x, y)
+    :multiply => :multiply(x, y)
+    :divide => :divide(x, y)
+    :sqrt => :sqrt(x)
+    :rescale | :constant | :staged => :same(x)
   }
 }
 
