@@ -1,31 +1,55 @@
 // Puts numbers in order from as few digits as it can.
 
+part proofs/comparison
+
 import ./network { Network }
 import ./node { Id }
 import ./problem { Problem }
-import ./stream { radix }
+import ./proofs/accuracy
+import ./slow { Precision }
+import ./stream { radix, radix_power }
+import ./units/adder
 import ./units/alignment { Alignment }
 
 pub type Order = less | greater | undecided
 
+// An order that's declared is the slow calculation's, and only close numbers are left undecided.
+pub spec fn is_true_order(numbers: Network, x: Id, y: Id, limit: Int, order: Order) -> Bool {
+  match order {
+    :less => numbers.is_less(x, y)
+    :greater => numbers.is_less(y, x)
+    :undecided => numbers.are_close(x, y, limit)
+  }
+}
+
 // Compares x with zero. Its first digit nearly always settles that.
 pub inline fn sign(edit numbers: Network, x: Id, limit: Int) -> Order fails Problem {
+  proved require 1 <= limit <= 1 << 30
+  claim numbers.continues(old numbers)
+  claim if succeeds { is_true_order(numbers, x, network.zero, limit, result) }
+
   numbers.start(x)
   first = numbers.node(x).prefix(1)
+  proof network.has_lead(numbers, network.zero)
   if first.abs() <= 1 {
     return compare_by_columns(edit numbers, x, network.zero, limit)
   }
 
+  proof first_digits_settle(numbers, x, network.zero)
   if first > 0 { :greater } else { :less }
 }
 
 // Their first digits usually settle it, so this looks at those without a loop or a call.
 pub inline fn compare(edit numbers: Network, x: Id, y: Id, limit: Int) -> Order fails Problem {
+  proved require 1 <= limit <= 1 << 30
   claim numbers.continues(old numbers)
+  claim if succeeds { is_true_order(numbers, x, y, limit, result) }
 
   if x == y { return :undecided }
   numbers.start(x)
+  spec earlier = numbers
   numbers.start(y)
+  proof network.keeps(numbers, earlier, x)
   (a, b) = (numbers.node(x), numbers.node(y))
   (left, right) = (Alignment(a, b), Alignment(b, a))
   gap = left.total(a, 1) - right.total(b, 1)
@@ -33,27 +57,42 @@ pub inline fn compare(edit numbers: Network, x: Id, y: Id, limit: Int) -> Order 
     return compare_by_columns(edit numbers, x, y, limit)
   }
 
+  proof first_digits_settle(numbers, x, y)
   if gap > 0 { :greater } else { :less }
 }
 
 // Adds up x - y a column at a time, until the total is more than the remaining digits could undo.
 // Both numbers have started.
 fn compare_by_columns(edit numbers: Network, x: Id, y: Id, limit: Int) -> Order fails Problem {
+  proved require 1 <= limit <= 1 << 30 and numbers.has_given(x, 1) and numbers.has_given(y, 1)
   claim numbers.continues(old numbers)
+  claim if succeeds { is_true_order(numbers, x, y, limit, result) }
 
   left = Alignment(numbers.node(x), numbers.node(y))
   right = Alignment(numbers.node(y), numbers.node(x))
   var gap = 0
   for column in 1..=limit {
+    invariant numbers.continues(old numbers) and has_columns(numbers, x, y, left, right, column - 1)
+    invariant gap == gap_after(numbers, x, y, left, right, column - 1)
+
+    spec earlier = numbers
     (x_place, y_place) = (left.places(column), right.places(column))
     numbers.pull(x, x_place)
+    spec between = numbers
     numbers.pull(y, y_place)
+    proof {
+      network.keeps(numbers, between, x)
+      columns_stay(numbers, earlier, x, y, left, right, column - 1)
+    }
+
     gap = gap * radix + numbers.at(x, x_place) * left.weight - numbers.at(y, y_place) * right.weight
 
     // The digits after these add up to at most one unit of these places.
     x_error = if numbers.ends_by(x, x_place) { 0 } else { Int(left.weight) }
     y_error = if numbers.ends_by(y, y_place) { 0 } else { Int(right.weight) }
     error = x_error + y_error
+    prove gap == gap_after(numbers, x, y, left, right, column)
+    proof columns_settle(numbers, x, y, left, right, column, limit)
     if gap > error { return :greater }
     if gap < -error { return :less }
     if error == 0 { break }  // They're exactly equal, so more digits wouldn't help.
@@ -62,29 +101,77 @@ fn compare_by_columns(edit numbers: Network, x: Id, y: Id, limit: Int) -> Order 
   :undecided
 }
 
+// The positions are in order, and each that's left out has a number below it.
+pub spec fn has_every_least(numbers: Network, ids: [Id], positions: [Int]) -> Bool {
+  (every at in positions { 0 <= at < ids.size })
+    and (every j in 0..positions.size {
+      every i in 0..j { positions[i] < positions[j] }
+    })
+    and every at, id in ids {
+      positions.has(at) or any other in ids { numbers.is_less(other, id) }
+    }
+}
+
 // Returns the positions of the numbers that may be the least. They race in rounds of more and more
 // digits, so that two that tie aren't followed to the limit when a third beats them both.
 pub simd fn least(edit numbers: Network, ids: [Id], limit: Int) -> List<Int> fails Problem {
+  proved require 1 <= limit <= 1 << 30
   claim numbers.continues(old numbers)
+  claim if succeeds { has_every_least(numbers, ids, result) }
 
   var contenders = List.filled_by(ids.size, at => at), depth = 0
   while contenders.size > 1 and depth < limit {
     invariant numbers.continues(old numbers)
+      and has_every_least(numbers, ids, contenders)
+      and depth >= 0
 
     depth = min(depth + depth / 2 + 1, limit)
     var leader = ids[contenders[0]]
     for at in contenders {
       invariant numbers.continues(old numbers)
+        and has_every_least(numbers, ids, contenders)
+        and ids.has(leader)
 
       if compare(edit numbers, ids[at], leader, depth) == :less { leader = ids[at] }
     }
 
-    contenders.retain(at => {
-      invariant numbers.continues(old numbers)
-
-      compare(edit numbers, ids[at], leader, depth) != :greater
-    })
+    drop_losers(edit numbers, ids, edit contenders, leader, depth)
   }
 
   contenders
+}
+
+// Drops the contenders that are certain to be greater than the leader.
+inline fn drop_losers(
+  edit numbers: Network,
+  ids: [Id],
+  edit contenders: List<Int>,
+  leader: Id,
+  depth: Int,
+) fails Problem {
+  proved require 1 <= depth <= 1 << 30
+    and ids.has(leader)
+    and has_every_least(numbers, ids, contenders)
+  claim numbers.continues(old numbers)
+  claim if succeeds { has_every_least(numbers, ids, contenders) }
+
+  var kept: Size = 0
+  for next in 0..contenders.size {
+    invariant numbers.continues(old numbers) and kept <= next
+    invariant has_every_least(numbers, ids, contenders[..kept] + contenders[next..])
+
+    spec (earlier, before) = (numbers, contenders[..kept] + contenders[next..])
+    spec position = kept
+    at = contenders[next]
+    if compare(edit numbers, ids[at], leader, depth) != :greater {
+      contenders[kept] = at
+      kept += 1
+      prove contenders[..kept] + contenders[next + 1..] == before
+    } else {
+      prove contenders[..kept] + contenders[next + 1..] == before.without(position)
+      proof loser_may_leave(numbers, earlier, ids, before, position, leader)
+    }
+  }
+
+  contenders.truncate(kept)
 }

@@ -250,11 +250,19 @@ pub fn Calculator.prefix(edit self, x: Number, count: Count) -> Prefix fails Pro
 // are :undecided. So may be any two that differ by at most 4 units in the last place of their
 // prefixes of that length, taking the prefix with the greater exponent.
 pub fn Calculator.compare(edit self, x: Number, y: Number, limit: Count) -> Order fails Problem {
+  claim if succeeds {
+    comparison.is_true_order(@network, x.id, y.id, limit, result)
+  }
+
   comparison.compare(edit @network, x.id, y.id, limit)
 }
 
 // Compares x with zero.
 pub inline fn Calculator.sign(edit self, x: Number, limit: Count) -> Order fails Problem {
+  claim if succeeds {
+    comparison.is_true_order(@network, x.id, zero.id, limit, result)
+  }
+
   comparison.sign(edit @network, x.id, limit)
 }
 
@@ -262,6 +270,10 @@ pub inline fn Calculator.sign(edit self, x: Number, limit: Count) -> Order fails
 // always among them. So one position is a certain answer, and several are undecided within the
 // limit.
 pub fn Calculator.least(edit self, xs: [Number], limit: Count) -> List<Int> fails Problem {
+  claim if succeeds {
+    comparison.has_every_least(@network, xs.map(x => x.id), result)
+  }
+
   comparison.least(edit @network, xs.map(x => x.id), limit)
 }
 

@@ -207,6 +207,24 @@ pub spec fn Network.exponent(self, id: Int) -> Int {
   @nodes[id].exponent
 }
 
+// Whether the slow calculation puts x below y, at every precision.
+pub spec fn Network.is_less(self, x: Int, y: Int) -> Bool {
+  opaque
+  0 <= x < @count() and 0 <= y < @count() and every precision: Precision {
+    precision.is_below(@value(x, precision), @value(y, precision))
+  }
+}
+
+// Whether it puts them within 4 units of this place, in the one that has the greater exponent.
+pub spec fn Network.are_close(self, x: Int, y: Int, place: Int) -> Bool {
+  opaque
+  x == y
+    or (@has_given(x, 1) and @has_given(y, 1) and every precision: Precision {
+      (@value(x, precision) - @value(y, precision)).abs() * stream.radix_power(place)
+        <= 4 * precision.power(max(@exponent(x), @exponent(y)))
+    })
+}
+
 // No number has gone or changed its meaning, and none has taken back anything that it gave: its
 // digits, their place values, and the zeros that follow an exact number.
 pub spec fn Network.continues(self, earlier: Network) -> Bool {

@@ -97,7 +97,7 @@ pub proof fn constant_fits(digits: Stream, number: Node, precision: Precision) {
 }
 
 // Returns what a number's digits are multiplied by, before they're moved down by whole places.
-spec fn lag(number: Node, other: Node) -> Int {
+pub spec fn lag(number: Node, other: Node) -> Int {
   1 << (max(other.exponent - number.exponent, 0) % digit_bits)
 }
 

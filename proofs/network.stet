@@ -164,3 +164,10 @@ pub proof fn zero_is_zero(network: Network, precision: Precision) {
   has_lead(network, zero)
   zeros_are_zero(network, zero, precision)
 }
+
+pub proof fn order_stays(network: Network, earlier: Network, x: Int, y: Int) {
+  require network.continues(earlier), earlier.is_less(x, y)
+
+  about network.continues(earlier), earlier.is_less(x, y)
+  claim network.is_less(x, y)
+}

@@ -195,19 +195,21 @@ pub proof fn sum_is_within(
   size = out.digits.size
   share_is_near(x, left, size + 1, a, bottom)
   share_is_near(y, right, size + 1, b, bottom)
+  mul_monotonic(left.weight.abs(), 256, x.error(size + 1 - left.skip) * bottom)
+  mul_monotonic(right.weight.abs(), 256, y.error(size + 1 - right.skip) * bottom)
   left_over = stream_rest(out, x, left, y, right, shift)
   stream.product_is_within(2 * left_over, 1 << shift, bottom, bottom)
   mul_monotonic(1024, 1 << shift, bottom)
   prove radix_power(size + 1) == radix_power(size) * 256
 }
 
-proof fn share_is_near(x: Stream, left: Alignment, columns: Int, a: Int, bottom: Int) {
+pub proof fn share_is_near(x: Stream, left: Alignment, columns: Int, a: Int, bottom: Int) {
   spec place = columns - left.skip
 
   require columns >= 0, x.reaches(place), x.encloses(a * radix_power(left.skip), bottom)
 
   claim (a * left.weight * radix_power(columns) - x.prefix(place) * left.weight * bottom).abs()
-    <= 256 * x.error(place) * bottom
+    <= left.weight.abs() * x.error(place) * bottom
 
   stream.every_prefix_is_near(x, place, a * radix_power(left.skip), bottom)
   if place >= 0 {
@@ -221,7 +223,7 @@ proof fn share_is_near(x: Stream, left: Alignment, columns: Int, a: Int, bottom:
     a * radix_power(columns) - x.prefix(place) * bottom,
     x.error(place) * bottom,
     left.weight,
-    256,
+    left.weight.abs(),
   )
 }
 
