@@ -36,7 +36,7 @@ Every operation has a delay of one: digit n needs n + 1 digits of the operands. 
 | `least(xs, limit)` | Returns the positions of those that may be the least. If there's just one, it's certain. |
 | `digits_known(x)`, `digits_computed()` | Counts the work so far. |
 
-- A `Number` only means something in the `Calculator` that made it. Memory is freed when that's dropped, so make one for each table or frame.
+- A `Number` only means something in the `Calculator` that made it. In another it's a panic, or stands for some other number. Memory is freed when that's dropped, so make one for each table or frame.
 - Delays add up along a chain, so a chain of n inexact operations computes about n²/2 digits. Add a long list in pairs, and not from left to right.
 - Leading zeros count against a limit, and multiplying adds the operands' together. So `rescale` a small difference before you raise it to a power.
 

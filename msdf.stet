@@ -4,7 +4,7 @@ pub module
 
 import ./comparison
 import ./network { Network }
-import ./node { Id, Kind, Node }
+import ./node { Id, Kind }
 import ./pipeline
 import ./problem
 import ./proofs/accuracy
@@ -104,42 +104,34 @@ pub fn Calculator.from_digits(edit self, take digits: List<Digit>, exponent: Exp
 }
 
 pub inline fn Calculator.add(edit self, x: Number, y: Number) -> Number {
+  claim @has(result) or result == x
   claim every precision: Precision {
-    if (old self).has(x) {
-      @has(result) and @value(result, precision) == @value(x, precision) + @value(y, precision)
-    }
+    @value(result, precision) == @value(x, precision) + @value(y, precision)
   }
 
   if @is_constant_zero(y) { x } else { @operation(:add, x.id, y.id) }
 }
 
 pub inline fn Calculator.subtract(edit self, x: Number, y: Number) -> Number {
+  claim @has(result) or result == x
   claim every precision: Precision {
-    if (old self).has(x) {
-      @has(result) and @value(result, precision) == @value(x, precision) - @value(y, precision)
-    }
+    @value(result, precision) == @value(x, precision) - @value(y, precision)
   }
 
   if @is_constant_zero(y) { x } else { @operation(:subtract, x.id, y.id) }
 }
 
 pub fn Calculator.negate(edit self, x: Number) -> Number {
-  claim every precision: Precision {
-    if (old self).has(x) {
-      @has(result) and @value(result, precision) == -@value(x, precision)
-    }
-  }
+  claim @has(result)
+  claim every precision: Precision { @value(result, precision) == -@value(x, precision) }
 
   @subtract(zero, x)
 }
 
 pub inline fn Calculator.multiply(edit self, x: Number, y: Number) -> Number {
+  claim @has(result)
   claim every precision: Precision {
-    if (old self).has(x) and (old self).has(y) {
-      @has(result)
-        and @value(result, precision)
-          == precision.product(@value(x, precision), @value(y, precision))
-    }
+    @value(result, precision) == precision.product(@value(x, precision), @value(y, precision))
   }
 
   if @is_constant_zero(x) or @is_constant_zero(y) { return zero }
@@ -149,11 +141,10 @@ pub inline fn Calculator.multiply(edit self, x: Number, y: Number) -> Number {
 // Reads the leading digits of y straight away, and fails with :near_zero if `sign(y, limit)` is
 // undecided. The limit has no effect on how many digits the quotient can give.
 pub fn Calculator.divide(edit self, x: Number, y: Number, limit: Count) -> Number fails Problem {
+  claim if succeeds { @has(result) }
   claim every precision: Precision {
-    if succeeds and (old self).has(x) and (old self).has(y) {
-      @has(result)
-        and @value(result, precision)
-          == precision.quotient(@value(x, precision), @value(y, precision))
+    if succeeds {
+      @value(result, precision) == precision.quotient(@value(x, precision), @value(y, precision))
     }
   }
 
@@ -164,9 +155,10 @@ pub fn Calculator.divide(edit self, x: Number, y: Number, limit: Count) -> Numbe
 // Reads the leading digits of x straight away. It fails with :negative_root if `sign(x, limit)` is
 // :less, and with :near_zero if that's undecided, unless x has come out as exactly 0 by then.
 pub fn Calculator.sqrt(edit self, x: Number, limit: Count) -> Number fails Problem {
+  claim if succeeds { @has(result) }
   claim every precision: Precision {
-    if succeeds and (old self).has(x) {
-      @has(result) and @value(result, precision) == precision.root(@value(x, precision))
+    if succeeds {
+      @value(result, precision) == precision.root(@value(x, precision))
     }
   }
 
@@ -285,11 +277,12 @@ pub fn Calculator.digits_computed(self) -> Int { @network.digits_computed() }
 
 inline fn Calculator.operation(edit self, kind: Kind, x: Id, y: Id) -> Number {
   proved require kind != :constant and kind != :staged and (kind != :rescale or y >= 1)
-  proved require if kind == :sqrt or kind == :rescale { x < @network.count() }
-  claim result.id == (old @network).count() and @has(result) and identical(@rescaled, old @rescaled)
+  claim x < result.id == (old @network).count()
+    and @has(result)
+    and identical(@rescaled, old @rescaled)
   claim @network.formulas()[result.id] == pipeline.formula_of(kind, x, y)
 
-  Number { id: @network.insert(Node(kind, x, y)) }
+  Number { id: @network.join(kind, x, y) }
 }
 
 inline fn Calculator.is_constant_zero(self, x: Number) -> Bool {

@@ -2,7 +2,7 @@
 
 part proofs/network
 
-import ./node { Binary, Id, Node, lead_size }
+import ./node { Binary, Id, Kind, Node, lead_size }
 import ./pipeline
 import ./problem { Problem }
 import ./proofs/accuracy
@@ -24,7 +24,7 @@ pub type Network {
   claim @count() > zero
     and @nodes[zero].is_constant_zero()
     and @nodes[zero].exponent == -stream.max_exponent
-  claim every pub method { @continues(old self) }
+  claim every method { @continues(old self) }
 
 type Room = Int where 0 <= it <= max_nodes
 
@@ -38,7 +38,7 @@ pub fn Network.new() -> Network {
   Network { nodes, room: first_room, puller: Puller() }
 }
 
-pub inline fn Network.insert(edit self, node: Node) -> Id {
+inline fn Network.insert(edit self, node: Node) -> Id {
   proved require node.is_new(@nodes.size)
   claim result == old @nodes.size and @nodes == old @nodes + [node]
   claim identical(@puller, old @puller)
@@ -51,6 +51,17 @@ pub inline fn Network.insert(edit self, node: Node) -> Id {
   @nodes.push(node)
   proof pipeline.inserting_is_valid(@puller.pipeline, @nodes, old @puller.pipeline, old @nodes)
   next
+}
+
+// Adds an operation. An operand from another network could otherwise be the new node itself, or one
+// that comes to depend on it, and pulling it would never end.
+pub inline fn Network.join(edit self, kind: Kind, x: Id, y: Id) -> Id {
+  require x < @nodes.size
+  proved require kind != :constant and kind != :staged and (kind != :rescale or y >= 1)
+  claim x < result == old @nodes.size and result < @count()
+  claim @formulas()[result] == pipeline.formula_of(kind, x, y)
+
+  @insert(Node(kind, x, y))
 }
 
 // Growing copies every node, and holds them twice while it does. So a list grows eightfold while

@@ -1,4 +1,6 @@
 import random
+import sim
+import tasks
 import ../msdf { Calculator }
 import ./helpers { awkward, expect_prefixes, known_digits }
 import ./reference
@@ -76,4 +78,16 @@ test "a sum that's out of range fails each time, and harms nothing else" {
   for _ in 0..2 { expect calculator.prefix(beyond, 1) fails :out_of_range }
   two = calculator.add(calculator.int(1), calculator.int(1))
   expect calculator.prefix(two, 2).to_float() == 2.0
+}
+
+test "a number from a larger Calculator is a panic, and not a sum that waits for itself" {
+  sim.allow_panics(1)
+  var other = Calculator()
+  stray = [other.int(1), other.int(2)][1]
+  is_subtracting = each(false, true)
+  expect tasks.isolated(() => {
+    var calculator = Calculator()
+    one = calculator.int(1)
+    _ = if is_subtracting { calculator.subtract(stray, one) } else { calculator.add(stray, one) }
+  }) fails tasks.StopReport { .. }
 }
