@@ -25,6 +25,7 @@ pub spec fn is_true_order(numbers: Network, x: Id, y: Id, limit: Int, order: Ord
 // Compares x with zero. Its first digit nearly always settles that.
 pub inline fn sign(edit numbers: Network, x: Id, limit: Int) -> Order fails Problem {
   proved require 1 <= limit <= 1 << 30
+  claim succeeds or fails :out_of_range
   claim numbers.continues(old numbers)
   claim if succeeds { is_true_order(numbers, x, network.zero, limit, result) }
 
@@ -42,6 +43,7 @@ pub inline fn sign(edit numbers: Network, x: Id, limit: Int) -> Order fails Prob
 // Their first digits usually settle it, so this looks at those without a loop or a call.
 pub inline fn compare(edit numbers: Network, x: Id, y: Id, limit: Int) -> Order fails Problem {
   proved require 1 <= limit <= 1 << 30
+  claim succeeds or fails :out_of_range
   claim numbers.continues(old numbers)
   claim if succeeds { is_true_order(numbers, x, y, limit, result) }
 
@@ -65,6 +67,7 @@ pub inline fn compare(edit numbers: Network, x: Id, y: Id, limit: Int) -> Order 
 // Both numbers have started.
 fn compare_by_columns(edit numbers: Network, x: Id, y: Id, limit: Int) -> Order fails Problem {
   proved require 1 <= limit <= 1 << 30 and numbers.has_given(x, 1) and numbers.has_given(y, 1)
+  claim succeeds or fails :out_of_range
   claim numbers.continues(old numbers)
   claim if succeeds { is_true_order(numbers, x, y, limit, result) }
 
@@ -116,6 +119,7 @@ pub spec fn has_every_least(numbers: Network, ids: [Id], positions: [Int]) -> Bo
 // digits, so that two that tie aren't followed to the limit when a third beats them both.
 pub simd fn least(edit numbers: Network, ids: [Id], limit: Int) -> List<Int> fails Problem {
   proved require 1 <= limit <= 1 << 30
+  claim succeeds or fails :out_of_range
   claim numbers.continues(old numbers)
   claim if succeeds { has_every_least(numbers, ids, result) }
 
@@ -152,6 +156,7 @@ inline fn drop_losers(
   proved require 1 <= depth <= 1 << 30
     and ids.has(leader)
     and has_every_least(numbers, ids, contenders)
+  claim succeeds or fails :out_of_range
   claim numbers.continues(old numbers)
   claim if succeeds { has_every_least(numbers, ids, contenders) }
 

@@ -141,6 +141,8 @@ pub inline fn Calculator.multiply(edit self, x: Number, y: Number) -> Number {
 // Reads the leading digits of y straight away, and fails with :near_zero if `sign(y, limit)` is
 // undecided. The limit has no effect on how many digits the quotient can give.
 pub fn Calculator.divide(edit self, x: Number, y: Number, limit: Count) -> Number fails Problem {
+  claim if succeeds { @is_nonzero(y) } else { fails :near_zero or fails :out_of_range }
+  claim if fails :near_zero { @is_near_zero(y, limit) }
   claim if succeeds { @has(result) }
   claim every precision: Precision {
     if succeeds {
@@ -155,6 +157,10 @@ pub fn Calculator.divide(edit self, x: Number, y: Number, limit: Count) -> Numbe
 // Reads the leading digits of x straight away. It fails with :negative_root if `sign(x, limit)` is
 // :less, and with :near_zero if that's undecided, unless x has come out as exactly 0 by then.
 pub fn Calculator.sqrt(edit self, x: Number, limit: Count) -> Number fails Problem {
+  claim if succeeds { @network.is_less(zero.id, x.id) or @is_zero(x) }
+  claim if fails :negative_root { @network.is_less(x.id, zero.id) }
+  claim if fails :near_zero { @is_near_zero(x, limit) }
+  claim never fails :not_finite
   claim if succeeds { @has(result) }
   claim every precision: Precision {
     if succeeds {
@@ -175,16 +181,25 @@ pub fn Calculator.sqrt(edit self, x: Number, limit: Count) -> Number fails Probl
 // Returns the same value without the leading zeros that cancellation leaves, so that its first
 // digit is at least 65 in size. It fails with :near_zero if `sign(x, limit)` is undecided.
 pub inline fn Calculator.rescale(edit self, x: Number, limit: Count) -> Number fails Problem {
+  claim if succeeds { @is_nonzero(x) } else { fails :near_zero or fails :out_of_range }
+  claim if fails :near_zero { @is_near_zero(x, limit) }
   claim if succeeds { (old self).has(x) and @has(result) }
   claim every precision: Precision {
     if succeeds { @value(result, precision) == @value(x, precision) }
   }
 
   @network.start(x.id)
+  proof {
+    network.has_lead(@network, zero.id)
+    comparison.first_digits_settle(@network, x.id, zero.id)
+  }
+
   if is_scaled(@network.node(x.id)) { x } else { @drop_leading_zeros(x, limit) }
 }
 
 fn Calculator.drop_leading_zeros(edit self, x: Number, limit: Count) -> Number fails Problem {
+  claim if succeeds { @is_nonzero(x) } else { fails :near_zero or fails :out_of_range }
+  claim if fails :near_zero { @is_near_zero(x, limit) }
   claim if succeeds { (old self).has(x) and @has(result) }
   claim every precision: Precision {
     if succeeds { @value(result, precision) == @value(x, precision) }
@@ -194,8 +209,11 @@ fn Calculator.drop_leading_zeros(edit self, x: Number, limit: Count) -> Number f
   if @rescaled.get(x.id) is some(scaled) { return scaled }
 
   // The sign was certain within the limit, so this reads at most two digits past it.
+  spec signed = @network
   var prefix = 0, places: u32 = 0
   while prefix.abs() < least_prefix {
+    invariant @network.continues(signed) and identical(@rescaled, old @rescaled)
+
     places += 1
     @network.pull(x.id, places)
     prefix = prefix * radix + @network.at(x.id, places)
@@ -209,6 +227,7 @@ fn Calculator.drop_leading_zeros(edit self, x: Number, limit: Count) -> Number f
 // Returns one digit of x. The leading digit has index 0.
 pub fn Calculator.digit(edit self, x: Number, index: Int) -> Digit fails Problem {
   require 0 <= index < 1 << 30
+  claim succeeds or fails :out_of_range
   claim if succeeds { @has_given(x, index, result) }
 
   @network.pull(x.id, index + 1)
@@ -217,6 +236,7 @@ pub fn Calculator.digit(edit self, x: Number, index: Int) -> Digit fails Problem
 
 // Returns the first `count` digits of x.
 pub fn Calculator.prefix(edit self, x: Number, count: Count) -> Prefix fails Problem {
+  claim succeeds or fails :out_of_range
   claim if succeeds {
     result.digits.size == count and result.exponent == @network.exponent(x.id)
   }
@@ -242,6 +262,7 @@ pub fn Calculator.prefix(edit self, x: Number, count: Count) -> Prefix fails Pro
 // are :undecided. So may be any two that differ by at most 4 units in the last place of their
 // prefixes of that length, taking the prefix with the greater exponent.
 pub fn Calculator.compare(edit self, x: Number, y: Number, limit: Count) -> Order fails Problem {
+  claim succeeds or fails :out_of_range
   claim if succeeds {
     comparison.is_true_order(@network, x.id, y.id, limit, result)
   }
@@ -251,6 +272,7 @@ pub fn Calculator.compare(edit self, x: Number, y: Number, limit: Count) -> Orde
 
 // Compares x with zero.
 pub inline fn Calculator.sign(edit self, x: Number, limit: Count) -> Order fails Problem {
+  claim succeeds or fails :out_of_range
   claim if succeeds {
     comparison.is_true_order(@network, x.id, zero.id, limit, result)
   }
@@ -262,6 +284,7 @@ pub inline fn Calculator.sign(edit self, x: Number, limit: Count) -> Order fails
 // always among them. So one position is a certain answer, and several are undecided within the
 // limit.
 pub fn Calculator.least(edit self, xs: [Number], limit: Count) -> List<Int> fails Problem {
+  claim succeeds or fails :out_of_range
   claim if succeeds {
     comparison.has_every_least(@network, xs.map(x => x.id), result)
   }
@@ -319,6 +342,18 @@ spec fn Calculator.has(self, x: Number) -> Bool { x.id < @network.count() }
 // Returns what the slow calculation in slow.stet says that x is.
 spec fn Calculator.value(self, x: Number, precision: Precision) -> Int {
   @network.value(x.id, precision)
+}
+
+spec fn Calculator.is_zero(self, x: Number) -> Bool {
+  every precision: Precision { @value(x, precision) == 0 }
+}
+
+spec fn Calculator.is_nonzero(self, x: Number) -> Bool {
+  @network.is_less(x.id, zero.id) or @network.is_less(zero.id, x.id)
+}
+
+spec fn Calculator.is_near_zero(self, x: Number, limit: Count) -> Bool {
+  @network.are_close(x.id, zero.id, limit)
 }
 
 spec fn Prefix.is_within_error_of(self, value: Int, precision: Precision) -> Bool {

@@ -178,6 +178,7 @@ inline fn Network.has(self, id: Id, count: Int) -> Bool {
 
 // Computes whichever of a node's first `count` digits it hasn't given yet.
 pub inline fn Network.pull(edit self, id: Id, count: Int) fails Problem {
+  claim succeeds or fails :out_of_range
   claim if succeeds { @has_given(id, count) } by { has_lead(self, id) }
   claim if (old self).has_given(id, count) { succeeds and identical(self, old self) }
 
@@ -186,6 +187,7 @@ pub inline fn Network.pull(edit self, id: Id, count: Int) fails Problem {
 
 // Does what `pull` does for a count of 1.
 pub inline fn Network.start(edit self, id: Id) fails Problem {
+  claim succeeds or fails :out_of_range
   claim if succeeds { @has_given(id, 1) } by { has_lead(self, id) }
 
   if not @nodes[id].has_started() { @puller.pull_first(edit @nodes, id) }

@@ -55,6 +55,7 @@ pub fn Pipeline.add_exact(edit self, edit number: Node, id: node.Id, take stream
 // A root can't be worked out within its node, so it's staged from the start.
 pub fn Pipeline.start_root(edit self, edit nodes: [Node], id: node.Id) fails Problem {
   proved require @is_valid(nodes) and is_ready(nodes, id) and nodes[id].kind == :sqrt
+  claim succeeds or fails :out_of_range
   claim @follows(nodes, old self, old nodes) and (fails or nodes[id].kind == :staged)
 
   @stage(edit nodes, nodes[id].x)
@@ -69,6 +70,7 @@ pub fn Pipeline.start_root(edit self, edit nodes: [Node], id: node.Id) fails Pro
 // So is a rescaling.
 pub fn Pipeline.start_rescaling(edit self, edit nodes: [Node], id: node.Id) fails Problem {
   proved require @is_valid(nodes) and is_ready(nodes, id) and nodes[id].kind == :rescale
+  claim succeeds or fails :out_of_range
   claim @follows(nodes, old self, old nodes) and (fails or nodes[id].kind == :staged)
 
   @stage(edit nodes, nodes[id].x)

@@ -39,6 +39,7 @@ pub inline fn Puller.has(self, node: Node, count: Int) -> Bool {
 // Computes whichever of a node's first `count` digits it hasn't given yet.
 pub fn Puller.pull(edit self, edit nodes: [Node], id: Id, count: Int) fails Problem {
   proved require @pipeline.is_valid(nodes) and count >= 1
+  claim succeeds or fails :out_of_range
   claim @pipeline.follows(nodes, old @pipeline, old nodes)
   claim if succeeds { id < nodes.size and @pipeline.has(nodes[id], count) }
 
@@ -60,6 +61,7 @@ pub fn Puller.pull(edit self, edit nodes: [Node], id: Id, count: Int) fails Prob
 // Is for the first digit, which is all that most signs and orders need.
 pub simd fn Puller.pull_first(edit self, edit nodes: [Node], id: Id) fails Problem {
   proved require @pipeline.is_valid(nodes)
+  claim succeeds or fails :out_of_range
   claim @pipeline.follows(nodes, old @pipeline, old nodes) by {
     pipeline.may_widen(@pipeline, nodes, old @pipeline, old nodes, id)
   }
@@ -78,6 +80,7 @@ pub simd fn Puller.pull_first(edit self, edit nodes: [Node], id: Id) fails Probl
 // than a lead is long.
 inline fn Puller.pull_lead<count>(edit self, edit nodes: [Node], id: Id) fails Problem {
   proved require @pipeline.is_valid(nodes)
+  claim succeeds or fails :out_of_range
   claim @pipeline.follows(nodes, old @pipeline, old nodes) by {
     pipeline.may_widen(@pipeline, nodes, old @pipeline, old nodes, id)
   }
@@ -111,6 +114,7 @@ inline fn Puller.pull_lead<count>(edit self, edit nodes: [Node], id: Id) fails P
 // differences takes one call.
 simd fn Puller.pull_sum<count>(edit self, edit earlier: [Node], edit out: Node) fails Problem {
   proved require @can_extend(earlier, out, count) and out.is_sum()
+  claim succeeds or fails :out_of_range
   claim @pipeline.follows(earlier, old @pipeline, old earlier)
   claim if succeeds { has_extended(earlier, out, count, old out) } else { identical(out, old out) }
 
@@ -119,6 +123,7 @@ simd fn Puller.pull_sum<count>(edit self, edit earlier: [Node], edit out: Node) 
 
 inline fn Puller.sum<count>(edit self, edit earlier: [Node], edit out: Node) fails Problem {
   proved require @can_extend(earlier, out, count) and out.is_sum()
+  claim succeeds or fails :out_of_range
   claim @pipeline.follows(earlier, old @pipeline, old earlier)
   claim if succeeds { has_extended(earlier, out, count, old out) } else { identical(out, old out) }
 
@@ -133,6 +138,7 @@ inline fn Puller.sum<count>(edit self, edit earlier: [Node], edit out: Node) fai
 inline fn Puller.pull_term<columns>(edit self, edit nodes: [Node], id: Id, other: Id)
     fails Problem {
   proved require @pipeline.is_valid(nodes)
+  claim succeeds or fails :out_of_range
   claim @pipeline.follows(nodes, old @pipeline, old nodes) by {
     pipeline.may_widen(@pipeline, nodes, old @pipeline, old nodes, id)
   }
@@ -159,6 +165,7 @@ inline fn Puller.pull_term<columns>(edit self, edit nodes: [Node], id: Id, other
 
 simd fn Puller.pull_product<count>(edit self, edit earlier: [Node], edit out: Node) fails Problem {
   proved require @can_extend(earlier, out, count) and out.kind == :multiply
+  claim succeeds or fails :out_of_range
   claim @pipeline.follows(earlier, old @pipeline, old earlier)
   claim if succeeds { has_extended(earlier, out, count, old out) } else { identical(out, old out) }
 
@@ -167,6 +174,7 @@ simd fn Puller.pull_product<count>(edit self, edit earlier: [Node], edit out: No
 
 inline fn Puller.product<count>(edit self, edit earlier: [Node], edit out: Node) fails Problem {
   proved require @can_extend(earlier, out, count) and out.kind == :multiply
+  claim succeeds or fails :out_of_range
   claim @pipeline.follows(earlier, old @pipeline, old earlier)
   claim if succeeds { has_extended(earlier, out, count, old out) } else { identical(out, old out) }
 
@@ -179,6 +187,7 @@ inline fn Puller.product<count>(edit self, edit earlier: [Node], edit out: Node)
 
 simd fn Puller.pull_quotient<count>(edit self, edit earlier: [Node], edit out: Node) fails Problem {
   proved require @can_extend(earlier, out, count) and out.kind == :divide
+  claim succeeds or fails :out_of_range
   claim @pipeline.follows(earlier, old @pipeline, old earlier)
   claim if succeeds { has_extended(earlier, out, count, old out) } else { identical(out, old out) }
 
@@ -192,6 +201,7 @@ simd fn Puller.pull_quotient<count>(edit self, edit earlier: [Node], edit out: N
 // Meets any demand, with the pipeline's help.
 simd fn Puller.pull_far(edit self, edit nodes: [Node], id: Id, count: Int) fails Problem {
   proved require @pipeline.is_valid(nodes) and count >= 1
+  claim succeeds or fails :out_of_range
   claim @pipeline.follows(nodes, old @pipeline, old nodes)
   claim if succeeds { id < nodes.size and @pipeline.has(nodes[id], count) }
 
@@ -259,6 +269,7 @@ inline fn aligned_count(node: Node, other: Node, columns: Int) -> Int {
 // others give their first digit.
 inline fn Puller.start(edit self, edit nodes: [Node], id: Id) fails Problem {
   proved require @pipeline.is_valid(nodes) and can_start(nodes, id)
+  claim succeeds or fails :out_of_range
   claim @pipeline.follows(nodes, old @pipeline, old nodes) and @waiting == old @waiting
   claim if succeeds { pipeline.has_scale(nodes[id]) }
 

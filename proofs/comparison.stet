@@ -175,7 +175,7 @@ proof fn gap_settles(
   }
 }
 
-proof fn first_digits_settle(numbers: Network, x: Id, y: Id) {
+pub proof fn first_digits_settle(numbers: Network, x: Id, y: Id) {
   spec left = Alignment(numbers.node(x), numbers.node(y))
   spec right = Alignment(numbers.node(y), numbers.node(x))
   spec gap = left.share(numbers.node(x), 1) - right.share(numbers.node(y), 1)

@@ -18,6 +18,7 @@ type Shift = Int where error_bits + 2 <= it <= 2 * digit_bits + 2
 // for the usual case, where the operands are of like size and the sum can't be exact yet.
 pub inline fn lead<count>(x: Node, y: Node, edit out: Node) -> Int fails Problem {
   proved require out.can_reach(count)
+  claim succeeds or fails :out_of_range
   claim if succeeds { out.has_reached(count, old out) } else { identical(out, old out) }
   claim if succeeds and can_lead(x, y, old out, count) { is_lead(x, y, out) }
 
@@ -37,6 +38,7 @@ pub inline fn lead<count>(x: Node, y: Node, edit out: Node) -> Int fails Problem
 
 simd fn any_lead<count>(x: Node, y: Node, edit out: Node) -> Int fails Problem {
   proved require out.can_reach(count)
+  claim succeeds or fails :out_of_range
   claim if succeeds { out.has_reached(count, old out) } else { identical(out, old out) }
   claim if succeeds and can_lead(x, y, old out, count) { is_lead(x, y, out) }
 
@@ -66,6 +68,7 @@ inline fn extend(
 ) -> Int fails Problem {
   proved require out.can_reach(count) and count <= max_lead and out.is_sum()
   proved require left == Alignment(x, y) and right == Alignment(y, x, sign(out))
+  claim succeeds or fails :out_of_range
   claim if succeeds {
     out.has_reached(count, old out) and out.size() == count and not out.is_whole()
   } else {

@@ -25,6 +25,7 @@ pub const max_lead = 3
 pub inline fn lead<count>(x: Node, y: Node, edit out: Node) -> Int fails Problem {
   require is_scaled(y)
   proved require out.can_reach(count)
+  claim succeeds or fails :out_of_range
   claim if succeeds { out.has_reached(count, old out) } else { identical(out, old out) }
   claim if succeeds and can_lead(x, y, old out, count) { is_lead(x, y, out) }
 

@@ -24,6 +24,7 @@ type Shift = Int where error_bits + 2 <= it <= error_bits + 7
 // Extends out's lead to `count` digits, and returns how many it computed.
 pub inline fn lead<count>(x: Node, y: Node, edit out: Node) -> Int fails Problem {
   proved require out.can_reach(count)
+  claim succeeds or fails :out_of_range
   claim if succeeds { out.has_reached(count, old out) } else { identical(out, old out) }
   claim if succeeds and can_lead(x, y, old out, count) { is_lead(x, y, out) }
 

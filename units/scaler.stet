@@ -19,6 +19,7 @@ pub inline fn is_scaled(x: Node) -> Bool { x.prefix(1).abs() > radix / 4 }
 
 // `digits` are x's, and the first `places` of them are the fewest that add up to least_prefix.
 pub fn Scaler.start(x: Node, digits: Stream, places: Int, edit out: Node) -> Scaler fails Problem {
+  claim succeeds or fails :out_of_range
   claim if succeeds { out.is_scaled_from(old out) } else { identical(out, old out) }
   claim if succeeds and places >= 1 { result.places == places and result.starts_from(digits) }
   claim if succeeds {

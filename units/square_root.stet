@@ -24,6 +24,7 @@ pub type SquareRoot { pub readonly x_weight: Int, estimate: Int, head: Int = 0, 
 // in the first digit.
 pub fn SquareRoot.start(x: Node, edit out: Node) -> SquareRoot fails Problem {
   require is_scaled(x), x.prefix(1) > 0
+  claim succeeds or fails :out_of_range
   claim if succeeds { out.is_scaled_from(old out) } else { identical(out, old out) }
   claim if succeeds { has_scale(x, out, result.x_weight) and result.starts_from(x) }
 
