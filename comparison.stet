@@ -25,6 +25,10 @@ pub spec fn is_true_order(numbers: Network, x: Id, y: Id, limit: Int, order: Ord
 // Compares x with zero. Its first digit nearly always settles that.
 pub inline fn sign(edit numbers: Network, x: Id, limit: Int) -> Order fails Problem {
   proved require 1 <= limit <= 1 << 30
+  claim if succeeds and result != :undecided {
+    numbers.has_given(x, 1) and numbers.record(x).shows_sign_by(limit)
+  }
+
   claim succeeds or fails :out_of_range
   claim numbers.continues(old numbers)
   claim if succeeds { is_true_order(numbers, x, network.zero, limit, result) }
@@ -37,6 +41,7 @@ pub inline fn sign(edit numbers: Network, x: Id, limit: Int) -> Order fails Prob
   }
 
   proof first_digits_settle(numbers, x, network.zero)
+  prove numbers.record(x).shows_sign_at(1) by { network.has_lead(numbers, x) }
   if first > 0 { :greater } else { :less }
 }
 
@@ -67,6 +72,10 @@ pub inline fn compare(edit numbers: Network, x: Id, y: Id, limit: Int) -> Order 
 // Both numbers have started.
 fn compare_by_columns(edit numbers: Network, x: Id, y: Id, limit: Int) -> Order fails Problem {
   proved require 1 <= limit <= 1 << 30 and numbers.has_given(x, 1) and numbers.has_given(y, 1)
+  claim if succeeds and result != :undecided and y == network.zero {
+    numbers.has_given(x, 1) and numbers.record(x).shows_sign_by(limit)
+  }
+
   claim succeeds or fails :out_of_range
   claim numbers.continues(old numbers)
   claim if succeeds { is_true_order(numbers, x, y, limit, result) }
@@ -96,6 +105,13 @@ fn compare_by_columns(edit numbers: Network, x: Id, y: Id, limit: Int) -> Order 
     error = x_error + y_error
     prove gap == gap_after(numbers, x, y, left, right, column)
     proof columns_settle(numbers, x, y, left, right, column, limit)
+    prove if y == network.zero and gap.abs() > error {
+      numbers.record(x).shows_sign_at(column)
+    } by {
+      network.has_lead(numbers, y)
+      stream.zeros_pad(numbers.record(y), 0, y_place)
+    }
+
     if gap > error { return :greater }
     if gap < -error { return :less }
     if error == 0 { break }  // They're exactly equal, so more digits wouldn't help.

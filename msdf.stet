@@ -8,6 +8,7 @@ import ./node { Id, Kind }
 import ./pipeline
 import ./problem
 import ./proofs/accuracy
+import ./puller
 import ./slow { Precision }
 import ./stream { Stream, digit_bits, radix }
 import ./units/scaler { is_scaled, least_prefix }
@@ -50,6 +51,9 @@ pub fn Prefix.to_float(self) -> F64 {
 
   F64(whole).ldexp(power)
 }
+
+// The claims on limits are about `Network.pull`, so nothing else may ask for more than one digit.
+claim never uses puller.Puller.pull except [Network.pull]
 
 // Holds numbers, and the digits that they've given. Dropping it frees them all.
 pub type Calculator {
@@ -141,6 +145,7 @@ pub inline fn Calculator.multiply(edit self, x: Number, y: Number) -> Number {
 // Reads the leading digits of y straight away, and fails with :near_zero if `sign(y, limit)` is
 // undecided. The limit has no effect on how many digits the quotient can give.
 pub fn Calculator.divide(edit self, x: Number, y: Number, limit: Count) -> Number fails Problem {
+  claim before Network.pull(_, _, count) { count <= limit + 2 }
   claim if succeeds { @is_nonzero(y) } else { fails :near_zero or fails :out_of_range }
   claim if fails :near_zero { @is_near_zero(y, limit) }
   claim if succeeds { @has(result) }
@@ -157,6 +162,7 @@ pub fn Calculator.divide(edit self, x: Number, y: Number, limit: Count) -> Numbe
 // Reads the leading digits of x straight away. It fails with :negative_root if `sign(x, limit)` is
 // :less, and with :near_zero if that's undecided, unless x has come out as exactly 0 by then.
 pub fn Calculator.sqrt(edit self, x: Number, limit: Count) -> Number fails Problem {
+  claim before Network.pull(_, _, count) { count <= limit + 2 }
   claim if succeeds { @network.is_less(zero.id, x.id) or @is_zero(x) }
   claim if fails :negative_root { @network.is_less(x.id, zero.id) }
   claim if fails :near_zero { @is_near_zero(x, limit) }
@@ -181,6 +187,7 @@ pub fn Calculator.sqrt(edit self, x: Number, limit: Count) -> Number fails Probl
 // Returns the same value without the leading zeros that cancellation leaves, so that its first
 // digit is at least 65 in size. It fails with :near_zero if `sign(x, limit)` is undecided.
 pub inline fn Calculator.rescale(edit self, x: Number, limit: Count) -> Number fails Problem {
+  claim before Network.pull(_, _, count) { count <= limit + 2 }
   claim if succeeds { @is_nonzero(x) } else { fails :near_zero or fails :out_of_range }
   claim if fails :near_zero { @is_near_zero(x, limit) }
   claim if succeeds { (old self).has(x) and @has(result) }
@@ -198,6 +205,7 @@ pub inline fn Calculator.rescale(edit self, x: Number, limit: Count) -> Number f
 }
 
 fn Calculator.drop_leading_zeros(edit self, x: Number, limit: Count) -> Number fails Problem {
+  claim before Network.pull(_, _, count) { count <= limit + 2 }
   claim if succeeds { @is_nonzero(x) } else { fails :near_zero or fails :out_of_range }
   claim if fails :near_zero { @is_near_zero(x, limit) }
   claim if succeeds { (old self).has(x) and @has(result) }
@@ -213,10 +221,22 @@ fn Calculator.drop_leading_zeros(edit self, x: Number, limit: Count) -> Number f
   var prefix = 0, places: u32 = 0
   while prefix.abs() < least_prefix {
     invariant @network.continues(signed) and identical(@rescaled, old @rescaled)
+    invariant places <= limit + 2
+      and @network.has_given(x.id, places)
+      and prefix == @network.record(x.id).prefix(places)
+    invariant prefix.abs() >= least_prefix or places < limit + 2
+    decreases limit + 2 - places
 
+    spec earlier = @network
     places += 1
     @network.pull(x.id, places)
     prefix = prefix * radix + @network.at(x.id, places)
+    proof {
+      network.keeps(@network, earlier, x.id)
+      network.keeps(@network, signed, x.id)
+      stream.prefix_stays(@network.record(x.id), earlier.record(x.id), places - 1)
+      stream.sign_comes_out(@network.record(x.id), signed.record(x.id), limit, places)
+    }
   }
 
   scaled = @operation(:rescale, x.id, places)
@@ -262,6 +282,7 @@ pub fn Calculator.prefix(edit self, x: Number, count: Count) -> Prefix fails Pro
 // are :undecided. So may be any two that differ by at most 4 units in the last place of their
 // prefixes of that length, taking the prefix with the greater exponent.
 pub fn Calculator.compare(edit self, x: Number, y: Number, limit: Count) -> Order fails Problem {
+  claim before Network.pull(_, _, count) { count <= limit }
   claim succeeds or fails :out_of_range
   claim if succeeds {
     comparison.is_true_order(@network, x.id, y.id, limit, result)
@@ -272,6 +293,11 @@ pub fn Calculator.compare(edit self, x: Number, y: Number, limit: Count) -> Orde
 
 // Compares x with zero.
 pub inline fn Calculator.sign(edit self, x: Number, limit: Count) -> Order fails Problem {
+  claim if succeeds and result != :undecided {
+    @network.has_given(x.id, 1) and @network.record(x.id).shows_sign_by(limit)
+  }
+
+  claim before Network.pull(_, _, count) { count <= limit }
   claim succeeds or fails :out_of_range
   claim if succeeds {
     comparison.is_true_order(@network, x.id, zero.id, limit, result)
@@ -284,6 +310,7 @@ pub inline fn Calculator.sign(edit self, x: Number, limit: Count) -> Order fails
 // always among them. So one position is a certain answer, and several are undecided within the
 // limit.
 pub fn Calculator.least(edit self, xs: [Number], limit: Count) -> List<Int> fails Problem {
+  claim before Network.pull(_, _, count) { count <= limit }
   claim succeeds or fails :out_of_range
   claim if succeeds {
     comparison.has_every_least(@network, xs.map(x => x.id), result)

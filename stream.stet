@@ -164,3 +164,12 @@ pub spec fn Stream.extends(self, earlier: Stream) -> Bool {
   @continues(earlier)
     and (@is_finished == earlier.is_finished or @digits.size > earlier.digits.size)
 }
+
+// Whether a prefix is further from 0 than its error.
+pub spec fn Stream.shows_sign_at(self, count: Int) -> Bool {
+  @reaches(count) and @prefix(count).abs() > @error(count)
+}
+
+pub spec fn Stream.shows_sign_by(self, limit: Int) -> Bool {
+  any count in 1..=limit { @shows_sign_at(count) }
+}

@@ -102,3 +102,24 @@ pub proof fn same_digits(a: Stream, b: Stream, count: Int) {
 
   if count > 0 { same_digits(a, b, count - 1) }
 }
+
+// Two places after a sign shows, the prefix is large, whatever those two digits are.
+pub proof fn sign_comes_out(stream: Stream, earlier: Stream, limit: Int, count: Int) {
+  require stream.continues(earlier), earlier.shows_sign_by(limit)
+  claim if count >= limit + 2 { stream.prefix(count).abs() >= radix * radix }
+
+  prove every place in 1..=limit {
+    if count >= limit + 2 and earlier.shows_sign_at(place) {
+      stream.prefix(count).abs() >= radix * radix
+    }
+  } by {
+    if count >= limit + 2 and earlier.shows_sign_at(place) {
+      power = radix_power(count - place)
+      prefix_stays(stream, earlier, place)
+      powers_multiply(2, count - place - 2)
+      prefixes_nest(stream, place, count)
+      if earlier.error(place) == 0 { zeros_pad(stream, place, count) }
+      mul_monotonic(earlier.error(place) + 1, stream.prefix(place).abs(), power)
+    }
+  }
+}
