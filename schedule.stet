@@ -4,6 +4,8 @@
 // turned up. Here demands are passed on from the last operation to the first, so each has heard
 // from all its users before it asks its own operands, and it only has to run once.
 
+import ./budget { Budget }
+
 // An operation's position. Operands always come before the operations that use them.
 pub type Id = u32
 
@@ -57,6 +59,15 @@ pub simd fn Schedule.plan(edit self, id: Id, count: Int) {
   claim @asks_more_than(old self)
   claim id < @size() and @wanted(id) >= count
 
+  claim @is_at_rest()
+
+  // Nothing is due for more digits than a budget that covers the demand allows.
+  claim every budget: Budget {
+    if (old self).allows(budget, id, count) {
+      every at in @due { @is_within(budget, at) }
+    }
+  }
+
   // No demand is lost: whatever has been asked for more is due.
   claim every at in 0..@size() {
     @entries[at].wanted == (old self).entries[at].wanted or @is_due(at)
@@ -68,13 +79,20 @@ pub simd fn Schedule.plan(edit self, id: Id, count: Int) {
   loop {
     invariant @asks_more_than(old self) and @wanted(id) >= count
     invariant @remembers(old self, group, members)
+    invariant every budget: Budget {
+      if (old self).allows(budget, id, count) { @keeps_to(budget, group, members) }
+    }
 
     while members != 0 {
       invariant @asks_more_than(old self) and @wanted(id) >= count
       invariant @remembers(old self, group, members)
+      invariant every budget: Budget {
+        if (old self).allows(budget, id, count) { @keeps_to(budget, group, members) }
+      }
 
       bit = members.bit_width() - 1
       proof clears_one_bit(members, bit)
+      proof top_bit_is_set(members)
       members ^= u64(1) << bit
       next = Id(group * group_size + bit)
       @due.push(next)
@@ -96,6 +114,15 @@ inline fn Schedule.ask(edit self, id: Id, count: Int, current: Int, edit members
     if (old self).is_pending(at, current, old members)
         or @entries[at].wanted != (old self).entries[at].wanted {
       @is_pending(at, current, members)
+    }
+  }
+
+  claim every at in 0..@size() {
+    if at == id and (old self).entries[at].wanted < count {
+      @entries[at].wanted == count
+    } else {
+      @entries[at].wanted == (old self).entries[at].wanted
+        and @is_pending(at, current, members) == (old self).is_pending(at, current, old members)
     }
   }
 
@@ -161,6 +188,36 @@ proof fn sets_one_bit(members: u64, bit: Int) {
 proof fn clears_one_bit(members: u64, bit: Int) {
   require 0 <= bit < group_size
   claim every other in 0..64 {
-    other == bit or has_bit(members ^ (u64(1) << bit), other) == has_bit(members, other)
+    has_bit(members ^ (u64(1) << bit), other) == ((other == bit) != has_bit(members, other))
+  }
+}
+
+proof fn top_bit_is_set(members: u64) {
+  require members != 0
+  claim has_bit(members, members.bit_width() - 1)
+}
+
+// No demand is waiting to be passed on.
+pub spec fn Schedule.is_at_rest(self) -> Bool {
+  every members in @pending { members == 0 }
+}
+
+// Whether a budget, by position in the schedule, has room for a demand and all that it leads to.
+// Operation 0 stands in for a missing operand, so it has no limit.
+pub spec fn Schedule.allows(self, budget: Budget, id: Id, count: Int) -> Bool {
+  @is_at_rest() and (id == 0 or count <= budget.at(id)) and every at, entry in @entries {
+    needs = entry.needs
+    (needs.x == 0 or (at != 0 and budget.at(needs.x) >= budget.at(at) + delay))
+      and (needs.y == 0 or (at != 0 and budget.at(needs.y) >= budget.at(at) + needs.y_ahead))
+  }
+}
+
+pub spec fn Schedule.is_within(self, budget: Budget, id: Int) -> Bool {
+  id == 0 or (0 <= id < @entries.size and @entries[id].wanted <= budget.at(id))
+}
+
+spec fn Schedule.keeps_to(self, budget: Budget, current: Int, members: u64) -> Bool {
+  (every at in @due { @is_within(budget, at) }) and every at in 0..@entries.size {
+    not @is_pending(at, current, members) or @is_within(budget, at)
   }
 }

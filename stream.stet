@@ -165,6 +165,11 @@ pub spec fn Stream.extends(self, earlier: Stream) -> Bool {
     and (@is_finished == earlier.is_finished or @digits.size > earlier.digits.size)
 }
 
+// It has been extended to `count` digits, or to its end if that came sooner, and no further.
+pub spec fn Stream.has_grown_to(self, count: Int, earlier: Stream) -> Bool {
+  @extends(earlier) and @reaches(count) and @digits.size <= max(count, earlier.digits.size)
+}
+
 // Whether a prefix is further from 0 than its error.
 pub spec fn Stream.shows_sign_at(self, count: Int) -> Bool {
   @reaches(count) and @prefix(count).abs() > @error(count)

@@ -97,7 +97,7 @@ spec fn Pipeline.has_run(self, id: Id, earlier: Pipeline) -> Bool {
 }
 
 spec fn Stage.has_run(self, count: Int, earlier: Stage) -> Bool {
-  @continues(earlier) and @stream.extends(earlier.stream) and @stream.has(count)
+  @continues(earlier) and @stream.has_grown_to(count, earlier.stream)
 }
 
 spec fn Stage.continues(self, earlier: Stage) -> Bool {

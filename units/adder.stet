@@ -19,7 +19,12 @@ type Shift = Int where error_bits + 2 <= it <= 2 * digit_bits + 2
 pub inline fn lead<count>(x: Node, y: Node, edit out: Node) -> Int fails Problem {
   proved require out.can_reach(count)
   claim succeeds or fails :out_of_range
-  claim if succeeds { out.has_reached(count, old out) } else { identical(out, old out) }
+  claim if succeeds {
+    out.has_reached(count, old out) and out.size() <= count
+  } else {
+    identical(out, old out)
+  }
+
   claim if succeeds and can_lead(x, y, old out, count) { is_lead(x, y, out) }
 
   top = max(x.exponent, y.exponent)
@@ -39,7 +44,12 @@ pub inline fn lead<count>(x: Node, y: Node, edit out: Node) -> Int fails Problem
 simd fn any_lead<count>(x: Node, y: Node, edit out: Node) -> Int fails Problem {
   proved require out.can_reach(count)
   claim succeeds or fails :out_of_range
-  claim if succeeds { out.has_reached(count, old out) } else { identical(out, old out) }
+  claim if succeeds {
+    out.has_reached(count, old out) and out.size() <= count
+  } else {
+    identical(out, old out)
+  }
+
   claim if succeeds and can_lead(x, y, old out, count) { is_lead(x, y, out) }
 
   (left, right) = (Alignment(x, y), Alignment(y, x, sign(out)))
@@ -129,9 +139,7 @@ pub inline fn Adder.run_steadily(
   count: Int,
 ) -> Bool {
   require x.has(count + 1)
-  claim if result {
-    out.extends(old out) and out.has(count) and not out.is_finished
-  }
+  claim if result { out.has_grown_to(count, old out) and not out.is_finished }
 
   claim result or (identical(self, old self) and identical(out, old out))
   claim @has_scale_of(old self)
@@ -157,12 +165,14 @@ pub inline fn Adder.run_steadily(
 
 // Gives digits until `out` has `count` of them or is exact. y's digits are `skip` columns behind.
 pub simd fn Adder.run(edit self, x: Stream, y: Stream, skip: Skip, edit out: Stream, count: Int) {
-  claim out.extends(old out) and out.has(count)
+  claim out.has_grown_to(count, old out)
   claim @has_scale_of(old self)
   claim if (old self).has_summed(x, y, skip, old out) { @has_summed(x, y, skip, out) }
 
   while not out.has(count) {
-    invariant out.extends(old out) and @has_scale_of(old self)
+    invariant out.extends(old out)
+      and out.digits.size <= max(count, (old out).digits.size)
+      and @has_scale_of(old self)
     invariant if (old self).has_summed(x, y, skip, old out) { @has_summed(x, y, skip, out) }
 
     spec given = out

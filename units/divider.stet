@@ -26,7 +26,12 @@ pub inline fn lead<count>(x: Node, y: Node, edit out: Node) -> Int fails Problem
   require is_scaled(y)
   proved require out.can_reach(count)
   claim succeeds or fails :out_of_range
-  claim if succeeds { out.has_reached(count, old out) } else { identical(out, old out) }
+  claim if succeeds {
+    out.has_reached(count, old out) and out.size() <= count
+  } else {
+    identical(out, old out)
+  }
+
   claim if succeeds and can_lead(x, y, old out, count) { is_lead(x, y, out) }
 
   given = Int(out.known)
@@ -88,12 +93,14 @@ pub fn Divider.new(x: Node, y: Node, out: Node) -> Divider {
 
 // Gives digits until `out` has `count` of them or is exact.
 pub simd fn Divider.run(edit self, x: Stream, y: Stream, edit out: Stream, count: Int) {
-  claim out.extends(old out) and out.has(count)
+  claim out.has_grown_to(count, old out)
   claim @x_weight == old @x_weight
   claim if (old self).has_divided(x, y, old out) { @has_divided(x, y, out) }
 
   while not out.has(count) {
-    invariant out.extends(old out) and @x_weight == old @x_weight
+    invariant out.extends(old out)
+      and out.digits.size <= max(count, (old out).digits.size)
+      and @x_weight == old @x_weight
     invariant if (old self).has_divided(x, y, old out) { @has_divided(x, y, out) }
 
     spec (was, given) = (self, out)

@@ -25,7 +25,12 @@ type Shift = Int where error_bits + 2 <= it <= error_bits + 7
 pub inline fn lead<count>(x: Node, y: Node, edit out: Node) -> Int fails Problem {
   proved require out.can_reach(count)
   claim succeeds or fails :out_of_range
-  claim if succeeds { out.has_reached(count, old out) } else { identical(out, old out) }
+  claim if succeeds {
+    out.has_reached(count, old out) and out.size() <= count
+  } else {
+    identical(out, old out)
+  }
+
   claim if succeeds and can_lead(x, y, old out, count) { is_lead(x, y, out) }
 
   given = Int(out.known)
@@ -99,9 +104,7 @@ pub inline fn Multiplier.run_steadily(
   count: Int,
 ) -> Bool {
   require out.digits.size > guard_places  // So the heads are complete.
-  claim if result {
-    out.extends(old out) and out.has(count) and not out.is_finished
-  }
+  claim if result { out.has_grown_to(count, old out) and not out.is_finished }
 
   claim result or (identical(self, old self) and identical(out, old out))
   claim @has_scale_of(old self)
@@ -144,7 +147,7 @@ inline fn run_short(
 
   require count < long.size, count < max_place
   proved require short.ends_by(short_size) and out.digits.size > guard_places
-  claim out.extends(old out) and out.has(count) and not out.is_finished
+  claim out.has_grown_to(count, old out) and not out.is_finished
   claim residual.shift == old residual.shift
   claim if was_sound { is_left(residual, short, y, out) }
 
@@ -170,7 +173,7 @@ simd fn Multiplier.run_long<lanes>(
 
   require out.digits.size >= guard_places + lanes - 1, count <= block
   require count < xs.size, count < ys.size
-  claim out.extends(old out) and out.has(count) and not out.is_finished
+  claim out.has_grown_to(count, old out) and not out.is_finished
   claim @has_scale_of(old self)
   claim if (old self).has_multiplied(x, y, old out) { @has_multiplied(x, y, out) }
 
@@ -187,12 +190,14 @@ simd fn Multiplier.run_long<lanes>(
 
 // Gives digits until `out` has `count` of them or is exact.
 pub simd fn Multiplier.run(edit self, x: Stream, y: Stream, edit out: Stream, count: Int) {
-  claim out.extends(old out) and out.has(count)
+  claim out.has_grown_to(count, old out)
   claim @has_scale_of(old self)
   claim if (old self).has_multiplied(x, y, old out) { @has_multiplied(x, y, out) }
 
   while not out.has(count) {
-    invariant out.extends(old out) and @has_scale_of(old self)
+    invariant out.extends(old out)
+      and out.digits.size <= max(count, (old out).digits.size)
+      and @has_scale_of(old self)
     invariant if (old self).has_multiplied(x, y, old out) { @has_multiplied(x, y, out) }
 
     // A long pull changes to the short loops once its columns fill a vector. This second call also

@@ -40,12 +40,13 @@ pub fn Scaler.start(x: Node, digits: Stream, places: Int, edit out: Node) -> Sca
 
 // Gives digits until `out` has `count` of them or is exact.
 pub fn Scaler.run(edit self, x: Stream, edit out: Stream, count: Int) {
-  claim out.extends(old out) and out.has(count)
+  claim out.has_grown_to(count, old out)
   claim @places == old @places and @residual.shift == old @residual.shift
   claim if (old self).has_rescaled(x, old out) { @has_rescaled(x, out) }
 
   while not out.has(count) {
     invariant out.extends(old out)
+      and out.digits.size <= max(count, (old out).digits.size)
       and @places == old @places
       and @residual.shift == old @residual.shift
     invariant if (old self).has_rescaled(x, old out) { @has_rescaled(x, out) }

@@ -41,12 +41,14 @@ pub fn SquareRoot.start(x: Node, edit out: Node) -> SquareRoot fails Problem {
 
 // Gives digits until `out` has `count` of them or is exact.
 pub simd fn SquareRoot.run(edit self, x: Stream, edit out: Stream, count: Int) {
-  claim out.extends(old out) and out.has(count)
+  claim out.has_grown_to(count, old out)
   claim @x_weight == old @x_weight
   claim if (old self).has_rooted(x, old out) { @has_rooted(x, out) }
 
   while not out.has(count) {
-    invariant out.extends(old out) and @x_weight == old @x_weight
+    invariant out.extends(old out)
+      and out.digits.size <= max(count, (old out).digits.size)
+      and @x_weight == old @x_weight
     invariant if (old self).has_rooted(x, old out) { @has_rooted(x, out) }
 
     spec (was, given) = (self, out)
