@@ -247,6 +247,7 @@ fn Calculator.drop_leading_zeros(edit self, x: Number, limit: Count) -> Number f
 // Returns one digit of x. The leading digit has index 0.
 pub fn Calculator.digit(edit self, x: Number, index: Int) -> Digit fails Problem {
   require 0 <= index < 1 << 30
+  claim @network.keeps_to_delays(x.id, index + 1, old @network)
   claim succeeds or fails :out_of_range
   claim if succeeds { @has_given(x, index, result) }
 
@@ -256,6 +257,7 @@ pub fn Calculator.digit(edit self, x: Number, index: Int) -> Digit fails Problem
 
 // Returns the first `count` digits of x.
 pub fn Calculator.prefix(edit self, x: Number, count: Count) -> Prefix fails Problem {
+  claim @network.keeps_to_delays(x.id, count, old @network)
   claim succeeds or fails :out_of_range
   claim if succeeds {
     result.digits.size == count and result.exponent == @network.exponent(x.id)

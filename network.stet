@@ -2,6 +2,7 @@
 
 part proofs/network
 
+import ./budget { Budget }
 import ./node { Binary, Id, Kind, Node, lead_size }
 import ./pipeline
 import ./problem { Problem }
@@ -178,6 +179,7 @@ inline fn Network.has(self, id: Id, count: Int) -> Bool {
 
 // Computes whichever of a node's first `count` digits it hasn't given yet.
 pub inline fn Network.pull(edit self, id: Id, count: Int) fails Problem {
+  claim @keeps_to_delays(id, count, old self) by { cost_is_kept(self, old self, id, count) }
   claim succeeds or fails :out_of_range
   claim if succeeds { @has_given(id, count) } by { has_lead(self, id) }
   claim if (old self).has_given(id, count) { succeeds and identical(self, old self) }
@@ -187,6 +189,7 @@ pub inline fn Network.pull(edit self, id: Id, count: Int) fails Problem {
 
 // Does what `pull` does for a count of 1.
 pub inline fn Network.start(edit self, id: Id) fails Problem {
+  claim @keeps_to_delays(id, 1, old self) by { cost_is_kept(self, old self, id, 1) }
   claim succeeds or fails :out_of_range
   claim if succeeds { @has_given(id, 1) } by { has_lead(self, id) }
 
@@ -236,6 +239,22 @@ pub spec fn Network.are_close(self, x: Int, y: Int, place: Int) -> Bool {
       (@value(x, precision) - @value(y, precision)).abs() * stream.radix_power(place)
         <= 4 * precision.power(max(@exponent(x), @exponent(y)))
     })
+}
+
+// Rule 5. Take any budget that allows `count` digits of the number at `id`, and each operand one
+// more than its user. No number has been taken past what that allows it.
+pub spec fn Network.keeps_to_delays(self, id: Int, count: Int, earlier: Network) -> Bool {
+  @count() == earlier.count() and every budget: Budget {
+    if count <= budget.at(id) and earlier.is_covered(budget) {
+      every other in 0..@count() {
+        @record(other).digits.size <= max(earlier.record(other).digits.size, budget.at(other))
+      }
+    }
+  }
+}
+
+spec fn Network.is_covered(self, budget: Budget) -> Bool {
+  every id, number in @nodes { budget.covers(@puller.pipeline.origin(number), id) }
 }
 
 // No number has gone or changed its meaning, and none has taken back anything that it gave: its

@@ -2,8 +2,9 @@
 // depend on. They're kept apart from the far more numerous others, so that going through them is
 // quick.
 
-part proofs/pipeline, proofs/soundness, proofs/values
+part proofs/pipeline, proofs/soundness, proofs/values, proofs/delay
 
+import ./budget { Budget }
 import ./node { Node, lead_size }
 import ./problem { Problem }
 import ./proofs/accuracy { fits }
@@ -55,6 +56,7 @@ pub fn Pipeline.add_exact(edit self, edit number: Node, id: node.Id, take stream
 // A root can't be worked out within its node, so it's staged from the start.
 pub fn Pipeline.start_root(edit self, edit nodes: [Node], id: node.Id) fails Problem {
   proved require @is_valid(nodes) and is_ready(nodes, id) and nodes[id].kind == :sqrt
+  claim @has_cost_nothing(nodes, old self, old nodes)
   claim succeeds or fails :out_of_range
   claim @follows(nodes, old self, old nodes) and (fails or nodes[id].kind == :staged)
 
@@ -70,6 +72,7 @@ pub fn Pipeline.start_root(edit self, edit nodes: [Node], id: node.Id) fails Pro
 // So is a rescaling.
 pub fn Pipeline.start_rescaling(edit self, edit nodes: [Node], id: node.Id) fails Problem {
   proved require @is_valid(nodes) and is_ready(nodes, id) and nodes[id].kind == :rescale
+  claim @has_cost_nothing(nodes, old self, old nodes)
   claim succeeds or fails :out_of_range
   claim @follows(nodes, old self, old nodes) and (fails or nodes[id].kind == :staged)
 
@@ -93,13 +96,14 @@ inline fn Pipeline.stage(edit self, edit nodes: [Node], id: node.Id) {
 
 simd fn Pipeline.stage_all(edit self, edit nodes: [Node], id: node.Id) {
   proved require @is_valid(nodes) and is_unstaged(nodes, id)
+  claim @has_cost_nothing(nodes, old self, old nodes)
   claim @follows(nodes, old self, old nodes) and nodes[id].kind == :staged
   claim every other in Int(id) + 1..nodes.size { identical(nodes[other], (old nodes)[other]) }
 
   var next = id
   loop {
     invariant @agrees_with(nodes) and @is_idle() and @continues(nodes, old self, old nodes)
-    invariant @is_sound(nodes)
+    invariant @is_sound(nodes) and @has_cost_nothing(nodes, old self, old nodes)
     invariant is_unstaged(nodes, next) and next <= id and (@waiting.first() else next) == id
     invariant every at, later in @waiting {
       is_unstaged(nodes, later) and next < later <= id and every k in 0..at { later < @waiting[k] }
@@ -180,17 +184,25 @@ inline fn Pipeline.add(
 // many digits that took in all.
 pub simd fn Pipeline.pull(edit self, edit nodes: [Node], id: node.Id, count: Int) -> Int {
   proved require @is_valid(nodes) and id < nodes.size and has_scale(nodes[id])
+  claim @has_met_cheaply(id, count, nodes, old self, old nodes)
   claim @follows(nodes, old self, old nodes) and @has(nodes[id], count)
 
   @stage(edit nodes, id)
-  spec staged = self
+  spec (staged, staged_nodes) = (self, nodes)
   @schedule.plan(nodes[id].x, count)
-  spec due = @schedule.due
+  spec plan = @schedule
   proof planning_is_sound(self, staged, nodes)
   var computed = 0
   for at in reverse 0..@schedule.due.size {
     invariant @agrees_with(nodes) and @continues(nodes, old self, old nodes) and @waiting.is_empty()
-    invariant @is_sound(nodes) and @schedule.due == due and @owes_only(due[..at])
+    invariant @is_sound(nodes) and @schedule.due == plan.due and @owes_only(plan.due[..at])
+    invariant @keeps_to_plan(plan, staged)
+      and @schedule.is_at_rest()
+      and @continues(nodes, staged, staged_nodes)
+    invariant every other, was in staged_nodes {
+      was.kind == :staged or identical(nodes[other], was)
+    }
+
     invariant nodes[id].kind == :staged and @schedule.wanted(nodes[id].x) >= count
 
     spec earlier = self
@@ -203,6 +215,15 @@ pub simd fn Pipeline.pull(edit self, edit nodes: [Node], id: node.Id, count: Int
     } else {
       computed += @run(edit nodes, next)
     }
+  }
+
+  prove every budget: Budget {
+    if staged.is_covered(budget, staged_nodes) and count <= budget.at(id) {
+      @keeps_to(budget, nodes, staged, staged_nodes)
+    }
+  } by {
+    plan_is_allowed(staged, budget, staged_nodes, id, count)
+    running_is_cheap(self, budget, nodes, plan, staged, staged_nodes)
   }
 
   computed
@@ -228,6 +249,7 @@ inline fn run_steadily(edit stage: Stage, earlier: [Stage], needs: Needs, count:
 // Runs any stage that's due, and returns how many digits it computed.
 simd fn Pipeline.run(edit self, edit nodes: [Node], id: Id) -> Int {
   proved require @agrees_with(nodes) and @is_sound(nodes)
+  claim every other, was in old nodes { was.kind == :staged or identical(nodes[other], was) }
   claim @is_sound(nodes)
   claim @agrees_with(nodes) and @continues(nodes, old self, old nodes) and @has_run(id, old self)
 

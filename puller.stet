@@ -3,6 +3,7 @@
 // The nodes are passed to each function as a slice, which can stay in registers. Reached through a
 // list in `self`, they would have to be found again after every call.
 
+import ./budget { Budget }
 import ./node { Id, Node, lead_size }
 import ./pipeline { Pipeline, has_operands, has_started, is_sound_lead }
 import ./problem { Problem }
@@ -39,6 +40,7 @@ pub inline fn Puller.has(self, node: Node, count: Int) -> Bool {
 // Computes whichever of a node's first `count` digits it hasn't given yet.
 pub fn Puller.pull(edit self, edit nodes: [Node], id: Id, count: Int) fails Problem {
   proved require @pipeline.is_valid(nodes) and count >= 1
+  claim @pipeline.has_met_cheaply(id, count, nodes, old @pipeline, old nodes)
   claim succeeds or fails :out_of_range
   claim @pipeline.follows(nodes, old @pipeline, old nodes)
   claim if succeeds { id < nodes.size and @pipeline.has(nodes[id], count) }
@@ -61,6 +63,14 @@ pub fn Puller.pull(edit self, edit nodes: [Node], id: Id, count: Int) fails Prob
 // Is for the first digit, which is all that most signs and orders need.
 pub simd fn Puller.pull_first(edit self, edit nodes: [Node], id: Id) fails Problem {
   proved require @pipeline.is_valid(nodes)
+  claim every budget: Budget {
+    if (old @pipeline).is_covered(budget, old nodes) and 1 <= budget.at(id) {
+      @pipeline.keeps_to(budget, nodes, old @pipeline, old nodes)
+    }
+  } by {
+    pipeline.cost_widens(@pipeline, budget, nodes, old @pipeline, old nodes, id)
+  }
+
   claim succeeds or fails :out_of_range
   claim @pipeline.follows(nodes, old @pipeline, old nodes) by {
     pipeline.may_widen(@pipeline, nodes, old @pipeline, old nodes, id)
@@ -80,6 +90,14 @@ pub simd fn Puller.pull_first(edit self, edit nodes: [Node], id: Id) fails Probl
 // than a lead is long.
 inline fn Puller.pull_lead<count>(edit self, edit nodes: [Node], id: Id) fails Problem {
   proved require @pipeline.is_valid(nodes)
+  claim every budget: Budget {
+    if (old @pipeline).is_covered(budget, old nodes) and count <= budget.at(id) {
+      @pipeline.keeps_to(budget, nodes, old @pipeline, old nodes)
+    }
+  } by {
+    pipeline.cost_widens(@pipeline, budget, nodes, old @pipeline, old nodes, id)
+  }
+
   claim succeeds or fails :out_of_range
   claim @pipeline.follows(nodes, old @pipeline, old nodes) by {
     pipeline.may_widen(@pipeline, nodes, old @pipeline, old nodes, id)
@@ -114,6 +132,7 @@ inline fn Puller.pull_lead<count>(edit self, edit nodes: [Node], id: Id) fails P
 // differences takes one call.
 simd fn Puller.pull_sum<count>(edit self, edit earlier: [Node], edit out: Node) fails Problem {
   proved require @can_extend(earlier, out, count) and out.is_sum()
+  claim @has_extended_cheaply(earlier, out, count, old self, old earlier)
   claim succeeds or fails :out_of_range
   claim @pipeline.follows(earlier, old @pipeline, old earlier)
   claim if succeeds { has_extended(earlier, out, count, old out) } else { identical(out, old out) }
@@ -123,6 +142,7 @@ simd fn Puller.pull_sum<count>(edit self, edit earlier: [Node], edit out: Node) 
 
 inline fn Puller.sum<count>(edit self, edit earlier: [Node], edit out: Node) fails Problem {
   proved require @can_extend(earlier, out, count) and out.is_sum()
+  claim @has_extended_cheaply(earlier, out, count, old self, old earlier)
   claim succeeds or fails :out_of_range
   claim @pipeline.follows(earlier, old @pipeline, old earlier)
   claim if succeeds { has_extended(earlier, out, count, old out) } else { identical(out, old out) }
@@ -138,6 +158,14 @@ inline fn Puller.sum<count>(edit self, edit earlier: [Node], edit out: Node) fai
 inline fn Puller.pull_term<columns>(edit self, edit nodes: [Node], id: Id, other: Id)
     fails Problem {
   proved require @pipeline.is_valid(nodes)
+  claim every budget: Budget {
+    if (old @pipeline).is_covered(budget, old nodes) and columns <= budget.at(id) {
+      @pipeline.keeps_to(budget, nodes, old @pipeline, old nodes)
+    }
+  } by {
+    pipeline.cost_widens(@pipeline, budget, nodes, old @pipeline, old nodes, id)
+  }
+
   claim succeeds or fails :out_of_range
   claim @pipeline.follows(nodes, old @pipeline, old nodes) by {
     pipeline.may_widen(@pipeline, nodes, old @pipeline, old nodes, id)
@@ -165,6 +193,7 @@ inline fn Puller.pull_term<columns>(edit self, edit nodes: [Node], id: Id, other
 
 simd fn Puller.pull_product<count>(edit self, edit earlier: [Node], edit out: Node) fails Problem {
   proved require @can_extend(earlier, out, count) and out.kind == :multiply
+  claim @has_extended_cheaply(earlier, out, count, old self, old earlier)
   claim succeeds or fails :out_of_range
   claim @pipeline.follows(earlier, old @pipeline, old earlier)
   claim if succeeds { has_extended(earlier, out, count, old out) } else { identical(out, old out) }
@@ -174,6 +203,7 @@ simd fn Puller.pull_product<count>(edit self, edit earlier: [Node], edit out: No
 
 inline fn Puller.product<count>(edit self, edit earlier: [Node], edit out: Node) fails Problem {
   proved require @can_extend(earlier, out, count) and out.kind == :multiply
+  claim @has_extended_cheaply(earlier, out, count, old self, old earlier)
   claim succeeds or fails :out_of_range
   claim @pipeline.follows(earlier, old @pipeline, old earlier)
   claim if succeeds { has_extended(earlier, out, count, old out) } else { identical(out, old out) }
@@ -187,6 +217,7 @@ inline fn Puller.product<count>(edit self, edit earlier: [Node], edit out: Node)
 
 simd fn Puller.pull_quotient<count>(edit self, edit earlier: [Node], edit out: Node) fails Problem {
   proved require @can_extend(earlier, out, count) and out.kind == :divide
+  claim @has_extended_cheaply(earlier, out, count, old self, old earlier)
   claim succeeds or fails :out_of_range
   claim @pipeline.follows(earlier, old @pipeline, old earlier)
   claim if succeeds { has_extended(earlier, out, count, old out) } else { identical(out, old out) }
@@ -201,6 +232,7 @@ simd fn Puller.pull_quotient<count>(edit self, edit earlier: [Node], edit out: N
 // Meets any demand, with the pipeline's help.
 simd fn Puller.pull_far(edit self, edit nodes: [Node], id: Id, count: Int) fails Problem {
   proved require @pipeline.is_valid(nodes) and count >= 1
+  claim @pipeline.has_met_cheaply(id, count, nodes, old @pipeline, old nodes)
   claim succeeds or fails :out_of_range
   claim @pipeline.follows(nodes, old @pipeline, old nodes)
   claim if succeeds { id < nodes.size and @pipeline.has(nodes[id], count) }
@@ -211,6 +243,13 @@ simd fn Puller.pull_far(edit self, edit nodes: [Node], id: Id, count: Int) fails
     invariant @pipeline.follows(nodes, old @pipeline, old nodes)
     invariant (@waiting.first() else demand) == Demand { id, count }
     invariant demand.count >= 1 and every later in @waiting { later.count >= 1 }
+    invariant every budget: Budget {
+      if (old @pipeline).is_covered(budget, old nodes) and count <= budget.at(id) {
+        @pipeline.keeps_to(budget, nodes, old @pipeline, old nodes)
+          and demand.is_within(budget)
+          and every later in @waiting { later.is_within(budget) }
+      }
+    }
 
     if not nodes[demand.id].has_started() {
       if @unmet_need(nodes, demand) is some(need) {
@@ -234,6 +273,12 @@ simd fn Puller.pull_far(edit self, edit nodes: [Node], id: Id, count: Int) fails
 // Returns a demand on an operand that has to be met before this one can be.
 inline fn Puller.unmet_need(self, nodes: [Node], demand: Demand) -> Demand? {
   proved require @pipeline.is_valid(nodes) and demand.count >= 1
+  claim every budget: Budget {
+    if result is some(need) and @pipeline.is_covered(budget, nodes) and demand.is_within(budget) {
+      need.is_within(budget)
+    }
+  }
+
   claim if result is some(need) { need.count >= 1 }
   claim if result is none and not nodes[demand.id].has_started() { can_start(nodes, demand.id) }
 
@@ -269,6 +314,7 @@ inline fn aligned_count(node: Node, other: Node, columns: Int) -> Int {
 // others give their first digit.
 inline fn Puller.start(edit self, edit nodes: [Node], id: Id) fails Problem {
   proved require @pipeline.is_valid(nodes) and can_start(nodes, id)
+  claim @pipeline.has_met_cheaply(id, 1, nodes, old @pipeline, old nodes)
   claim succeeds or fails :out_of_range
   claim @pipeline.follows(nodes, old @pipeline, old nodes) and @waiting == old @waiting
   claim if succeeds { pipeline.has_scale(nodes[id]) }
@@ -297,6 +343,7 @@ spec fn Puller.can_extend(self, earlier: [Node], out: Node, count: Int) -> Bool 
 
 spec fn has_extended(earlier: [Node], out: Node, count: Int, was: Node) -> Bool {
   out.has_reached(count, was)
+    and out.size() <= count
     and has_operands(out, earlier.size, earlier)
     and is_sound_lead(out, earlier.size, earlier)
 }
@@ -313,5 +360,25 @@ spec fn can_start(nodes: [Node], id: Id) -> Bool {
     :sqrt => x < nodes.size and nodes[x].known >= 2
     :rescale => has_started(nodes, x)
     :constant | :staged => true
+  }
+}
+
+spec fn Demand.is_within(self, budget: Budget) -> Bool { @count <= budget.at(@id) }
+
+// The operands of `out`, which comes just after `nodes`, have kept to every budget that covers it.
+spec fn Puller.has_extended_cheaply(
+  self,
+  nodes: [Node],
+  out: Node,
+  count: Int,
+  earlier: Puller,
+  before: [Node],
+) -> Bool {
+  every budget: Budget {
+    if earlier.pipeline.is_covered(budget, before)
+        and budget.covers(out, nodes.size)
+        and count <= budget.at(nodes.size) {
+      @pipeline.keeps_to(budget, nodes, earlier.pipeline, before)
+    }
   }
 }

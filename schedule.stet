@@ -41,6 +41,7 @@ pub spec fn Schedule.size(self) -> Int { @entries.size }
 // Adds an operation that has given `known` digits.
 pub fn Schedule.add(edit self, needs: Needs, known: Int) {
   claim @entries == old @entries + [Entry { needs, wanted: known }]
+  claim if (old self).is_at_rest() { @is_at_rest() }
 
   if @entries.size % group_size == 0 { @pending.push(0) }
   @entries.push(Entry { needs, wanted: known })
@@ -205,11 +206,17 @@ pub spec fn Schedule.is_at_rest(self) -> Bool {
 // Whether a budget, by position in the schedule, has room for a demand and all that it leads to.
 // Operation 0 stands in for a missing operand, so it has no limit.
 pub spec fn Schedule.allows(self, budget: Budget, id: Id, count: Int) -> Bool {
-  @is_at_rest() and (id == 0 or count <= budget.at(id)) and every at, entry in @entries {
-    needs = entry.needs
-    (needs.x == 0 or (at != 0 and budget.at(needs.x) >= budget.at(at) + delay))
-      and (needs.y == 0 or (at != 0 and budget.at(needs.y) >= budget.at(at) + needs.y_ahead))
-  }
+  @is_at_rest()
+    and (id == 0 or count <= budget.at(id))
+    and every at in 0..@entries.size { @allows_at(budget, at) }
+}
+
+pub spec fn Schedule.allows_at(self, budget: Budget, at: Int) -> Bool {
+  require 0 <= at < @entries.size
+
+  needs = @entries[at].needs
+  (needs.x == 0 or (at != 0 and budget.at(needs.x) >= budget.at(at) + delay))
+    and (needs.y == 0 or (at != 0 and budget.at(needs.y) >= budget.at(at) + needs.y_ahead))
 }
 
 pub spec fn Schedule.is_within(self, budget: Budget, id: Int) -> Bool {

@@ -171,3 +171,19 @@ pub proof fn order_stays(network: Network, earlier: Network, x: Int, y: Int) {
   about network.continues(earlier), earlier.is_less(x, y)
   claim network.is_less(x, y)
 }
+
+proof fn cost_is_kept(network: Network, earlier: Network, id: Int, count: Int) {
+  spec now = network.puller.pipeline
+  spec then = earlier.puller.pipeline
+
+  require network.count() == earlier.count(),
+    now.has_met_cheaply(id, count, network.nodes, then, earlier.nodes)
+
+  claim network.keeps_to_delays(id, count, earlier)
+
+  prove every budget: Budget {
+    if earlier.is_covered(budget) { then.is_covered(budget, earlier.nodes) }
+  } by {
+    pipeline.origins_cover(then, budget, earlier.nodes)
+  }
+}

@@ -74,7 +74,7 @@ pub spec fn is_ready(nodes: [Node], id: node.Id) -> Bool {
 }
 
 // Each stage has all the digits that have been asked of it.
-spec fn Pipeline.is_idle(self) -> Bool { @owes_only([]) }
+spec fn Pipeline.is_idle(self) -> Bool { @owes_only([]) and @schedule.is_at_rest() }
 
 spec fn Pipeline.owes_only(self, due: [Id]) -> Bool {
   @schedule.size() == @stages.size <= 1 << 32 and every at, stage in @stages {
@@ -84,10 +84,12 @@ spec fn Pipeline.owes_only(self, due: [Id]) -> Bool {
 
 spec fn Pipeline.has_run(self, id: Id, earlier: Pipeline) -> Bool {
   @waiting == earlier.waiting
+    and @schedule.is_at_rest() == earlier.schedule.is_at_rest()
     and @schedule.due == earlier.schedule.due
     and @stages.size == earlier.stages.size == @schedule.size() == earlier.schedule.size()
     and id < @stages.size <= 1 << 32
-    and @stages[id].stream.has(@schedule.wanted(id))
+    and @stages[id].has_run(earlier.schedule.wanted(id), earlier.stages[id])
+    and (@stages[id].stream.is_finished or @schedule.wanted(id) == earlier.schedule.wanted(id))
     and every at in 0..@stages.size {
       @schedule.needs(Id(at)) == earlier.schedule.needs(Id(at))
         and (at == id or identical(@stages[at], earlier.stages[at]))
@@ -97,7 +99,13 @@ spec fn Pipeline.has_run(self, id: Id, earlier: Pipeline) -> Bool {
 }
 
 spec fn Stage.has_run(self, count: Int, earlier: Stage) -> Bool {
-  @continues(earlier) and @stream.has_grown_to(count, earlier.stream)
+  @continues(earlier) and @stream.has_grown_to(count, earlier.stream) and @has_unit_of(earlier)
+}
+
+spec fn Stage.has_unit_of(self, other: Stage) -> Bool {
+  (@unit is :exact) == (other.unit is :exact)
+    and (@unit is :sqrt(_)) == (other.unit is :sqrt(_))
+    and (@unit is :rescale(_)) == (other.unit is :rescale(_))
 }
 
 spec fn Stage.continues(self, earlier: Stage) -> Bool {
@@ -286,6 +294,7 @@ spec fn Pipeline.has_added(self, stage: Stage, needs: Needs, earlier: Pipeline) 
   identical(@stages, earlier.stages + [stage])
     and @stages.size <= 1 << 32
     and @waiting == earlier.waiting
+    and (if earlier.schedule.is_at_rest() { @schedule.is_at_rest() })
     and if earlier.schedule.size() == earlier.stages.size {
       @schedule.size() == @stages.size
         and stage.stream.has(@schedule.wanted(Id(earlier.stages.size)))
@@ -323,6 +332,9 @@ proof fn staging_follows(
   require nodes[id].x == position and pipeline.serves(nodes[id], id)
   require earlier.is_sound(before), pipeline.stage_is_sound(position)
   require is_sound_lead(pipeline.stages[position].origin, id, before)
+  require pipeline.given(nodes[id]) == before[id].size()
+
+  claim pipeline.has_cost_nothing(nodes, earlier, before)
 
   claim pipeline.agrees_with(nodes)
     and pipeline.is_sound(nodes)
@@ -332,6 +344,12 @@ proof fn staging_follows(
   unfold earlier.agrees_with(before)
   prove pipeline.continues(nodes, earlier, before)
   stays_sound(pipeline, nodes, earlier, before, id, position)
+  prove pipeline.agrees_with(nodes)
+  prove every budget: Budget {
+    if earlier.is_covered(budget, before) { pipeline.keeps_to(budget, nodes, earlier, before) }
+  } by {
+    keeps_to_budget(pipeline, budget, nodes, earlier, before)
+  }
 }
 
 // The digits that a number has given, wherever they're kept.

@@ -44,6 +44,8 @@ spec fn Pipeline.stage_is_sound(self, at: Int) -> Bool {
     needs = @schedule.needs(Id(at))
     needs.x < @stages.size
       and needs.y < @stages.size
+      and (at != no_operand or @stages[at].unit is :exact)
+      and @stages[at].has_needs(needs)
       and @stages[at].is_sound(needs, @stages[needs.x], @stages[needs.y])
   }
 }
@@ -387,9 +389,17 @@ pub proof fn leading_follows(pipeline: Pipeline, nodes: [Node], before: [Node], 
     is_lead(before[out.x], before[out.y], out)
 
   claim pipeline.follows(nodes, pipeline, before)
+  claim pipeline.has_met_cheaply(id, out.size(), nodes, pipeline, before)
 
   narrows(pipeline, before, id)
   prove identical(nodes[..id], before[..id])
   stays(pipeline, before[..id])
   widens(pipeline, nodes, pipeline, before, id)
+  prove every budget: Budget {
+    if pipeline.is_covered(budget, before) and out.size() <= budget.at(id) {
+      pipeline.keeps_to(budget, nodes, pipeline, before)
+    }
+  } by {
+    keeps_to_budget(pipeline, budget, nodes, pipeline, before)
+  }
 }
