@@ -132,6 +132,7 @@ pub inline fn Network.node(self, id: Id) -> read Node { @nodes[id] }
 // Returns a digit that has been pulled. It's 0 before the first place or after an exact number's
 // last.
 pub inline fn Network.at(self, id: Id, place: Int) -> Int {
+  proved require place >= 0
   claim if @has_given(id, place) { result == @record(id).digit(place) }
 
   proof has_lead(self, id)

@@ -122,6 +122,9 @@ pub inline fn Node.prefix(self, count: Int) -> Int {
 
 // Returns a digit that the node holds, or one of the zeros on either side of them.
 pub inline fn Node.at(self, place: Int) -> Int {
+  proved require place >= 0
+  claim never panics
+
   if place <= lead_size {
     @prefix(place) - @prefix(place - 1) * radix
   } else if place == lead_size + 1 and @kind == :constant {

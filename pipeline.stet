@@ -203,7 +203,7 @@ pub simd fn Pipeline.pull(edit self, edit nodes: [Node], id: node.Id, count: Int
       was.kind == :staged or identical(nodes[other], was)
     }
 
-    invariant nodes[id].kind == :staged and @schedule.wanted(nodes[id].x) >= count
+    invariant nodes[id].kind == :staged and @schedule.entry(nodes[id].x).wanted >= count
 
     spec earlier = self
     next = @schedule.due[at]

@@ -303,6 +303,9 @@ inline fn Puller.unmet(self, nodes: [Node], id: Id, count: Int) -> Demand? {
 // Returns how many of a node's digits fall in the first columns of its sum with another. The
 // smaller of the two needs fewer, but that can only be told once both have exponents.
 inline fn aligned_count(node: Node, other: Node, columns: Int) -> Int {
+  proved require columns >= 0
+  claim never panics
+
   if node.has_started() and other.has_started() {
     columns - Alignment(node, other).skip
   } else {

@@ -16,7 +16,7 @@ pub const delay = 1
 pub data Needs { x: Id, y: Id, y_ahead: Int = delay }
 
 // `wanted` is the most digits that have been asked for, or `endless` if they have all been given.
-type Entry { needs: Needs, wanted: Int }
+pub data Entry { needs: Needs, wanted: Int }
 
 const endless = Int.max_value()
 
@@ -38,6 +38,15 @@ pub fn Schedule.new() -> Schedule { Schedule {} }
 
 pub spec fn Schedule.size(self) -> Int { @entries.size }
 
+// What `needs` and `wanted` return, for claims. Unlike those, it can't panic.
+pub spec fn Schedule.entry(self, id: Int) -> Entry {
+  if 0 <= id < @entries.size {
+    @entries[id]
+  } else {
+    Entry { needs: Needs { x: 0, y: 0 }, wanted: 0 }
+  }
+}
+
 // Adds an operation that has given `known` digits.
 pub fn Schedule.add(edit self, needs: Needs, known: Int) {
   claim @entries == old @entries + [Entry { needs, wanted: known }]
@@ -58,7 +67,7 @@ pub inline fn Schedule.wanted(self, id: Id) -> Int { @entries[id].wanted }
 // given from now on, so the caller has to run them all.
 pub simd fn Schedule.plan(edit self, id: Id, count: Int) {
   claim @asks_more_than(old self)
-  claim id < @size() and @wanted(id) >= count
+  claim id < @size() and @entry(id).wanted >= count
 
   claim @is_at_rest()
 
@@ -78,14 +87,14 @@ pub simd fn Schedule.plan(edit self, id: Id, count: Int) {
   var group = Int(id) / group_size, members: u64 = 0
   @ask(id, count, group, edit members)
   loop {
-    invariant @asks_more_than(old self) and @wanted(id) >= count
+    invariant @asks_more_than(old self) and @entry(id).wanted >= count
     invariant @remembers(old self, group, members)
     invariant every budget: Budget {
       if (old self).allows(budget, id, count) { @keeps_to(budget, group, members) }
     }
 
     while members != 0 {
-      invariant @asks_more_than(old self) and @wanted(id) >= count
+      invariant @asks_more_than(old self) and @entry(id).wanted >= count
       invariant @remembers(old self, group, members)
       invariant every budget: Budget {
         if (old self).allows(budget, id, count) { @keeps_to(budget, group, members) }
@@ -110,7 +119,7 @@ pub simd fn Schedule.plan(edit self, id: Id, count: Int) {
 // `members` stands in for the pending bits of the current group.
 inline fn Schedule.ask(edit self, id: Id, count: Int, current: Int, edit members: u64) {
   claim @asks_more_than(old self) and @due == old @due
-  claim id < @size() and @wanted(id) >= count
+  claim id < @size() and @entry(id).wanted >= count
   claim every at in 0..@size() {
     if (old self).is_pending(at, current, old members)
         or @entries[at].wanted != (old self).entries[at].wanted {

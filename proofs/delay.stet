@@ -201,8 +201,8 @@ spec fn Pipeline.keeps_to_plan(self, plan: Schedule, earlier: Pipeline) -> Bool 
     and every at, was in earlier.stages {
       size = @stages[at].stream.digits.size
       @stages[at].stream.continues(was.stream)
-        and (@stages[at].stream.is_finished or @schedule.wanted(Id(at)) == plan.wanted(Id(at)))
-        and (size == was.stream.digits.size or (plan.is_due(at) and size <= plan.wanted(Id(at))))
+        and (@stages[at].stream.is_finished or @schedule.entry(at).wanted == plan.entry(at).wanted)
+        and (size == was.stream.digits.size or (plan.is_due(at) and size <= plan.entry(at).wanted))
     }
 }
 
@@ -225,7 +225,7 @@ proof fn plan_is_allowed(pipeline: Pipeline, budget: Budget, nodes: [Node], id: 
     pipeline.schedule.allows_at(pipeline.by_stage(budget), at)
   } by {
     describes_stage(pipeline, nodes, at)
-    needs = pipeline.schedule.needs(Id(at))
+    needs = pipeline.schedule.entry(at).needs
     unfold pipeline.stages[at].is_sound(needs, pipeline.stages[needs.x], pipeline.stages[needs.y])
   }
 }

@@ -78,7 +78,7 @@ spec fn Pipeline.is_idle(self) -> Bool { @owes_only([]) and @schedule.is_at_rest
 
 spec fn Pipeline.owes_only(self, due: [Id]) -> Bool {
   @schedule.size() == @stages.size <= 1 << 32 and every at, stage in @stages {
-    stage.stream.has(@schedule.wanted(Id(at))) or any id in due { id == at }
+    stage.stream.has(@schedule.entry(at).wanted) or any id in due { id == at }
   }
 }
 
@@ -88,13 +88,14 @@ spec fn Pipeline.has_run(self, id: Id, earlier: Pipeline) -> Bool {
     and @schedule.due == earlier.schedule.due
     and @stages.size == earlier.stages.size == @schedule.size() == earlier.schedule.size()
     and id < @stages.size <= 1 << 32
-    and @stages[id].has_run(earlier.schedule.wanted(id), earlier.stages[id])
-    and (@stages[id].stream.is_finished or @schedule.wanted(id) == earlier.schedule.wanted(id))
+    and @stages[id].has_run(earlier.schedule.entry(id).wanted, earlier.stages[id])
+    and (@stages[id].stream.is_finished
+      or @schedule.entry(id).wanted == earlier.schedule.entry(id).wanted)
     and every at in 0..@stages.size {
-      @schedule.needs(Id(at)) == earlier.schedule.needs(Id(at))
+      @schedule.entry(at).needs == earlier.schedule.entry(at).needs
         and (at == id or identical(@stages[at], earlier.stages[at]))
-        and @schedule.wanted(Id(at)) >= earlier.schedule.wanted(Id(at))
-        and (at == id or @schedule.wanted(Id(at)) == earlier.schedule.wanted(Id(at)))
+        and @schedule.entry(at).wanted >= earlier.schedule.entry(at).wanted
+        and (at == id or @schedule.entry(at).wanted == earlier.schedule.entry(at).wanted)
     }
 }
 
@@ -117,7 +118,7 @@ pub spec fn Pipeline.has(self, number: Node, count: Int) -> Bool {
   if count <= lead_size {
     number.known >= count
   } else if number.kind == :staged {
-    number.x < @stages.size and @stream(number.x).has(count)
+    number.x < @stages.size and @stages[number.x].stream.has(count)
   } else {
     number.is_whole()
   }
@@ -297,11 +298,11 @@ spec fn Pipeline.has_added(self, stage: Stage, needs: Needs, earlier: Pipeline) 
     and (if earlier.schedule.is_at_rest() { @schedule.is_at_rest() })
     and if earlier.schedule.size() == earlier.stages.size {
       @schedule.size() == @stages.size
-        and stage.stream.has(@schedule.wanted(Id(earlier.stages.size)))
-        and @schedule.needs(Id(earlier.stages.size)) == needs
+        and stage.stream.has(@schedule.entry(earlier.stages.size).wanted)
+        and @schedule.entry(earlier.stages.size).needs == needs
         and every at in 0..earlier.stages.size {
-          @schedule.wanted(Id(at)) == earlier.schedule.wanted(Id(at))
-            and @schedule.needs(Id(at)) == earlier.schedule.needs(Id(at))
+          @schedule.entry(at).wanted == earlier.schedule.entry(at).wanted
+            and @schedule.entry(at).needs == earlier.schedule.entry(at).needs
         }
     }
 }
@@ -322,7 +323,7 @@ proof fn staging_follows(
   require position < pipeline.stages.size, position < pipeline.schedule.size(), position < 1 << 32
   require pipeline.has_added(
     pipeline.stages[position],
-    pipeline.schedule.needs(Id(position)),
+    pipeline.schedule.entry(position).needs,
     earlier,
   )
   require every other, was in before { other == id or identical(nodes[other], was) }
@@ -354,7 +355,11 @@ proof fn staging_follows(
 
 // The digits that a number has given, wherever they're kept.
 pub spec fn Pipeline.record(self, number: Node) -> Stream {
-  if number.kind == :staged and number.x < @stages.size { @stream(number.x) } else { number.held() }
+  if number.kind == :staged and number.x < @stages.size {
+    @stages[number.x].stream
+  } else {
+    number.held()
+  }
 }
 
 pub proof fn number_continues(
@@ -368,7 +373,7 @@ pub proof fn number_continues(
   claim pipeline.record(nodes[id]).continues(earlier.record(before[id]))
   claim if before[id].kind != :staged and nodes[id].kind == :staged {
     every place in 1..=before[id].size() {
-      pipeline.stream(nodes[id].x).digit(place) == before[id].at(place)
+      pipeline.record(nodes[id]).digit(place) == before[id].at(place)
     }
   }
 

@@ -41,7 +41,7 @@ pub spec fn is_lead(x: Node, y: Node, out: Node) -> Bool {
 
 spec fn Pipeline.stage_is_sound(self, at: Int) -> Bool {
   0 <= at < min(@stages.size, @schedule.size()) and at < 1 << 32 and {
-    needs = @schedule.needs(Id(at))
+    needs = @schedule.entry(at).needs
     needs.x < @stages.size
       and needs.y < @stages.size
       and (at != no_operand or @stages[at].unit is :exact)
@@ -161,7 +161,7 @@ proof fn stays_sound(
     other == at
       or (other < earlier.stages.size
         and identical(stage, earlier.stages[other])
-        and pipeline.schedule.needs(Id(other)) == earlier.schedule.needs(Id(other)))
+        and pipeline.schedule.entry(other).needs == earlier.schedule.entry(other).needs)
   }
 
   require every other, number in nodes {
@@ -179,7 +179,7 @@ proof fn stays_sound(
   unfold pipeline.continues(nodes, earlier, before)
   prove every other in 0..pipeline.stages.size { pipeline.stage_is_sound(other) } by {
     if other != at {
-      needs = earlier.schedule.needs(Id(other))
+      needs = earlier.schedule.entry(other).needs
       prove earlier.stage_is_sound(other)
       stage_stays_sound(
         earlier.stages[other],
@@ -278,7 +278,7 @@ proof fn running_is_sound(
   require runs_soundly(
     pipeline.stages[at],
     earlier.stages[at],
-    earlier.schedule.needs(at),
+    earlier.schedule.entry(at).needs,
     earlier.stages[..at],
   )
   claim pipeline.is_sound(nodes)

@@ -161,8 +161,11 @@ proof fn stage_is_accurate(pipeline: Pipeline, nodes: [Node], id: Int, precision
 
   describes(pipeline, nodes, id)
   describes_stage(pipeline, nodes, nodes[id].x)
-  (stage, needs, formulas) =
-    (pipeline.stages[nodes[id].x], pipeline.schedule.needs(nodes[id].x), pipeline.formulas(nodes))
+  (stage, needs, formulas) = (
+    pipeline.stages[nodes[id].x],
+    pipeline.schedule.entry(nodes[id].x).needs,
+    pipeline.formulas(nodes),
+  )
   (x, y) = (pipeline.stages[needs.x], pipeline.stages[needs.y])
   unfold is_sound_lead(stage.origin, id, nodes)
   unfold stage.is_sound(needs, x, y)

@@ -15,6 +15,9 @@ pub type Skip = Int where 0 <= it <= 1 << 58
 pub type Weight = Int where -256 <= it <= 256
 
 pub inline fn Alignment.new(number: Node, other: Node, sign: Int = 1) -> Alignment {
+  proved require sign == 1 or sign == -1
+  claim never panics
+
   lower_by = max(other.exponent - number.exponent, 0)
   Alignment {
     skip: lower_by / digit_bits,
@@ -41,7 +44,12 @@ pub inline fn Alignment.total(self, number: Node, columns: Int) -> Int {
 }
 
 // Returns how many of the number's digits fall in the first columns.
-pub inline fn Alignment.places(self, columns: Int) -> Int { max(columns - @skip, 0) }
+pub inline fn Alignment.places(self, columns: Int) -> Int {
+  proved require columns >= 0
+  claim never panics
+
+  max(columns - @skip, 0)
+}
 
 pub spec fn Alignment.share(self, number: Node, columns: Int) -> Int {
   if 1 <= columns - @skip <= node.lead_size { number.prefix(columns - @skip) * @weight } else { 0 }
