@@ -154,6 +154,8 @@ pub fn Node.is_whole(self) -> Bool { @end != open or @kind == :constant }
 
 // Sets the scale that goes with the first digit.
 pub inline fn Node.start(edit self, exponent: Int, shift: Int) fails Problem {
+  claim if -max_exponent <= exponent <= max_exponent { succeeds } else { fails :out_of_range }
+
   // The first test is only a cheaper way to pass the second, since its limits fit in an
   // instruction.
   if not (-(1 << 30) <= exponent < 1 << 30) {

@@ -42,8 +42,6 @@ const no_operand: Id = 0
 
 pub fn Pipeline.new() -> Pipeline { Pipeline {} }
 
-pub fn Pipeline.size(self) -> Int { @stages.size }
-
 pub inline fn Pipeline.stream(self, id: Id) -> read Stream { @stages[id].stream }
 
 // Stages a number whose digits are all in `stream`.
@@ -91,6 +89,8 @@ pub fn Pipeline.start_rescaling(edit self, edit nodes: [Node], id: node.Id) fail
 
 // Takes over a started node, after all that it still depends on.
 inline fn Pipeline.stage(edit self, edit nodes: [Node], id: node.Id) {
+  proved require @is_valid(nodes) and id < nodes.size and has_scale(nodes[id])
+
   if nodes[id].kind != :staged { @stage_all(edit nodes, id) }
 }
 
