@@ -90,3 +90,37 @@ test "asking again computes nothing" {
   for part in parts { _ = calculator.prefix(part.number, 30) }
   expect calculator.digits_computed() == before
 }
+
+// Returns the order of two parts of an expression, and how many digits it took in all.
+fn order_and_work(seed: Int, x: Int, y: Int, most: Int) -> (msdf.Order, Int) {
+  var calculator = Calculator()
+  parts = build(edit calculator, seed)
+  order = calculator.compare(parts[x % parts.size].number, parts[y % parts.size].number, most)
+  (order, calculator.digits_computed())
+}
+
+test "a higher limit costs nothing once a lower one is enough" {
+  var rng = random.new(12)
+  for seed in 620..720 {
+    (x, y) = (rng.below(100), rng.below(100))
+    enough =
+      [1, 2, 3, 4, 6, 9].first_where(most => order_and_work(seed, x, y, most).0 != :undecided)
+    if enough is some(most) {
+      expect order_and_work(seed, x, y, 1000) == order_and_work(seed, x, y, most)
+    }
+  }
+}
+
+test "every digit that's computed is one that some number keeps" {
+  var calculator = Calculator(), rng = random.new(each(0..50))
+  var parts = List.filled_by(3, _ => awkward(edit calculator, edit rng, 40).number)
+  var operations = List<Number>()
+  for _ in 0..40 {
+    (x, y) = (parts[rng.below(parts.size)], parts[rng.below(parts.size)])
+    part = if rng.chance(0.5) { calculator.subtract(x, y) } else { calculator.multiply(x, y) }
+    if not parts.has(part) { operations.push(part) }
+    parts.push(part)
+    _ = calculator.prefix(parts[rng.below(parts.size)], rng.between(1, 12))
+    expect calculator.digits_computed() == operations.sum(made => calculator.digits_known(made))
+  }
+}
