@@ -67,13 +67,26 @@ bench/main.stet times long results: 200,000 digits of a product, a quotient or a
 A number's first few digits are much the cheapest. They're worked out within its 48-byte node (node.stet and puller.stet). One that's asked for more gets a stream of digits in the pipeline, as does all that it depends on (pipeline.stet and schedule.stet). Either way, no digit is computed before it's needed.
 
 ## What's proved, and what's tested
-**Proved:**
-- Asking for digits that a number already has computes nothing.
-- No call changes a digit that has been given, or its exponent, and `digit` and `prefix` return those same digits.
+A proof has no real numbers. So a number's *value* here is what the slow calculation in slow.stet gives for its expression. That works in fixed point, and the claims hold at every precision from 2^61 bits up. The step from there to the true value, which those results tend to, is only argued.
+
+**Proved,** for every sequence of calls, on every path that computes a digit. Each is about calls that return or fail, and not about one that panics or never ends.
+- No method of `Calculator` changes a digit that has been given, its exponent or a number's value, and that covers methods that are added later. `digit` and `prefix` return those same digits.
+- Constants are exact, and each operation's result has the value that its name says.
+- Every prefix is within its stated error of the value.
+- An order or a sign that's declared is the values' order, by a margin that no precision closes. So equal numbers are never put in order. Two numbers are only left undecided if they're within 4 units of the last place that the limit allows, in the one with the greater exponent.
+- `least` never leaves out a least number.
+- `compare`, `sign` and `least` never ask for more digits than their limit. `rescale`, `divide` and `sqrt` ask for at most two more.
+- Asking for n digits takes a number to at most n, and each operand at most one digit further than is needed of what uses it. A rescaling's operand also gives the digits that are dropped. Asking for digits that a number already has computes nothing.
+- `divide` and `rescale` only accept a number that isn't 0, and `sqrt` one that isn't negative. `:negative_root` is only given for a negative number, `:near_zero` for one that's within 4 such units of 0, and `:not_finite` for a float that isn't finite. The only other failure is `:out_of_range`.
+
+The claims are in msdf.stet, and the words that they use are defined there and in network.stet, comparison.stet, stream.stet, budget.stet and slow.stet. The reasons are in proofs/ and units/proofs/.
 
 **Only tested:**
-- Prefixes are within their stated errors, declared orders are true, and only close numbers are left undecided or refused. These are checked against interval arithmetic of 10,000 bits, on extreme digits, random expressions and 300 of the example's tables. One result of each kind is checked to 70,000 digits. The error bounds are argued in the comments in units/.
-- The delay is one digit, comparisons stop early and keep to their limits, and a shared number's digits are computed once.
-- Digits, orders, failures and counts of work are exactly those of the plain version in tests/plain/, on random calls and on snooker tables.
+- Calls end, and don't panic.
+- `:out_of_range` is only given for a result that's too large or too small.
+- A comparison stops as soon as the order is certain, `least` drops every number that's clearly not the least, and an exact result stops computing.
+- A shared number's digits are computed once, and `digits_computed` counts them. A rescaled number's first digit is at least 65. `Prefix.to_float` is right.
+- The example's formulas pick the first collision. That's checked on 300 of its tables against interval arithmetic of 10,000 bits, as are prefixes and orders on extreme digits and random expressions. One result of each kind is checked to 70,000 digits.
+- Digits, orders, failures and counts of work are exactly those of the plain version in tests/plain/, on random calls, at each change of path and on snooker tables.
 
-**Checked at run time:** each digit that's returned or put in a stream is in range, and each residual fits in 64 bits. No digit is read from a stream before it's computed. A failure there would be a bug, and panics.
+**Checked at run time:** each digit that's put in a stream is in range, and each residual fits in 64 bits. No digit is read from a stream before it's computed, and a divisor or a radicand has been scaled. The proofs above rely on those checks. A failure there would be a bug, and panics.

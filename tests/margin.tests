@@ -1,6 +1,6 @@
 // The comments in units/ argue that each estimate is within 1/4 of a place, which keeps a computed
-// digit within 193. A slip in one of those bounds would seldom push a digit past 255 or a prefix
-// past its stated error, so this looks for the smaller sign.
+// digit within 193. That a digit in a stream fits isn't proved, and a slip in one of those bounds
+// would seldom push one past 255, so this looks for the smaller sign.
 import random
 import ../msdf { Calculator }
 import ./helpers { awkward }
