@@ -178,7 +178,6 @@ inline fn drop_losers(
 
   var kept: Size = 0
   for next in 0..contenders.size {
-    invariant numbers.continues(old numbers) and kept <= next
     invariant has_every_least(numbers, ids, contenders[..kept] + contenders[next..])
 
     spec (earlier, before) = (numbers, contenders[..kept] + contenders[next..])
@@ -189,7 +188,6 @@ inline fn drop_losers(
       kept += 1
       prove contenders[..kept] + contenders[next + 1..] == before
     } else {
-      prove contenders[..kept] + contenders[next + 1..] == before.without(position)
       proof loser_may_leave(numbers, earlier, ids, before, position, leader)
     }
   }

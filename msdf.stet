@@ -196,10 +196,7 @@ pub inline fn Calculator.rescale(edit self, x: Number, limit: Count) -> Number f
   }
 
   @network.start(x.id)
-  proof {
-    network.has_lead(@network, zero.id)
-    comparison.first_digits_settle(@network, x.id, zero.id)
-  }
+  proof { comparison.first_digits_settle(@network, x.id, zero.id) }
 
   if is_scaled(@network.node(x.id)) { x } else { @drop_leading_zeros(x, limit) }
 }

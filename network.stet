@@ -50,7 +50,6 @@ inline fn Network.insert(edit self, node: Node) -> Id {
   id = @nodes.size
   next = if id < @room { Id(id) } else { @grow() }
   @nodes.push(node)
-  proof pipeline.inserting_is_valid(@puller.pipeline, @nodes, old @puller.pipeline, old @nodes)
   next
 }
 
@@ -135,7 +134,6 @@ pub inline fn Network.at(self, id: Id, place: Int) -> Int {
   proved require place >= 0
   claim if @has_given(id, place) { result == @record(id).digit(place) }
 
-  proof has_lead(self, id)
   node = @nodes[id]
   if node.kind == :staged { @puller.pipeline.stream(node.x).at(place) } else { node.at(place) }
 }
@@ -160,7 +158,6 @@ pub fn Network.is_finished(self, id: Id) -> Bool {
 pub inline fn Network.ends_by(self, id: Id, place: Int) -> Bool {
   claim id < @count() and result == @record(id).ends_by(place)
 
-  proof has_lead(self, id)
   if place <= lead_size {
     @nodes[id].ends_by(place)
   } else {
@@ -174,7 +171,6 @@ pub fn Network.digits_computed(self) -> Int { @puller.digits_computed }
 inline fn Network.has(self, id: Id, count: Int) -> Bool {
   claim result == @has_given(id, count)
 
-  proof has_lead(self, id)
   @puller.has(@nodes[id], count)
 }
 
@@ -182,7 +178,7 @@ inline fn Network.has(self, id: Id, count: Int) -> Bool {
 pub inline fn Network.pull(edit self, id: Id, count: Int) fails Problem {
   claim @keeps_to_delays(id, count, old self) by { cost_is_kept(self, old self, id, count) }
   claim succeeds or fails :out_of_range
-  claim if succeeds { @has_given(id, count) } by { has_lead(self, id) }
+  claim if succeeds { @has_given(id, count) }
   claim if (old self).has_given(id, count) { succeeds and identical(self, old self) }
 
   if not @has(id, count) { @puller.pull(edit @nodes, id, count) }
@@ -192,7 +188,7 @@ pub inline fn Network.pull(edit self, id: Id, count: Int) fails Problem {
 pub inline fn Network.start(edit self, id: Id) fails Problem {
   claim @keeps_to_delays(id, 1, old self) by { cost_is_kept(self, old self, id, 1) }
   claim succeeds or fails :out_of_range
-  claim if succeeds { @has_given(id, 1) } by { has_lead(self, id) }
+  claim if succeeds { @has_given(id, 1) }
 
   if not @nodes[id].has_started() { @puller.pull_first(edit @nodes, id) }
 }

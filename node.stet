@@ -309,7 +309,6 @@ pub inline fn Node.stream(self) -> Stream {
   if size >= 5 { digits[4] = to_digit(@at(5)) }
   if size >= 6 { digits[5] = to_digit(@at(6)) }
   if size >= 7 { digits[6] = to_digit(@at(7)) }
-  prove every at in 0..7 { at >= size or digits[at] == @at(at + 1) }
   digits.truncate(size)
   Stream.of(digits, @is_whole())
 }

@@ -240,6 +240,7 @@ simd fn Puller.pull_far(edit self, edit nodes: [Node], id: Id, count: Int) fails
   @waiting.clear()  // A pull that failed leaves its demands behind.
   var demand = Demand { id, count }
   loop {
+    // Meeting each demand leaves the network valid, and the first is the one that was asked for.
     invariant @pipeline.follows(nodes, old @pipeline, old nodes)
     invariant (@waiting.first() else demand) == Demand { id, count }
     invariant demand.count >= 1 and every later in @waiting { later.count >= 1 }

@@ -140,10 +140,8 @@ inline fn Schedule.ask(edit self, id: Id, count: Int, current: Int, edit members
   @entries[id].wanted = count
   (group, bit) = (Int(id) / group_size, u64(1) << (Int(id) % group_size))
   if group == current {
-    proof sets_one_bit(members, Int(id) % group_size)
     members |= bit
   } else {
-    proof if group < @pending.size { sets_one_bit(@pending[group], Int(id) % group_size) }
     if @pending[group] == 0 { @pending_groups.push(group, is_later) }
     @pending[group] |= bit
   }
@@ -186,13 +184,6 @@ spec fn has_bit(members: u64, bit: Int) -> Bool {
   claim if result { members != 0 }
 
   (members >> bit) & 1 == 1
-}
-
-proof fn sets_one_bit(members: u64, bit: Int) {
-  require 0 <= bit < group_size
-  claim every other in 0..64 {
-    has_bit(members | (u64(1) << bit), other) == (other == bit or has_bit(members, other))
-  }
 }
 
 proof fn clears_one_bit(members: u64, bit: Int) {

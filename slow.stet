@@ -91,8 +91,6 @@ spec fn whole_root(n: Int) -> Int {
 pub proof fn powers_multiply(a: Int, b: Int) {
   require a >= 0, b >= 0
   claim two_to(a + b) == two_to(a) * two_to(b)
-
-  shift_of_sum(a, b)
 }
 
 // Later formulas make no difference to a value.

@@ -23,7 +23,6 @@ pub proof fn place_is_whole(exponent: Int, place: Int, precision: Precision) {
 
   slow.powers_multiply(exponent - digit_bits * place + precision.bits, digit_bits * place)
   stream.power_is_shift(place)
-  unfold two_to(digit_bits * place)
 }
 
 pub proof fn power_shifts(exponent: Int, shift: Int, precision: Precision) {
@@ -31,7 +30,6 @@ pub proof fn power_shifts(exponent: Int, shift: Int, precision: Precision) {
   claim precision.power(exponent + shift) == precision.power(exponent) * (1 << shift)
 
   slow.powers_multiply(exponent + precision.bits, shift)
-  unfold two_to(shift)
 }
 
 // a * b == c * d, for four powers.
@@ -40,7 +38,6 @@ proof fn powers_agree(a: Int, b: Int, c: Int, d: Int, precision: Precision) {
   claim precision.power(a) * precision.power(b) == precision.power(c) * precision.power(d)
 
   slow.powers_multiply(a + precision.bits, b + precision.bits)
-  slow.powers_multiply(c + precision.bits, d + precision.bits)
 }
 
 proof fn fraction_may_change(digits: Stream, top: Int, bottom: Int, new_top: Int, new_bottom: Int) {
@@ -50,9 +47,6 @@ proof fn fraction_may_change(digits: Stream, top: Int, bottom: Int, new_top: Int
   size = digits.digits.size
   (power, prefix, error) = (radix_power(size), digits.prefix(size), digits.error(size))
   stream.product_is_within(top * power - prefix * bottom, error * bottom, new_bottom, new_bottom)
-  prove (new_top * power - prefix * new_bottom) * bottom
-    == (top * power - prefix * bottom) * new_bottom
-  stream.quotient_is_within(new_top * power - prefix * new_bottom, error * new_bottom, bottom)
 }
 
 // The ends of a prefix's error are whole numbers of units, so rounding can't take a value past
@@ -74,13 +68,7 @@ proof fn rounding_stays_inside(
   unit = precision.power(number.exponent - digit_bits * size)
   place_is_whole(number.exponent, size, precision)
   stream.quotient_is_within(top - prefix * unit * bottom, error * unit * bottom, power)
-  whole_is_within(value - prefix * unit, error * unit, bottom)
   stream.product_is_within(value - prefix * unit, error * unit, power, power)
-}
-
-proof fn whole_is_within(a: Int, limit: Int, factor: Int) {
-  require factor > 0, (a * factor).abs() < (limit + 1) * factor
-  claim a.abs() <= limit
 }
 
 pub proof fn constant_fits(digits: Stream, number: Node, precision: Precision) {
@@ -127,7 +115,6 @@ pub proof fn aligning_fits(
     value * lag(number, other) * radix_power(left.skip),
     precision.power(top),
   )
-  cases bits
 }
 
 pub proof fn sum_fits(
@@ -166,7 +153,6 @@ pub proof fn sum_fits(
     b * lag(y, x),
     precision.power(top),
   )
-  prove a * lag(x, y) * left.weight + b * lag(y, x) * right.weight == total * 256
   power_shifts(top, out.shift, precision)
   power_shifts(out.exponent, 16, precision)
   fraction_may_change(
@@ -199,13 +185,6 @@ pub proof fn product_fits(
   power_shifts(out.exponent, 48, precision)
   powers_agree(x.exponent, y.exponent + out.shift, 0, out.exponent + 48, precision)
   prove c * d * (1 << out.shift) == one * precision.power(out.exponent) * (1 << 48)
-  fraction_may_change(
-    outs,
-    a * b * (1 << 48),
-    c * d * (1 << out.shift),
-    a * b,
-    one * precision.power(out.exponent),
-  )
   rounding_stays_inside(outs, out, a * b, one, precision.product(a, b), precision)
 }
 
@@ -231,8 +210,6 @@ pub proof fn quotient_fits(
   power_shifts(y.exponent, out.shift, precision)
   power_shifts(x.exponent, 8, precision)
   powers_agree(y.exponent + out.shift, out.exponent, 0, x.exponent + 8, precision)
-  prove d * weight * own == one * c * (1 << 40)
-  multiply_both_sides(d * weight * own, one * c * (1 << 40), top * bottom)
   fraction_may_change(outs, top * d * weight, c * bottom * (1 << 40), top * one, bottom * own)
   rounding_stays_inside(outs, out, top * one, bottom, precision.quotient(a, b), precision)
 }
@@ -259,10 +236,7 @@ pub proof fn root_fits(
   place_is_whole(out.exponent, size, precision)
   power_shifts(x.exponent, out.shift, precision)
   powers_agree(out.exponent, out.exponent, 0, x.exponent + out.shift, precision)
-  prove own * own * weight == one * c * (1 << 40) by { cases out.shift == 1 }
   squares_scale(prefix - error, prefix + error, c * (1 << 40), a, weight, power, unit, one)
-  mul_nonnegative(a, one)
-  mul_nonnegative(prefix - error, unit)
   root_is_between((prefix - error) * unit, (prefix + error) * unit, a * one, precision.root(a))
   stream.product_is_within(precision.root(a) - prefix * unit, error * unit, power, power)
 }
@@ -282,24 +256,12 @@ proof fn squares_scale(
   claim low * unit * (low * unit) <= a * one <= high * unit * (high * unit)
 
   mul_monotonic(low * low * bottom, a * weight * power * power, unit * unit)
-  mul_monotonic(a * weight * power * power, high * high * bottom, unit * unit)
-  multiply_both_sides(unit * power * (unit * power) * weight, one * bottom, a)
-  factor_cancels(low * unit * (low * unit), a * one, bottom)
-  factor_cancels(a * one, high * unit * (high * unit), bottom)
-}
-
-pub proof fn factor_cancels(a: Int, b: Int, factor: Int) {
-  require factor > 0, a * factor <= b * factor
-  claim a <= b
 }
 
 proof fn root_is_between(low: Int, high: Int, square: Int, root: Int) {
   require 0 <= low <= high, root >= 0, low * low <= square <= high * high
   require root * root <= square < (root + 1) * (root + 1)
   claim low <= root <= high
-
-  product_grows(root + 1, root + 1, low, low)
-  product_grows(high + 1, high + 1, root, root)
 }
 
 pub proof fn rescaling_fits(

@@ -61,7 +61,6 @@ proof fn columns_stay(
 
   network.keeps(numbers, earlier, x)
   network.keeps(numbers, earlier, y)
-  stream.prefix_stays(numbers.record(x), earlier.record(x), columns - left.skip)
   stream.prefix_stays(numbers.record(y), earlier.record(y), columns - right.skip)
 }
 
@@ -141,7 +140,6 @@ proof fn share_is_near(numbers: Network, x: Id, other: Id, columns: Int, precisi
   network.is_accurate(numbers, x, digits.digits.size, precision)
   accuracy.aligning_fits(digits, numbers.node(x), numbers.node(other), value, precision)
   adder.share_is_near(digits, left, columns, value * lag, one)
-  multiply_both_sides(lag * left.weight, 256, value * radix_power(columns))
 }
 
 proof fn gap_settles(
@@ -164,13 +162,8 @@ proof fn gap_settles(
   (unit, power) = (precision.power(exponent), radix_power(columns + 1))
   accuracy.place_is_whole(top, columns + 1, precision)
   accuracy.power_shifts(-slow.least_bits, exponent + slow.least_bits, precision)
-  prove precision.power(-slow.least_bits) <= unit and power == radix_power(columns) * 256
-  stream.quotient_is_within(x - y - gap * unit, error * unit, power)
   if gap > error { mul_monotonic(error + 1, gap, unit) }
-  if gap < -error { mul_monotonic(gap, -error - 1, unit) }
   if gap.abs() <= error {
-    stream.product_is_within(gap, 512, unit, unit)
-    mul_monotonic(error, 512, unit)
     mul_monotonic((x - y).abs(), 1024 * unit, radix_power(columns))
   }
 }
@@ -187,7 +180,6 @@ pub proof fn first_digits_settle(numbers: Network, x: Id, y: Id) {
   claim if gap < -error { numbers.is_less(x, y) }
 
   network.has_lead(numbers, x)
-  network.has_lead(numbers, y)
   node.lead_has_prefixes(numbers.node(x), numbers.record(x))
   node.lead_has_prefixes(numbers.node(y), numbers.record(y))
   columns_settle(numbers, x, y, left, right, 1, 1)

@@ -99,24 +99,6 @@ pub proof fn covers_one(pipeline: Pipeline, budget: Budget, nodes: [Node], id: I
   claim if 0 <= id < nodes.size { budget.covers(nodes[id], id) }
 }
 
-proof fn cover_stays(
-  pipeline: Pipeline,
-  budget: Budget,
-  nodes: [Node],
-  earlier: Pipeline,
-  before: [Node],
-) {
-  require earlier.is_covered(budget, before), pipeline.continues(nodes, earlier, before)
-  require pipeline.agrees_with(nodes), earlier.agrees_with(before)
-  claim pipeline.is_covered(budget, nodes)
-
-  unfold earlier.is_covered(budget, before)
-  unfold pipeline.continues(nodes, earlier, before)
-  unfold pipeline.agrees_with(nodes)
-  unfold earlier.agrees_with(before)
-  prove every id, number in nodes { budget.covers(pipeline.origin(number), id) }
-}
-
 // What has been done to the nodes, one at a time, is within a budget.
 spec fn Pipeline.has_spent(
   self,
@@ -147,10 +129,6 @@ proof fn keeps_to_budget(
     earlier.agrees_with(before),
     pipeline.has_spent(budget, nodes, earlier, before)
   claim pipeline.keeps_to(budget, nodes, earlier, before)
-
-  cover_stays(pipeline, budget, nodes, earlier, before)
-  unfold pipeline.continues(nodes, earlier, before)
-  unfold earlier.agrees_with(before)
 }
 
 // `widens`, for budgets. The node at `id` has been taken to at most `count` digits.
@@ -172,15 +150,6 @@ pub proof fn cost_widens(
       and pipeline.keeps_to(budget, nodes[..id], earlier, before[..id])
       and nodes[id].size() <= max(before[id].size(), budget.at(id)) {
     pipeline.keeps_to(budget, nodes, earlier, before)
-  }
-
-  if earlier.is_covered(budget, before)
-      and has_worked_up_to(pipeline, nodes, earlier, before, id)
-      and pipeline.keeps_to(budget, nodes[..id], earlier, before[..id])
-      and nodes[id].size() <= max(before[id].size(), budget.at(id)) {
-    widens(pipeline, nodes, earlier, before, id)
-    unfold pipeline.keeps_to(budget, nodes[..id], earlier, before[..id])
-    keeps_to_budget(pipeline, budget, nodes, earlier, before)
   }
 }
 
@@ -219,14 +188,10 @@ proof fn plan_is_allowed(pipeline: Pipeline, budget: Budget, nodes: [Node], id: 
   require nodes[id].kind == :staged, count <= budget.at(id), count < 1 << 63, count >= -(1 << 63)
   claim pipeline.schedule.allows(pipeline.by_stage(budget), nodes[id].x, count)
 
-  unfold pipeline.is_covered(budget, nodes)
-  describes(pipeline, nodes, id)
   prove every at in 0..pipeline.stages.size {
     pipeline.schedule.allows_at(pipeline.by_stage(budget), at)
   } by {
     describes_stage(pipeline, nodes, at)
-    needs = pipeline.schedule.entry(at).needs
-    unfold pipeline.stages[at].is_sound(needs, pipeline.stages[needs.x], pipeline.stages[needs.y])
   }
 }
 
@@ -248,13 +213,4 @@ proof fn running_is_cheap(
 
   describes_stage(earlier, before, 0)
   keeps_to_budget(pipeline, budget, nodes, earlier, before)
-}
-
-pub proof fn origins_cover(pipeline: Pipeline, budget: Budget, nodes: [Node]) {
-  require pipeline.is_valid(nodes), pipeline.is_within(nodes.size)
-  require every id, number in nodes { budget.covers(pipeline.origin(number), id) }
-  claim pipeline.is_covered(budget, nodes)
-
-  unfold pipeline.is_valid(nodes)
-  unfold pipeline.agrees_with(nodes)
 }

@@ -24,7 +24,6 @@ proof fn pulling_continues(network: Network, earlier: Network) {
   prove every id in 0..earlier.count() { network.number_continues(earlier, id) } by {
     pipeline.number_continues(now, network.nodes, then, earlier.nodes, id)
     pipeline.formula_stays(now, network.nodes, then, earlier.nodes, id)
-    pipeline.record_has_lead(then, earlier.nodes, id)
   }
 }
 
@@ -52,10 +51,6 @@ pub proof fn has_lead(network: Network, id: Int) {
     network.nodes[id].matches(network.record(id))
       and network.nodes[id].has_started() == network.has_given(id, 1)
   }
-
-  if 0 <= id < network.count() {
-    pipeline.record_has_lead(network.puller.pipeline, network.nodes, id)
-  }
 }
 
 // Rule 2: every prefix that a number has is within its error of the slow calculation.
@@ -64,7 +59,6 @@ pub proof fn is_accurate(network: Network, id: Int, count: Int, precision: Preci
   claim network.record(id)
     .is_near(count, network.value(id, precision), precision.power(network.exponent(id)))
 
-  has_lead(network, id)
   pipeline.number_is_accurate(network.puller.pipeline, network.nodes, id, precision)
   stream.every_prefix_is_near(
     network.record(id),
@@ -110,7 +104,6 @@ pub proof fn zeros_are_zero(network: Network, id: Int, precision: Precision) {
 
   claim if is_zero { network.value(id, precision) == 0 }
 
-  has_lead(network, id)
   if is_zero {
     size = network.record(id).digits.size
     is_accurate(network, id, size, precision)
@@ -151,8 +144,6 @@ proof fn binary_has_value(network: Network, id: Int, whole: Int, power: Int, pre
   require 0 <= id < network.count(), network.nodes[id].is_binary(whole, power)
   claim network.value(id, precision) == whole * precision.power(power)
 
-  has_lead(network, id)
-  pipeline.describes(network.puller.pipeline, network.nodes, id)
   node.lead_has_prefixes(network.nodes[id], network.record(id))
   constant_has_value(network, id, 7, whole, 56 - (network.exponent(id) - power), precision)
 }
@@ -162,7 +153,6 @@ pub proof fn zero_is_zero(network: Network, precision: Precision) {
   claim network.value(zero, precision) == 0
 
   has_lead(network, zero)
-  zeros_are_zero(network, zero, precision)
 }
 
 pub proof fn order_stays(network: Network, earlier: Network, x: Int, y: Int) {
@@ -183,7 +173,5 @@ proof fn cost_is_kept(network: Network, earlier: Network, id: Int, count: Int) {
 
   prove every budget: Budget {
     if earlier.is_covered(budget) { then.is_covered(budget, earlier.nodes) }
-  } by {
-    pipeline.origins_cover(then, budget, earlier.nodes)
   }
 }

@@ -212,14 +212,6 @@ pub proof fn narrows(pipeline: Pipeline, nodes: [Node], id: Int) {
   about pipeline.is_valid(nodes[..id])
   claim if 0 <= id <= nodes.size { pipeline.is_valid(nodes[..id]) }
   claim if 0 <= id < nodes.size { is_sound_lead(pipeline.origin(nodes[id]), id, nodes[..id]) }
-
-  if 0 <= id <= nodes.size {
-    prove every other in 0..min(id + 1, nodes.size) {
-      is_sound_lead(pipeline.origin(nodes[other]), other, nodes[..id])
-    } by {
-      lead_stays_sound(pipeline.origin(nodes[other]), other, nodes[..id], nodes)
-    }
-  }
 }
 
 pub spec fn has_worked_up_to(
@@ -343,13 +335,9 @@ proof fn staging_follows(
     and pipeline.continues(nodes, earlier, before)
 
   unfold earlier.agrees_with(before)
-  prove pipeline.continues(nodes, earlier, before)
   stays_sound(pipeline, nodes, earlier, before, id, position)
-  prove pipeline.agrees_with(nodes)
   prove every budget: Budget {
     if earlier.is_covered(budget, before) { pipeline.keeps_to(budget, nodes, earlier, before) }
-  } by {
-    keeps_to_budget(pipeline, budget, nodes, earlier, before)
   }
 }
 

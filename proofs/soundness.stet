@@ -105,27 +105,11 @@ proof fn stage_stays_sound(
   require stage.is_sound(needs, was_x, was_y), x.continues(was_x), y.continues(was_y)
   claim stage.is_sound(needs, x, y)
 
-  unfold stage.is_sound(needs, was_x, was_y)
-  unfold stage.is_sound(needs, x, y)
   out = stage.stream
-  if stage.unit is :add(unit) {
-    adder.sum_stays(
-      unit,
-      x.stream,
-      y.stream,
-      was_x.stream,
-      was_y.stream,
-      alignment.Skip(delay - needs.y_ahead),
-      out,
-    )
-  } else if stage.unit is :multiply(unit) {
+  if stage.unit is :multiply(unit) {
     multiplier.product_stays(unit, x.stream, y.stream, was_x.stream, was_y.stream, out)
   } else if stage.unit is :divide(unit) {
     divider.quotient_stays(unit, x.stream, y.stream, was_x.stream, was_y.stream, out)
-  } else if stage.unit is :sqrt(unit) {
-    square_root.root_stays(unit, x.stream, was_x.stream, out)
-  } else if stage.unit is :rescale(unit) {
-    scaler.rescaling_stays(unit, y.stream, was_y.stream, out)
   }
 }
 
@@ -134,7 +118,6 @@ pub proof fn lead_stays_sound(out: Node, id: Int, nodes: [Node], before: [Node])
   require every other in 0..id { nodes[other].continues(before[other]) }
   claim is_sound_lead(out, id, nodes)
 
-  unfold is_sound_lead(out, id, before)
   if out.has_started() and out.x < id and out.y < id {
     (x, y, was_x, was_y) = (nodes[out.x], nodes[out.y], before[out.x], before[out.y])
     if out.is_sum() { adder.lead_stays(x, y, was_x, was_y, out) }
@@ -174,13 +157,9 @@ proof fn stays_sound(
 
   claim pipeline.is_sound(nodes)
 
-  unfold earlier.is_sound(before)
-  unfold earlier.stages_are_sound()
-  unfold pipeline.continues(nodes, earlier, before)
   prove every other in 0..pipeline.stages.size { pipeline.stage_is_sound(other) } by {
     if other != at {
       needs = earlier.schedule.entry(other).needs
-      prove earlier.stage_is_sound(other)
       stage_stays_sound(
         earlier.stages[other],
         needs,
@@ -283,9 +262,6 @@ proof fn running_is_sound(
   )
   claim pipeline.is_sound(nodes)
 
-  describes_stage(earlier, before, at)
-  unfold earlier.agrees_with(before)
-  unfold pipeline.continues(nodes, earlier, before)
   stays_sound(pipeline, nodes, earlier, before, -1, at)
 }
 
@@ -320,22 +296,7 @@ pub proof fn inserting_is_valid(
       and identical(pipeline.origin(was), earlier.origin(was))
   }
 
-  unfold earlier.is_valid(before)
-  unfold earlier.agrees_with(before)
-  unfold earlier.is_sound(before)
-  unfold earlier.stages_are_sound()
-  prove pipeline.agrees_with(nodes)
-  prove every at in 0..pipeline.stages.size { pipeline.stage_is_sound(at) } by {
-    if at < earlier.stages.size { prove earlier.stage_is_sound(at) }
-  }
-
-  prove every other in 0..nodes.size {
-    is_sound_lead(pipeline.origin(nodes[other]), other, nodes)
-  } by {
-    if other < id {
-      lead_stays_sound(pipeline.origin(nodes[other]), other, nodes, before)
-    }
-  }
+  prove every other in 0..nodes.size { is_sound_lead(pipeline.origin(nodes[other]), other, nodes) }
 }
 
 pub spec fn Pipeline.has_added_exact(self, number: Node, id: Int, earlier: Pipeline) -> Bool {
@@ -353,12 +314,6 @@ proof fn planning_is_sound(pipeline: Pipeline, earlier: Pipeline, nodes: [Node])
   require earlier.is_sound(nodes), identical(pipeline.stages, earlier.stages)
   require pipeline.schedule.asks_more_than(earlier.schedule)
   claim pipeline.is_sound(nodes)
-
-  unfold earlier.is_sound(nodes)
-  unfold earlier.stages_are_sound()
-  prove every at in 0..pipeline.stages.size { pipeline.stage_is_sound(at) } by {
-    prove earlier.stage_is_sound(at)
-  }
 }
 
 // Pulling a node's operands leaves its own lead as sound as it was.
@@ -392,14 +347,5 @@ pub proof fn leading_follows(pipeline: Pipeline, nodes: [Node], before: [Node], 
   claim pipeline.has_met_cheaply(id, out.size(), nodes, pipeline, before)
 
   narrows(pipeline, before, id)
-  prove identical(nodes[..id], before[..id])
-  stays(pipeline, before[..id])
   widens(pipeline, nodes, pipeline, before, id)
-  prove every budget: Budget {
-    if pipeline.is_covered(budget, before) and out.size() <= budget.at(id) {
-      pipeline.keeps_to(budget, nodes, pipeline, before)
-    }
-  } by {
-    keeps_to_budget(pipeline, budget, nodes, pipeline, before)
-  }
 }

@@ -17,10 +17,7 @@ pub proof fn power_is_shift(count: Int) {
   require count >= 0
   claim radix_power(count) == 1 << (digit_bits * count)
 
-  if count > 0 {
-    power_is_shift(count - 1)
-    shift_of_sum(digit_bits * (count - 1), digit_bits)
-  }
+  if count > 0 { power_is_shift(count - 1) }
 }
 
 pub proof fn prefix_stays(later: Stream, earlier: Stream, count: Int) {
@@ -50,8 +47,6 @@ pub proof fn zeros_pad(stream: Stream, short: Int, long: Int) {
 
 pub proof fn prefix_is_small(stream: Stream, count: Int) {
   claim stream.prefix(count).abs() < radix_power(count)
-
-  if count >= 0 { prefixes_nest(stream, 0, count) }
 }
 
 // If a stream encloses a mantissa, every prefix that it has is within its error of that.
@@ -62,10 +57,7 @@ pub proof fn every_prefix_is_near(stream: Stream, count: Int, top: Int, bottom: 
 
   if count < stream.digits.size {
     every_prefix_is_near(stream, count + 1, top, bottom)
-    if count >= 0 {
-      mul_monotonic(stream.digit(count + 1), 255, bottom)
-      mul_monotonic(-255, stream.digit(count + 1), bottom)
-    }
+    if count >= 0 { mul_monotonic(stream.digit(count + 1), 255, bottom) }
   } else if count > stream.digits.size {
     every_prefix_is_near(stream, count - 1, top, bottom)
   }
@@ -88,12 +80,6 @@ pub proof fn scaled_is_large(stream: Stream, top: Int, bottom: Int) {
   claim 4 * top.abs() >= bottom and (top > 0) == (stream.digit(1) > 0)
 
   every_prefix_is_near(stream, 1, top, bottom)
-  prove stream.prefix(1) == stream.digit(1) and radix_power(1) == radix
-  if stream.digit(1) > 0 {
-    mul_monotonic(65, stream.digit(1), bottom)
-  } else {
-    mul_monotonic(stream.digit(1), -65, bottom)
-  }
 }
 
 pub proof fn same_digits(a: Stream, b: Stream, count: Int) {
@@ -114,12 +100,8 @@ pub proof fn sign_comes_out(stream: Stream, earlier: Stream, limit: Int, count: 
     }
   } by {
     if count >= limit + 2 and earlier.shows_sign_at(place) {
-      power = radix_power(count - place)
       prefix_stays(stream, earlier, place)
-      powers_multiply(2, count - place - 2)
       prefixes_nest(stream, place, count)
-      if earlier.error(place) == 0 { zeros_pad(stream, place, count) }
-      mul_monotonic(earlier.error(place) + 1, stream.prefix(place).abs(), power)
     }
   }
 }

@@ -39,8 +39,6 @@ pub proof fn record_has_lead(pipeline: Pipeline, nodes: [Node], id: Int) {
 
   claim nodes[id].matches(digits) and nodes[id].has_started() == digits.reaches(1)
   claim nodes[id].exponent == pipeline.origin(nodes[id]).exponent
-
-  describes(pipeline, nodes, id)
 }
 
 pub proof fn formula_stays(
@@ -54,12 +52,7 @@ pub proof fn formula_stays(
   claim pipeline.formula(nodes[id]) == earlier.formula(before[id])
 
   number_continues(pipeline, nodes, earlier, before, id)
-  keeps(pipeline, nodes, earlier, before, id)
-  if earlier.formula(before[id]) is :constant(_, _) {
-    (digits, was) = (pipeline.record(nodes[id]), earlier.record(before[id]))
-    constant_is_finished(earlier, before, id)
-    stream.prefix_stays(digits, was, was.digits.size)
-  }
+  if earlier.formula(before[id]) is :constant(_, _) { constant_is_finished(earlier, before, id) }
 }
 
 pub proof fn constant_is_finished(pipeline: Pipeline, nodes: [Node], id: Int) {
@@ -67,9 +60,6 @@ pub proof fn constant_is_finished(pipeline: Pipeline, nodes: [Node], id: Int) {
     0 <= id < nodes.size,
     pipeline.formula(nodes[id]) is :constant(_, _)
   claim pipeline.record(nodes[id]).is_finished and nodes[id].has_started()
-
-  describes(pipeline, nodes, id)
-  if nodes[id].kind == :staged { describes_stage(pipeline, nodes, nodes[id].x) }
 }
 
 spec fn Pipeline.is_accurate(self, nodes: [Node], id: Int, precision: Precision) -> Bool {
@@ -124,11 +114,9 @@ proof fn lead_is_accurate(pipeline: Pipeline, nodes: [Node], id: Int, precision:
 
   (out, outs, formulas) =
     (pipeline.origin(nodes[id]), pipeline.record(nodes[id]), pipeline.formulas(nodes))
-  describes(pipeline, nodes, id)
   record_has_lead(pipeline, nodes, id)
   if nodes[id].kind == :staged { describes_stage(pipeline, nodes, nodes[id].x) }
   prove out.matches(outs) and out.has_started()
-  unfold is_sound_lead(out, id, nodes)
   prove out.x < id and out.y < id and is_lead(nodes[out.x], nodes[out.y], out)
   (x, y) = (nodes[out.x], nodes[out.y])
   record_has_lead(pipeline, nodes, out.x)
@@ -136,7 +124,6 @@ proof fn lead_is_accurate(pipeline: Pipeline, nodes: [Node], id: Int, precision:
   prove x.has_started() and y.has_started()
   (xs, ys) = (pipeline.record(x), pipeline.record(y))
   (a, b) = (slow.value(formulas, out.x, precision), slow.value(formulas, out.y, precision))
-  prove fits(xs, x, a, precision) and fits(ys, y, b, precision)
   if out.is_sum() {
     adder.lead_is_sum(x, y, out, xs, ys, outs)
     accuracy.sum_fits(outs, out, xs, x, ys, y, a, b, precision)
@@ -167,7 +154,6 @@ proof fn stage_is_accurate(pipeline: Pipeline, nodes: [Node], id: Int, precision
     pipeline.formulas(nodes),
   )
   (x, y) = (pipeline.stages[needs.x], pipeline.stages[needs.y])
-  unfold is_sound_lead(stage.origin, id, nodes)
   unfold stage.is_sound(needs, x, y)
   operand_is_accurate(pipeline, nodes, id, needs.x, precision)
   operand_is_accurate(pipeline, nodes, id, needs.y, precision)
@@ -190,10 +176,8 @@ proof fn stage_is_accurate(pipeline: Pipeline, nodes: [Node], id: Int, precision
       accuracy.sum_fits(outs, out, y.stream, y.origin, x.stream, x.origin, b, a, precision)
     }
   } else if stage.unit is :multiply(_) {
-    operands_have_started(pipeline, nodes, id)
     accuracy.product_fits(outs, out, x.stream, x.origin, y.stream, y.origin, a, b, precision)
   } else if stage.unit is :divide(_) {
-    operands_have_started(pipeline, nodes, id)
     accuracy.quotient_fits(outs, out, x.stream, x.origin, y.stream, y.origin, a, b, precision)
   } else if stage.unit is :sqrt(unit) {
     accuracy.root_fits(outs, out, x.stream, x.origin, unit.x_weight, a, precision)
@@ -212,9 +196,6 @@ proof fn operands_have_started(pipeline: Pipeline, nodes: [Node], id: Int) {
     out.kind != :staged
 
   claim out.x < id and out.y < id and nodes[out.x].has_started() and nodes[out.y].has_started()
-
-  describes(pipeline, nodes, id)
-  unfold is_sound_lead(out, id, nodes)
 }
 
 proof fn operand_is_accurate(
@@ -240,6 +221,4 @@ proof fn operand_is_accurate(
   }
 
   unfold pipeline.is_valid(nodes)
-  unfold pipeline.agrees_with(nodes)
-  if stage.node < id { record_has_lead(pipeline, nodes, stage.node) }
 }

@@ -33,11 +33,6 @@ pub inline fn lead<count>(x: Node, y: Node, edit out: Node) -> Int fails Problem
     return any_lead<count>(x, y, edit out)
   }
 
-  prove Alignment.near(x_lower) == Alignment(x, y)
-  prove if out.is_sum() {
-    Alignment.near(y_lower, sign(out)) == Alignment(y, x, sign(out))
-  }
-
   extend(x, Alignment.near(x_lower), y, Alignment.near(y_lower, sign(out)), edit out, count)
 }
 

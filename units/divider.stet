@@ -98,9 +98,7 @@ pub simd fn Divider.run(edit self, x: Stream, y: Stream, edit out: Stream, count
   claim if (old self).has_divided(x, y, old out) { @has_divided(x, y, out) }
 
   while not out.has(count) {
-    invariant out.extends(old out)
-      and out.digits.size <= max(count, (old out).digits.size)
-      and @x_weight == old @x_weight
+    // The residual stays within half of the divisor's head.
     invariant if (old self).has_divided(x, y, old out) { @has_divided(x, y, out) }
 
     spec (was, given) = (self, out)

@@ -123,7 +123,6 @@ pub inline fn Multiplier.run_steadily(
   } else if y.ends_by(short_size) and not x.is_finished {
     proof products.due_commutes(x, y, out.digits.size + 1)
     run_short(y, @y_head, x.digits, edit @residual, edit out, count)
-    proof products.due_commutes(x, y, out.digits.size + 1)
   } else {
     return false
   }

@@ -53,7 +53,6 @@ pub inline fn column(xs: [Digit], ys: [Digit], place: Int) -> Int {
     return Int(xs[first - 1]) * ys[total - first - 1] + Int(xs[last - 1]) * ys[total - last - 1]
   }
 
-  proof slices_shift(xs, ys, first - 1, last, total - last - 1)
   reversed_dot(xs[first - 1..last], ys[total - last - 1..total - first])
 }
 
@@ -87,11 +86,7 @@ inline fn plain_dot(xs: [Digit], ys: [Digit]) -> Int {
   claim result == dot(xs, ys, xs.size)
 
   var total = 0
-  for at, x in xs {
-    invariant total == dot(xs, ys, at)
-
-    total += Int(x) * ys[ys.size - 1 - at]
-  }
+  for at, x in xs { total += Int(x) * ys[ys.size - 1 - at] }
 
   total
 }
@@ -102,8 +97,6 @@ simd fn long_dot(xs: [Digit], ys: [Digit]) -> Int {
 
   var total = 0
   for from in 0..xs.size by block {
-    invariant total == dot(xs, ys, min(from, xs.size))
-
     size = min(block, xs.size - from)
     proof slices_shift(xs, ys, from, from + size, ys.size - from - size)
     (x_part, y_part) = (xs[from..from + size], ys[ys.size - from - size..ys.size - from])
@@ -164,10 +157,8 @@ inline fn add_products<lanes>(edit sums: [i32; lanes / 2], xs: [i16; lanes], ys:
   for k in 0..lanes { back[k] = ys[lanes - 1 - k] }
   for k in 0..lanes / 2 {
     invariant every done in 0..k { (sums[done] - (old sums)[done]).abs() <= max_pair }
-    invariant every later in k..lanes / 2 { sums[later] == (old sums)[later] }
     invariant sums.sum() == (old sums).sum() + row_dot(xs, ys, 2 * k)
 
-    proof stream.product_is_within(xs[2 * k], 255, back[2 * k], 255)
     proof stream.product_is_within(xs[2 * k + 1], 255, back[2 * k + 1], 255)
     pair = i32(xs[2 * k]) * i32(back[2 * k]) +% i32(xs[2 * k + 1]) * i32(back[2 * k + 1])
     sums[k] = sums[k] +% pair

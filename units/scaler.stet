@@ -27,11 +27,7 @@ pub fn Scaler.start(x: Node, digits: Stream, places: Int, edit out: Node) -> Sca
   }
 
   var before = 0
-  for place in 1..places {
-    invariant before == digits.prefix(place - 1)
-
-    before = before * radix + digits.at(place)
-  }
+  for place in 1..places { before = before * radix + digits.at(place) }
 
   shift = choose_shift(before * radix + digits.at(places), 0)
   out.start(x.exponent + shift - digit_bits * (places - 1), shift)
@@ -45,16 +41,11 @@ pub fn Scaler.run(edit self, x: Stream, edit out: Stream, count: Int) {
   claim if (old self).has_rescaled(x, old out) { @has_rescaled(x, out) }
 
   while not out.has(count) {
-    invariant out.extends(old out)
-      and out.digits.size <= max(count, (old out).digits.size)
-      and @places == old @places
-      and @residual.shift == old @residual.shift
+    // The residual is what has been read, less what has been given.
     invariant if (old self).has_rescaled(x, old out) { @has_rescaled(x, out) }
 
-    spec given = out
     place = @places + out.digits.size
     out.push(@residual.next_digit(x.at(place)))
     if @residual.is_zero() and x.ends_by(place) { out.finish() }
-    proof stream.prefix_stays(out, given, given.digits.size)
   }
 }

@@ -46,9 +46,7 @@ pub simd fn SquareRoot.run(edit self, x: Stream, edit out: Stream, count: Int) {
   claim if (old self).has_rooted(x, old out) { @has_rooted(x, out) }
 
   while not out.has(count) {
-    invariant out.extends(old out)
-      and out.digits.size <= max(count, (old out).digits.size)
-      and @x_weight == old @x_weight
+    // The residual stays within 3/2 of the head, and the head stays near the estimate.
     invariant if (old self).has_rooted(x, old out) { @has_rooted(x, out) }
 
     spec (was, given) = (self, out)

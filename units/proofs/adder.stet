@@ -199,8 +199,6 @@ pub proof fn sum_is_within(
   mul_monotonic(right.weight.abs(), 256, y.error(size + 1 - right.skip) * bottom)
   left_over = stream_rest(out, x, left, y, right, shift)
   stream.product_is_within(2 * left_over, 1 << shift, bottom, bottom)
-  mul_monotonic(1024, 1 << shift, bottom)
-  prove radix_power(size + 1) == radix_power(size) * 256
 }
 
 pub proof fn share_is_near(x: Stream, left: Alignment, columns: Int, a: Int, bottom: Int) {
@@ -216,7 +214,6 @@ pub proof fn share_is_near(x: Stream, left: Alignment, columns: Int, a: Int, bot
     stream.powers_multiply(left.skip, place)
   } else {
     stream.powers_multiply(columns, -place)
-    prove (a * radix_power(columns)).abs() <= (a * radix_power(columns) * radix_power(-place)).abs()
   }
 
   stream.product_is_within(
@@ -247,22 +244,6 @@ pub proof fn lead_is_sum(x: Node, y: Node, out: Node, xs: Stream, ys: Stream, ou
   prove outs.digits.size == out.size()
   prove left.share(x, out.size() + 1) == xs.prefix(out.size() + 1 - left.skip) * left.weight
   prove right.share(y, out.size() + 1) == ys.prefix(out.size() + 1 - right.skip) * right.weight
-}
-
-pub proof fn sum_stays(
-  unit: Adder,
-  x: Stream,
-  y: Stream,
-  was_x: Stream,
-  was_y: Stream,
-  skip: Skip,
-  out: Stream,
-) {
-  require unit.has_summed(was_x, was_y, skip, out), x.continues(was_x), y.continues(was_y)
-  claim unit.has_summed(x, y, skip, out)
-
-  stream.prefix_stays(x, was_x, out.digits.size + 1)
-  stream.prefix_stays(y, was_y, out.digits.size + 1 - skip)
 }
 
 pub proof fn lead_stays(x: Node, y: Node, was_x: Node, was_y: Node, out: Node) {

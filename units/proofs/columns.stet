@@ -52,14 +52,6 @@ proof fn column_has_ends(xs: [Digit], ys: [Digit], place: Int) {
     } else {
       diagonal(xs, ys, total, last) - diagonal(xs, ys, total, first - 1)
     }
-
-  if place - 1 > guard_places {
-    start = min(first - 1, place - 1)
-    if start > guard_places { zeros_add_nothing(xs, ys, total, guard_places, start) }
-    if max(last, start) < place - 1 {
-      zeros_add_nothing(xs, ys, total, max(last, start), place - 1)
-    }
-  }
 }
 
 pub proof fn slices_shift(xs: [Digit], ys: [Digit], from: Int, to: Int, y_from: Int) {

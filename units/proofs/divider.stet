@@ -102,7 +102,6 @@ proof fn first_digit_is_in_range(x: Int, y: Int, largest: Int, scale: Int) {
 
   if -3 <= scale <= 7 and y.abs() > 1 and 4 * largest <= 3 << (scale + 16) {
     mul_monotonic(4 * largest, 3 << (scale + 16), y.abs() - 1)
-    cases scale
   }
 }
 
@@ -116,8 +115,6 @@ proof fn rounding_gives_a_lead(x: Node, y: Node, out: Node, was: Node, count: In
   }
 
   claim is_lead(x, y, out)
-
-  prove every size in 1..=max_lead { size > count or is_nearest(x, y, out, size) }
 
   if not was.has_started() {
     stream.quotient_is_within(out.prefix(1), 193, y.prefix(2).abs())
@@ -139,6 +136,8 @@ proof fn digit_is_in_range(x: Node, y: Node, out: Node, size: Int) {
   divisor = y.prefix(size + 1)
   stream.product_is_within(y.at(size + 1), 255, out.prefix(size - 1), power)
   stream.product_is_within(x.at(size + 1), 255, 1 << out.shift, 1 << 11)
+
+  // A digit times the divisor is the last residual, less the new one, plus what was just read.
   prove out.at(size) * divisor
       == 65_536 * rest(x, y, out, size - 1)
         - rest(x, y, out, size)
@@ -147,7 +146,6 @@ proof fn digit_is_in_range(x: Node, y: Node, out: Node, size: Int) {
     cases size
   }
 
-  prove (out.at(size) * divisor).abs() <= 255 * divisor.abs() by { cases size }
   stream.quotient_is_within(out.at(size), 255, divisor.abs())
 }
 
@@ -162,7 +160,6 @@ pub proof fn lead_is_quotient(x: Node, y: Node, out: Node, xs: Stream, ys: Strea
   size = out.size()
   node.lead_has_prefixes(x, xs)
   node.lead_has_prefixes(y, ys)
-  node.lead_has_prefixes(out, outs)
   products.due_at_first(outs, ys, size + 1)
   stream.powers_multiply(size + 1, guard_places - size - 1)
   stream.small_powers()
@@ -171,8 +168,6 @@ pub proof fn lead_is_quotient(x: Node, y: Node, out: Node, xs: Stream, ys: Strea
       == rest(x, y, out, size) * radix_power(guard_places - size) by {
     cases size
   }
-
-  cases size
 }
 
 proof fn step_divides(
@@ -265,8 +260,6 @@ pub proof fn quotient_is_within(
     b,
     error,
   )
-  prove off == 256 * (a * d * x_weight * radix_power(size) - out.prefix(size) * b * c * (1 << 40))
-  cases b > 0, error
 }
 
 proof fn errors_add_up(
@@ -297,15 +290,11 @@ proof fn errors_add_up(
   claim off.abs() <= error * (1 << 48) * (b.abs() * c)
 
   if error == 1 {
-    stream.product_is_within(x_off, c, x_weight, 1 << 43)
     stream.product_is_within(x_off * x_weight, c * (1 << 43), d * power, d * power)
     stream.product_is_within(y_off, d, quotient, power)
-    stream.product_is_within(y_off * quotient, d * power, c, c)
-    stream.product_is_within(lost, (1 << 40) * power, c * d, c * d)
     stream.quotient_is_within(off - residual * (c * d), 10 * (1 << 40) * (c * d), power)
     stream.product_is_within(2 * residual, head.abs(), d, d)
     prove (residual * d).abs() + 10 * (1 << 40) * d <= (1 << 48) * b.abs()
-    stream.product_is_within(residual * d, (1 << 48) * b.abs() - 10 * (1 << 40) * d, c, c)
   }
 }
 
@@ -322,8 +311,6 @@ pub proof fn quotient_stays(
 
   place = out.digits.size + 1
   stream.prefix_stays(x, was_x, place)
-  stream.prefix_stays(y, was_y, place)
-  stream.prefix_stays(y, was_y, min(place, guard_places + 1))
   products.due_stays(out, y, out, was_y, place)
 }
 

@@ -117,14 +117,11 @@ proof fn digit_is_in_range(x: Node, y: Node, out: Node, size: Int) {
     is_rounded(rest(x, y, out, size), out.shift)
   claim out.at(size).abs() <= 255
 
-  stream.small_powers()
   node.lead_is_small(x, size)
   node.lead_is_small(y, size + 1)
   stream.product_is_within(y.at(size + 1), 255, x.prefix(size), radix_power(size))
   stream.product_is_within(x.at(size + 1), 255, y.prefix(size + 1), radix_power(size + 1))
-  prove (exact_total(x, y, size + 1) - exact_total(x, y, size) * 256).abs() <= 1 << 49 by {
-    cases size
-  }
+  prove (exact_total(x, y, size + 1) - exact_total(x, y, size) * 256).abs() <= 1 << 49
 
   residual.digit_is_in_range(
     out.prefix(size - 1),
@@ -149,7 +146,6 @@ pub proof fn lead_is_product(x: Node, y: Node, out: Node, xs: Stream, ys: Stream
   node.lead_has_prefixes(out, outs)
   products.due_at_first(xs, ys, place)
   stream.powers_multiply(place, guard_places - place)
-  stream.small_powers()
   prove outs.digits.size == out.size()
   prove due(xs, ys, place) == exact_total(x, y, place)
 }
@@ -165,7 +161,6 @@ proof fn short_step(short: Stream, long: Stream, place: Int) {
 
   products.due_grows(short, long, place)
   products.zeros_add_nothing(short.digits, long.digits, place + guard_places, short_size, place - 1)
-  unfold products.diagonal(short.digits, long.digits, place + guard_places, short_size) 2
 }
 
 // A product is within its error, for any mantissas a / c and b / d that its operands' digits allow.
@@ -187,7 +182,6 @@ pub proof fn product_is_within(
   stream.every_prefix_is_near(x, place, a, c)
   stream.every_prefix_is_near(y, place, b, d)
   stream.prefix_is_small(x, place)
-  stream.prefix_is_small(y, place)
   products.little_is_put_off(x, y, place)
   unread_digits_add_little(
     x.prefix(place),
@@ -209,7 +203,6 @@ pub proof fn product_is_within(
     1 << shift,
     error,
   )
-  prove power == radix_power(out.digits.size) * 256
 }
 
 proof fn unread_digits_add_little(
@@ -226,8 +219,6 @@ proof fn unread_digits_add_little(
   require (a - x * c).abs() <= error * c, (b - y * d).abs() <= error * d
   claim (a * b - x * y * (c * d)).abs() <= 2 * error * power * (c * d)
 
-  stream.product_is_within(x, power - 1, c, c)
-  stream.product_is_within(y, power - 1, d, d)
   stream.product_is_within(a - x * c, error * c, b, power * d)
   stream.product_is_within(b - y * d, error * d, x * c, power * c)
 }
@@ -248,16 +239,7 @@ proof fn errors_add_up(
   require 2 * (total - prefix * unit).abs() <= error * unit
   claim (top * (1 << 40) - prefix * unit * bottom).abs() <= error * unit * bottom
 
-  stream.product_is_within(
-    read * (1 << 40) - total * power,
-    error * (1 << 40) * power,
-    bottom,
-    bottom,
-  )
   stream.quotient_is_within(top * (1 << 40) - total * bottom, 3 * error * (1 << 40) * bottom, power)
-  stream.product_is_within(2 * (total - prefix * unit), error * unit, bottom, bottom)
-  mul_monotonic(1 << 44, unit, bottom)
-  cases error
 }
 
 pub proof fn product_stays(
@@ -274,8 +256,6 @@ pub proof fn product_stays(
   place = out.digits.size + 1
   stream.prefix_stays(x, was_x, place)
   stream.prefix_stays(y, was_y, place)
-  stream.prefix_stays(x, was_x, min(place, guard_places))
-  stream.prefix_stays(y, was_y, min(place, guard_places))
   products.due_stays(x, y, was_x, was_y, place)
 }
 

@@ -37,22 +37,6 @@ pub proof fn head_grows(x: Stream, read: Int, places: Int) {
       + if read <= places { x.digit(read) * radix_power(places - read) } else { 0 }
 }
 
-pub proof fn head_is_small(x: Stream, read: Int, places: Int) {
-  require read >= 0, places >= 0
-  claim head_of(x, read, places).abs() < radix_power(places)
-
-  stream.prefix_is_small(x, min(read, places))
-  if read <= places {
-    stream.powers_multiply(read, places - read)
-    stream.product_is_within(
-      x.prefix(read),
-      radix_power(read) - 1,
-      radix_power(places - read),
-      radix_power(places - read),
-    )
-  }
-}
-
 pub proof fn due_grows(x: Stream, y: Stream, place: Int) {
   require place >= 1
   claim due(x, y, place)
@@ -83,9 +67,6 @@ proof fn rows_grow(x: Stream, y: Stream, place: Int, count: Int) {
       prove head_of(y, place, total - count)
         == head_of(y, place - 1, total - 1 - count) * radix
           + y.digit(place) * radix_power(guard_places - count)
-    } else {
-      prove head_of(y, place, total - count)
-        == head_of(y, place - 1, total - 1 - count) * radix + y.digit(total - count)
     }
   }
 }
@@ -107,7 +88,6 @@ pub proof fn little_is_put_off(x: Stream, y: Stream, place: Int) {
   claim if none_put_off(x.digits, y.digits, place) { put_off(x, y, place) == 0 }
 
   rows_put_off_little(x, y, place, place)
-  mul_monotonic(255 * place, 1 << 40, radix_power(place))
 }
 
 proof fn rows_put_off_little(x: Stream, y: Stream, place: Int, count: Int) {
@@ -126,12 +106,6 @@ proof fn rows_put_off_little(x: Stream, y: Stream, place: Int, count: Int) {
     row_lost = y.prefix(place) * (1 << 40)
       - head_of(y, place, place + guard_places - count) * radix_power(count)
     stream.product_is_within(x.digit(count), 255, row_lost, radix_power(count))
-    prove radix_power(count) == radix_power(count - 1) * radix
-    prove lost
-      == x.digit(count) * row_lost + radix * (
-        x.prefix(count - 1) * y.prefix(place) * (1 << 40)
-          - rows(x, y, place, count - 1) * radix_power(count - 1)
-      )
   }
 }
 
@@ -144,11 +118,7 @@ proof fn row_puts_off_little(x: Stream, y: Stream, place: Int, count: Int) {
   claim lost.abs() <= radix_power(count)
   claim if none_put_off(x.digits, y.digits, place) and x.digit(count) != 0 { lost == 0 }
 
-  stream.small_powers()
-  if count <= guard_places {
-    stream.powers_multiply(count, guard_places - count)
-  } else {
-    stream.powers_multiply(guard_places, count - guard_places)
+  if count > guard_places {
     stream.prefixes_nest(y, places, place)
     if none_put_off(x.digits, y.digits, place) and x.digit(count) != 0 {
       stream.zeros_pad(y, places, place)
@@ -209,8 +179,6 @@ pub proof fn due_gains_digit(later: Stream, x: Stream, y: Stream, place: Int) {
 
   rows_share_digits(later, x, y, place, place - 2)
   unfold due(later, y, place)
-  unfold due(x, y, place)
-  unfold rows(later, y, place, place) 2
   unfold rows(x, y, place, place) 2
 }
 
@@ -233,10 +201,7 @@ pub proof fn head_gains_digit(later: Stream, x: Stream, places: Int) {
   claim head_of(x, size + 1, places) == head_of(x, size, places)
 
   stream.prefix_stays(later, x, min(size - 1, places))
-  head_grows(later, size + 1, places)
-  head_grows(later, size, places)
   head_grows(x, size + 1, places)
-  head_grows(x, size, places)
 }
 
 // A head of six places is as near to its number as its last digit is.
@@ -247,5 +212,4 @@ pub proof fn head_is_near(x: Stream, read: Int, top: Int, bottom: Int) {
   place = min(read, 6)
   stream.every_prefix_is_near(x, place, top, bottom)
   stream.small_powers()
-  cases place
 }

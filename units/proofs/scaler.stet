@@ -30,12 +30,4 @@ pub proof fn rescaling_is_within(unit: Scaler, x: Stream, out: Stream, a: Int, c
   stream.every_prefix_is_near(x, unit.places + out.digits.size - 1, a, c)
   stream.powers_multiply(unit.places - 1, out.digits.size)
   stream.product_is_within(2 * unit.residual.value, 1 << unit.residual.shift, c, c)
-  mul_monotonic(4, 1 << unit.residual.shift, c)
-}
-
-pub proof fn rescaling_stays(unit: Scaler, x: Stream, was_x: Stream, out: Stream) {
-  require unit.has_rescaled(was_x, out), x.continues(was_x)
-  claim unit.has_rescaled(x, out)
-
-  stream.prefix_stays(x, was_x, unit.places + out.digits.size - 1)
 }

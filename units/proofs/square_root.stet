@@ -59,9 +59,6 @@ pub proof fn start_is_root(unit: SquareRoot, x: Node, xs: Stream, out: Stream) {
   require unit.starts_from(x), x.known >= 2, x.has_digits_in_range(), x.is_lead_of(xs)
   require out.digits.is_empty(), not out.is_finished
   claim unit.has_rooted(xs, out)
-
-  node.lead_has_prefixes(x, xs)
-  products.due_at_first(out, out, 1)
 }
 
 proof fn step_roots(unit: SquareRoot, was: SquareRoot, x: Stream, out: Stream, given: Stream) {
@@ -113,7 +110,6 @@ proof fn step_roots(unit: SquareRoot, was: SquareRoot, x: Stream, out: Stream, g
         x.digit(3) * was.x_weight,
         digit,
       )
-      prove unit.head == out.prefix(2) * (1 << 32)
     } else {
       stream.prefix_stays(out, given, 2)
       head_is_near_two_digits(given, place - 1)
@@ -144,8 +140,6 @@ proof fn first_digit_is_near(estimate: Int, x: Int, digit: Int) {
   require estimate >= 1 << 46, 2 * (x - digit * estimate).abs() <= estimate
   require estimate * estimate <= x * (1 << 40) < (estimate + (1 << 24)) * (estimate + (1 << 24))
   claim (estimate - digit * (1 << 40)).abs() <= (1 << 39) + (1 << 26)
-
-  stream.quotient_is_within(estimate - digit * (1 << 40), (1 << 39) + (1 << 26), estimate)
 }
 
 proof fn second_digit_is_near(
@@ -161,8 +155,6 @@ proof fn second_digit_is_near(
   require (raised - added) * (1 << 32) == x * (1 << 40) - head * head
   require 2 * (raised - digit * (estimate + head)).abs() <= estimate + head
   claim (estimate - head - digit * (1 << 32)).abs() <= 1 << 34
-
-  stream.quotient_is_within(estimate - head - digit * (1 << 32), 1 << 34, estimate + head)
 }
 
 proof fn head_is_near_two_digits(x: Stream, read: Int) {
@@ -171,8 +163,6 @@ proof fn head_is_near_two_digits(x: Stream, read: Int) {
 
   place = min(read, 6)
   stream.prefixes_nest(x, 2, place)
-  stream.small_powers()
-  cases place
 }
 
 // A root is within its error, for any mantissa a / c that its operand's digits allow. Those only
@@ -187,9 +177,10 @@ pub proof fn root_is_within(out: Stream, x: Stream, x_weight: Int, a: Int, c: In
   stream.every_prefix_is_near(x, size + 1, a, c)
   products.little_is_put_off(out, out, size + 1)
   head_is_near_prefix(out)
-  prove radix_power(size + 1) == power * 256 and out.prefix(size + 1) == root * 256 and power >= 256
   off = a * x_weight * power * power - root * root * (1 << 40) * c
   (x_off, left_over) = (a * power * 256 - x.prefix(size + 1) * c, stream_rest(out, x, x_weight))
+
+  // The square is off by x's unread digits, the residual and the products that are put off.
   prove off * 65_536
     == 256 * power * (x_off * x_weight + left_over * c) - put_off(out, out, size + 1) * c
   errors_add_up(
@@ -204,7 +195,6 @@ pub proof fn root_is_within(out: Stream, x: Stream, x_weight: Int, a: Int, c: In
     root,
     out.error(size),
   )
-  cases out.error(size)
 }
 
 proof fn head_is_near_prefix(out: Stream) {
@@ -215,8 +205,6 @@ proof fn head_is_near_prefix(out: Stream) {
   claim (out.prefix(size) * (1 << 48) - head_of(out, size + 1, 6) * radix_power(size)).abs()
     <= (1 << 32) * radix_power(size)
 
-  products.head_grows(out, size + 1, 6)
-  stream.small_powers()
   if size >= 2 {
     products.head_is_near(out, size, out.prefix(size), radix_power(size))
   }
@@ -242,10 +230,7 @@ proof fn errors_add_up(
   require off * 65_536 == 256 * power * (x_off * x_weight + residual * c) - lost * c
   claim root >= 1 and off.abs() <= error * (2 * root - 1) * (1 << 40) * c
 
-  mul_monotonic(63 << 40, head, power)
   if error == 1 {
-    stream.product_is_within(x_off, c, x_weight, 1 << 39)
-    stream.product_is_within(2 * residual, 3 * head, c, c)
     stream.product_is_within(
       2 * (x_off * x_weight + residual * c),
       ((1 << 40) + 3 * head) * c,
@@ -255,12 +240,4 @@ proof fn errors_add_up(
     stream.product_is_within(lost, (1 << 48) * power, c, c)
     mul_monotonic(3 * ((1 << 40) + head) * power, (2 * root - 1) * (1 << 49), c)
   }
-}
-
-pub proof fn root_stays(unit: SquareRoot, x: Stream, was_x: Stream, out: Stream) {
-  require unit.has_rooted(was_x, out), x.continues(was_x)
-  claim unit.has_rooted(x, out)
-
-  stream.prefix_stays(x, was_x, 2)
-  stream.prefix_stays(x, was_x, out.digits.size + 1)
 }
