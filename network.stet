@@ -20,11 +20,13 @@ pub type Network {
   room: Room,
   puller: Puller,
 }
+  // Nodes and stages agree, and each number's digits are what its unit should have made.
   claim @nodes.size <= max_nodes and @puller.pipeline.is_valid(@nodes)
   claim @puller.pipeline.is_within(@nodes.size)
   claim @count() > zero
     and @nodes[zero].is_constant_zero()
     and @nodes[zero].exponent == -stream.max_exponent
+  // Rule 1: nothing that has been given is taken back.
   claim every method { @continues(old self) }
 
 type Room = Int where 0 <= it <= max_nodes

@@ -195,16 +195,6 @@ fn Node.finish(edit self, size: Int) {
 
 pub fn Node.stage(edit self, position: u32) { (@kind, @x) = (:staged, position) }
 
-// It's the other node, but for what `start` changes.
-pub spec fn Node.is_scaled_from(self, other: Node) -> Bool {
-  self == Node { ..other, exponent: @exponent, shift: @shift }
-}
-
-// It's the other node, but for what `stage` changes.
-pub spec fn Node.is_staged_from(self, other: Node) -> Bool {
-  self == Node { ..other, kind: :staged, x: @x }
-}
-
 // Takes whatever a staged node's stream has added to its lead.
 pub inline fn Node.follow(edit self, stream: Stream) {
   proved require @is_valid() and @is_lead_of(stream) and @kind == :staged
@@ -219,79 +209,6 @@ pub inline fn Node.follow(edit self, stream: Stream) {
   })
 
   if stream.ends_by(lead_size) { @finish(count) }
-}
-
-// An exact number's lead is all known, and is padded with zeros.
-pub spec fn Node.is_valid(self) -> Bool {
-  (if @is_whole() { @known == lead_size })
-    and (if @kind == :rescale { @y >= 1 })
-    and (if @end != open { @end <= lead_size and (@kind != :constant or @x == radix) })
-    and every place in Int(@end) + 1..=lead_size { @at(place) == 0 }
-}
-
-// It's the constant whole * 2^power.
-pub spec fn Node.is_binary(self, whole: Int, power: Int) -> Bool {
-  width = @exponent - power
-  @kind == :constant
-    and 0 <= width <= constant_bits
-    and @prefix(lead_size) * radix + @at(lead_size + 1) == whole * (1 << (constant_bits - width))
-}
-
-// It's a constant, or an operation that hasn't started.
-pub spec fn Node.is_new(self, id: Int) -> Bool {
-  @is_valid()
-    and @kind != :staged
-    and (@kind == :constant or not @has_started())
-    and @has_digits_in_range()
-    and (if @kind == :constant { @at(lead_size + 1).abs() <= 255 })
-    and (if @kind == :sqrt or @kind == :rescale { @x < id })
-}
-
-// Whatever the earlier node's lead gave still stands, and so does its scale.
-pub spec fn Node.continues(self, earlier: Node) -> Bool {
-  @known >= earlier.known
-    and (every count in 1..=lead_size {
-      count > earlier.known or @prefix(count) == earlier.prefix(count)
-    })
-    and (if earlier.has_started() { @exponent == earlier.exponent and @shift == earlier.shift })
-    and (if earlier.end == open { @end >= earlier.known } else { @end == earlier.end })
-}
-
-pub spec fn Node.has_operation_of(self, other: Node) -> Bool {
-  @kind == other.kind
-    and @x == other.x
-    and @y == other.y
-    and (@kind != :constant or @end == other.end)
-}
-
-// What a unit needs of a node, to extend its lead to `count` digits.
-pub spec fn Node.can_reach(self, count: Int) -> Bool { @is_valid() and @known < count }
-
-// What a unit has done when it has.
-pub spec fn Node.has_reached(self, count: Int, earlier: Node) -> Bool {
-  @is_valid() and @continues(earlier) and @has_operation_of(earlier) and @known >= count
-}
-
-// Whether the stream has all that the lead has.
-pub spec fn Node.is_lead_of(self, stream: Stream) -> Bool {
-  stream.has(@known)
-    and (if @end != open { stream.is_finished and stream.digits.size == @end })
-    and (if @end == open { stream.digits.size >= @known })
-    and every place in 1..=lead_size { place > @known or @at(place) == stream.digit(place) }
-}
-
-// Whether the stream has just the digits of this exact number.
-pub spec fn Node.is_all_of(self, stream: Stream) -> Bool {
-  stream.is_finished
-    and stream.digits.size == @size()
-    and stream.digit(lead_size + 1) == @at(lead_size + 1)
-}
-
-// Whether the lead has just what a staged node's stream says that it should.
-pub spec fn Node.matches(self, stream: Stream) -> Bool {
-  @is_lead_of(stream)
-    and @known == (if stream.is_finished { lead_size } else { min(stream.digits.size, lead_size) })
-    and (@end != open) == stream.ends_by(lead_size)
 }
 
 // Returns the digits that the node holds.
@@ -311,14 +228,4 @@ pub inline fn Node.stream(self) -> Stream {
   if size >= 7 { digits[6] = to_digit(@at(7)) }
   digits.truncate(size)
   Stream.of(digits, @is_whole())
-}
-
-// The digits that the node holds.
-pub spec fn Node.held(self) -> Stream {
-  opaque
-
-  claim result.digits.size == @size() and result.is_finished == @is_whole()
-  claim every at, digit in result.digits { digit == @at(at + 1).clamp(-255, 255) }
-
-  Stream.of(range_list(0, @size()).map(at => Digit(@at(at + 1).clamp(-255, 255))), @is_whole())
 }

@@ -32,7 +32,7 @@ pub proof fn power_shifts(exponent: Int, shift: Int, precision: Precision) {
   slow.powers_multiply(exponent + precision.bits, shift)
 }
 
-// a * b == c * d, for four powers.
+// Two products of powers are equal if their exponents add up to the same.
 proof fn powers_agree(a: Int, b: Int, c: Int, d: Int, precision: Precision) {
   require a + b == c + d, min(a, b) >= -least_bits, min(c, d) >= -least_bits
   claim precision.power(a) * precision.power(b) == precision.power(c) * precision.power(d)
