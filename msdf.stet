@@ -54,6 +54,7 @@ pub fn Prefix.to_float(self) -> F64 {
 
 // The claims on limits are about `Network.pull`, so nothing else may ask for more than one digit.
 claim never uses puller.Puller.pull except [Network.pull]
+claim never uses pipeline.Pipeline.pull except [Network.pull, Network.start]
 
 // Holds numbers, and the digits that they've given. Dropping it frees them all.
 pub type Calculator {
