@@ -64,3 +64,12 @@ test "the sign of a tiny number takes one digit" {
   expect calculator.sign(calculator.negate(tiny), 1) == :less
   expect calculator.sign(calculator.subtract(tiny, tiny), 1 << 30) == :undecided
 }
+
+test "two exact zeros of very different scales are undecided at once" {
+  var calculator = Calculator()
+  (one, tiny) = (calculator.int(1), calculator.from_digits([100], -(1 << 40)))
+  (x, y) = (calculator.subtract(one, one), calculator.subtract(tiny, tiny))
+
+  // Running to this limit takes seconds, so doing that a hundred times would time out.
+  for _ in 0..100 { expect calculator.compare(x, y, 1 << 30) == :undecided }
+}
