@@ -1,5 +1,5 @@
-import random
-import ../msdf { Calculator, Number, Order }
+import random { Rng }
+import ../msdf { Calculator, Digit, Number, Order }
 import ./helpers { Known, awkward, expect_order, known_digits }
 
 test "Ints compare as Ints do" (a: Int, b: Int) {
@@ -73,3 +73,24 @@ test "two exact zeros of very different scales are undecided at once" {
   // Running to this limit takes seconds, so doing that a hundred times would time out.
   for _ in 0..100 { expect calculator.compare(x, y, 1 << 30) == :undecided }
 }
+
+test "exact equals don't run to the limit, whatever their exponents and leading zeros" {
+  var rng = random.new(13)
+  for _ in 0..500 {
+    var calculator = Calculator()
+    (digit, exponent) = (Digit(rng.between(-255, 255)), any_exponent(edit rng))
+    spellings = [0, rng.below(20)].map(zeros => {
+      calculator.from_digits(List.filled(zeros, Digit(0)) + [digit], exponent + 8 * zeros)
+    })
+
+    other = calculator.from_digits([digit], any_exponent(edit rng))
+    nothings = (spellings + [other]).map(x => calculator.subtract(x, x)) + [calculator.int(0)]
+    for equals in [spellings, nothings] {
+      for x in equals {
+        for y in equals { expect calculator.compare(x, y, 1 << 30) == :undecided }
+      }
+    }
+  }
+}
+
+fn any_exponent(edit rng: Rng) -> Int { Int.wrap(rng.next()) >> rng.between(5, 63) }
