@@ -9,7 +9,7 @@ import ./proofs/accuracy
 import ./slow { Precision }
 import ./stream { radix, radix_power }
 import ./units/adder
-import ./units/alignment { Alignment }
+import ./units/alignment { Alignment, next_column }
 
 pub type Order = less | greater | undecided
 
@@ -82,8 +82,9 @@ fn compare_by_columns(edit numbers: Network, x: Id, y: Id, limit: Int) -> Order 
 
   left = Alignment(numbers.node(x), numbers.node(y))
   right = Alignment(numbers.node(y), numbers.node(x))
-  var gap = 0
-  for column in 1..=limit {
+  var gap = 0, column = 1
+  loop {
+    invariant 1 <= column <= limit
     invariant numbers.continues(old numbers) and has_columns(numbers, x, y, left, right, column - 1)
     invariant gap == gap_after(numbers, x, y, left, right, column - 1)
 
@@ -114,10 +115,17 @@ fn compare_by_columns(edit numbers: Network, x: Id, y: Id, limit: Int) -> Order 
 
     if gap > error { return :greater }
     if gap < -error { return :less }
-    if error == 0 { break }  // They're exactly equal, so more digits wouldn't help.
-  }
 
-  :undecided
+    // With no error they're exactly equal, so more digits wouldn't help.
+    if error == 0 or column == limit { return :undecided }
+
+    next = min(next_column(column, gap, left, x_error, right, y_error), limit)
+    proof if next > column + 1 {
+      columns_are_empty(numbers, x, y, left, right, column, next - 1)
+    }
+
+    column = next
+  }
 }
 
 // The positions are in order, and each that's left out has a number below it.

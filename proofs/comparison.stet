@@ -64,6 +64,28 @@ proof fn columns_stay(
   stream.prefix_stays(numbers.record(y), earlier.record(y), columns - right.skip)
 }
 
+// A gap of 0 stays 0 between the end of one number and the start of the other.
+proof fn columns_are_empty(
+  numbers: Network,
+  x: Id,
+  y: Id,
+  left: Alignment,
+  right: Alignment,
+  from: Int,
+  to: Int,
+) {
+  require 0 <= from <= to, has_columns(numbers, x, y, left, right, from)
+  require gap_after(numbers, x, y, left, right, from) == 0
+  require (numbers.record(x).error(from - left.skip) == 0 and to <= right.skip)
+    or (numbers.record(y).error(from - right.skip) == 0 and to <= left.skip)
+
+  claim has_columns(numbers, x, y, left, right, to)
+  claim gap_after(numbers, x, y, left, right, to) == 0
+
+  if right.skip > 0 and from < to { stream.zeros_pad(numbers.record(x), from, to) }
+  if left.skip > 0 and from < to { stream.zeros_pad(numbers.record(y), from, to) }
+}
+
 proof fn columns_settle(
   numbers: Network,
   x: Id,

@@ -51,6 +51,21 @@ pub inline fn Alignment.places(self, columns: Int) -> Int {
   max(columns - @skip, 0)
 }
 
+// Returns the next column that could change `gap`, which is the difference of two numbers so far.
+// If one has ended as 0, that's where the other's digits begin, which may be 2^58 columns away.
+pub inline fn next_column(
+  column: Int,
+  gap: Int,
+  left: Alignment,
+  left_error: Int,
+  right: Alignment,
+  right_error: Int,
+) -> Int {
+  if gap == 0 and left_error == 0 { return max(column, right.skip) + 1 }
+  if gap == 0 and right_error == 0 { return max(column, left.skip) + 1 }
+  column + 1
+}
+
 pub spec fn Alignment.share(self, number: Node, columns: Int) -> Int {
   if 1 <= columns - @skip <= node.lead_size { number.prefix(columns - @skip) * @weight } else { 0 }
 }
