@@ -94,3 +94,12 @@ test "exact equals don't run to the limit, whatever their exponents and leading 
 }
 
 fn any_exponent(edit rng: Rng) -> Int { Int.wrap(rng.next()) >> rng.between(5, 63) }
+
+test "a difference that has come out as exactly 0 is less than any positive number" {
+  var calculator = Calculator()
+  (size, limit) = each((1.0e-7, 2), (1.0e-100, 32))
+  (one, small) = (calculator.int(1), calculator.float(size))
+  nothing = calculator.subtract(one, one)
+  expect calculator.compare(nothing, small, limit) == :less
+  expect calculator.compare(calculator.from_digits([1], -(1 << 60)), nothing, limit) == :greater
+}
