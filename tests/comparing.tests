@@ -1,6 +1,6 @@
 import random { Rng }
 import ../msdf { Calculator, Digit, Number, Order }
-import ./helpers { Known, awkward, expect_order, known_digits }
+import ./helpers { Known, awkward, crowd, expect_order, known_digits, range_of }
 
 test "Ints compare as Ints do" (a: Int, b: Int) {
   var calculator = Calculator()
@@ -102,4 +102,22 @@ test "a difference that has come out as exactly 0 is less than any positive numb
   nothing = calculator.subtract(one, one)
   expect calculator.compare(nothing, small, limit) == :less
   expect calculator.compare(calculator.from_digits([1], -(1 << 60)), nothing, limit) == :greater
+}
+
+test "an order is declared exactly when the digits within the limit make it certain" {
+  var rng = random.new(14)
+  for _ in 0..1000 {
+    var calculator = Calculator()
+    (xs, limit) = (crowd(edit calculator, edit rng, 5), rng.between(1, 8))
+    var spare = copy calculator
+    ranges = xs.map(x => range_of(edit spare, x, limit))
+    for i, x in xs {
+      for j, y in xs {
+        gap = ranges[i].subtract(ranges[j])
+        order = calculator.compare(x, y, limit)
+        expect (order == :less) == gap.is_negative()
+        expect (order == :greater) == gap.is_positive()
+      }
+    }
+  }
 }

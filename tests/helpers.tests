@@ -50,3 +50,28 @@ pub fn expect_order(edit calculator: Calculator, x: Known, y: Known, limit: Int)
     }
   }
 }
+
+// Returns numbers that are close together or equal. Some are exact, and cancellations leave them
+// with very different exponents.
+pub fn crowd(edit calculator: Calculator, edit rng: Rng, size: Int) -> List<Number> {
+  center = awkward(edit calculator, edit rng, rng.between(1, 4)).number
+  third = calculator.divide(calculator.int(1), calculator.int(3), 1)
+  List.filled_by(size, _ => {
+    nudge = known_digits(edit calculator, [rng.between(-4, 4)], rng.between(-40, 20)).number
+    near = if rng.chance(0.8) { calculator.add(center, nudge) } else { nudge }
+    if rng.chance(0.3) { return near }
+
+    var large = known_digits(edit calculator, [100], rng.below(60)).number
+    if rng.chance(0.5) { large = calculator.multiply(large, third) }
+    calculator.subtract(calculator.add(near, large), large)
+  })
+}
+
+// Returns all that x could be, going by its first `count` digits and whether it ends there.
+pub fn range_of(edit calculator: Calculator, x: Number, count: Int) -> Interval {
+  prefix = calculator.prefix(x, count)
+  value = reference.of_digits(prefix.digits.map(digit => Int(digit)), prefix.exponent)
+  _ = calculator.digit(x, count)
+  if calculator.digits_known(x) <= count { return value }
+  value.add(reference.plus_or_minus(prefix.error_exponent()))
+}

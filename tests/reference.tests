@@ -26,6 +26,11 @@ pub fn of_digits(digits: [Int], exponent: Int) -> Interval {
   exactly(whole, exponent - 8 * digits.size)
 }
 
+// Returns everything from -2^power to 2^power.
+pub fn plus_or_minus(power: Int) -> Interval {
+  Interval { low: Integer.from_int(-1), high: Integer.from_int(1), power }
+}
+
 pub fn Interval.is_zero(self) -> Bool { @low.is_zero() and @high.is_zero() }
 
 pub fn Interval.is_positive(self) -> Bool { @low.sign() > 0 }
