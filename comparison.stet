@@ -2,12 +2,13 @@
 
 part proofs/comparison
 
+import ./bounds { is_below, lower, upper }
 import ./network { Network }
 import ./node { Id }
 import ./problem { Problem }
 import ./proofs/accuracy
 import ./slow { Precision }
-import ./stream { radix, radix_power }
+import ./stream { digit_bits, radix, radix_power }
 import ./units/adder
 import ./units/alignment { Alignment, next_column }
 
@@ -60,16 +61,39 @@ pub inline fn compare(edit numbers: Network, x: Id, y: Id, limit: Int) -> Order 
   (a, b) = (numbers.node(x), numbers.node(y))
   (left, right) = (Alignment(a, b), Alignment(b, a))
   gap = left.total(a, 1) - right.total(b, 1)
-  if gap.abs() <= left.weight + right.weight {
-    return compare_by_columns(edit numbers, x, y, limit)
-  }
+  if gap.abs() <= left.weight + right.weight { return compare_closely(edit numbers, x, y, limit) }
 
   proof first_digits_settle(numbers, x, y)
   if gap > 0 { :greater } else { :less }
 }
 
-// Adds up x - y a column at a time, until the total is more than the remaining digits could undo.
-// Both numbers have started.
+// Compares two numbers that have started, by up to `limit` digits of each.
+fn compare_closely(edit numbers: Network, x: Id, y: Id, limit: Int) -> Order fails Problem {
+  proved require 1 <= limit <= 1 << 30 and numbers.has_given(x, 1) and numbers.has_given(y, 1)
+  claim succeeds or fails :out_of_range
+  claim numbers.continues(old numbers)
+  claim if succeeds { is_true_order(numbers, x, y, limit, result) }
+
+  order = compare_by_columns(edit numbers, x, y, limit)
+  is_staggered = (numbers.node(x).exponent - numbers.node(y).exponent).abs() >= digit_bits
+  if order != :undecided or not is_staggered { return order }
+
+  // One number's digits begin in a later column, so it has more to give within the limit.
+  spec earlier = numbers
+  proof {
+    network.keeps(numbers, old numbers, x)
+    network.keeps(numbers, old numbers, y)
+  }
+
+  if is_below(edit numbers, upper(x, limit), lower(y, limit)) { return :less }
+  proof closeness_stays(numbers, earlier, x, y, limit)
+  if is_below(edit numbers, upper(y, limit), lower(x, limit)) { return :greater }
+  proof closeness_stays(numbers, earlier, x, y, limit)
+  :undecided
+}
+
+// Adds up the first `limit` columns of x - y, until the total is more than the remaining digits
+// could undo. Both numbers have started.
 fn compare_by_columns(edit numbers: Network, x: Id, y: Id, limit: Int) -> Order fails Problem {
   proved require 1 <= limit <= 1 << 30 and numbers.has_given(x, 1) and numbers.has_given(y, 1)
   claim if succeeds and result != :undecided and y == network.zero {

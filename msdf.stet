@@ -279,8 +279,8 @@ pub fn Calculator.prefix(edit self, x: Number, count: Count) -> Prefix fails Pro
 }
 
 // Pulls digits until the order of x and y is certain, and at most `limit` from each. Equal numbers
-// are :undecided. So may be any two that differ by at most 4 units in the last place of their
-// prefixes of that length, taking the prefix with the greater exponent.
+// are :undecided. So are any two whose prefixes of that length differ by no more than their errors
+// added together, where a number that has come out exact by then has no error.
 pub fn Calculator.compare(edit self, x: Number, y: Number, limit: Count) -> Order fails Problem {
   claim before Network.pull(_, _, count) { count <= limit }
   claim succeeds or fails :out_of_range

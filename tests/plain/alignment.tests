@@ -15,6 +15,10 @@ pub fn Alignment.new(stream: Stream, other: Stream, sign: Int = 1) -> Alignment 
   Alignment { skip: lower_by / digit_bits, weight: sign * (radix >> (lower_by % digit_bits)) }
 }
 
+pub fn Alignment.skipping_at_most(self, columns: Int) -> Alignment {
+  Alignment { skip: min(@skip, columns), weight: @weight }
+}
+
 pub fn Alignment.term(self, stream: Stream, column: Int) -> Int {
   stream.at(column - @skip) * @weight
 }

@@ -7,25 +7,48 @@ import ./alignment { Alignment }
 
 pub type Order = less | greater | undecided
 
-// Adds up x - y a column at a time, until the total is more than the remaining digits could undo.
+// One number is less than another if the most that it could be is below the least that that could.
 pub fn compare(edit numbers: Network, x: Id, y: Id, limit: Int) -> Order fails Problem {
   if x == y { return :undecided }
   numbers.pull(x, 1)
   numbers.pull(y, 1)
-  left = Alignment(numbers.stream(x), numbers.stream(y))
-  right = Alignment(numbers.stream(y), numbers.stream(x))
-  var gap = 0
-  for column in 1..=limit {
-    numbers.pull(x, column - left.skip)
-    numbers.pull(y, column - right.skip)
-    gap = gap * radix + left.term(numbers.stream(x), column) - right.term(numbers.stream(y), column)
-    error = left.error(numbers.stream(x), column) + right.error(numbers.stream(y), column)
-    if gap > error { return :greater }
-    if gap < -error { return :less }
-    if error == 0 { break }  // They're exactly equal, so more digits wouldn't help.
-  }
-
+  if is_below(edit numbers, x, 1, y, -1, limit) { return :less }
+  if is_below(edit numbers, y, 1, x, -1, limit) { return :greater }
   :undecided
+}
+
+// Compares `limit` digits of each number, with its side times their error added to them. It adds up
+// their difference a column at a time, until the remaining digits couldn't change the answer.
+fn is_below(edit numbers: Network, x: Id, x_side: Int, y: Id, y_side: Int, limit: Int) -> Bool
+    fails Problem {
+  // A number that begins well after the other's last digit may as well begin just after it.
+  left = Alignment(numbers.stream(x), numbers.stream(y)).skipping_at_most(limit + 2)
+  right = Alignment(numbers.stream(y), numbers.stream(x)).skipping_at_most(limit + 2)
+  var gap = 0, column = 0
+  loop {
+    column += 1
+    (x_term, x_error) = term_and_error(edit numbers, x, x_side, left, column, limit)
+    (y_term, y_error) = term_and_error(edit numbers, y, y_side, right, column, limit)
+    gap = gap * radix + x_term - y_term
+    if gap + x_error + y_error < 0 { return true }
+    if gap - x_error - y_error >= 0 { return false }
+  }
+}
+
+fn term_and_error(
+  edit numbers: Network,
+  id: Id,
+  side: Int,
+  alignment: Alignment,
+  column: Int,
+  limit: Int,
+) -> (Int, Int) fails Problem {
+  place = column - alignment.skip
+  if place > limit { return (0, 0) }
+  numbers.pull(id, place)
+  term = alignment.term(numbers.stream(id), column)
+  error = alignment.error(numbers.stream(id), column)
+  if place == limit { (term + side * error, 0) } else { (term, error) }
 }
 
 // Returns the positions of the numbers that may be the least. They race in rounds of more and more
