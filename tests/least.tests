@@ -40,3 +40,14 @@ test "one number or none takes no digits" {
   expect calculator.least([over_seven(edit calculator, 1)], 5) == [0]
   expect calculator.digits_computed() == 0
 }
+
+test "a clear loser is dropped, though another number can't be told from either" {
+  var calculator = Calculator()
+  large = calculator.multiply(over_seven(edit calculator, 1), calculator.float(1.0e100))
+  vague = calculator.subtract(large, large)
+  expect calculator.least([vague, calculator.int(1), calculator.int(1000)], 32) == [0, 1]
+
+  close = [101.1, 99.1, 103.1].map(x => calculator.float(x))
+  expect calculator.compare(close[1], close[2], 1) == :less
+  expect calculator.least(close, 1) == [0, 1]
+}
