@@ -1,4 +1,6 @@
+import random
 import ../msdf { Calculator, Number }
+import ./helpers { crowd, range_of }
 
 fn over_seven(edit calculator: Calculator, n: Int) -> Number {
   calculator.divide(calculator.int(n), calculator.int(7), 1)
@@ -50,4 +52,31 @@ test "a clear loser is dropped, though another number can't be told from either"
   close = [101.1, 99.1, 103.1].map(x => calculator.float(x))
   expect calculator.compare(close[1], close[2], 1) == :less
   expect calculator.least(close, 1) == [0, 1]
+}
+
+test "it keeps exactly the numbers that no other is certain to beat within the limit" {
+  var rng = random.new(15)
+  for _ in 0..2000 {
+    var calculator = Calculator()
+    (pool, limit) = (crowd(edit calculator, edit rng, 6), rng.between(1, 8))
+    xs = List.filled_by(rng.below(9), _ => pool[rng.below(pool.size)])
+    found = calculator.least(xs, limit)
+    ranges = xs.map(x => range_of(edit calculator, x, limit))
+    for at, range in ranges {
+      expect found.has(at) == not ranges.any(other => other.subtract(range).is_negative())
+    }
+  }
+}
+
+test "many ties take time in proportion to their number" {
+  var calculator = Calculator()
+  xs = List.filled_by(50_000, _ => over_seven(edit calculator, 1))
+  expect calculator.least(xs, 4).size == xs.size
+}
+
+test "a number ties with itself without any digits" {
+  var calculator = Calculator()
+  x = over_seven(edit calculator, 1)
+  expect calculator.least([x, x], 1 << 30) == [0, 1]
+  expect calculator.digits_computed() == 0
 }
