@@ -20,13 +20,18 @@ pub fn lower(id: Id, limit: Limit) -> Bound { Bound { id, limit, side: -1 } }
 
 pub fn upper(id: Id, limit: Limit) -> Bound { Bound { id, limit, side: 1 } }
 
-// Whether one bound is below another. Both numbers have started, and it pulls only the digits that
-// it needs.
+// Whether one bound is below another. It pulls only the digits that it needs.
 pub fn is_below(edit numbers: Network, x: Bound, y: Bound) -> Bool fails Problem {
-  proved require numbers.has_given(x.id, 1) and numbers.has_given(y.id, 1)
+  claim before Network.pull(_, _, count) { count <= max(x.limit, y.limit) }
   claim succeeds or fails :out_of_range
   claim numbers.continues(old numbers)
   claim if succeeds and result and x.side == 1 and y.side == -1 { numbers.is_less(x.id, y.id) }
+
+  if x == y { return false }
+  numbers.start(x.id)
+  spec started = numbers
+  numbers.start(y.id)
+  proof network.keeps(numbers, started, x.id)
 
   left = Alignment(numbers.node(x.id), numbers.node(y.id))
   right = Alignment(numbers.node(y.id), numbers.node(x.id))

@@ -70,6 +70,7 @@ pub inline fn compare(edit numbers: Network, x: Id, y: Id, limit: Int) -> Order 
 // Compares two numbers that have started, by up to `limit` digits of each.
 fn compare_closely(edit numbers: Network, x: Id, y: Id, limit: Int) -> Order fails Problem {
   proved require 1 <= limit <= 1 << 30 and numbers.has_given(x, 1) and numbers.has_given(y, 1)
+  claim before Network.pull(_, _, count) { count <= limit }
   claim succeeds or fails :out_of_range
   claim numbers.continues(old numbers)
   claim if succeeds { is_true_order(numbers, x, y, limit, result) }
@@ -80,11 +81,6 @@ fn compare_closely(edit numbers: Network, x: Id, y: Id, limit: Int) -> Order fai
 
   // One number's digits begin in a later column, so it has more to give within the limit.
   spec earlier = numbers
-  proof {
-    network.keeps(numbers, old numbers, x)
-    network.keeps(numbers, old numbers, y)
-  }
-
   if is_below(edit numbers, upper(x, limit), lower(y, limit)) { return :less }
   proof closeness_stays(numbers, earlier, x, y, limit)
   if is_below(edit numbers, upper(y, limit), lower(x, limit)) { return :greater }
@@ -184,13 +180,28 @@ pub simd fn least(edit numbers: Network, ids: [Id], limit: Int) -> List<Int> fai
         and has_every_least(numbers, ids, contenders)
         and ids.has(leader)
 
-      if compare(edit numbers, ids[at], leader, depth) == :less { leader = ids[at] }
+      if overtakes(edit numbers, ids[at], leader, depth, limit) { leader = ids[at] }
     }
 
     drop_losers(edit numbers, ids, edit contenders, leader, depth)
   }
 
   contenders
+}
+
+// In the last round, a tie for the lead goes to the lower upper bound. So whatever loses to any
+// contender loses to the leader.
+inline fn overtakes(edit numbers: Network, x: Id, leader: Id, depth: Int, limit: Int) -> Bool
+    fails Problem {
+  proved require 1 <= depth <= 1 << 30
+  claim succeeds or fails :out_of_range
+  claim numbers.continues(old numbers)
+
+  match compare(edit numbers, x, leader, depth) {
+    :less => true
+    :greater => false
+    :undecided => depth == limit and is_below(edit numbers, upper(x, limit), upper(leader, limit))
+  }
 }
 
 // Drops the contenders that are certain to be greater than the leader.

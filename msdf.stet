@@ -307,8 +307,8 @@ pub inline fn Calculator.sign(edit self, x: Number, limit: Count) -> Order fails
 }
 
 // Returns the positions in xs of the numbers that may be the least, in order. The true least is
-// always among them. So one position is a certain answer, and several are undecided within the
-// limit.
+// always among them, and none that `compare` finds greater than another of xs. So one position is a
+// certain answer, and several are undecided within the limit.
 pub fn Calculator.least(edit self, xs: [Number], limit: Count) -> List<Int> fails Problem {
   claim before Network.pull(_, _, count) { count <= limit }
   claim succeeds or fails :out_of_range

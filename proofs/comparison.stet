@@ -209,8 +209,7 @@ pub proof fn first_digits_settle(numbers: Network, x: Id, y: Id) {
 
 proof fn closeness_stays(numbers: Network, earlier: Network, x: Id, y: Id, limit: Int) {
   require numbers.continues(earlier), earlier.are_close(x, y, limit)
-  require earlier.has_given(x, 1), earlier.has_given(y, 1)
-  claim numbers.are_close(x, y, limit) and numbers.has_given(x, 1) and numbers.has_given(y, 1)
+  claim numbers.are_close(x, y, limit)
 
   network.keeps(numbers, earlier, x)
   network.keeps(numbers, earlier, y)

@@ -59,7 +59,11 @@ pub fn least(edit numbers: Network, ids: [Id], limit: Int) -> List<Int> fails Pr
     depth = min(depth + depth / 2 + 1, limit)
     var leader = ids[contenders[0]]
     for at in contenders {
-      if compare(edit numbers, ids[at], leader, depth) == :less { leader = ids[at] }
+      order = compare(edit numbers, ids[at], leader, depth)
+      if order == :less { leader = ids[at] }
+      if order == :undecided and depth == limit and ids[at] != leader {
+        if is_below(edit numbers, ids[at], 1, leader, 1, limit) { leader = ids[at] }
+      }
     }
 
     contenders = contenders.filter(at => compare(edit numbers, ids[at], leader, depth) != :greater)
