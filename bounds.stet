@@ -29,9 +29,7 @@ pub fn is_below(edit numbers: Network, x: Bound, y: Bound) -> Bool fails Problem
 
   if x == y { return false }
   numbers.start(x.id)
-  spec started = numbers
   numbers.start(y.id)
-  proof network.keeps(numbers, started, x.id)
 
   left = Alignment(numbers.node(x.id), numbers.node(y.id))
   right = Alignment(numbers.node(y.id), numbers.node(x.id))
@@ -40,9 +38,11 @@ pub fn is_below(edit numbers: Network, x: Bound, y: Bound) -> Bool fails Problem
   var gap = 0, column = 1
   loop {
     invariant numbers.continues(old numbers) and are_aligned(numbers, x, left, y, right, column)
+
+    // The gap is the difference of what has been read of the two bounds.
     invariant x.begins_with(numbers, left.places(column - 1), x_whole)
-    invariant y.begins_with(numbers, right.places(column - 1), y_whole)
-    invariant gap == x_whole * left.weight - y_whole * right.weight
+      and y.begins_with(numbers, right.places(column - 1), y_whole)
+      and gap == x_whole * left.weight - y_whole * right.weight
 
     spec earlier = numbers
     (x_place, y_place) = (left.places(column), right.places(column))

@@ -84,7 +84,6 @@ fn compare_closely(edit numbers: Network, x: Id, y: Id, limit: Int) -> Order fai
   if is_below(edit numbers, upper(x, limit), lower(y, limit)) { return :less }
   proof closeness_stays(numbers, earlier, x, y, limit)
   if is_below(edit numbers, upper(y, limit), lower(x, limit)) { return :greater }
-  proof closeness_stays(numbers, earlier, x, y, limit)
   :undecided
 }
 

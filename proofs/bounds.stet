@@ -68,7 +68,6 @@ proof fn beginning_stays(numbers: Network, earlier: Network, x: Bound, places: I
   require numbers.continues(earlier), x.begins_with(earlier, places, whole)
   claim x.begins_with(numbers, places, whole)
 
-  network.keeps(numbers, earlier, x.id)
   if places < x.limit {
     stream.prefix_stays(numbers.record(x.id), earlier.record(x.id), places)
   }
@@ -92,7 +91,6 @@ proof fn reading_goes_on(
 
   beginning_stays(between, earlier, x, left.places(column - 1), whole)
   beginning_grows(between, x, left.places(column), whole, digit)
-  beginning_stays(numbers, between, x, left.places(column), whole * radix + digit)
 }
 
 proof fn beginning_grows(numbers: Network, x: Bound, place: Int, whole: Int, digit: Int) {
@@ -104,11 +102,7 @@ proof fn beginning_grows(numbers: Network, x: Bound, place: Int, whole: Int, dig
     prove every precision: Precision {
       x.is_beyond(numbers, place, whole * radix + digit, precision)
     } by {
-      if place == x.limit {
-        network.is_accurate(numbers, x.id, place, precision)
-      } else {
-        prove x.is_beyond(numbers, place - 1, whole, precision)
-      }
+      if place == x.limit { network.is_accurate(numbers, x.id, place, precision) }
     }
   }
 }
@@ -137,7 +131,6 @@ proof fn columns_are_empty(
   claim y.begins_with(numbers, right.places(to), y_whole)
 
   if from < to {
-    prove x_whole == 0 and y_whole == 0
     zero_goes_on(numbers, x, left.places(from), left.places(to))
     zero_goes_on(numbers, y, right.places(from), right.places(to))
   }
@@ -148,11 +141,9 @@ proof fn zero_goes_on(numbers: Network, x: Bound, from: Int, to: Int) {
   require from == to or x.error(numbers, from) == 0
   claim x.begins_with(numbers, to, 0)
 
-  if from < to and from < x.limit { stream.zeros_pad(numbers.record(x.id), from, to) }
   if from < to {
     prove every precision: Precision { x.is_beyond(numbers, to, 0, precision) } by {
       if from < x.limit { network.is_accurate(numbers, x.id, from, precision) }
-      prove x.is_beyond(numbers, from, 0, precision)
     }
   }
 }
@@ -183,7 +174,6 @@ proof fn bounds_settle(
     } by {
       share_is_beyond(numbers, x, left, y, right, column, x_whole, precision)
       share_is_beyond(numbers, y, right, x, left, column, y_whole, precision)
-      accuracy.power_shifts(-slow.least_bits, exponent + slow.least_bits, precision)
       mul_monotonic(most + 1, least, precision.power(exponent))
     }
   }
@@ -233,12 +223,8 @@ proof fn units_may_change(
 
   claim value <= most * left.weight * precision.power(lowest)
 
-  own = exponent - 8 * place
   accuracy.place_is_whole(exponent, place, precision)
-  prove value <= most * precision.power(own)
-  accuracy.power_shifts(lowest, bits, precision)
-  if column < left.skip {
-    accuracy.power_shifts(own, lowest + bits - own, precision)
-    mul_monotonic(precision.power(own), precision.power(lowest + bits), most)
-  }
+
+  // The weight times the column's unit is this power, or more than it before the number begins.
+  prove value <= most * precision.power(exponent - 8 * place)
 }

@@ -184,7 +184,6 @@ proof fn gap_settles(
   (unit, power) = (precision.power(exponent), radix_power(columns + 1))
   accuracy.place_is_whole(top, columns + 1, precision)
   accuracy.power_shifts(-slow.least_bits, exponent + slow.least_bits, precision)
-  if gap > error { mul_monotonic(error + 1, gap, unit) }
   if gap.abs() <= error {
     mul_monotonic((x - y).abs(), 1024 * unit, radix_power(columns))
   }
@@ -210,9 +209,6 @@ pub proof fn first_digits_settle(numbers: Network, x: Id, y: Id) {
 proof fn closeness_stays(numbers: Network, earlier: Network, x: Id, y: Id, limit: Int) {
   require numbers.continues(earlier), earlier.are_close(x, y, limit)
   claim numbers.are_close(x, y, limit)
-
-  network.keeps(numbers, earlier, x)
-  network.keeps(numbers, earlier, y)
 }
 
 proof fn loser_may_leave(
