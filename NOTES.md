@@ -3,19 +3,22 @@
 ## Open questions
 - SPEC.md doesn't say how long "full length" is. The example takes it to be the comparison's digit limit, which is 32 digits (256 bits) unless you give another.
 - SPEC.md doesn't say what makes a subexpression shared. Here it's shared when the same `Number` is used twice. Building the same formula twice makes two numbers, and each computes its own digits.
+- Should a `Number` from another Calculator always be refused? Now it may silently stand for some other number.
+- Should leading zeros be dropped automatically? Now the caller has to `rescale`, which keeps every delay fixed.
+- In the example, should a graze leave a table undecided even if something else happens sooner? Now it does.
 
 ## Rules that must always hold
 1. A digit that I've been given never changes, and nor does its place value.
 2. Every prefix lies within its stated error of the true value.
 3. An order that's declared is the true order, so the collision that's picked really is the first.
-4. A comparison stops as soon as the order is certain, and never goes past my digit limit. Equal numbers are reported as undecided.
+4. A comparison stops as soon as the order is certain, and never goes past my digit limit. Numbers are only reported as undecided if that many digits of each leave the order open, as they always do for equal numbers.
 5. Each operation gives a digit after a short fixed delay, however long a carry would have been.
 6. A subexpression computes each digit once, however many expressions use it.
 7. A divisor that may be zero, or a square root of what may be negative, is refused. It never hangs or gives wrong digits.
 
 ## Other rules
 - An infinite float or a NaN is refused with `:not_finite`.
-- A result whose exponent would be outside -2^60 to 2^60 fails with `:out_of_range` each time that its digits are asked for. Other numbers are unharmed.
+- A result whose exponent would be outside -2^60 to 2^60 fails with `:out_of_range` each time that its digits are asked for, and so does whatever needs them. Other numbers are unharmed.
 - A count or a limit is from 1 to 2^30 digits, and a Calculator holds up to 2^32 numbers. Going past either is a panic.
 - A limit is on the digits that are read from the numbers being compared. Their operands give one more for each operation in between, and `rescale`, `divide` and `sqrt` may read two past the limit once the sign is certain.
 - A comparison of numbers that are known to be exactly equal is undecided at once, without running to the limit.

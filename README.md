@@ -32,13 +32,14 @@ Every operation has a delay of one: digit n needs n + 1 digits of the operands. 
 | `sqrt(x, limit)` | The same for x, unless it has come out as exactly 0. Fails with `:negative_root` if x is below zero. |
 | `rescale(x, limit)` | Drops the leading zeros that a cancellation leaves. `divide` and `sqrt` do that for you. |
 | `digit(x, index)`, `prefix(x, count)` | Returns one digit, or the first few with their `exponent` and `error_exponent()`. |
-| `compare(x, y, limit)`, `sign(x, limit)` | Returns `:less`, `:greater` or `:undecided`. Equal numbers are always undecided. |
-| `least(xs, limit)` | Returns the positions of those that may be the least. If there's just one, it's certain. |
+| `compare(x, y, limit)`, `sign(x, limit)` | Returns `:less` or `:greater` if `limit` digits of each make that certain, and otherwise `:undecided`. Equal numbers are always undecided. |
+| `least(xs, limit)` | Returns the positions of those that no other is certain to be less than. If there's just one, it's the least. |
 | `digits_known(x)`, `digits_computed()` | Counts the work so far. |
 
 - A `Number` only means something in the `Calculator` that made it. In another it's a panic, or stands for some other number. Memory is freed when that's dropped, so make one for each table or frame.
 - Delays add up along a chain, so a chain of n inexact operations computes about n²/2 digits. Add a long list in pairs, and not from left to right.
 - Leading zeros count against a limit, and multiplying adds the operands' together. So `rescale` a small difference before you raise it to a power.
+- An exponent is from -2^60 to 2^60, and counts leading zeros. If any step of an expression goes outside that, the expression fails with `:out_of_range`, whatever its value.
 
 ## The example
 demo/ finds the first collision among 22 rolling balls on each of 3,000 made-up tables. It does that twice: on demand, and with every number that a decision depends on worked to full length first. Both together take two or three seconds, most of it at full length. Every hundredth table is symmetrical, and those give the ties.
@@ -64,12 +65,12 @@ bench/simulator.stet times a simulator's calls, on demand and with a limit of 32
 
 bench/main.stet times long results: 200,000 digits of a product, a quotient or a root take about 1.5 seconds.
 
-A number's first few digits are much the cheapest. They're worked out within its 48-byte node (node.stet and puller.stet). One that's asked for more gets a stream of digits in the pipeline, as does all that it depends on (pipeline.stet and schedule.stet). Either way, no digit is computed before it's needed.
+A number's first few digits are much the cheapest. They're worked out within its 48-byte node (node.stet and puller.stet). One that's asked for more gets a stream of digits in the pipeline, as does all that it depends on (pipeline.stet and schedule.stet). Either way, digits are only computed on demand. But a sum can't tell that an operand is too small to matter until both have their first digits, so it may ask for more than it needs.
 
 ## What's proved, and what's tested
 A proof has no real numbers. So a number's *value* here is what the slow calculation in slow.stet gives for its expression. That works in fixed point, and the claims hold at every precision from 2^61 bits up. The step from there to the true value, which those results tend to, is only argued.
 
-**Proved,** for every sequence of calls, on every path that computes a digit. Each is about calls that return or fail, and not about one that panics or never ends.
+**Proved,** for every sequence of calls with a Calculator's own numbers, on every path that computes a digit. Each is about calls that return or fail, and not about one that panics or never ends.
 - No method of `Calculator` changes a digit that has been given, its exponent or a number's value, and that covers methods that are added later. `digit` and `prefix` return those same digits.
 - Constants are exact, and each operation's result has the value that its name says.
 - Every prefix is within its stated error of the value.
@@ -83,9 +84,9 @@ The claims are in msdf.stet, and the words that they use are defined there and i
 
 **Only tested:**
 - Calls end, and don't panic.
-- `:out_of_range` is only given for a result that's too large or too small.
-- A comparison stops as soon as the order is certain, `least` drops every number that's clearly not the least, and an exact result stops computing.
-- A shared number's digits are computed once, and `digits_computed` counts them. A rescaled number's first digit is at least 65. `Prefix.to_float` is right.
+- Exponents are about as small as they can be, apart from leading zeros, and `:out_of_range` is only given for one that's outside the range. The proved errors are in terms of the exponents that the package chooses.
+- A comparison stops as soon as the order is certain, and is only undecided if the digits within the limit leave it open. `least` drops every number that those digits rule out. An exact result stops computing.
+- A shared number's digits are computed once, and `digits_computed` counts them. A rescaled number's first digit is at least 65. `Prefix.to_float` gives a float back unchanged. A value that's almost halfway between two floats may become either.
 - The example's formulas pick the first collision. That's checked on 300 of its tables against interval arithmetic of 10,000 bits, as are prefixes and orders on extreme digits and random expressions. One result of each kind is checked to 70,000 digits.
 - Digits, orders, failures and counts of work are exactly those of the plain version in tests/plain/, on random calls, at each change of path and on snooker tables.
 
