@@ -84,7 +84,7 @@ The claims are in msdf.stet, and the words that they use are defined there and i
 
 **Only tested:**
 - Calls end, and don't panic.
-- Exponents are about as small as they can be, apart from leading zeros, and `:out_of_range` is only given for one that's outside the range. The proved errors are in terms of the exponents that the package chooses.
+- Exponents don't drift upward over a long calculation, and `:out_of_range` is only given for one that's outside the range. The proved errors are in terms of the exponents that the package chooses.
 - A comparison stops as soon as the order is certain, and is only undecided if the digits within the limit leave it open. `least` drops every number that those digits rule out. An exact result stops computing.
 - A shared number's digits are computed once, and `digits_computed` counts them. A rescaled number's first digit is at least 65. `Prefix.to_float` gives a float back unchanged. A value that's almost halfway between two floats may become either.
 - The example's formulas pick the first collision. That's checked on 300 of its tables against interval arithmetic of 10,000 bits, as are prefixes and orders on extreme digits and random expressions. One result of each kind is checked to 70,000 digits.
