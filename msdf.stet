@@ -28,6 +28,9 @@ pub type Order = comparison.Order
 // Says why a number or a digit was refused.
 pub type Problem = problem.Problem
 
+// Tells one Calculator's numbers from another's. A frame's number makes a good one.
+pub type Tag = Int where 0 <= it < 1 << 32
+
 // Stands for a real number in the Calculator that made it, and means nothing in any other.
 pub type Number { id: Id }
 
@@ -58,6 +61,7 @@ claim never uses pipeline.Pipeline.pull except [Network.pull, Network.start]
 
 // Holds numbers, and the digits that they've given. Dropping it frees them all.
 pub type Calculator {
+  tag: u32,
   network: Network,
   // What `rescale` returned for each number, so that a shared divisor is only rescaled once.
   rescaled: Map<Id, Number>,
@@ -71,7 +75,9 @@ pub type Calculator {
 // Every Calculator begins with this constant.
 const zero = Number { id: network.zero }
 
-pub fn Calculator.new() -> Calculator { Calculator { network: Network(), rescaled: Map() } }
+pub fn Calculator.new(tag: Tag = 0) -> Calculator {
+  Calculator { tag: u32(tag), network: Network(), rescaled: Map() }
+}
 
 pub fn Calculator.int(edit self, value: Int) -> Number {
   claim @has(result)

@@ -50,7 +50,7 @@ fn any_call(edit math: Twins, edit rng: Rng, edit numbers: List<Twin>) fails Pro
 }
 
 fn random_calls(seed: Int, calls: Int) {
-  var rng = random.new(seed), math = Twins()
+  var rng = random.new(seed), math = Twins(tag: u32.wrap(seed))
   var numbers = List.filled_by(3, _ => any_constant(edit math, edit rng))
   for _ in 0..calls {
     any_call(edit math, edit rng, edit numbers) catch _ {}  // Both versions failed in the same way.

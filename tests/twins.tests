@@ -7,8 +7,9 @@ pub type Twins { fast: msdf.Calculator, slow: plain.Calculator, numbers: List<Tw
 
 pub data Twin { fast: msdf.Number, slow: plain.Number }
 
-pub fn Twins.new() -> Twins {
-  Twins { fast: msdf.Calculator(), slow: plain.Calculator(), numbers: [] }
+// Only the package gets the tag, which should make no difference to its own numbers.
+pub fn Twins.new(tag: msdf.Tag = 0) -> Twins {
+  Twins { fast: msdf.Calculator(tag), slow: plain.Calculator(), numbers: [] }
 }
 
 pub fn Twins.int(edit self, value: Int) -> Twin { @keep(@fast.int(value), @slow.int(value)) }
