@@ -32,7 +32,7 @@ pub type Problem = problem.Problem
 pub type Tag = Int where 0 <= it < 1 << 32
 
 // Stands for a real number in the Calculator that made it, and means nothing in any other.
-pub type Number { id: Id }
+pub type Number { id: Id, tag: u32 }
 
 Number is Equal
 
@@ -67,15 +67,15 @@ pub type Calculator {
   rescaled: Map<Id, Number>,
 }
   claim every id, scaled in @rescaled {
-    id < scaled.id < @network.count() and @network.formulas()[scaled.id] == :same(id)
+    id < scaled.id and @has(scaled) and @network.formulas()[scaled.id] == :same(id)
   }
   // No call changes a digit that has been given, even a call that fails.
   claim every method { @network.continues(old @network) }
-
-// Every Calculator begins with this constant.
-const zero = Number { id: network.zero }
+  claim every method { @tag == old @tag }
 
 pub fn Calculator.new(tag: Tag = 0) -> Calculator {
+  claim result.tag == tag
+
   Calculator { tag: u32(tag), network: Network(), rescaled: Map() }
 }
 
@@ -83,7 +83,7 @@ pub fn Calculator.int(edit self, value: Int) -> Number {
   claim @has(result)
     and every precision: Precision { @value(result, precision) == value * precision.power(0) }
 
-  Number { id: @network.insert_int(value) }
+  @number(@network.insert_int(value))
 }
 
 // Returns the float's exact value. So 0.1 is the float that's nearest to a tenth, and not a tenth.
@@ -102,7 +102,7 @@ pub simd fn Calculator.float(edit self, value: F64) -> Number fails Problem {
   // Only the floats with the lowest exponent have no leading 1.
   size = fraction + (min(biased, 1) << 52)
   whole = size * (1 - 2 * Int(bits >> 63))
-  Number { id: @network.insert_binary(whole, max(biased, 1) - 1075) }
+  @number(@network.insert_binary(whole, max(biased, 1) - 1075))
 }
 
 // Returns exactly 2^exponent * (digits[0] / 256 + digits[1] / 256^2 + …).
@@ -111,10 +111,11 @@ pub fn Calculator.from_digits(edit self, take digits: List<Digit>, exponent: Exp
     @value(result, precision) == whole_of(digits) * precision.power(exponent - 8 * digits.size)
   }
 
-  Number { id: @network.insert_digits(digits, exponent) }
+  @number(@network.insert_digits(digits, exponent))
 }
 
 pub inline fn Calculator.add(edit self, x: Number, y: Number) -> Number {
+  claim @shares_tag(x) and @shares_tag(y)
   claim @has(result) or result == x
   claim every precision: Precision {
     @value(result, precision) == @value(x, precision) + @value(y, precision)
@@ -124,6 +125,7 @@ pub inline fn Calculator.add(edit self, x: Number, y: Number) -> Number {
 }
 
 pub inline fn Calculator.subtract(edit self, x: Number, y: Number) -> Number {
+  claim @shares_tag(x) and @shares_tag(y)
   claim @has(result) or result == x
   claim every precision: Precision {
     @value(result, precision) == @value(x, precision) - @value(y, precision)
@@ -133,25 +135,28 @@ pub inline fn Calculator.subtract(edit self, x: Number, y: Number) -> Number {
 }
 
 pub fn Calculator.negate(edit self, x: Number) -> Number {
+  claim @shares_tag(x)
   claim @has(result)
   claim every precision: Precision { @value(result, precision) == -@value(x, precision) }
 
-  @subtract(zero, x)
+  @subtract(@zero(), x)
 }
 
 pub inline fn Calculator.multiply(edit self, x: Number, y: Number) -> Number {
+  claim @shares_tag(x) and @shares_tag(y)
   claim @has(result)
   claim every precision: Precision {
     @value(result, precision) == precision.product(@value(x, precision), @value(y, precision))
   }
 
-  if @is_constant_zero(x) or @is_constant_zero(y) { return zero }
+  if @is_constant_zero(x) or @is_constant_zero(y) { return @zero() }
   @operation(:multiply, x.id, y.id)
 }
 
 // Reads the leading digits of y straight away, and fails with :near_zero if `sign(y, limit)` is
 // undecided. The limit has no effect on how many digits the quotient can give.
 pub fn Calculator.divide(edit self, x: Number, y: Number, limit: Count) -> Number fails Problem {
+  claim @shares_tag(x) and @shares_tag(y)
   claim before Network.pull(_, _, count) { count <= limit + 2 }
   claim if succeeds { @is_nonzero(y) } else { fails :near_zero or fails :out_of_range }
   claim if fails :near_zero { @is_near_zero(y, limit) }
@@ -163,15 +168,16 @@ pub fn Calculator.divide(edit self, x: Number, y: Number, limit: Count) -> Numbe
   }
 
   divisor = @rescale(y, limit)
-  if @is_constant_zero(x) { zero } else { @operation(:divide, x.id, divisor.id) }
+  if @is_constant_zero(x) { @zero() } else { @operation(:divide, x.id, divisor.id) }
 }
 
 // Reads the leading digits of x straight away. It fails with :negative_root if `sign(x, limit)` is
 // :less, and with :near_zero if that's undecided, unless x has come out as exactly 0 by then.
 pub fn Calculator.sqrt(edit self, x: Number, limit: Count) -> Number fails Problem {
+  claim @shares_tag(x)
   claim before Network.pull(_, _, count) { count <= limit + 2 }
-  claim if succeeds { @network.is_less(zero.id, x.id) or @is_zero(x) }
-  claim if fails :negative_root { @network.is_less(x.id, zero.id) }
+  claim if succeeds { @network.is_less(network.zero, x.id) or @is_zero(x) }
+  claim if fails :negative_root { @network.is_less(x.id, network.zero) }
   claim if fails :near_zero { @is_near_zero(x, limit) }
   claim never fails :not_finite
   claim if succeeds { @has(result) }
@@ -183,7 +189,7 @@ pub fn Calculator.sqrt(edit self, x: Number, limit: Count) -> Number fails Probl
 
   match @sign(x, limit) {
     :less => fail :negative_root
-    :undecided => if @is_zero_by(x, limit) { zero } else { fail :near_zero }
+    :undecided => if @is_zero_by(x, limit) { @zero() } else { fail :near_zero }
     :greater => {
       radicand = @rescale(x, limit)
       @operation(:sqrt, radicand.id, 0)
@@ -194,6 +200,7 @@ pub fn Calculator.sqrt(edit self, x: Number, limit: Count) -> Number fails Probl
 // Returns the same value without the leading zeros that cancellation leaves, so that its first
 // digit is at least 65 in size. It fails with :near_zero if `sign(x, limit)` is undecided.
 pub inline fn Calculator.rescale(edit self, x: Number, limit: Count) -> Number fails Problem {
+  claim @shares_tag(x)
   claim before Network.pull(_, _, count) { count <= limit + 2 }
   claim if succeeds { @is_nonzero(x) } else { fails :near_zero or fails :out_of_range }
   claim if fails :near_zero { @is_near_zero(x, limit) }
@@ -203,7 +210,7 @@ pub inline fn Calculator.rescale(edit self, x: Number, limit: Count) -> Number f
   }
 
   @network.start(x.id)
-  proof { comparison.first_digits_settle(@network, x.id, zero.id) }
+  proof { comparison.first_digits_settle(@network, x.id, network.zero) }
 
   if is_scaled(@network.node(x.id)) { x } else { @drop_leading_zeros(x, limit) }
 }
@@ -250,6 +257,7 @@ fn Calculator.drop_leading_zeros(edit self, x: Number, limit: Count) -> Number f
 
 // Returns one digit of x. The leading digit has index 0.
 pub fn Calculator.digit(edit self, x: Number, index: Int) -> Digit fails Problem {
+  claim @shares_tag(x)
   require 0 <= index < 1 << 30
   claim @network.keeps_to_delays(x.id, index + 1, old @network)
   claim succeeds or fails :out_of_range
@@ -261,6 +269,7 @@ pub fn Calculator.digit(edit self, x: Number, index: Int) -> Digit fails Problem
 
 // Returns the first `count` digits of x.
 pub fn Calculator.prefix(edit self, x: Number, count: Count) -> Prefix fails Problem {
+  claim @shares_tag(x)
   claim @network.keeps_to_delays(x.id, count, old @network)
   claim succeeds or fails :out_of_range
   claim if succeeds {
@@ -288,6 +297,7 @@ pub fn Calculator.prefix(edit self, x: Number, count: Count) -> Prefix fails Pro
 // are :undecided. So are any two whose prefixes of that length differ by no more than their errors
 // added together, where a number that has come out exact by then has no error.
 pub fn Calculator.compare(edit self, x: Number, y: Number, limit: Count) -> Order fails Problem {
+  claim @shares_tag(x) and @shares_tag(y)
   claim before Network.pull(_, _, count) { count <= limit }
   claim succeeds or fails :out_of_range
   claim if succeeds {
@@ -299,6 +309,7 @@ pub fn Calculator.compare(edit self, x: Number, y: Number, limit: Count) -> Orde
 
 // Compares x with zero.
 pub inline fn Calculator.sign(edit self, x: Number, limit: Count) -> Order fails Problem {
+  claim @shares_tag(x)
   claim if succeeds and result != :undecided {
     @network.has_given(x.id, 1) and @network.record(x.id).shows_sign_by(limit)
   }
@@ -306,7 +317,7 @@ pub inline fn Calculator.sign(edit self, x: Number, limit: Count) -> Order fails
   claim before Network.pull(_, _, count) { count <= limit }
   claim succeeds or fails :out_of_range
   claim if succeeds {
-    comparison.is_true_order(@network, x.id, zero.id, limit, result)
+    comparison.is_true_order(@network, x.id, network.zero, limit, result)
   }
 
   comparison.sign(edit @network, x.id, limit)
@@ -316,6 +327,7 @@ pub inline fn Calculator.sign(edit self, x: Number, limit: Count) -> Order fails
 // always among them, and none that `compare` finds greater than another of xs. So one position is a
 // certain answer, and several are undecided within the limit.
 pub fn Calculator.least(edit self, xs: [Number], limit: Count) -> List<Int> fails Problem {
+  claim every x in xs { @shares_tag(x) }
   claim before Network.pull(_, _, count) { count <= limit }
   claim succeeds or fails :out_of_range
   claim if succeeds {
@@ -326,10 +338,19 @@ pub fn Calculator.least(edit self, xs: [Number], limit: Count) -> List<Int> fail
 }
 
 // Returns how many digits x has given so far. An exact result stops at its last one.
-pub fn Calculator.digits_known(self, x: Number) -> Int { @network.size(x.id) }
+pub fn Calculator.digits_known(self, x: Number) -> Int {
+  claim @shares_tag(x)
+
+  @network.size(x.id)
+}
 
 // Returns how many digits all the operations have computed so far. Constants aren't counted.
 pub fn Calculator.digits_computed(self) -> Int { @network.digits_computed() }
+
+inline fn Calculator.number(self, id: Id) -> Number { Number { id, tag: @tag } }
+
+// Every Calculator begins with this constant.
+inline fn Calculator.zero(self) -> Number { @number(network.zero) }
 
 inline fn Calculator.operation(edit self, kind: Kind, x: Id, y: Id) -> Number {
   proved require kind != :constant and kind != :staged and (kind != :rescale or y >= 1)
@@ -338,7 +359,7 @@ inline fn Calculator.operation(edit self, kind: Kind, x: Id, y: Id) -> Number {
     and identical(@rescaled, old @rescaled)
   claim @network.formulas()[result.id] == pipeline.formula_of(kind, x, y)
 
-  Number { id: @network.join(kind, x, y) }
+  @number(@network.join(kind, x, y))
 }
 
 inline fn Calculator.is_constant_zero(self, x: Number) -> Bool {
@@ -369,8 +390,11 @@ spec fn Calculator.has_given(self, x: Number, index: Int, digit: Int) -> Bool {
   @network.has_given(x.id, index + 1) and @network.record(x.id).digit(index + 1) == digit
 }
 
+// A method that claims this of an argument can neither return nor fail if the tags differ.
+spec fn Calculator.shares_tag(self, x: Number) -> Bool { x.tag == @tag }
+
 // Whether x could be one of this Calculator's numbers.
-spec fn Calculator.has(self, x: Number) -> Bool { x.id < @network.count() }
+spec fn Calculator.has(self, x: Number) -> Bool { @shares_tag(x) and x.id < @network.count() }
 
 // Returns what the slow calculation in slow.stet says that x is.
 spec fn Calculator.value(self, x: Number, precision: Precision) -> Int {
@@ -382,11 +406,11 @@ spec fn Calculator.is_zero(self, x: Number) -> Bool {
 }
 
 spec fn Calculator.is_nonzero(self, x: Number) -> Bool {
-  @network.is_less(x.id, zero.id) or @network.is_less(zero.id, x.id)
+  @network.is_less(x.id, network.zero) or @network.is_less(network.zero, x.id)
 }
 
 spec fn Calculator.is_near_zero(self, x: Number, limit: Count) -> Bool {
-  @network.are_close(x.id, zero.id, limit)
+  @network.are_close(x.id, network.zero, limit)
 }
 
 spec fn Prefix.is_within_error_of(self, value: Int, precision: Precision) -> Bool {

@@ -1,7 +1,7 @@
 import runtime
 import sim
 import tasks
-import ../msdf { Calculator }
+import ../msdf { Calculator, Number, Tag }
 
 test "README.md's first example gives the same with no tag and with the highest" {
   var math = if each(false, true) { Calculator(4_294_967_295) } else { Calculator() }
@@ -34,4 +34,93 @@ test "last frame's 77 is refused, and isn't read as this frame's 1" {
   expect_refusal(this_frame, (edit math) => { _ = math.multiply(math.int(0), stray) })
   expect_refusal(this_frame, (edit math) => { _ = math.least([stray], 32) })
   expect_refusal(this_frame, (edit math) => { _ = math.digits_known(stray) })
+}
+
+// Returns a number from each way of making one. With some of them a method can answer or fail
+// without looking at its other operand.
+fn assorted(edit math: Calculator) -> List<Number> {
+  (zero, one, huge) = (math.int(0), math.float(1.0), math.from_digits([255], 1 << 60))
+  small = math.subtract(math.int(100_001), math.int(100_000))
+  [
+    zero,
+    one,
+    huge,
+    small,
+    math.add(huge, huge),
+    math.negate(zero),
+    math.multiply(one, zero),
+    math.multiply(one, small),
+    math.divide(zero, one, 32),
+    math.divide(one, small, 32),
+    math.sqrt(zero, 32),
+    math.sqrt(one, 32),
+    math.rescale(small, 32),
+  ]
+}
+
+type Unary = negate | sqrt | rescale | digit | prefix | sign | least | digits_known
+type Binary = add | subtract | multiply | divide | compare | least
+
+fn Unary.call(self, edit math: Calculator, x: Number) {
+  match self {
+    :negate => _ = math.negate(x)
+    :sqrt => _ = math.sqrt(x, 32)
+    :rescale => _ = math.rescale(x, 32)
+    :digit => _ = math.digit(x, 0)
+    :prefix => _ = math.prefix(x, 32)
+    :sign => _ = math.sign(x, 32)
+    :least => _ = math.least([x], 32)
+    :digits_known => _ = math.digits_known(x)
+  }
+}
+
+fn Binary.call(self, edit math: Calculator, x: Number, y: Number) {
+  match self {
+    :add => _ = math.add(x, y)
+    :subtract => _ = math.subtract(x, y)
+    :multiply => _ = math.multiply(x, y)
+    :divide => _ = math.divide(x, y, 32)
+    :compare => _ = math.compare(x, y, 32)
+    :least => _ = math.least([x, y], 32)
+  }
+}
+
+test "every method of one Number refuses any with a different tag" {
+  (tag, other_tag) = each((0, 1), (1 << 31, 0), (4_294_967_295, 65_535))
+  var own = Calculator(tag), other = Calculator(other_tag)
+  _ = assorted(edit own)
+  method = each(Unary.all)
+  for stray in assorted(edit other) {
+    expect_refusal(own, (edit math) => method.call(edit math, stray))
+  }
+}
+
+test "every method of two Numbers refuses a different tag on either, whatever the other is" {
+  var own = Calculator(1), other = Calculator()
+  (numbers, strays) = (assorted(edit own), assorted(edit other))
+  method = each(Binary.all)
+  stray = strays[each(0..strays.size)]
+  for x in numbers + [stray] {
+    expect_refusal(own, (edit math) => method.call(edit math, x, stray))
+    expect_refusal(own, (edit math) => method.call(edit math, stray, x))
+  }
+}
+
+test "Numbers with different tags are never equal" (tag: Tag, other_tag: Tag) {
+  var own = Calculator(tag), other = Calculator(other_tag)
+  (numbers, strays) = (assorted(edit own), assorted(edit other))
+  expect numbers.any(x => strays.has(x)) == (tag == other_tag)
+}
+
+test "a copy keeps its tag, and takes all the Numbers that the original made" (tag: Tag) {
+  var math = Calculator(tag)
+  numbers = assorted(edit math)
+  var copied = copy math
+  for x in numbers { expect copied.digits_known(x) == math.digits_known(x) }
+  expect copied.int(5) == math.int(5)
+}
+
+test "the tag is 0 if none is given" {
+  var untagged = Calculator(), tagged = Calculator(0)
+  expect untagged.int(5) == tagged.int(5)
 }
