@@ -3,7 +3,6 @@
 ## Open questions
 - SPEC.md doesn't say how long "full length" is. The example takes it to be the comparison's digit limit, which is 32 digits (256 bits) unless you give another.
 - SPEC.md doesn't say what makes a subexpression shared. Here it's shared when the same `Number` is used twice. Building the same formula twice makes two numbers, and each computes its own digits.
-- Should a `Number` from another Calculator always be refused? Now it may silently stand for some other number.
 - Should leading zeros be dropped automatically? Now the caller has to `rescale`, which keeps every delay fixed.
 - In the example, should a graze leave a table undecided even if something else happens sooner? Now it does.
 
@@ -15,11 +14,12 @@
 5. Each operation gives a digit after a short fixed delay, however long a carry would have been.
 6. A subexpression computes each digit once, however many expressions use it.
 7. A divisor that may be zero, or a square root of what may be negative, is refused. It never hangs or gives wrong digits.
+8. A Calculator never answers for a Number from one with a different tag, whichever method I call.
 
 ## Other rules
 - An infinite float or a NaN is refused with `:not_finite`.
 - A result whose exponent would be outside -2^60 to 2^60 fails with `:out_of_range` each time that its digits are asked for, and so does whatever needs them. Other numbers are unharmed.
-- A count or a limit is from 1 to 2^30 digits, and a Calculator holds up to 2^32 numbers. Going past either is a panic.
+- A count or a limit is from 1 to 2^30 digits, and a Calculator holds up to 2^32 numbers. Going past either is a panic, and so is a tag outside 0 to 2^32 - 1.
 - A limit is on the digits that are read from the numbers being compared. Their operands give one more for each operation in between, and `rescale`, `divide` and `sqrt` may read two past the limit once the sign is certain.
 - A comparison of numbers that are known to be exactly equal is undecided at once, without running to the limit.
 - A result that comes out exact stops computing. Its later digits are 0, and aren't counted as computed. Nor are the digits of constants.

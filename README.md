@@ -36,10 +36,22 @@ Every operation has a delay of one: digit n needs n + 1 digits of the operands. 
 | `least(xs, limit)` | Returns the positions of those that no other is certain to be less than. If there's just one, it's the least. |
 | `digits_known(x)`, `digits_computed()` | Counts the work so far. |
 
-- A `Number` only means something in the `Calculator` that made it. In another it's a panic, or stands for some other number. Memory is freed when that's dropped, so make one for each table or frame.
 - Delays add up along a chain, so a chain of n inexact operations computes about n²/2 digits. Add a long list in pairs, and not from left to right.
 - Leading zeros count against a limit, and multiplying adds the operands' together. So `rescale` a small difference before you raise it to a power.
 - An exponent is from -2^60 to 2^60, and counts leading zeros. If any step of an expression goes outside that, the expression fails with `:out_of_range`, whatever its value.
+
+## Tags
+A `Number` only means something in the `Calculator` that made it. Memory is freed when that's dropped, so make one for each table or frame. Give each its own tag, from 0 to 2^32 - 1, so that a `Number` that was kept too long is caught:
+
+    var last_frame = msdf.Calculator(tag: 1)
+    kept = last_frame.int(77)
+
+    var math = msdf.Calculator(tag: 2)
+    order = math.compare(kept, math.int(2), 32)  // panics
+
+Every method panics if any `Number` that it's given is from a Calculator with a different tag, even where the answer wouldn't depend on it. Such Numbers are never `==`. `Calculator()` has the tag 0, and a copy keeps its tag.
+
+Calculators with the same tag can't be told apart. In one of them, another's `Number` may silently stand for some other number.
 
 ## The example
 demo/ finds the first collision among 22 rolling balls on each of 3,000 made-up tables. It does that twice: on demand, and with every number that a decision depends on worked to full length first. Both together take two or three seconds, most of it at full length. Every hundredth table is symmetrical, and those give the ties.
@@ -71,6 +83,7 @@ A number's first few digits are much the cheapest. They're worked out within its
 A proof has no real numbers. So a number's *value* here is what the slow calculation in slow.stet gives for its expression. That works in fixed point, and the claims hold at every precision from 2^61 bits up. The step from there to the true value, which those results tend to, is only argued.
 
 **Proved,** for every sequence of calls with a Calculator's own numbers, on every path that computes a digit. Each is about calls that return or fail, and not about one that panics or never ends.
+- Each `Number` that a Calculator returns has its tag, which never changes.
 - No method of `Calculator` changes a digit that has been given, its exponent or a number's value, and that covers methods that are added later. `digit` and `prefix` return those same digits.
 - Constants are exact, and each operation's result has the value that its name says.
 - Every prefix is within its stated error of the value.
@@ -80,10 +93,12 @@ A proof has no real numbers. So a number's *value* here is what the slow calcula
 - Asking for n digits takes a number to at most n, and each operand at most one digit further than is needed of what uses it. A rescaling's operand also gives the digits that are dropped. Asking for digits that a number already has computes nothing.
 - `divide` and `rescale` only accept a number that isn't 0, and `sqrt` one that isn't negative. `:negative_root` is only given for a negative number, `:near_zero` for one that's within 4 such units of 0, and `:not_finite` for a float that isn't finite. The only other failure is `:out_of_range`.
 
+It's also proved that no method returns or fails when it's given a `Number` with a different tag. Each method has its own claim of that, so one that's added later needs one too.
+
 The claims are in msdf.stet, and the words that they use are defined there and in network.stet, comparison.stet, stream.stet, budget.stet and slow.stet. The reasons are in proofs/ and units/proofs/.
 
 **Only tested:**
-- Calls end, and don't panic.
+- Calls with a Calculator's own numbers end, and don't panic. A different tag gives a panic that says so, and Numbers with different tags are never `==`.
 - Exponents don't drift upward over a long calculation, and `:out_of_range` is only given for one that's outside the range. The proved errors are in terms of the exponents that the package chooses.
 - A comparison stops as soon as the order is certain, and is only undecided if the digits within the limit leave it open. `least` drops every number that those digits rule out. An exact result stops computing.
 - A shared number's digits are computed once, and `digits_computed` counts them. A rescaled number's first digit is at least 65. `Prefix.to_float` gives a float back unchanged. A value that's almost halfway between two floats may become either.

@@ -31,7 +31,8 @@ pub type Problem = problem.Problem
 // Tells one Calculator's numbers from another's. A frame's number makes a good one.
 pub type Tag = Int where 0 <= it < 1 << 32
 
-// Stands for a real number in the Calculator that made it, and means nothing in any other.
+// Stands for a real number in the Calculator that made it, and means nothing in any other. One with
+// a different tag panics if it's given this.
 pub type Number { id: Id, tag: u32 }
 
 Number is Equal
@@ -121,6 +122,8 @@ pub inline fn Calculator.add(edit self, x: Number, y: Number) -> Number {
     @value(result, precision) == @value(x, precision) + @value(y, precision)
   }
 
+  @check_tag(x)
+  @check_tag(y)
   if @is_constant_zero(y) { x } else { @operation(:add, x.id, y.id) }
 }
 
@@ -131,6 +134,8 @@ pub inline fn Calculator.subtract(edit self, x: Number, y: Number) -> Number {
     @value(result, precision) == @value(x, precision) - @value(y, precision)
   }
 
+  @check_tag(x)
+  @check_tag(y)
   if @is_constant_zero(y) { x } else { @operation(:subtract, x.id, y.id) }
 }
 
@@ -149,6 +154,8 @@ pub inline fn Calculator.multiply(edit self, x: Number, y: Number) -> Number {
     @value(result, precision) == precision.product(@value(x, precision), @value(y, precision))
   }
 
+  @check_tag(x)
+  @check_tag(y)
   if @is_constant_zero(x) or @is_constant_zero(y) { return @zero() }
   @operation(:multiply, x.id, y.id)
 }
@@ -167,6 +174,8 @@ pub fn Calculator.divide(edit self, x: Number, y: Number, limit: Count) -> Numbe
     }
   }
 
+  @check_tag(x)
+  @check_tag(y)
   divisor = @rescale(y, limit)
   if @is_constant_zero(x) { @zero() } else { @operation(:divide, x.id, divisor.id) }
 }
@@ -209,6 +218,7 @@ pub inline fn Calculator.rescale(edit self, x: Number, limit: Count) -> Number f
     if succeeds { @value(result, precision) == @value(x, precision) }
   }
 
+  @check_tag(x)
   @network.start(x.id)
   proof { comparison.first_digits_settle(@network, x.id, network.zero) }
 
@@ -263,6 +273,7 @@ pub fn Calculator.digit(edit self, x: Number, index: Int) -> Digit fails Problem
   claim succeeds or fails :out_of_range
   claim if succeeds { @has_given(x, index, result) }
 
+  @check_tag(x)
   @network.pull(x.id, index + 1)
   Digit(@network.at(x.id, index + 1))
 }
@@ -286,6 +297,7 @@ pub fn Calculator.prefix(edit self, x: Number, count: Count) -> Prefix fails Pro
     if succeeds { prefix_is_within_error(self, x, result, precision) }
   }
 
+  @check_tag(x)
   @network.pull(x.id, count)
   Prefix {
     digits: List.filled_by(count, index => Digit(@network.at(x.id, index + 1))),
@@ -304,6 +316,8 @@ pub fn Calculator.compare(edit self, x: Number, y: Number, limit: Count) -> Orde
     comparison.is_true_order(@network, x.id, y.id, limit, result)
   }
 
+  @check_tag(x)
+  @check_tag(y)
   comparison.compare(edit @network, x.id, y.id, limit)
 }
 
@@ -320,6 +334,7 @@ pub inline fn Calculator.sign(edit self, x: Number, limit: Count) -> Order fails
     comparison.is_true_order(@network, x.id, network.zero, limit, result)
   }
 
+  @check_tag(x)
   comparison.sign(edit @network, x.id, limit)
 }
 
@@ -334,6 +349,7 @@ pub fn Calculator.least(edit self, xs: [Number], limit: Count) -> List<Int> fail
     comparison.has_every_least(@network, xs.map(x => x.id), result)
   }
 
+  for x in xs { @check_tag(x) }
   comparison.least(edit @network, xs.map(x => x.id), limit)
 }
 
@@ -341,11 +357,19 @@ pub fn Calculator.least(edit self, xs: [Number], limit: Count) -> List<Int> fail
 pub fn Calculator.digits_known(self, x: Number) -> Int {
   claim @shares_tag(x)
 
+  @check_tag(x)
   @network.size(x.id)
 }
 
 // Returns how many digits all the operations have computed so far. Constants aren't counted.
 pub fn Calculator.digits_computed(self) -> Int { @network.digits_computed() }
+
+// Each method does this first, so that a slip shows even where the answer wouldn't depend on x.
+inline fn Calculator.check_tag(self, x: Number) {
+  if x.tag != @tag {
+    panic("this Number is from a Calculator with a different tag")
+  }
+}
 
 inline fn Calculator.number(self, id: Id) -> Number { Number { id, tag: @tag } }
 
@@ -363,6 +387,7 @@ inline fn Calculator.operation(edit self, kind: Kind, x: Id, y: Id) -> Number {
 }
 
 inline fn Calculator.is_constant_zero(self, x: Number) -> Bool {
+  proved require @shares_tag(x)
   claim @has(x)
   claim every precision: Precision {
     if result { @value(x, precision) == 0 }
