@@ -28,6 +28,31 @@ test "a split is a tie, until one ball moves by far less than a float's time cou
   expect first([ball(0.0, -1.0e-40, 700.0, 0.0)] + reds, 8) == :tie([:balls(0, 1), :balls(0, 2)])
 }
 
+// Rolls ball 0 along x, among balls that rest at these places.
+fn first_among(places: [(F64, F64)], limit: Int = 32) -> Outcome {
+  balls = [ball(0.0, 0.0, 1000.0, 0.0)] + places.map(((x, y)) => ball(x, y, 0.0, 0.0))
+  outcome = first(balls, limit)
+  expect forecast(balls, limit, :full_length).outcome == outcome
+  outcome
+}
+
+test "a later graze doesn't hide a collision or a tie" {
+  expect first_among([(100.0, 0.0), (500.0, 52.5)]) == :certain(:balls(0, 1))
+  expect first_among([(100.0, 30.0), (100.0, -30.0), (500.0, 52.5)])
+    == :tie([:balls(0, 1), :balls(0, 2)])
+}
+
+test "a graze is reported if it comes before the first collision, or at the same time" {
+  expect first_among([(500.0, 0.0), (100.0, 52.5)]) == :graze
+  expect first_among([(152.5, 0.0), (100.0, 52.5)]) == :graze
+}
+
+test "a ball that may be clipped counts from when it could be touched, not from when it's nearest" {
+  places = [(552.0, 0.0), (500.0, 52.49)]
+  expect first_among(places) == :certain(:balls(0, 2))
+  for limit in 1..=32 { expect first_among(places, limit) != :certain(:balls(0, 1)) }
+}
+
 // Works out every collision's time by the slow calculation, and by the school formula for a
 // quadratic, which isn't the one that `forecast` uses.
 fn slow_times(balls: [Ball]) -> List<(Collision, Interval)> {
