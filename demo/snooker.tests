@@ -1,3 +1,4 @@
+import random { Rng }
 import ../tests/reference { Interval, of_float }
 import ./tables
 
@@ -53,15 +54,19 @@ test "a ball that may be clipped counts from when it could be touched, not from 
   for limit in 1..=32 { expect first_among(places, limit) != :certain(:balls(0, 1)) }
 }
 
+type Touch { collision: Collision, time: Interval, is_graze: Bool = false }
+
 // Works out every collision's time by the slow calculation, and by the school formula for a
 // quadratic, which isn't the one that `forecast` uses.
-fn slow_times(balls: [Ball]) -> List<(Collision, Interval)> {
-  var times = List<(Collision, Interval)>()
+fn slow_touches(balls: [Ball]) -> List<Touch> {
+  var touches = List<Touch>()
   for at, one in balls {
     for axis, side in [3569.0, 1778.0] {
+      if one.velocity[axis] == 0.0 { continue }
       edge = (side / 2.0 - 26.25) * one.velocity[axis].sign()
       distance = of_float(edge).subtract(of_float(one.position[axis]))
-      times.push((:cushion(at, axis), distance.divide(of_float(one.velocity[axis]))))
+      time = distance.divide(of_float(one.velocity[axis]))
+      touches.push(Touch { collision: :cushion(at, axis), time })
     }
 
     for other, two in balls[..at] {
@@ -73,31 +78,110 @@ fn slow_times(balls: [Ball]) -> List<(Collision, Interval)> {
       }
 
       discriminant = half_b.multiply(half_b).subtract(a.multiply(c))
-      if discriminant.is_negative() { continue }
+      if a.is_zero() or discriminant.is_negative() { continue }
       time = half_b.negate().subtract(discriminant.sqrt()).divide(a)
-      if time.is_positive() { times.push((:balls(other, at), time)) }
+      if time.is_positive() {
+        touches.push(Touch { collision: :balls(other, at), time, is_graze: discriminant.is_zero() })
+      }
     }
   }
 
-  times
+  touches
+}
+
+fn slow_firsts(balls: [Ball]) -> List<Touch> {
+  touches = slow_touches(balls)
+  touches.filter(one => not touches.any(other => one.time.subtract(other.time).is_positive()))
+}
+
+fn slow_outcome(balls: [Ball]) -> Outcome {
+  firsts = slow_firsts(balls)
+  if firsts.any(touch => touch.is_graze) { return :graze }
+  if firsts is [only] { :certain(only.collision) } else { :tie(firsts.map(one => one.collision)) }
 }
 
 test "the first collision on made-up tables agrees with the slow calculation" {
   var ties = 0
   for number in 0..300 {
     balls = tables.made_up(number)
-    times = slow_times(balls)
-    expected = times
-      .filter(((_, time)) => not times.any(((_, other)) => time.subtract(other).is_positive()))
-      .map(((collision, _)) => collision)
-
+    outcome = slow_outcome(balls)
     on_demand = forecast(balls, 32, :on_demand)
     full_length = forecast(balls, 32, :full_length)
-    outcome: Outcome = if expected is [only] { :certain(only) } else { :tie(expected) }
     expect on_demand.outcome == outcome and full_length.outcome == outcome
     expect on_demand.digits_computed < full_length.digits_computed / 2
-    if expected.size > 1 { ties += 1 }
+    if outcome is :tie(_) { ties += 1 }
   }
 
   expect ties > 0
+}
+
+// Puts balls on a grid whose squares are a diameter wide, so that exact grazes and ties are common.
+fn on_a_grid(edit rng: Rng) -> List<Ball> {
+  var balls: List<Ball> = [ball(0.0, 0.0, 1000.0, 0.0)]
+  for _ in 0..rng.between(2, 6) {
+    (x, y) = (52.5 * F64(rng.between(-2, 9)), 52.5 * F64(rng.between(-2, 2)))
+    if balls.any(other => (other.position[0] - x).hypot(other.position[1] - y) < 60.0) { continue }
+    (x_speed, y_speed) =
+      [(0.0, 0.0), (0.0, 0.0), (1000.0, 0.0), (-300.0, 0.0), (0.0, 700.0)][rng.below(5)]
+    balls.push(ball(x, y, x_speed, y_speed))
+  }
+
+  balls
+}
+
+// Changes some parts by less than 1, and often by far less than a limit can see.
+fn nudged(edit rng: Rng, parts: [F64; 2]) -> [F64; 2] {
+  var moved = parts
+  for edit part in moved {
+    if rng.chance(0.4) {
+      part += (rng.float() - 0.5).ldexp(-rng.below([12, 50, 400][rng.below(3)]))
+    }
+  }
+
+  moved
+}
+
+test "a graze is reported exactly when nothing comes before it" (seed: Int) {
+  var rng = random.new(seed)
+  balls = on_a_grid(edit rng)
+  for effort in Effort.all {
+    expect forecast(balls, 32, effort).outcome == slow_outcome(balls)
+  }
+}
+
+test "among near grazes, the true first is never left out at any limit" (seed: Int) {
+  var rng = random.new(seed)
+  balls = on_a_grid(edit rng).map(one => {
+    Ball { position: nudged(edit rng, one.position), velocity: nudged(edit rng, one.velocity) }
+  })
+
+  firsts = slow_firsts(balls).map(touch => touch.collision)
+  for limit in 1..=32 {
+    outcome = first(balls, limit)
+    expect forecast(balls, limit, :full_length).outcome == outcome
+    match outcome {
+      :certain(collision) => expect firsts == [collision]
+      :tie(tied) => expect firsts.all(collision => tied.has(collision))
+      else => expect outcome == :graze
+    }
+  }
+}
+
+test "no pair that's far from touching hides an early collision, at any limit" (seed: Int) {
+  var rng = random.new(seed)
+  early = [ball(0.0, 500.0, 1000.0, 0.0), ball(100.0, 500.0, 0.0, 0.0)]
+
+  // These come near to grazing, or roll along at nearly the same velocity.
+  chaser = Ball { position: nudged(edit rng, [0.0, 0.0]), velocity: [1000.0, 0.0] }
+  for one in [
+    ball(500.0, 52.5, 0.0, 0.0),
+    ball(500.0, 0.0, 1000.0, 0.0),
+    ball(0.0, -500.0, 1000.0, 0.0),
+  ] {
+    pair = [chaser, Ball { ..one, velocity: nudged(edit rng, one.velocity) }]
+    for limit in 1..=32 {
+      expect first(early[..] + pair, limit) == :certain(:balls(0, 1))
+      expect first(pair[..] + early, limit) == :certain(:balls(2, 3))
+    }
+  }
 }
