@@ -4,12 +4,11 @@
 - SPEC.md doesn't say how long "full length" is. The example takes it to be the comparison's digit limit, which is 32 digits (256 bits) unless you give another.
 - SPEC.md doesn't say what makes a subexpression shared. Here it's shared when the same `Number` is used twice. Building the same formula twice makes two numbers, and each computes its own digits.
 - Should leading zeros be dropped automatically? Now the caller has to `rescale`, which keeps every delay fixed.
-- In the example, should a graze leave a table undecided even if something else happens sooner? Now it does.
 
 ## Rules that must always hold
 1. A digit that I've been given never changes, and nor does its place value.
 2. Every prefix lies within its stated error of the true value.
-3. An order that's declared is the true order, so the collision that's picked really is the first.
+3. An order that's declared is the true order. At every limit, a collision that the example calls certain really is the first.
 4. A comparison stops as soon as the order is certain, and never goes past my digit limit. Numbers are only reported as undecided if that many digits of each leave the order open, as they always do for equal numbers.
 5. Each operation gives a digit after a short fixed delay, however long a carry would have been.
 6. A subexpression computes each digit once, however many expressions use it.
@@ -24,4 +23,5 @@
 - A comparison of numbers that are known to be exactly equal is undecided at once, without running to the limit.
 - A result that comes out exact stops computing. Its later digits are 0, and aren't counted as computed. Nor are the digits of constants.
 - The constant 0 has the exponent -2^60.
-- In the example, a table where two balls can't be told from just grazing is undecided, even if something else would have happened sooner.
+- In the example, the earliest moment at which a pair could touch allows for anything that the limit can't tell from zero to be as much as two units in its last place. A pair whose relative speed can't be told from zero also counts as unsettled.
+- A rally in the benchmark stops at any unsettled pair, however late it could touch.

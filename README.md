@@ -67,6 +67,8 @@ demo/ finds the first collision among 22 rolling balls on each of 3,000 made-up 
 
 `--tables` and `--digits` change those numbers.
 
+The limit may be too low to settle whether two balls meet, as it always is for an exact graze. Such a pair is ignored if some collision is certain to come before the earliest moment at which they could touch. Otherwise the outcome is `:graze`, which counts as undecided.
+
 ## Speed
 bench/simulator.stet times a simulator's calls, on demand and with a limit of 32 digits. These are the best times on one core at 2.1 GHz, and the peak in memory is 27 MB.
 
@@ -103,6 +105,7 @@ The claims are in msdf.stet, and the words that they use are defined there and i
 - A comparison stops as soon as the order is certain, and is only undecided if the digits within the limit leave it open. `least` drops every number that those digits rule out. An exact result stops computing.
 - A shared number's digits are computed once, and `digits_computed` counts them. A rescaled number's first digit is at least 65. `Prefix.to_float` gives a float back unchanged. A value that's almost halfway between two floats may become either.
 - The example's formulas pick the first collision. That's checked on 300 of its tables against interval arithmetic of 10,000 bits, as are prefixes and orders on extreme digits and random expressions. One result of each kind is checked to 70,000 digits.
+- The example ignores a graze just when something is certain to come sooner. That's checked in the same way, on tables of exact grazes, and of near ones at limits from 1 to 32.
 - Digits, orders, failures and counts of work are exactly those of the plain version in tests/plain/, on random calls, at each change of path and on snooker tables.
 
 **Checked at run time:** each digit that's put in a stream is in range, and each residual fits in 64 bits. No digit is read from a stream before it's computed, and a divisor or a radicand has been scaled. The proofs above rely on those checks. A failure there would be a bug, and panics.

@@ -19,7 +19,7 @@ pub type Effort = on_demand | full_length
 pub type Outcome =
   | certain(Collision)
   | tie(List<Collision>)  // One of these is first, but the limit is too low to say which.
-  | graze                 // The limit is too low to say whether two balls meet at all.
+  | graze                 // The limit can't say whether two balls meet, and they could be first.
   | at_rest
 
 pub data Forecast { outcome: Outcome, digits_computed: Int }
@@ -27,9 +27,12 @@ pub data Forecast { outcome: Outcome, digits_computed: Int }
 pub type Vector = [Number; 2]
 pub data Motion { position: Vector, velocity: Vector }
 
+// How two balls pass each other. They meet if `closing` and `discriminant` are both positive.
+type Course { gap: Vector, closing: Number, speed_squared: Number, discriminant: Number }
+
 pub fn forecast(balls: [Ball], limit: Count, effort: Effort) -> Forecast {
   var solver = Solver { math: Calculator(), limit, effort }
-  outcome = solver.outcome(balls) catch msdf.Problem.near_zero { :graze }
+  outcome = solver.outcome(balls)
   Forecast { outcome, digits_computed: solver.math.digits_computed() }
 }
 
@@ -41,7 +44,7 @@ fn Solver.outcome(edit self, balls: [Ball]) -> Outcome {
   })
 
   contact_squared = @math.float(ball_diameter * ball_diameter)
-  var collisions = List<Collision>(), times = List<Number>()
+  var collisions = List<Collision>(), times = List<Number>(), possible_touches = List<Number>()
   for at, ball in balls {
     for axis in 0..2 {
       if ball.velocity[axis] == 0.0 { continue }
@@ -51,14 +54,25 @@ fn Solver.outcome(edit self, balls: [Ball]) -> Outcome {
 
     for other in 0..at {
       if balls[other].velocity == ball.velocity { continue }
-      time = @meeting_time(motions[other], motions[at], contact_squared) else continue
+      course = @course(motions[other], motions[at], contact_squared) else continue
+      time = @settled_time(course) catch msdf.Problem.near_zero {
+        possible_touches.push(@earliest_touch(course, contact_squared))
+        continue
+      }
+
       collisions.push(:balls(other, at))
       times.push(time)
     }
   }
 
   for time in times { @prepare(time) }
-  match @math.least(times, @limit) {
+  firsts = @math.least(times, @limit)
+  for touch in possible_touches {
+    @prepare(touch)
+    if not firsts.any(at => @math.compare(times[at], touch, @limit) == :less) { return :graze }
+  }
+
+  match firsts {
     [] => :at_rest
     [first] => :certain(collisions[first])
     tied => :tie(tied.map(at => collisions[at]))
@@ -73,6 +87,11 @@ pub fn Solver.cushion_time(edit self, ball: Motion, axis: Int, cushion: F64) -> 
 // Returns the smaller t for which |gap - t * approach| is one diameter, if that's in the future. It
 // fails with :near_zero if it can't tell whether there is one.
 pub fn Solver.meeting_time(edit self, a: Motion, b: Motion, contact_squared: Number) -> Number? {
+  @settled_time(try @course(a, b, contact_squared))
+}
+
+// Returns none if the balls are certain not to meet.
+fn Solver.course(edit self, a: Motion, b: Motion, contact_squared: Number) -> Course? {
   gap = @difference(b.position, a.position)
   approach = @difference(a.velocity, b.velocity)
   closing = @dot(gap, approach)
@@ -86,11 +105,43 @@ pub fn Solver.meeting_time(edit self, a: Motion, b: Motion, contact_squared: Num
 
   @prepare(discriminant)
   if @math.sign(discriminant, @limit) == :less { return none }
-  if [closing, discriminant].any(x => @math.sign(x, @limit) == :undecided) {
+  Course { gap, closing, speed_squared, discriminant }
+}
+
+// Fails with :near_zero unless the balls are certain to meet.
+fn Solver.settled_time(edit self, course: Course) -> Number {
+  if [course.closing, course.discriminant].any(x => @math.sign(x, @limit) == :undecided) {
     fail msdf.Problem.near_zero
   }
 
-  @math.divide(@math.subtract(closing, @math.sqrt(discriminant, @limit)), speed_squared, @limit)
+  @contact_time(course)
+}
+
+fn Solver.contact_time(edit self, course: Course) -> Number {
+  root = @math.sqrt(course.discriminant, @limit)
+  @math.divide(@math.subtract(course.closing, root), course.speed_squared, @limit)
+}
+
+// Returns a time before which two balls can't touch, when the limit can't say whether they do.
+fn Solver.earliest_touch(edit self, course: Course, contact_squared: Number) -> Number {
+  // A graze that's known to be exact has a time like any other.
+  @contact_time(course) catch msdf.Problem.near_zero {
+    // The time is also clearance / (closing + root), which is least when that divisor is greatest.
+    // This form doesn't divide by the speed, which may be too near zero as well.
+    clearance = @math.subtract(@dot(course.gap, course.gap), contact_squared)
+    root = @math.sqrt(@at_most(course.discriminant), @limit)
+    @math.divide(clearance, @math.add(@at_most(course.closing), root), @limit)
+  }
+}
+
+// Returns x if its sign is certain, and otherwise a positive number that it can't be more than.
+fn Solver.at_most(edit self, x: Number) -> Number {
+  @math.rescale(x, @limit) catch msdf.Problem.near_zero {
+    // The prefix is within its error of 0, so x is within twice that. But the constant 0 has an
+    // error that's below the lowest exponent.
+    power = @math.prefix(x, @limit).error_exponent() + 1
+    @math.from_digits([128], max(power + 1, -(1 << 60)))
+  }
 }
 
 // Is called on each number that a decision is about to depend on.

@@ -54,6 +54,19 @@ test "a ball that may be clipped counts from when it could be touched, not from 
   for limit in 1..=32 { expect first_among(places, limit) != :certain(:balls(0, 1)) }
 }
 
+test "a collision may come before an exact graze by far less than a float's time could show" {
+  grazing = [ball(0.0, 0.0, 1000.0, 0.0), ball(100.0, 52.5, 0.0, 0.0)]
+  target = ball(152.5, 300.0, 0.0, 0.0)
+  expect first(grazing[..] + [ball(1.0e-60, 300.0, 1000.0, 0.0), target]) == :certain(:balls(2, 3))
+  expect first(grazing[..] + [ball(-1.0e-60, 300.0, 1000.0, 0.0), target]) == :graze
+}
+
+test "a ball that's exactly abreast is a graze only if the limit can't show that it's clear" {
+  places = [(100.0, 0.0), (0.0, 52.500001)]
+  expect first_among(places, 1) == :graze
+  expect first_among(places) == :certain(:balls(0, 1))
+}
+
 type Touch { collision: Collision, time: Interval, is_graze: Bool = false }
 
 // Works out every collision's time by the slow calculation, and by the school formula for a
@@ -165,6 +178,16 @@ test "among near grazes, the true first is never left out at any limit" (seed: I
       else => expect outcome == :graze
     }
   }
+}
+
+test "a hit that comes just after a slight clip is never called first" {
+  depth = 1.0.ldexp(-each(1..=46))
+
+  // This is how far short of the nearest point the cue ball is when it clips.
+  lead = (depth * (105.0 - depth)).sqrt()
+  places = [(552.5 - 0.999 * lead, 0.0), (500.0, 52.5 - depth)]
+  expect first_among(places) == :certain(:balls(0, 2))
+  for limit in 1..=32 { expect first_among(places, limit) != :certain(:balls(0, 1)) }
 }
 
 test "no pair that's far from touching hides an early collision, at any limit" (seed: Int) {
