@@ -1,4 +1,7 @@
-import ../msdf { Calculator, Prefix }
+import big { Integer }
+import random { Rng }
+import ../msdf { Calculator, Digit, Prefix }
+import ./reference { Interval }
 
 test "a far digit decides a near tie, and an exact tie goes to the even float" {
   var math = Calculator()
@@ -11,4 +14,61 @@ test "a far digit decides a near tie, and an exact tie goes to the even float" {
 test "just over half of the tiniest float rounds up to it, and exactly half rounds to 0" {
   expect Prefix { digits: [128, 0, 0, 0, 0, 0, 0, 0, 1], exponent: -1074 }.to_float() == 5.0e-324
   expect Prefix { digits: [128], exponent: -1074 }.to_float() == 0.0
+}
+
+// Returns the value halfway from a finite float that isn't negative to the next one up. The slow
+// calculation reads infinity as 2^1024, which is where rounding takes it to be.
+fn halfway_above(bits: u64) -> Interval {
+  sum = reference.of_float(F64.from_bits(bits)).add(reference.of_float(F64.from_bits(bits + 1)))
+  sum.multiply(reference.of_float(0.5))
+}
+
+fn expect_nearest(prefix: Prefix) {
+  value = reference.of_digits(prefix.digits.map(digit => Int(digit)), prefix.exponent)
+  float = prefix.to_float()
+  expect not float.is_nan() and (float.bits() >> 63 == 1) == value.is_negative()
+
+  size = if value.is_negative() { value.negate() } else { value }
+  bits = float.abs().bits()
+  var margins = List<Interval>()
+  if bits > 0 { margins.push(size.subtract(halfway_above(bits - 1))) }
+  if float.is_finite() { margins.push(halfway_above(bits).subtract(size)) }
+  expect margins.all(margin => margin.is_positive() or (margin.is_zero() and bits % 2 == 0))
+}
+
+// Writes an exact value in one of the many ways that signed digits allow.
+fn any_prefix_of(value: Interval, edit rng: Rng) -> Prefix {
+  shift = rng.below(24)
+  var rest = value.low.shl(shift), digits = List<Digit>()
+  while not rest.is_zero() {
+    byte = rest.bit_and(Integer.from_int(255)).to_int() else panic("a byte fits in an Int")
+    digit = if byte > 0 and rng.chance(0.5) { byte - 256 } else { byte }
+    digits.push(Digit(digit))
+    rest = rest.sub_int(digit).shr(8)
+  }
+
+  digits.grow_by(rng.below(3), 0)
+  Prefix { digits: digits.reversed(), exponent: value.power - shift + 8 * digits.size }
+}
+
+test "any prefix gives the nearest float" (digits: List<Digit>, seed: Int) {
+  var rng = random.new(seed)
+  for center in [-1074, -1022, 0, 1024] {
+    expect_nearest(Prefix { digits, exponent: center + rng.between(-70, 70) })
+  }
+}
+
+test "ties and near ties give the nearest float, at every size" (seed: Int) {
+  var rng = random.new(seed)
+  for biased in [0, 1, 2, 2046, rng.below(2047)] {
+    for fraction in [0, 1, (1 << 52) - 1, rng.below(1 << 52), rng.below(1 << rng.below(52))] {
+      halfway = halfway_above(u64((biased << 52) + fraction))
+      for side in -1..=1 {
+        nudge = reference.exactly(Integer.from_int(side), halfway.power - rng.below(300))
+        value = halfway.add(nudge)
+        expect_nearest(any_prefix_of(value, edit rng))
+        expect_nearest(any_prefix_of(value.negate(), edit rng))
+      }
+    }
+  }
 }
