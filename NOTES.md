@@ -22,6 +22,7 @@
 - A limit is on the digits that are read from the numbers being compared. Their operands give one more for each operation in between, and `rescale`, `divide` and `sqrt` may read two past the limit once the sign is certain.
 - A comparison of numbers that are known to be exactly equal is undecided at once, without running to the limit.
 - A result that comes out exact stops computing. Its later digits are 0, and aren't counted as computed. Nor are the digits of constants.
+- A negative prefix that's too small for any float gives -0.
 - The constant 0 has the exponent -2^60.
 - In the example, the earliest moment at which a pair could touch allows for anything that the limit can't tell from zero to be as much as two units in its last place. A pair whose relative speed can't be told from zero also counts as unsettled.
 - A rally in the benchmark stops at any unsettled pair, however late it could touch.

@@ -103,7 +103,8 @@ The claims are in msdf.stet, and the words that they use are defined there and i
 - Calls with a Calculator's own numbers end, and don't panic. A different tag gives a panic that says so, and Numbers with different tags are never `==`.
 - Exponents don't drift upward over a long calculation, and `:out_of_range` is only given for one that's outside the range. The proved errors are in terms of the exponents that the package chooses.
 - A comparison stops as soon as the order is certain, and is only undecided if the digits within the limit leave it open. `least` drops every number that those digits rule out. An exact result stops computing.
-- A shared number's digits are computed once, and `digits_computed` counts them. A rescaled number's first digit is at least 65. `Prefix.to_float` gives a float back unchanged. A value that's almost halfway between two floats may become either.
+- A shared number's digits are computed once, and `digits_computed` counts them. A rescaled number's first digit is at least 65.
+- `Prefix.to_float` gives the float that's nearest to the exact value of all the prefix's digits, down to the tiniest, and at a tie the one whose last bit is 0. A value that rounds past the largest float gives an infinity.
 - The example's formulas pick the first collision. That's checked on 300 of its tables against interval arithmetic of 10,000 bits, as are prefixes and orders on extreme digits and random expressions. One result of each kind is checked to 70,000 digits.
 - The example ignores a graze just when something is certain to come sooner. That's checked in the same way, on tables of exact grazes, and of near ones at limits from 1 to 32.
 - Digits, orders, failures and counts of work are exactly those of the plain version in tests/plain/, on random calls, at each change of path and on snooker tables.

@@ -43,17 +43,39 @@ pub data Prefix { digits: List<Digit>, exponent: Exponent }
 // The true value is within 2^error_exponent() of the prefix, which is one unit in its last place.
 pub fn Prefix.error_exponent(self) -> Int { @exponent - digit_bits * @digits.size }
 
-// Returns the prefix's value to a float's precision, or an infinity if it's too large for one.
+// Returns the float that's nearest to the prefix's exact value, and at a tie the one whose last bit
+// is 0. A value that rounds past the largest float gives an infinity.
 pub fn Prefix.to_float(self) -> F64 {
   // Leading digits can cancel, so they're added exactly until there are more bits than a float has.
-  var whole: i128 = 0, power: Int = @exponent
+  var whole = 0, power: Int = @exponent
   for digit in @digits {
-    if whole.abs() >= i128(1) << 100 { break }
-    whole = whole * radix + digit
-    power -= digit_bits
+    if whole.abs() < 1 << (float_bits + 1) {
+      whole = whole * radix + digit
+      power -= digit_bits
+    } else if digit != 0 {
+      // The rest have this digit's sign, and come to less than 1. Ties are at whole numbers by now,
+      // so a half rounds the same way.
+      return nearest_float(2 * whole + Int(digit).sign(), power - 1)
+    }
   }
 
-  F64(whole).ldexp(power)
+  nearest_float(whole, power)
+}
+
+// A float has up to this many significant bits, and none that's worth less than 2^lowest_power.
+const float_bits = 53
+const lowest_power = -1074
+
+// Rounds whole * 2^power to a float. Converting and then scaling would round a tiny one twice.
+fn nearest_float(whole: Int, power: Int) -> F64 {
+  size = u64(whole.abs())
+  dropped = max(max(size.bit_width() - float_bits, lowest_power - power), 0)
+  if dropped > size.bit_width() { return 0.0.copysign(F64(whole)) }
+
+  var kept = size >> dropped
+  (twice_rest, unit) = (2 * (size - (kept << dropped)), u64(1) << dropped)
+  if twice_rest > unit or (twice_rest == unit and kept % 2 == 1) { kept += 1 }
+  F64(kept).ldexp(power + dropped).copysign(F64(whole))
 }
 
 // The claims on limits are about `Network.pull`, so nothing else may ask for more than one digit.

@@ -72,3 +72,10 @@ test "ties and near ties give the nearest float, at every size" (seed: Int) {
     }
   }
 }
+
+test "a run of the largest digits is rounded up, whatever it begins with" {
+  for first in 0..=255 {
+    digits = [Digit(first)] + List.filled(12, Digit(255))
+    for exponent in [-1074, -1073, -1072, 0, 1024] { expect_nearest(Prefix { digits, exponent }) }
+  }
+}
