@@ -1,9 +1,7 @@
 # Notes
 
 ## Open questions
-- SPEC.md doesn't say how long "full length" is. The example takes it to be the comparison's digit limit, which is 32 digits (256 bits) unless you give another.
-- SPEC.md doesn't say what makes a subexpression shared. Here it's shared when the same `Number` is used twice. Building the same formula twice makes two numbers, and each computes its own digits.
-- Should leading zeros be dropped automatically? Now the caller has to `rescale`, which keeps every delay fixed.
+None.
 
 ## Rules that must always hold
 1. A digit that I've been given never changes, and nor does its place value.
@@ -22,6 +20,8 @@
 - A limit is on the digits that are read from the numbers being compared. Their operands give one more for each operation in between, and `rescale`, `divide` and `sqrt` may read two past the limit once the sign is certain.
 - A comparison of numbers that are known to be exactly equal is undecided at once, without running to the limit.
 - A result that comes out exact stops computing. Its later digits are 0, and aren't counted as computed. Nor are the digits of constants.
+- Building the same formula twice makes two numbers, and each computes its own digits.
+- A result that's exactly zero, times an endless number, needn't be known to be zero. So `sqrt((1 - 1) * (1 / 3), 32)` fails with `:near_zero`, where the constant 0 would give 0.
 - A negative prefix that's too small for any float gives -0.
 - The constant 0 has the exponent -2^60.
 - In the example, the earliest moment at which a pair could touch allows for anything that the limit can't tell from zero to be as much as two units in its last place. A pair whose relative speed can't be told from zero also counts as unsettled.

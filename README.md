@@ -37,7 +37,7 @@ Every operation has a delay of one: digit n needs n + 1 digits of the operands. 
 | `digits_known(x)`, `digits_computed()` | Counts the work so far. |
 
 - Delays add up along a chain, so a chain of n inexact operations computes about n²/2 digits. Add a long list in pairs, and not from left to right.
-- Leading zeros count against a limit, and multiplying adds the operands' together. So `rescale` a small difference before you raise it to a power.
+- Leading zeros aren't dropped automatically, since that would give up the fixed delay. They count against a limit, and multiplying adds the operands' together. So `rescale` a small difference before you raise it to a power.
 - An exponent is from -2^60 to 2^60, and counts leading zeros. If any step of an expression goes outside that, the expression fails with `:out_of_range`, whatever its value.
 
 ## Tags
@@ -54,7 +54,7 @@ Every method panics if any `Number` that it's given is from a Calculator with a 
 Calculators with the same tag can't be told apart. In one of them, another's `Number` may silently stand for some other number.
 
 ## The example
-demo/ finds the first collision among 22 rolling balls on each of 3,000 made-up tables. It does that twice: on demand, and with every number that a decision depends on worked to full length first. Both together take two or three seconds, most of it at full length. Every hundredth table is symmetrical, and those give the ties.
+demo/ finds the first collision among 22 rolling balls on each of 3,000 made-up tables. It does that twice: on demand, and with every number that a decision depends on worked to full length first. Full length is the digit limit. Both together take two or three seconds, most of it at full length. Every hundredth table is symmetrical, and those give the ties.
 
     $ stet build demo/main.stet -o tmp/snooker && tmp/snooker
     3,000 tables of 22 balls, to at most 32 digits
@@ -79,7 +79,7 @@ bench/simulator.stet times a simulator's calls, on demand and with a limit of 32
 
 bench/main.stet times long results: 200,000 digits of a product, a quotient or a root take about 1.5 seconds.
 
-A number's first few digits are much the cheapest. They're worked out within its 48-byte node (node.stet and puller.stet). One that's asked for more gets a stream of digits in the pipeline, as does all that it depends on (pipeline.stet and schedule.stet). Either way, digits are only computed on demand. But a sum can't tell that an operand is too small to matter until both have their first digits, so it may ask for more than it needs.
+A number's first few digits are much the cheapest. They're worked out within its 48-byte node (node.stet and puller.stet). One that's asked for more gets a stream of digits in the pipeline, as does all that it depends on (pipeline.stet and schedule.stet). Either way, digits are only computed on demand, and not ahead in batches. But a sum can't tell that an operand is too small to matter until both have their first digits, so it may ask for more than it needs.
 
 ## What's proved, and what's tested
 A proof has no real numbers. So a number's *value* here is what the slow calculation in slow.stet gives for its expression. That works in fixed point, and the claims hold at every precision from 2^61 bits up. The step from there to the true value, which those results tend to, is only argued.

@@ -9,7 +9,7 @@ I read the spec, the code and the public claims, and tried the built package: 5 
 3. **Two exact zeros could run to the limit.** Take `t = from_digits([100], -2^40)`. NOTES.md says that `compare(1 - 1, t - t, 2^30)` is undecided at once. It took 10 seconds.
 
 ### For the owner to decide
-These are unchanged.
+The review left these unchanged. The owner has since had the first two and `to_float` mended, and accepted the rest as limits.
 - **A `Number` from another Calculator gives a wrong answer with no warning.** A 77 from one was read as 1 in another. That's an easy slip with a Calculator for each frame. To refuse it, each would need an identity, from the caller or from a port such as Random.
 - **In the example, a later graze hides an earlier collision.** With the cue ball at (0, 0) rolling along x, and balls at (100, 0) and (500, 52.5), the table is `:graze`, though the first is certainly hit sooner. It could give the graze a time, and race it with the others.
 - **Leading zeros pile up unless the caller rescales.** `100001 - 100000`, squared 64 times, is 1 but fails with `:out_of_range`. Rescaling automatically would give up the fixed delay.
