@@ -12,17 +12,23 @@ None.
 6. A subexpression computes each digit once, however many expressions use it.
 7. A divisor that may be zero, or a square root of what may be negative, is refused. It never hangs or gives wrong digits.
 8. A Calculator never answers for a Number from one with a different tag, whichever method I call.
+9. A decimal that I type stands for exactly that value.
+10. The true value, correctly rounded, is never outside the two decimals or floats that I'm given. So a certain answer is right in every place.
+11. Writing a decimal or finding the nearest float pulls digits until the two answers agree, and no further. Digits past my limit play no part, even if they're already known.
 
 ## Other rules
 - An infinite float or a NaN is refused with `:not_finite`.
 - A result whose exponent would be outside -2^60 to 2^60 fails with `:out_of_range` each time that its digits are asked for, and so does whatever needs them. Other numbers are unharmed.
-- A count or a limit is from 1 to 2^30 digits, and a Calculator holds up to 2^32 numbers. Going past either is a panic, and so is a tag outside 0 to 2^32 - 1.
-- A limit is on the digits that are read from the numbers being compared. Their operands give one more for each operation in between, and `rescale`, `divide` and `sqrt` may read two past the limit once the sign is certain.
+- A count or a limit is from 1 to 2^30 digits, and a Calculator holds up to 2^32 numbers. Going past either is a panic, and so is a tag outside 0 to 2^32 - 1, or a count of places outside 0 to 100,000.
+- A limit is on the digits that are read from the numbers being compared or rounded. Their operands give one more for each operation in between, and `rescale`, `divide` and `sqrt` may read two past the limit once the sign is certain.
 - A comparison of numbers that are known to be exactly equal is undecided at once, without running to the limit.
 - A result that comes out exact stops computing. Its later digits are 0, and aren't counted as computed. Nor are the digits of constants.
 - Building the same formula twice makes two numbers, and each computes its own digits.
 - A result that's exactly zero, times an endless number, needn't be known to be zero. So `sqrt((1 - 1) * (1 / 3), 32)` fails with `:near_zero`, where the constant 0 would give 0.
-- A negative prefix that's too small for any float gives -0.
+- A negative prefix that's too small for any float gives -0 from `Prefix.to_float`. A Number's nearest float is +0 then.
+- A text's length is counted in Unicode characters, and not in bytes. One that's short enough and has the wrong form fails with `:not_decimal`, whatever its power of ten.
+- Reading a decimal computes nothing. One that binary can't hold takes up three of a Calculator's numbers.
+- Writing fails with `:too_long` before the limit only once both texts would be too long and have the same sign. So a huge difference that can't be told from zero is followed to the limit first, since it may yet come out as exactly 0.
 - The constant 0 has the exponent -2^60.
 - In the example, the earliest moment at which a pair could touch allows for anything that the limit can't tell from zero to be as much as two units in its last place. A pair whose relative speed can't be told from zero also counts as unsettled.
 - A rally in the benchmark stops at any unsettled pair, however late it could touch.
