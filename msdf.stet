@@ -2,9 +2,11 @@
 
 pub module
 
+import big { Integer }
 import ./comparison
 import ./network { Network }
 import ./node { Id, Kind }
+import ./numeral { Numeral }
 import ./pipeline
 import ./problem
 import ./proofs/accuracy
@@ -128,6 +130,26 @@ pub simd fn Calculator.float(edit self, value: F64) -> Number fails Problem {
   @number(@network.insert_binary(whole, max(biased, 1) - 1075))
 }
 
+// Returns the exact value of a text such as "0.1", "-52.5" or "5.25E+1". Any other form fails with
+// :not_decimal. More than 250,000 characters fail with :too_long, and so does a written power of
+// ten that's outside -100,000 to 100,000.
+pub fn Calculator.decimal(edit self, text: Str) -> Number fails Problem {
+  Numeral { whole, power } = numeral.read(text)
+
+  // A power of ten is a power of two, which is only a scale, times a power of five.
+  fives = Integer.from_int(5).pow(power.abs())
+  if power >= 0 { return @number(@network.insert_big(whole.mul(fives), power)) }
+
+  division = whole.div_rem_truncated(fives) else panic("a power of five isn't 0")
+  if division.remainder.is_zero() {
+    return @number(@network.insert_big(division.quotient, power))
+  }
+
+  dividend = @network.insert_big(whole, power)
+  divisor = @network.insert_big(fives, 0)
+  @operation(:divide, dividend, divisor)
+}
+
 // Returns exactly 2^exponent * (digits[0] / 256 + digits[1] / 256^2 + …).
 pub fn Calculator.from_digits(edit self, take digits: List<Digit>, exponent: Exponent) -> Number {
   claim @has(result) and every precision: Precision {
@@ -210,7 +232,7 @@ pub fn Calculator.sqrt(edit self, x: Number, limit: Count) -> Number fails Probl
   claim if succeeds { @network.is_less(network.zero, x.id) or @is_zero(x) }
   claim if fails :negative_root { @network.is_less(x.id, network.zero) }
   claim if fails :near_zero { @is_near_zero(x, limit) }
-  claim never fails :not_finite
+  claim succeeds or fails :negative_root or fails :near_zero or fails :out_of_range
   claim if succeeds { @has(result) }
   claim every precision: Precision {
     if succeeds {

@@ -2,6 +2,7 @@
 
 part proofs/network
 
+import big { Integer }
 import ./budget { Budget }
 import ./node { Binary, Id, Kind, Node, lead_size }
 import ./pipeline
@@ -9,7 +10,7 @@ import ./problem { Problem }
 import ./proofs/accuracy
 import ./puller { Puller }
 import ./slow { Formula, Precision }
-import ./stream { Digit, Exponent, Stream, binary_digits }
+import ./stream { Digit, Exponent, Stream, big_digits, binary_digits }
 
 // Every network begins with the constant 0.
 pub const zero: Id = 0
@@ -99,6 +100,16 @@ pub fn Network.insert_int(edit self, value: Int) -> Id {
   if Binary.of(value) is some(small) { return @insert_binary(small, 0) }
   (digits, exponent) = binary_digits(value)
   @insert_digits(digits, exponent)
+}
+
+// Adds the constant whole * 2^power. Unless that's 0, it's scaled, so it can be a divisor.
+pub fn Network.insert_big(edit self, whole: Integer, power: Int) -> Id {
+  if whole.to_int() is some(value) and Binary.of(value) is some(small) {
+    return @insert_binary(small, power)
+  }
+
+  (digits, width) = big_digits(whole)
+  @insert_digits(digits, width + power)
 }
 
 pub fn Network.insert_digits(edit self, take digits: List<Digit>, exponent: Exponent) -> Id {

@@ -7,6 +7,8 @@
 
 part proofs/stream
 
+import big { Integer }
+
 pub const digit_bits = 8
 pub const radix = 1 << digit_bits
 
@@ -62,6 +64,20 @@ pub fn binary_digits(whole: Int) -> (List<Digit>, Int) {
     digits.push(Digit(digit))
     rest -= digit << shift
   }
+
+  (digits, width)
+}
+
+// Does the same for a whole number of any size, with a mantissa from 1/2 to 1 in size.
+pub fn big_digits(whole: Integer) -> (List<Digit>, Int) {
+  width = whole.magnitude.bit_length()
+  size = width.ceil_div(digit_bits)
+  raised = whole.magnitude.shl(digit_bits * size - width)
+  bytes = raised.padded_bytes(size) else panic("the top bit was only moved to the top of its byte")
+
+  // Zeros at the end would put off the place where the number is known to be exact.
+  var digits = bytes.map(byte => Digit(if whole.negative { -Int(byte) } else { Int(byte) }))
+  while digits.last() == 0 { _ = digits.pop() }
 
   (digits, width)
 }

@@ -26,6 +26,16 @@ pub fn of_digits(digits: [Int], exponent: Int) -> Interval {
   exactly(whole, exponent - 8 * digits.size)
 }
 
+// Returns whole * 10^power.
+pub fn of_decimal(whole: Integer, power: Int) -> Interval {
+  scale = Integer.from_int(10).pow(power.abs())
+  if power >= 0 {
+    exactly(whole.mul(scale), 0)
+  } else {
+    exactly(whole, 0).divide(exactly(scale, 0))
+  }
+}
+
 // Returns everything from -2^power to 2^power.
 pub fn plus_or_minus(power: Int) -> Interval {
   Interval { low: Integer.from_int(-1), high: Integer.from_int(1), power }

@@ -55,6 +55,8 @@ fn assorted(edit math: Calculator) -> List<Number> {
     math.sqrt(zero, 32),
     math.sqrt(one, 32),
     math.rescale(small, 32),
+    math.decimal("52.5"),
+    math.decimal("0.1"),
   ]
 }
 
