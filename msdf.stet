@@ -8,6 +8,7 @@ import ./network { Network }
 import ./node { Id, Kind }
 import ./numeral { Numeral }
 import ./pipeline
+import ./decimals
 import ./problem
 import ./proofs/accuracy
 import ./puller
@@ -23,6 +24,9 @@ pub type Exponent = stream.Exponent
 
 // A number of digits. The error bounds in units/ hold up to 2^32, and this leaves room for delays.
 pub type Count = Int where 1 <= it <= 1 << 30
+
+// A number of decimal places, from 0 to 100,000.
+pub type Places = decimals.Places
 
 // One of less, greater and undecided.
 pub type Order = comparison.Order
@@ -79,6 +83,12 @@ fn nearest_float(whole: Int, power: Int) -> F64 {
   if twice_rest > unit or (twice_rest == unit and kept % 2 == 1) { kept += 1 }
   F64(kept).ldexp(power + dropped).copysign(F64(whole))
 }
+
+// The lowest and the highest that a number could round to, going by the digits that were read.
+pub data Rounded<T: Owned + Equal> { low: T, high: T }
+
+// Whether the two are the same, and so are the true value, correctly rounded.
+pub fn Rounded.is_certain(self) -> Bool { @low == @high }
 
 // The claims on limits are about `Network.pull`, so nothing else may ask for more than one digit.
 claim never uses puller.Puller.pull except [Network.pull]
@@ -395,6 +405,16 @@ pub fn Calculator.least(edit self, xs: [Number], limit: Count) -> List<Int> fail
 
   for x in xs { @check_tag(x) }
   comparison.least(edit @network, xs.map(x => x.id), limit)
+}
+
+// Writes x with this many places, rounded to the nearest, and at a tie to the even last digit. It
+// pulls digits until the answer is certain, and at most `limit`. It fails with :too_long if either
+// text would have more than 100,000 digits before the point.
+pub fn Calculator.to_decimal(edit self, x: Number, places: Places, limit: Count) -> Rounded<Text>
+    fails Problem {
+  @check_tag(x)
+  (low, high) = decimals.write(edit @network, x.id, places, limit)
+  Rounded { low, high }
 }
 
 // Returns how many digits x has given so far. An exact result stops at its last one.

@@ -32,6 +32,14 @@ pub fn read(text: Str) -> Numeral fails Problem {
   }
 }
 
+// Writes whole / 10^places, with just that many places.
+pub fn write(whole: Integer, places: Size) -> Text {
+  sign = if whole.negative { "-" } else { "" }
+  digits = whole.magnitude.decimal().pad_start(places + 1, '0')
+  point = digits.size - places
+  if places == 0 { "{sign}{digits}" } else { "{sign}{digits[..point]}.{digits[point..]}" }
+}
+
 fn unsigned(text: Str) -> Str {
   if text.starts_with("+") or text.starts_with("-") { text[1..] } else { text }
 }

@@ -1,0 +1,106 @@
+// Pulls just enough of a number's digits for all that it could be to round in the same way.
+//
+// Rounding takes arithmetic on big numbers, which is too slow to do after every digit. So a
+// rounding names an obstacle, and digits are pulled until that's out of the way. Each span lies
+// within the one before it, so none that's passed over could have been the last that was needed.
+
+import big { Integer, Nat }
+import ./network { Network }
+import ./node { Id }
+import ./problem { Problem }
+import ./stream { digit_bits, radix }
+
+// A prefix less its error, and plus its error, in units of 2^power.
+pub data Span { low: Integer, high: Integer, power: Int }
+
+// A value where the rounding changes, which is numerator / denominator * 2^power.
+pub data Tie { numerator: Integer, denominator: Integer, power: Int }
+
+// Says why a span's ends are rounded differently.
+pub type Obstacle =
+  | too_wide(power: Int)  // They will be for as long as the error is more than 2^power.
+  | straddles(Tie)        // They will be until one of them reaches this, or leaves it.
+
+// Returns the first span that has no obstacle, or else the one at the limit. A span that reaches 0
+// is taken to have one for as long as its error is more than 2^zero_power.
+pub fn narrow(
+  edit numbers: Network,
+  id: Id,
+  limit: Int,
+  zero_power: Int,
+  find_obstacle: fn(Span) -> Obstacle?,
+) -> Span fails Problem {
+  numbers.start(id)
+  var reader = Reader { id, limit, exponent: numbers.node(id).exponent }
+  reader.pass_zeros(edit numbers, zero_power)
+  loop {
+    span = reader.span(numbers)
+    if reader.is_done(numbers) { return span }
+
+    obstacle = find_obstacle(span) else return span
+    match obstacle {
+      :too_wide(power) => reader.reach(edit numbers, power)
+      :straddles(tie) => reader.pass_tie(edit numbers, span, tie)
+    }
+  }
+}
+
+// Has read the first `count` digits of a number, which may know more.
+type Reader { id: Id, limit: Int, exponent: Int, count: Int = 1 }
+
+// Returns the place value of the last digit that was read.
+fn Reader.power(self) -> Int { @exponent - digit_bits * @count }
+
+fn Reader.is_done(self, numbers: Network) -> Bool {
+  @count == @limit or numbers.ends_by(@id, @count)
+}
+
+fn Reader.next_digit(edit self, edit numbers: Network) -> Int fails Problem {
+  @count += 1
+  numbers.pull(@id, @count)
+  numbers.at(@id, @count)
+}
+
+// Reads on until the error is at most 2^power.
+fn Reader.reach(edit self, edit numbers: Network, power: Int) fails Problem {
+  require power < @power()
+
+  @count = min((@exponent - power).ceil_div(digit_bits), @limit)
+  numbers.pull(@id, @count)
+}
+
+// Reads on while the span reaches 0, and its error is more than 2^power. After that, a large power
+// means a large number, so no big number is ever shifted by anything like an exponent's range.
+fn Reader.pass_zeros(edit self, edit numbers: Network, power: Int) fails Problem {
+  var whole = numbers.at(@id, 1)
+  while whole.abs() <= 1 and @power() > power and not @is_done(numbers) {
+    whole = whole * radix + @next_digit(edit numbers)
+  }
+}
+
+// Reads on until an end of the span reaches the tie, or leaves it. That may be never, so a digit
+// takes the same time however many have been read.
+fn Reader.pass_tie(edit self, edit numbers: Network, span: Span, tie: Tie) fails Problem {
+  // The gap is from the lower end up to the tie, and `unit` is the last place in the same terms.
+  unit = tie.denominator.shl(max(span.power - tie.power, 0))
+  width = unit.mul_int(2)
+  var gap = tie.numerator.shl(max(tie.power - span.power, 0)).sub(span.low.mul(unit))
+  sides = (gap.sign(), gap.compare(width))
+  loop {
+    rise = @next_digit(edit numbers) + radix - 1
+    gap = gap.mul_int(radix).sub(unit.mul_int(rise))
+    if (gap.sign(), gap.compare(width)) != sides or @is_done(numbers) { return }
+  }
+}
+
+fn Reader.span(self, numbers: Network) -> Span {
+  whole = @total(numbers, 1).sub(@total(numbers, -1))
+  error = if numbers.ends_by(@id, @count) { 0 } else { 1 }
+  Span { low: whole.sub_int(error), high: whole.add_int(error), power: @power() }
+}
+
+// Returns the digits that have this sign, as the bytes of a whole number.
+fn Reader.total(self, numbers: Network, sign: Int) -> Integer {
+  bytes = List.filled_by(@count, index => u8(max(sign * numbers.at(@id, index + 1), 0)))
+  Nat.from_bytes(bytes).to_integer()
+}
