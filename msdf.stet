@@ -4,6 +4,7 @@ pub module
 
 import big { Integer }
 import ./comparison
+import ./floats
 import ./network { Network }
 import ./node { Id, Kind }
 import ./numeral { Numeral }
@@ -55,7 +56,7 @@ pub fn Prefix.to_float(self) -> F64 {
   // Leading digits can cancel, so they're added exactly until there are more bits than a float has.
   var whole = 0, power: Int = @exponent
   for digit in @digits {
-    if whole.abs() < 1 << (float_bits + 1) {
+    if whole.abs() < floats.whole_ties {
       whole = whole * radix + digit
       power -= digit_bits
     } else if digit != 0 {
@@ -68,20 +69,9 @@ pub fn Prefix.to_float(self) -> F64 {
   nearest_float(whole, power)
 }
 
-// A float has up to this many significant bits, and none that's worth less than 2^lowest_power.
-const float_bits = 53
-const lowest_power = -1074
-
-// Rounds whole * 2^power to a float. Converting and then scaling would round a tiny one twice.
+// Rounds whole * 2^power to a float. A negative value that's too small for any gives -0.
 fn nearest_float(whole: Int, power: Int) -> F64 {
-  size = u64(whole.abs())
-  dropped = max(max(size.bit_width() - float_bits, lowest_power - power), 0)
-  if dropped > size.bit_width() { return 0.0.copysign(F64(whole)) }
-
-  var kept = size >> dropped
-  (twice_rest, unit) = (2 * (size - (kept << dropped)), u64(1) << dropped)
-  if twice_rest > unit or (twice_rest == unit and kept % 2 == 1) { kept += 1 }
-  F64(kept).ldexp(power + dropped).copysign(F64(whole))
+  floats.of_rank(floats.nearest_rank(whole, power)).copysign(F64(whole))
 }
 
 // The lowest and the highest that a number could round to, going by the digits that were read.
