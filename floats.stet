@@ -1,5 +1,11 @@
 // Rounds to the nearest float.
 
+import big { Integer }
+import ./network { Network }
+import ./node { Id }
+import ./problem { Problem }
+import ./span { Obstacle, Span, Tie, narrow }
+
 // A float's position in order of value, from +0. Its size is the float's bits without their sign.
 pub type Rank = Int where -infinite <= it <= infinite
 
@@ -12,6 +18,50 @@ const highest_power = 971
 
 // Ties are at whole numbers, from this size up.
 pub const whole_ties = 1 << (fraction_bits + 2)
+
+// Returns the lowest and the highest float that `limit` digits allow a number to round to.
+pub fn nearest(edit numbers: Network, id: Id, limit: Int) -> (F64, F64) fails Problem {
+  last = narrow(edit numbers, id, limit, lowest_power - 1, obstacle)
+  (of_rank(round(last.low, last.power)), of_rank(round(last.high, last.power)))
+}
+
+fn obstacle(span: Span) -> Obstacle? {
+  (low, high) = (round(span.low, span.power), round(span.high, span.power))
+  if low == high { return none }
+
+  // No finite float in the span stands for a wider range than the largest does.
+  largest = max(low.abs(), high.abs())
+  power = last_power(largest) - 1
+  if largest < infinite and span.power > power {
+    :too_wide(power)
+  } else {
+    :straddles(tie_above(low))
+  }
+}
+
+// Returns the value that's halfway from a float to the next one up.
+fn tie_above(rank: Rank) -> Tie {
+  (sign, inner) = if rank >= 0 { (1, rank) } else { (-1, -rank - 1) }
+  last = last_power(inner)
+  kept = inner - ((last - lowest_power) << fraction_bits)
+  Tie {
+    numerator: Integer.from_int(sign * (2 * kept + 1)),
+    denominator: Integer.from_int(1),
+    power: last - 1,
+  }
+}
+
+// Returns the place value of the last bit of a float that isn't negative.
+fn last_power(rank: Rank) -> Int { max((rank >> fraction_bits) - 1, 0) + lowest_power }
+
+// Does what `nearest_rank` does, for a whole number of any size.
+fn round(whole: Integer, power: Int) -> Rank {
+  // If any bits are dropped, ties are at whole numbers, so a half rounds as any fraction does.
+  dropped = max(whole.magnitude.bit_length() - 60, 0)
+  head = whole.shr(dropped)
+  half = if head.shl(dropped).compare(whole) == 0 { 0 } else { 1 }
+  nearest_rank(2 * (head.to_int() else panic("60 bits fit in an Int")) + half, power + dropped - 1)
+}
 
 pub fn of_rank(rank: Rank) -> F64 {
   F64.from_bits(u64(rank.abs()) + if rank < 0 { 1 << 63 } else { 0 })

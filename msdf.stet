@@ -407,6 +407,14 @@ pub fn Calculator.to_decimal(edit self, x: Number, places: Places, limit: Count)
   Rounded { low, high }
 }
 
+// Rounds x as `Prefix.to_float` rounds a prefix, except that a zero is always +0. It pulls digits
+// until the answer is certain, and at most `limit`.
+pub fn Calculator.to_float(edit self, x: Number, limit: Count) -> Rounded<F64> fails Problem {
+  @check_tag(x)
+  (low, high) = floats.nearest(edit @network, x.id, limit)
+  Rounded { low, high }
+}
+
 // Returns how many digits x has given so far. An exact result stops at its last one.
 pub fn Calculator.digits_known(self, x: Number) -> Int {
   claim @shares_tag(x)

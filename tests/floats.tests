@@ -1,6 +1,6 @@
 import big { Integer }
 import random { Rng }
-import ../msdf { Calculator, Digit, Prefix }
+import ../msdf { Calculator, Digit, Number, Prefix, Rounded }
 import ./reference { Interval }
 
 test "a far digit decides a near tie, and an exact tie goes to the even float" {
@@ -78,4 +78,64 @@ test "a run of the largest digits is rounded up, whatever it begins with" {
     digits = [Digit(first)] + List.filled(12, Digit(255))
     for exponent in [-1074, -1073, -1072, 0, 1024] { expect_nearest(Prefix { digits, exponent }) }
   }
+}
+
+// This compares bits, so that -0 doesn't pass for +0.
+fn expect_certain(edit math: Calculator, x: Number, float: F64, limit: Int = 32) {
+  found = math.to_float(x, limit)
+  expect found.is_certain()
+    and found.low.bits() == float.bits()
+    and found.high.bits() == float.bits()
+}
+
+test "a decimal's nearest float may be infinite, and is never -0" {
+  var math = Calculator()
+  (text, float) = each(
+    ("0.1", 0.1),
+    ("1e309", F64.infinity()),
+    ("-1e309", -F64.infinity()),
+    ("-1e-400", 0.0),
+    ("-0", 0.0),
+    ("9007199254740993", 9007199254740992.0),
+  )
+
+  expect_certain(edit math, math.decimal(text), float)
+}
+
+test "a float that's printed and read is its own nearest float" (float: F64) {
+  var math = Calculator()
+  if float.is_finite() {
+    expect_certain(edit math, math.decimal("{float}"), float + 0.0)
+  }
+}
+
+test "a cancellation takes as many digits as it needs, and those past the limit play no part" {
+  var math = Calculator()
+  (large, third) = (math.float(1.0e20), math.divide(math.int(1), math.int(3), 32))
+  x = math.subtract(math.add(large, third), large)
+  expect_certain(edit math, x, 0.3333333333333333)
+  expect math.to_float(x, 8) == Rounded { low: 0.0, high: 0.5 }
+    and not math.to_float(x, 8).is_certain()
+}
+
+test "extreme exponents are answered from the first digit" {
+  var math = Calculator()
+  root = math.sqrt(math.int(2), 32)
+  (power, float) = each((1 << 59, F64.infinity()), (-(1 << 59), 0.0))
+  x = math.multiply(root, math.from_digits([128], power + 1))
+  expect_certain(edit math, x, float, 1 << 30)
+  expect math.digits_known(x) == 1
+}
+
+test "a huge difference that can't be told from 0 could be any float" {
+  var math = Calculator()
+  huge = math.multiply(math.decimal("0.1"), math.from_digits([128], 1 << 59))
+  expect math.to_float(math.subtract(huge, huge), 100_000)
+    == Rounded { low: -F64.infinity(), high: F64.infinity() }
+}
+
+test "a Number's exponent that's out of range is passed on" {
+  var math = Calculator()
+  huge = math.from_digits([255], 1 << 60)
+  expect math.to_float(math.multiply(huge, huge), 32) fails :out_of_range
 }

@@ -1,7 +1,7 @@
 // Roundings, and the work that they take, against a slow model that rounds after every digit.
 import big { Integer }
 import random { Rng }
-import ../msdf { Calculator, Number, Rounded }
+import ../msdf { Calculator, Number, Prefix, Rounded }
 import ./helpers { Known, awkward, known_digits, range_of }
 import ./reference { Interval }
 
@@ -114,6 +114,64 @@ fn check_decimals(seed: Int) {
 
 test "decimals are the slow model's, from just as many digits" (seed: Int) { check_decimals(seed) }
 
-test "so are many more" {
+test "so are many more decimals" {
   for seed in 0..3000 { check_decimals(seed) }
+}
+
+// Rounds as a prefix does, which floats.tests checks in exact arithmetic, and returns the bits.
+fn slow_bits(whole: Integer, power: Int) -> u64 {
+  digits = whole.magnitude.bytes().map(byte => msdf.Digit(whole.sign() * byte))
+  float = Prefix {
+    digits,
+    exponent: if digits.is_empty() { 0 } else { power + 8 * digits.size },
+  }.to_float()
+
+  if float == 0.0 { 0 } else { float.bits() }
+}
+
+// Returns a number that's most often near a tie or a float, at the edges of the floats' ranges.
+fn any_float_for(edit math: Calculator, edit rng: Rng) -> Known {
+  biased = [0, 1, 2, 1023, 2046, rng.below(2047)][rng.below(6)]
+  fraction = [0, 1, (1 << 52) - 1, rng.below(1 << 52), rng.below(1 << rng.below(52))][rng.below(5)]
+  halves = 2 * (fraction + (min(biased, 1) << 52)) + rng.between(-1, 1)
+  (whole, power) = (halves * [1, -1][rng.below(2)], max(biased, 1) - 1076)
+  match rng.below(4) {
+    0 => {
+      digits = List.filled_by(rng.below(20), _ => [0, 1, -1, 255, -255, 128][rng.below(6)])
+      known_digits(edit math, digits, power + rng.below(120))
+    }
+    1 => creeping(edit math, edit rng, whole, power)
+    else => {
+      center = Known {
+        number: math.multiply(math.int(whole), math.from_digits([128], power + 1)),
+        truth: reference.exactly(Integer.from_int(whole), power),
+      }
+
+      disguised(edit math, edit rng, center, power)
+    }
+  }
+}
+
+fn check_floats(seed: Int) {
+  var rng = random.new(seed), math = Calculator()
+  Known { number: x, truth } = any_float_for(edit math, edit rng)
+  for _ in 0..3 {
+    limit = 1 + rng.below([8, 20, 200][rng.below(3)])
+    var model = copy math
+    found = math.to_float(x, limit)
+    expected = slow_rounding(edit model, x, limit, slow_bits)
+    expect Rounded { low: found.low.bits(), high: found.high.bits() } == expected
+    expect found.is_certain() == (expected.low == expected.high)
+    expect math.digits_known(x) == model.digits_known(x)
+    expect math.to_float(x, limit) == found
+    expect math.digits_computed() == model.digits_computed()
+    expect found.low <= F64.from_bits(slow_bits(truth.high, truth.power))
+    expect found.high >= F64.from_bits(slow_bits(truth.low, truth.power))
+  }
+}
+
+test "floats are the slow model's, from just as many digits" (seed: Int) { check_floats(seed) }
+
+test "so are many more floats" {
+  for seed in 0..3000 { check_floats(seed) }
 }

@@ -60,7 +60,18 @@ fn assorted(edit math: Calculator) -> List<Number> {
   ]
 }
 
-type Unary = negate | sqrt | rescale | digit | prefix | sign | least | to_decimal | digits_known
+type Unary =
+  | negate
+  | sqrt
+  | rescale
+  | digit
+  | prefix
+  | sign
+  | least
+  | to_decimal
+  | to_float
+  | digits_known
+
 type Binary = add | subtract | multiply | divide | compare | least
 
 fn Unary.call(self, edit math: Calculator, x: Number) {
@@ -73,6 +84,7 @@ fn Unary.call(self, edit math: Calculator, x: Number) {
     :sign => _ = math.sign(x, 32)
     :least => _ = math.least([x], 32)
     :to_decimal => _ = math.to_decimal(x, 3, 32)
+    :to_float => _ = math.to_float(x, 32)
     :digits_known => _ = math.digits_known(x)
   }
 }
