@@ -20,6 +20,11 @@ const long_bits = 4 * max_digits
 // Returns the lowest and the highest text that `limit` digits allow a number to round to.
 pub fn write(edit numbers: Network, id: Id, places: Places, limit: Int) -> (Text, Text)
     fails Problem {
+  proved require 1 <= limit <= 1 << 30
+  claim before Network.pull(_, _, count) { count <= limit }
+  claim succeeds or fails :too_long or fails :out_of_range
+  claim numbers.continues(old numbers)
+
   grid = Grid { places, scale: Integer.from_int(10).pow(places) }
   last = narrow(edit numbers, id, limit, grid.power(), span => grid.obstacle(span))
   (low, high) = (grid.round(last.low, last.power), grid.round(last.high, last.power))

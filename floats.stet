@@ -21,6 +21,11 @@ pub const whole_ties = 1 << (fraction_bits + 2)
 
 // Returns the lowest and the highest float that `limit` digits allow a number to round to.
 pub fn nearest(edit numbers: Network, id: Id, limit: Int) -> (F64, F64) fails Problem {
+  proved require 1 <= limit <= 1 << 30
+  claim before Network.pull(_, _, count) { count <= limit }
+  claim succeeds or fails :out_of_range
+  claim numbers.continues(old numbers)
+
   last = narrow(edit numbers, id, limit, lowest_power - 1, obstacle)
   (of_rank(round(last.low, last.power)), of_rank(round(last.high, last.power)))
 }

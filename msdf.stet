@@ -402,6 +402,10 @@ pub fn Calculator.least(edit self, xs: [Number], limit: Count) -> List<Int> fail
 // text would have more than 100,000 digits before the point.
 pub fn Calculator.to_decimal(edit self, x: Number, places: Places, limit: Count) -> Rounded<Text>
     fails Problem {
+  claim @shares_tag(x)
+  claim before Network.pull(_, _, count) { count <= limit }
+  claim succeeds or fails :too_long or fails :out_of_range
+
   @check_tag(x)
   (low, high) = decimals.write(edit @network, x.id, places, limit)
   Rounded { low, high }
@@ -410,6 +414,10 @@ pub fn Calculator.to_decimal(edit self, x: Number, places: Places, limit: Count)
 // Rounds x as `Prefix.to_float` rounds a prefix, except that a zero is always +0. It pulls digits
 // until the answer is certain, and at most `limit`.
 pub fn Calculator.to_float(edit self, x: Number, limit: Count) -> Rounded<F64> fails Problem {
+  claim @shares_tag(x)
+  claim before Network.pull(_, _, count) { count <= limit }
+  claim succeeds or fails :out_of_range
+
   @check_tag(x)
   (low, high) = floats.nearest(edit @network, x.id, limit)
   Rounded { low, high }

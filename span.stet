@@ -4,14 +4,24 @@
 // rounding names an obstacle, and digits are pulled until that's out of the way. Each span lies
 // within the one before it, so none that's passed over could have been the last that was needed.
 
+part proofs/span
+
 import big { Integer, Nat }
+import ./bounds { Limit }
 import ./network { Network }
 import ./node { Id }
 import ./problem { Problem }
-import ./stream { digit_bits, radix }
+import ./proofs/accuracy
+import ./slow { Precision, least_bits }
+import ./stream { Exponent, Stream, digit_bits, radix }
 
 // A prefix less its error, and plus its error, in units of 2^power.
 pub data Span { low: Integer, high: Integer, power: Int }
+
+pub spec fn Span.encloses(self, value: Int, precision: Precision) -> Bool {
+  unit = precision.power(@power)
+  @low.value() * unit <= value <= @high.value() * unit
+}
 
 // A value where the rounding changes, which is numerator / denominator * 2^power.
 pub data Tie { numerator: Integer, denominator: Integer, power: Int }
@@ -30,10 +40,22 @@ pub fn narrow(
   zero_power: Int,
   find_obstacle: fn(Span) -> Obstacle?,
 ) -> Span fails Problem {
+  proved require 1 <= limit <= 1 << 30
+  claim before Network.pull(_, _, count) { count <= limit }
+  claim succeeds or fails :out_of_range
+  claim numbers.continues(old numbers)
+  claim if succeeds { result.power > -least_bits }
+  claim every precision: Precision {
+    if succeeds { result.encloses(numbers.value(id, precision), precision) }
+  }
+
   numbers.start(id)
   var reader = Reader { id, limit, exponent: numbers.node(id).exponent }
   reader.pass_zeros(edit numbers, zero_power)
   loop {
+    invariant numbers.continues(old numbers) and reader.is_in(numbers)
+    invariant reader.id == id and reader.limit == limit
+
     span = reader.span(numbers)
     if reader.is_done(numbers) { return span }
 
@@ -46,7 +68,7 @@ pub fn narrow(
 }
 
 // Has read the first `count` digits of a number, which may know more.
-type Reader { id: Id, limit: Int, exponent: Int, count: Int = 1 }
+type Reader { id: Id, limit: Limit, exponent: Exponent, count: Limit = 1 }
 
 // Returns the place value of the last digit that was read.
 fn Reader.power(self) -> Int { @exponent - digit_bits * @count }
@@ -56,24 +78,46 @@ fn Reader.is_done(self, numbers: Network) -> Bool {
 }
 
 fn Reader.next_digit(edit self, edit numbers: Network) -> Int fails Problem {
+  proved require @is_in(numbers) and @count < @limit
+  claim before Network.pull(_, _, count) { count <= old @limit }
+  claim succeeds or fails :out_of_range
+  claim numbers.continues(old numbers)
+  claim if succeeds { @is_in(numbers) and @id == old @id and @limit == old @limit }
+
   @count += 1
   numbers.pull(@id, @count)
+  proof network.keeps(numbers, old numbers, @id)
   numbers.at(@id, @count)
 }
 
 // Reads on until the error is at most 2^power.
 fn Reader.reach(edit self, edit numbers: Network, power: Int) fails Problem {
   require power < @power()
+  proved require @is_in(numbers)
+  claim before Network.pull(_, _, count) { count <= old @limit }
+  claim succeeds or fails :out_of_range
+  claim numbers.continues(old numbers)
+  claim if succeeds { @is_in(numbers) and @id == old @id and @limit == old @limit }
 
   @count = min((@exponent - power).ceil_div(digit_bits), @limit)
   numbers.pull(@id, @count)
+  proof network.keeps(numbers, old numbers, @id)
 }
 
 // Reads on while the span reaches 0, and its error is more than 2^power. After that, a large power
 // means a large number, so no big number is ever shifted by anything like an exponent's range.
 fn Reader.pass_zeros(edit self, edit numbers: Network, power: Int) fails Problem {
+  proved require @is_in(numbers)
+  claim before Network.pull(_, _, count) { count <= old @limit }
+  claim succeeds or fails :out_of_range
+  claim numbers.continues(old numbers)
+  claim if succeeds { @is_in(numbers) and @id == old @id and @limit == old @limit }
+
   var whole = numbers.at(@id, 1)
   while whole.abs() <= 1 and @power() > power and not @is_done(numbers) {
+    invariant numbers.continues(old numbers) and @is_in(numbers)
+    invariant @id == old @id and @limit == old @limit
+
     whole = whole * radix + @next_digit(edit numbers)
   }
 }
@@ -81,12 +125,21 @@ fn Reader.pass_zeros(edit self, edit numbers: Network, power: Int) fails Problem
 // Reads on until an end of the span reaches the tie, or leaves it. That may be never, so a digit
 // takes the same time however many have been read.
 fn Reader.pass_tie(edit self, edit numbers: Network, span: Span, tie: Tie) fails Problem {
+  proved require @is_in(numbers) and @count < @limit
+  claim before Network.pull(_, _, count) { count <= old @limit }
+  claim succeeds or fails :out_of_range
+  claim numbers.continues(old numbers)
+  claim if succeeds { @is_in(numbers) and @id == old @id and @limit == old @limit }
+
   // The gap is from the lower end up to the tie, and `unit` is the last place in the same terms.
   unit = tie.denominator.shl(max(span.power - tie.power, 0))
   width = unit.mul_int(2)
   var gap = tie.numerator.shl(max(tie.power - span.power, 0)).sub(span.low.mul(unit))
   sides = (gap.sign(), gap.compare(width))
   loop {
+    invariant numbers.continues(old numbers) and @is_in(numbers)
+    invariant @id == old @id and @limit == old @limit and @count < @limit
+
     rise = @next_digit(edit numbers) + radix - 1
     gap = gap.mul_int(radix).sub(unit.mul_int(rise))
     if (gap.sign(), gap.compare(width)) != sides or @is_done(numbers) { return }
@@ -94,13 +147,26 @@ fn Reader.pass_tie(edit self, edit numbers: Network, span: Span, tie: Tie) fails
 }
 
 fn Reader.span(self, numbers: Network) -> Span {
-  whole = @total(numbers, 1).sub(@total(numbers, -1))
+  proved require @is_in(numbers)
+  claim result.power == @power()
+  claim every precision: Precision {
+    result.encloses(numbers.value(@id, precision), precision)
+  } by {
+    prefix_encloses(numbers, @id, @count, precision)
+  }
+
+  (plus, minus) = (@bytes(numbers, 1), @bytes(numbers, -1))
+  proof bytes_make_prefix(numbers.record(@id), plus, minus, @count)
+  whole = Nat.from_bytes(plus).to_integer().sub(Nat.from_bytes(minus).to_integer())
   error = if numbers.ends_by(@id, @count) { 0 } else { 1 }
   Span { low: whole.sub_int(error), high: whole.add_int(error), power: @power() }
 }
 
-// Returns the digits that have this sign, as the bytes of a whole number.
-fn Reader.total(self, numbers: Network, sign: Int) -> Integer {
-  bytes = List.filled_by(@count, index => u8(max(sign * numbers.at(@id, index + 1), 0)))
-  Nat.from_bytes(bytes).to_integer()
+// Returns the sizes of the digits that have this sign, and 0 for the others.
+fn Reader.bytes(self, numbers: Network, sign: Int) -> List<u8> {
+  proved require @is_in(numbers)
+  claim result.size == @count
+  claim every at, byte in result { byte == max(sign * numbers.record(@id).digit(at + 1), 0) }
+
+  List.filled_by(@count, at => u8(max(sign * numbers.at(@id, at + 1), 0)))
 }
