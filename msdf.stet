@@ -134,6 +134,17 @@ pub simd fn Calculator.float(edit self, value: F64) -> Number fails Problem {
 // :not_decimal. More than 250,000 characters fail with :too_long, and so does a written power of
 // ten that's outside -100,000 to 100,000.
 pub fn Calculator.decimal(edit self, text: Str) -> Number fails Problem {
+  claim succeeds == numeral.is_readable(text)
+  claim if succeeds { @has(result) } else { fails :not_decimal or fails :too_long }
+  claim every precision: Precision {
+    if succeeds {
+      @value(result, precision)
+        == precision.of_decimal(numeral.whole_of(text), numeral.power_of(text))
+    }
+  } by {
+    accuracy.tens_are_fives(numeral.whole_of(text), numeral.power_of(text), precision)
+  }
+
   Numeral { whole, power } = numeral.read(text)
 
   // A power of ten is a power of two, which is only a scale, times a power of five.

@@ -104,11 +104,35 @@ pub fn Network.insert_int(edit self, value: Int) -> Id {
 
 // Adds the constant whole * 2^power. Unless that's 0, it's scaled, so it can be a divisor.
 pub fn Network.insert_big(edit self, whole: Integer, power: Int) -> Id {
+  claim result < @count()
+  claim every precision: Precision {
+    @value(result, precision) == whole.value() * precision.power(power)
+  }
+
   if whole.to_int() is some(value) and Binary.of(value) is some(small) {
     return @insert_binary(small, power)
   }
 
   (digits, width) = big_digits(whole)
+  prove every precision: Precision {
+    if width + power >= -stream.max_exponent {
+      Stream.of(digits, is_finished: true).prefix(digits.size)
+          * precision.power(width + power - 8 * digits.size)
+        == whole.value() * precision.power(power)
+    }
+  } by {
+    if width + power >= -stream.max_exponent {
+      accuracy.digits_have_value(
+        Stream.of(digits, is_finished: true).prefix(digits.size),
+        digits.size,
+        whole.value(),
+        width,
+        power,
+        precision,
+      )
+    }
+  }
+
   @insert_digits(digits, width + power)
 }
 

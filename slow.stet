@@ -4,6 +4,8 @@
 // root. The claims hold at every precision from 2^61 bits up. The results tend to the true values
 // as the precision grows, so what holds at them all holds of the true values too.
 
+import big
+
 // This is more than any exponent and any number of digits could call for.
 pub const least_bits = 1 << 61
 
@@ -67,6 +69,15 @@ pub spec fn Precision.of_float(self, bits: u64) -> Int {
   }
 
   if bits >= 1 << 63 { -size } else { size }
+}
+
+// Returns whole * 10^power.
+pub spec fn Precision.of_decimal(self, whole: Int, power: Int) -> Int {
+  if power >= 0 {
+    whole * big.power(10, power) * @power(0)
+  } else {
+    whole * @power(0) / big.power(10, -power)
+  }
 }
 
 // Whether x is less than y, by a margin that's the same however high the precision is.

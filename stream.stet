@@ -70,6 +70,10 @@ pub fn binary_digits(whole: Int) -> (List<Digit>, Int) {
 
 // Does the same for a whole number of any size, with a mantissa from 1/2 to 1 in size.
 pub fn big_digits(whole: Integer) -> (List<Digit>, Int) {
+  claim 0 <= result.1 <= 1 << 54
+  claim Stream.of(result.0, is_finished: true).prefix(result.0.size) * big.power(2, result.1)
+    == whole.value() * big.power(2, digit_bits * result.0.size)
+
   width = whole.magnitude.bit_length()
   size = width.ceil_div(digit_bits)
   raised = whole.magnitude.shl(digit_bits * size - width)
@@ -77,7 +81,28 @@ pub fn big_digits(whole: Integer) -> (List<Digit>, Int) {
 
   // Zeros at the end would put off the place where the number is known to be exact.
   var digits = bytes.map(byte => Digit(if whole.negative { -Int(byte) } else { Int(byte) }))
-  while digits.last() == 0 { _ = digits.pop() }
+  proof {
+    bytes_make_prefix(
+      Stream.of(digits, is_finished: true),
+      bytes,
+      if whole.negative { -1 } else { 1 },
+      size,
+    )
+    big.exponents_add(2, digit_bits * size - width, width)
+  }
+
+  while digits.last() == 0 {
+    invariant Stream.of(digits, is_finished: true).prefix(digits.size) * big.power(2, width)
+      == whole.value() * big.power(2, digit_bits * digits.size)
+
+    spec longer = Stream.of(digits, is_finished: true)
+    _ = digits.pop()
+    proof {
+      same_digits(Stream.of(digits, is_finished: true), longer, digits.size)
+      big.exponents_add(2, digit_bits * digits.size, digit_bits)
+      big.power_of_two_is_shift(digit_bits)
+    }
+  }
 
   (digits, width)
 }

@@ -1,5 +1,6 @@
 // Takes each unit's error bound, which is about fractions, to the slow calculation's fixed point.
 
+import big
 import ../node { Node }
 import ../slow { Precision, least_bits, two_to }
 import ../stream { Stream, digit_bits, radix_power }
@@ -30,6 +31,68 @@ pub proof fn power_shifts(exponent: Int, shift: Int, precision: Precision) {
   claim precision.power(exponent + shift) == precision.power(exponent) * (1 << shift)
 
   slow.powers_multiply(exponent + precision.bits, shift)
+}
+
+// The same, as big integers put it.
+pub proof fn power_scales(exponent: Int, shift: Int, precision: Precision) {
+  require shift >= 0, exponent >= -least_bits
+  claim precision.power(exponent + shift) == precision.power(exponent) * big.power(2, shift)
+
+  if shift > 0 {
+    power_scales(exponent, shift - 1, precision)
+    power_shifts(exponent + shift - 1, 1, precision)
+  }
+}
+
+// `prefix` is `size` digits, which hold a whole number of `width` bits.
+pub proof fn digits_have_value(
+  prefix: Int,
+  size: Int,
+  whole: Int,
+  width: Int,
+  power: Int,
+  precision: Precision,
+) {
+  require 0 <= size <= 1 << 56, 0 <= width <= 1 << 54, width + power >= -stream.max_exponent
+  require prefix * big.power(2, width) == whole * big.power(2, digit_bits * size)
+  claim prefix * precision.power(width + power - digit_bits * size)
+    == whole * precision.power(power)
+
+  power_scales(power - digit_bits * size, width, precision)
+  power_scales(power - digit_bits * size, digit_bits * size, precision)
+}
+
+// A decimal is a multiple of a power of five, or a quotient by one, times a power of two.
+pub proof fn tens_are_fives(whole: Int, power: Int, precision: Precision) {
+  spec fives = big.power(5, power.abs())
+  spec value = precision.of_decimal(whole, power)
+
+  claim if power >= 0 { value == whole * fives * precision.power(power) }
+  claim if -least_bits <= power < 0 {
+    value == precision.quotient(whole * precision.power(power), fives * precision.power(0))
+      and if whole % fives == 0 { value == whole / fives * precision.power(power) }
+  }
+
+  ten_is_five_times_two(power.abs())
+  if power >= 0 {
+    power_scales(0, power, precision)
+  } else if power >= -least_bits {
+    power_scales(power, -power, precision)
+    factor_cancels(whole * precision.power(power), fives, big.power(2, -power))
+    factor_cancels(whole * precision.power(power), fives, precision.power(0))
+    factor_cancels(whole / fives * precision.power(power), 1, fives)
+  }
+}
+
+proof fn ten_is_five_times_two(count: Int) {
+  claim big.power(10, count) == big.power(5, count) * big.power(2, count)
+
+  if count > 0 { ten_is_five_times_two(count - 1) }
+}
+
+proof fn factor_cancels(top: Int, bottom: Int, factor: Int) {
+  require bottom > 0, factor > 0
+  claim top * factor / (bottom * factor) == top / bottom
 }
 
 // Two products of powers are equal if their exponents add up to the same.

@@ -105,3 +105,11 @@ pub proof fn sign_comes_out(stream: Stream, earlier: Stream, limit: Int, count: 
     }
   }
 }
+
+proof fn bytes_make_prefix(stream: Stream, bytes: [u8], sign: Int, count: Int) {
+  require 0 <= count <= bytes.size,
+    every at in 0..count { stream.digit(at + 1) == sign * bytes[at] }
+  claim stream.prefix(count) == sign * big_endian(bytes[..count])
+
+  if count > 0 { bytes_make_prefix(stream, bytes, sign, count - 1) }
+}
