@@ -1,11 +1,15 @@
 // Rounds a number to a count of decimal places. A rounded value is kept in *units* of its last
 // place.
 
+part proofs/decimals
+
 import big { Integer }
 import ./network { Network }
 import ./node { Id }
 import ./numeral
 import ./problem { Problem }
+import ./proofs/accuracy
+import ./slow { Precision, least_bits }
 import ./span { Obstacle, Span, Tie, narrow }
 
 pub type Places = Int where 0 <= it <= 100_000
@@ -24,16 +28,63 @@ pub fn write(edit numbers: Network, id: Id, places: Places, limit: Int) -> (Text
   claim before Network.pull(_, _, count) { count <= limit }
   claim succeeds or fails :too_long or fails :out_of_range
   claim numbers.continues(old numbers)
+  claim if succeeds {
+    has_places(result.0, places) and has_places(result.1, places)
+  }
+
+  claim every precision: Precision {
+    if succeeds {
+      rounds_within(numbers.value(id, precision), result.0, result.1, places, precision)
+    }
+  }
 
   grid = Grid { places, scale: Integer.from_int(10).pow(places) }
   last = narrow(edit numbers, id, limit, grid.power(), span => grid.obstacle(span))
   (low, high) = (grid.round(last.low, last.power), grid.round(last.high, last.power))
   if grid.is_too_long(low) or grid.is_too_long(high) { fail :too_long }
+  prove every precision: Precision {
+    precision.reaches_units(numbers.value(id, precision), low.value(), places)
+      and precision.reaches_units(-numbers.value(id, precision), -high.value(), places)
+  } by {
+    unit = precision.power(last.power)
+    more_reaches_units(
+      last.low.value() * unit,
+      numbers.value(id, precision),
+      low.value(),
+      places,
+      precision,
+    )
+    more_reaches_units(
+      -(last.high.value() * unit),
+      -numbers.value(id, precision),
+      -high.value(),
+      places,
+      precision,
+    )
+  }
+
   (numeral.write(low, places), numeral.write(high, places))
+}
+
+pub spec fn has_places(text: [u8], places: Int) -> Bool {
+  numeral.is_decimal(text) and numeral.power_of(text) == -places
+}
+
+// Whether a value, correctly rounded, is at least one text and at most another.
+pub spec fn rounds_within(
+  value: Int,
+  low: [u8],
+  high: [u8],
+  places: Int,
+  precision: Precision,
+) -> Bool {
+  precision.reaches_units(value, numeral.whole_of(low), places)
+    and precision.reaches_units(-value, -numeral.whole_of(high), places)
 }
 
 // `scale` is 10^places, which is how many units make 1.
 type Grid { places: Places, scale: Integer }
+  claim @scale.value() == big.power(10, @places)
 
 // Returns the greatest power of two that's less than a unit.
 fn Grid.power(self) -> Int { -@scale.magnitude.bit_length() }
@@ -41,14 +92,40 @@ fn Grid.power(self) -> Int { -@scale.magnitude.bit_length() }
 // Returns whole * 2^power in units, rounded. If that's too long, it may return a smaller value that
 // has the same sign and is too long as well.
 fn Grid.round(self, whole: Integer, power: Int) -> Integer {
+  claim every precision: Precision {
+    if power > -least_bits and result.value().abs() < big.power(10, max_digits + @places) {
+      is_rounding(result.value(), whole.value() * precision.power(power), @places, precision)
+    }
+  } by {
+    if power > -least_bits {
+      if power > long_bits and whole.value() != 0 {
+        is_long(whole.value(), max_digits, @places)
+      } else if power >= 0 {
+        whole_is_rounded(result.value(), whole.value(), power, @places, precision)
+      } else {
+        quotient_is_rounded(result.value(), whole.value(), power, @places, precision)
+      }
+    }
+  }
+
   scaled = whole.mul(@scale)
   if power >= 0 { return scaled.shl(min(power, long_bits)) }
-  if scaled.magnitude.bit_length() < -power { return Integer.from_int(0) }
+  if scaled.magnitude.bit_length() < -power {
+    proof big.power_of_two_is_monotonic(scaled.magnitude.bit_length() + 1, -power)
+    return Integer.from_int(0)
+  }
+
   scaled.div_rounded(Integer.from_int(1).shl(-power), :half_even) else panic("a power isn't 0")
 }
 
 // The first test only saves working out the bound, which takes milliseconds.
 fn Grid.is_too_long(self, units: Integer) -> Bool {
+  claim result == (units.value().abs() >= big.power(10, max_digits + @places)) by {
+    if units.magnitude.bit_length() <= short_bits {
+      is_short(units.magnitude.bit_length(), max_digits + @places)
+    }
+  }
+
   units.magnitude.bit_length() > short_bits and units.abs().compare(@bound()) >= 0
 }
 

@@ -416,6 +416,15 @@ pub fn Calculator.to_decimal(edit self, x: Number, places: Places, limit: Count)
   claim @shares_tag(x)
   claim before Network.pull(_, _, count) { count <= limit }
   claim succeeds or fails :too_long or fails :out_of_range
+  claim if succeeds {
+    decimals.has_places(result.low, places) and decimals.has_places(result.high, places)
+  }
+
+  claim every precision: Precision {
+    if succeeds {
+      decimals.rounds_within(@value(x, precision), result.low, result.high, places, precision)
+    }
+  }
 
   @check_tag(x)
   (low, high) = decimals.write(edit @network, x.id, places, limit)

@@ -1,5 +1,7 @@
 // Decimals as they're typed and printed.
 
+part proofs/numeral
+
 import big { Integer, Nat }
 import ./problem { Problem }
 
@@ -46,10 +48,19 @@ pub fn read(text: Str) -> Numeral fails Problem {
 
 // Writes whole / 10^places, with just that many places.
 pub fn write(whole: Integer, places: Size) -> Text {
+  claim is_decimal(result) and whole_of(result) == whole.value() and power_of(result) == -places
+
   sign = if whole.negative { "-" } else { "" }
   digits = whole.magnitude.decimal().pad_start(places + 1, '0')
   point = digits.size - places
-  if places == 0 { "{sign}{digits}" } else { "{sign}{digits[..point]}.{digits[point..]}" }
+  text = if places == 0 { "{sign}{digits}" } else { "{sign}{digits[..point]}.{digits[point..]}" }
+  proof {
+    padded_digits_read_back(whole.magnitude.value(), places + 1)
+    parts_read_back(text, whole.negative, digits[..point], digits[point..])
+    prove digits[..point] + digits[point..] == digits
+  }
+
+  text
 }
 
 fn unsigned(text: Str) -> Str {

@@ -83,6 +83,17 @@ pub spec fn Precision.of_decimal(self, whole: Int, power: Int) -> Int {
 // Whether x is less than y, by a margin that's the same however high the precision is.
 pub spec fn Precision.is_below(self, x: Int, y: Int) -> Bool { x + @power(-least_bits) <= y }
 
+// Whether a value rounds to at least this many units of a decimal place. A tie goes to the even
+// one.
+pub spec fn Precision.reaches_units(self, value: Int, units: Int, places: Int) -> Bool {
+  @is_past(2 * value * big.power(10, places), (2 * units - 1) * @power(0), units % 2 == 0)
+}
+
+// A value that has to be past a tie is so by a margin, and so the true value is past it too.
+spec fn Precision.is_past(self, value: Int, tie: Int, wins_tie: Bool) -> Bool {
+  if wins_tie { tie <= value } else { @is_below(tie, value) }
+}
+
 pub spec fn two_to(count: Int) -> Int {
   opaque
 
