@@ -1,9 +1,13 @@
 // Rounds to the nearest float.
 
+part proofs/floats
+
 import big { Integer }
 import ./network { Network }
 import ./node { Id }
 import ./problem { Problem }
+import ./proofs/accuracy
+import ./slow { Precision, least_bits, rank_of }
 import ./span { Obstacle, Span, Tie, narrow }
 
 // A float's position in order of value, from +0. Its size is the float's bits without their sign.
@@ -25,9 +29,23 @@ pub fn nearest(edit numbers: Network, id: Id, limit: Int) -> (F64, F64) fails Pr
   claim before Network.pull(_, _, count) { count <= limit }
   claim succeeds or fails :out_of_range
   claim numbers.continues(old numbers)
+  claim every precision: Precision {
+    if succeeds {
+      rounds_within(numbers.value(id, precision), result.0, result.1, precision)
+    }
+  }
 
   last = narrow(edit numbers, id, limit, lowest_power - 1, obstacle)
   (of_rank(round(last.low, last.power)), of_rank(round(last.high, last.power)))
+}
+
+// Whether a value, correctly rounded, is at least one float and at most another. Neither is a NaN
+// or -0.
+pub spec fn rounds_within(value: Int, low: F64, high: F64, precision: Precision) -> Bool {
+  rank_of(low.bits()) is some(lowest)
+    and rank_of(high.bits()) is some(highest)
+    and precision.reaches_rank(value, lowest)
+    and precision.reaches_rank(-value, -highest)
 }
 
 fn obstacle(span: Span) -> Obstacle? {
@@ -61,23 +79,60 @@ fn last_power(rank: Rank) -> Int { max((rank >> fraction_bits) - 1, 0) + lowest_
 
 // Does what `nearest_rank` does, for a whole number of any size.
 fn round(whole: Integer, power: Int) -> Rank {
+  claim every precision: Precision {
+    if power > -least_bits {
+      is_rounding(result, whole.value() * precision.power(power), precision)
+    }
+  }
+
   // If any bits are dropped, ties are at whole numbers, so a half rounds as any fraction does.
   dropped = max(whole.magnitude.bit_length() - 60, 0)
   head = whole.shr(dropped)
   half = if head.shl(dropped).compare(whole) == 0 { 0 } else { 1 }
-  nearest_rank(2 * (head.to_int() else panic("60 bits fit in an Int")) + half, power + dropped - 1)
+  rank = nearest_rank(
+    2 * (head.to_int() else panic("60 bits fit in an Int")) + half,
+    power + dropped - 1,
+  )
+  proof if dropped > 0 { head_is_large(whole.value(), head.value(), dropped) }
+  prove every precision: Precision {
+    if power > -least_bits {
+      is_rounding(rank, whole.value() * precision.power(power), precision)
+    }
+  } by {
+    if power > -least_bits {
+      half_stands_in(rank, whole.value(), head.value(), half, dropped, power, precision)
+    }
+  }
+
+  rank
 }
 
 pub fn of_rank(rank: Rank) -> F64 {
+  claim rank_of(result.bits()) == rank
+
   F64.from_bits(u64(rank.abs()) + if rank < 0 { 1 << 63 } else { 0 })
 }
 
 // Rounds whole * 2^power to a float. Converting and then scaling would round a tiny one twice.
 pub fn nearest_rank(whole: Int, power: Int) -> Rank {
+  claim every precision: Precision {
+    if power >= -least_bits {
+      is_rounding(result, whole * precision.power(power), precision)
+    }
+  }
+
   whole.sign() * round_size(u64(whole.abs()), power)
 }
 
 fn round_size(size: u64, power: Int) -> Rank {
+  claim every precision: Precision {
+    if power >= -least_bits {
+      is_rounding(result, size * precision.power(power), precision)
+    }
+  } by {
+    if power >= -least_bits { size_is_rounded(result, size, power, precision) }
+  }
+
   top = power + size.bit_width()
   if size == 0 or top < lowest_power { return 0 }
 
@@ -91,6 +146,9 @@ fn round_size(size: u64, power: Int) -> Rank {
 
 // Returns size / 2^count, rounded to the nearest whole number, and at a tie to the even one.
 fn drop_bits(size: u64, count: Int) -> u64 {
+  require 1 <= count < 64
+  claim big.is_rounded_quotient(result, size, 1 << count, :half_even)
+
   kept = size >> count
   (twice_rest, unit) = (2 * (size - (kept << count)), u64(1) << count)
   if twice_rest > unit or (twice_rest == unit and kept % 2 == 1) { kept + 1 } else { kept }

@@ -437,6 +437,11 @@ pub fn Calculator.to_float(edit self, x: Number, limit: Count) -> Rounded<F64> f
   claim @shares_tag(x)
   claim before Network.pull(_, _, count) { count <= limit }
   claim succeeds or fails :out_of_range
+  claim every precision: Precision {
+    if succeeds {
+      floats.rounds_within(@value(x, precision), result.low, result.high, precision)
+    }
+  }
 
   @check_tag(x)
   (low, high) = floats.nearest(edit @network, x.id, limit)

@@ -89,8 +89,28 @@ pub spec fn Precision.reaches_units(self, value: Int, units: Int, places: Int) -
   @is_past(2 * value * big.power(10, places), (2 * units - 1) * @power(0), units % 2 == 0)
 }
 
+// Floats are ranked in order of value, from +0. A rank's size is the float's bits without their
+// sign.
+pub const infinite_rank = 0x7ff << 52
+
+// Returns none for a NaN or -0.
+pub spec fn rank_of(bits: u64) -> Int? {
+  rank = if bits >= 1 << 63 { (1 << 63) - Int(bits) } else { Int(bits) }
+  if rank.abs() > infinite_rank or bits == 1 << 63 { none } else { rank }
+}
+
+// An infinity counts as 2^1024, which is where rounding takes it to be.
+pub spec fn Precision.of_rank(self, rank: Int) -> Int {
+  if rank.abs() > infinite_rank { 0 } else { rank.sign() * @of_float(u64(rank.abs())) }
+}
+
+// Whether a value rounds to at least the float of this rank. A tie goes to the even one.
+pub spec fn Precision.reaches_rank(self, value: Int, rank: Int) -> Bool {
+  rank == -infinite_rank or @is_past(2 * value, @of_rank(rank - 1) + @of_rank(rank), rank % 2 == 0)
+}
+
 // A value that has to be past a tie is so by a margin, and so the true value is past it too.
-spec fn Precision.is_past(self, value: Int, tie: Int, wins_tie: Bool) -> Bool {
+pub spec fn Precision.is_past(self, value: Int, tie: Int, wins_tie: Bool) -> Bool {
   if wins_tie { tie <= value } else { @is_below(tie, value) }
 }
 
