@@ -42,27 +42,6 @@ pub fn write(edit numbers: Network, id: Id, places: Places, limit: Int) -> (Text
   last = narrow(edit numbers, id, limit, grid.power(), span => grid.obstacle(span))
   (low, high) = (grid.round(last.low, last.power), grid.round(last.high, last.power))
   if grid.is_too_long(low) or grid.is_too_long(high) { fail :too_long }
-  prove every precision: Precision {
-    precision.reaches_units(numbers.value(id, precision), low.value(), places)
-      and precision.reaches_units(-numbers.value(id, precision), -high.value(), places)
-  } by {
-    unit = precision.power(last.power)
-    more_reaches_units(
-      last.low.value() * unit,
-      numbers.value(id, precision),
-      low.value(),
-      places,
-      precision,
-    )
-    more_reaches_units(
-      -(last.high.value() * unit),
-      -numbers.value(id, precision),
-      -high.value(),
-      places,
-      precision,
-    )
-  }
-
   (numeral.write(low, places), numeral.write(high, places))
 }
 

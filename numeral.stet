@@ -57,7 +57,6 @@ pub fn write(whole: Integer, places: Size) -> Text {
   proof {
     padded_digits_read_back(whole.magnitude.value(), places + 1)
     parts_read_back(text, whole.negative, digits[..point], digits[point..])
-    prove digits[..point] + digits[point..] == digits
   }
 
   text

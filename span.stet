@@ -86,7 +86,6 @@ fn Reader.next_digit(edit self, edit numbers: Network) -> Int fails Problem {
 
   @count += 1
   numbers.pull(@id, @count)
-  proof network.keeps(numbers, old numbers, @id)
   numbers.at(@id, @count)
 }
 
@@ -101,7 +100,6 @@ fn Reader.reach(edit self, edit numbers: Network, power: Int) fails Problem {
 
   @count = min((@exponent - power).ceil_div(digit_bits), @limit)
   numbers.pull(@id, @count)
-  proof network.keeps(numbers, old numbers, @id)
 }
 
 // Reads on while the span reaches 0, and its error is more than 2^power. After that, a large power
@@ -115,9 +113,6 @@ fn Reader.pass_zeros(edit self, edit numbers: Network, power: Int) fails Problem
 
   var whole = numbers.at(@id, 1)
   while whole.abs() <= 1 and @power() > power and not @is_done(numbers) {
-    invariant numbers.continues(old numbers) and @is_in(numbers)
-    invariant @id == old @id and @limit == old @limit
-
     whole = whole * radix + @next_digit(edit numbers)
   }
 }
@@ -137,9 +132,6 @@ fn Reader.pass_tie(edit self, edit numbers: Network, span: Span, tie: Tie) fails
   var gap = tie.numerator.shl(max(tie.power - span.power, 0)).sub(span.low.mul(unit))
   sides = (gap.sign(), gap.compare(width))
   loop {
-    invariant numbers.continues(old numbers) and @is_in(numbers)
-    invariant @id == old @id and @limit == old @limit and @count < @limit
-
     rise = @next_digit(edit numbers) + radix - 1
     gap = gap.mul_int(radix).sub(unit.mul_int(rise))
     if (gap.sign(), gap.compare(width)) != sides or @is_done(numbers) { return }

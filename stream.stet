@@ -99,8 +99,6 @@ pub fn big_digits(whole: Integer) -> (List<Digit>, Int) {
     _ = digits.pop()
     proof {
       same_digits(Stream.of(digits, is_finished: true), longer, digits.size)
-      big.exponents_add(2, digit_bits * digits.size, digit_bits)
-      big.power_of_two_is_shift(digit_bits)
     }
   }
 

@@ -36,8 +36,6 @@ pub proof fn power_shifts(exponent: Int, shift: Int, precision: Precision) {
 pub proof fn margin_is_least(exponent: Int, precision: Precision) {
   require exponent >= -least_bits
   claim precision.power(-least_bits) <= precision.power(exponent)
-
-  power_shifts(-least_bits, exponent + least_bits, precision)
 }
 
 // Multiples of a power of two keep their order, and by a margin if they differ.
@@ -48,9 +46,6 @@ pub proof fn wholes_are_apart(a: Int, b: Int, exponent: Int, precision: Precisio
 
   claim if a <= b { a * unit <= b * unit }
   claim if a < b { precision.is_below(a * unit, b * unit) }
-
-  margin_is_least(exponent, precision)
-  if a < b { mul_monotonic(a + 1, b, unit) }
 }
 
 // `power_shifts` again, as big integers put it.
@@ -58,10 +53,7 @@ pub proof fn power_scales(exponent: Int, shift: Int, precision: Precision) {
   require shift >= 0, exponent >= -least_bits
   claim precision.power(exponent + shift) == precision.power(exponent) * big.power(2, shift)
 
-  if shift > 0 {
-    power_scales(exponent, shift - 1, precision)
-    power_shifts(exponent + shift - 1, 1, precision)
-  }
+  if shift > 0 { power_scales(exponent, shift - 1, precision) }
 }
 
 // `prefix` is `size` digits, which hold a whole number of `width` bits.

@@ -6,20 +6,12 @@ spec fn is_rounding(units: Int, value: Int, places: Int, precision: Precision) -
   precision.reaches_units(value, units, places) and precision.reaches_units(-value, -units, places)
 }
 
-proof fn more_reaches_units(value: Int, more: Int, units: Int, places: Int, precision: Precision) {
-  require value <= more, precision.reaches_units(value, units, places)
-  claim precision.reaches_units(more, units, places)
-
-  mul_monotonic(value, more, big.power(10, places))
-}
-
 proof fn whole_is_rounded(units: Int, whole: Int, power: Int, places: Int, precision: Precision) {
   require power >= 0, units == whole * big.power(10, places) * big.power(2, power)
   claim is_rounding(units, whole * precision.power(power), places, precision)
 
   accuracy.power_scales(0, power, precision)
   accuracy.margin_is_least(0, precision)
-  prove whole * precision.power(power) * big.power(10, places) == units * precision.power(0)
 }
 
 proof fn quotient_is_rounded(
@@ -38,7 +30,6 @@ proof fn quotient_is_rounded(
 
   accuracy.power_scales(power, -power, precision)
   accuracy.wholes_are_apart((2 * units - 1) * divisor, 2 * scaled, power, precision)
-  accuracy.wholes_are_apart((-2 * units - 1) * divisor, -2 * scaled, power, precision)
 }
 
 proof fn is_short(bits: Int, digits: Int) {
@@ -46,7 +37,6 @@ proof fn is_short(bits: Int, digits: Int) {
   claim big.power(2, bits) <= big.power(10, digits)
 
   digit_has_bits(digits)
-  big.power_of_two_is_monotonic(bits, 3 * digits)
 }
 
 proof fn is_long(whole: Int, digits: Int, places: Int) {
@@ -55,18 +45,11 @@ proof fn is_long(whole: Int, digits: Int, places: Int) {
     >= big.power(10, digits + places)
 
   digit_has_bits(digits)
-  big.exponents_add(10, digits, places)
 }
 
 proof fn digit_has_bits(digits: Int) {
   require digits >= 0
   claim big.power(2, 3 * digits) <= big.power(10, digits) <= big.power(2, 4 * digits)
 
-  if digits > 0 {
-    digit_has_bits(digits - 1)
-    big.exponents_add(2, 3 * (digits - 1), 3)
-    big.exponents_add(2, 4 * (digits - 1), 4)
-    big.power_of_two_is_shift(3)
-    big.power_of_two_is_shift(4)
-  }
+  if digits > 0 { digit_has_bits(digits - 1) }
 }

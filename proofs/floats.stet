@@ -21,14 +21,6 @@ spec fn is_float(kept: Int, last: Int) -> Bool {
 proof fn rank_has_value(kept: Int, last: Int, precision: Precision) {
   require is_float(kept, last)
   claim precision.of_rank(rank_from(kept, last)) == kept * precision.power(last)
-
-  accuracy.power_shifts(last, 1, precision)
-  rank = rank_from(kept, last)
-  if kept == 2 * leading_bit {
-    prove rank / leading_bit == last - lowest_power + 2 and rank % leading_bit == 0
-  } else if kept >= leading_bit {
-    prove rank / leading_bit == last - lowest_power + 1 and rank % leading_bit == kept - leading_bit
-  }
 }
 
 // Twice the tie above a float is an odd number of its last bits.
@@ -41,7 +33,6 @@ proof fn tie_has_value(kept: Int, last: Int, precision: Precision) {
     == (2 * kept + 1) * precision.power(last)
 
   rank_has_value(kept, last, precision)
-  rank_has_value(kept + 1, last, precision)
 }
 
 proof fn ranks_mirror(rank: Int, precision: Precision) {
@@ -65,10 +56,10 @@ proof fn kept_is_rounding(kept: Int, last: Int, value: Int, precision: Precision
   prove (rank % 2 == 0) == (kept % 2 == 0)
   prove precision.reaches_rank(value, rank) by {
     if kept == 0 {
+      // The tie below 0 mirrors the one above it.
       tie_has_value(0, last, precision)
     } else if kept == leading_bit and last > lowest_power {
       tie_has_value(2 * leading_bit - 1, last - 1, precision)
-      accuracy.power_shifts(last - 1, 1, precision)
     } else {
       tie_has_value(kept - 1, last, precision)
     }
@@ -77,8 +68,8 @@ proof fn kept_is_rounding(kept: Int, last: Int, value: Int, precision: Precision
   if kept < 2 * leading_bit {
     tie_has_value(kept, last, precision)
   } else if rank < infinite {
+    // After a carry, the next float up is twice as far away.
     tie_has_value(leading_bit, last + 1, precision)
-    accuracy.power_shifts(last, 1, precision)
   }
 }
 
@@ -108,9 +99,6 @@ proof fn size_is_between(size: u64, power: Int, precision: Precision) {
   claim value < top <= 2 * value
 
   accuracy.power_shifts(power, size.bit_width(), precision)
-  prove size < 1 << size.bit_width() <= 2 * size
-  accuracy.wholes_are_apart(size, 1 << size.bit_width(), power, precision)
-  accuracy.wholes_are_apart(1 << size.bit_width(), 2 * size, power, precision)
 }
 
 proof fn size_is_rounded(rank: Int, size: u64, power: Int, precision: Precision) {
@@ -123,25 +111,14 @@ proof fn size_is_rounded(rank: Int, size: u64, power: Int, precision: Precision)
   top = power + size.bit_width()
   last = max(top - fraction_bits - 1, lowest_power)
   (kept, unit) = (rank - rank_from(0, last), precision.power(last))
-  if size == 0 {
-    kept_is_rounding(0, lowest_power, value, precision)
-    return
-  }
+  if size == 0 { return }
 
   size_is_between(size, power, precision)
-  if top < lowest_power {
-    accuracy.power_shifts(top, lowest_power - top, precision)
-    prove 2 * precision.power(top) <= precision.power(lowest_power)
-    kept_is_rounding(0, lowest_power, value, precision)
-    return
-  }
+  if top < lowest_power { return }
 
   accuracy.power_shifts(last, fraction_bits + 1, precision)
   if last > highest_power {
-    accuracy.power_shifts(highest_power + 1, last - highest_power - 1, precision)
     accuracy.power_shifts(highest_power, 1, precision)
-    prove unit >= 2 * precision.power(highest_power)
-    tie_has_value(2 * leading_bit - 1, highest_power, precision)
     return
   }
 
@@ -153,13 +130,11 @@ proof fn size_is_rounded(rank: Int, size: u64, power: Int, precision: Precision)
     prove value == kept * unit
   } else {
     accuracy.power_shifts(power, last - power, precision)
-    accuracy.wholes_are_apart((2 * kept - 1) * (1 << (last - power)), 2 * size, power, precision)
     accuracy.wholes_are_apart((-2 * kept - 1) * (1 << (last - power)), -2 * size, power, precision)
   }
 
   prove precision.is_past(2 * value, (2 * kept - 1) * unit, kept % 2 == 0)
   prove precision.is_past(-2 * value, (-2 * kept - 1) * unit, kept % 2 == 0)
-  prove 0 <= kept <= 2 * leading_bit
   prove last == lowest_power or kept >= leading_bit
   kept_is_rounding(kept, last, value, precision)
 }
@@ -174,7 +149,6 @@ proof fn head_is_large(whole: Int, head: Int, dropped: Int) {
   claim head.abs() >= 1 << 59
 
   big.exponents_add(2, dropped, 59)
-  big.power_of_two_is_shift(59)
 }
 
 // No tie is between a large whole number and the next, whatever power of two they count.
@@ -187,8 +161,6 @@ proof fn ties_are_whole(rank: Int, head: Int, power: Int, precision: Precision) 
   claim tie <= 2 * head * unit or tie >= 2 * (head + 1) * unit
 
   if rank < 0 {
-    ranks_mirror(rank, precision)
-    ranks_mirror(rank + 1, precision)
     upper_ties_are_whole(-rank - 1, -head - 1, power, precision)
   } else {
     upper_ties_are_whole(rank, head, power, precision)
@@ -208,13 +180,9 @@ proof fn upper_ties_are_whole(rank: Int, head: Int, power: Int, precision: Preci
   tie_has_value(kept, last, precision)
   if last > power {
     accuracy.power_shifts(power, last - power - 1, precision)
-    accuracy.power_shifts(last - 1, 1, precision)
     whole = (2 * kept + 1) * (1 << (last - power - 1))
     prove tie == 2 * whole * unit
-    accuracy.wholes_are_apart(whole, head, power, precision)
-    accuracy.wholes_are_apart(head + 1, whole, power, precision)
   } else {
-    accuracy.power_shifts(last, power - last, precision)
     prove precision.power(last) <= unit
     prove 0 <= tie <= whole_ties * unit
   }

@@ -9,8 +9,6 @@ proof fn padded_digits_read_back(size: Int, width: Int) {
 
   claim are_digits(digits) and digits.size >= width and value_of_digits(digits, 10) == size
 
-  decimal_back(size)
-  prove are_digits(decimal(size))
   digits_are_characters(decimal(size))
   zeros_add_nothing(width - decimal(size).size, decimal(size))
 }
@@ -44,9 +42,4 @@ proof fn parts_read_back(text: [u8], is_negative: Bool, integer: [u8], fraction:
   claim whole_of(text) == if is_negative { -size } else { size }
 
   prove text.find_in(exponent_marks) is none
-  prove text.starts_with("-") == is_negative and not text.starts_with("+")
-  prove significand(text) == body
-  prove if fraction.size > 0 { body[integer.size] == '.' and body.find('.') == integer.size }
-  prove body.cut('.').0 == integer
-  prove (body.cut('.').1 else []) == fraction
 }

@@ -26,9 +26,4 @@ proof fn prefix_encloses(numbers: Network, id: Int, count: Limit, precision: Pre
 
   network.is_accurate(numbers, id, count, precision)
   accuracy.place_is_whole(numbers.exponent(id), count, precision)
-  stream.quotient_is_within(
-    numbers.value(id, precision) - digits.prefix(count) * unit,
-    digits.error(count) * unit,
-    stream.radix_power(count),
-  )
 }
