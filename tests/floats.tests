@@ -139,3 +139,11 @@ test "a Number's exponent that's out of range is passed on" {
   huge = math.from_digits([255], 1 << 60)
   expect math.to_float(math.multiply(huge, huge), 32) fails :out_of_range
 }
+
+test "an endless zero is certain once its error is half of the tiniest float" {
+  var math = Calculator()
+  x = math.multiply(math.decimal("0.1"), math.from_digits([128], each(0..8)))
+  zero = math.subtract(x, x)
+  expect_certain(edit math, zero, 0.0, 200)
+  expect math.prefix(zero, math.digits_known(zero)).error_exponent() is -1082..=-1075
+}
