@@ -27,6 +27,7 @@ Every operation has a delay of one: digit n needs n + 1 digits of the operands. 
 | Method of `Calculator` | What it does |
 |-|-|
 | `int(n)`, `float(x)`, `from_digits(digits, exponent)` | Makes an exact constant. |
+| `decimal(text)` | Makes a number that's exactly the text's value. |
 | `add`, `subtract`, `negate`, `multiply` | Joins numbers, and computes nothing yet. |
 | `divide(x, y, limit)` | Fails with `:near_zero` if `limit` digits can't tell y from zero. |
 | `sqrt(x, limit)` | The same for x, unless it has come out as exactly 0. Fails with `:negative_root` if x is below zero. |
@@ -34,11 +35,37 @@ Every operation has a delay of one: digit n needs n + 1 digits of the operands. 
 | `digit(x, index)`, `prefix(x, count)` | Returns one digit, or the first few with their `exponent` and `error_exponent()`. |
 | `compare(x, y, limit)`, `sign(x, limit)` | Returns `:less` or `:greater` if `limit` digits of each make that certain, and otherwise `:undecided`. Equal numbers are always undecided. |
 | `least(xs, limit)` | Returns the positions of those that no other is certain to be less than. If there's just one, it's the least. |
+| `to_decimal(x, places, limit)`, `to_float(x, limit)` | Returns the lowest and the highest text or float that x could round to, as `low` and `high`. If they're the same, it `is_certain()`. |
 | `digits_known(x)`, `digits_computed()` | Counts the work so far. |
 
 - Delays add up along a chain, so a chain of n inexact operations computes about n²/2 digits. Add a long list in pairs, and not from left to right.
 - Leading zeros aren't dropped automatically, since that would give up the fixed delay. They count against a limit, and multiplying adds the operands' together. So `rescale` a small difference before you raise it to a power.
 - An exponent is from -2^60 to 2^60, and counts leading zeros. If any step of an expression goes outside that, the expression fails with `:out_of_range`, whatever its value.
+
+## Decimals
+The cue ball rolls along x at 1000 mm/s from (0, 0.1), toward a ball at (100, 30.1). This prints when they meet:
+
+    var math = msdf.Calculator()
+    diameter = math.decimal("52.5")
+    dy = math.subtract(math.decimal("30.1"), math.decimal("0.1"))
+    dx = math.sqrt(math.subtract(math.multiply(diameter, diameter), math.multiply(dy, dy)), 32)
+    time = math.divide(math.subtract(math.decimal("100"), dx), math.decimal("1000"), 32)
+
+    seconds = math.to_decimal(time, 15, 32)  // 15 places, from at most 32 digits
+    if seconds.is_certain() {
+      Console.print(seconds.low)  // 0.056915780150965
+    } else {
+      Console.print("from {seconds.low} to {seconds.high}")
+    }
+
+**Reading.** A text is an optional + or -, digits from 0 to 9, optionally a point and more digits, and optionally e or E with an optional sign and digits. Any other fails with `:not_decimal`. More than 250,000 characters fail with `:too_long`, and so does a written power of ten outside -100,000 to 100,000. A value that binary can hold, such as 52.5, is an exact constant, and any zero is the constant 0. Any other, such as 0.1, computes its digits on demand, and the first settles its sign.
+
+**Writing.** `to_decimal` gives from 0 to 100,000 places, rounded to the nearest, and at a tie to the even last digit.
+- `low` and `high` are the roundings of a prefix less its error, and plus its error. A number that has come out exact has no error. Digits are pulled until the two agree, or to the limit.
+- An endless number that's exactly at a tie always runs to the limit. So 0.15, to one place, gives "0.1" and "0.2".
+- A text has no exponent, plus sign, separators or extra leading zeros, and one that's all zeros has no minus sign. If either would have more than 100,000 digits before the point, it fails with `:too_long`.
+
+`to_float` pulls digits in the same way. It rounds as `Prefix.to_float` does, except that a zero is always +0.
 
 ## Tags
 A `Number` only means something in the `Calculator` that made it. Memory is freed when that's dropped, so make one for each table or frame. Give each its own tag, from 0 to 2^32 - 1, so that a `Number` that was kept too long is caught:
@@ -77,7 +104,7 @@ bench/simulator.stet times a simulator's calls, on demand and with a limit of 32
 | The first collision on each of 30,000 tables | 249,168,328 | 2.2 s |
 | 50 tables, each followed through 100 collisions with nothing rounded | 154,530,750 | 3.2 s |
 
-bench/main.stet times long results: 200,000 digits of a product, a quotient or a root take about 1.5 seconds.
+bench/main.stet times long results: 200,000 digits of a product, a quotient or a root take about 1.5 seconds. Reading the longest decimal takes about 0.01 seconds, and writing 100,000 places of a root about 0.1.
 
 A number's first few digits are much the cheapest. They're worked out within its 48-byte node (node.stet and puller.stet). One that's asked for more gets a stream of digits in the pipeline, as does all that it depends on (pipeline.stet and schedule.stet). Either way, digits are only computed on demand, and not ahead in batches. But a sum can't tell that an operand is too small to matter until both have their first digits, so it may ask for more than it needs.
 
@@ -88,16 +115,18 @@ A proof has no real numbers. So a number's *value* here is what the slow calcula
 - Each `Number` that a Calculator returns has its tag, which never changes.
 - No method of `Calculator` changes a digit that has been given, its exponent or a number's value, and that covers methods that are added later. `digit` and `prefix` return those same digits.
 - Constants are exact, and each operation's result has the value that its name says.
+- `decimal` accepts just the texts that have its form and are within its limits, and the number's value is the text's.
 - Every prefix is within its stated error of the value.
+- The value, correctly rounded, is never outside the two texts from `to_decimal`, or the two floats from `to_float`. So a certain answer is right. Each text is a decimal with the places that were asked for, and neither float is a NaN or -0.
 - An order or a sign that's declared is the values' order, by a margin that no precision closes. So equal numbers are never put in order. Two numbers are only left undecided if they're within 4 units of the last place that the limit allows, in the one with the greater exponent.
 - `least` never leaves out a least number.
-- `compare`, `sign` and `least` never ask for more digits than their limit. `rescale`, `divide` and `sqrt` ask for at most two more.
+- `compare`, `sign`, `least`, `to_decimal` and `to_float` never ask for more digits than their limit. `rescale`, `divide` and `sqrt` ask for at most two more.
 - Asking for n digits takes a number to at most n, and each operand at most one digit further than is needed of what uses it. A rescaling's operand also gives the digits that are dropped. Asking for digits that a number already has computes nothing.
-- `divide` and `rescale` only accept a number that isn't 0, and `sqrt` one that isn't negative. `:negative_root` is only given for a negative number, `:near_zero` for one that's within 4 such units of 0, and `:not_finite` for a float that isn't finite. The only other failure is `:out_of_range`.
+- `divide` and `rescale` only accept a number that isn't 0, and `sqrt` one that isn't negative. `:negative_root` is only given for a negative number, `:near_zero` for one that's within 4 such units of 0, and `:not_finite` for a float that isn't finite. The only other failures are `:out_of_range`, `:not_decimal` from `decimal`, and `:too_long` from that or `to_decimal`.
 
 It's also proved that no method returns or fails when it's given a `Number` with a different tag. Each method has its own claim of that, so one that's added later needs one too.
 
-The claims are in msdf.stet, and the words that they use are defined there and in network.stet, comparison.stet, stream.stet, budget.stet and slow.stet. The reasons are in proofs/ and units/proofs/.
+The claims are in msdf.stet, and the words that they use are defined there and in network.stet, comparison.stet, stream.stet, budget.stet, numeral.stet, decimals.stet, floats.stet and slow.stet. The reasons are in proofs/ and units/proofs/.
 
 **Only tested:**
 - Calls with a Calculator's own numbers end, and don't panic. A different tag gives a panic that says so, and Numbers with different tags are never `==`.
@@ -105,6 +134,8 @@ The claims are in msdf.stet, and the words that they use are defined there and i
 - A comparison stops as soon as the order is certain, and is only undecided if the digits within the limit leave it open. `least` drops every number that those digits rule out. An exact result stops computing.
 - A shared number's digits are computed once, and `digits_computed` counts them. A rescaled number's first digit is at least 65.
 - `Prefix.to_float` gives the float that's nearest to the exact value of all the prefix's digits, down to the tiniest, and at a tie the one whose last bit is 0. A value that rounds past the largest float gives an infinity.
+- A decimal that binary can hold is a constant, and one digit settles any other's sign.
+- `to_decimal` and `to_float` give the roundings of a prefix's two ends, stop as soon as those agree, and ignore digits past the limit. That's checked against a slow model that rounds after every digit. The texts have no needless sign or zeros, and `to_decimal` fails with `:too_long` just when one would be too long.
 - The example's formulas pick the first collision. That's checked on 300 of its tables against interval arithmetic of 10,000 bits, as are prefixes and orders on extreme digits and random expressions. One result of each kind is checked to 70,000 digits.
 - The example ignores a graze just when something is certain to come sooner. That's checked in the same way, on tables of exact grazes, and of near ones at limits from 1 to 32.
 - Digits, orders, failures and counts of work are exactly those of the plain version in tests/plain/, on random calls, at each change of path and on snooker tables.
