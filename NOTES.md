@@ -1,7 +1,7 @@
 # Notes
 
 ## Open questions
-None.
+- **What should a group hold when ties overlap?** A vague number may be undecided against both 1 and 1000, though those two are certainly in order. Any split would declare an order that might be false, which rule 3 forbids. So `least_first` puts all three in one group, and two numbers in a group needn't be undecided against each other.
 
 ## Rules that must always hold
 1. A digit that I've been given never changes, and nor does its place value.
@@ -15,6 +15,8 @@ None.
 9. A decimal that I type stands for exactly that value.
 10. The true value, correctly rounded, is never outside the two decimals or floats that I'm given. So a certain answer is right in every place.
 11. Writing a decimal or finding the nearest float pulls digits until the two answers agree, and no further. Digits past my limit play no part, even if they're already known.
+12. `least_first` never gives a position twice, and when I want them all, none is missing. Each number in a group is less than all those in later groups, and all those that I don't get.
+13. `least_first` spends no digits on sorting the numbers that I don't get among themselves.
 
 ## Other rules
 - An infinite float or a NaN is refused with `:not_finite`.
@@ -22,6 +24,9 @@ None.
 - A count or a limit is from 1 to 2^30 digits, and a Calculator holds up to 2^32 numbers. Going past either is a panic, and so is a tag outside 0 to 2^32 - 1, or a count of places outside 0 to 100,000.
 - A limit is on the digits that are read from the numbers being compared or rounded. Their operands give one more for each operation in between, and `rescale`, `divide` and `sqrt` may read two past the limit once the sign is certain.
 - A comparison of numbers that are known to be exactly equal is undecided at once, without running to the limit.
+- Two numbers share a group just when `compare` leaves them undecided at the limit, or a chain of such pairs in the list links them.
+- `least_first` takes any count from 1 up, and a lower one is a panic even for an empty list.
+- `least_first` needs a digit of every number in the list, so it fails with `:out_of_range` even for one that I wouldn't get. But as with `least`, a list that holds just one Number, however many times, takes no digits and can't fail.
 - A result that comes out exact stops computing. Its later digits are 0, and aren't counted as computed. Nor are the digits of constants.
 - Building the same formula twice makes two numbers, and each computes its own digits.
 - A result that's exactly zero, times an endless number, needn't be known to be zero. So `sqrt((1 - 1) * (1 / 3), 32)` fails with `:near_zero`, where the constant 0 would give 0.
