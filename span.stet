@@ -1,4 +1,4 @@
-// Pulls just enough of a number's digits for all that it could be to round in the same way.
+// Says all that a number could be, and pulls just enough digits for that to round in the same way.
 //
 // Rounding takes arithmetic on big numbers, which is too slow to do after every digit. So a
 // rounding names an obstacle, and digits are pulled until that's out of the way. Each span lies
@@ -21,6 +21,35 @@ pub data Span { low: Integer, high: Integer, power: Int }
 pub spec fn Span.encloses(self, value: Int, precision: Precision) -> Bool {
   unit = precision.power(@power)
   @low.value() * unit <= value <= @high.value() * unit
+}
+
+// Returns the span of the digits that a started number has given, up to the limit.
+pub fn known(numbers: Network, id: Id, limit: Limit) -> Span {
+  count = numbers.size(id).clamp(1, limit)  // The constant 0 has no digits.
+  Reader { id, limit, exponent: numbers.node(id).exponent, count }.span(numbers)
+}
+
+// Whether all of this span is below all of the other.
+pub fn Span.is_below(self, other: Span) -> Bool { is_less(@high, @power, other.low, other.power) }
+
+pub fn Span.starts_below(self, other: Span) -> Bool {
+  is_less(@low, @power, other.low, other.power)
+}
+
+pub fn Span.ends_below(self, other: Span) -> Bool {
+  is_less(@high, @power, other.high, other.power)
+}
+
+// Whether x * 2^x_power is less than y * 2^y_power. The powers may be 2^61 apart, but a shift past
+// all of the other number's bits can't change the answer.
+fn is_less(x: Integer, x_power: Int, y: Integer, y_power: Int) -> Bool {
+  if x_power > y_power {
+    x.shl(min(x_power - y_power, y.magnitude.bit_length())).compare(y) < 0
+  } else if x_power < y_power {
+    x.compare(y.shl(min(y_power - x_power, x.magnitude.bit_length()))) < 0
+  } else {
+    x.compare(y) < 0
+  }
 }
 
 // A value where the rounding changes, which is numerator / denominator * 2^power.
