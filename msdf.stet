@@ -14,6 +14,7 @@ import ./problem
 import ./proofs/accuracy
 import ./puller
 import ./slow { Precision }
+import ./sorting
 import ./stream { Stream, digit_bits, radix }
 import ./units/scaler { is_scaled, least_prefix }
 
@@ -406,6 +407,17 @@ pub fn Calculator.least(edit self, xs: [Number], limit: Count) -> List<Int> fail
 
   for x in xs { @check_tag(x) }
   comparison.least(edit @network, xs.map(x => x.id), limit)
+}
+
+// Returns positions in xs, in groups, with the least numbers first. Numbers that `compare` leaves
+// undecided share a group, whose positions are in order. There are just enough whole groups to hold
+// `wanted` positions, or all of them. It spends no digits on sorting the rest among themselves.
+pub fn Calculator.least_first(edit self, xs: [Number], wanted: Int, limit: Count) -> List<List<Int>>
+    fails Problem {
+  require wanted >= 1
+
+  for x in xs { @check_tag(x) }
+  sorting.least_first(edit @network, xs.map(x => x.id), wanted, limit)
 }
 
 // Writes x with this many places, rounded to the nearest, and at a tie to the even last digit. It

@@ -68,11 +68,12 @@ type Unary =
   | prefix
   | sign
   | least
+  | least_first
   | to_decimal
   | to_float
   | digits_known
 
-type Binary = add | subtract | multiply | divide | compare | least
+type Binary = add | subtract | multiply | divide | compare | least | least_first
 
 fn Unary.call(self, edit math: Calculator, x: Number) {
   match self {
@@ -83,6 +84,7 @@ fn Unary.call(self, edit math: Calculator, x: Number) {
     :prefix => _ = math.prefix(x, 32)
     :sign => _ = math.sign(x, 32)
     :least => _ = math.least([x], 32)
+    :least_first => _ = math.least_first([x], 1, 32)
     :to_decimal => _ = math.to_decimal(x, 3, 32)
     :to_float => _ = math.to_float(x, 32)
     :digits_known => _ = math.digits_known(x)
@@ -97,6 +99,7 @@ fn Binary.call(self, edit math: Calculator, x: Number, y: Number) {
     :divide => _ = math.divide(x, y, 32)
     :compare => _ = math.compare(x, y, 32)
     :least => _ = math.least([x, y], 32)
+    :least_first => _ = math.least_first([x, y], 1, 32)
   }
 }
 

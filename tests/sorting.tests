@@ -1,0 +1,113 @@
+import sim
+import tasks
+import ../msdf { Calculator, Number }
+
+const greatest_limit = 1 << 30
+
+fn ratio(edit math: Calculator, x: Int, y: Int) -> Number {
+  math.divide(math.int(x), math.int(y), 32)
+}
+
+fn root(edit math: Calculator, n: Int) -> Number { math.sqrt(math.int(n), 32) }
+
+test "constants are sorted with no digits computed" {
+  var math = Calculator()
+  xs = [5, -3, 9, 0].map(n => math.int(n))
+  expect math.least_first(xs, each(4, 10, Int.max_value()), 32) == [[1], [3], [0], [2]]
+  expect math.least_first(xs, 2, 32) == [[1], [3]]
+  expect math.digits_computed() == 0
+}
+
+test "roots that are well apart take a digit each" {
+  var math = Calculator()
+  roots = [3, 2, 5].map(n => root(edit math, n))
+  expect math.least_first(roots + [math.decimal("1.5")], 4, 32) == [[1], [3], [0], [2]]
+  expect roots.map(x => math.digits_known(x)) == [1, 1, 1]
+}
+
+test "two close numbers are only told apart once they're wanted, and only once" {
+  var math = Calculator()
+  xs = [root(edit math, 2), ratio(edit math, 665_857, 470_832), math.int(1)]
+  expect math.least_first(xs, 1, 32) == [[2]]
+  expect math.digits_known(xs[0]) == 1
+  expect math.least_first(xs, 3, 32) == [[2], [0], [1]]
+
+  computed = math.digits_computed()
+  expect math.least_first(xs, 3, 32) == [[2], [0], [1]]
+  expect math.digits_computed() == computed
+}
+
+// Returns when the cue ball meets a ball that rests at (100, y).
+fn meeting_time(edit math: Calculator, y: Str) -> Number {
+  diameter = math.decimal("52.5")
+  dy = math.subtract(math.decimal(y), math.decimal("0.1"))
+  dx = math.sqrt(math.subtract(math.multiply(diameter, diameter), math.multiply(dy, dy)), 32)
+  math.divide(math.subtract(math.decimal("100"), dx), math.decimal("1000"), 32)
+}
+
+test "the two times of an exact split share a group, which is never cut short" {
+  var math = Calculator()
+  times = [
+    math.decimal("0.25"),
+    meeting_time(edit math, "30.1"),
+    math.decimal("0.01"),
+    meeting_time(edit math, "-29.9"),
+  ]
+
+  expect math.least_first(times, 1, 32) == [[2]]
+  expect math.least_first(times, 2, 32) == [[2], [1, 3]]
+  expect math.least_first(times, 3, 32) == [[2], [1, 3]]
+  expect math.least_first(times, 4, 32) == [[2], [1, 3], [0]]
+}
+
+test "a Number ties with itself at once, even at the greatest limit" {
+  var math = Calculator()
+  x = ratio(edit math, 1, 3)
+  xs = [math.int(7), x, math.int(7), x]
+  expect math.least_first(xs, 4, greatest_limit) == [[1, 3], [0, 2]]
+  expect math.least_first(xs, 1, greatest_limit) == [[1, 3]]
+  expect math.digits_known(x) == 1
+}
+
+test "one Number or none takes no digits" {
+  var math = Calculator()
+  x = ratio(edit math, 1, 3)
+  expect math.least_first([], 1, 32).is_empty()
+  expect math.least_first([x], 1, 32) == [[0]]
+  expect math.least_first([x, x], 1, 32) == [[0, 1]]
+  expect math.digits_computed() == 0
+}
+
+test "wanting fewer than 1 is a panic" {
+  (size, wanted) = (each(0, 1, 2), each(0, -1))
+  sim.allow_panics(1)
+  expect tasks.isolated(() => {
+    var math = Calculator()
+    _ = math.least_first(List.filled_by(size, n => math.int(n)), wanted, 32)
+  }) fails tasks.StopReport { reason: :panic, .. }
+}
+
+test "a number that's out of range fails the call, unless it's alone" {
+  var math = Calculator()
+  huge = math.from_digits([255], 1 << 60)
+  square = math.multiply(huge, huge)
+  expect math.least_first([math.int(1), square], 1, 32) fails :out_of_range
+  expect math.least_first([square], 1, 32) == [math.least([square], 32)]
+}
+
+test "a vague number joins the groups that it can't be told from, and no others" {
+  var math = Calculator()
+  large = math.multiply(ratio(edit math, 1, 7), math.float(1.0e100))
+  vague = math.subtract(large, large)
+  xs = [math.float(1.0e50), math.int(1000), vague, math.int(1), math.float(-1.0e50)]
+  expect math.least_first(xs, 2, 32) == [[4], [1, 2, 3]]
+  expect math.least_first(xs, 5, 32) == [[4], [1, 2, 3], [0]]
+  expect math.least_first(xs, 5, 64) == [[4], [2], [3], [1], [0]]
+}
+
+test "a group follows a chain of ties to its end" {
+  var math = Calculator()
+  xs = [103.1, 99.1, 120.1, 101.1].map(x => math.float(x))
+  expect math.compare(xs[1], xs[0], 1) == :less
+  expect math.least_first(xs, 1, 1) == [[0, 1, 3]]
+}
