@@ -1,6 +1,9 @@
+import random
 import sim
 import tasks
 import ../msdf { Calculator, Number }
+import ./helpers { crowd, range_of }
+import ./reference { Interval }
 
 const greatest_limit = 1 << 30
 
@@ -110,4 +113,51 @@ test "a group follows a chain of ties to its end" {
   xs = [103.1, 99.1, 120.1, 101.1].map(x => math.float(x))
   expect math.compare(xs[1], xs[0], 1) == :less
   expect math.least_first(xs, 1, 1) == [[0, 1, 3]]
+}
+
+test "sevenths sort as their numerators do" (values: List<Int>, extra: u8) {
+  var math = Calculator()
+  var expected = List<List<Int>>()
+  var rest = List.filled_by(values.size, at => at)
+  while not rest.is_empty() and values.size - rest.size <= extra {
+    least = rest.map(at => values[at]).min()
+    expected.push(rest.filter(at => values[at] == least))
+    rest.retain(at => values[at] != least)
+  }
+
+  expect math.least_first(values.map(n => ratio(edit math, n, 7)), Int(extra) + 1, 12) == expected
+}
+
+// The slow model. Each group is the fewest of the rest that are all certain to be below the others.
+fn slow_groups(ranges: [Interval], wanted: Int) -> List<List<Int>> {
+  var groups = List<List<Int>>(), rest = List.filled_by(ranges.size, at => at)
+  while not rest.is_empty() and ranges.size - rest.size < wanted {
+    var group = rest.filter(at => not rest.any(other => is_below(ranges[other], ranges[at])))
+    for _ in rest {
+      group = rest.filter(at => group.any(member => not is_below(ranges[member], ranges[at])))
+    }
+
+    rest.retain(at => not group.has(at))
+    groups.push(group)
+  }
+
+  groups
+}
+
+fn is_below(x: Interval, y: Interval) -> Bool { x.subtract(y).is_negative() }
+
+test "it splits the numbers just where the digits within the limit make that certain" {
+  var rng = random.new(16)
+  for _ in 0..2000 {
+    var math = Calculator()
+    (pool, limit) = (crowd(edit math, edit rng, 8), rng.between(1, 10))
+    xs = List.filled_by(rng.below(11), _ => pool[rng.below(pool.size)])
+    for x in xs {
+      if rng.chance(0.1) { _ = math.digit(x, rng.below(12)) }
+    }
+
+    wanted = rng.between(1, xs.size + 1)
+    found = math.least_first(xs, wanted, limit)
+    expect found == slow_groups(xs.map(x => range_of(edit math, x, limit)), wanted)
+  }
 }
