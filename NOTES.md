@@ -25,6 +25,7 @@
 - A limit is on the digits that are read from the numbers being compared or rounded. Their operands give one more for each operation in between, and `rescale`, `divide` and `sqrt` may read two past the limit once the sign is certain.
 - A comparison of numbers that are known to be exactly equal is undecided at once, without running to the limit.
 - Two numbers share a group just when `compare` leaves them undecided at the limit, or a chain of such pairs in the list links them.
+- Asking `least_first` the same again computes nothing, except now and then for a number whose group has a far vaguer one.
 - `least_first` takes any count from 1 up, and a lower one is a panic even for an empty list.
 - `least_first` needs a digit of every number in the list, so it fails with `:out_of_range` even for one that I wouldn't get. But as with `least`, a list that holds just one Number, however many times, takes no digits and can't fail.
 - A result that comes out exact stops computing. Its later digits are 0, and aren't counted as computed. Nor are the digits of constants.

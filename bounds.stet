@@ -76,7 +76,8 @@ pub fn is_below(edit numbers: Network, x: Bound, y: Bound) -> Bool fails Problem
   }
 }
 
-fn Bound.digit(self, edit numbers: Network, place: Int) -> Int fails Problem {
+// Returns the bound's digit at a place, after pulling the number's if that's within the limit.
+pub fn Bound.digit(self, edit numbers: Network, place: Int) -> Int fails Problem {
   proved require place >= 0
   claim succeeds or fails :out_of_range
   claim numbers.continues(old numbers)
@@ -89,7 +90,7 @@ fn Bound.digit(self, edit numbers: Network, place: Int) -> Int fails Problem {
 }
 
 // Whether every digit after this place is known to be 0.
-fn Bound.ends_by(self, numbers: Network, place: Int) -> Bool {
+pub fn Bound.ends_by(self, numbers: Network, place: Int) -> Bool {
   claim if @id < numbers.count() { result == (@error(numbers, place) == 0) }
 
   place >= @limit or numbers.ends_by(@id, place)

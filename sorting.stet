@@ -3,11 +3,11 @@
 // The numbers wait in a heap, by the least that each could be. That goes by the digits that they've
 // given so far, so keeping it in order takes no more. Only those that reach its front are pulled.
 
-import ./bounds { Limit }
-import ./comparison
+import ./bounds { Limit, is_below, lower, upper }
 import ./network { Network }
 import ./node { Id }
 import ./problem { Problem }
+import ./race
 import ./span { Span }
 
 // Returns groups of positions, with the least first, until they hold as many as are wanted.
@@ -53,7 +53,7 @@ fn Queue.pop_unless_above(edit self, reach: Span) -> Entry? {
   if reach.is_below(first.span) { none } else { @entries.pop(comes_first) }
 }
 
-// Removes a position whose number isn't certain to be greater than any other, even at the limit.
+// Removes the position whose number has the lowest lower bound at the limit.
 fn Queue.pop_leader(edit self, edit numbers: Network) -> Int fails Problem {
   first = @entries.pop(comes_first) else panic("some position isn't in a group yet")
   var contenders: List<Int> = [first.at], lowest = take first.span
@@ -63,7 +63,7 @@ fn Queue.pop_leader(edit self, edit numbers: Network) -> Int fails Problem {
     if next.span.ends_below(lowest) { lowest = take next.span }
   }
 
-  winner = comparison.least(edit numbers, contenders.map(at => @ids[at]), @limit)[0]
+  winner = race.lowest(edit numbers, contenders.map(at => @ids[at]), @limit)
   leader = contenders.swap_remove(winner)
   for at in contenders { @push(numbers, at) }
   leader
@@ -76,19 +76,20 @@ fn Queue.pop_group(edit self, edit numbers: Network, leader: Int) -> List<Int> f
   var is_tie = false
   loop {
     at = (@pop_unless_above(reach) else break).at
-    order = comparison.compare(edit numbers, highest, @ids[at], @limit)
+    id = @ids[at]
+    is_above = id != highest and is_below(edit numbers, upper(highest, @limit), lower(id, @limit))
 
     // A tie has taken its highest member to the limit, or to its last digit.
     if not is_tie { reach = span.known(numbers, highest, @limit) }
-    if order == :less {
+    if is_above {
       @push(numbers, at)
       continue
     }
 
     group.push(at)
-    if @ids[at] != highest { is_tie = true }
+    if id != highest { is_tie = true }
     joined = @span_at(numbers, at)
-    if reach.ends_below(joined) { (highest, reach) = (@ids[at], joined) }
+    if reach.ends_below(joined) { (highest, reach) = (id, joined) }
   }
 
   group.sort()

@@ -1,7 +1,7 @@
-import random
+import random { Rng }
 import sim
 import tasks
-import ../msdf { Calculator, Number }
+import ../msdf { Calculator, Digit, Number }
 import ./helpers { crowd, range_of }
 import ./reference { Interval }
 
@@ -159,5 +159,83 @@ test "it splits the numbers just where the digits within the limit make that cer
     wanted = rng.between(1, xs.size + 1)
     found = math.least_first(xs, wanted, limit)
     expect found == slow_groups(xs.map(x => range_of(edit math, x, limit)), wanted)
+  }
+}
+
+test "numbers that tie but aren't wanted go no further than it takes to lose" {
+  var math = Calculator()
+  (third, nudge) = (ratio(edit math, 1, 3), math.from_digits([100], -each(0, 24, 100, 800)))
+  xs = [math.add(third, nudge), math.add(third, nudge), math.subtract(third, nudge)]
+  var spare = copy math
+  expect math.least_first(xs, 1, greatest_limit) == [[2]]
+
+  for at in 0..2 {
+    expect spare.compare(xs[at], xs[2], greatest_limit) == :greater
+  }
+
+  expect math.digits_computed() == spare.digits_computed()
+}
+
+test "a vague number takes no digits from ties that it overlaps, once they can't be wanted" {
+  var math = Calculator()
+  large = math.multiply(ratio(edit math, 1, 7), math.float(1.0e100))
+  vague = math.subtract(math.add(large, math.int(each(-500, 500, 5000))), large)
+  xs = [ratio(edit math, 7000, 7), vague, ratio(edit math, 7001, 7), ratio(edit math, 1, 7)]
+  ties = [ratio(edit math, 7003, 7), ratio(edit math, 7003, 7)]
+  expect math.least_first(ties[..] + xs, 1, greatest_limit).size == 1
+  expect ties.map(x => math.digits_known(x)) == [1, 1]
+}
+
+// Returns numbers that share nothing, and whose values agree to all sorts of depths.
+fn strangers(edit math: Calculator, edit rng: Rng, size: Int) -> List<Number> {
+  List.filled_by(size, _ => {
+    nudge = math.from_digits([Digit(rng.between(-2, 2))], -20 * rng.below(5))
+    near = math.add(ratio(edit math, rng.between(1, 2), 3), nudge)
+    large = math.from_digits([Digit(rng.below(2))], rng.below(40))
+    math.subtract(math.add(near, large), large)
+  })
+}
+
+test "a number that isn't wanted only gives a digit while it can't be told from one that is" {
+  var rng = random.new(17)
+  for _ in 0..1000 {
+    var math = Calculator()
+    (xs, limit) = (strangers(edit math, edit rng, rng.between(2, 9)), rng.between(1, 20))
+    var spare = copy math
+    given = math.least_first(xs, rng.between(1, xs.size), limit).flatten()
+    for at, x in xs {
+      count = math.digits_known(x)
+      expect count <= limit
+      if given.has(at) or count == 1 { continue }
+
+      // By its last digit but one, x still overlapped the digits that were as fine in another.
+      range = range_of(edit spare, x, count - 1)
+      place = spare.prefix(x, count - 1).error_exponent()
+      expect given.any(other => {
+        as_fine = ((spare.prefix(xs[other], 1).exponent - place) / 8).clamp(1, limit)
+        not is_below(range_of(edit spare, xs[other], as_fine), range)
+      })
+    }
+  }
+}
+
+test "an exact zero is told from far smaller numbers at once" {
+  var math = Calculator()
+  one = math.int(1)
+  tiny = [-1, 1].map(digit => math.from_digits([Digit(digit), 9], -(1 << 60)))
+  xs = [math.subtract(one, one), tiny[1], tiny[0], math.int(0)]
+  expect math.least_first(xs, 4, greatest_limit) == [[2], [0, 3], [1]]
+}
+
+test "asking again computes nothing, if the numbers are apart or tie all the way to the limit" {
+  var rng = random.new(18)
+  for _ in 0..1000 {
+    var math = Calculator()
+    xs = strangers(edit math, edit rng, rng.between(2, 9))
+    wanted = rng.between(1, xs.size)
+    found = math.least_first(xs, wanted, 32)
+    computed = math.digits_computed()
+    expect math.least_first(xs, wanted, 32) == found
+    expect math.digits_computed() == computed
   }
 }
