@@ -414,7 +414,12 @@ pub fn Calculator.least(edit self, xs: [Number], limit: Count) -> List<Int> fail
 // `wanted` positions, or all of them. It spends no digits on sorting the rest among themselves.
 pub fn Calculator.least_first(edit self, xs: [Number], wanted: Int, limit: Count) -> List<List<Int>>
     fails Problem {
+  claim every x in xs { @shares_tag(x) }
   require wanted >= 1
+  claim before Network.pull(_, _, count) { count <= limit }
+  claim succeeds or fails :out_of_range
+  claim if succeeds { sorting.has_positions_once(result, xs.size, wanted) }
+  claim if succeeds { sorting.has_just_enough(result, xs.size, wanted) }
 
   for x in xs { @check_tag(x) }
   sorting.least_first(edit @network, xs.map(x => x.id), wanted, limit)

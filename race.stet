@@ -14,6 +14,10 @@ import ./units/alignment { Alignment }
 // Returns the position of a number whose lower bound at the limit is no higher than any other's.
 // They have all started.
 pub fn lowest(edit numbers: Network, ids: [Id], limit: Limit) -> Int fails Problem {
+  claim before Network.pull(_, _, count) { count <= limit }
+  claim succeeds or fails :out_of_range
+  claim numbers.continues(old numbers)
+
   top = ids.max_by(id => numbers.node(id).exponent) else panic("a race has a runner")
 
   // Two copies of one number would be level all the way to the limit.
@@ -23,6 +27,9 @@ pub fn lowest(edit numbers: Network, ids: [Id], limit: Limit) -> Int fails Probl
 
   var column = 1
   while runners.size > 1 {
+    invariant numbers.continues(old numbers) and column >= 1
+    invariant every runner in runners { runner.bound.limit == limit }
+
     for edit runner in runners { runner.read(edit numbers, column) }
     leader = runners.min_by(runner => runner.most()) else panic("a race has a runner")
     runners.retain(runner => runner.bound == leader.bound or runner.least() < leader.most())
@@ -42,6 +49,11 @@ fn Runner.least(self) -> Int { @gap - @error }
 fn Runner.most(self) -> Int { @gap + @error }
 
 fn Runner.read(edit self, edit numbers: Network, column: Int) fails Problem {
+  proved require column >= 1
+  claim before Network.pull(_, _, count) { count <= old @bound.limit }
+  claim succeeds or fails :out_of_range
+  claim numbers.continues(old numbers) and @bound == old @bound
+
   place = @alignment.places(column)
   @gap = @gap * radix + @bound.digit(edit numbers, place) * @alignment.weight
   @error = if @bound.ends_by(numbers, place) { 0 } else { Int(@alignment.weight) }

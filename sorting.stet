@@ -3,6 +3,8 @@
 // The numbers wait in a heap, by the least that each could be. That goes by the digits that they've
 // given so far, so keeping it in order takes no more. Only those that reach its front are pulled.
 
+part proofs/sorting
+
 import ./bounds { Limit, is_below, lower, upper }
 import ./network { Network }
 import ./node { Id }
@@ -10,20 +12,69 @@ import ./problem { Problem }
 import ./race
 import ./span { Span }
 
+// No position comes out twice, and none is missing if they're all wanted.
+pub spec fn has_positions_once(groups: [List<Int>], size: Int, wanted: Int) -> Bool {
+  given = positions_in(groups)
+  (every at in given { 0 <= at < size and given.count_of(at) == 1 })
+    and if wanted >= size {
+      every at in 0..size { given.has(at) }
+    }
+}
+
+// The groups hold as many as were wanted, but wouldn't without the last. Each one is in order.
+pub spec fn has_just_enough(groups: [List<Int>], size: Int, wanted: Int) -> Bool {
+  positions_in(groups).size >= min(wanted, size)
+    and (groups.size == 0 or positions_in(groups[..groups.size - 1]).size < wanted)
+    and every group in groups { group.size > 0 and is_rising(group) }
+}
+
+pub spec fn positions_in(groups: [List<Int>]) -> [Int] { groups.flat_map(group => group) }
+
+spec fn is_rising(group: [Int]) -> Bool {
+  every i in 1..group.size { group[i - 1] <= group[i] }
+}
+
 // Returns groups of positions, with the least first, until they hold as many as are wanted.
 pub fn least_first(edit numbers: Network, ids: [Id], wanted: Int, limit: Limit) -> List<List<Int>>
     fails Problem {
+  proved require wanted >= 1
+  claim before Network.pull(_, _, count) { count <= limit }
+  claim succeeds or fails :out_of_range
+  claim numbers.continues(old numbers)
+  claim if succeeds { has_positions_once(result, ids.size, wanted) }
+  claim if succeeds { has_just_enough(result, ids.size, wanted) }
+
   if ids.is_empty() { return [] }
   if ids.all(id => id == ids[0]) { return [List.filled_by(ids.size, at => at)] }
 
-  var queue = Queue { ids, limit, entries: Heap() }
   for at, id in ids {
+    invariant numbers.continues(old numbers) and have_started(numbers, ids[..at])
+
     numbers.start(id)
+  }
+
+  var queue = Queue { ids, limit, entries: Heap() }
+  for at in 0..ids.size {
+    invariant queue.ids == ids and queue.limit == limit and queue.is_in(numbers)
+    invariant queue.entries.size == at
+    invariant every other: Int {
+      queue.count(other) == if 0 <= other < at { 1 } else { 0 }
+    }
+
     queue.push(numbers, at)
   }
 
   var groups = List<List<Int>>(), given = 0
   while given < min(wanted, ids.size) {
+    invariant numbers.continues(old numbers) and queue.ids == ids and queue.limit == limit
+    invariant queue.is_in(numbers) and given == positions_in(groups).size
+    invariant every at: Int {
+      queue.count(at) + positions_in(groups).count_of(at) == if 0 <= at < ids.size { 1 } else { 0 }
+    }
+
+    invariant given + queue.entries.size == ids.size
+    invariant has_just_enough(groups, 0, wanted)
+
     leader = queue.pop_leader(edit numbers)
     group = queue.pop_group(edit numbers, leader)
     given += group.size
@@ -41,23 +92,53 @@ type Entry { at: Int, span: Span }
 
 fn comes_first(a: Entry, b: Entry) -> Bool { a.span.starts_below(b.span) }
 
-fn Queue.span_at(self, numbers: Network, at: Int) -> Span { span.known(numbers, @ids[at], @limit) }
+fn Queue.span_at(self, numbers: Network, at: Int) -> Span {
+  proved require have_started(numbers, @ids)
+
+  span.known(numbers, @ids[at], @limit)
+}
 
 fn Queue.push(edit self, numbers: Network, at: Int) {
+  proved require @is_in(numbers)
+  claim @is_in(numbers) and @splits_into(old self, [at])
+
   @entries.push(Entry { at, span: @span_at(numbers, at) }, comes_first)
 }
 
 // Removes the first entry, unless it's above all of this span. Then so are the rest.
 fn Queue.pop_unless_above(edit self, reach: Span) -> Entry? {
+  claim if result is some(entry) {
+    (old self).splits_into(self, [entry.at])
+  } else {
+    identical(self, old self)
+  }
+
+  claim if result is some(entry) {
+    any was in (old @entries).items() { identical(was, entry) }
+  }
+
+  claim every entry in @entries.items() {
+    any was in (old @entries).items() { identical(was, entry) }
+  }
+
   first = try @entries.peek()
   if reach.is_below(first.span) { none } else { @entries.pop(comes_first) }
 }
 
 // Removes the position whose number has the lowest lower bound at the limit.
 fn Queue.pop_leader(edit self, edit numbers: Network) -> Int fails Problem {
+  proved require @is_in(numbers)
+  claim before Network.pull(_, _, count) { count <= old @limit }
+  claim succeeds or fails :out_of_range
+  claim numbers.continues(old numbers)
+  claim if succeeds { @is_in(numbers) }
+  claim if succeeds { (old self).splits_into(self, [result]) }
+
   first = @entries.pop(comes_first) else panic("some position isn't in a group yet")
   var contenders: List<Int> = [first.at], lowest = take first.span
   loop {
+    invariant @is_in(numbers) and (old self).splits_into(self, contenders)
+
     next = @pop_unless_above(lowest) else break
     contenders.push(next.at)
     if next.span.ends_below(lowest) { lowest = take next.span }
@@ -65,16 +146,31 @@ fn Queue.pop_leader(edit self, edit numbers: Network) -> Int fails Problem {
 
   winner = race.lowest(edit numbers, contenders.map(at => @ids[at]), @limit)
   leader = contenders.swap_remove(winner)
-  for at in contenders { @push(numbers, at) }
+  for done, at in contenders {
+    invariant @is_in(numbers) and (old self).splits_into(self, [leader] + contenders[done..])
+
+    @push(numbers, at)
+  }
+
   leader
 }
 
 // Returns the leader's group, and removes the rest of that. A number joins unless it's certain to
 // be greater than the member that reaches highest, so ties that overlap make one group.
 fn Queue.pop_group(edit self, edit numbers: Network, leader: Int) -> List<Int> fails Problem {
+  proved require @is_in(numbers)
+  claim before Network.pull(_, _, count) { count <= old @limit }
+  claim succeeds or fails :out_of_range
+  claim numbers.continues(old numbers)
+  claim if succeeds { @is_in(numbers) and result.size > 0 and is_rising(result) }
+  claim if succeeds { @has_given_up(result, leader, old self) }
+
   var group: List<Int> = [leader], highest = @ids[leader], reach = @span_at(numbers, leader)
   var is_tie = false
   loop {
+    invariant numbers.continues(old numbers) and @is_in(numbers) and @ids.has(highest)
+    invariant @has_given_up(group, leader, old self) and group.size > 0
+
     at = (@pop_unless_above(reach) else break).at
     id = @ids[at]
     is_above = id != highest and is_below(edit numbers, upper(highest, @limit), lower(id, @limit))

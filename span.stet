@@ -25,6 +25,8 @@ pub spec fn Span.encloses(self, value: Int, precision: Precision) -> Bool {
 
 // Returns the span of the digits that a started number has given, up to the limit.
 pub fn known(numbers: Network, id: Id, limit: Limit) -> Span {
+  proved require numbers.has_given(id, 1)
+
   count = numbers.size(id).clamp(1, limit)  // The constant 0 has no digits.
   Reader { id, limit, exponent: numbers.node(id).exponent, count }.span(numbers)
 }
