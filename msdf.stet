@@ -420,6 +420,7 @@ pub fn Calculator.least_first(edit self, xs: [Number], wanted: Int, limit: Count
   claim succeeds or fails :out_of_range
   claim if succeeds { sorting.has_positions_once(result, xs.size, wanted) }
   claim if succeeds { sorting.has_just_enough(result, xs.size, wanted) }
+  claim if succeeds { sorting.are_in_order(@network, xs.map(x => x.id), result) }
 
   for x in xs { @check_tag(x) }
   sorting.least_first(edit @network, xs.map(x => x.id), wanted, limit)

@@ -28,6 +28,21 @@ pub spec fn has_just_enough(groups: [List<Int>], size: Int, wanted: Int) -> Bool
     and every group in groups { group.size > 0 and is_rising(group) }
 }
 
+// Each number in a group is less than all that aren't in it, or in a group before it.
+pub spec fn are_in_order(numbers: Network, ids: [Id], groups: [List<Int>]) -> Bool {
+  every index, group in groups {
+    every at in group {
+      every other in 0..ids.size {
+        positions_in(groups[..index + 1]).has(other) or is_less_at(numbers, ids, at, other)
+      }
+    }
+  }
+}
+
+spec fn is_less_at(numbers: Network, ids: [Id], at: Int, other: Int) -> Bool {
+  0 <= at < ids.size and 0 <= other < ids.size and numbers.is_less(ids[at], ids[other])
+}
+
 pub spec fn positions_in(groups: [List<Int>]) -> [Int] { groups.flat_map(group => group) }
 
 spec fn is_rising(group: [Int]) -> Bool {
@@ -43,6 +58,7 @@ pub fn least_first(edit numbers: Network, ids: [Id], wanted: Int, limit: Limit) 
   claim numbers.continues(old numbers)
   claim if succeeds { has_positions_once(result, ids.size, wanted) }
   claim if succeeds { has_just_enough(result, ids.size, wanted) }
+  claim if succeeds { are_in_order(numbers, ids, result) }
 
   if ids.is_empty() { return [] }
   if ids.all(id => id == ids[0]) { return [List.filled_by(ids.size, at => at)] }
@@ -75,6 +91,8 @@ pub fn least_first(edit numbers: Network, ids: [Id], wanted: Int, limit: Limit) 
     invariant given + queue.entries.size == ids.size
     invariant has_just_enough(groups, 0, wanted)
 
+    invariant are_in_order(numbers, ids, groups)
+
     leader = queue.pop_leader(edit numbers)
     group = queue.pop_group(edit numbers, leader)
     given += group.size
@@ -86,14 +104,22 @@ pub fn least_first(edit numbers: Network, ids: [Id], wanted: Int, limit: Limit) 
 
 // The positions in `ids` that aren't in a group yet.
 type Queue { ids: [Id], limit: Limit, entries: Heap<Entry> }
+  claim is_heap(@entries.items(), starts_lower)
 
 // The span is as it was when the entry was made. The number may have given more digits since.
 type Entry { at: Int, span: Span }
 
-fn comes_first(a: Entry, b: Entry) -> Bool { a.span.starts_below(b.span) }
+fn comes_first(a: Entry, b: Entry) -> Bool {
+  claim result == starts_lower(a, b)
+
+  a.span.starts_below(b.span)
+}
 
 fn Queue.span_at(self, numbers: Network, at: Int) -> Span {
   proved require have_started(numbers, @ids)
+  claim 0 <= at < @ids.size
+    and span.is_at_least(numbers, @ids[at], result.bottom())
+    and span.is_at_most(numbers, @ids[at], result.top())
 
   span.known(numbers, @ids[at], @limit)
 }
@@ -102,7 +128,9 @@ fn Queue.push(edit self, numbers: Network, at: Int) {
   proved require @is_in(numbers)
   claim @is_in(numbers) and @splits_into(old self, [at])
 
-  @entries.push(Entry { at, span: @span_at(numbers, at) }, comes_first)
+  entry = Entry { at, span: @span_at(numbers, at) }
+  proof order_is_valid(@entries.items() + [entry])
+  @entries.push(entry, comes_first)
 }
 
 // Removes the first entry, unless it's above all of this span. Then so are the rest.
@@ -121,6 +149,12 @@ fn Queue.pop_unless_above(edit self, reach: Span) -> Entry? {
     any was in (old @entries).items() { identical(was, entry) }
   }
 
+  claim if result is none {
+    every entry in @entries.items() { reach.top() < entry.span.bottom() }
+  }
+
+  proof heap_root_is_minimum(@entries.items(), starts_lower)
+  proof order_is_valid(@entries.items())
   first = try @entries.peek()
   if reach.is_below(first.span) { none } else { @entries.pop(comes_first) }
 }
@@ -134,6 +168,7 @@ fn Queue.pop_leader(edit self, edit numbers: Network) -> Int fails Problem {
   claim if succeeds { @is_in(numbers) }
   claim if succeeds { (old self).splits_into(self, [result]) }
 
+  proof order_is_valid(@entries.items())
   first = @entries.pop(comes_first) else panic("some position isn't in a group yet")
   var contenders: List<Int> = [first.at], lowest = take first.span
   loop {
@@ -164,12 +199,15 @@ fn Queue.pop_group(edit self, edit numbers: Network, leader: Int) -> List<Int> f
   claim numbers.continues(old numbers)
   claim if succeeds { @is_in(numbers) and result.size > 0 and is_rising(result) }
   claim if succeeds { @has_given_up(result, leader, old self) }
+  claim if succeeds { @is_above(numbers, result) }
 
   var group: List<Int> = [leader], highest = @ids[leader], reach = @span_at(numbers, leader)
   var is_tie = false
   loop {
     invariant numbers.continues(old numbers) and @is_in(numbers) and @ids.has(highest)
     invariant @has_given_up(group, leader, old self) and group.size > 0
+    invariant are_within(numbers, @ids, group, reach)
+    invariant is_tie or every member in group { @ids[member] == highest }
 
     at = (@pop_unless_above(reach) else break).at
     id = @ids[at]
@@ -186,6 +224,12 @@ fn Queue.pop_group(edit self, edit numbers: Network, leader: Int) -> List<Int> f
     if id != highest { is_tie = true }
     joined = @span_at(numbers, at)
     if reach.ends_below(joined) { (highest, reach) = (id, joined) }
+  }
+
+  prove every at in group {
+    every entry in @entries.items() { is_less_at(numbers, @ids, at, entry.at) }
+  } by {
+    span.gap_orders(numbers, @ids[at], reach.top(), @ids[entry.at], entry.span.bottom())
   }
 
   group.sort()

@@ -16,35 +16,68 @@ import ./slow { Precision, least_bits }
 import ./stream { Exponent, Stream, digit_bits, radix }
 
 // A prefix less its error, and plus its error, in units of 2^power.
-pub data Span { low: Integer, high: Integer, power: Int }
+pub data Span { low: End, high: End, power: Power }
+
+// A prefix has fewer limbs than a limit allows it digits. The heap's order in sorting.stet can only
+// be proved if comparing two ends is known to fit in memory.
+pub type End = Integer where it.magnitude.limbs.size <= 1 << 30
+pub type Power = Int where -least_bits < it < least_bits
 
 pub spec fn Span.encloses(self, value: Int, precision: Precision) -> Bool {
   unit = precision.power(@power)
   @low.value() * unit <= value <= @high.value() * unit
 }
 
+// These are its ends in a unit that all spans share.
+pub spec fn Span.bottom(self) -> Int { in_least_units(@low.value(), @power) }
+
+pub spec fn Span.top(self) -> Int { in_least_units(@high.value(), @power) }
+
+spec fn in_least_units(whole: Int, power: Int) -> Int {
+  opaque
+  whole * big.power(2, power + least_bits)
+}
+
 // Returns the span of the digits that a started number has given, up to the limit.
 pub fn known(numbers: Network, id: Id, limit: Limit) -> Span {
   proved require numbers.has_given(id, 1)
+  claim is_at_least(numbers, id, result.bottom()) and is_at_most(numbers, id, result.top()) by {
+    ends_hold(result, numbers, id)
+  }
 
   count = numbers.size(id).clamp(1, limit)  // The constant 0 has no digits.
   Reader { id, limit, exponent: numbers.node(id).exponent, count }.span(numbers)
 }
 
 // Whether all of this span is below all of the other.
-pub fn Span.is_below(self, other: Span) -> Bool { is_less(@high, @power, other.low, other.power) }
+pub fn Span.is_below(self, other: Span) -> Bool {
+  claim result == (@top() < other.bottom())
+
+  is_less(@high, @power, other.low, other.power)
+}
 
 pub fn Span.starts_below(self, other: Span) -> Bool {
+  claim result == (@bottom() < other.bottom())
+
   is_less(@low, @power, other.low, other.power)
 }
 
 pub fn Span.ends_below(self, other: Span) -> Bool {
+  claim result == (@top() < other.top())
+
   is_less(@high, @power, other.high, other.power)
 }
 
 // Whether x * 2^x_power is less than y * 2^y_power. The powers may be 2^61 apart, but a shift past
 // all of the other number's bits can't change the answer.
-fn is_less(x: Integer, x_power: Int, y: Integer, y_power: Int) -> Bool {
+fn is_less(x: End, x_power: Power, y: End, y_power: Power) -> Bool {
+  claim result == (in_least_units(x.value(), x_power) < in_least_units(y.value(), y_power))
+
+  proof {
+    shift_compares(x.value(), x_power, y.value(), y_power, y.magnitude.bit_length())
+    shift_compares(y.value(), y_power, x.value(), x_power, x.magnitude.bit_length())
+  }
+
   if x_power > y_power {
     x.shl(min(x_power - y_power, y.magnitude.bit_length())).compare(y) < 0
   } else if x_power < y_power {
@@ -75,7 +108,6 @@ pub fn narrow(
   claim before Network.pull(_, _, count) { count <= limit }
   claim succeeds or fails :out_of_range
   claim numbers.continues(old numbers)
-  claim if succeeds { result.power > -least_bits }
   claim every precision: Precision {
     if succeeds { result.encloses(numbers.value(id, precision), precision) }
   }

@@ -2,6 +2,8 @@
 
 part of sorting
 
+spec fn starts_lower(a: Entry, b: Entry) -> Bool { a.span.bottom() < b.span.bottom() }
+
 // Returns how many times a position is in the queue.
 spec fn Queue.count(self, at: Int) -> Int { @entries.items().count(entry => entry.at == at) }
 
@@ -10,7 +12,23 @@ spec fn have_started(numbers: Network, ids: [Id]) -> Bool {
 }
 
 spec fn Queue.is_in(self, numbers: Network) -> Bool {
-  have_started(numbers, @ids) and every entry in @entries.items() { 0 <= entry.at < @ids.size }
+  have_started(numbers, @ids) and every entry in @entries.items() {
+    0 <= entry.at < @ids.size and span.is_at_least(numbers, @ids[entry.at], entry.span.bottom())
+  }
+}
+
+// Whether the numbers at these positions are at most the top of a span.
+spec fn are_within(numbers: Network, ids: [Id], group: [Int], reach: Span) -> Bool {
+  every at in group {
+    0 <= at < ids.size and span.is_at_most(numbers, ids[at], reach.top())
+  }
+}
+
+// Whether they're less than every number in the queue.
+spec fn Queue.is_above(self, numbers: Network, group: [Int]) -> Bool {
+  every at in group {
+    every entry in @entries.items() { is_less_at(numbers, @ids, at, entry.at) }
+  }
 }
 
 // Whether its positions are those of another queue of the same numbers, and these.
@@ -39,3 +57,5 @@ proof fn starts_stay(numbers: Network, earlier: Network, ids: [Id]) {
 
   prove every id in ids { numbers.has_given(id, 1) } by { network.keeps(numbers, earlier, id) }
 }
+
+proof fn order_is_valid(entries: [Entry]) { claim is_strict_weak_order(entries, comes_first) }

@@ -27,3 +27,84 @@ proof fn prefix_encloses(numbers: Network, id: Int, count: Limit, precision: Pre
   network.is_accurate(numbers, id, count, precision)
   accuracy.place_is_whole(numbers.exponent(id), count, precision)
 }
+
+// The number with the greater power only has to be shifted by as many bits as the other has.
+proof fn shift_compares(x: Int, x_power: Int, y: Int, y_power: Int, bits: Int) {
+  spec shifted = x * big.power(2, min(x_power - y_power, bits))
+
+  require y_power >= -least_bits, bits >= 0, y.abs() < big.power(2, bits)
+
+  claim if x_power >= y_power {
+    (shifted - y).sign() == (in_least_units(x, x_power) - in_least_units(y, y_power)).sign()
+  }
+
+  if x_power >= y_power {
+    shift = x_power - y_power
+    big.exponents_add(2, shift, y_power + least_bits)
+    whole = x * big.power(2, shift)
+    if shift > bits { big.exponents_add(2, bits, shift - bits) }
+    prove (shifted - y).sign() == (whole - y).sign()
+    prove in_least_units(x, x_power) - in_least_units(y, y_power)
+      == (whole - y) * big.power(2, y_power + least_bits)
+  }
+}
+
+// Whether a number's value is at most this many of the unit that spans share.
+pub spec fn is_at_most(numbers: Network, id: Int, units: Int) -> Bool {
+  opaque
+  0 <= id < numbers.count() and every precision: Precision {
+    numbers.value(id, precision) <= units * precision.power(-least_bits)
+  }
+}
+
+pub spec fn is_at_least(numbers: Network, id: Int, units: Int) -> Bool {
+  opaque
+  0 <= id < numbers.count() and every precision: Precision {
+    numbers.value(id, precision) >= units * precision.power(-least_bits)
+  }
+}
+
+proof fn ends_hold(span: Span, numbers: Network, id: Int) {
+  require 0 <= id < numbers.count()
+  require every precision: Precision { span.encloses(numbers.value(id, precision), precision) }
+  claim is_at_least(numbers, id, span.bottom()) and is_at_most(numbers, id, span.top())
+
+  prove every precision: Precision {
+    precision.power(span.power)
+      == big.power(2, span.power + least_bits) * precision.power(-least_bits)
+  } by {
+    accuracy.power_scales(-least_bits, span.power + least_bits, precision)
+  }
+}
+
+pub proof fn floor_stays(numbers: Network, earlier: Network, id: Int, units: Int) {
+  require numbers.continues(earlier), is_at_least(earlier, id, units)
+
+  about numbers.continues(earlier), is_at_least(earlier, id, units)
+  claim is_at_least(numbers, id, units)
+}
+
+pub proof fn ceiling_stays(numbers: Network, earlier: Network, id: Int, units: Int) {
+  require numbers.continues(earlier), is_at_most(earlier, id, units)
+
+  about numbers.continues(earlier), is_at_most(earlier, id, units)
+  claim is_at_most(numbers, id, units)
+}
+
+pub proof fn ceiling_rises(numbers: Network, id: Int, units: Int, more: Int) {
+  require is_at_most(numbers, id, units), units <= more
+
+  about is_at_most(numbers, id, units), is_at_most(numbers, id, more)
+  claim is_at_most(numbers, id, more)
+}
+
+pub proof fn gap_orders(numbers: Network, x: Int, ceiling: Int, y: Int, floor: Int) {
+  require is_at_most(numbers, x, ceiling), is_at_least(numbers, y, floor), ceiling < floor
+  claim numbers.is_less(x, y)
+
+  prove every precision: Precision {
+    precision.is_below(numbers.value(x, precision), numbers.value(y, precision))
+  } by {
+    mul_monotonic(ceiling + 1, floor, precision.power(-least_bits))
+  }
+}
