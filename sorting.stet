@@ -154,7 +154,7 @@ fn Queue.pop_unless_above(edit self, reach: Span) -> Entry? {
   }
 
   proof heap_root_is_minimum(@entries.items(), starts_lower)
-  proof order_is_valid(@entries.items())
+  proof order_is_valid(@entries.items())  // A heap only keeps to a valid order.
   first = try @entries.peek()
   if reach.is_below(first.span) { none } else { @entries.pop(comes_first) }
 }
@@ -205,9 +205,11 @@ fn Queue.pop_group(edit self, edit numbers: Network, leader: Int) -> List<Int> f
   var is_tie = false
   loop {
     invariant numbers.continues(old numbers) and @is_in(numbers) and @ids.has(highest)
-    invariant @has_given_up(group, leader, old self) and group.size > 0
     invariant are_within(numbers, @ids, group, reach)
     invariant is_tie or every member in group { @ids[member] == highest }
+
+    // Each position that's popped joins the group, or goes back.
+    invariant @has_given_up(group, leader, old self) and group.size > 0
 
     at = (@pop_unless_above(reach) else break).at
     id = @ids[at]

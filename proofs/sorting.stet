@@ -54,8 +54,6 @@ proof fn starts_stay(numbers: Network, earlier: Network, ids: [Id]) {
 
   about numbers.continues(earlier), have_started(earlier, ids)
   claim have_started(numbers, ids)
-
-  prove every id in ids { numbers.has_given(id, 1) } by { network.keeps(numbers, earlier, id) }
 }
 
 proof fn order_is_valid(entries: [Entry]) { claim is_strict_weak_order(entries, comes_first) }

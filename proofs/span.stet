@@ -44,8 +44,6 @@ proof fn shift_compares(x: Int, x_power: Int, y: Int, y_power: Int, bits: Int) {
     whole = x * big.power(2, shift)
     if shift > bits { big.exponents_add(2, bits, shift - bits) }
     prove (shifted - y).sign() == (whole - y).sign()
-    prove in_least_units(x, x_power) - in_least_units(y, y_power)
-      == (whole - y) * big.power(2, y_power + least_bits)
   }
 }
 
@@ -101,10 +99,4 @@ pub proof fn ceiling_rises(numbers: Network, id: Int, units: Int, more: Int) {
 pub proof fn gap_orders(numbers: Network, x: Int, ceiling: Int, y: Int, floor: Int) {
   require is_at_most(numbers, x, ceiling), is_at_least(numbers, y, floor), ceiling < floor
   claim numbers.is_less(x, y)
-
-  prove every precision: Precision {
-    precision.is_below(numbers.value(x, precision), numbers.value(y, precision))
-  } by {
-    mul_monotonic(ceiling + 1, floor, precision.power(-least_bits))
-  }
 }
