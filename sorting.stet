@@ -1,7 +1,8 @@
 // Sorts the least few of a list of numbers, and leaves the rest unsorted.
 //
 // The numbers wait in a heap, by the least that each could be. That goes by the digits that they've
-// given so far, so keeping it in order takes no more. Only those that reach its front are pulled.
+// given so far, so keeping it in order takes no more. After its first digit, a number is only
+// pulled while it's at the front.
 
 part proofs/sorting
 
@@ -28,7 +29,7 @@ pub spec fn has_just_enough(groups: [List<Int>], size: Int, wanted: Int) -> Bool
     and every group in groups { group.size > 0 and is_rising(group) }
 }
 
-// Each number in a group is less than all that aren't in it, or in a group before it.
+// Each number in a group is less than all those in later groups, and all that are in none.
 pub spec fn are_in_order(numbers: Network, ids: [Id], groups: [List<Int>]) -> Bool {
   every index, group in groups {
     every at in group {
@@ -89,9 +90,7 @@ pub fn least_first(edit numbers: Network, ids: [Id], wanted: Int, limit: Limit) 
     }
 
     invariant given + queue.entries.size == ids.size
-    invariant has_just_enough(groups, 0, wanted)
-
-    invariant are_in_order(numbers, ids, groups)
+    invariant has_just_enough(groups, 0, wanted) and are_in_order(numbers, ids, groups)
 
     leader = queue.pop_leader(edit numbers)
     group = queue.pop_group(edit numbers, leader)

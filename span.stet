@@ -18,8 +18,8 @@ import ./stream { Exponent, Stream, digit_bits, radix }
 // A prefix less its error, and plus its error, in units of 2^power.
 pub data Span { low: End, high: End, power: Power }
 
-// A prefix has fewer limbs than a limit allows it digits. The heap's order in sorting.stet can only
-// be proved if comparing two ends is known to fit in memory.
+// A limb holds 8 digits, so no prefix comes near this size. It shows that comparing two ends always
+// returns, which the proof of the heap's order in sorting.stet needs.
 pub type End = Integer where it.magnitude.limbs.size <= 1 << 30
 pub type Power = Int where -least_bits < it < least_bits
 
@@ -36,6 +36,21 @@ pub spec fn Span.top(self) -> Int { in_least_units(@high.value(), @power) }
 spec fn in_least_units(whole: Int, power: Int) -> Int {
   opaque
   whole * big.power(2, power + least_bits)
+}
+
+// Whether a number's value is at most this many of the unit that spans share.
+pub spec fn is_at_most(numbers: Network, id: Int, units: Int) -> Bool {
+  opaque
+  0 <= id < numbers.count() and every precision: Precision {
+    numbers.value(id, precision) <= units * precision.power(-least_bits)
+  }
+}
+
+pub spec fn is_at_least(numbers: Network, id: Int, units: Int) -> Bool {
+  opaque
+  0 <= id < numbers.count() and every precision: Precision {
+    numbers.value(id, precision) >= units * precision.power(-least_bits)
+  }
 }
 
 // Returns the span of the digits that a started number has given, up to the limit.

@@ -1,4 +1,4 @@
-// Why a span holds the value.
+// Why a span holds the value, and why numbers are in order if their spans are apart.
 
 part of span
 
@@ -44,21 +44,6 @@ proof fn shift_compares(x: Int, x_power: Int, y: Int, y_power: Int, bits: Int) {
     whole = x * big.power(2, shift)
     if shift > bits { big.exponents_add(2, bits, shift - bits) }
     prove (shifted - y).sign() == (whole - y).sign()
-  }
-}
-
-// Whether a number's value is at most this many of the unit that spans share.
-pub spec fn is_at_most(numbers: Network, id: Int, units: Int) -> Bool {
-  opaque
-  0 <= id < numbers.count() and every precision: Precision {
-    numbers.value(id, precision) <= units * precision.power(-least_bits)
-  }
-}
-
-pub spec fn is_at_least(numbers: Network, id: Int, units: Int) -> Bool {
-  opaque
-  0 <= id < numbers.count() and every precision: Precision {
-    numbers.value(id, precision) >= units * precision.power(-least_bits)
   }
 }
 
