@@ -239,3 +239,20 @@ test "asking again computes nothing, if the numbers are apart or tie all the way
     expect math.digits_computed() == computed
   }
 }
+
+test "bounds that just touch are split as the slow model splits them" {
+  var rng = random.new(19)
+  for _ in 0..3000 {
+    var math = Calculator()
+    limit = rng.between(1, 4)
+    xs = List.filled_by(rng.between(2, 7), _ => {
+      digits = List.filled_by(rng.between(1, 5), _ => Digit([-255, -1, 0, 1, 2, 255][rng.below(6)]))
+      x = math.from_digits(digits, [0, 0, 1, 8, 16][rng.below(5)])
+      if rng.chance(0.3) { math.add(x, math.from_digits([1], -rng.below(20))) } else { x }
+    })
+
+    wanted = rng.between(1, xs.size)
+    found = math.least_first(xs, wanted, limit)
+    expect found == slow_groups(xs.map(x => range_of(edit math, x, limit)), wanted)
+  }
+}
