@@ -35,6 +35,7 @@ Every operation has a delay of one: digit n needs n + 1 digits of the operands. 
 | `digit(x, index)`, `prefix(x, count)` | Returns one digit, or the first few with their `exponent` and `error_exponent()`. |
 | `compare(x, y, limit)`, `sign(x, limit)` | Returns `:less` or `:greater` if `limit` digits of each make that certain, and otherwise `:undecided`. Equal numbers are always undecided. |
 | `least(xs, limit)` | Returns the positions of those that no other is certain to be less than. If there's just one, it's the least. |
+| `least_first(xs, wanted, limit)` | Returns the positions of the least few, in order, in groups of those that tie. |
 | `to_decimal(x, places, limit)`, `to_float(x, limit)` | Returns the lowest and the highest text or float that x could round to, as `low` and `high`. If they're the same, it `is_certain()`. |
 | `digits_known(x)`, `digits_computed()` | Counts the work so far. |
 
@@ -66,6 +67,17 @@ The cue ball rolls along x at 1000 mm/s from (0, 0.1), toward a ball at (100, 30
 - A text has no exponent, plus sign, separators or extra leading zeros, and one that's all zeros has no minus sign. If either would have more than 100,000 digits before the point, it fails with `:too_long`.
 
 `to_float` pulls digits in the same way. It rounds as `Prefix.to_float` does, except that a zero is always +0.
+
+## Sorting
+This finds the next two collisions, and the second turns out to be a tie:
+
+    var math = msdf.Calculator()
+    times = ["0.25", "0.1", "0.01", "0.10"].map(text => math.decimal(text))
+    Console.print("{math.least_first(times, 2, 32)}")  // [[2], [1, 3]]
+
+- There are just enough groups to hold `wanted` positions, or all of them if that's too many. A group is never cut short, and its positions go from low to high. Wanting fewer than 1 is a panic.
+- Numbers share a group if `compare` leaves them undecided. So a vague number that can't be told from two others puts all three in one group, even if those two are far apart.
+- A number that you don't get only gives the digits that it takes to lose. None go to sorting such numbers among themselves.
 
 ## Tags
 A `Number` only means something in the `Calculator` that made it. Memory is freed when that's dropped, so make one for each table or frame. Give each its own tag, from 0 to 2^32 - 1, so that a `Number` that was kept too long is caught:
@@ -106,6 +118,8 @@ bench/simulator.stet times a simulator's calls, on demand and with a limit of 32
 
 bench/main.stet times long results: 200,000 digits of a product, a quotient or a root take about 1.5 seconds. Reading the longest decimal takes about 0.01 seconds, and writing 100,000 places of a root about 0.1.
 
+Sorting 100,000 roots takes about half a second, and so do 100,000 ties at a limit of 32. The slowest such list that was tried, of ties with a near miss at every digit, took 5 seconds.
+
 A number's first few digits are much the cheapest. They're worked out within its 48-byte node (node.stet and puller.stet). One that's asked for more gets a stream of digits in the pipeline, as does all that it depends on (pipeline.stet and schedule.stet). Either way, digits are only computed on demand, and not ahead in batches. But a sum can't tell that an operand is too small to matter until both have their first digits, so it may ask for more than it needs.
 
 ## What's proved, and what's tested
@@ -120,24 +134,26 @@ A proof has no real numbers. So a number's *value* here is what the slow calcula
 - The value, correctly rounded, is never outside the two texts from `to_decimal`, or the two floats from `to_float`. So a certain answer is right. Each text is a decimal with the places that were asked for, and neither float is a NaN or -0.
 - An order or a sign that's declared is the values' order, by a margin that no precision closes. So equal numbers are never put in order. Two numbers are only left undecided if they're within 4 units of the last place that the limit allows, in the one with the greater exponent.
 - `least` never leaves out a least number.
-- `compare`, `sign`, `least`, `to_decimal` and `to_float` never ask for more digits than their limit. `rescale`, `divide` and `sqrt` ask for at most two more.
+- `least_first` never gives a position twice, and gives them all if they're all wanted. It gives just enough groups, none is empty, and each has its positions in order. Every number in a group is less than all those in later groups, and all that are left out.
+- `compare`, `sign`, `least`, `least_first`, `to_decimal` and `to_float` never ask for more digits than their limit. `rescale`, `divide` and `sqrt` ask for at most two more.
 - Asking for n digits takes a number to at most n, and each operand at most one digit further than is needed of what uses it. A rescaling's operand also gives the digits that are dropped. Asking for digits that a number already has computes nothing.
 - `divide` and `rescale` only accept a number that isn't 0, and `sqrt` one that isn't negative. `:negative_root` is only given for a negative number, `:near_zero` for one that's within 4 such units of 0, and `:not_finite` for a float that isn't finite. The only other failures are `:out_of_range`, `:not_decimal` from `decimal`, and `:too_long` from that or `to_decimal`.
 
 It's also proved that no method returns or fails when it's given a `Number` with a different tag. Each method has its own claim of that, so one that's added later needs one too.
 
-The claims are in msdf.stet, and the words that they use are defined there and in network.stet, comparison.stet, stream.stet, budget.stet, numeral.stet, decimals.stet, floats.stet and slow.stet. The reasons are in proofs/ and units/proofs/.
+The claims are in msdf.stet, and the words that they use are defined there and in network.stet, comparison.stet, sorting.stet, stream.stet, budget.stet, numeral.stet, decimals.stet, floats.stet and slow.stet. The reasons are in proofs/ and units/proofs/.
 
 **Only tested:**
 - Calls with a Calculator's own numbers end, and don't panic. A different tag gives a panic that says so, and Numbers with different tags are never `==`.
 - Exponents don't drift upward over a long calculation, and `:out_of_range` is only given for one that's outside the range. The proved errors are in terms of the exponents that the package chooses.
 - A comparison stops as soon as the order is certain, and is only undecided if the digits within the limit leave it open. `least` drops every number that those digits rule out. An exact result stops computing.
+- `least_first` only puts numbers in one group if the digits within the limit can't split it, which is checked against a slow model. It spends no digits on sorting those that are left out.
 - A shared number's digits are computed once, and `digits_computed` counts them. A rescaled number's first digit is at least 65.
 - `Prefix.to_float` gives the float that's nearest to the exact value of all the prefix's digits, down to the tiniest, and at a tie the one whose last bit is 0. A value that rounds past the largest float gives an infinity.
 - A decimal that binary can hold is a constant, and one digit settles any other's sign.
 - `to_decimal` and `to_float` give the roundings of a prefix's two ends, stop as soon as those agree, and ignore digits past the limit. That's checked against a slow model that rounds after every digit. The texts have no needless sign or zeros, and `to_decimal` fails with `:too_long` just when one would be too long.
 - The example's formulas pick the first collision. That's checked on 300 of its tables against interval arithmetic of 10,000 bits, as are prefixes and orders on extreme digits and random expressions. One result of each kind is checked to 70,000 digits.
 - The example ignores a graze just when something is certain to come sooner. That's checked in the same way, on tables of exact grazes, and of near ones at limits from 1 to 32.
-- Digits, orders, failures and counts of work are exactly those of the plain version in tests/plain/, on random calls, at each change of path and on snooker tables.
+- Digits, orders, failures and counts of work are exactly those of the plain version in tests/plain/, on random calls, at each change of path and on snooker tables. That version has no decimals or `least_first`.
 
 **Checked at run time:** each digit that's put in a stream is in range, and each residual fits in 64 bits. No digit is read from a stream before it's computed, and a divisor or a radicand has been scaled. The proofs above rely on those checks. A failure there would be a bug, and panics.

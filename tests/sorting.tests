@@ -256,3 +256,9 @@ test "bounds that just touch are split as the slow model splits them" {
     expect found == slow_groups(xs.map(x => range_of(edit math, x, limit)), wanted)
   }
 }
+
+test "README.md's example" {
+  var math = Calculator()
+  times = ["0.25", "0.1", "0.01", "0.10"].map(text => math.decimal(text))
+  expect "{math.least_first(times, 2, 32)}" == "[[2], [1, 3]]"
+}
