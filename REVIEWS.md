@@ -18,3 +18,25 @@ The review left these unchanged. The owner has since had the first two and `to_f
 - **A sum may compute digits that it doesn't need.** 32 digits of `1 + sqrt(2e-300)` take 33 of the root, or just 1 if its sign was asked for first.
 - **`Prefix.to_float` may miss the nearest float by a hair.** `1 + 2^-53 + 2^-200` gives 1, and not the float above it.
 - **The proofs stop short of the real numbers, and of showing that calls end.** I found nothing wrong with slow.stet's definitions.
+
+## 2027-01-07
+I read the spec, the ticket on sorting, the code and the public claims, and tried the package from callers that aren't committed:
+- 2 million comparisons, sorts and roundings on random expressions, at limits from 1 to 150, against a model in exact fractions.
+- 580,000 runs of random calls with extreme exponents, 2.7 million sorts asked for twice, and 3 million sets of results that should come out exact.
+- 150,000 tables with grazes, ties and balls at rest, against a 120-digit calculation.
+- The longest decimals, malformed ones, and README.md's examples in a new project.
+- Lists of 100,000 times that are apart, tied, vague, repeated or clustered, at several limits.
+
+I found no wrong answer and no unexpected panic. Sorting 100,000 times took about 3 seconds at worst, at a limit of 32.
+
+### Bugs
+1. **`least_first` takes minutes on times that close in on one moment, if the limit is high enough to tell them apart.** A ball's ever shorter bounces give such times. Let `third` be 1 / 3, and the list be `subtract(third, from_digits([128], -k))` for k from 0 to 9,999.
+   - `least_first(xs, 10_000, 2000)` should give `[0]`, `[1]` and so on in a second or two. A merge sort by `compare` takes 1.0 s, and computes the very same 6,258,752 digits. The ticket allows "a few seconds at most" for ten times as many numbers.
+   - It gave the right groups, but took **104 s**. The first 2,500 took 1.2 s, and the first 5,000 took 12 s.
+   - It shows at lower limits too. Take 100,000 times `third - from_digits([d], -e)`, with d drawn from 1 to 255, and e from 0 to 8 × limit - 17. Sorting them all took 3 s at a limit of 32, 9 s at 64, 31 s at 128 and **122 s** at 256.
+
+### For the owner to decide
+- **One vague number undoes the order of all that it overlaps.** Take `v = a - a`, where `a` is "1e100" / 7. `least_first([1000, 5, 1], 1, 32)` gives `[[2]]`, but with `v` at the end it gives `[[0, 1, 2, 3]]`. A simulator that takes a group as simultaneous would play 1000 along with 1. This is the open question in NOTES.md.
+- **Each copy of a tied Number costs as much as a new one.** With "0.1" and "0.10" listed 50,000 times each, and a limit of 10,000, only 20,000 digits are computed. But `least_first` took 14 s and 1.9 GB, and `least` took 42 s. At a limit of 100,000, `least_first` had taken 19 GB when I stopped it. At 32 it takes 0.1 s.
+- **A typed decimal that's at a tie is never certain.** "0.15" to one place gives "0.1" and "0.2", as README.md says, and uses the whole limit to do so. A limit of 2^26 took 5 s and 450 MB, so the greatest isn't a safe way to say "no limit".
+- **Tags only protect a caller who sets them.** With two plain `Calculator()`s, a 77 from one is still written as "1" by the other, with no warning. README.md says so, but most of its examples leave the tag out.
