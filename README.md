@@ -123,35 +123,39 @@ Sorting 100,000 roots takes about half a second, and so do 100,000 ties at a lim
 A number's first few digits are much the cheapest. They're worked out within its 48-byte node (node.stet and puller.stet). One that's asked for more gets a stream of digits in the pipeline, as does all that it depends on (pipeline.stet and schedule.stet). Either way, digits are only computed on demand, and not ahead in batches. But a sum can't tell that an operand is too small to matter until both have their first digits, so it may ask for more than it needs.
 
 ## What's proved, and what's tested
-A proof has no real numbers. So a number's *value* here is what the slow calculation in slow.stet gives for its expression. That works in fixed point, and the claims hold at every precision from 2^61 bits up. The step from there to the true value, which those results tend to, is only argued.
+A proof has no real numbers. So a number's *value* here is what the slow calculation in slow.stet gives for its expression, in fixed point, at every precision from 2^61 bits up. Those results tend to the true value, but that last step is only argued.
 
-**Proved,** for every sequence of calls with a Calculator's own numbers, on every path that computes a digit. Each is about calls that return or fail, and not about one that panics or never ends.
-- Each `Number` that a Calculator returns has its tag, which never changes.
-- No method of `Calculator` changes a digit that has been given, its exponent or a number's value, and that covers methods that are added later. `digit` and `prefix` return those same digits.
+**Proved,** for every sequence of calls with a Calculator's own numbers:
+- A number's value never changes, and nor does a digit or an exponent that you've been given. That covers methods that are added later.
 - Constants are exact, and each operation's result has the value that its name says.
 - `decimal` accepts just the texts that have its form and are within its limits, and the number's value is the text's.
-- Every prefix is within its stated error of the value.
+- Every prefix is within its stated error of the value, and `digit` gives the same digits as `prefix`.
 - The value, correctly rounded, is never outside the two texts from `to_decimal`, or the two floats from `to_float`. So a certain answer is right. Each text is a decimal with the places that were asked for, and neither float is a NaN or -0.
-- An order or a sign that's declared is the values' order, by a margin that no precision closes. So equal numbers are never put in order. Two numbers are only left undecided if they're within 4 units of the last place that the limit allows, in the one with the greater exponent.
+- An order or a sign that's declared is right, so equal numbers are never put in order.
+- `compare` and `sign` are only undecided for numbers that are *close*. That means within 4 units of the last digit that the limit allows, in the number with the greater exponent.
 - `least` never leaves out a least number.
-- `least_first` never gives a position twice, and gives them all if they're all wanted. It gives just enough groups, none is empty, and each has its positions in order. Every number in a group is less than all those in later groups, and all that are left out.
-- `compare`, `sign`, `least`, `least_first`, `to_decimal` and `to_float` never ask for more digits than their limit. `rescale`, `divide` and `sqrt` ask for at most two more.
-- Asking for n digits takes a number to at most n, and each operand at most one digit further than is needed of what uses it. A rescaling's operand also gives the digits that are dropped. Asking for digits that a number already has computes nothing.
-- `divide` and `rescale` only accept a number that isn't 0, and `sqrt` one that isn't negative. `:negative_root` is only given for a negative number, `:near_zero` for one that's within 4 such units of 0, and `:not_finite` for a float that isn't finite. The only other failures are `:out_of_range`, `:not_decimal` from `decimal`, and `:too_long` from that or `to_decimal`.
+- Every number in a group from `least_first` is less than all those in later groups, and all that are left out.
+- `least_first` never gives a position twice, and stops at the first group that brings it to as many as you wanted, or to all of them. No group is empty, and each has its positions in order.
+- `compare`, `sign`, `least`, `least_first`, `to_decimal` and `to_float` never ask a number for more digits than their limit. `rescale`, `divide` and `sqrt` ask for at most two more.
+- Asking for n digits takes a number to at most n, its operands to n + 1, theirs to n + 2, and so on. A number that's rescaled, as a divisor or for a root too, also gives the leading digits that are dropped. Asking for digits that a number already has computes nothing.
+- `divide` refuses a divisor of 0, `rescale` refuses 0, and `sqrt` refuses a negative number.
+- `:negative_root` is only given for a negative number, `:near_zero` for one that's close to 0, and `:not_finite` for a float that isn't finite. The only other failures are `:out_of_range`, `:not_decimal` from `decimal`, and `:too_long` from that or `to_decimal`.
 
-It's also proved that no method returns or fails when it's given a `Number` with a different tag. Each method has its own claim of that, so one that's added later needs one too.
+Tags are proved too. A Calculator's tag never changes, and each `Number` that it returns has that tag. No method returns or fails when it's given a `Number` with a different one. Each method has its own claim of that, so one that's added later needs one too.
+
+**The proofs rule out wrong answers, but not unhelpful ones.** They would allow `least` to keep every number, `least_first` to put them all in one group, or a rounding's `low` and `high` to be far apart. They would also allow a needless `:out_of_range`, or a call that panics or never ends. Only the tests below check those, and nothing is proved about time or memory.
 
 The claims are in msdf.stet, and the words that they use are defined there and in network.stet, comparison.stet, sorting.stet, stream.stet, budget.stet, numeral.stet, decimals.stet, floats.stet and slow.stet. The reasons are in proofs/ and units/proofs/.
 
 **Only tested:**
 - Calls with a Calculator's own numbers end, and don't panic. A different tag gives a panic that says so, and Numbers with different tags are never `==`.
-- Exponents don't drift upward over a long calculation, and `:out_of_range` is only given for one that's outside the range. The proved errors are in terms of the exponents that the package chooses.
+- Exponents don't drift upward over a long calculation, and `:out_of_range` is only given for one that's outside the range. The proved errors, and what counts as close, depend on the exponents that the package chooses.
 - A comparison stops as soon as the order is certain, and is only undecided if the digits within the limit leave it open. `least` drops every number that those digits rule out. An exact result stops computing.
 - `least_first` only puts numbers in one group if the digits within the limit can't split it, which is checked against a slow model. It spends no digits on sorting those that are left out.
 - A shared number's digits are computed once, and `digits_computed` counts them. A rescaled number's first digit is at least 65.
 - `Prefix.to_float` gives the float that's nearest to the exact value of all the prefix's digits, down to the tiniest, and at a tie the one whose last bit is 0. A value that rounds past the largest float gives an infinity.
 - A decimal that binary can hold is a constant, and one digit settles any other's sign.
-- `to_decimal` and `to_float` give the roundings of a prefix's two ends, stop as soon as those agree, and ignore digits past the limit. That's checked against a slow model that rounds after every digit. The texts have no needless sign or zeros, and `to_decimal` fails with `:too_long` just when one would be too long.
+- `to_decimal` and `to_float` give the roundings of a prefix's two ends, stop as soon as those agree, and ignore digits past the limit. That's checked against a slow model that rounds after every digit. The texts have no exponent, and no needless sign or zeros, and `to_decimal` fails with `:too_long` just when one would be too long.
 - The example's formulas pick the first collision. That's checked on 300 of its tables against interval arithmetic of 10,000 bits, as are prefixes and orders on extreme digits and random expressions. One result of each kind is checked to 70,000 digits.
 - The example ignores a graze just when something is certain to come sooner. That's checked in the same way, on tables of exact grazes, and of near ones at limits from 1 to 32.
 - Digits, orders, failures and counts of work are exactly those of the plain version in tests/plain/, on random calls, at each change of path and on snooker tables. That version has no decimals or `least_first`.
