@@ -1,5 +1,6 @@
 // Checks that listing a Number again costs next to nothing, whatever the limit.
 import msdf { Calculator, Number }
+import random { Rng }
 import tasks
 
 const size = 100_000
@@ -36,7 +37,47 @@ fn check_tenths(limit: Int) {
   })
 }
 
+// Returns up to 200 numbers that tie, or that only differ near the limit. Those may be falling, so
+// that the lead keeps changing hands.
+fn near_ties(edit math: Calculator, edit rng: Rng, limit: Int) -> List<Number> {
+  third = math.divide(math.int(1), math.int(3), 32)
+  (depth, step) = (limit + rng.between(-20, 5), rng.between(-1, 1))
+  List.filled_by(rng.between(2, 200), at => {
+    math.add(third, math.from_digits([msdf.Digit(step * at + 1)], -8 * depth))
+  })
+}
+
+type Call = least | least_first
+
+fn Call.groups(self, edit math: Calculator, xs: [Number], limit: Int) -> List<List<Int>> {
+  match self {
+    :least => [math.least(xs, limit)]
+    :least_first => math.least_first(xs, xs.size, limit)
+  }
+}
+
+// A long list should give the answers of the short one that it repeats, for the same digits.
+fn check_drawn(call: Call, seed: Int) {
+  check("{call} on the list with the seed {seed}", () => {
+    var math = Calculator(), rng = random.new(seed)
+    limit = [30, 100, 3000, 10_000][seed % 4]
+    once = near_ties(edit math, edit rng, limit)
+    picks = List.filled_by(size, at => if at < once.size { at } else { rng.below(once.size) })
+    (xs, positions) = (picks.map(pick => once[pick]), List.filled_by(size, at => at))
+    repeats_of = positions.group_by(at => picks[at])
+    var plain = copy math
+    expected = call.groups(edit plain, once, limit)
+      .map(group => group.flat_map(pick => repeats_of[pick]).sorted())
+    call.groups(edit math, xs, limit) == expected
+      and math.digits_computed() == plain.digits_computed()
+  })
+}
+
 fn main() {
+  for call in Call.all {
+    for seed in 0..12 { check_drawn(call, seed) }
+  }
+
   check_tenths(10_000)
   check_tenths(100_000)
 }
