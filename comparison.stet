@@ -158,16 +158,38 @@ pub spec fn has_every_least(numbers: Network, ids: [Id], positions: [Int]) -> Bo
     }
 }
 
-// Returns the positions of the numbers that may be the least. They race in rounds of more and more
-// digits, so that two that tie aren't followed to the limit when a third beats them both.
-pub simd fn least(edit numbers: Network, ids: [Id], limit: Int) -> List<Int> fails Problem {
+// Up to about this many digits, a number that's listed again is just compared again. Nearly every
+// race ends well before that, and is spared the search for repeats.
+const shallow = 32
+
+// Returns the positions of the numbers that may be the least.
+pub fn least(edit numbers: Network, ids: [Id], limit: Int) -> List<Int> fails Problem {
   proved require 1 <= limit <= 1 << 30
   claim succeeds or fails :out_of_range
   claim numbers.continues(old numbers)
   claim if succeeds { has_every_least(numbers, ids, result) }
 
-  var contenders = List.filled_by(ids.size, at => at), depth = 0
-  while contenders.size > 1 and depth < limit {
+  var depth = 0
+  contenders = race(edit numbers, ids, edit depth, min(shallow, limit), limit)
+  if contenders.size <= 1 or depth == limit { return contenders }
+
+  distinct = Set.of(contenders.map(at => ids[at])).keys()
+  winners = Set.of(race(edit numbers, distinct, edit depth, limit, limit).map(at => distinct[at]))
+  contenders.filter(at => winners.has(ids[at]))
+}
+
+// Returns the positions that are still in the race once `depth` has reached `goal`. It goes in
+// rounds of more and more digits, so that two that tie aren't followed to the limit when a third
+// beats them both.
+simd fn race(edit numbers: Network, ids: [Id], edit depth: Int, goal: Int, limit: Int) -> List<Int>
+    fails Problem {
+  proved require 1 <= limit <= 1 << 30 and depth >= 0
+  claim succeeds or fails :out_of_range
+  claim numbers.continues(old numbers) and depth >= 0
+  claim if succeeds { has_every_least(numbers, ids, result) }
+
+  var contenders = List.filled_by(ids.size, at => at)
+  while contenders.size > 1 and depth < goal {
     invariant numbers.continues(old numbers)
       and has_every_least(numbers, ids, contenders)
       and depth >= 0

@@ -60,11 +60,28 @@ test "it keeps exactly the numbers that no other is certain to beat within the l
     var calculator = Calculator()
     (pool, limit) = (crowd(edit calculator, edit rng, 6), rng.between(1, 8))
     xs = List.filled_by(rng.below(9), _ => pool[rng.below(pool.size)])
-    found = calculator.least(xs, limit)
-    ranges = xs.map(x => range_of(edit calculator, x, limit))
-    for at, range in ranges {
-      expect found.has(at) == not ranges.any(other => other.subtract(range).is_negative())
-    }
+    expect_unbeaten(edit calculator, xs, limit)
+  }
+}
+
+fn expect_unbeaten(edit calculator: Calculator, xs: [Number], limit: Int) {
+  found = calculator.least(xs, limit)
+  expect found == Set.of(found).keys().sorted()
+  ranges = xs.map(x => range_of(edit calculator, x, limit))
+  for at, range in ranges {
+    expect found.has(at) == not ranges.any(other => other.subtract(range).is_negative())
+  }
+}
+
+test "so it does when repeated numbers agree to dozens of digits" {
+  var rng = random.new(20)
+  for _ in 0..300 {
+    var calculator = Calculator()
+    (center, scale) = (over_seven(edit calculator, 1), calculator.from_digits([1], -8 * 38))
+    pool = crowd(edit calculator, edit rng, 6)
+      .map(x => calculator.add(center, calculator.multiply(x, scale)))
+    xs = List.filled_by(rng.below(16), _ => pool[rng.below(pool.size)])
+    expect_unbeaten(edit calculator, xs, rng.between(30, 50))
   }
 }
 
