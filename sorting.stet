@@ -70,9 +70,12 @@ pub fn least_first(edit numbers: Network, ids: [Id], wanted: Int, limit: Limit) 
     numbers.start(id)
   }
 
-  var queue = Queue { ids, limit, entries: Heap() }
-  for at in 0..ids.size {
-    invariant queue.ids == ids and queue.limit == limit and queue.is_in(numbers)
+  // Each number is queued once, however many positions it has.
+  listings = listings_of(ids)
+  distinct = listings.map(positions => ids[positions[0]])
+  var queue = Queue { ids: distinct, limit, entries: Heap() }
+  for at in 0..distinct.size {
+    invariant queue.ids == distinct and queue.limit == limit and queue.is_in(numbers)
     invariant queue.entries.size == at
     invariant every other: Int {
       queue.count(other) == if 0 <= other < at { 1 } else { 0 }
@@ -93,12 +96,17 @@ pub fn least_first(edit numbers: Network, ids: [Id], wanted: Int, limit: Limit) 
     invariant has_just_enough(groups, 0, wanted) and are_in_order(numbers, ids, groups)
 
     leader = queue.pop_leader(edit numbers)
-    group = queue.pop_group(edit numbers, leader)
+    group = queue.pop_group(edit numbers, leader).flat_map(at => listings[at]).sorted()
     given += group.size
     groups.push(group)
   }
 
   groups
+}
+
+// Returns the positions of each number that's in the list.
+fn listings_of(ids: [Id]) -> List<List<Int>> {
+  List.filled_by(ids.size, at => at).group_by(at => ids[at]).values()
 }
 
 // The positions in `ids` that aren't in a group yet.
