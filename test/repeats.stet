@@ -2,21 +2,12 @@
 import msdf { Calculator, Number }
 import random { Rng }
 import tasks
+import ./support/limited { check }
 
 const size = 100_000
 
 // Each call takes a fraction of a second, so this leaves room for a slow machine.
 const limits = tasks.Limits { cpu: :total(3s), memory: 100_000_000 }
-
-data Wrong { result: Text }
-
-fn check(name: Str, is_right: concurrent fn() -> Bool fails msdf.Problem) {
-  passed = tasks.isolated(limits, is_right) catch tasks.StopReport(report) {
-    fail Wrong { result: "{name} was stopped, as {report.reason}" }
-  }
-
-  if not passed { fail Wrong { result: name } }
-}
 
 fn tenths(edit math: Calculator) -> List<Number> {
   pair = [math.decimal("0.1"), math.decimal("0.10")]
@@ -24,13 +15,13 @@ fn tenths(edit math: Calculator) -> List<Number> {
 }
 
 fn check_tenths(limit: Int) {
-  check("sorting two tenths to {limit} digits", () => {
+  check("sorting two tenths to {limit} digits", limits, () => {
     var math = Calculator()
     groups = math.least_first(tenths(edit math), size, limit)
     groups == [List.filled_by(size, at => at)] and math.digits_computed() == 2 * limit
   })
 
-  check("the least of two tenths to {limit} digits", () => {
+  check("the least of two tenths to {limit} digits", limits, () => {
     var math = Calculator()
     positions = math.least(tenths(edit math), limit)
     positions == List.filled_by(size, at => at) and math.digits_computed() == 2 * limit
@@ -58,7 +49,7 @@ fn Call.groups(self, edit math: Calculator, xs: [Number], limit: Int) -> List<Li
 
 // A long list should give the answers of the short one that it repeats, for the same digits.
 fn check_drawn(call: Call, seed: Int) {
-  check("{call} on the list with the seed {seed}", () => {
+  check("{call} on the list with the seed {seed}", limits, () => {
     var math = Calculator(), rng = random.new(seed)
     limit = [30, 100, 3000, 10_000][seed % 4]
     once = near_ties(edit math, edit rng, limit)
