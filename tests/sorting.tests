@@ -2,6 +2,7 @@ import random { Rng }
 import sim
 import tasks
 import ../msdf { Calculator, Digit, Number }
+import ../test/support/crowds
 import ./helpers { crowd, range_of }
 import ./reference { Interval }
 
@@ -255,6 +256,80 @@ test "bounds that just touch are split as the slow model splits them" {
     found = math.least_first(xs, wanted, limit)
     expect found == slow_groups(xs.map(x => range_of(edit math, x, limit)), wanted)
   }
+}
+
+// Checks the groups against `compare`, which works at any scale.
+fn expect_groups(edit math: Calculator, xs: [Number], groups: [List<Int>], limit: Int) {
+  var rest = List.filled_by(xs.size, at => at)
+  for group in groups {
+    rest.retain(at => not group.has(at))
+    for at in group {
+      for other in rest { expect math.compare(xs[at], xs[other], limit) == :less }
+    }
+
+    var linked: List<Int> = [group[0]], next = 0
+    while next < linked.size {
+      for at in group {
+        if math.compare(xs[at], xs[linked[next]], limit) == :undecided { linked.push_unique(at) }
+      }
+
+      next += 1
+    }
+
+    expect linked.size == group.size
+  }
+}
+
+test "crowded numbers of any size share a group just when ties link them" {
+  var rng = random.new(21)
+  for _ in 0..1500 {
+    var math = Calculator()
+    limit = rng.between(1, 16)
+    xs = crowds.draw(edit math, edit rng, rng.between(2, 24), limit)
+    groups = math.least_first(xs, rng.between(1, xs.size), limit)
+    expect_groups(edit math, xs, groups, limit)
+  }
+}
+
+test "so do numbers that cling to each other's bounds, at 0 or elsewhere" {
+  var rng = random.new(22)
+  for _ in 0..3000 {
+    var math = Calculator()
+    limit = rng.between(1, 24)
+    xs = List.filled_by(rng.between(2, 10), _ => {
+      var digits = List<Digit>()
+      for _ in 0..rng.between(1, 4) {
+        digits.push(Digit(rng.between(-2, 2)))
+        digits.grow_by(rng.below(12), Digit([-255, 0, 255][rng.below(3)]))
+      }
+
+      math.from_digits(digits, -[0, 0, 1, 7, 8, 16, 40, 41, 96, 1 << 50][rng.below(10)])
+    })
+
+    groups = math.least_first(xs, rng.between(1, xs.size), limit)
+    expect_groups(edit math, xs, groups, limit)
+  }
+}
+
+test "asking again, or for fewer, computes nothing even if some numbers are vague" {
+  var rng = random.new(23)
+  for _ in 0..1000 {
+    var math = Calculator()
+    (xs, limit) = (crowd(edit math, edit rng, rng.between(2, 9)), rng.between(1, 10))
+    wanted = rng.between(1, xs.size)
+    _ = math.least_first(xs, wanted, limit)
+    computed = math.digits_computed()
+    for fewer in 1..=wanted { _ = math.least_first(xs, fewer, limit) }
+    expect math.digits_computed() == computed
+  }
+}
+
+test "numbers that lie within a vague one's range aren't sorted among themselves" {
+  var math = Calculator()
+  large = math.multiply(ratio(edit math, 1, 7), math.float(1.0e100))
+  ties = List.filled_by(20, at => ratio(edit math, 7000 + at / 2, 7))
+  expect math.least_first(ties + [math.subtract(large, large)], 21, 32).size == 1
+  expect ties.all(x => math.digits_known(x) == 1)
 }
 
 test "README.md's example" {

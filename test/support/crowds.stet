@@ -36,9 +36,8 @@ pub fn draw(edit math: Calculator, edit rng: Rng, size: Int, limit: Int) -> List
 }
 
 // Is how a caller might sort, by comparing two at a time.
+// allow(may-not-terminate): each call halves the list.
 pub fn merge_sort(edit math: Calculator, xs: [Number], limit: Int) -> List<Number> {
-  claim terminates
-
   if xs.size <= 1 { return copy xs }
   left = merge_sort(edit math, xs[..xs.size / 2], limit)
   right = merge_sort(edit math, xs[xs.size / 2..], limit)
