@@ -84,7 +84,7 @@ fn is_past(a: Place, b: Place) -> Bool { (-a.column, a.at) > (-b.column, b.at) }
 // each level has its own zero.
 type Level {
   column: Int,
-  waiting: Heap<Racer> = Heap(),
+  waiting: Heap<Bunch> = Heap(),
   // The lowest place that's waiting at any earlier level.
   horizon: Int = far,
   // A range that has opened reaches this far, so whatever ends below it is in the same group.
@@ -106,7 +106,16 @@ fn Level.inform(self, edit next: Level) {
   next.cover = max(next.cover, step.moved(@cover))
 }
 
-fn is_lower(a: Racer, b: Racer) -> Bool { a.low < b.low }
+// Racers that fell behind together, and have the same low. Keeping them in their order means that
+// their digits are read in about the order that they lie in memory.
+type Bunch { low: Int, racers: List<Racer> }
+
+fn is_lower(a: Bunch, b: Bunch) -> Bool { a.low < b.low }
+
+fn Level.release(edit self, edit racers: List<Racer>) {
+  bunch = @waiting.pop(is_lower) else panic("only an empty level is far")
+  racers.extend(bunch.racers)
+}
 
 // Returns a place in the units of a column that's this many earlier, rounded down.
 fn reduced(place: Int, columns: Int) -> Int { place >> (digit_bits * min(columns, 7)) }
@@ -187,7 +196,7 @@ fn Sweep.gather(edit self, edit numbers: Network, edit entrants: [Entrant]) -> I
     } else if level.horizon <= min(ceiling, level.lowest()) {
       @catch_up(edit numbers, edit entrants)
     } else if level.lowest() <= ceiling {
-      @racers.push(level.waiting.pop(is_lower) else panic("only an empty level is far"))
+      level.release(edit @racers)
     } else {
       level.keep_above(edit @racers, 0, ceiling)
       return ceiling
@@ -197,14 +206,11 @@ fn Sweep.gather(edit self, edit numbers: Network, edit entrants: [Entrant]) -> I
 
 // Has the racers from `first` on wait here, if they're wholly above a place.
 fn Level.keep_above(edit self, edit racers: List<Racer>, first: Int, place: Int) {
-  var kept = first
-  for at in first..racers.size {
-    if racers[at].low > place {
-      @waiting.push(racers[at], is_lower)
-    } else {
-      racers[kept] = racers[at]
-      kept += 1
-    }
+  if racers[first..].all(racer => racer.low <= place) { return }
+  racers[first..].sort_by_int(racer => max(racer.low, place))
+  kept = first + racers[first..].partition_point(racer => racer.low <= place)
+  for run in racers[kept..].chunks_by(racer => racer.low) {
+    @waiting.push(Bunch { low: run[0].low, racers: copy run }, is_lower)
   }
 
   racers.truncate(kept)
@@ -255,9 +261,7 @@ fn Sweep.catch_up(edit self, edit numbers: Network, edit entrants: [Entrant]) fa
 
     edit level = @levels[@levels.size - 1]
     level.keep_above(edit @racers, first, place)
-    while level.lowest() == place {
-      @racers.push(level.waiting.pop(is_lower) else panic("only an empty level is far"))
-    }
+    while level.lowest() == place { level.release(edit @racers) }
 
     // The race may have skipped a column that a runner needs.
     var next = if next_column > level.column + 1
