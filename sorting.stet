@@ -6,10 +6,11 @@
 part proofs/sorting
 
 import ./bounds { Limit }
+import ./dyadic { Dyadic }
 import ./network { Network }
 import ./node { Id }
 import ./problem { Problem }
-import ./span { Span }
+import ./span
 import ./sweep { Entrant }
 
 // No position comes out twice, and none is missing if they're all wanted.
@@ -76,9 +77,11 @@ pub fn least_first(edit numbers: Network, ids: [Id], wanted: Int, limit: Limit) 
 
   var queue = Queue { entries: Heap() }
   for index, positions in take listings {
+    known = span.known(numbers, ids[positions[0]], entrants[index].count)
     queue.push(Entry {
       positions,
-      span: span.known(numbers, ids[positions[0]], entrants[index].count),
+      low: Dyadic(take known.low, known.power),
+      high: Dyadic(take known.high, known.power),
     })
   }
 
@@ -97,12 +100,12 @@ type Queue { entries: Heap<Entry> }
   claim is_heap(@entries.items(), starts_lower)
 
 // A number's positions in the list, and all that it could be.
-type Entry { positions: List<Int>, span: Span }
+type Entry { positions: List<Int>, low: Dyadic, high: Dyadic }
 
 fn comes_first(a: Entry, b: Entry) -> Bool {
   claim result == starts_lower(a, b)
 
-  a.span.starts_below(b.span)
+  a.low.is_below(b.low)
 }
 
 fn Queue.push(edit self, take entry: Entry) {
@@ -110,20 +113,20 @@ fn Queue.push(edit self, take entry: Entry) {
   @entries.push(entry, comes_first)
 }
 
-// Removes the first entry, unless it's above all of this span. Then so are the rest.
-fn Queue.pop_unless_above(edit self, reach: Span) -> Entry? {
+// Removes the first entry, unless it's above `reach`. Then so are the rest.
+fn Queue.pop_unless_above(edit self, reach: Dyadic) -> Entry? {
   first = try @entries.peek()
-  if reach.is_below(first.span) { none } else { @entries.pop(comes_first) }
+  if reach.is_below(first.low) { none } else { @entries.pop(comes_first) }
 }
 
 // Removes the first group. A number joins unless it's above the member that reaches highest, so
 // ties that overlap make one group.
 fn Queue.pop_group(edit self) -> List<Int> {
   first = @entries.pop(comes_first) else panic("some position isn't in a group yet")
-  var group = take first.positions, reach = take first.span
+  var group = take first.positions, reach = take first.high
   while @pop_unless_above(reach) is some(next) {
     group.extend(next.positions)
-    if reach.ends_below(next.span) { reach = next.span }
+    if reach.is_below(next.high) { reach = next.high }
   }
 
   group.sort()

@@ -8,6 +8,7 @@ part proofs/span
 
 import big { Integer, Nat }
 import ./bounds { Limit }
+import ./dyadic { Power, Whole, in_least_units }
 import ./network { Network }
 import ./node { Id }
 import ./problem { Problem }
@@ -16,12 +17,7 @@ import ./slow { Precision, least_bits }
 import ./stream { Exponent, Stream, digit_bits, radix }
 
 // A prefix less its error, and plus its error, in units of 2^power.
-pub data Span { low: End, high: End, power: Power }
-
-// A limb holds 8 digits, so no prefix comes near this size. It shows that comparing two ends always
-// returns, which the proof of the heap's order in sorting.stet needs.
-pub type End = Integer where it.magnitude.limbs.size <= 1 << 30
-pub type Power = Int where -least_bits < it < least_bits
+pub data Span { low: Whole, high: Whole, power: Power }
 
 pub spec fn Span.encloses(self, value: Int, precision: Precision) -> Bool {
   unit = precision.power(@power)
@@ -32,11 +28,6 @@ pub spec fn Span.encloses(self, value: Int, precision: Precision) -> Bool {
 pub spec fn Span.bottom(self) -> Int { in_least_units(@low.value(), @power) }
 
 pub spec fn Span.top(self) -> Int { in_least_units(@high.value(), @power) }
-
-spec fn in_least_units(whole: Int, power: Int) -> Int {
-  opaque
-  whole * big.power(2, power + least_bits)
-}
 
 // Whether a number's value is at most this many of the unit that spans share.
 pub spec fn is_at_most(numbers: Network, id: Int, units: Int) -> Bool {
@@ -62,44 +53,6 @@ pub fn known(numbers: Network, id: Id, limit: Limit) -> Span {
 
   count = numbers.size(id).clamp(1, limit)  // The constant 0 has no digits.
   Reader { id, limit, exponent: numbers.node(id).exponent, count }.span(numbers)
-}
-
-// Whether all of this span is below all of the other.
-pub fn Span.is_below(self, other: Span) -> Bool {
-  claim result == (@top() < other.bottom())
-
-  is_less(@high, @power, other.low, other.power)
-}
-
-pub fn Span.starts_below(self, other: Span) -> Bool {
-  claim result == (@bottom() < other.bottom())
-
-  is_less(@low, @power, other.low, other.power)
-}
-
-pub fn Span.ends_below(self, other: Span) -> Bool {
-  claim result == (@top() < other.top())
-
-  is_less(@high, @power, other.high, other.power)
-}
-
-// Whether x * 2^x_power is less than y * 2^y_power. The powers may be 2^61 apart, but a shift past
-// all of the other number's bits can't change the answer.
-fn is_less(x: End, x_power: Power, y: End, y_power: Power) -> Bool {
-  claim result == (in_least_units(x.value(), x_power) < in_least_units(y.value(), y_power))
-
-  proof {
-    shift_compares(x.value(), x_power, y.value(), y_power, y.magnitude.bit_length())
-    shift_compares(y.value(), y_power, x.value(), x_power, x.magnitude.bit_length())
-  }
-
-  if x_power > y_power {
-    x.shl(min(x_power - y_power, y.magnitude.bit_length())).compare(y) < 0
-  } else if x_power < y_power {
-    x.compare(y.shl(min(y_power - x_power, x.magnitude.bit_length()))) < 0
-  } else {
-    x.compare(y) < 0
-  }
 }
 
 // A value where the rounding changes, which is numerator / denominator * 2^power.

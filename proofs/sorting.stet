@@ -2,7 +2,7 @@
 
 part of sorting
 
-spec fn starts_lower(a: Entry, b: Entry) -> Bool { a.span.bottom() < b.span.bottom() }
+spec fn starts_lower(a: Entry, b: Entry) -> Bool { a.low.units() < b.low.units() }
 
 spec fn have_started(numbers: Network, ids: [Id]) -> Bool {
   every id in ids { numbers.has_given(id, 1) }

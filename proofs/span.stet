@@ -28,25 +28,6 @@ proof fn prefix_encloses(numbers: Network, id: Int, count: Limit, precision: Pre
   accuracy.place_is_whole(numbers.exponent(id), count, precision)
 }
 
-// The number with the greater power only has to be shifted by as many bits as the other has.
-proof fn shift_compares(x: Int, x_power: Int, y: Int, y_power: Int, bits: Int) {
-  spec shifted = x * big.power(2, min(x_power - y_power, bits))
-
-  require y_power >= -least_bits, bits >= 0, y.abs() < big.power(2, bits)
-
-  claim if x_power >= y_power {
-    (shifted - y).sign() == (in_least_units(x, x_power) - in_least_units(y, y_power)).sign()
-  }
-
-  if x_power >= y_power {
-    shift = x_power - y_power
-    big.exponents_add(2, shift, y_power + least_bits)
-    whole = x * big.power(2, shift)
-    if shift > bits { big.exponents_add(2, bits, shift - bits) }
-    prove (shifted - y).sign() == (whole - y).sign()
-  }
-}
-
 proof fn ends_hold(span: Span, numbers: Network, id: Int) {
   require 0 <= id < numbers.count()
   require every precision: Precision { span.encloses(numbers.value(id, precision), precision) }

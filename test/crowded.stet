@@ -70,7 +70,20 @@ fn check_scales() {
   })
 }
 
+fn check_long_tie() {
+  check("many short numbers that tie with two long ones", limits, () => {
+    var math = Calculator()
+    third = math.divide(math.int(1), math.int(3), 32)
+    ones = List.filled_by(100_000, at => {
+      if at < 2 { math.add(third, math.add(third, third)) } else { math.int(1) }
+    })
+
+    math.least_first(ones, 1, 1_000_000) == [List.filled_by(ones.size, at => at)]
+  })
+}
+
 fn main() {
   check_bounces()
   check_scales()
+  check_long_tie()
 }
