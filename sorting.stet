@@ -1,7 +1,8 @@
 // Sorts the least few of a list of numbers, and leaves the rest unsorted.
 //
-// sweep.stet pulls the digits. The numbers then wait in a heap, by the least that those allow, and
-// a group ends wherever there's a gap. So the order is right whichever digits were pulled.
+// The numbers wait in a heap, by the least that each could be. That goes by the digits that they've
+// given so far, and a group ends wherever those leave a gap. Where they leave it open, sweep.stet
+// pulls more. So the order is right whichever digits were pulled.
 
 part proofs/sorting
 
@@ -10,7 +11,7 @@ import ./dyadic { Dyadic }
 import ./network { Network }
 import ./node { Id }
 import ./problem { Problem }
-import ./span
+import ./span { Span }
 import ./sweep { Entrant }
 
 // No position comes out twice, and none is missing if they're all wanted.
@@ -70,37 +71,50 @@ pub fn least_first(edit numbers: Network, ids: [Id], wanted: Int, limit: Limit) 
     numbers.start(id)
   }
 
-  // Each number is read and queued once, however many positions it has.
-  listings = List.filled_by(ids.size, at => at).group_by(at => ids[at]).values()
-  var entrants = listings.map(positions => Entrant { id: ids[positions[0]], size: positions.size })
-  sweep.run(edit numbers, edit entrants, min(wanted, ids.size), limit)
-
-  var queue = Queue { entries: Heap() }
-  for index, positions in take listings {
-    known = span.known(numbers, ids[positions[0]], entrants[index].count)
-    queue.push(Entry {
-      positions,
-      low: Dyadic(take known.low, known.power),
-      high: Dyadic(take known.high, known.power),
-    })
-  }
+  // Each number is queued once, however many positions it has.
+  var positions = List.filled_by(ids.size, at => at)
+  positions.sort_by_int(at => Int(ids[at]))
+  var queue = Queue(positions
+    .chunks_by(at => ids[at])
+    .map(run => { Entry(numbers, ids[run[0]], run, limit, is_swept: false) }))
 
   var groups = List<List<Int>>(), given = 0
   while given < min(wanted, ids.size) {
-    group = queue.pop_group()
-    given += group.size
-    groups.push(group)
+    cluster = queue.pop_cluster(wanted - given)
+    if cluster.is_group() {
+      group = cluster.positions()
+      given += group.size
+      groups.push(group)
+    } else {
+      entrants = cluster.members.map(entry => Entrant { id: entry.id, size: entry.positions.size })
+      sweep.run(edit numbers, entrants, wanted - given, limit)
+      for entry in cluster.members {
+        queue.push(Entry(numbers, entry.id, entry.positions, limit, is_swept: true))
+      }
+    }
   }
 
   groups
 }
 
-// The numbers that aren't in a group yet.
-type Queue { entries: Heap<Entry> }
-  claim is_heap(@entries.items(), starts_lower)
+// A number, its positions in the list, and all that it could be by the digits that it had given.
+type Entry {
+  id: Id,
+  positions: [Int],
+  low: Dyadic,
+  high: Dyadic,
+  // Whether those were all that it has within the limit.
+  is_final: Bool,
+  is_swept: Bool,
+}
 
-// A number's positions in the list, and all that it could be.
-type Entry { positions: List<Int>, low: Dyadic, high: Dyadic }
+fn Entry.new(numbers: Network, id: Id, positions: [Int], limit: Limit, is_swept: Bool) -> Entry {
+  from positions
+
+  Span { low, high, power } = take span.known(numbers, id, limit)
+  is_final = numbers.is_finished(id) or numbers.size(id) >= limit
+  Entry { id, positions, low: Dyadic(low, power), high: Dyadic(high, power), is_final, is_swept }
+}
 
 fn comes_first(a: Entry, b: Entry) -> Bool {
   claim result == starts_lower(a, b)
@@ -108,27 +122,86 @@ fn comes_first(a: Entry, b: Entry) -> Bool {
   a.low.is_below(b.low)
 }
 
+// Entries that are linked by their overlaps. It's whole if all the others are above them.
+type Cluster { members: List<Entry>, is_whole: Bool }
+
+// Whether it's whole, and no more digits could split it.
+fn Cluster.is_group(self) -> Bool {
+  @is_whole
+    and (@members.size == 1
+      or @members.all(entry => entry.is_final)
+      or @members.all(entry => entry.is_swept))
+}
+
+fn Cluster.positions(self) -> List<Int> {
+  var positions = List<Int>()
+  for entry in @members { positions.extend(entry.positions) }
+  positions.sort()
+  positions
+}
+
+// The numbers that aren't in a group yet.
+type Queue { entries: Heap<Entry> }
+  claim is_heap(@entries.items(), starts_lower)
+
+fn Queue.new(take entries: List<Entry>) -> Queue {
+  proof order_is_valid(entries)
+  Queue { entries: Heap.of(entries, comes_first) }
+}
+
 fn Queue.push(edit self, take entry: Entry) {
   proof order_is_valid(@entries.items() + [entry])
   @entries.push(entry, comes_first)
 }
 
-// Removes the first entry, unless it's above `reach`. Then so are the rest.
-fn Queue.pop_unless_above(edit self, reach: Dyadic) -> Entry? {
-  first = try @entries.peek()
-  if reach.is_below(first.low) { none } else { @entries.pop(comes_first) }
-}
+// Removes the first cluster, but stops at an entry that's above `wanted` of its positions. The last
+// group may yet reach that one, so a cluster that has been swept is removed whole. Nothing is then
+// swept more than twice.
+fn Queue.pop_cluster(edit self, wanted: Int) -> Cluster {
+  var members: List<Entry> = [@pop()], highest = 0, cutoff = Cutoff { wanted }
+  while @entries.peek() is some(next) and not members[highest].high.is_below(next.low) {
+    if not members[0].is_swept and cutoff.excludes(members, next) {
+      return Cluster { members, is_whole: false }
+    }
 
-// Removes the first group. A number joins unless it's above the member that reaches highest, so
-// ties that overlap make one group.
-fn Queue.pop_group(edit self) -> List<Int> {
-  first = @entries.pop(comes_first) else panic("some position isn't in a group yet")
-  var group = take first.positions, reach = take first.high
-  while @pop_unless_above(reach) is some(next) {
-    group.extend(next.positions)
-    if reach.is_below(next.high) { reach = next.high }
+    members.push(@pop())
+    highest = higher(members, highest, members.size - 1)
   }
 
-  group.sort()
-  group
+  Cluster { members, is_whole: true }
+}
+
+fn Queue.pop(edit self) -> Entry {
+  @entries.pop(comes_first) else panic("some position isn't in a group yet")
+}
+
+// Returns whichever of two indexes has the entry that reaches higher.
+fn higher(entries: [Entry], a: Int, b: Int) -> Int {
+  if entries[a].high.is_below(entries[b].high) { b } else { a }
+}
+
+// Takes a cluster's members in batches of `wanted` positions. Whatever is above all of one batch
+// isn't among the least.
+type Cutoff {
+  wanted: Int,
+  // The positions in the batch so far, and the member of it that reaches highest.
+  size: Int = 0,
+  top: Int = 0,
+  // The lowest top of any full batch.
+  lowest: Int? = none,
+}
+
+// Adds the last member to the batch, and returns whether the next entry is above a full one.
+fn Cutoff.excludes(edit self, members: [Entry], next: Entry) -> Bool {
+  last = members.size - 1
+  @top = if @size == 0 { last } else { higher(members, @top, last) }
+  @size += members[last].positions.size
+  if @size >= @wanted {
+    @size = 0
+    if not (@lowest is some(at) and members[at].high.is_below(members[@top].high)) {
+      @lowest = @top
+    }
+  }
+
+  @lowest is some(at) and members[at].high.is_below(next.low)
 }

@@ -178,11 +178,34 @@ fn Reader.span(self, numbers: Network) -> Span {
     prefix_encloses(numbers, @id, @count, precision)
   }
 
+  error = if numbers.ends_by(@id, @count) { 0 } else { 1 }
+  if @count <= short {
+    whole = @short_prefix(numbers)
+    (low, high) = (Integer.from_int(whole - error), Integer.from_int(whole + error))
+    return Span { low, high, power: @power() }
+  }
+
   (plus, minus) = (@bytes(numbers, 1), @bytes(numbers, -1))
   proof bytes_make_prefix(numbers.record(@id), plus, minus, @count)
   whole = Nat.from_bytes(plus).to_integer().sub(Nat.from_bytes(minus).to_integer())
-  error = if numbers.ends_by(@id, @count) { 0 } else { 1 }
   Span { low: whole.sub_int(error), high: whole.add_int(error), power: @power() }
+}
+
+// This many digits fit in an Int, and are all that most numbers give.
+const short = 7
+
+fn Reader.short_prefix(self, numbers: Network) -> Int {
+  proved require @is_in(numbers)
+  claim result == numbers.record(@id).prefix(@count)
+
+  var whole = 0
+  for done in 0..@count {
+    invariant whole == numbers.record(@id).prefix(done)
+
+    whole = whole * radix + numbers.at(@id, done + 1)
+  }
+
+  whole
 }
 
 // Returns the sizes of the digits that have this sign, and 0 for the others.

@@ -5,8 +5,8 @@
 // carries on from there when the sweep reaches it. So no digit is read twice, and none is read
 // while another number is known to be lower.
 //
-// No order rests on this module. It only says how many digits to look at, and sorting.stet makes
-// the groups from those.
+// No order rests on this module. It only pulls digits, and sorting.stet makes the groups from
+// those.
 
 import ./bounds { Limit }
 import ./network { Network }
@@ -19,8 +19,8 @@ import ./units/alignment { Alignment }
 pub data Entrant { id: Id, size: Int, count: Limit = 1 }
 
 // Reads on until the digits set apart each of the first groups, as far as `wanted` positions. No
-// two entrants are the same number, and they have at least that many positions in all.
-pub fn run(edit numbers: Network, edit entrants: [Entrant], wanted: Int, limit: Limit)
+// two entrants are the same number.
+pub fn run(edit numbers: Network, take entrants: List<Entrant>, wanted: Int, limit: Limit)
     fails Problem {
   claim before Network.pull(_, _, count) { count <= limit }
   claim succeeds or fails :out_of_range
@@ -28,7 +28,8 @@ pub fn run(edit numbers: Network, edit entrants: [Entrant], wanted: Int, limit: 
 
   var sweep = Sweep { limit, arrivals: arrivals_of(numbers, entrants) }
   sweep.admit(numbers, entrants, 1, 0)
-  while sweep.given < wanted or sweep.open > 0 {
+  enough = min(wanted, entrants.sum(entrant => entrant.size))
+  while sweep.given < enough or sweep.open > 0 {
     invariant numbers.continues(old numbers) and sweep.limit == limit
 
     ceiling = sweep.gather(edit numbers, edit entrants)

@@ -311,17 +311,27 @@ test "so do numbers that cling to each other's bounds, at 0 or elsewhere" {
   }
 }
 
-test "asking again, or for fewer, computes nothing even if some numbers are vague" {
+test "even among vague numbers, asking again takes no digits from one that's alone or left out" {
   var rng = random.new(23)
   for _ in 0..1000 {
     var math = Calculator()
     (xs, limit) = (crowd(edit math, edit rng, rng.between(2, 9)), rng.between(1, 10))
     wanted = rng.between(1, xs.size)
-    _ = math.least_first(xs, wanted, limit)
-    computed = math.digits_computed()
+    tied = math.least_first(xs, wanted, limit).filter(group => group.size > 1).flatten()
+    known = xs.map(x => math.digits_known(x))
     for fewer in 1..=wanted { _ = math.least_first(xs, fewer, limit) }
-    expect math.digits_computed() == computed
+    for at, x in xs { expect tied.has(at) or math.digits_known(x) == known[at] }
   }
+}
+
+test "digits that are already known may settle the order" {
+  var math = Calculator()
+  (near, root_two) = (ratio(edit math, 99, 70), root(edit math, 2))
+  _ = math.digit(near, 5)
+  _ = math.digit(root_two, 2)
+  computed = math.digits_computed()
+  expect math.least_first([near, root_two], 2, 32) == [[1], [0]]
+  expect math.digits_computed() == computed
 }
 
 test "numbers that lie within a vague one's range aren't sorted among themselves" {
