@@ -2,12 +2,12 @@
 
 part proofs/dyadic
 
-import big { Integer, Nat }
+import big { Integer }
 import ./slow { least_bits }
 
-// Stands for whole * 2^power. The whole number is odd unless it's 0, so a long one is never equal
-// to a short one.
-pub type Dyadic { whole: Whole, power: Power }
+// Stands for whole * 2^power. `zeros` is how many bits come before the lowest 1, if there is one.
+pub type Dyadic { whole: Whole, power: Power, zeros: Size }
+  claim @whole.value() == 0 or has_zeros(@whole.magnitude.value(), @zeros)
 
 // A limb holds 8 digits, so no prefix comes near this size. It shows that comparing always returns,
 // which the proof of the heap's order in sorting.stet needs.
@@ -17,10 +17,14 @@ pub type Power = Int where -least_bits < it < least_bits
 pub fn Dyadic.new(take whole: Whole, power: Power) -> Dyadic {
   claim result.units() == in_least_units(whole.value(), power)
 
-  if whole.is_zero() or whole.magnitude.is_odd() { return Dyadic { whole, power } }
-  var zeros = 1
-  while not whole.magnitude.has_bit(zeros) { zeros += 1 }
-  Dyadic { whole: whole.shr(zeros), power: power + zeros }
+  var zeros = 0
+  while not whole.is_zero() and not whole.magnitude.has_bit(zeros) {
+    invariant zeros >= 0 and whole.magnitude.value() % big.power(2, zeros) == 0
+
+    zeros += 1
+  }
+
+  Dyadic { whole, power, zeros }
 }
 
 // Returns its value in a unit that they all share.
@@ -37,23 +41,26 @@ pub fn Dyadic.is_below(self, other: Dyadic) -> Bool {
   sign = @whole.sign()
   if sign != other.whole.sign() or sign == 0 { return sign < other.whole.sign() }
 
-  (x, y) = (@whole.magnitude, other.whole.magnitude)
   order = if @power >= other.power {
-    compare_shifted(x, @power - other.power, y)
+    compare_sizes(self, other)
   } else {
-    -compare_shifted(y, other.power - @power, x)
+    -compare_sizes(other, self)
   }
 
   sign * order < 0
 }
 
-// Compares x * 2^shift with y, where both x and y are odd. The shift may be 2^62.
-fn compare_shifted(x: Nat, shift: Int, y: Nat) -> Int {
-  if shift == 0 { return x.compare(y) }
-  if x.bit_length() + shift != y.bit_length() {
-    return (x.bit_length() + shift - y.bit_length()).sign()
-  }
+// Compares the sizes of two that aren't 0, where x has the greater power. That may be by 2^62.
+fn compare_sizes(x: Dyadic, y: Dyadic) -> Int {
+  proved require x.power >= y.power and x.whole.value() != 0 and y.whole.value() != 0
+  claim result == (x.units().abs() - y.units().abs()).sign()
 
-  // The bits that are dropped from y aren't all 0.
-  if x.compare(y.shr(shift)) > 0 { 1 } else { -1 }
+  (coarse, fine, shift) = (x.whole.magnitude, y.whole.magnitude, x.power - y.power)
+  if shift == 0 { return coarse.compare(fine) }
+
+  extra = fine.bit_length() - coarse.bit_length()
+  if shift != extra { return (shift - extra).sign() }
+
+  order = coarse.compare(fine.shr(shift))
+  if order == 0 and y.zeros < shift { -1 } else { order }
 }
