@@ -169,7 +169,8 @@ fn Reader.pass_tie(edit self, edit numbers: Network, span: Span, tie: Tie) fails
   }
 }
 
-fn Reader.span(self, numbers: Network) -> Span {
+// Once these are inlined in `known`, the loops over a long prefix use vectors.
+inline fn Reader.span(self, numbers: Network) -> Span {
   proved require @is_in(numbers)
   claim result.power == @power()
   claim every precision: Precision {
@@ -209,7 +210,7 @@ fn Reader.short_prefix(self, numbers: Network) -> Int {
 }
 
 // Returns the sizes of the digits that have this sign, and 0 for the others.
-fn Reader.bytes(self, numbers: Network, sign: Int) -> List<u8> {
+inline fn Reader.bytes(self, numbers: Network, sign: Int) -> List<u8> {
   proved require @is_in(numbers)
   claim result.size == @count
   claim every at, byte in result { byte == max(sign * numbers.record(@id).digit(at + 1), 0) }
