@@ -173,8 +173,17 @@ pub fn least(edit numbers: Network, ids: [Id], limit: Int) -> List<Int> fails Pr
   contenders = race(edit numbers, ids, edit depth, min(shallow, limit), limit)
   if contenders.size <= 1 or depth == limit { return contenders }
 
+  spec earlier = numbers
   distinct = Set.of(contenders.map(at => ids[at])).keys()
-  winners = Set.of(race(edit numbers, distinct, edit depth, limit, limit).map(at => distinct[at]))
+  unbeaten = race(edit numbers, distinct, edit depth, limit, limit)
+  winners = Set.of(unbeaten.map(at => distinct[at]))
+  prove every at in contenders {
+    winners.has(ids[at]) or any other in ids { numbers.is_less(other, ids[at]) }
+  } by {
+    repeat_may_leave(numbers, ids, distinct, unbeaten, ids[at])
+  }
+
+  proof losers_stay(numbers, earlier, ids, contenders)
   contenders.filter(at => winners.has(ids[at]))
 }
 

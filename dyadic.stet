@@ -41,26 +41,27 @@ pub fn Dyadic.is_below(self, other: Dyadic) -> Bool {
   sign = @whole.sign()
   if sign != other.whole.sign() or sign == 0 { return sign < other.whole.sign() }
 
-  order = if @power >= other.power {
-    compare_sizes(self, other)
+  if @power >= other.power {
+    compare_sizes(self, other) == -sign
   } else {
-    -compare_sizes(other, self)
+    compare_sizes(other, self) == sign
   }
-
-  sign * order < 0
 }
 
 // Compares the sizes of two that aren't 0, where x has the greater power. That may be by 2^62.
 fn compare_sizes(x: Dyadic, y: Dyadic) -> Int {
-  proved require x.power >= y.power and x.whole.value() != 0 and y.whole.value() != 0
+  require x.power >= y.power and not x.whole.is_zero() and not y.whole.is_zero()
   claim result == (x.units().abs() - y.units().abs()).sign()
 
   (coarse, fine, shift) = (x.whole.magnitude, y.whole.magnitude, x.power - y.power)
+  proof units_compare(x, y)
   if shift == 0 { return coarse.compare(fine) }
 
   extra = fine.bit_length() - coarse.bit_length()
+  proof lengths_settle(coarse.value(), coarse.bit_length(), shift, fine.value(), fine.bit_length())
   if shift != extra { return (shift - extra).sign() }
 
   order = coarse.compare(fine.shr(shift))
+  proof zeros_divide(fine.value(), y.zeros, shift)
   if order == 0 and y.zeros < shift { -1 } else { order }
 }

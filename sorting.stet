@@ -71,36 +71,81 @@ pub fn least_first(edit numbers: Network, ids: [Id], wanted: Int, limit: Limit) 
     numbers.start(id)
   }
 
-  // Each number is queued once, however many positions it has.
-  var positions = List.filled_by(ids.size, at => at)
-  positions.sort_by_int(at => Int(ids[at]))
-  var queue = Queue(positions
-    .chunks_by(at => ids[at])
-    .map(run => { Entry(numbers, ids[run[0]], run, limit, is_swept: false) }))
-
+  var queue = Queue(entries_of(numbers, ids, limit))
   var groups = List<List<Int>>(), given = 0
   while given < min(wanted, ids.size) {
+    invariant numbers.continues(old numbers) and are_in(numbers, ids, queue.items())
+    invariant given == positions_in(groups).size and given + size_of(queue.items()) == ids.size
+    invariant every at: Int {
+      count_in(queue.items(), at) + positions_in(groups).count_of(at)
+        == if 0 <= at < ids.size { 1 } else { 0 }
+    }
+
+    invariant every at in positions_in(groups) { 0 <= at < ids.size }
+    invariant has_just_enough(groups, 0, wanted) and are_in_order(numbers, ids, groups)
+
     cluster = queue.pop_cluster(wanted - given)
     if cluster.is_group() {
-      group = cluster.positions()
+      group = positions_of(cluster.members)
+      prove every at in group {
+        every other in 0..ids.size {
+          count_in(queue.items(), other) == 0 or is_less_at(numbers, ids, at, other)
+        }
+      } by {
+        gap_orders(numbers, ids, cluster.members, queue.items(), at, other)
+      }
+
+      prove every at in group { 0 <= at < ids.size } by { has_position(cluster.members, at) }
+      proof order_grows(numbers, ids, groups, group)
       given += group.size
       groups.push(group)
     } else {
-      entrants = cluster.members.map(entry => Entrant { id: entry.id, size: entry.positions.size })
-      sweep.run(edit numbers, entrants, wanted - given, limit)
-      for entry in cluster.members {
-        queue.push(Entry(numbers, entry.id, entry.positions, limit, is_swept: true))
-      }
+      spec earlier = numbers
+      queue.put_back_swept(edit numbers, ids, cluster.members, wanted - given, limit)
+      proof order_stays(numbers, earlier, ids, groups)
     }
   }
 
+  proof none_is_lost(groups, queue.items(), ids.size, wanted)
   groups
+}
+
+// Returns one entry for each number, however many positions it has.
+fn entries_of(numbers: Network, ids: [Id], limit: Limit) -> List<Entry> {
+  proved require have_started(numbers, ids)
+  claim are_in(numbers, ids, result) and size_of(result) == ids.size
+  claim every at: Int {
+    count_in(result, at) == if 0 <= at < ids.size { 1 } else { 0 }
+  }
+
+  var positions = List.filled_by(ids.size, at => at)
+  prove every at: Int {
+    positions.count_of(at) == if 0 <= at < ids.size { 1 } else { 0 }
+  } by {
+    has_each_once(positions, at)
+  }
+
+  positions.sort_by_int(at => Int(ids[at]))
+  var entries = List<Entry>(), start = 0
+  while start < positions.size {
+    invariant 0 <= start <= positions.size
+      and are_in(numbers, ids, entries)
+      and size_of(entries) == start
+    invariant every at: Int { count_in(entries, at) == positions[..start].count_of(at) }
+
+    id = ids[positions[start]]
+    end = start + (positions[start..].find_where(at => ids[at] != id) else positions.size - start)
+    entries.push(Entry(numbers, id, positions[start..end], limit, is_swept: false))
+    start = end
+  }
+
+  entries
 }
 
 // A number, its positions in the list, and all that it could be by the digits that it had given.
 type Entry {
   id: Id,
-  positions: [Int],
+  positions: List<Int>,
   low: Dyadic,
   high: Dyadic,
   // Whether those were all that it has within the limit.
@@ -109,7 +154,8 @@ type Entry {
 }
 
 fn Entry.new(numbers: Network, id: Id, positions: [Int], limit: Limit, is_swept: Bool) -> Entry {
-  from positions
+  proved require numbers.has_given(id, 1)
+  claim result.id == id and result.positions == positions and result.encloses(numbers)
 
   Span { low, high, power } = take span.known(numbers, id, limit)
   is_final = numbers.is_finished(id) or numbers.size(id) >= limit
@@ -133,9 +179,18 @@ fn Cluster.is_group(self) -> Bool {
       or @members.all(entry => entry.is_swept))
 }
 
-fn Cluster.positions(self) -> List<Int> {
+fn positions_of(members: [Entry]) -> List<Int> {
+  claim result.size == size_of(members) and is_rising(result)
+  claim every at: Int { result.count_of(at) == count_in(members, at) }
+
   var positions = List<Int>()
-  for entry in @members { positions.extend(entry.positions) }
+  for done, entry in members {
+    invariant positions.size == size_of(members[..done])
+    invariant every at: Int { positions.count_of(at) == count_in(members[..done], at) }
+
+    positions.extend(entry.positions)
+  }
+
   positions.sort()
   positions
 }
@@ -145,21 +200,48 @@ type Queue { entries: Heap<Entry> }
   claim is_heap(@entries.items(), starts_lower)
 
 fn Queue.new(take entries: List<Entry>) -> Queue {
+  claim splits_into(old entries, result.items(), [])
+
   proof order_is_valid(entries)
-  Queue { entries: Heap.of(entries, comes_first) }
+  heap = Heap.of(entries, comes_first)
+  proof orders_agree(heap.items())
+  Queue { entries: heap }
 }
 
 fn Queue.push(edit self, take entry: Entry) {
+  claim adds_up(@items(), (old self).items(), [old entry])
+  claim every now in @items() {
+    identical(now, old entry) or is_among(now, (old self).items())
+  }
+
+  proof orders_agree(@entries.items())
   proof order_is_valid(@entries.items() + [entry])
   @entries.push(entry, comes_first)
+  proof orders_agree(@entries.items())
+}
+
+fn Queue.pop(edit self) -> Entry {
+  claim splits_into((old self).items(), @items(), [result])
+
+  proof order_is_valid(@entries.items())  // A heap only keeps to a valid order.
+  proof orders_agree(@entries.items())
+  first = @entries.pop(comes_first) else panic("some position isn't in a group yet")
+  proof orders_agree(@entries.items())
+  first
 }
 
 // Removes the first cluster, but stops at an entry that's above `wanted` of its positions. The last
 // group may yet reach that one, so a cluster that has been swept is removed whole. Nothing is then
 // swept more than twice.
 fn Queue.pop_cluster(edit self, wanted: Int) -> Cluster {
+  claim splits_into((old self).items(), @items(), result.members) and result.members.size > 0
+  claim if result.is_whole { are_apart(result.members, @items()) }
+
   var members: List<Entry> = [@pop()], highest = 0, cutoff = Cutoff { wanted }
   while @entries.peek() is some(next) and not members[highest].high.is_below(next.low) {
+    invariant splits_into((old self).items(), @items(), members) and 0 <= highest < members.size
+    invariant every entry in members { entry.high.units() <= members[highest].high.units() }
+
     if not members[0].is_swept and cutoff.excludes(members, next) {
       return Cluster { members, is_whole: false }
     }
@@ -168,11 +250,35 @@ fn Queue.pop_cluster(edit self, wanted: Int) -> Cluster {
     highest = higher(members, highest, members.size - 1)
   }
 
+  proof heap_root_is_minimum(@entries.items(), starts_lower)
   Cluster { members, is_whole: true }
 }
 
-fn Queue.pop(edit self) -> Entry {
-  @entries.pop(comes_first) else panic("some position isn't in a group yet")
+// Pulls the digits that sort the first `wanted` positions of a cluster, and queues it again.
+fn Queue.put_back_swept(
+  edit self,
+  edit numbers: Network,
+  ids: [Id],
+  members: [Entry],
+  wanted: Int,
+  limit: Limit,
+) fails Problem {
+  proved require are_in(numbers, ids, @items()) and are_in(numbers, ids, members)
+  claim before Network.pull(_, _, count) { count <= limit }
+  claim succeeds or fails :out_of_range
+  claim numbers.continues(old numbers)
+  claim if succeeds {
+    are_in(numbers, ids, @items()) and adds_up(@items(), (old self).items(), members)
+  }
+
+  entrants = members.map(entry => Entrant { id: entry.id, size: entry.positions.size })
+  sweep.run(edit numbers, entrants, wanted, limit)
+  for done, entry in members {
+    invariant are_in(numbers, ids, @items())
+      and adds_up(@items(), (old self).items(), members[..done])
+
+    @push(Entry(numbers, entry.id, entry.positions, limit, is_swept: true))
+  }
 }
 
 // Returns whichever of two indexes has the entry that reaches higher.
