@@ -18,11 +18,7 @@ pub fn Dyadic.new(take whole: Whole, power: Power) -> Dyadic {
   claim result.units() == in_least_units(whole.value(), power)
 
   var zeros = 0
-  while not whole.is_zero() and not whole.magnitude.has_bit(zeros) {
-    invariant zeros >= 0 and whole.magnitude.value() % big.power(2, zeros) == 0
-
-    zeros += 1
-  }
+  while not whole.is_zero() and not whole.magnitude.has_bit(zeros) { zeros += 1 }
 
   Dyadic { whole, power, zeros }
 }

@@ -65,11 +65,7 @@ pub fn least_first(edit numbers: Network, ids: [Id], wanted: Int, limit: Limit) 
   if ids.is_empty() { return [] }
   if ids.all(id => id == ids[0]) { return [List.filled_by(ids.size, at => at)] }
 
-  for at, id in ids {
-    invariant numbers.continues(old numbers) and have_started(numbers, ids[..at])
-
-    numbers.start(id)
-  }
+  for id in ids { numbers.start(id) }
 
   var queue = Queue(entries_of(numbers, ids, limit))
   var groups = List<List<Int>>(), given = 0
@@ -81,7 +77,6 @@ pub fn least_first(edit numbers: Network, ids: [Id], wanted: Int, limit: Limit) 
         == if 0 <= at < ids.size { 1 } else { 0 }
     }
 
-    invariant every at in positions_in(groups) { 0 <= at < ids.size }
     invariant has_just_enough(groups, 0, wanted) and are_in_order(numbers, ids, groups)
 
     cluster = queue.pop_cluster(wanted - given)
@@ -100,9 +95,7 @@ pub fn least_first(edit numbers: Network, ids: [Id], wanted: Int, limit: Limit) 
       given += group.size
       groups.push(group)
     } else {
-      spec earlier = numbers
       queue.put_back_swept(edit numbers, ids, cluster.members, wanted - given, limit)
-      proof order_stays(numbers, earlier, ids, groups)
     }
   }
 
@@ -184,12 +177,7 @@ fn positions_of(members: [Entry]) -> List<Int> {
   claim every at: Int { result.count_of(at) == count_in(members, at) }
 
   var positions = List<Int>()
-  for done, entry in members {
-    invariant positions.size == size_of(members[..done])
-    invariant every at: Int { positions.count_of(at) == count_in(members[..done], at) }
-
-    positions.extend(entry.positions)
-  }
+  for entry in members { positions.extend(entry.positions) }
 
   positions.sort()
   positions

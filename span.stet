@@ -200,11 +200,7 @@ fn Reader.short_prefix(self, numbers: Network) -> Int {
   claim result == numbers.record(@id).prefix(@count)
 
   var whole = 0
-  for done in 0..@count {
-    invariant whole == numbers.record(@id).prefix(done)
-
-    whole = whole * radix + numbers.at(@id, done + 1)
-  }
+  for done in 0..@count { whole = whole * radix + numbers.at(@id, done + 1) }
 
   whole
 }

@@ -30,8 +30,6 @@ pub fn run(edit numbers: Network, take entrants: List<Entrant>, wanted: Int, lim
   sweep.admit(numbers, entrants, 1, 0)
   enough = min(wanted, entrants.sum(entrant => entrant.size))
   while sweep.given < enough or sweep.open > 0 {
-    invariant numbers.continues(old numbers) and sweep.limit == limit
-
     ceiling = sweep.gather(edit numbers, edit entrants)
     if sweep.racers is [Racer { kind: :runner(index), .. }] {
       sweep.given += entrants[index].size
@@ -181,8 +179,6 @@ fn Sweep.gather(edit self, edit numbers: Network, edit entrants: [Entrant]) -> I
 
   var ceiling = far, seen = 0
   loop {
-    invariant numbers.continues(old numbers) and @limit == old @limit
-
     edit level = @levels[@levels.size - 1]
     if seen < @racers.size {
       if @racers[seen].high < level.cover and @racers[seen].kind is :runner(index) {
@@ -258,8 +254,6 @@ fn Sweep.catch_up(edit self, edit numbers: Network, edit entrants: [Entrant]) fa
   later.reverse()
   first = @racers.size
   while later.last()?.column is some(next_column) {
-    invariant numbers.continues(old numbers) and @limit == old @limit
-
     edit level = @levels[@levels.size - 1]
     level.keep_above(edit @racers, first, place)
     while level.lowest() == place { level.release(edit @racers) }
@@ -304,8 +298,6 @@ fn Sweep.advance(edit self, edit numbers: Network, edit entrants: [Entrant], fir
 
   moving = @racers.split_off(first)
   for racer in moving {
-    invariant numbers.continues(old numbers) and @limit == old @limit
-
     if racer.kind is :runner(index) {
       edit entrant = entrants[index]
       if entrant.count >= @limit { panic("a number that reaches the limit becomes marks") }

@@ -31,7 +31,6 @@ proof fn lengths_settle(x: Int, x_bits: Int, shift: Int, y: Int, y_bits: Int) {
   claim if x_bits + shift > y_bits { x * big.power(2, shift) > y }
 
   big.exponents_add(2, x_bits, shift)
-  big.exponents_add(2, x_bits - 1, shift)
   if x_bits + shift < y_bits {
     big.exponents_add(2, x_bits + shift, y_bits - 1 - x_bits - shift)
   }
@@ -44,14 +43,11 @@ proof fn zeros_divide(number: Int, zeros: Int, shift: Int) {
 
   claim (number % big.power(2, shift) == 0) == (shift <= zeros)
 
-  odd = number / big.power(2, zeros)
   if shift <= zeros {
     big.exponents_add(2, shift, zeros - shift)
-    prove number == (odd * big.power(2, zeros - shift)) * big.power(2, shift)
   } else if number % big.power(2, shift) == 0 {
     big.exponents_add(2, zeros + 1, shift - zeros - 1)
     half = number / big.power(2, shift) * big.power(2, shift - zeros - 1)
     prove number == 2 * half * big.power(2, zeros)
-    prove odd == 2 * half
   }
 }

@@ -100,20 +100,6 @@ proof fn none_is_lost(groups: [List<Int>], rest: [Entry], size: Size, wanted: In
   }
 
   claim has_positions_once(groups, size, wanted)
-
-  prove every at: Int { 0 <= count_in(rest, at) <= size_of(rest) } by {
-    has_position(rest, at)
-    sum_le(rest, entry => entry.positions.count_of(at), entry => entry.positions.size)
-  }
-
-  prove every at in given { 0 <= at < size and given.count_of(at) == 1 } by {
-    has_position(rest, at)
-    prove given.count_of(at) >= 1
-  }
-
-  prove every at in 0..size { wanted < size or given.has(at) } by {
-    prove wanted < size or given.count_of(at) == 1
-  }
 }
 
 proof fn order_grows(numbers: Network, ids: [Id], groups: [List<Int>], group: List<Int>) {
@@ -127,11 +113,6 @@ proof fn order_grows(numbers: Network, ids: [Id], groups: [List<Int>], group: Li
   claim are_in_order(numbers, ids, groups + [group])
 }
 
-proof fn order_stays(numbers: Network, earlier: Network, ids: [Id], groups: [List<Int>]) {
-  require numbers.continues(earlier), are_in_order(earlier, ids, groups)
-  claim are_in_order(numbers, ids, groups)
-}
-
 proof fn starts_stay(numbers: Network, earlier: Network, ids: [Id]) {
   require numbers.continues(earlier), have_started(earlier, ids)
 
@@ -139,13 +120,7 @@ proof fn starts_stay(numbers: Network, earlier: Network, ids: [Id]) {
   claim have_started(numbers, ids)
 }
 
-proof fn order_is_valid(entries: [Entry]) {
-  claim is_strict_weak_order(entries, comes_first)
-
-  prove every a in entries {
-    every b in entries { comes_first(a, b) == starts_lower(a, b) }
-  }
-}
+proof fn order_is_valid(entries: [Entry]) { claim is_strict_weak_order(entries, comes_first) }
 
 proof fn orders_agree(entries: [Entry]) {
   claim is_heap(entries, comes_first) == is_heap(entries, starts_lower)
