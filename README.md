@@ -92,6 +92,19 @@ Every method panics if any `Number` that it's given is from a Calculator with a 
 
 Calculators with the same tag can't be told apart. In one of them, another's `Number` may silently stand for some other number.
 
+### Copies, and looking ahead
+A `Number` that was made before a Calculator was copied is good in both. One that's made afterward belongs only to the Calculator that made it. **Tags can't catch that slip,** since the two have the same tag. If the copy makes 77 and the original makes 1, the original writes the copy's 77 as "1", with no warning.
+
+To look ahead safely, keep the copy inside a function, and let no `Number` out of it. Return plain values, such as texts, floats, orders or positions:
+
+    fn clock_after(math: msdf.Calculator, now: msdf.Number, step: Str) -> Text {
+      var ahead = copy math
+      ahead.to_decimal(ahead.add(now, ahead.decimal(step)), 3, 32).low
+    }
+
+- To keep what the copy made, carry on with the copy in place of the original, as in `math = ahead`. Drop any `Number` that the original made after it was copied.
+- Or look ahead with no copy. Making more numbers never changes those that you have, so it only costs their memory.
+
 ## The example
 demo/ finds the first collision among 22 rolling balls on each of 3,000 made-up tables. It does that twice: on demand, and with every number that a decision depends on worked to full length first. Full length is the digit limit. Both together take two or three seconds, most of it at full length. Every hundredth table is symmetrical, and those give the ties.
 

@@ -40,7 +40,8 @@ pub type Problem = problem.Problem
 pub type Tag = Int where 0 <= it < 1 << 32
 
 // Stands for a real number in the Calculator that made it, and means nothing in any other. One with
-// a different tag panics if it's given this.
+// a different tag panics if it's given this. A copy of the Calculator has the Numbers that were
+// made before it was copied. It keeps the tag, so nothing stops the two from misreading later ones.
 pub type Number { id: Id, tag: u32 }
 
 Number is Equal

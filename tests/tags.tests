@@ -138,6 +138,37 @@ test "a copy keeps its tag, and takes all the Numbers that the original made" (t
   expect copied.int(5) == math.int(5)
 }
 
+fn written(edit math: Calculator, x: Number) -> Text { math.to_decimal(x, 0, 32).low }
+
+test "a Number from before a copy is good in both, and a later one in its maker" {
+  var math = Calculator(tag: 1)
+  five = math.int(5)
+  var ahead = copy math
+  (later, one) = (ahead.int(77), math.int(1))
+  expect written(edit math, five) == "5" and written(edit ahead, five) == "5"
+  expect written(edit ahead, later) == "77" and written(edit math, one) == "1"
+
+  // README.md warns of this slip, which the tag can't catch.
+  expect written(edit math, later) == "1"
+}
+
+fn clock_after(math: Calculator, now: Number, step: Str) -> Text {
+  var ahead = copy math
+  ahead.to_decimal(ahead.add(now, ahead.decimal(step)), 3, 32).low
+}
+
+test "README.md's ways to look ahead" {
+  var math = Calculator(tag: 1)
+  now = math.decimal("0.1")
+  expect clock_after(math, now, "0.025") == "0.125"
+  expect math.digits_computed() == 0
+
+  var ahead = copy math
+  later = ahead.add(now, ahead.int(77))
+  math = ahead
+  expect written(edit math, later) == "77" and written(edit math, now) == "0"
+}
+
 test "the tag is 0 if none is given" {
   var untagged = Calculator(), tagged = Calculator(0)
   expect untagged.int(5) == tagged.int(5)
