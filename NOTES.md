@@ -20,7 +20,7 @@
 
 ## Other rules
 - An infinite float or a NaN is refused with `:not_finite`.
-- A result whose exponent would be outside -2^60 to 2^60 fails with `:out_of_range` each time that its digits are asked for, and so does whatever needs them. Other numbers are unharmed.
+- A result that's out of range fails each time that its digits are asked for. Other numbers are unharmed.
 - A count or a limit is from 1 to 2^30 digits, and a Calculator holds up to 2^32 numbers. Going past either is a panic, and so is a tag outside 0 to 2^32 - 1, or a count of places outside 0 to 100,000.
 - A limit is on the digits that are read from the numbers being compared or rounded. Their operands give one more for each operation in between, and `rescale`, `divide` and `sqrt` may read two past the limit once the sign is certain.
 - A comparison of numbers that are known to be exactly equal is undecided at once, without running to the limit.

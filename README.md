@@ -41,7 +41,12 @@ Every operation has a delay of one: digit n needs n + 1 digits of the operands. 
 
 - Delays add up along a chain, so a chain of n inexact operations computes about n²/2 digits. Add a long list in pairs, and not from left to right.
 - Leading zeros aren't dropped automatically, since that would give up the fixed delay. They count against a limit, and multiplying adds the operands' together. So `rescale` a small difference before you raise it to a power.
-- An exponent is from -2^60 to 2^60, and counts leading zeros. If any step of an expression goes outside that, the expression fails with `:out_of_range`, whatever its value.
+
+### Out of range
+An exponent is from -2^60 to 2^60, and counts leading zeros. A step whose exponent would be outside that fails with `:out_of_range` whenever its digits are needed. So does every expression that uses it, even one whose value is in range, such as the step plus 0, less itself, or times 1 - 1. Joining numbers needs no digits, so the failure comes later, but `divide` reads its divisor at once, and `sqrt` and `rescale` their operand. The exceptions are these, where no digits are needed:
+- **A product with the constant 0,** on either side, is the constant 0, whatever the other operand is. A zero from `int`, `float`, `decimal` or `from_digits` is that constant. So is its negation, its sum or difference with itself, a quotient of it, and the `sqrt` of an exact 0. A result that only cancels to 0, such as 1 - 1, isn't.
+- **The constant 0 as a dividend** still fails if the divisor is out of range. But rescaling a divisor is a step too, and this skips it. So for `t = from_digits([1], -2^60)`, 0 / t is 0, though t / t fails.
+- **A `Number` that's only compared with itself** can't fail. `compare(x, x, limit)` is undecided, and `least` and `least_first` give every position of a list that holds nothing else. Adding the constant 0 to x, or subtracting it, returns the same `Number`.
 
 ## Decimals
 The cue ball rolls along x at 1000 mm/s from (0, 0.1), toward a ball at (100, 30.1). This prints when they meet:
