@@ -2,8 +2,8 @@
 //
 // It sweeps up the number line. Whichever numbers may be the lowest race each other, a column at a
 // time, until one is left. A number that falls behind waits at the column where it did so, and
-// carries on from there when the sweep reaches it. So no digit is read twice, and none is read
-// while another number is known to be lower.
+// carries on from there when the sweep reaches it. So no digit is read twice, and a number gives
+// none while one that hasn't been passed is known to be lower.
 //
 // No order rests on this module. It only pulls digits, and sorting.stet makes the groups from
 // those.
@@ -105,15 +105,37 @@ fn Level.inform(self, edit next: Level) {
   next.cover = max(next.cover, step.moved(@cover))
 }
 
-// Racers that fell behind together, and have the same low. Keeping them in their order means that
-// their digits are read in about the order that they lie in memory.
+// Racers that fell behind together, and have the same low. They stay in their order, which a heap
+// would shuffle, so that their digits are read in about the order that they lie in memory.
 type Bunch { low: Int, racers: List<Racer> }
 
 fn is_lower(a: Bunch, b: Bunch) -> Bool { a.low < b.low }
 
+// Has the racers from `first` on wait here, if they're wholly above a place.
+fn Level.keep_above(edit self, edit racers: List<Racer>, first: Int, place: Int) {
+  if racers[first..].all(racer => racer.low <= place) { return }
+  racers[first..].sort_by_int(racer => max(racer.low, place))
+  kept = first + racers[first..].partition_point(racer => racer.low <= place)
+  for run in racers[kept..].chunks_by(racer => racer.low) {
+    @waiting.push(Bunch { low: run[0].low, racers: copy run }, is_lower)
+  }
+
+  racers.truncate(kept)
+}
+
+// Has the lowest bunch race again.
 fn Level.release(edit self, edit racers: List<Racer>) {
   bunch = @waiting.pop(is_lower) else panic("only an empty level is far")
   racers.extend(bunch.racers)
+}
+
+// Goes from one level's column to the next's, whose zero is at the focus.
+type Step { from: Int, to: Int, focus: Int }
+
+// Returns a place in the next level's terms.
+fn Step.moved(self, place: Int) -> Int {
+  (distance, shift) = (place - @focus, digit_bits * min(@to - @from, 7))
+  if distance.abs() > far >> shift { far * distance.sign() } else { distance << shift }
 }
 
 // Returns a place in the units of a column that's this many earlier, rounded down.
@@ -143,6 +165,11 @@ fn arrivals_of(numbers: Network, entrants: [Entrant]) -> List<Arrival> {
   }
 
   arrivals
+}
+
+// Returns where the true 0 is, in a column where this is the first of the latecomers.
+fn Arrival.zero(self, latecomers: Racer, column: Int) -> Int {
+  latecomers.low - reduced(@low, @column - column)
 }
 
 type Sweep {
@@ -199,18 +226,6 @@ fn Sweep.gather(edit self, edit numbers: Network, edit entrants: [Entrant]) -> I
       return ceiling
     }
   }
-}
-
-// Has the racers from `first` on wait here, if they're wholly above a place.
-fn Level.keep_above(edit self, edit racers: List<Racer>, first: Int, place: Int) {
-  if racers[first..].all(racer => racer.low <= place) { return }
-  racers[first..].sort_by_int(racer => max(racer.low, place))
-  kept = first + racers[first..].partition_point(racer => racer.low <= place)
-  for run in racers[kept..].chunks_by(racer => racer.low) {
-    @waiting.push(Bunch { low: run[0].low, racers: copy run }, is_lower)
-  }
-
-  racers.truncate(kept)
 }
 
 // Moves the race on to the next column that could change it.
@@ -272,20 +287,6 @@ fn Sweep.catch_up(edit self, edit numbers: Network, edit entrants: [Entrant]) fa
     @advance(edit numbers, edit entrants, first, step)
     place = step.moved(place)
   }
-}
-
-// Goes from one level's column to the next's, whose zero is at the focus.
-type Step { from: Int, to: Int, focus: Int }
-
-// Returns a place in the next level's terms.
-fn Step.moved(self, place: Int) -> Int {
-  (distance, shift) = (place - @focus, digit_bits * min(@to - @from, 7))
-  if distance.abs() > far >> shift { far * distance.sign() } else { distance << shift }
-}
-
-// Returns where the true 0 is, in a column where this is the first of the latecomers.
-fn Arrival.zero(self, latecomers: Racer, column: Int) -> Int {
-  latecomers.low - reduced(@low, @column - column)
 }
 
 // Takes the racers from `first` on to the next level. Each runner reads a digit. The marks are all
