@@ -1,7 +1,7 @@
 # Notes
 
 ## Open questions
-- **What should a group hold when ties overlap?** A vague number may be undecided against both 1 and 1000, though those two are certainly in order. Any split would declare an order that might be false, which rule 3 forbids. So `least_first` puts all three in one group, and two numbers in a group needn't be undecided against each other.
+There are none.
 
 ## Rules that must always hold
 1. A digit that I've been given never changes, and nor does its place value.
@@ -17,6 +17,8 @@
 11. Writing a decimal or finding the nearest float pulls digits until the two answers agree, and no further. Digits past my limit play no part, even if they're already known.
 12. `least_first` never gives a position twice, and when I want them all, none is missing. Each number in a group is less than all those in later groups, and all those that I don't get.
 13. `least_first` spends no digits on sorting the numbers that I don't get among themselves.
+14. Sorting any list of up to 100,000 takes a few seconds at most, however many I want. Where a merge sort by `compare` would itself take seconds, it takes at most a few times as long.
+15. In `least` and `least_first`, listing a Number again costs next to nothing in time or memory, whatever the limit.
 
 ## Other rules
 - An infinite float or a NaN is refused with `:not_finite`.
@@ -25,7 +27,7 @@
 - A limit is on the digits that are read from the numbers being compared or rounded. Their operands give one more for each operation in between, and `rescale`, `divide` and `sqrt` may read two past the limit once the sign is certain.
 - A comparison of numbers that are known to be exactly equal is undecided at once, without running to the limit.
 - Two numbers share a group just when `compare` leaves them undecided at the limit, or a chain of such pairs in the list links them.
-- Asking `least_first` the same again computes nothing, except now and then for a number whose group has a far vaguer one.
+- Asking `least_first` the same again computes nothing, except now and then for a number that lies within the range of vaguer ones in its group.
 - `least_first` takes any count from 1 up, and a lower one is a panic even for an empty list.
 - `least_first` needs a digit of every number in the list, so it fails with `:out_of_range` even for one that I wouldn't get. But as with `least`, a list that holds just one Number, however many times, takes no digits and can't fail.
 - A result that comes out exact stops computing. Its later digits are 0, and aren't counted as computed. Nor are the digits of constants.

@@ -83,6 +83,7 @@ This finds the next two collisions, and the second turns out to be a tie:
 - There are just enough groups to hold `wanted` positions, or all of them if that's too many. A group is never cut short, and its positions go from low to high. Wanting fewer than 1 is a panic.
 - Numbers share a group if `compare` leaves them undecided. So a vague number that can't be told from two others puts all three in one group, even if those two are far apart.
 - A number that you don't get only gives the digits that it takes to lose. None go to sorting such numbers among themselves.
+- Listing a `Number` again costs next to nothing, here or in `least`.
 
 ## Tags
 A `Number` only means something in the `Calculator` that made it. Memory is freed when that's dropped, so make one for each table or frame. Give each its own tag, from 0 to 2^32 - 1, so that a `Number` that was kept too long is caught:
@@ -136,7 +137,7 @@ bench/simulator.stet times a simulator's calls, on demand and with a limit of 32
 
 bench/main.stet times long results: 200,000 digits of a product, a quotient or a root take about 1.5 seconds. Reading the longest decimal takes about 0.01 seconds, and writing 100,000 places of a root about 0.1.
 
-Sorting 100,000 roots takes about half a second, and so do 100,000 ties at a limit of 32. The slowest such list that was tried, of ties with a near miss at every digit, took 5 seconds.
+Sorting takes about as long as a merge sort by `compare`, or up to a few times that, on any list (sorting.stet and sweep.stet). 100,000 roots take about 0.2 seconds, and 100,000 ties at a limit of 32 about 0.3. As many times that close in on one moment take 1 or 2 seconds at a limit of 256, where they need 13 million digits.
 
 A number's first few digits are much the cheapest. They're worked out within its 48-byte node (node.stet and puller.stet). One that's asked for more gets a stream of digits in the pipeline, as does all that it depends on (pipeline.stet and schedule.stet). Either way, digits are only computed on demand, and not ahead in batches. But a sum can't tell that an operand is too small to matter until both have their first digits, so it may ask for more than it needs.
 
@@ -170,6 +171,7 @@ The claims are in msdf.stet, and the words that they use are defined there and i
 - Exponents don't drift upward over a long calculation, and `:out_of_range` is only given for one that's outside the range. The proved errors, and what counts as close, depend on the exponents that the package chooses.
 - A comparison stops as soon as the order is certain, and is only undecided if the digits within the limit leave it open. `least` drops every number that those digits rule out. An exact result stops computing.
 - `least_first` only puts numbers in one group if the digits within the limit can't split it, which is checked against a slow model. It spends no digits on sorting those that are left out.
+- Sorting takes at most a few times as long as a merge sort, on drawn lists of up to 100,000 crowded numbers. A repeated `Number` costs it and `least` next to nothing.
 - A shared number's digits are computed once, and `digits_computed` counts them. A rescaled number's first digit is at least 65.
 - `Prefix.to_float` gives the float that's nearest to the exact value of all the prefix's digits, down to the tiniest, and at a tie the one whose last bit is 0. A value that rounds past the largest float gives an infinity.
 - A decimal that binary can hold is a constant, and one digit settles any other's sign.

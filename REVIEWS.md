@@ -29,14 +29,15 @@ I read the spec, the ticket on sorting, the code and the public claims, and trie
 
 I found no wrong answer and no unexpected panic. Sorting 100,000 times took about 3 seconds at worst, at a limit of 32.
 
-### Bugs
+### Bugs, since fixed
 1. **`least_first` takes minutes on times that close in on one moment, if the limit is high enough to tell them apart.** A ball's ever shorter bounces give such times. Let `third` be 1 / 3, and the list be `subtract(third, from_digits([128], -k))` for k from 0 to 9,999.
    - `least_first(xs, 10_000, 2000)` should give `[0]`, `[1]` and so on in a second or two. A merge sort by `compare` takes 1.0 s, and computes the very same 6,258,752 digits. The ticket allows "a few seconds at most" for ten times as many numbers.
    - It gave the right groups, but took **104 s**. The first 2,500 took 1.2 s, and the first 5,000 took 12 s.
    - It shows at lower limits too. Take 100,000 times `third - from_digits([d], -e)`, with d drawn from 1 to 255, and e from 0 to 8 × limit - 17. Sorting them all took 3 s at a limit of 32, 9 s at 64, 31 s at 128 and **122 s** at 256.
 
 ### For the owner to decide
-- **One vague number undoes the order of all that it overlaps.** Take `v = a - a`, where `a` is "1e100" / 7. `least_first([1000, 5, 1], 1, 32)` gives `[[2]]`, but with `v` at the end it gives `[[0, 1, 2, 3]]`. A simulator that takes a group as simultaneous would play 1000 along with 1. This is the open question in NOTES.md.
+The owner has since had the second mended, and accepted the first and the third.
+- **One vague number undoes the order of all that it overlaps.** Take `v = a - a`, where `a` is "1e100" / 7. `least_first([1000, 5, 1], 1, 32)` gives `[[2]]`, but with `v` at the end it gives `[[0, 1, 2, 3]]`. A simulator that takes a group as simultaneous would play 1000 along with 1.
 - **Each copy of a tied Number costs as much as a new one.** With "0.1" and "0.10" listed 50,000 times each, and a limit of 10,000, only 20,000 digits are computed. But `least_first` took 14 s and 1.9 GB, and `least` took 42 s. At a limit of 100,000, `least_first` had taken 19 GB when I stopped it. At 32 it takes 0.1 s.
 - **A typed decimal that's at a tie is never certain.** "0.15" to one place gives "0.1" and "0.2", as README.md says, and uses the whole limit to do so. A limit of 2^26 took 5 s and 450 MB, so the greatest isn't a safe way to say "no limit".
 - **Tags only protect a caller who sets them.** With two plain `Calculator()`s, a 77 from one is still written as "1" by the other, with no warning. README.md says so, but most of its examples leave the tag out.
@@ -52,7 +53,7 @@ I read the spec, the ticket, the code and the review above, and tried what that 
 
 I found no wrong answer and no panic. The program hasn't changed since the review above, so its bug stands.
 
-### Bugs
+### Bugs, since fixed
 1. **`least_first` can take minutes at a limit of 32 too, on numbers that two digits each put in order.** The review above only saw that at higher limits, with millions of digits to compute. These lists shrink toward 0, far past a float's range. Each number is a small difference, `gap`, times a power of two.
    - Let `gap` be "0.1" - "0.1000001", and the list be `multiply(gap, from_digits([128], -8 * k))` for k from 0 to 19,999. `least_first(xs, 20_000, 32)` should give `[0]`, `[1]` and so on at once, since the ticket allows "a few seconds at most" for five times as many. A merge sort takes 8 ms, and computes the same 40,010 digits. It gave the right groups, but took **179 s**. The first 5,000 took 9 s, and the first 10,000 took 42 s.
    - It can be slow even if just one is wanted. Let `gap` be "0.1000001" - "0.1", and the list be `multiply(gap, from_digits([128], -k))` for k from 0 to 99,999. `least_first(xs, 1, 32)` rightly gave `[[99999]]`, but took **32 s**. `least` takes 29 ms, and computes the same 200,011 digits.
@@ -60,6 +61,7 @@ I found no wrong answer and no panic. The program hasn't changed since the revie
    - Within a float's range, the worst that I found was 11 s for 100,000 numbers, where a merge sort takes 0.14 s. Those were the first `gap` times `float(r * 2^(1000 - 8 * (k % 250)))`, with r drawn from 1 to 2.
 
 ### For the owner to decide
+The owner has since accepted these, and had README.md corrected on the first and the last.
 - **Tags can't tell a Calculator from its copy.** A simulator might copy one to look ahead. With `ahead = copy now`, `kept = ahead.int(77)` and then `now.int(1)`, `now` writes `kept` as "1" with no warning, even if the caller set a tag. README.md says that a copy keeps its tag, and there's no way to give it another.
 - **A running clock costs the square of its steps.** Adding `decimal("0.001")` to the last time, 10,000 times over, and sorting those times, computed 100 million digits and took 9 s. README.md warns of chains, but its advice to add in pairs doesn't fit a caller who needs every total. 100,000 steps of floats took 0.2 s, since their sums are exact.
 - **Multiplying by the constant 0 hides `:out_of_range`.** With `t = from_digits([255], 2^60)`, `(t * t) * 0` is written as "0". That's the true value, but README.md says that an expression fails if any step is out of range, "whatever its value".
