@@ -2,8 +2,8 @@
 import msdf { Calculator }
 import random
 import tasks
+import ./support/checks { check_within }
 import ./support/crowds
-import ./support/limited { check }
 
 fn check_list(seed: Int, size: Int, limit: Int) {
   var math = Calculator(), rng = random.new(seed)
@@ -15,7 +15,7 @@ fn check_list(seed: Int, size: Int, limit: Int) {
   limits = tasks.Limits { cpu: :total(2s + (Clock.monotonic() - start) * 5) }
 
   for wanted in [rng.between(1, size / 2), size] {
-    check("wanting {wanted} of the list with the seed {seed}", limits, () => {
+    check_within("wanting {wanted} of the list with the seed {seed}", limits, () => {
       var sorting = copy math
       groups = sorting.least_first(xs, wanted, limit)
       groups.sum(group => group.size) >= wanted

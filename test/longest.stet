@@ -1,15 +1,10 @@
 // Reads and writes the longest decimals, and those at the edge of being too long.
-import big { Integer, Nat }
+import big { Integer }
 import msdf { Calculator, Number, Prefix }
+import ./support/checks { check }
+import ./support/samples { greatest_limit, whole_of }
 
 const most = 100_000
-const greatest_limit = 1 << 30
-
-data Wrong { result: Text }
-
-fn check(name: Str, is_right: Bool) {
-  if not is_right { fail Wrong { result: name } }
-}
 
 fn is_written_as(edit math: Calculator, x: Number, places: Int, text: Str) -> Bool {
   found = math.to_decimal(x, places, greatest_limit)
@@ -64,9 +59,7 @@ fn check_edge(sign: Str) {
 
 // Whether all that a prefix could be is at least 10^100,000 - 1/2 in size.
 fn is_past_edge(prefix: Prefix) -> Bool {
-  plus = Nat.from_bytes(prefix.digits.map(digit => u8(max(digit, 0))))
-  minus = Nat.from_bytes(prefix.digits.map(digit => u8(max(-digit, 0))))
-  least = plus.to_integer().sub(minus.to_integer()).abs().sub_int(1)
+  least = whole_of(prefix).abs().sub_int(1)
   power = prefix.error_exponent() + 1
   twice_edge = Integer.from_int(10).pow(most).mul_int(2).sub_int(1)
   least.shl(max(power, 0)).compare(twice_edge.shl(max(-power, 0))) >= 0

@@ -2,7 +2,8 @@
 import msdf { Calculator, Number }
 import random { Rng }
 import tasks
-import ./support/limited { check }
+import ./support/checks { check_within }
+import ./support/samples
 
 const size = 100_000
 
@@ -15,13 +16,13 @@ fn tenths(edit math: Calculator) -> List<Number> {
 }
 
 fn check_tenths(limit: Int) {
-  check("sorting two tenths to {limit} digits", limits, () => {
+  check_within("sorting two tenths to {limit} digits", limits, () => {
     var math = Calculator()
     groups = math.least_first(tenths(edit math), size, limit)
     groups == [List.filled_by(size, at => at)] and math.digits_computed() == 2 * limit
   })
 
-  check("the least of two tenths to {limit} digits", limits, () => {
+  check_within("the least of two tenths to {limit} digits", limits, () => {
     var math = Calculator()
     positions = math.least(tenths(edit math), limit)
     positions == List.filled_by(size, at => at) and math.digits_computed() == 2 * limit
@@ -31,7 +32,7 @@ fn check_tenths(limit: Int) {
 // Returns up to 200 numbers that tie, or that only differ near the limit. Those may be falling, so
 // that the lead keeps changing hands.
 fn near_ties(edit math: Calculator, edit rng: Rng, limit: Int) -> List<Number> {
-  third = math.divide(math.int(1), math.int(3), 32)
+  third = samples.third(edit math)
   (depth, step) = (limit + rng.between(-20, 5), rng.between(-1, 1))
   List.filled_by(rng.between(2, 200), at => {
     math.add(third, math.from_digits([msdf.Digit(step * at + 1)], -8 * depth))
@@ -49,7 +50,7 @@ fn Call.groups(self, edit math: Calculator, xs: [Number], limit: Int) -> List<Li
 
 // A long list should give the answers of the short one that it repeats, for the same digits.
 fn check_drawn(call: Call, seed: Int) {
-  check("{call} on the list with the seed {seed}", limits, () => {
+  check_within("{call} on the list with the seed {seed}", limits, () => {
     var math = Calculator(), rng = random.new(seed)
     limit = [30, 100, 3000, 10_000][seed % 4]
     once = near_ties(edit math, edit rng, limit)

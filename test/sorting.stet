@@ -1,19 +1,13 @@
 // Sorts 100,000 numbers that are apart, tied or in one long chain, and follows a long tie.
 import msdf { Calculator, Number }
+import ./support/checks { check }
+import ./support/samples { ratio, third }
 
 const size = 100_000
-
-data Wrong { result: Text }
-
-fn check(name: Str, is_right: Bool) {
-  if not is_right { fail Wrong { result: name } }
-}
 
 fn falling_roots(edit math: Calculator) -> List<Number> {
   List.filled_by(size, at => math.sqrt(math.int(size - at), 32))
 }
-
-fn third(edit math: Calculator) -> Number { math.divide(math.int(1), math.int(3), 32) }
 
 fn check_roots() {
   var math = Calculator()
@@ -41,8 +35,7 @@ fn check_ties() {
   thirds = List.filled_by(size, _ => third(edit math))
   check("many ties", math.least_first(thirds, 1, 32) == [List.filled_by(size, at => at)])
 
-  sums =
-    List.filled_by(3, _ => math.add(third(edit math), math.divide(math.int(2), math.int(3), 1)))
+  sums = List.filled_by(3, _ => math.add(third(edit math), ratio(edit math, 2, 3)))
   check("a long tie", math.least_first(sums + [math.int(1)], 1, 1_000_000) == [[0, 1, 2, 3]])
 }
 

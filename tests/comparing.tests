@@ -1,5 +1,6 @@
 import random { Rng }
 import ../msdf { Calculator, Digit, Number, Order }
+import ../test/support/samples { greatest_limit }
 import ./helpers { Known, awkward, crowd, expect_order, known_digits, range_of }
 
 test "Ints compare as Ints do" (a: Int, b: Int) {
@@ -28,7 +29,7 @@ test "two spellings of one value are undecided, though their first digits are fa
   var calculator = Calculator()
   from_above = calculator.from_digits([2] + List.filled(20, -255) + [-255], 0)
   from_below = calculator.from_digits([1] + List.filled(20, 0) + [1], 0)
-  limit = each(1, 2, 21, 22, 1 << 30)
+  limit = each(1, 2, 21, 22, greatest_limit)
   expect calculator.compare(from_above, from_below, limit) == :undecided
 }
 
@@ -62,7 +63,7 @@ test "the sign of a tiny number takes one digit" {
   tiny = calculator.from_digits([100, 1], -1_000_000)
   expect calculator.sign(tiny, 1) == :greater
   expect calculator.sign(calculator.negate(tiny), 1) == :less
-  expect calculator.sign(calculator.subtract(tiny, tiny), 1 << 30) == :undecided
+  expect calculator.sign(calculator.subtract(tiny, tiny), greatest_limit) == :undecided
 }
 
 test "two exact zeros of very different scales are undecided at once" {
@@ -71,7 +72,9 @@ test "two exact zeros of very different scales are undecided at once" {
   (x, y) = (calculator.subtract(one, one), calculator.subtract(tiny, tiny))
 
   // Running to this limit takes seconds, so doing that a hundred times would time out.
-  for _ in 0..100 { expect calculator.compare(x, y, 1 << 30) == :undecided }
+  for _ in 0..100 {
+    expect calculator.compare(x, y, greatest_limit) == :undecided
+  }
 }
 
 test "exact equals don't run to the limit, whatever their exponents and leading zeros" {
@@ -87,7 +90,9 @@ test "exact equals don't run to the limit, whatever their exponents and leading 
     nothings = (spellings + [other]).map(x => calculator.subtract(x, x)) + [calculator.int(0)]
     for equals in [spellings, nothings] {
       for x in equals {
-        for y in equals { expect calculator.compare(x, y, 1 << 30) == :undecided }
+        for y in equals {
+          expect calculator.compare(x, y, greatest_limit) == :undecided
+        }
       }
     }
   }

@@ -1,5 +1,6 @@
 import random
 import ../msdf { Calculator }
+import ../test/support/samples
 import ./helpers { awkward, expect_prefix, expect_prefixes, known_digits }
 import ./reference
 
@@ -46,8 +47,8 @@ test "an exact quotient stops" (a: Int, b: Int) {
 
 test "a divider reads one digit ahead" {
   var calculator = Calculator()
-  x = calculator.divide(calculator.int(1), calculator.int(3), 1)
-  y = calculator.divide(calculator.int(1), calculator.int(7), 1)
+  x = samples.third(edit calculator)
+  y = samples.ratio(edit calculator, 1, 7)
   quotient = calculator.divide(x, y, 1)
   for index in 0..50 {
     _ = calculator.digit(quotient, index)
@@ -60,7 +61,7 @@ test "a divisor that's zero is refused, even if its digits never end" {
   (zero, one, three) = (calculator.int(0), calculator.int(1), calculator.int(3))
   expect calculator.divide(each(zero, one), zero, 100) fails :near_zero
 
-  nearly_one = calculator.multiply(calculator.divide(one, three, 1), three)
+  nearly_one = calculator.multiply(samples.third(edit calculator), three)
   nothing = calculator.subtract(nearly_one, one)
   expect calculator.divide(one, nothing, 100) fails :near_zero
   expect calculator.digits_known(nothing) == 100

@@ -1,6 +1,7 @@
 import big { Integer }
 import random { Rng }
 import ../msdf { Calculator, Digit, Number, Prefix, Rounded }
+import ../test/support/samples { greatest_limit }
 import ./reference { Interval }
 
 test "a far digit decides a near tie, and an exact tie goes to the even float" {
@@ -111,7 +112,7 @@ test "a float that's printed and read is its own nearest float" (float: F64) {
 
 test "a cancellation takes as many digits as it needs, and those past the limit play no part" {
   var math = Calculator()
-  (large, third) = (math.float(1.0e20), math.divide(math.int(1), math.int(3), 32))
+  (large, third) = (math.float(1.0e20), samples.third(edit math))
   x = math.subtract(math.add(large, third), large)
   expect_certain(edit math, x, 0.3333333333333333)
   expect math.to_float(x, 8) == Rounded { low: 0.0, high: 0.5 }
@@ -123,7 +124,7 @@ test "extreme exponents are answered from the first digit" {
   root = math.sqrt(math.int(2), 32)
   (power, float) = each((1 << 59, F64.infinity()), (-(1 << 59), 0.0))
   x = math.multiply(root, math.from_digits([128], power + 1))
-  expect_certain(edit math, x, float, 1 << 30)
+  expect_certain(edit math, x, float, greatest_limit)
   expect math.digits_known(x) == 1
 }
 

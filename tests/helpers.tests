@@ -1,5 +1,6 @@
 import random { Rng }
 import ../msdf { Calculator, Number }
+import ../test/support/samples
 import ./reference { Interval }
 
 // A number, and what the slow calculation says that it is.
@@ -55,7 +56,7 @@ pub fn expect_order(edit calculator: Calculator, x: Known, y: Known, limit: Int)
 // with very different exponents.
 pub fn crowd(edit calculator: Calculator, edit rng: Rng, size: Int) -> List<Number> {
   center = awkward(edit calculator, edit rng, rng.between(1, 4)).number
-  third = calculator.divide(calculator.int(1), calculator.int(3), 1)
+  third = samples.third(edit calculator)
   List.filled_by(size, _ => {
     nudge = known_digits(edit calculator, [rng.between(-4, 4)], rng.between(-40, 20)).number
     near = if rng.chance(0.8) { calculator.add(center, nudge) } else { nudge }

@@ -1,6 +1,7 @@
 import big { Integer }
 import random { Rng }
 import ../msdf { Calculator }
+import ../test/support/samples
 import ./helpers { expect_prefix, expect_prefixes }
 import ./reference
 
@@ -73,7 +74,7 @@ test "a text may have 250,000 characters, however many bytes those take" {
 test "every form of zero is the constant 0" {
   var math = Calculator()
   zero = math.decimal(each("0", "-0.00", "+000", "0e100000", "-0.0E-100000"))
-  third = math.divide(math.int(1), math.int(3), 1)
+  third = samples.third(edit math)
   expect math.prefix(zero, 1) == math.prefix(math.int(0), 1) and math.add(third, zero) == third
   expect math.prefix(math.sqrt(zero, 32), 8).to_float() == 0.0
   expect math.divide(third, zero, 32) fails :near_zero

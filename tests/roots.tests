@@ -1,5 +1,6 @@
 import random
 import ../msdf { Calculator }
+import ../test/support/samples
 import ./helpers { awkward, expect_prefix, expect_prefixes, known_digits }
 import ./reference
 
@@ -42,7 +43,7 @@ test "an exact root stops" (a: Int) {
 
 test "a square root reads one digit ahead" {
   var calculator = Calculator()
-  x = calculator.divide(calculator.int(1), calculator.int(3), 1)
+  x = samples.third(edit calculator)
   root = calculator.sqrt(x, 1)
   for index in 0..50 {
     _ = calculator.digit(root, index)

@@ -3,14 +3,9 @@ import sim
 import tasks
 import ../msdf { Calculator, Digit, Number }
 import ../test/support/crowds
+import ../test/support/samples { greatest_limit, ratio, split_shot }
 import ./helpers { crowd, range_of }
 import ./reference { Interval }
-
-const greatest_limit = 1 << 30
-
-fn ratio(edit math: Calculator, x: Int, y: Int) -> Number {
-  math.divide(math.int(x), math.int(y), 32)
-}
 
 fn root(edit math: Calculator, n: Int) -> Number { math.sqrt(math.int(n), 32) }
 
@@ -41,23 +36,10 @@ test "two close numbers are only told apart once they're wanted, and only once" 
   expect math.digits_computed() == computed
 }
 
-// Returns when the cue ball meets a ball that rests at (100, y).
-fn meeting_time(edit math: Calculator, y: Str) -> Number {
-  diameter = math.decimal("52.5")
-  dy = math.subtract(math.decimal(y), math.decimal("0.1"))
-  dx = math.sqrt(math.subtract(math.multiply(diameter, diameter), math.multiply(dy, dy)), 32)
-  math.divide(math.subtract(math.decimal("100"), dx), math.decimal("1000"), 32)
-}
-
 test "the two times of an exact split share a group, which is never cut short" {
   var math = Calculator()
-  times = [
-    math.decimal("0.25"),
-    meeting_time(edit math, "30.1"),
-    math.decimal("0.01"),
-    meeting_time(edit math, "-29.9"),
-  ]
-
+  split = split_shot(edit math, :decimals)
+  times = [math.decimal("0.25"), split[0], math.decimal("0.01"), split[1]]
   expect math.least_first(times, 1, 32) == [[2]]
   expect math.least_first(times, 2, 32) == [[2], [1, 3]]
   expect math.least_first(times, 3, 32) == [[2], [1, 3]]
@@ -66,7 +48,7 @@ test "the two times of an exact split share a group, which is never cut short" {
 
 test "a Number ties with itself at once, even at the greatest limit" {
   var math = Calculator()
-  x = ratio(edit math, 1, 3)
+  x = samples.third(edit math)
   xs = [math.int(7), x, math.int(7), x]
   expect math.least_first(xs, 4, greatest_limit) == [[1, 3], [0, 2]]
   expect math.least_first(xs, 1, greatest_limit) == [[1, 3]]
@@ -75,7 +57,7 @@ test "a Number ties with itself at once, even at the greatest limit" {
 
 test "one Number or none takes no digits" {
   var math = Calculator()
-  x = ratio(edit math, 1, 3)
+  x = samples.third(edit math)
   expect math.least_first([], 1, 32).is_empty()
   expect math.least_first([x], 1, 32) == [[0]]
   expect math.least_first([x, x], 1, 32) == [[0, 1]]
@@ -165,7 +147,7 @@ test "it splits the numbers just where the digits within the limit make that cer
 
 test "numbers that tie but aren't wanted go no further than it takes to lose" {
   var math = Calculator()
-  (third, nudge) = (ratio(edit math, 1, 3), math.from_digits([100], -each(0, 24, 100, 800)))
+  (third, nudge) = (samples.third(edit math), math.from_digits([100], -each(0, 24, 100, 800)))
   xs = [math.add(third, nudge), math.add(third, nudge), math.subtract(third, nudge)]
   var spare = copy math
   expect math.least_first(xs, 1, greatest_limit) == [[2]]

@@ -1,8 +1,7 @@
 import sim
 import tasks
-import ../msdf { Calculator, Number, Rounded }
-
-const greatest_limit = 1 << 30
+import ../msdf { Calculator, Rounded }
+import ../test/support/samples { greatest_limit, split_shot, third }
 
 fn certain(text: Str) -> Rounded<Text> { Rounded { low: text, high: text } }
 
@@ -11,39 +10,21 @@ fn rewritten(text: Str, places: Int, limit: Int = 32) -> Rounded<Text> {
   math.to_decimal(math.decimal(text), places, limit)
 }
 
-fn third(edit math: Calculator) -> Number { math.divide(math.int(1), math.int(3), 32) }
-
 test "a tenth and its float differ in the 18th place" {
   var math = Calculator()
   expect math.to_decimal(math.decimal("0.1"), 20, 32) == certain("0.10000000000000000000")
   expect math.to_decimal(math.float(0.1), 20, 32) == certain("0.10000000000000000555")
 }
 
-// Returns when the cue ball meets each of two balls, with every length read by `read`.
-fn split_shot(
-  edit math: Calculator,
-  read: fn(edit Calculator, Str) -> Number fails msdf.Problem,
-) -> List<Number> {
-  ["30.1", "-29.9"].map(y => {
-    (diameter, dy) =
-      (read(edit math, "52.5"), math.subtract(read(edit math, y), read(edit math, "0.1")))
-    dx = math.sqrt(math.subtract(math.multiply(diameter, diameter), math.multiply(dy, dy)), 32)
-    math.divide(math.subtract(read(edit math, "100"), dx), read(edit math, "1000"), 32)
-  })
-}
-
 test "a shot that splits two balls has no winner, though it has with floats" {
   var math = Calculator()
-  times = split_shot(edit math, (edit reader, text) => reader.decimal(text))
+  times = split_shot(edit math, :decimals)
   expect math.compare(times[0], times[1], 32) == :undecided
   for time in times {
     expect math.to_decimal(time, 15, 32) == certain("0.056915780150965")
   }
 
-  floats = split_shot(
-    edit math,
-    (edit reader, text) => reader.float(text.to_float() else panic("a float")),
-  )
+  floats = split_shot(edit math, :floats)
   expect math.compare(floats[0], floats[1], 32) == :greater
 }
 

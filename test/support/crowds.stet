@@ -1,11 +1,12 @@
 // Draws long lists of numbers that are hard to sort.
 import msdf { Calculator, Digit, Number }
 import random { Rng }
+import ./samples
 
 // Returns numbers that close in on a center, from one side or both. Some lists have ties, exact
 // numbers or vague ones, and they come rising, falling or shuffled.
 pub fn draw(edit math: Calculator, edit rng: Rng, size: Int, limit: Int) -> List<Number> {
-  third = math.divide(math.int(1), math.int(3), 32)
+  third = samples.third(edit math)
   gap = math.subtract(math.decimal("0.1000001"), math.decimal("0.1"))
   endless_one = math.add(third, math.add(third, third))
   center = [math.int(0), math.int(0), math.int(1), third, endless_one][rng.below(5)]
