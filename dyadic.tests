@@ -1,6 +1,6 @@
 fn of(whole: Int, power: Int) -> Dyadic { Dyadic(Integer.from_int(whole), power) }
 
-test "they compare as their values do" {
+test "Dyadics compare as their values do" {
   for x in -20..=20 {
     for y in -20..=20 {
       for shift in 0..10 {
@@ -12,7 +12,7 @@ test "they compare as their values do" {
   }
 }
 
-test "a long one is told from a short one by its last bit" {
+test "a long Dyadic is told from a short one by its last bit" {
   (sign, bits) = (each(-1, 1), each(1, 63, 64, 1000))
   (short, long) = (of(3 * sign, bits), Integer.from_int(3 * sign).shl(bits))
   for step in -1..=1 {
@@ -21,7 +21,7 @@ test "a long one is told from a short one by its last bit" {
   }
 }
 
-test "powers may be as far apart as exponents are" {
+test "two Dyadics' powers may be as far apart as exponents are" {
   (low, high) = (of(999, -(1 << 60)), of(1001, -(1 << 60)))
   expect high.is_below(of(1, 1 << 60))
   expect of(-1, 1 << 60).is_below(low)

@@ -18,7 +18,7 @@ test "sums and differences of awkward digits are within their errors" {
   }
 }
 
-test "negation" (value: Int) {
+test "a negated Int's prefixes are within their errors" (value: Int) {
   var calculator = Calculator()
   negated = calculator.negate(calculator.int(value))
   expect_prefixes(edit calculator, negated, reference.of_int(value).negate(), 12)

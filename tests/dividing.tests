@@ -19,7 +19,7 @@ test "quotients of awkward digits are within their errors" {
   }
 }
 
-test "the smallest scaled divisor, with the most that unread digits can hide" {
+test "a quotient by the smallest scaled divisor is within its errors, whatever unread digits hide" {
   var calculator = Calculator()
   tail = List.filled(20, each(255, -255))
   x = known_digits(edit calculator, [each(0, 1, 5, 6, 7, 48, 255, -255)] + tail, 0)
@@ -28,7 +28,7 @@ test "the smallest scaled divisor, with the most that unread digits can hide" {
   expect_prefixes(edit calculator, quotient, x.truth.divide(y.truth), 50)
 }
 
-test "a quotient of long numbers" {
+test "a quotient of long numbers is within its errors" {
   var calculator = Calculator(), rng = random.new(8)
   x = awkward(edit calculator, edit rng, 1000)
   y = known_digits(edit calculator, List.filled_by(1000, at => 255 - at % 7), 0)

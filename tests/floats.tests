@@ -119,7 +119,7 @@ test "a cancellation takes as many digits as it needs, and those past the limit 
     and not math.to_float(x, 8).is_certain()
 }
 
-test "extreme exponents are answered from the first digit" {
+test "a float with an extreme exponent is answered from the first digit" {
   var math = Calculator()
   root = math.sqrt(math.int(2), 32)
   (power, float) = each((1 << 59, F64.infinity()), (-(1 << 59), 0.0))
@@ -135,7 +135,7 @@ test "a huge difference that can't be told from 0 could be any float" {
     == Rounded { low: -F64.infinity(), high: F64.infinity() }
 }
 
-test "a Number's exponent that's out of range is passed on" {
+test "to_float fails for an exponent that's out of range" {
   var math = Calculator()
   huge = math.from_digits([255], 1 << 60)
   expect math.to_float(math.multiply(huge, huge), 32) fails :out_of_range

@@ -3,7 +3,7 @@ import ../msdf { Calculator, Number }
 import ../test/support/samples { greatest_limit, ratio }
 import ./helpers { crowd, range_of }
 
-test "it finds exactly the least numbers, given enough digits" (values: List<Int>) {
+test "least finds exactly the least numbers, given enough digits" (values: List<Int>) {
   var calculator = Calculator()
   xs = values.map(n => ratio(edit calculator, n, 7))
   expected = List.filled_by(values.size, at => at).filter(at => values[at] == values.min())
@@ -33,7 +33,7 @@ test "a tie for the lead stops at the limit, and the losers stop long before" {
   expect xs.map(x => calculator.digits_known(x)) == [1000, 1, 1000]
 }
 
-test "one number or none takes no digits" {
+test "the least of one number or none takes no digits" {
   var calculator = Calculator()
   expect calculator.least([], 5) == []
   expect calculator.least([ratio(edit calculator, 1, 7)], 5) == [0]
@@ -51,7 +51,7 @@ test "a clear loser is dropped, though another number can't be told from either"
   expect calculator.least(close, 1) == [0, 1]
 }
 
-test "it keeps exactly the numbers that no other is certain to beat within the limit" {
+test "least keeps exactly the numbers that no other is certain to beat within the limit" {
   var rng = random.new(15)
   for _ in 0..2000 {
     var calculator = Calculator()
@@ -70,7 +70,7 @@ fn expect_unbeaten(edit calculator: Calculator, xs: [Number], limit: Int) {
   }
 }
 
-test "so it does when repeated numbers agree to dozens of digits" {
+test "least keeps exactly the unbeaten numbers when repeated ones agree to dozens of digits" {
   var rng = random.new(20)
   for _ in 0..300 {
     var calculator = Calculator()

@@ -33,7 +33,7 @@ test "a step that's out of range fails whatever uses it, even if that has a valu
   expect math.rescale(s, 32) fails :out_of_range
 }
 
-test "but times the constant 0 it's 0, however that was made" {
+test "a step that's out of range, times the constant 0, is 0, however that was made" {
   var math = Calculator()
   (s, zero) = (beyond(edit math), math.int(0))
   zeros = [

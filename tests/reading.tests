@@ -12,7 +12,7 @@ test "a tenth is a tenth, and not the float that's nearest to it" {
   expect math.compare(tenth, math.float(0.1), 32) == :less
 }
 
-test "any other form is refused" {
+test "a text that doesn't have a decimal's form is refused" {
   var math = Calculator()
   for text in [
     "", " 1", "1.", ".5", "1,000", "1e", "--1", "nan", "1 ", "1\n", "+", "-", ".", "e5", "+-1",
@@ -87,13 +87,13 @@ test "a short value that binary can hold has the digits of its float" {
   expect math.digits_known(x) == 1 and math.digits_computed() == 0
 }
 
-test "a long one ends with its last digit that isn't 0" {
+test "a long value that binary can hold ends with its last digit that isn't 0" {
   var math = Calculator()
   x = math.decimal(Integer.from_int(-255).shl(800).decimal())
   expect math.digits_known(x) == 1 and math.prefix(x, 1).to_float() == (-255.0).ldexp(800)
 }
 
-test "any other gives digits on demand, and they're counted" {
+test "a value that binary can't hold gives digits on demand, and they're counted" {
   var math = Calculator()
   x = math.decimal(each("0.1", "-30.1", "1e-100000", "123456789012345678901234567890.1"))
   expect math.digits_computed() == 0

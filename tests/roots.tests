@@ -18,7 +18,7 @@ test "roots of awkward digits are within their errors, and negative ones are ref
   }
 }
 
-test "the ends of the scaled range, with the most that unread digits can hide" {
+test "a root at either end of the scaled range is within its errors, whatever unread digits hide" {
   var calculator = Calculator()
   digits = [each(64, 65, 255), each(255, 0, -255)] + List.filled(20, each(255, -255))
   x = known_digits(edit calculator, digits, each(-1, 0))
@@ -26,7 +26,7 @@ test "the ends of the scaled range, with the most that unread digits can hide" {
   expect_prefixes(edit calculator, root, x.truth.sqrt(), 50)
 }
 
-test "the root of 2, to 1,000 digits" {
+test "the root of 2 is within its errors, to 1,000 digits" {
   var calculator = Calculator()
   root = calculator.sqrt(calculator.int(2), 1)
   expect_prefixes(edit calculator, root, reference.of_int(2).sqrt(), 1000)

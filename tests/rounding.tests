@@ -114,7 +114,7 @@ fn check_decimals(seed: Int) {
 
 test "decimals are the slow model's, from just as many digits" (seed: Int) { check_decimals(seed) }
 
-test "so are many more decimals" {
+test "decimals from 3,000 fixed seeds are the slow model's, from just as many digits" {
   for seed in 0..3000 { check_decimals(seed) }
 }
 
@@ -172,6 +172,6 @@ fn check_floats(seed: Int) {
 
 test "floats are the slow model's, from just as many digits" (seed: Int) { check_floats(seed) }
 
-test "so are many more floats" {
+test "floats from 3,000 fixed seeds are the slow model's, from just as many digits" {
   for seed in 0..3000 { check_floats(seed) }
 }

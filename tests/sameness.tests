@@ -59,17 +59,19 @@ fn random_calls(seed: Int, calls: Int) {
   math.expect_same_digits()
 }
 
-test "random calls" (seed: Int, calls: u8) { random_calls(seed, calls) }
+test "random calls give what the plain version gives" (seed: Int, calls: u8) {
+  random_calls(seed, calls)
+}
 
-test "many short runs of random calls" {
+test "many short runs of random calls give what the plain version gives" {
   for seed in 0..3000 { random_calls(seed, 30) }
 }
 
-test "a few long runs of random calls" {
+test "a few long runs of random calls give what the plain version gives" {
   for seed in 0..20 { random_calls(seed, 600) }
 }
 
-test "constants" (whole: Int, real: F64) {
+test "constants have the plain version's digits" (whole: Int, real: F64) {
   var math = Twins()
   _ = math.prefix(math.int(whole), 10)
   if real.is_finite() { _ = math.prefix(math.float(real), 10) }
@@ -132,7 +134,7 @@ fn step(edit math: Twins, edit balls: [Motion]) {
   }
 }
 
-test "snooker tables, followed from one collision to the next" {
+test "snooker tables give what the plain version gives, from one collision to the next" {
   (table_number, collisions) = each((0, 25), (99, 1), (199, 1))
   var math = Twins()
   var balls = tables.made_up(table_number).map(ball => {

@@ -55,7 +55,7 @@ test "a Number ties with itself at once, even at the greatest limit" {
   expect math.digits_known(x) == 1
 }
 
-test "one Number or none takes no digits" {
+test "sorting one Number or none takes no digits" {
   var math = Calculator()
   x = samples.third(edit math)
   expect math.least_first([], 1, 32).is_empty()
@@ -129,7 +129,7 @@ fn slow_groups(ranges: [Interval], wanted: Int) -> List<List<Int>> {
 
 fn is_below(x: Interval, y: Interval) -> Bool { x.subtract(y).is_negative() }
 
-test "it splits the numbers just where the digits within the limit make that certain" {
+test "least_first splits the numbers just where the digits within the limit make that certain" {
   var rng = random.new(16)
   for _ in 0..2000 {
     var math = Calculator()
@@ -273,7 +273,7 @@ test "crowded numbers of any size share a group just when ties link them" {
   }
 }
 
-test "so do numbers that cling to each other's bounds, at 0 or elsewhere" {
+test "numbers that cling to each other's bounds share a group just when ties link them" {
   var rng = random.new(22)
   for _ in 0..3000 {
     var math = Calculator()
@@ -324,7 +324,7 @@ test "numbers that lie within a vague one's range aren't sorted among themselves
   expect ties.all(x => math.digits_known(x) == 1)
 }
 
-test "README.md's example" {
+test "README.md's times are sorted as it says" {
   var math = Calculator()
   times = ["0.25", "0.1", "0.01", "0.10"].map(text => math.decimal(text))
   expect "{math.least_first(times, 2, 32)}" == "[[2], [1, 3]]"

@@ -157,7 +157,7 @@ fn clock_after(math: Calculator, now: Number, step: Str) -> Text {
   ahead.to_decimal(ahead.add(now, ahead.decimal(step)), 3, 32).low
 }
 
-test "README.md's ways to look ahead" {
+test "README.md's ways to look ahead give the right times" {
   var math = Calculator(tag: 1)
   now = math.decimal("0.1")
   expect clock_after(math, now, "0.025") == "0.125"

@@ -65,7 +65,7 @@ test "a long tie takes a steady time for each digit" {
   expect rewritten("0.15", 1, 300_000) == Rounded { low: "0.1", high: "0.2" }
 }
 
-test "extreme exponents are answered from the first digit" {
+test "a decimal with an extreme exponent is answered from the first digit" {
   var math = Calculator()
   root = math.multiply(math.sqrt(math.int(2), 32), math.int(each(1, -1)))
   huge = math.multiply(root, math.from_digits([128], (1 << 59) + 1))
@@ -84,13 +84,13 @@ test "a huge difference that comes out as exactly 0 isn't too long" {
   expect math.to_decimal(zero, 1, 10) fails :too_long
 }
 
-test "an exponent that's out of range is passed on" {
+test "to_decimal fails for an exponent that's out of range" {
   var math = Calculator()
   huge = math.from_digits([255], 1 << 60)
   expect math.to_decimal(math.multiply(huge, huge), 3, 32) fails :out_of_range
 }
 
-test "any other count of places is a panic" {
+test "a count of places outside 0 to 100,000 is a panic" {
   places = each(-1, 100_001)
   sim.allow_panics(1)
   expect tasks.isolated(() => rewritten("1", places)) fails tasks.StopReport { reason: :panic, .. }
