@@ -9,3 +9,10 @@ test "a rally stops at a tie" {
   rally = follow([ball(-100.0, -1000.0), ball(100.0, 1000.0)], 4, 32)
   expect rally.collisions == []
 }
+
+test "a rally stops at an exact graze, however late that would come" {
+  balls = [ball(0.0, 1000.0), ball(100.0, 0.0)]
+  grazed = Ball { position: [500.0, 52.5], velocity: [0.0, 0.0] }
+  expect follow(balls[..] + [grazed], 4, 32).collisions == []
+  expect follow(balls, 4, 32).collisions.first() == :balls(0, 1)
+}

@@ -2,6 +2,7 @@ import random
 import sim
 import tasks
 import ../msdf { Calculator }
+import ../test/support/samples
 import ./helpers { awkward, expect_prefixes, known_digits }
 import ./reference
 
@@ -22,6 +23,17 @@ test "a negated Int's prefixes are within their errors" (value: Int) {
   var calculator = Calculator()
   negated = calculator.negate(calculator.int(value))
   expect_prefixes(edit calculator, negated, reference.of_int(value).negate(), 12)
+}
+
+test "adding or subtracting the constant 0 returns the same Number, but adding to it doesn't" {
+  var math = Calculator()
+  (third, zero) = (samples.third(edit math), math.int(0))
+  expect math.add(third, zero) == third and math.subtract(third, zero) == third
+
+  sum = math.add(zero, third)
+  expect sum != third
+  expect math.compare(sum, third, 32) == :undecided
+  expect math.digits_computed() == 65
 }
 
 test "a carry across 500 digits doesn't hold up the first" {

@@ -23,6 +23,13 @@ test "a text that doesn't have a decimal's form is refused" {
   }
 }
 
+test "the failure from a text that isn't a decimal prints its reason" {
+  var math = Calculator()
+  var message = ""
+  _ = math.decimal(".5") catch problem { message = "{problem}" }
+  expect message == "the text isn't a decimal, such as -52.5 or 5.25e1"
+}
+
 // Follows the form from left to right, and shares nothing with the package.
 fn has_form(text: Str) -> Bool {
   var shape = ""

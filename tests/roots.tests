@@ -62,3 +62,19 @@ test "a radicand near zero is refused, unless it has come out exact" {
   exact_zero = calculator.subtract(calculator.multiply(two, two), calculator.int(4))
   expect calculator.prefix(calculator.sqrt(exact_zero, 100), 4).digits == [0, 0, 0, 0]
 }
+
+test "a cancelled 0 times an endless number is refused as a radicand, but the constant 0 isn't" {
+  var math = Calculator()
+  (third, cancelled) = (samples.third(edit math), math.subtract(math.int(1), math.int(1)))
+  expect math.sqrt(math.multiply(cancelled, third), 32) fails :near_zero
+
+  text = math.to_decimal(math.sqrt(math.multiply(math.int(0), third), 32), 3, 32)
+  expect text.is_certain() and text.low == "0.000"
+}
+
+test "the failure from a negative root prints its reason" {
+  var math = Calculator()
+  var message = ""
+  _ = math.sqrt(math.int(-1), 32) catch problem { message = "{problem}" }
+  expect message == "a negative number has no square root"
+}
