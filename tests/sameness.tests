@@ -78,6 +78,35 @@ test "constants have the plain version's digits" (whole: Int, real: F64) {
   math.expect_same_digits()
 }
 
+// Returns a subtraction of its own that comes to an endless 0, plus a constant of one digit.
+fn nudged_zero(edit math: Twins, endless: Twin, digit: Int, exponent: Int) -> Twin {
+  math.add(math.subtract(endless, endless), math.from_digits([Digit(digit)], exponent))
+}
+
+test "least takes the plain version's digits when a number that's listed again ties for long" {
+  var math = Twins()
+  third = math.divide(math.int(1), math.int(3), 32)
+  xs = [(0, -360), (-128, -480), (-128, -440), (-1, -360)].map(
+    ((digit, exponent)) => nudged_zero(edit math, third, digit, exponent)
+  )
+  expect math.least([xs[0], xs[1], xs[2], xs[0], xs[3]], 64) == [4]
+  expect math.digits_computed() == 445
+}
+
+test "least takes the plain version's digits on repeats that part near the 40th digit or later" {
+  var rng = random.new(each(0..3))
+  for _ in 0..1000 {
+    var math = Twins()
+    (third, depth) = (math.divide(math.int(1), math.int(3), 32), rng.between(20, 45))
+    xs = List.filled_by(4, _ => {
+      nudged_zero(edit math, third, [0, -1, -128][rng.below(3)], -8 * (depth + 5 * rng.below(4)))
+    })
+
+    _ = math.least(xs[..3] + [xs[rng.below(3)], xs[3]], rng.between(30, 100))
+    math.expect_same_digits()
+  }
+}
+
 type Vector = [Twin; 2]
 type Motion { position: Vector, velocity: Vector }
 

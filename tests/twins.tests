@@ -86,6 +86,9 @@ pub fn Twins.least(edit self, xs: [Twin], limit: Int) -> List<Int> fails Problem
   @agreed(fast, attempt(() => @slow.least(xs.map(x => x.slow), limit)))
 }
 
+// Each call has checked that the two versions agree on this.
+pub fn Twins.digits_computed(self) -> Int { @fast.digits_computed() }
+
 // Checks that each number has given as many digits as its twin, and that they're the same ones.
 pub fn Twins.expect_same_digits(edit self) {
   for x in copy @numbers {

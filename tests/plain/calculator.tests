@@ -1,5 +1,6 @@
-// The package as it was before it was tuned, for the tests to compare it with. It gives one digit
-// at a time, in one way. Keep it plain, and don't let it share its arithmetic with the package.
+// The package without its tuning, for the tests to compare it with. It gives one digit at a time,
+// in one way. Keep it plain, and don't let it share its arithmetic with the package. If a change to
+// the package alters a count of work, make the same change here.
 
 import ./comparison
 import ./network { Network }

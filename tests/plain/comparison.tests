@@ -59,6 +59,9 @@ pub fn least(edit numbers: Network, ids: [Id], limit: Int) -> List<Int> fails Pr
     depth = min(depth + depth / 2 + 1, limit)
     var leader = ids[contenders[0]]
     for at in contenders {
+      // Past 40 digits, a number only tries for the lead where it's first listed.
+      if depth > 40 and ids[..at].has(ids[at]) { continue }
+
       order = compare(edit numbers, ids[at], leader, depth)
       if order == :less { leader = ids[at] }
       if order == :undecided and depth == limit and ids[at] != leader {
