@@ -7,18 +7,17 @@ import ./node { Id }
 import ./problem { Problem }
 import ./proofs/accuracy
 import ./slow { Precision }
-import ./stream { radix, radix_power }
+import ./stream { Count, radix, radix_power }
 import ./units/alignment { Alignment, next_column }
 
 // A number's first `limit` digits, with `side` added to the last unless they're its exact value.
-pub data Bound { id: Id, limit: Limit, side: Side }
+pub data Bound { id: Id, limit: Count, side: Side }
 
-pub type Limit = Int where 1 <= it <= 1 << 30
 pub type Side = Int where it == 1 or it == -1
 
-pub fn lower(id: Id, limit: Limit) -> Bound { Bound { id, limit, side: -1 } }
+pub fn lower(id: Id, limit: Count) -> Bound { Bound { id, limit, side: -1 } }
 
-pub fn upper(id: Id, limit: Limit) -> Bound { Bound { id, limit, side: 1 } }
+pub fn upper(id: Id, limit: Count) -> Bound { Bound { id, limit, side: 1 } }
 
 // Whether one bound is below another. It pulls only the digits that it needs.
 pub fn is_below(edit numbers: Network, x: Bound, y: Bound) -> Bool fails Problem {

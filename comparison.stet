@@ -8,7 +8,7 @@ import ./node { Id }
 import ./problem { Problem }
 import ./proofs/accuracy
 import ./slow { Precision }
-import ./stream { digit_bits, radix, radix_power }
+import ./stream { Count, digit_bits, radix, radix_power }
 import ./units/adder
 import ./units/alignment { Alignment, next_column }
 
@@ -24,8 +24,7 @@ pub spec fn is_true_order(numbers: Network, x: Id, y: Id, limit: Int, order: Ord
 }
 
 // Compares x with zero. Its first digit nearly always settles that.
-pub inline fn sign(edit numbers: Network, x: Id, limit: Int) -> Order fails Problem {
-  proved require 1 <= limit <= 1 << 30
+pub inline fn sign(edit numbers: Network, x: Id, limit: Count) -> Order fails Problem {
   claim if succeeds and result != :undecided {
     numbers.has_given(x, 1) and numbers.record(x).shows_sign_by(limit)
   }
@@ -47,8 +46,7 @@ pub inline fn sign(edit numbers: Network, x: Id, limit: Int) -> Order fails Prob
 }
 
 // Their first digits usually settle it, so this looks at those without a loop or a call.
-pub inline fn compare(edit numbers: Network, x: Id, y: Id, limit: Int) -> Order fails Problem {
-  proved require 1 <= limit <= 1 << 30
+pub inline fn compare(edit numbers: Network, x: Id, y: Id, limit: Count) -> Order fails Problem {
   claim succeeds or fails :out_of_range
   claim numbers.continues(old numbers)
   claim if succeeds { is_true_order(numbers, x, y, limit, result) }
@@ -68,8 +66,8 @@ pub inline fn compare(edit numbers: Network, x: Id, y: Id, limit: Int) -> Order 
 }
 
 // Compares two numbers that have started, by up to `limit` digits of each.
-fn compare_closely(edit numbers: Network, x: Id, y: Id, limit: Int) -> Order fails Problem {
-  proved require 1 <= limit <= 1 << 30 and numbers.has_given(x, 1) and numbers.has_given(y, 1)
+fn compare_closely(edit numbers: Network, x: Id, y: Id, limit: Count) -> Order fails Problem {
+  proved require numbers.has_given(x, 1) and numbers.has_given(y, 1)
   claim before Network.pull(_, _, count) { count <= limit }
   claim succeeds or fails :out_of_range
   claim numbers.continues(old numbers)
@@ -89,8 +87,8 @@ fn compare_closely(edit numbers: Network, x: Id, y: Id, limit: Int) -> Order fai
 
 // Adds up the first `limit` columns of x - y, until the total is more than the remaining digits
 // could undo. Both numbers have started.
-fn compare_by_columns(edit numbers: Network, x: Id, y: Id, limit: Int) -> Order fails Problem {
-  proved require 1 <= limit <= 1 << 30 and numbers.has_given(x, 1) and numbers.has_given(y, 1)
+fn compare_by_columns(edit numbers: Network, x: Id, y: Id, limit: Count) -> Order fails Problem {
+  proved require numbers.has_given(x, 1) and numbers.has_given(y, 1)
   claim if succeeds and result != :undecided and y == network.zero {
     numbers.has_given(x, 1) and numbers.record(x).shows_sign_by(limit)
   }
@@ -163,8 +161,7 @@ pub spec fn has_every_least(numbers: Network, ids: [Id], positions: [Int]) -> Bo
 const shallow = 32
 
 // Returns the positions of the numbers that may be the least.
-pub fn least(edit numbers: Network, ids: [Id], limit: Int) -> List<Int> fails Problem {
-  proved require 1 <= limit <= 1 << 30
+pub fn least(edit numbers: Network, ids: [Id], limit: Count) -> List<Int> fails Problem {
   claim succeeds or fails :out_of_range
   claim numbers.continues(old numbers)
   claim if succeeds { has_every_least(numbers, ids, result) }
@@ -190,9 +187,14 @@ pub fn least(edit numbers: Network, ids: [Id], limit: Int) -> List<Int> fails Pr
 // Returns the positions that are still in the race once `depth` has reached `goal`. It goes in
 // rounds of more and more digits, so that two that tie aren't followed to the limit when a third
 // beats them both.
-simd fn race(edit numbers: Network, ids: [Id], edit depth: Int, goal: Int, limit: Int) -> List<Int>
-    fails Problem {
-  proved require 1 <= limit <= 1 << 30 and depth >= 0
+simd fn race(
+  edit numbers: Network,
+  ids: [Id],
+  edit depth: Int,
+  goal: Int,
+  limit: Count,
+) -> List<Int> fails Problem {
+  proved require depth >= 0
   claim succeeds or fails :out_of_range
   claim numbers.continues(old numbers) and depth >= 0
   claim if succeeds { has_every_least(numbers, ids, result) }
@@ -221,9 +223,8 @@ simd fn race(edit numbers: Network, ids: [Id], edit depth: Int, goal: Int, limit
 
 // In the last round, a tie for the lead goes to the lower upper bound. So whatever loses to any
 // contender loses to the leader.
-inline fn overtakes(edit numbers: Network, x: Id, leader: Id, depth: Int, limit: Int) -> Bool
+inline fn overtakes(edit numbers: Network, x: Id, leader: Id, depth: Count, limit: Count) -> Bool
     fails Problem {
-  proved require 1 <= depth <= 1 << 30
   claim succeeds or fails :out_of_range
   claim numbers.continues(old numbers)
 
@@ -240,11 +241,9 @@ inline fn drop_losers(
   ids: [Id],
   edit contenders: List<Int>,
   leader: Id,
-  depth: Int,
+  depth: Count,
 ) fails Problem {
-  proved require 1 <= depth <= 1 << 30
-    and ids.has(leader)
-    and has_every_least(numbers, ids, contenders)
+  proved require ids.has(leader) and has_every_least(numbers, ids, contenders)
   claim succeeds or fails :out_of_range
   claim numbers.continues(old numbers)
   claim if succeeds { has_every_least(numbers, ids, contenders) }

@@ -11,6 +11,7 @@ import ./problem { Problem }
 import ./proofs/accuracy
 import ./slow { Precision, least_bits }
 import ./span { Obstacle, Span, Tie, narrow }
+import ./stream { Count }
 
 pub type Places = Int where 0 <= it <= 100_000
 
@@ -22,9 +23,8 @@ const short_bits = 3 * max_digits
 const long_bits = 4 * max_digits
 
 // Returns the lowest and the highest text that `limit` digits allow a number to round to.
-pub fn write(edit numbers: Network, id: Id, places: Places, limit: Int) -> (Text, Text)
+pub fn write(edit numbers: Network, id: Id, places: Places, limit: Count) -> (Text, Text)
     fails Problem {
-  proved require 1 <= limit <= 1 << 30
   claim before Network.pull(_, _, count) { count <= limit }
   claim succeeds or fails :too_long or fails :out_of_range
   claim numbers.continues(old numbers)

@@ -9,6 +9,7 @@ import ./problem { Problem }
 import ./proofs/accuracy
 import ./slow { Precision, least_bits, rank_of }
 import ./span { Obstacle, Span, Tie, narrow }
+import ./stream { Count }
 
 // A float's position in order of value, from +0. Its size is the float's bits without their sign.
 pub type Rank = Int where -infinite <= it <= infinite
@@ -24,8 +25,7 @@ const highest_power = 971
 pub const whole_ties = 1 << (fraction_bits + 2)
 
 // Returns the lowest and the highest float that `limit` digits allow a number to round to.
-pub fn nearest(edit numbers: Network, id: Id, limit: Int) -> (F64, F64) fails Problem {
-  proved require 1 <= limit <= 1 << 30
+pub fn nearest(edit numbers: Network, id: Id, limit: Count) -> (F64, F64) fails Problem {
   claim before Network.pull(_, _, count) { count <= limit }
   claim succeeds or fails :out_of_range
   claim numbers.continues(old numbers)

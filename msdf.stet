@@ -24,8 +24,8 @@ pub type Digit = stream.Digit
 // A power of two, from -2^60 to 2^60.
 pub type Exponent = stream.Exponent
 
-// A number of digits. The error bounds in units/ hold up to 2^32, and this leaves room for delays.
-pub type Count = Int where 1 <= it <= 1 << 30
+// A number of digits, or a limit on them, from 1 to 2^30.
+pub type Count = stream.Count
 
 // A number of decimal places, from 0 to 100,000.
 pub type Places = decimals.Places
@@ -325,7 +325,7 @@ fn Calculator.drop_leading_zeros(edit self, x: Number, limit: Count) -> Number f
 // Returns one digit of x. The leading digit has index 0.
 pub fn Calculator.digit(edit self, x: Number, index: Int) -> Digit fails Problem {
   claim @shares_tag(x)
-  require 0 <= index < 1 << 30
+  require 0 <= index < stream.max_count
   claim @network.keeps_to_delays(x.id, index + 1, old @network)
   claim succeeds or fails :out_of_range
   claim if succeeds { @has_given(x, index, result) }

@@ -6,12 +6,12 @@
 
 part proofs/sorting
 
-import ./bounds { Limit }
 import ./dyadic { Dyadic }
 import ./network { Network }
 import ./node { Id }
 import ./problem { Problem }
 import ./span { Span }
+import ./stream { Count }
 import ./sweep { Entrant }
 
 // No position comes out twice, and none is missing if they're all wanted.
@@ -52,7 +52,7 @@ spec fn is_rising(group: [Int]) -> Bool {
 }
 
 // Returns groups of positions, with the least first, until they hold as many as are wanted.
-pub fn least_first(edit numbers: Network, ids: [Id], wanted: Int, limit: Limit) -> List<List<Int>>
+pub fn least_first(edit numbers: Network, ids: [Id], wanted: Int, limit: Count) -> List<List<Int>>
     fails Problem {
   proved require wanted >= 1
   claim before Network.pull(_, _, count) { count <= limit }
@@ -104,7 +104,7 @@ pub fn least_first(edit numbers: Network, ids: [Id], wanted: Int, limit: Limit) 
 }
 
 // Returns one entry for each number, however many positions it has.
-fn entries_of(numbers: Network, ids: [Id], limit: Limit) -> List<Entry> {
+fn entries_of(numbers: Network, ids: [Id], limit: Count) -> List<Entry> {
   proved require have_started(numbers, ids)
   claim are_in(numbers, ids, result) and size_of(result) == ids.size
   claim every at: Int {
@@ -146,7 +146,7 @@ type Entry {
   is_swept: Bool,
 }
 
-fn Entry.new(numbers: Network, id: Id, positions: [Int], limit: Limit, is_swept: Bool) -> Entry {
+fn Entry.new(numbers: Network, id: Id, positions: [Int], limit: Count, is_swept: Bool) -> Entry {
   proved require numbers.has_given(id, 1)
   claim result.id == id and result.positions == positions and result.encloses(numbers)
 
@@ -249,7 +249,7 @@ fn Queue.put_back_swept(
   ids: [Id],
   members: [Entry],
   wanted: Int,
-  limit: Limit,
+  limit: Count,
 ) fails Problem {
   proved require are_in(numbers, ids, @items()) and are_in(numbers, ids, members)
   claim before Network.pull(_, _, count) { count <= limit }

@@ -7,14 +7,13 @@
 part proofs/span
 
 import big { Integer, Nat }
-import ./bounds { Limit }
 import ./dyadic { Power, Whole, in_least_units }
 import ./network { Network }
 import ./node { Id }
 import ./problem { Problem }
 import ./proofs/accuracy
 import ./slow { Precision, least_bits }
-import ./stream { Exponent, Stream, digit_bits, radix }
+import ./stream { Count, Exponent, Stream, digit_bits, radix }
 
 // A prefix less its error, and plus its error, in units of 2^power.
 pub data Span { low: Whole, high: Whole, power: Power }
@@ -45,7 +44,7 @@ pub spec fn is_at_least(numbers: Network, id: Int, units: Int) -> Bool {
 }
 
 // Returns the span of the digits that a started number has given, up to the limit.
-pub fn known(numbers: Network, id: Id, limit: Limit) -> Span {
+pub fn known(numbers: Network, id: Id, limit: Count) -> Span {
   proved require numbers.has_given(id, 1)
   claim is_at_least(numbers, id, result.bottom()) and is_at_most(numbers, id, result.top()) by {
     ends_hold(result, numbers, id)
@@ -68,11 +67,10 @@ pub type Obstacle =
 pub fn narrow(
   edit numbers: Network,
   id: Id,
-  limit: Int,
+  limit: Count,
   zero_power: Int,
   find_obstacle: fn(Span) -> Obstacle?,
 ) -> Span fails Problem {
-  proved require 1 <= limit <= 1 << 30
   claim before Network.pull(_, _, count) { count <= limit }
   claim succeeds or fails :out_of_range
   claim numbers.continues(old numbers)
@@ -99,7 +97,7 @@ pub fn narrow(
 }
 
 // Has read the first `count` digits of a number, which may know more.
-type Reader { id: Id, limit: Limit, exponent: Exponent, count: Limit = 1 }
+type Reader { id: Id, limit: Count, exponent: Exponent, count: Count = 1 }
 
 // Returns the place value of the last digit that was read.
 fn Reader.power(self) -> Int { @exponent - digit_bits * @count }

@@ -26,6 +26,11 @@ pub inline fn to_digit(value: Int) -> Digit {
 pub const max_exponent = 1 << 60
 pub type Exponent = Int where -max_exponent <= it <= max_exponent
 
+// A number of digits, or a limit on them. The error bounds in units/ hold up to 2^32, and this
+// leaves room for delays.
+pub const max_count = 1 << 30
+pub type Count = Int where 1 <= it <= max_count
+
 pub type Stream {
   pub readonly digits: List<Digit> = [],
   // The digits are the exact value, so all later ones are 0.

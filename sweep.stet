@@ -8,19 +8,18 @@
 // No order rests on this module. It only pulls digits, and sorting.stet makes the groups from
 // those.
 
-import ./bounds { Limit }
 import ./network { Network }
 import ./node { Id }
 import ./problem { Problem }
-import ./stream { digit_bits, radix }
+import ./stream { Count, digit_bits, radix }
 import ./units/alignment { Alignment }
 
 // A number that has started, how many positions it has in the list, and how many digits were read.
-pub data Entrant { id: Id, size: Int, count: Limit = 1 }
+pub data Entrant { id: Id, size: Int, count: Count = 1 }
 
 // Reads on until the digits set apart each of the first groups, as far as `wanted` positions. No
 // two entrants are the same number.
-pub fn run(edit numbers: Network, take entrants: List<Entrant>, wanted: Int, limit: Limit)
+pub fn run(edit numbers: Network, take entrants: List<Entrant>, wanted: Int, limit: Count)
     fails Problem {
   claim before Network.pull(_, _, count) { count <= limit }
   claim succeeds or fails :out_of_range
@@ -173,7 +172,7 @@ fn Arrival.zero(self, latecomers: Racer, column: Int) -> Int {
 }
 
 type Sweep {
-  limit: Limit,
+  limit: Count,
   arrivals: List<Arrival>,
   // Their columns rise, and the race is at the last.
   levels: List<Level> = [Level { column: 1 }],

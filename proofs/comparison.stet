@@ -98,7 +98,7 @@ proof fn columns_settle(
   spec gap = gap_after(numbers, x, y, left, right, columns)
   spec error = error_after(numbers, x, y, left, right, columns)
 
-  require has_columns(numbers, x, y, left, right, columns), 1 <= columns <= 1 << 30
+  require has_columns(numbers, x, y, left, right, columns), 1 <= columns <= stream.max_count
 
   claim if gap > error { numbers.is_less(y, x) }
   claim if gap < -error { numbers.is_less(x, y) }
@@ -175,7 +175,7 @@ proof fn gap_settles(
 ) {
   spec one = precision.power(top)
 
-  require 0 <= columns <= 1 << 30, top >= -stream.max_exponent, 0 <= error <= 512
+  require 0 <= columns <= stream.max_count, top >= -stream.max_exponent, 0 <= error <= 512
   require ((x - y) * 256 * radix_power(columns) - gap * one).abs() <= error * one
 
   claim settles(x, y, gap, error, top, columns, precision)

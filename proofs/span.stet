@@ -15,7 +15,7 @@ proof fn bytes_make_prefix(digits: Stream, plus: [u8], minus: [u8], count: Int) 
   if count > 0 { bytes_make_prefix(digits, plus, minus, count - 1) }
 }
 
-proof fn prefix_encloses(numbers: Network, id: Int, count: Limit, precision: Precision) {
+proof fn prefix_encloses(numbers: Network, id: Int, count: Count, precision: Precision) {
   spec digits = numbers.record(id)
   spec unit = precision.power(numbers.exponent(id) - digit_bits * count)
 
