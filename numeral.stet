@@ -6,7 +6,7 @@ import big { Integer, Nat }
 import ./problem { Problem }
 
 const max_characters = 250_000
-const max_exponent = 100_000
+const max_power_of_ten = 100_000
 
 const exponent_marks = ascii_set("eE")
 
@@ -19,13 +19,13 @@ pub fn read(text: Str) -> Numeral fails Problem {
     fails :too_long
   } else if not is_decimal(text) {
     fails :not_decimal
-  } else if exponent_of(text).abs() > max_exponent {
+  } else if exponent_of(text).abs() > max_power_of_ten {
     fails :too_long
   } else {
     succeeds and result.whole.value() == whole_of(text) and result.power == power_of(text)
   }
 
-  claim if succeeds { result.power.abs() <= max_exponent + max_characters }
+  claim if succeeds { result.power.abs() <= max_power_of_ten + max_characters }
 
   if text.char_count() > max_characters { fail :too_long }
 
@@ -36,7 +36,7 @@ pub fn read(text: Str) -> Numeral fails Problem {
   if not has_form { fail :not_decimal }
 
   power = exponent.to_int() else fail :too_long
-  if not (-max_exponent <= power <= max_exponent) { fail :too_long }
+  if not (-max_power_of_ten <= power <= max_power_of_ten) { fail :too_long }
 
   places = fraction else ""
   size = Nat.parse_decimal(integer + places, max_characters) else panic("these are all digits")
@@ -73,7 +73,7 @@ fn is_digits(text: Str) -> Bool {
 pub spec fn is_readable(text: [u8]) -> Bool {
   text.char_count() <= max_characters
     and is_decimal(text)
-    and exponent_of(text).abs() <= max_exponent
+    and exponent_of(text).abs() <= max_power_of_ten
 }
 
 // Whether a text has the form of a decimal.
