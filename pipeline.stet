@@ -5,10 +5,10 @@
 part proofs/pipeline, proofs/soundness, proofs/values, proofs/delay
 
 import ./budget { Budget }
-import ./node { Node, lead_size }
+import ./node { Id, Node, lead_size }
 import ./problem { Problem }
 import ./proofs/accuracy { fits }
-import ./schedule { Id, Needs, Schedule, delay }
+import ./schedule { Needs, Schedule, StageId, delay }
 import ./slow { Formula, Precision }
 import ./stream { Stream, digit_bits }
 import ./units/adder { Adder }
@@ -27,32 +27,32 @@ type Unit =
   | rescale(Scaler)
 
 // `origin` is the node as it was before it was staged, when it still named its operation.
-type Stage { stream: Stream, unit: Unit, node: node.Id, origin: ProofOnly<Node> }
+type Stage { stream: Stream, unit: Unit, node: Id, origin: ProofOnly<Node> }
   claim if @unit is :exact { @stream.is_finished }
 
 pub type Pipeline {
   stages: List<Stage> = [],
   schedule: Schedule = Schedule(),
   // The nodes that are waiting for their operands to be staged, in place of recursion.
-  waiting: List<node.Id> = [],
+  waiting: List<Id> = [],
 }
 
 // Stage 0 has no operands, so it's exact. It stands in for a missing operand.
-const no_operand: Id = 0
+const no_operand: StageId = 0
 
 pub fn Pipeline.new() -> Pipeline { Pipeline {} }
 
-pub inline fn Pipeline.stream(self, id: Id) -> read Stream { @stages[id].stream }
+pub inline fn Pipeline.stream(self, stage_id: StageId) -> read Stream { @stages[stage_id].stream }
 
 // Stages a number whose digits are all in `stream`.
-pub fn Pipeline.add_exact(edit self, edit number: Node, id: node.Id, take stream: Stream) {
+pub fn Pipeline.add_exact(edit self, edit number: Node, id: Id, take stream: Stream) {
   proved require stream.is_finished
 
   @add(edit number, id, stream, :exact, Needs { x: no_operand, y: no_operand })
 }
 
 // A root can't be worked out within its node, so it's staged from the start.
-pub fn Pipeline.start_root(edit self, edit nodes: [Node], id: node.Id) fails Problem {
+pub fn Pipeline.start_root(edit self, edit nodes: [Node], id: Id) fails Problem {
   proved require @is_valid(nodes) and is_ready(nodes, id) and nodes[id].kind == :sqrt
   claim @has_cost_nothing(nodes, old self, old nodes)
   claim succeeds or fails :out_of_range
@@ -68,7 +68,7 @@ pub fn Pipeline.start_root(edit self, edit nodes: [Node], id: node.Id) fails Pro
 }
 
 // So is a rescaling.
-pub fn Pipeline.start_rescaling(edit self, edit nodes: [Node], id: node.Id) fails Problem {
+pub fn Pipeline.start_rescaling(edit self, edit nodes: [Node], id: Id) fails Problem {
   proved require @is_valid(nodes) and is_ready(nodes, id) and nodes[id].kind == :rescale
   claim @has_cost_nothing(nodes, old self, old nodes)
   claim succeeds or fails :out_of_range
@@ -88,13 +88,13 @@ pub fn Pipeline.start_rescaling(edit self, edit nodes: [Node], id: node.Id) fail
 }
 
 // Takes over a started node, after all that it still depends on.
-inline fn Pipeline.stage(edit self, edit nodes: [Node], id: node.Id) {
+inline fn Pipeline.stage(edit self, edit nodes: [Node], id: Id) {
   proved require @is_valid(nodes) and id < nodes.size and has_scale(nodes[id])
 
   if nodes[id].kind != :staged { @stage_all(edit nodes, id) }
 }
 
-simd fn Pipeline.stage_all(edit self, edit nodes: [Node], id: node.Id) {
+simd fn Pipeline.stage_all(edit self, edit nodes: [Node], id: Id) {
   proved require @is_valid(nodes) and is_unstaged(nodes, id)
   claim @has_cost_nothing(nodes, old self, old nodes)
   claim @follows(nodes, old self, old nodes) and nodes[id].kind == :staged
@@ -160,7 +160,7 @@ fn resume(out: Node, x: Node, y: Node) -> (Unit, Needs) {
 inline fn Pipeline.add(
   edit self,
   edit number: Node,
-  id: node.Id,
+  id: Id,
   take stream: Stream,
   unit: Unit,
   needs: Needs,
@@ -173,16 +173,16 @@ inline fn Pipeline.add(
   )
   claim number.is_staged_from(old number) and number.x == old @stages.size
 
-  position = Id(@stages.size)
+  stage_id = StageId(@stages.size)
   @schedule.add(needs, stream.digits.size)
-  if stream.is_finished { @schedule.finish(position) }
+  if stream.is_finished { @schedule.finish(stage_id) }
   @stages.push(Stage { stream, unit, node: id, origin: proof_only(number) })
-  number.stage(position)
+  number.stage(stage_id)
 }
 
 // Computes whichever of a started node's first `count` digits it hasn't given yet, and returns how
 // many digits that took in all.
-pub simd fn Pipeline.pull(edit self, edit nodes: [Node], id: node.Id, count: Int) -> Int {
+pub simd fn Pipeline.pull(edit self, edit nodes: [Node], id: Id, count: Int) -> Int {
   proved require @is_valid(nodes) and id < nodes.size and has_scale(nodes[id])
   claim @has_met_cheaply(id, count, nodes, old self, old nodes)
   claim @follows(nodes, old self, old nodes) and @has(nodes[id], count)
@@ -247,18 +247,25 @@ inline fn run_steadily(edit stage: Stage, earlier: [Stage], needs: Needs, count:
 }
 
 // Runs any stage that's due, and returns how many digits it computed.
-simd fn Pipeline.run(edit self, edit nodes: [Node], id: Id) -> Int {
+simd fn Pipeline.run(edit self, edit nodes: [Node], stage_id: StageId) -> Int {
   proved require @agrees_with(nodes) and @is_sound(nodes)
   claim every other, was in old nodes { was.kind == :staged or identical(nodes[other], was) }
   claim @is_sound(nodes)
-  claim @agrees_with(nodes) and @continues(nodes, old self, old nodes) and @has_run(id, old self)
+  claim @agrees_with(nodes)
+    and @continues(nodes, old self, old nodes)
+    and @has_run(stage_id, old self)
 
-  before = @stages[id].stream.digits.size
-  run_unit(edit @stages[id], @stages[..id], @schedule.needs(id), @schedule.wanted(id))
-  stage = @stages[id]
+  before = @stages[stage_id].stream.digits.size
+  run_unit(
+    edit @stages[stage_id],
+    @stages[..stage_id],
+    @schedule.needs(stage_id),
+    @schedule.wanted(stage_id),
+  )
+  stage = @stages[stage_id]
   if before < lead_size { nodes[stage.node].follow(stage.stream) }
-  if stage.stream.is_finished { @schedule.finish(id) }
-  proof running_is_sound(self, nodes, old self, old nodes, id)
+  if stage.stream.is_finished { @schedule.finish(stage_id) }
+  proof running_is_sound(self, nodes, old self, old nodes, stage_id)
   stage.stream.digits.size - before
 }
 

@@ -8,14 +8,15 @@ part proofs/schedule
 
 import ./budget { Budget }
 
-// An operation's position. Operands always come before the operations that use them.
-pub type Id = u32
+// An operation's position among the pipeline's stages, which isn't its node's Id. Operands always
+// come before the operations that use them.
+pub type StageId = u32
 
 // To give digit n, an operation reads its operands as far as digit n + delay.
 pub const delay = 1
 
 // To give n digits, an operation needs n + delay of x, and n + y_ahead of y.
-pub data Needs { x: Id, y: Id, y_ahead: Int = delay }
+pub data Needs { x: StageId, y: StageId, y_ahead: Int = delay }
 
 // `wanted` is the most digits that have been asked for, or `endless` if they have all been given.
 pub data Entry { needs: Needs, wanted: Int }
@@ -31,7 +32,7 @@ pub type Schedule {
   pending: List<u64> = [],
   pending_groups: Heap<Int> = Heap(),
   // The operations that the last plan has to run, from last to first.
-  pub readonly due: List<Id> = [],
+  pub readonly due: List<StageId> = [],
 }
   // Each group that has a pending operation is in the heap, so a plan will come to it.
   claim every group, members in @pending { members == 0 or @pending_groups.items().has(group) }
@@ -48,15 +49,15 @@ pub fn Schedule.add(edit self, needs: Needs, known: Int) {
 }
 
 // Notes that a result is exact, so that it's never due again.
-pub fn Schedule.finish(edit self, id: Id) { @entries[id].wanted = endless }
+pub fn Schedule.finish(edit self, id: StageId) { @entries[id].wanted = endless }
 
-pub inline fn Schedule.needs(self, id: Id) -> Needs { @entries[id].needs }
+pub inline fn Schedule.needs(self, id: StageId) -> Needs { @entries[id].needs }
 
-pub inline fn Schedule.wanted(self, id: Id) -> Int { @entries[id].wanted }
+pub inline fn Schedule.wanted(self, id: StageId) -> Int { @entries[id].wanted }
 
 // Lists in `due` what has to run for an operation to have `count` digits. It takes those digits as
 // given from now on, so the caller has to run them all.
-pub simd fn Schedule.plan(edit self, id: Id, count: Int) {
+pub simd fn Schedule.plan(edit self, id: StageId, count: Int) {
   claim @asks_more_than(old self)
   claim id < @size() and @entry(id).wanted >= count
   claim @is_at_rest()
@@ -94,7 +95,7 @@ pub simd fn Schedule.plan(edit self, id: Id, count: Int) {
       proof clears_one_bit(members, bit)
       proof top_bit_is_set(members)
       members ^= u64(1) << bit
-      next = Id(group * group_size + bit)
+      next = StageId(group * group_size + bit)
       @due.push(next)
       Entry { needs, wanted } = @entries[next]
       @ask(needs.x, wanted + delay, group, edit members)
@@ -107,7 +108,7 @@ pub simd fn Schedule.plan(edit self, id: Id, count: Int) {
 }
 
 // `members` stands in for the pending bits of the current group.
-inline fn Schedule.ask(edit self, id: Id, count: Int, current: Int, edit members: u64) {
+inline fn Schedule.ask(edit self, id: StageId, count: Int, current: Int, edit members: u64) {
   claim @asks_more_than(old self) and @due == old @due
   claim id < @size() and @entry(id).wanted >= count
   claim every at in 0..@size() {

@@ -3,7 +3,7 @@ fn schedule_of(operands: [(Int, Int)]) -> Schedule {
   var schedule = Schedule()
   schedule.add(Needs { x: 0, y: 0 }, 0)
   schedule.finish(0)
-  for (x, y) in operands { schedule.add(Needs { x: Id(x), y: Id(y) }, 1) }
+  for (x, y) in operands { schedule.add(Needs { x: StageId(x), y: StageId(y) }, 1) }
   schedule
 }
 

@@ -54,19 +54,19 @@ pub spec fn has_operands(number: Node, id: Int, nodes: [Node]) -> Bool {
   }
 }
 
-pub spec fn has_started(nodes: [Node], id: node.Id) -> Bool {
+pub spec fn has_started(nodes: [Node], id: Id) -> Bool {
   id < nodes.size and nodes[id].has_started()
 }
 
 // A root or a rescaling is staged, with its exponent, just before it gives its first digit.
 pub spec fn has_scale(number: Node) -> Bool { number.has_started() or number.kind == :staged }
 
-spec fn is_unstaged(nodes: [Node], id: node.Id) -> Bool {
+spec fn is_unstaged(nodes: [Node], id: Id) -> Bool {
   has_started(nodes, id) and nodes[id].kind != :staged
 }
 
 // Whether a root or a rescaling can start.
-pub spec fn is_ready(nodes: [Node], id: node.Id) -> Bool {
+pub spec fn is_ready(nodes: [Node], id: Id) -> Bool {
   id < nodes.size
     and not nodes[id].has_started()
     and has_started(nodes, nodes[id].x)
@@ -76,26 +76,26 @@ pub spec fn is_ready(nodes: [Node], id: node.Id) -> Bool {
 // Each stage has all the digits that have been asked of it.
 spec fn Pipeline.is_idle(self) -> Bool { @owes_only([]) and @schedule.is_at_rest() }
 
-spec fn Pipeline.owes_only(self, due: [Id]) -> Bool {
+spec fn Pipeline.owes_only(self, due: [StageId]) -> Bool {
   @schedule.size() == @stages.size <= 1 << 32 and every at, stage in @stages {
-    stage.stream.has(@schedule.entry(at).wanted) or any id in due { id == at }
+    stage.stream.has(@schedule.entry(at).wanted) or any stage_id in due { stage_id == at }
   }
 }
 
-spec fn Pipeline.has_run(self, id: Id, earlier: Pipeline) -> Bool {
+spec fn Pipeline.has_run(self, stage_id: StageId, earlier: Pipeline) -> Bool {
   @waiting == earlier.waiting
     and @schedule.is_at_rest() == earlier.schedule.is_at_rest()
     and @schedule.due == earlier.schedule.due
     and @stages.size == earlier.stages.size == @schedule.size() == earlier.schedule.size()
-    and id < @stages.size <= 1 << 32
-    and @stages[id].has_run(earlier.schedule.entry(id).wanted, earlier.stages[id])
-    and (@stages[id].stream.is_finished
-      or @schedule.entry(id).wanted == earlier.schedule.entry(id).wanted)
+    and stage_id < @stages.size <= 1 << 32
+    and @stages[stage_id].has_run(earlier.schedule.entry(stage_id).wanted, earlier.stages[stage_id])
+    and (@stages[stage_id].stream.is_finished
+      or @schedule.entry(stage_id).wanted == earlier.schedule.entry(stage_id).wanted)
     and every at in 0..@stages.size {
       @schedule.entry(at).needs == earlier.schedule.entry(at).needs
-        and (at == id or identical(@stages[at], earlier.stages[at]))
+        and (at == stage_id or identical(@stages[at], earlier.stages[at]))
         and @schedule.entry(at).wanted >= earlier.schedule.entry(at).wanted
-        and (at == id or @schedule.entry(at).wanted == earlier.schedule.entry(at).wanted)
+        and (at == stage_id or @schedule.entry(at).wanted == earlier.schedule.entry(at).wanted)
     }
 }
 

@@ -69,7 +69,7 @@ pub spec fn Schedule.is_at_rest(self) -> Bool {
 
 // Whether a budget, by position in the schedule, has room for a demand and all that it leads to.
 // Operation 0 stands in for a missing operand, so it has no limit.
-pub spec fn Schedule.allows(self, budget: Budget, id: Id, count: Int) -> Bool {
+pub spec fn Schedule.allows(self, budget: Budget, id: StageId, count: Int) -> Bool {
   @is_at_rest()
     and (id == 0 or count <= budget.at(id))
     and every at in 0..@entries.size { @allows_at(budget, at) }

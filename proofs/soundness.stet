@@ -249,7 +249,7 @@ proof fn running_is_sound(
   nodes: [Node],
   earlier: Pipeline,
   before: [Node],
-  at: Id,
+  at: StageId,
 ) {
   require earlier.agrees_with(before), earlier.is_sound(before)
   require pipeline.has_run(at, earlier), pipeline.continues(nodes, earlier, before)
