@@ -14,9 +14,9 @@ pub spec fn Budget.at(self, id: Int) -> Int {
 pub spec fn Budget.covers(self, operation: Node, id: Int) -> Bool {
   match operation.kind {
     :add | :subtract | :multiply | :divide =>
-      @at(operation.x) > @at(id) and @at(operation.y) > @at(id)
-    :sqrt => @at(operation.x) > @at(id)
-    :rescale => @at(operation.x) >= @at(id) + operation.y - 1
+      @at(operation.x()) > @at(id) and @at(operation.y()) > @at(id)
+    :sqrt => @at(operation.x()) > @at(id)
+    :rescale => @at(operation.x()) >= @at(id) + operation.places() - 1
     :constant | :staged => true
   }
 }

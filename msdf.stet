@@ -317,7 +317,7 @@ fn Calculator.drop_leading_zeros(edit self, x: Number, limit: Count) -> Number f
     }
   }
 
-  scaled = @operation(:rescale, x.id, places)
+  scaled = @number(@network.join_rescaling(x.id, places))
   @rescaled[x.id] = scaled
   scaled
 }
@@ -491,7 +491,7 @@ inline fn Calculator.number(self, id: Id) -> Number { Number { id, tag: @tag } }
 inline fn Calculator.zero(self) -> Number { @number(network.zero) }
 
 inline fn Calculator.operation(edit self, kind: Kind, x: Id, y: Id) -> Number {
-  proved require kind != :constant and kind != :staged and (kind != :rescale or y >= 1)
+  proved require kind != :constant and kind != :staged and kind != :rescale
   claim x < result.id == (old @network).count()
     and @has(result)
     and identical(@rescaled, old @rescaled)

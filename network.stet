@@ -47,7 +47,7 @@ inline fn Network.insert(edit self, node: Node) -> Id {
   claim result == old @nodes.size and @nodes == old @nodes + [node]
   claim identical(@puller, old @puller)
   claim if node.kind != :constant {
-    @formulas()[result] == pipeline.formula_of(node.kind, node.x, node.y)
+    @formulas()[result] == pipeline.formula_of(node.kind, node.x(), node.y())
   }
 
   id = @nodes.size
@@ -60,11 +60,21 @@ inline fn Network.insert(edit self, node: Node) -> Id {
 // that comes to depend on it, and pulling it would never end.
 pub inline fn Network.join(edit self, kind: Kind, x: Id, y: Id) -> Id {
   require x < @nodes.size
-  proved require kind != :constant and kind != :staged and (kind != :rescale or y >= 1)
+  proved require kind != :constant and kind != :staged and kind != :rescale
   claim x < result == old @nodes.size and result < @count()
   claim @formulas()[result] == pipeline.formula_of(kind, x, y)
 
   @insert(Node(kind, x, y))
+}
+
+// Adds a number that has x's value, and whose first digit comes from the first `places` of x's.
+pub inline fn Network.join_rescaling(edit self, x: Id, places: u32) -> Id {
+  require x < @nodes.size
+  proved require places >= 1
+  claim x < result == old @nodes.size and result < @count()
+  claim @formulas()[result] == :same(x)
+
+  @insert(Node.of_rescaling(x, places))
 }
 
 // Growing copies every node, and holds them twice while it does. So a list grows eightfold while
@@ -172,7 +182,11 @@ pub inline fn Network.at(self, id: Id, place: Int) -> Int {
   claim if @has_given(id, place) { result == @record(id).digit(place) }
 
   node = @nodes[id]
-  if node.kind == :staged { @puller.pipeline.stream(node.x).at(place) } else { node.at(place) }
+  if node.kind == :staged {
+    @puller.pipeline.stream(node.stage_id()).at(place)
+  } else {
+    node.at(place)
+  }
 }
 
 // Returns how many digits a number has given.
@@ -180,7 +194,11 @@ pub fn Network.size(self, id: Id) -> Int {
   claim id < @count() and result == @record(id).digits.size
 
   node = @nodes[id]
-  if node.kind == :staged { @puller.pipeline.stream(node.x).digits.size } else { node.size() }
+  if node.kind == :staged {
+    @puller.pipeline.stream(node.stage_id()).digits.size
+  } else {
+    node.size()
+  }
 }
 
 // Whether it has given all the digits of its exact value.
@@ -188,7 +206,11 @@ pub fn Network.is_finished(self, id: Id) -> Bool {
   claim id < @count() and result == @record(id).is_finished
 
   node = @nodes[id]
-  if node.kind == :staged { @puller.pipeline.stream(node.x).is_finished } else { node.is_whole() }
+  if node.kind == :staged {
+    @puller.pipeline.stream(node.stage_id()).is_finished
+  } else {
+    node.is_whole()
+  }
 }
 
 // Whether every digit after this place is known to be 0.

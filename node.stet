@@ -7,6 +7,7 @@
 part proofs/node
 
 import ./problem { Problem }
+import ./schedule { StageId }
 import ./stream {
   Digit, Exponent, Stream, bits_to_hold, digit_bits, first_capacity, max_exponent, radix, to_digit,
 }
@@ -42,10 +43,10 @@ pub type Node {
   second: i32 = 0,
   first: i16 = 0,
   sixth_digit: i16 = 0,
-  // These are the operands. But a constant's x is its seventh digit plus 256, a staged node's x is
-  // its position in the pipeline, and a rescaling's y is how many digits it has to read to start.
-  pub readonly x: Id,
-  pub readonly y: Id,
+  // What these hold depends on the kind, since there's no room for a field for each. Read them by
+  // `x`, `y`, `places`, `stage_id` and `seventh_digit`.
+  x_slot: u32,
+  y_slot: u32 = 0,
   pub readonly kind: Kind,
   // How many of the lead's digits can be read, counting the zeros after an exact number's last.
   pub readonly known: Known = 0,
@@ -57,12 +58,17 @@ pub type Node {
 type Known = u8 where it <= 6
 type Wide = Int where -(1 << 40) < it < 1 << 40
 
-pub inline fn Node.new(kind: Kind, x: Id, y: Id) -> Node { Node { kind, x, y } }
+// Returns an operation on x and y. A root has no use for y.
+pub inline fn Node.new(kind: Kind, x: Id, y: Id) -> Node { Node { kind, x_slot: x, y_slot: y } }
+
+pub inline fn Node.of_rescaling(x: Id, places: u32) -> Node {
+  Node { kind: :rescale, x_slot: x, y_slot: places }
+}
 
 // Zero has no digits and the lowest exponent, so that it never sets the scale of a sum or of a
 // comparison.
 pub fn Node.zero() -> Node {
-  Node { kind: :constant, x: radix, y: 0, exponent: -max_exponent, known: lead_size, end: 0 }
+  Node { kind: :constant, x_slot: radix, exponent: -max_exponent, known: lead_size, end: 0 }
 }
 
 // Returns whole * 2^power, with a mantissa whose size is from 3/8 to 3/4.
@@ -85,8 +91,7 @@ pub inline fn Node.of_binary(whole: Binary, power: Int) -> Node {
     fourth: rounded(seventh, 3 * digit_bits),
     fifth,
     sixth_digit: i16(sixth - fifth * radix),
-    x: Id(seventh - sixth * radix + radix),
-    y: 0,
+    x_slot: u32(seventh - sixth * radix + radix),
     kind: :constant,
     known: lead_size,
     end: u8(size),
@@ -97,13 +102,27 @@ pub inline fn Node.of_binary(whole: Binary, power: Int) -> Node {
 pub fn Node.of_stream(stream: Stream, exponent: Exponent) -> Node {
   claim result.is_valid() and result.matches(stream) and result.kind == :staged
 
-  var node = Node { kind: :staged, x: 0, y: 0, exponent }
+  var node = Node { kind: :staged, x_slot: 0, exponent }
   node.follow(stream)
   node
 }
 
 // Returns value / 2^shift, rounded to the nearest whole number, and up from a half.
 pub inline fn rounded(value: Int, shift: Int) -> Int { (value + (1 << (shift - 1))) >> shift }
+
+// These are the operands of an operation that hasn't been staged.
+pub inline fn Node.x(self) -> Id { @x_slot }
+
+pub inline fn Node.y(self) -> Id { @y_slot }
+
+// Returns how many digits of its operand a rescaling has to read to start.
+pub inline fn Node.places(self) -> Int { Int(@y_slot) }
+
+// Returns where a staged node is in the pipeline.
+pub inline fn Node.stage_id(self) -> StageId { @x_slot }
+
+// Only a constant has one. A slot has no sign, so it holds the digit plus the radix.
+inline fn Node.seventh_digit(self) -> Int { Int(@x_slot) - radix }
 
 // Returns the first `count` digits as a whole number, which is 0 for a count below 1.
 pub inline fn Node.prefix(self, count: Int) -> Int {
@@ -128,7 +147,7 @@ pub inline fn Node.at(self, place: Int) -> Int {
   if place <= lead_size {
     @prefix(place) - @prefix(place - 1) * radix
   } else if place == lead_size + 1 and @kind == :constant {
-    Int(@x) - radix
+    @seventh_digit()
   } else {
     0
   }
@@ -193,7 +212,8 @@ fn Node.finish(edit self, size: Int) {
   @end = u8(size)
 }
 
-pub fn Node.stage(edit self, position: u32) { (@kind, @x) = (:staged, position) }
+// Hands its work over to a stage, which keeps track of the operands from now on.
+pub fn Node.hand_over(edit self, stage_id: StageId) { (@kind, @x_slot) = (:staged, stage_id) }
 
 // Takes whatever a staged node's stream has added to its lead.
 pub inline fn Node.follow(edit self, stream: Stream) {

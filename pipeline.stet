@@ -58,12 +58,17 @@ pub fn Pipeline.start_root(edit self, edit nodes: [Node], id: Id) fails Problem 
   claim succeeds or fails :out_of_range
   claim @follows(nodes, old self, old nodes) and (fails or nodes[id].kind == :staged)
 
-  @stage(edit nodes, nodes[id].x)
-  x = nodes[nodes[id].x]
+  @stage(edit nodes, nodes[id].x())
+  x = nodes[nodes[id].x()]
   spec (earlier, before) = (self, nodes)
   unit = SquareRoot.start(x, edit nodes[id])
-  @add(edit nodes[id], id, Stream(), :sqrt(unit), Needs { x: x.x, y: no_operand })
-  proof square_root.start_is_root(unit, x, earlier.stream(x.x), @stream(nodes[id].x))
+  @add(edit nodes[id], id, Stream(), :sqrt(unit), Needs { x: x.stage_id(), y: no_operand })
+  proof square_root.start_is_root(
+    unit,
+    x,
+    earlier.stream(x.stage_id()),
+    @stream(nodes[id].stage_id()),
+  )
   proof staging_follows(self, nodes, earlier, before, id)
 }
 
@@ -74,13 +79,13 @@ pub fn Pipeline.start_rescaling(edit self, edit nodes: [Node], id: Id) fails Pro
   claim succeeds or fails :out_of_range
   claim @follows(nodes, old self, old nodes) and (fails or nodes[id].kind == :staged)
 
-  @stage(edit nodes, nodes[id].x)
-  (x, places) = (nodes[nodes[id].x], Int(nodes[id].y))
+  @stage(edit nodes, nodes[id].x())
+  (x, places) = (nodes[nodes[id].x()], nodes[id].places())
   spec (earlier, before) = (self, nodes)
-  unit = Scaler.start(x, @stream(x.x), places, edit nodes[id])
+  unit = Scaler.start(x, @stream(x.stage_id()), places, edit nodes[id])
   @add(edit nodes[id], id, Stream(), :rescale(unit), Needs {
     x: no_operand,
-    y: x.x,
+    y: x.stage_id(),
     y_ahead: places - 1,
   })
 
@@ -112,7 +117,7 @@ simd fn Pipeline.stage_all(edit self, edit nodes: [Node], id: Id) {
     invariant every other in Int(id) + 1..nodes.size { identical(nodes[other], (old nodes)[other]) }
 
     spec (earlier, before) = (self, nodes)
-    (x, y) = (nodes[next].x, nodes[next].y)
+    (x, y) = (nodes[next].x(), nodes[next].y())
     if nodes[next].is_whole() {
       stream = nodes[next].stream()
       @add_exact(edit nodes[next], next, stream)
@@ -126,7 +131,14 @@ simd fn Pipeline.stage_all(edit self, edit nodes: [Node], id: Id) {
       @add(edit nodes[next], next, stream, unit, needs)
       proof {
         (a, b) = (before[x], before[y])
-        resuming_is_sound(@stages[nodes[next].x], needs, a, b, @stages[a.x], @stages[b.x])
+        resuming_is_sound(
+          @stages[nodes[next].stage_id()],
+          needs,
+          a,
+          b,
+          @stages[a.stage_id()],
+          @stages[b.stage_id()],
+        )
       }
     }
 
@@ -145,15 +157,26 @@ fn resume(out: Node, x: Node, y: Node) -> (Unit, Needs) {
       // Only the pipeline's second operand can lag, so that has to be the smaller.
       (left, right) = (Alignment(x, y), Alignment(y, x, adder.sign(out)))
       if left.skip > 0 {
-        (:add(Adder(y, right, x, left, out)), Needs { x: y.x, y: x.x, y_ahead: delay - left.skip })
+        resume_sum(out, y, right, x, left)
       } else {
-        (:add(Adder(x, left, y, right, out)), Needs { x: x.x, y: y.x, y_ahead: delay - right.skip })
+        resume_sum(out, x, left, y, right)
       }
     }
-    :multiply => (:multiply(Multiplier(x, y, out)), Needs { x: x.x, y: y.x })
-    :divide => (:divide(Divider(x, y, out)), Needs { x: x.x, y: y.x })
+    :multiply => (:multiply(Multiplier(x, y, out)), Needs { x: x.stage_id(), y: y.stage_id() })
+    :divide => (:divide(Divider(x, y, out)), Needs { x: x.stage_id(), y: y.stage_id() })
     :constant | :sqrt | :rescale | :staged => panic("these never stop partway through a lead")
   }
+}
+
+inline fn resume_sum(
+  out: Node,
+  larger: Node,
+  leading: Alignment,
+  smaller: Node,
+  lagging: Alignment,
+) -> (Unit, Needs) {
+  needs = Needs { x: larger.stage_id(), y: smaller.stage_id(), y_ahead: delay - lagging.skip }
+  (:add(Adder(larger, leading, smaller, lagging, out)), needs)
 }
 
 // Adds a stage that carries on from the digits in `stream`.
@@ -171,13 +194,13 @@ inline fn Pipeline.add(
     needs,
     old self,
   )
-  claim number.is_staged_from(old number) and number.x == old @stages.size
+  claim number.is_staged_from(old number) and number.stage_id() == old @stages.size
 
   stage_id = StageId(@stages.size)
   @schedule.add(needs, stream.digits.size)
   if stream.is_finished { @schedule.finish(stage_id) }
   @stages.push(Stage { stream, unit, node: id, origin: proof_only(number) })
-  number.stage(stage_id)
+  number.hand_over(stage_id)
 }
 
 // Computes whichever of a started node's first `count` digits it hasn't given yet, and returns how
@@ -189,7 +212,7 @@ pub simd fn Pipeline.pull(edit self, edit nodes: [Node], id: Id, count: Int) -> 
 
   @stage(edit nodes, id)
   spec (staged, staged_nodes) = (self, nodes)
-  @schedule.plan(nodes[id].x, count)
+  @schedule.plan(nodes[id].stage_id(), count)
   spec plan = @schedule
   proof planning_is_sound(self, staged, nodes)
   var computed = 0
@@ -203,7 +226,7 @@ pub simd fn Pipeline.pull(edit self, edit nodes: [Node], id: Id, count: Int) -> 
       was.kind == :staged or identical(nodes[other], was)
     }
 
-    invariant nodes[id].kind == :staged and @schedule.entry(nodes[id].x).wanted >= count
+    invariant nodes[id].kind == :staged and @schedule.entry(nodes[id].stage_id()).wanted >= count
 
     spec earlier = self
     next = @schedule.due[at]

@@ -33,7 +33,7 @@ pub inline fn Puller.has(self, node: Node, count: Int) -> Bool {
   if count <= lead_size {
     node.known >= count
   } else if node.kind == :staged {
-    @pipeline.stream(node.x).has(count)
+    @pipeline.stream(node.stage_id()).has(count)
   } else {
     node.is_whole()
   }
@@ -108,7 +108,7 @@ inline fn Puller.pull_lead<count>(edit self, edit nodes: [Node], id: Id) fails P
   claim if succeeds { id < nodes.size and nodes[id].known >= count }
 
   if nodes[id].known >= count { return }
-  (kind, x, y) = (nodes[id].kind, nodes[id].x, nodes[id].y)
+  (kind, x, y) = (nodes[id].kind, nodes[id].x(), nodes[id].y())
   if count > adder.max_lead {
     @pull_far(edit nodes, id, count)
   } else if nodes[id].is_sum() {
@@ -149,7 +149,7 @@ inline fn Puller.sum<count>(edit self, edit earlier: [Node], edit out: Node) fai
   claim @pipeline.follows(earlier, old @pipeline, old earlier)
   claim if succeeds { has_extended(earlier, out, count, old out) } else { identical(out, old out) }
 
-  (x, y) = (out.x, out.y)
+  (x, y) = (out.x(), out.y())
   @pull_term<count + delay>(edit earlier, x, y)
   @pull_term<count + delay>(edit earlier, y, x)
   proof pipeline.pulling_keeps_lead(out, @pipeline, earlier, old @pipeline, old earlier)
@@ -210,7 +210,7 @@ inline fn Puller.product<count>(edit self, edit earlier: [Node], edit out: Node)
   claim @pipeline.follows(earlier, old @pipeline, old earlier)
   claim if succeeds { has_extended(earlier, out, count, old out) } else { identical(out, old out) }
 
-  (x, y) = (out.x, out.y)
+  (x, y) = (out.x(), out.y())
   @pull_lead<count + delay>(edit earlier, x)
   @pull_lead<count + delay>(edit earlier, y)
   proof pipeline.pulling_keeps_lead(out, @pipeline, earlier, old @pipeline, old earlier)
@@ -224,7 +224,7 @@ simd fn Puller.pull_quotient<count>(edit self, edit earlier: [Node], edit out: N
   claim @pipeline.follows(earlier, old @pipeline, old earlier)
   claim if succeeds { has_extended(earlier, out, count, old out) } else { identical(out, old out) }
 
-  (x, y) = (out.x, out.y)
+  (x, y) = (out.x(), out.y())
   @pull_lead<count + delay>(edit earlier, x)
   @pull_lead<count + delay>(edit earlier, y)
   proof pipeline.pulling_keeps_lead(out, @pipeline, earlier, old @pipeline, old earlier)
@@ -285,7 +285,7 @@ inline fn Puller.unmet_need(self, nodes: [Node], demand: Demand) -> Demand? {
   claim if result is some(need) { need.count >= 1 }
   claim if result is none and not nodes[demand.id].has_started() { can_start(nodes, demand.id) }
 
-  (x, y) = (nodes[demand.id].x, nodes[demand.id].y)
+  (x, y) = (nodes[demand.id].x(), nodes[demand.id].y())
   count = demand.count + delay
   match nodes[demand.id].kind {
     :add | :subtract => {
@@ -294,7 +294,7 @@ inline fn Puller.unmet_need(self, nodes: [Node], demand: Demand) -> Demand? {
     }
     :multiply | :divide => @unmet(nodes, x, count) else @unmet(nodes, y, count)
     :sqrt => @unmet(nodes, x, count)
-    :rescale => @unmet(nodes, x, Int(y) + demand.count - 1)
+    :rescale => @unmet(nodes, x, nodes[demand.id].places() + demand.count - 1)
     :constant | :staged => none
   }
 }
@@ -325,7 +325,7 @@ inline fn Puller.start(edit self, edit nodes: [Node], id: Id) fails Problem {
   claim @pipeline.follows(nodes, old @pipeline, old nodes) and @waiting == old @waiting
   claim if succeeds { pipeline.has_scale(nodes[id]) }
 
-  (x, y) = (nodes[id].x, nodes[id].y)
+  (x, y) = (nodes[id].x(), nodes[id].y())
   match nodes[id].kind {
     :add | :subtract =>
       @digits_computed += adder.lead<1>(nodes[..id][x], nodes[..id][y], edit nodes[id])

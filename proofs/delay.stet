@@ -61,8 +61,8 @@ pub spec fn Pipeline.has_cost_nothing(
 pub spec fn Pipeline.given(self, number: Node) -> Int {
   claim result == @record(number).digits.size
 
-  if number.kind == :staged and number.x < @stages.size {
-    @stages[number.x].stream.digits.size
+  if number.kind == :staged and number.stage_id() < @stages.size {
+    @stages[number.stage_id()].stream.digits.size
   } else {
     number.size()
   }
@@ -159,7 +159,7 @@ spec fn Stage.has_needs(self, needs: Needs) -> Bool {
     :exact => needs.x == no_operand and needs.y == no_operand
     :add(_) | :multiply(_) | :divide(_) => needs.y_ahead <= delay
     :sqrt(_) => needs.y == no_operand
-    :rescale(_) => needs.x == no_operand and needs.y_ahead < @origin.y
+    :rescale(_) => needs.x == no_operand and needs.y_ahead < @origin.places()
   }
 }
 
@@ -186,7 +186,7 @@ spec fn Pipeline.by_stage(self, budget: Budget) -> Budget {
 proof fn plan_is_allowed(pipeline: Pipeline, budget: Budget, nodes: [Node], id: Int, count: Int) {
   require pipeline.is_valid(nodes), pipeline.is_covered(budget, nodes), 0 <= id < nodes.size
   require nodes[id].kind == :staged, count <= budget.at(id), count < 1 << 63, count >= -(1 << 63)
-  claim pipeline.schedule.allows(pipeline.by_stage(budget), nodes[id].x, count)
+  claim pipeline.schedule.allows(pipeline.by_stage(budget), nodes[id].stage_id(), count)
 
   prove every at in 0..pipeline.stages.size {
     pipeline.schedule.allows_at(pipeline.by_stage(budget), at)

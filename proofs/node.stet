@@ -7,16 +7,18 @@ pub spec fn Node.is_scaled_from(self, other: Node) -> Bool {
   self == Node { ..other, exponent: @exponent, shift: @shift }
 }
 
-// It's the other node, but for what `stage` changes.
+// It's the other node, but for what `hand_over` changes.
 pub spec fn Node.is_staged_from(self, other: Node) -> Bool {
-  self == Node { ..other, kind: :staged, x: @x }
+  self == Node { ..other, kind: :staged, x_slot: @x_slot }
 }
 
 // An exact number's lead is all known, and is padded with zeros.
 pub spec fn Node.is_valid(self) -> Bool {
   (if @is_whole() { @known == lead_size })
-    and (if @kind == :rescale { @y >= 1 })
-    and (if @end != open { @end <= lead_size and (@kind != :constant or @x == radix) })
+    and (if @kind == :rescale { @places() >= 1 })
+    and (if @end != open {
+      @end <= lead_size and (@kind != :constant or @seventh_digit() == 0)
+    })
     and every place in Int(@end) + 1..=lead_size { @at(place) == 0 }
 }
 
@@ -35,7 +37,7 @@ pub spec fn Node.is_new(self, id: Int) -> Bool {
     and (@kind == :constant or not @has_started())
     and @has_digits_in_range()
     and (if @kind == :constant { @at(lead_size + 1).abs() <= 255 })
-    and (if @kind == :sqrt or @kind == :rescale { @x < id })
+    and (if @kind == :sqrt or @kind == :rescale { @x() < id })
 }
 
 // Whatever the earlier node's lead gave still stands, and so does its scale.
@@ -50,8 +52,8 @@ pub spec fn Node.continues(self, earlier: Node) -> Bool {
 
 pub spec fn Node.has_operation_of(self, other: Node) -> Bool {
   @kind == other.kind
-    and @x == other.x
-    and @y == other.y
+    and @x_slot == other.x_slot
+    and @y_slot == other.y_slot
     and (@kind != :constant or @end == other.end)
 }
 

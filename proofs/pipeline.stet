@@ -28,12 +28,15 @@ spec fn Pipeline.agrees_with(self, nodes: [Node]) -> Bool {
         }
     })
     and every at, stage in @stages {
-      stage.node >= nodes.size or (nodes[stage.node].kind == :staged and nodes[stage.node].x == at)
+      stage.node >= nodes.size
+        or (nodes[stage.node].kind == :staged and nodes[stage.node].stage_id() == at)
     }
 }
 
 spec fn Pipeline.serves(self, number: Node, id: Int) -> Bool {
-  number.x < @stages.size and @stages[number.x].node == id and @stages[number.x].serves(number)
+  number.stage_id() < @stages.size
+    and @stages[number.stage_id()].node == id
+    and @stages[number.stage_id()].serves(number)
 }
 
 spec fn Stage.serves(self, number: Node) -> Bool {
@@ -47,10 +50,10 @@ pub spec fn has_operands(number: Node, id: Int, nodes: [Node]) -> Bool {
   if number.has_started() and number.kind != :constant {
     number.kind != :sqrt
       and number.kind != :rescale
-      and number.x < id
-      and number.y < id
-      and has_started(nodes, number.x)
-      and has_started(nodes, number.y)
+      and number.x() < id
+      and number.y() < id
+      and has_started(nodes, number.x())
+      and has_started(nodes, number.y())
   }
 }
 
@@ -69,8 +72,8 @@ spec fn is_unstaged(nodes: [Node], id: Id) -> Bool {
 pub spec fn is_ready(nodes: [Node], id: Id) -> Bool {
   id < nodes.size
     and not nodes[id].has_started()
-    and has_started(nodes, nodes[id].x)
-    and (nodes[id].kind != :sqrt or nodes[nodes[id].x].known >= 2)
+    and has_started(nodes, nodes[id].x())
+    and (nodes[id].kind != :sqrt or nodes[nodes[id].x()].known >= 2)
 }
 
 // Each stage has all the digits that have been asked of it.
@@ -118,7 +121,7 @@ pub spec fn Pipeline.has(self, number: Node, count: Int) -> Bool {
   if count <= lead_size {
     number.known >= count
   } else if number.kind == :staged {
-    number.x < @stages.size and @stages[number.x].stream.has(count)
+    number.stage_id() < @stages.size and @stages[number.stage_id()].stream.has(count)
   } else {
     number.is_whole()
   }
@@ -126,7 +129,11 @@ pub spec fn Pipeline.has(self, number: Node, count: Int) -> Bool {
 
 // Returns a node that has this one's operation and operands.
 pub spec fn Pipeline.origin(self, number: Node) -> Node {
-  if number.kind == :staged and number.x < @stages.size { @stages[number.x].origin } else { number }
+  if number.kind == :staged and number.stage_id() < @stages.size {
+    @stages[number.stage_id()].origin
+  } else {
+    number
+  }
 }
 
 // Nodes and stages have only been added to. A stage whose node is out of reach has added nothing
@@ -322,7 +329,7 @@ proof fn staging_follows(
   require before[id].kind != :staged
     and pipeline.stages[position].origin.has_operation_of(before[id])
   require nodes[id].is_valid() and nodes[id].continues(before[id]) and nodes[id].kind == :staged
-  require nodes[id].x == position and pipeline.serves(nodes[id], id)
+  require nodes[id].stage_id() == position and pipeline.serves(nodes[id], id)
   require earlier.is_sound(before), pipeline.stage_is_sound(position)
   require is_sound_lead(pipeline.stages[position].origin, id, before)
   require pipeline.given(nodes[id]) == before[id].size()
@@ -343,8 +350,8 @@ proof fn staging_follows(
 
 // The digits that a number has given, wherever they're kept.
 pub spec fn Pipeline.record(self, number: Node) -> Stream {
-  if number.kind == :staged and number.x < @stages.size {
-    @stages[number.x].stream
+  if number.kind == :staged and number.stage_id() < @stages.size {
+    @stages[number.stage_id()].stream
   } else {
     number.held()
   }

@@ -19,7 +19,7 @@ spec fn has_extended(earlier: [Node], out: Node, count: Int, was: Node) -> Bool 
 // Whether a node's operands have given what its first digit needs.
 spec fn can_start(nodes: [Node], id: Id) -> Bool {
   if id >= nodes.size or nodes[id].has_started() { return false }
-  (x, y) = (nodes[id].x, nodes[id].y)
+  (x, y) = (nodes[id].x(), nodes[id].y())
   match nodes[id].kind {
     :add | :subtract =>
       x < nodes.size and y < nodes.size and adder.has_columns(nodes[x], nodes[y], 2)

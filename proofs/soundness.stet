@@ -23,9 +23,12 @@ pub spec fn is_sound_lead(out: Node, id: Int, nodes: [Node]) -> Bool {
     and (if out.kind == :constant { out.at(lead_size + 1).abs() <= 255 })
     and match out.kind {
       :constant | :staged => true
-      :sqrt | :rescale => out.x < id and not out.has_started()
+      :sqrt | :rescale => out.x() < id and not out.has_started()
       else => if out.has_started() {
-        out.x < id and out.y < id and id <= nodes.size and is_lead(nodes[out.x], nodes[out.y], out)
+        out.x() < id
+          and out.y() < id
+          and id <= nodes.size
+          and is_lead(nodes[out.x()], nodes[out.y()], out)
       }
     }
 }
@@ -63,31 +66,31 @@ spec fn Stage.is_sound(self, needs: Needs, x: Stage, y: Stage) -> Bool {
       0 <= skip <= 1 << 58
         and adder.has_scale(a, b, out)
         and unit.has_summed(x.stream, y.stream, alignment.Skip(skip), @stream)
-        and ((x.node == out.x
-            and y.node == out.y
+        and ((x.node == out.x()
+            and y.node == out.y()
             and unit.is_set_to(Alignment(a, b), Alignment(b, a, sign), skip, out))
-          or (x.node == out.y
-            and y.node == out.x
+          or (x.node == out.y()
+            and y.node == out.x()
             and unit.is_set_to(Alignment(a, b, sign), Alignment(b, a), skip, out)))
     }
     :multiply(unit) => out.kind == :multiply
-      and x.node == out.x
-      and y.node == out.y
+      and x.node == out.x()
+      and y.node == out.y()
       and multiplier.has_scale(x.origin, y.origin, out)
       and unit.shift() == out.shift
       and unit.has_multiplied(x.stream, y.stream, @stream)
     :divide(unit) => out.kind == :divide
-      and x.node == out.x
-      and y.node == out.y
+      and x.node == out.x()
+      and y.node == out.y()
       and divider.has_scale(x.origin, y.origin, out)
       and unit.x_weight == divider.weight_of(out)
       and unit.has_divided(x.stream, y.stream, @stream)
     :sqrt(unit) => out.kind == :sqrt
-      and x.node == out.x
+      and x.node == out.x()
       and square_root.has_scale(x.origin, out, unit.x_weight)
       and unit.has_rooted(x.stream, @stream)
     :rescale(unit) => out.kind == :rescale
-      and y.node == out.x
+      and y.node == out.x()
       and scaler.has_scale(y.origin, out, unit.places)
       and unit.residual.shift == out.shift
       and unit.has_rescaled(y.stream, @stream)
@@ -118,8 +121,8 @@ pub proof fn lead_stays_sound(out: Node, id: Int, nodes: [Node], before: [Node])
   require every other in 0..id { nodes[other].continues(before[other]) }
   claim is_sound_lead(out, id, nodes)
 
-  if out.has_started() and out.x < id and out.y < id {
-    (x, y, was_x, was_y) = (nodes[out.x], nodes[out.y], before[out.x], before[out.y])
+  if out.has_started() and out.x() < id and out.y() < id {
+    (x, y, was_x, was_y) = (nodes[out.x()], nodes[out.y()], before[out.x()], before[out.y()])
     if out.is_sum() { adder.lead_stays(x, y, was_x, was_y, out) }
     if out.kind == :multiply { multiplier.lead_stays(x, y, was_x, was_y, out) }
     if out.kind == :divide { divider.lead_stays(x, y, was_x, was_y, out) }
@@ -203,7 +206,7 @@ proof fn resuming_is_sound(
   spec out = stage.origin
 
   require is_lead(x, y, out), out.is_valid(), not out.is_whole(), out.matches(stage.stream)
-  require x_stage.serves(x), y_stage.serves(y), x_stage.node == out.x, y_stage.node == out.y
+  require x_stage.serves(x), y_stage.serves(y), x_stage.node == out.x(), y_stage.node == out.y()
   require resumes(stage.unit, needs, out, x, y)
 
   claim if is_swapped(out, x, y) {
@@ -224,7 +227,12 @@ spec fn is_swapped(out: Node, x: Node, y: Node) -> Bool {
 
 // Whether a unit holds just what's left of a lead.
 spec fn resumes(unit: Unit, needs: Needs, out: Node, x: Node, y: Node) -> Bool {
-  (needs.x, needs.y) == (if is_swapped(out, x, y) { (y.x, x.x) } else { (x.x, y.x) })
+  (needs.x, needs.y)
+      == (if is_swapped(out, x, y) {
+        (y.stage_id(), x.stage_id())
+      } else {
+        (x.stage_id(), y.stage_id())
+      })
     and match unit {
       :add(sum) => out.is_sum() and {
         (left, right) = (Alignment(x, y), Alignment(y, x, adder.sign(out)))
@@ -300,8 +308,8 @@ pub proof fn inserting_is_valid(
 }
 
 pub spec fn Pipeline.has_added_exact(self, number: Node, id: Int, earlier: Pipeline) -> Bool {
-  number.x == earlier.stages.size and @serves(number, id) and {
-    stage = @stages[number.x]
+  number.stage_id() == earlier.stages.size and @serves(number, id) and {
+    stage = @stages[number.stage_id()]
     @has_added(stage, Needs { x: no_operand, y: no_operand }, earlier)
       and stage.unit is :exact
       and stage.origin.kind == :staged
@@ -326,7 +334,7 @@ pub proof fn pulling_keeps_lead(
 ) {
   require is_sound_lead(out, before.size, before), pipeline.continues(nodes, earlier, before)
   claim if out.has_started() and not out.is_whole() and out.kind != :staged {
-    out.x < nodes.size and out.y < nodes.size and is_lead(nodes[out.x], nodes[out.y], out)
+    out.x() < nodes.size and out.y() < nodes.size and is_lead(nodes[out.x()], nodes[out.y()], out)
   }
 
   lead_stays_sound(out, nodes.size, nodes, before)
@@ -338,10 +346,10 @@ pub proof fn leading_follows(pipeline: Pipeline, nodes: [Node], before: [Node], 
 
   require pipeline.is_valid(before), 0 <= id < nodes.size, nodes.size == before.size
   require every other, was in before { other == id or identical(nodes[other], was) }
-  require before[id].kind != :staged, out.has_reached(1, before[id]), out.x < id, out.y < id
-  require before[out.x].has_started(),
-    before[out.y].has_started(),
-    is_lead(before[out.x], before[out.y], out)
+  require before[id].kind != :staged, out.has_reached(1, before[id]), out.x() < id, out.y() < id
+  require before[out.x()].has_started(),
+    before[out.y()].has_started(),
+    is_lead(before[out.x()], before[out.y()], out)
 
   claim pipeline.follows(nodes, pipeline, before)
   claim pipeline.has_met_cheaply(id, out.size(), nodes, pipeline, before)

@@ -8,7 +8,7 @@ pub spec fn Pipeline.formula(self, number: Node) -> Formula {
   if out.kind is :constant | :staged {
     :constant(digits.prefix(size), number.exponent - digit_bits * size)
   } else {
-    formula_of(out.kind, out.x, out.y)
+    formula_of(out.kind, out.x(), out.y())
   }
 }
 
@@ -93,7 +93,7 @@ pub proof fn number_is_accurate(pipeline: Pipeline, nodes: [Node], id: Int, prec
   number = nodes[id]
   if pipeline.formula(number) is :constant(_, _) {
     accuracy.constant_fits(pipeline.record(number), number, precision)
-  } else if number.kind == :staged and pipeline.stages[number.x].unit is not :exact {
+  } else if number.kind == :staged and pipeline.stages[number.stage_id()].unit is not :exact {
     stage_is_accurate(pipeline, nodes, id, precision)
   } else {
     lead_is_accurate(pipeline, nodes, id, precision)
@@ -107,7 +107,8 @@ proof fn lead_is_accurate(pipeline: Pipeline, nodes: [Node], id: Int, precision:
     nodes[id].has_started()
   require pipeline.formula(nodes[id]) is not :constant(_, _)
   require if nodes[id].kind == :staged {
-    nodes[id].x < pipeline.stages.size and pipeline.stages[nodes[id].x].unit is :exact
+    nodes[id].stage_id() < pipeline.stages.size
+      and pipeline.stages[nodes[id].stage_id()].unit is :exact
   }
 
   claim pipeline.is_accurate(nodes, id, precision)
@@ -115,15 +116,15 @@ proof fn lead_is_accurate(pipeline: Pipeline, nodes: [Node], id: Int, precision:
   (out, outs, formulas) =
     (pipeline.origin(nodes[id]), pipeline.record(nodes[id]), pipeline.formulas(nodes))
   record_has_lead(pipeline, nodes, id)
-  if nodes[id].kind == :staged { describes_stage(pipeline, nodes, nodes[id].x) }
+  if nodes[id].kind == :staged { describes_stage(pipeline, nodes, nodes[id].stage_id()) }
   prove out.matches(outs) and out.has_started()
-  prove out.x < id and out.y < id and is_lead(nodes[out.x], nodes[out.y], out)
-  (x, y) = (nodes[out.x], nodes[out.y])
-  record_has_lead(pipeline, nodes, out.x)
-  record_has_lead(pipeline, nodes, out.y)
+  prove out.x() < id and out.y() < id and is_lead(nodes[out.x()], nodes[out.y()], out)
+  (x, y) = (nodes[out.x()], nodes[out.y()])
+  record_has_lead(pipeline, nodes, out.x())
+  record_has_lead(pipeline, nodes, out.y())
   prove x.has_started() and y.has_started()
   (xs, ys) = (pipeline.record(x), pipeline.record(y))
-  (a, b) = (slow.value(formulas, out.x, precision), slow.value(formulas, out.y, precision))
+  (a, b) = (slow.value(formulas, out.x(), precision), slow.value(formulas, out.y(), precision))
   if out.is_sum() {
     adder.lead_is_sum(x, y, out, xs, ys, outs)
     accuracy.sum_fits(outs, out, xs, x, ys, y, a, b, precision)
@@ -142,15 +143,15 @@ proof fn stage_is_accurate(pipeline: Pipeline, nodes: [Node], id: Int, precision
     pipeline.is_accurate_before(nodes, id, precision),
     nodes[id].has_started()
   require nodes[id].kind == :staged,
-    nodes[id].x < pipeline.stages.size,
-    pipeline.stages[nodes[id].x].unit is not :exact
+    nodes[id].stage_id() < pipeline.stages.size,
+    pipeline.stages[nodes[id].stage_id()].unit is not :exact
   claim pipeline.is_accurate(nodes, id, precision)
 
   describes(pipeline, nodes, id)
-  describes_stage(pipeline, nodes, nodes[id].x)
+  describes_stage(pipeline, nodes, nodes[id].stage_id())
   (stage, needs, formulas) = (
-    pipeline.stages[nodes[id].x],
-    pipeline.schedule.entry(nodes[id].x).needs,
+    pipeline.stages[nodes[id].stage_id()],
+    pipeline.schedule.entry(nodes[id].stage_id()).needs,
     pipeline.formulas(nodes),
   )
   (x, y) = (pipeline.stages[needs.x], pipeline.stages[needs.y])
@@ -161,8 +162,8 @@ proof fn stage_is_accurate(pipeline: Pipeline, nodes: [Node], id: Int, precision
   (outs, out) = (stage.stream, stage.origin)
   if stage.unit is :add(unit) {
     operands_have_started(pipeline, nodes, id)
-    if x.node == out.x
-        and y.node == out.y
+    if x.node == out.x()
+        and y.node == out.y()
         and adder.is_sum(
           outs,
           x.stream,
@@ -195,7 +196,10 @@ proof fn operands_have_started(pipeline: Pipeline, nodes: [Node], id: Int) {
     out.kind != :constant,
     out.kind != :staged
 
-  claim out.x < id and out.y < id and nodes[out.x].has_started() and nodes[out.y].has_started()
+  claim out.x() < id
+    and out.y() < id
+    and nodes[out.x()].has_started()
+    and nodes[out.y()].has_started()
 }
 
 proof fn operand_is_accurate(
