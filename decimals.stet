@@ -1,12 +1,12 @@
-// Rounds a number to a count of decimal places. A rounded value is kept in *units* of its last
-// place.
+// Reads decimals, and rounds a number to a count of decimal places. A rounded value is kept in
+// *units* of its last place.
 
 part proofs/decimals
 
 import big { Integer }
 import ./network { Network }
 import ./node { Id }
-import ./numeral
+import ./numeral { Numeral }
 import ./problem { Problem }
 import ./proofs/accuracy
 import ./slow { Precision, least_bits }
@@ -21,6 +21,34 @@ const max_digits = 100_000
 // A digit holds from 3 to 4 bits, so 2 to these powers is well short of that, and well past it.
 const short_bits = 3 * max_digits
 const long_bits = 4 * max_digits
+
+// Adds a number that has a text's exact value. That's a quotient, unless binary can hold it.
+pub fn read(edit numbers: Network, text: Str) -> Id fails Problem {
+  claim succeeds == numeral.is_readable(text)
+  claim if succeeds { result < numbers.count() } else { fails :not_decimal or fails :too_long }
+  claim numbers.continues(old numbers)
+  claim every precision: Precision {
+    if succeeds {
+      numbers.value(result, precision)
+        == precision.of_decimal(numeral.whole_of(text), numeral.power_of(text))
+    }
+  } by {
+    accuracy.tens_are_fives(numeral.whole_of(text), numeral.power_of(text), precision)
+  }
+
+  Numeral { whole, power } = numeral.read(text)
+
+  // A power of ten is a power of two, which is only a scale, times a power of five.
+  fives = Integer.from_int(5).pow(power.abs())
+  if power >= 0 { return numbers.insert_big(whole.mul(fives), power) }
+
+  division = whole.div_rem_truncated(fives) else panic("a power of five isn't 0")
+  if division.remainder.is_zero() { return numbers.insert_big(division.quotient, power) }
+
+  dividend = numbers.insert_big(whole, power)
+  divisor = numbers.insert_big(fives, 0)
+  numbers.join(:divide, dividend, divisor)
+}
 
 // Returns the lowest and the highest text that `limit` digits allow a number to round to.
 pub fn write(edit numbers: Network, id: Id, places: Places, limit: Count) -> (Text, Text)

@@ -1,4 +1,4 @@
-// Rounds to the nearest float.
+// Reads floats, and rounds to the nearest float.
 
 part proofs/floats
 
@@ -9,10 +9,10 @@ import ./problem { Problem }
 import ./proofs/accuracy
 import ./slow { Precision, least_bits, rank_of }
 import ./span { Obstacle, Span, Tie, narrow }
-import ./stream { Count }
+import ./stream { Count, Digit, Exponent, digit_bits, radix }
 
 // A float's position in order of value, from +0. Its size is the float's bits without their sign.
-pub type Rank = Int where -infinite <= it <= infinite
+type Rank = Int where -infinite <= it <= infinite
 
 const infinite = 0x7ff << fraction_bits
 
@@ -22,7 +22,51 @@ const lowest_power = -1074
 const highest_power = 971
 
 // Ties are at whole numbers, from this size up.
-pub const whole_ties = 1 << (fraction_bits + 2)
+const whole_ties = 1 << (fraction_bits + 2)
+
+// Adds the constant that has a float's exact value.
+pub inline fn read(edit numbers: Network, value: F64) -> Id fails Problem {
+  claim if value.is_finite() { succeeds } else { fails :not_finite }
+  claim numbers.continues(old numbers)
+  claim if succeeds { result < numbers.count() }
+  claim every precision: Precision {
+    if succeeds {
+      numbers.value(result, precision) == precision.of_float(value.bits())
+    }
+  }
+
+  bits = value.bits()
+  (biased, fraction) = (Int((bits >> 52) & 0x7ff), Int(bits & ((1 << 52) - 1)))
+  if biased == 0x7ff { fail :not_finite }
+
+  // Only the floats with the lowest exponent have no leading 1.
+  size = fraction + (min(biased, 1) << 52)
+  whole = size * (1 - 2 * Int(bits >> 63))
+  numbers.insert_binary(whole, max(biased, 1) - 1075)
+}
+
+// Returns the float that's nearest to 2^exponent * (digits[0] / 256 + digits[1] / 256^2 + …).
+pub fn of_digits(digits: [Digit], exponent: Exponent) -> F64 {
+  // Leading digits can cancel, so they're added exactly until there are more bits than a float has.
+  var whole = 0, power: Int = exponent
+  for digit in digits {
+    if whole.abs() < whole_ties {
+      whole = whole * radix + digit
+      power -= digit_bits
+    } else if digit != 0 {
+      // The rest have this digit's sign, and come to less than 1. Ties are at whole numbers by now,
+      // so a half rounds the same way.
+      return of_binary(2 * whole + Int(digit).sign(), power - 1)
+    }
+  }
+
+  of_binary(whole, power)
+}
+
+// Rounds whole * 2^power to a float. A negative value that's too small for any gives -0.
+fn of_binary(whole: Int, power: Int) -> F64 {
+  of_rank(nearest_rank(whole, power)).copysign(F64(whole))
+}
 
 // Returns the lowest and the highest float that `limit` digits allow a number to round to.
 pub fn nearest(edit numbers: Network, id: Id, limit: Count) -> (F64, F64) fails Problem {
@@ -107,14 +151,14 @@ fn round(whole: Integer, power: Int) -> Rank {
   rank
 }
 
-pub fn of_rank(rank: Rank) -> F64 {
+fn of_rank(rank: Rank) -> F64 {
   claim rank_of(result.bits()) == rank
 
   F64.from_bits(u64(rank.abs()) + if rank < 0 { 1 << 63 } else { 0 })
 }
 
 // Rounds whole * 2^power to a float. Converting and then scaling would round a tiny one twice.
-pub fn nearest_rank(whole: Int, power: Int) -> Rank {
+fn nearest_rank(whole: Int, power: Int) -> Rank {
   claim every precision: Precision {
     if power >= -least_bits {
       is_rounding(result, whole * precision.power(power), precision)

@@ -2,14 +2,13 @@
 
 pub module
 
-import big { Integer }
 import ./comparison
+import ./decimals
 import ./floats
 import ./network { Network }
 import ./node { Id, Kind }
-import ./numeral { Numeral }
+import ./numeral
 import ./pipeline
-import ./decimals
 import ./problem
 import ./proofs/accuracy
 import ./puller
@@ -54,27 +53,7 @@ pub fn Prefix.error_exponent(self) -> Int { @exponent - digit_bits * @digits.siz
 
 // Returns the float that's nearest to the prefix's exact value, and at a tie the one whose last bit
 // is 0. A value that rounds past the largest float gives an infinity.
-pub fn Prefix.to_float(self) -> F64 {
-  // Leading digits can cancel, so they're added exactly until there are more bits than a float has.
-  var whole = 0, power: Int = @exponent
-  for digit in @digits {
-    if whole.abs() < floats.whole_ties {
-      whole = whole * radix + digit
-      power -= digit_bits
-    } else if digit != 0 {
-      // The rest have this digit's sign, and come to less than 1. Ties are at whole numbers by now,
-      // so a half rounds the same way.
-      return nearest_float(2 * whole + Int(digit).sign(), power - 1)
-    }
-  }
-
-  nearest_float(whole, power)
-}
-
-// Rounds whole * 2^power to a float. A negative value that's too small for any gives -0.
-fn nearest_float(whole: Int, power: Int) -> F64 {
-  floats.of_rank(floats.nearest_rank(whole, power)).copysign(F64(whole))
-}
+pub fn Prefix.to_float(self) -> F64 { floats.of_digits(@digits, @exponent) }
 
 // The lowest and the highest that a number could round to, going by the digits that were read.
 pub data Rounded<T: Owned + Equal> { low: T, high: T }
@@ -122,14 +101,7 @@ pub simd fn Calculator.float(edit self, value: F64) -> Number fails Problem {
     }
   }
 
-  bits = value.bits()
-  (biased, fraction) = (Int((bits >> 52) & 0x7ff), Int(bits & ((1 << 52) - 1)))
-  if biased == 0x7ff { fail :not_finite }
-
-  // Only the floats with the lowest exponent have no leading 1.
-  size = fraction + (min(biased, 1) << 52)
-  whole = size * (1 - 2 * Int(bits >> 63))
-  @number(@network.insert_binary(whole, max(biased, 1) - 1075))
+  @number(floats.read(edit @network, value))
 }
 
 // Returns the exact value of a text such as "0.1", "-52.5" or "5.25E+1". Any other form fails with
@@ -143,24 +115,9 @@ pub fn Calculator.decimal(edit self, text: Str) -> Number fails Problem {
       @value(result, precision)
         == precision.of_decimal(numeral.whole_of(text), numeral.power_of(text))
     }
-  } by {
-    accuracy.tens_are_fives(numeral.whole_of(text), numeral.power_of(text), precision)
   }
 
-  Numeral { whole, power } = numeral.read(text)
-
-  // A power of ten is a power of two, which is only a scale, times a power of five.
-  fives = Integer.from_int(5).pow(power.abs())
-  if power >= 0 { return @number(@network.insert_big(whole.mul(fives), power)) }
-
-  division = whole.div_rem_truncated(fives) else panic("a power of five isn't 0")
-  if division.remainder.is_zero() {
-    return @number(@network.insert_big(division.quotient, power))
-  }
-
-  dividend = @network.insert_big(whole, power)
-  divisor = @network.insert_big(fives, 0)
-  @operation(:divide, dividend, divisor)
+  @number(decimals.read(edit @network, text))
 }
 
 // Returns exactly 2^exponent * (digits[0] / 256 + digits[1] / 256^2 + …).
