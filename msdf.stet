@@ -10,12 +10,12 @@ import ./node { Id, Kind }
 import ./numeral
 import ./pipeline
 import ./problem
-import ./proofs/accuracy
 import ./puller
+import ./rescaling
 import ./slow { Precision }
 import ./sorting
-import ./stream { Stream, digit_bits, radix }
-import ./units/scaler { is_scaled, least_prefix }
+import ./stream { Stream, digit_bits }
+import ./units/scaler { is_scaled }
 
 // A digit in radix 256, from -255 to 255.
 pub type Digit = stream.Digit
@@ -251,30 +251,7 @@ fn Calculator.drop_leading_zeros(edit self, x: Number, limit: Count) -> Number f
   if @sign(x, limit) == :undecided { fail :near_zero }
   if @rescaled.get(x.id) is some(scaled) { return scaled }
 
-  // The sign was certain within the limit, so this reads at most two digits past it.
-  spec signed = @network
-  var prefix = 0, places: u32 = 0
-  while prefix.abs() < least_prefix {
-    invariant @network.continues(signed) and identical(@rescaled, old @rescaled)
-    invariant places <= limit + 2
-      and @network.has_given(x.id, places)
-      and prefix == @network.record(x.id).prefix(places)
-    invariant prefix.abs() >= least_prefix or places < limit + 2
-    decreases limit + 2 - places
-
-    spec earlier = @network
-    places += 1
-    @network.pull(x.id, places)
-    prefix = prefix * radix + @network.at(x.id, places)
-    proof {
-      network.keeps(@network, earlier, x.id)
-      network.keeps(@network, signed, x.id)
-      stream.prefix_stays(@network.record(x.id), earlier.record(x.id), places - 1)
-      stream.sign_comes_out(@network.record(x.id), signed.record(x.id), limit, places)
-    }
-  }
-
-  scaled = @number(@network.join_rescaling(x.id, places))
+  scaled = @number(rescaling.insert(edit @network, x.id, limit))
   @rescaled[x.id] = scaled
   scaled
 }
@@ -308,7 +285,9 @@ pub fn Calculator.prefix(edit self, x: Number, count: Count) -> Prefix fails Pro
   claim every precision: Precision {
     if succeeds { result.is_within_error_of(@value(x, precision), precision) }
   } by {
-    if succeeds { prefix_is_within_error(self, x, result, precision) }
+    if succeeds {
+      network.prefix_is_within_error(@network, x.id, result.digits, precision)
+    }
   }
 
   @check_tag(x)
@@ -517,30 +496,4 @@ spec fn Prefix.is_within_error_of(self, value: Int, precision: Precision) -> Boo
 // Returns digits as a whole number.
 spec fn whole_of(digits: [Digit]) -> Int {
   Stream.of(digits, is_finished: true).prefix(digits.size)
-}
-
-proof fn prefix_is_within_error(
-  calculator: Calculator,
-  x: Number,
-  prefix: Prefix,
-  precision: Precision,
-) {
-  spec count = prefix.digits.size
-
-  require count >= 1,
-    calculator.network.has_given(x.id, count),
-    prefix.exponent == calculator.network.exponent(x.id)
-  require every index, digit in prefix.digits { calculator.has_given(x, index, digit) }
-
-  claim prefix.is_within_error_of(calculator.value(x, precision), precision)
-
-  (digits, unit) = (calculator.network.record(x.id), precision.power(prefix.error_exponent()))
-  network.is_accurate(calculator.network, x.id, count, precision)
-  stream.same_digits(Stream.of(prefix.digits, is_finished: true), digits, count)
-  accuracy.place_is_whole(prefix.exponent, count, precision)
-  stream.quotient_is_within(
-    calculator.value(x, precision) - digits.prefix(count) * unit,
-    unit,
-    stream.radix_power(count),
-  )
 }

@@ -68,6 +68,32 @@ pub proof fn is_accurate(network: Network, id: Int, count: Int, precision: Preci
   )
 }
 
+// That holds of a copy of a number's first digits too, in units of their last place.
+pub proof fn prefix_is_within_error(
+  network: Network,
+  id: Int,
+  digits: [Digit],
+  precision: Precision,
+) {
+  spec count = digits.size
+  spec unit = precision.power(network.exponent(id) - 8 * count)
+  spec whole = Stream.of(digits, is_finished: true).prefix(count)
+
+  require 1 <= count <= stream.max_count, network.has_given(id, count)
+  require every at, digit in digits { network.record(id).digit(at + 1) == digit }
+
+  claim (network.value(id, precision) - whole * unit).abs() <= unit
+
+  is_accurate(network, id, count, precision)
+  stream.same_digits(Stream.of(digits, is_finished: true), network.record(id), count)
+  accuracy.place_is_whole(network.exponent(id), count, precision)
+  stream.quotient_is_within(
+    network.value(id, precision) - network.record(id).prefix(count) * unit,
+    unit,
+    stream.radix_power(count),
+  )
+}
+
 // A number's value is that of its formula.
 pub proof fn value_unfolds(network: Network, id: Int, precision: Precision) {
   about network.value(id, precision)
