@@ -20,6 +20,11 @@ pub fn lower(id: Id, limit: Count) -> Bound { Bound { id, limit, side: -1 } }
 pub fn upper(id: Id, limit: Count) -> Bound { Bound { id, limit, side: 1 } }
 
 // Whether one bound is below another. It pulls only the digits that it needs.
+//
+// `compare_by_columns` in comparison.stet has much the same loop, which is over twice as fast on a
+// tie. But that stops both numbers at one column, and can't compare two upper bounds. This follows
+// each bound to its own last digit. The two loops track different things, so each has its own proof
+// that skipped columns are empty.
 pub fn is_below(edit numbers: Network, x: Bound, y: Bound) -> Bool fails Problem {
   claim before Network.pull(_, _, count) { count <= max(x.limit, y.limit) }
   claim succeeds or fails :out_of_range
@@ -70,7 +75,7 @@ pub fn is_below(edit numbers: Network, x: Bound, y: Bound) -> Bool fails Problem
     if gap >= error { return false }
 
     next = next_column(column, gap, left, x_error, right, y_error)
-    proof columns_are_empty(numbers, x, left, x_whole, y, right, y_whole, column, next - 1)
+    proof bounds_skip_columns(numbers, x, left, x_whole, y, right, y_whole, column, next - 1)
     column = next
   }
 }

@@ -5,6 +5,7 @@ pub module
 import ./comparison
 import ./decimals
 import ./floats
+import ./least
 import ./network { Network }
 import ./node { Id, Kind }
 import ./numeral
@@ -338,12 +339,10 @@ pub fn Calculator.least(edit self, xs: [Number], limit: Count) -> List<Int> fail
   claim every x in xs { @shares_tag(x) }
   claim before Network.pull(_, _, count) { count <= limit }
   claim succeeds or fails :out_of_range
-  claim if succeeds {
-    comparison.has_every_least(@network, xs.map(x => x.id), result)
-  }
+  claim if succeeds { least.has_every_least(@network, xs.map(x => x.id), result) }
 
   for x in xs { @check_tag(x) }
-  comparison.least(edit @network, xs.map(x => x.id), limit)
+  least.find(edit @network, xs.map(x => x.id), limit)
 }
 
 // Returns positions in xs, in groups, with the least numbers first. Numbers that `compare` leaves

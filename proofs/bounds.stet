@@ -108,7 +108,7 @@ proof fn beginning_grows(numbers: Network, x: Bound, place: Int, whole: Int, dig
 }
 
 // A gap of 0 stays 0 between the end of one bound and the start of the other.
-proof fn columns_are_empty(
+proof fn bounds_skip_columns(
   numbers: Network,
   x: Bound,
   left: Alignment,
