@@ -23,69 +23,79 @@ pub spec fn has_every_least(numbers: Network, ids: [Id], positions: [Int]) -> Bo
     }
 }
 
-// Up to about this many digits, a number that's listed again is just compared again. Nearly every
-// race ends well before that, and is spared the search for repeats.
-const shallow = 32
+// The rounds go to 1, 2, 4, 7, 11, 17, 26, 40, 61 digits and so on. Up to this one, a number that's
+// listed again is just compared again. Nearly every race ends well before it, and is spared the
+// search for repeats.
+const repeats_depth = 40
 
 // Returns the positions of the numbers that may be the least.
-pub fn find(edit numbers: Network, ids: [Id], limit: Count) -> List<Int> fails Problem {
+pub simd fn find(edit numbers: Network, ids: [Id], limit: Count) -> List<Int> fails Problem {
   claim succeeds or fails :out_of_range
   claim numbers.continues(old numbers)
   claim if succeeds { has_every_least(numbers, ids, result) }
 
-  var depth = 0
-  contenders = race(edit numbers, ids, edit depth, min(shallow, limit), limit)
-  if contenders.size <= 1 or depth == limit { return contenders }
+  var contenders = List.filled_by(ids.size, at => at), depth = 0
+  var with_repeats: List<Int>? = none  // The contenders, just before their repeats were dropped.
+  while contenders.size > 1 and depth < limit {
+    invariant numbers.continues(old numbers) and depth >= 0
+    invariant has_every_least(numbers, ids, with_repeats else contenders)
+    invariant has_each_least_number(numbers, ids, contenders)
 
-  spec earlier = numbers
-  distinct = Set.of(contenders.map(at => ids[at])).keys()
-  unbeaten = race(edit numbers, distinct, edit depth, limit, limit)
-  winners = Set.of(unbeaten.map(at => distinct[at]))
-  prove every at in contenders {
-    winners.has(ids[at]) or any other in ids { numbers.is_less(other, ids[at]) }
-  } by {
-    repeat_may_leave(numbers, ids, distinct, unbeaten, ids[at])
-  }
-
-  proof losers_stay(numbers, earlier, ids, contenders)
-  contenders.filter(at => winners.has(ids[at]))
-}
-
-// Returns the positions that are still in the race once `depth` has reached `goal`. It goes in
-// rounds of more and more digits, so that two that tie aren't followed to the limit when a third
-// beats them both.
-simd fn race(
-  edit numbers: Network,
-  ids: [Id],
-  edit depth: Int,
-  goal: Int,
-  limit: Count,
-) -> List<Int> fails Problem {
-  proved require depth >= 0
-  claim succeeds or fails :out_of_range
-  claim numbers.continues(old numbers) and depth >= 0
-  claim if succeeds { has_every_least(numbers, ids, result) }
-
-  var contenders = List.filled_by(ids.size, at => at)
-  while contenders.size > 1 and depth < goal {
-    invariant numbers.continues(old numbers)
-      and has_every_least(numbers, ids, contenders)
-      and depth >= 0
-
-    depth = min(depth + depth / 2 + 1, limit)
-    var leader = ids[contenders[0]]
-    for at in contenders {
-      invariant numbers.continues(old numbers)
-        and has_every_least(numbers, ids, contenders)
-        and ids.has(leader)
-
-      if overtakes(edit numbers, ids[at], leader, depth, limit) { leader = ids[at] }
+    if depth >= repeats_depth and with_repeats is none {
+      with_repeats = contenders
+      contenders = without_repeats(ids, contenders)
     }
 
+    depth = min(depth + depth / 2 + 1, limit)
+    leader = leader_of(edit numbers, ids, contenders, depth, limit)
     drop_losers(edit numbers, ids, edit contenders, leader, depth)
   }
 
-  contenders
+  listed = with_repeats else return contenders
+  winners = Set.of(contenders.map(at => ids[at]))
+  listed.filter(at => winners.has(ids[at]))
+}
+
+// Returns the first of the positions that each number has.
+fn without_repeats(ids: [Id], positions: [Int]) -> List<Int> {
+  claim every at in positions { has_number_at(ids, result, at) }
+
+  var firsts = List<Int>(), seen = Set<Id>()
+  for done, at in positions {
+    invariant every id in seen {
+      any first in firsts { 0 <= first < ids.size and ids[first] == id }
+    }
+
+    invariant every earlier in positions[..done] {
+      0 <= earlier < ids.size and seen.has(ids[earlier])
+    }
+
+    if seen.add(ids[at]) { firsts.push(at) }
+  }
+
+  firsts
+}
+
+// Returns the contender that looks the least, by `depth` digits.
+inline fn leader_of(
+  edit numbers: Network,
+  ids: [Id],
+  contenders: [Int],
+  depth: Count,
+  limit: Count,
+) -> Id fails Problem {
+  claim succeeds or fails :out_of_range
+  claim numbers.continues(old numbers)
+  claim if succeeds { ids.has(result) }
+
+  var leader = ids[contenders[0]]
+  for at in contenders {
+    invariant numbers.continues(old numbers) and ids.has(leader)
+
+    if overtakes(edit numbers, ids[at], leader, depth, limit) { leader = ids[at] }
+  }
+
+  leader
 }
 
 // In the last round, a tie for the lead goes to the lower upper bound. So whatever loses to any
@@ -110,14 +120,22 @@ inline fn drop_losers(
   leader: Id,
   depth: Count,
 ) fails Problem {
-  proved require ids.has(leader) and has_every_least(numbers, ids, contenders)
+  proved require ids.has(leader)
   claim succeeds or fails :out_of_range
   claim numbers.continues(old numbers)
-  claim if succeeds { has_every_least(numbers, ids, contenders) }
+  claim if succeeds {
+    has_only_lost_losers(numbers, ids, contenders, old contenders)
+  }
 
   var kept: Size = 0
   for next in 0..contenders.size {
-    invariant has_every_least(numbers, ids, contenders[..kept] + contenders[next..])
+    invariant numbers.continues(old numbers)
+    invariant has_only_lost_losers(
+      numbers,
+      ids,
+      contenders[..kept] + contenders[next..],
+      old contenders,
+    )
 
     spec (earlier, before) = (numbers, contenders[..kept] + contenders[next..])
     spec position = kept
@@ -127,7 +145,7 @@ inline fn drop_losers(
       kept += 1
       prove contenders[..kept] + contenders[next + 1..] == before
     } else {
-      proof loser_may_leave(numbers, earlier, ids, before, position, leader)
+      proof loser_may_leave(numbers, earlier, ids, before, old contenders, position, leader)
     }
   }
 
