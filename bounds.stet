@@ -1,4 +1,7 @@
 // The least and the most that a number could be, going by the digits that a limit allows.
+//
+// These are the two ends of its Span at the limit. But making a Span takes all of those digits, and
+// a Bound only names the end, so that a comparison can stop after the first few.
 
 part proofs/bounds
 

@@ -4,13 +4,15 @@
 part proofs/decimals
 
 import big { Integer }
+import ./dyadic { Dyadic }
 import ./network { Network }
 import ./node { Id }
 import ./numeral { Numeral }
 import ./problem { Problem }
 import ./proofs/accuracy
+import ./rounding { Obstacle, Tie, narrow }
 import ./slow { Precision, least_bits }
-import ./span { Obstacle, Span, Tie, narrow }
+import ./span { Span }
 import ./stream { Count }
 
 pub type Places = Int where 0 <= it <= 100_000
@@ -68,7 +70,7 @@ pub fn write(edit numbers: Network, id: Id, places: Places, limit: Count) -> (Te
 
   grid = Grid { places, scale: Integer.from_int(10).pow(places) }
   last = narrow(edit numbers, id, limit, grid.power(), span => grid.obstacle(span))
-  (low, high) = (grid.round(last.low, last.power), grid.round(last.high, last.power))
+  (low, high) = (grid.round(last.low), grid.round(last.high))
   if grid.is_too_long(low) or grid.is_too_long(high) { fail :too_long }
   (numeral.write(low, places), numeral.write(high, places))
 }
@@ -96,26 +98,24 @@ type Grid { places: Places, scale: Integer }
 // Returns the greatest power of two that's less than a unit.
 fn Grid.power(self) -> Int { -@scale.magnitude.bit_length() }
 
-// Returns whole * 2^power in units, rounded. If that's too long, it may return a smaller value that
-// has the same sign and is too long as well.
-fn Grid.round(self, whole: Integer, power: Int) -> Integer {
+// Returns a value in units, rounded. If that's too long, it may return a smaller value that has the
+// same sign and is too long as well.
+fn Grid.round(self, value: Dyadic) -> Integer {
   claim every precision: Precision {
-    if power > -least_bits and result.value().abs() < big.power(10, max_digits + @places) {
-      is_rounding(result.value(), whole.value() * precision.power(power), @places, precision)
+    if result.value().abs() < big.power(10, max_digits + @places) {
+      is_rounding(result.value(), value.value(precision), @places, precision)
     }
   } by {
-    if power > -least_bits {
-      if power > long_bits and whole.value() != 0 {
-        is_long(whole.value(), max_digits, @places)
-      } else if power >= 0 {
-        whole_is_rounded(result.value(), whole.value(), power, @places, precision)
-      } else {
-        quotient_is_rounded(result.value(), whole.value(), power, @places, precision)
-      }
+    if value.power > long_bits and value.whole.value() != 0 {
+      is_long(value.whole.value(), max_digits, @places)
+    } else if value.power >= 0 {
+      whole_is_rounded(result.value(), value.whole.value(), value.power, @places, precision)
+    } else {
+      quotient_is_rounded(result.value(), value.whole.value(), value.power, @places, precision)
     }
   }
 
-  scaled = whole.mul(@scale)
+  (scaled, power) = (value.whole.mul(@scale), Int(value.power))
   if power >= 0 { return scaled.shl(min(power, long_bits)) }
   if scaled.magnitude.bit_length() < -power {
     proof big.power_of_two_is_monotonic(scaled.magnitude.bit_length() + 1, -power)
@@ -141,13 +141,13 @@ fn Grid.bound(self) -> Integer { Integer.from_int(10).pow(max_digits + @places) 
 
 // Everything that's too long, on one side of 0, counts as the same rounding.
 fn Grid.obstacle(self, span: Span) -> Obstacle? {
-  (low, high) = (@round(span.low, span.power), @round(span.high, span.power))
+  (low, high) = (@round(span.low), @round(span.high))
   match (@is_too_long(low), @is_too_long(high)) {
     (true, true) => none  // A span that reached 0 would have been far narrower than this.
     (true, false) => :straddles(@tie_above(@bound().neg()))
     (false, true) => :straddles(@tie_above(@bound().sub_int(1)))
     (false, false) if low == high => none
-    (false, false) if span.power > @power() => :too_wide(@power())
+    (false, false) if span.power() > @power() => :too_wide(@power())
     (false, false) => :straddles(@tie_above(low))
   }
 }

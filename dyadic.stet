@@ -3,10 +3,10 @@
 part proofs/dyadic
 
 import big { Integer }
-import ./slow { least_bits }
+import ./slow { Precision, least_bits }
 
 // Stands for whole * 2^power. `zeros` is how many bits come before the lowest 1, if there is one.
-pub type Dyadic { whole: Whole, power: Power, zeros: Size }
+pub type Dyadic { pub readonly whole: Whole, pub readonly power: Power, zeros: Size }
   claim @whole.value() == 0 or has_zeros(@whole.magnitude.value(), @zeros)
 
 // A limb holds 8 digits, so no prefix comes near this size. It shows that comparing always returns,
@@ -15,7 +15,7 @@ pub type Whole = Integer where it.magnitude.limbs.size <= 1 << 30
 pub type Power = Int where -least_bits < it < least_bits
 
 pub fn Dyadic.new(take whole: Whole, power: Power) -> Dyadic {
-  claim result.units() == in_least_units(whole.value(), power)
+  claim result.whole == whole and result.power == power
 
   var zeros = 0
   while not whole.is_zero() and not whole.magnitude.has_bit(zeros) { zeros += 1 }
@@ -23,10 +23,15 @@ pub fn Dyadic.new(take whole: Whole, power: Power) -> Dyadic {
   Dyadic { whole, power, zeros }
 }
 
+// Returns its value in the slow calculation's terms.
+pub spec fn Dyadic.value(self, precision: Precision) -> Int {
+  @whole.value() * precision.power(@power)
+}
+
 // Returns its value in a unit that they all share.
 pub spec fn Dyadic.units(self) -> Int { in_least_units(@whole.value(), @power) }
 
-pub spec fn in_least_units(whole: Int, power: Int) -> Int {
+spec fn in_least_units(whole: Int, power: Int) -> Int {
   opaque
   whole * big.power(2, power + least_bits)
 }

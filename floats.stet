@@ -3,12 +3,14 @@
 part proofs/floats
 
 import big { Integer }
+import ./dyadic { Dyadic }
 import ./network { Network }
 import ./node { Id }
 import ./problem { Problem }
 import ./proofs/accuracy
+import ./rounding { Obstacle, Tie, narrow }
 import ./slow { Precision, least_bits, rank_of }
-import ./span { Obstacle, Span, Tie, narrow }
+import ./span { Span }
 import ./stream { Count, Digit, Exponent, digit_bits, radix }
 
 // A float's position in order of value, from +0. Its size is the float's bits without their sign.
@@ -80,7 +82,7 @@ pub fn nearest(edit numbers: Network, id: Id, limit: Count) -> (F64, F64) fails 
   }
 
   last = narrow(edit numbers, id, limit, lowest_power - 1, obstacle)
-  (of_rank(round(last.low, last.power)), of_rank(round(last.high, last.power)))
+  (of_rank(round(last.low)), of_rank(round(last.high)))
 }
 
 // Whether a value, correctly rounded, is at least one float and at most another. Neither is a NaN
@@ -93,13 +95,13 @@ pub spec fn rounds_within(value: Int, low: F64, high: F64, precision: Precision)
 }
 
 fn obstacle(span: Span) -> Obstacle? {
-  (low, high) = (round(span.low, span.power), round(span.high, span.power))
+  (low, high) = (round(span.low), round(span.high))
   if low == high { return none }
 
   // No finite float in the span stands for a wider range than the largest does.
   largest = max(low.abs(), high.abs())
   power = last_power(largest) - 1
-  if largest < infinite and span.power > power {
+  if largest < infinite and span.power() > power {
     :too_wide(power)
   } else {
     :straddles(tie_above(low))
@@ -122,12 +124,11 @@ fn tie_above(rank: Rank) -> Tie {
 fn last_power(rank: Rank) -> Int { max((rank >> fraction_bits) - 1, 0) + lowest_power }
 
 // Does what `nearest_rank` does, for a whole number of any size.
-fn round(whole: Integer, power: Int) -> Rank {
-  claim every precision: Precision {
-    if power > -least_bits {
-      is_rounding(result, whole.value() * precision.power(power), precision)
-    }
-  }
+fn round(value: Dyadic) -> Rank {
+  claim every precision: Precision { is_rounding(result, value.value(precision), precision) }
+
+  whole = value.whole
+  power: Int = value.power
 
   // If any bits are dropped, ties are at whole numbers, so a half rounds as any fraction does.
   dropped = max(whole.magnitude.bit_length() - 60, 0)
@@ -138,14 +139,8 @@ fn round(whole: Integer, power: Int) -> Rank {
     power + dropped - 1,
   )
   proof if dropped > 0 { head_is_large(whole.value(), head.value(), dropped) }
-  prove every precision: Precision {
-    if power > -least_bits {
-      is_rounding(rank, whole.value() * precision.power(power), precision)
-    }
-  } by {
-    if power > -least_bits {
-      half_stands_in(rank, whole.value(), head.value(), half, dropped, power, precision)
-    }
+  prove every precision: Precision { is_rounding(rank, value.value(precision), precision) } by {
+    half_stands_in(rank, whole.value(), head.value(), half, dropped, power, precision)
   }
 
   rank

@@ -6,10 +6,11 @@
 
 part proofs/sorting
 
-import ./dyadic { Dyadic }
 import ./network { Network }
 import ./node { Id }
 import ./problem { Problem }
+import ./proofs/accuracy
+import ./slow { Precision, least_bits }
 import ./span { Span }
 import ./stream { Count }
 import ./sweep { Entrant }
@@ -139,8 +140,7 @@ fn entries_of(numbers: Network, ids: [Id], limit: Count) -> List<Entry> {
 type Entry {
   id: Id,
   positions: List<Int>,
-  low: Dyadic,
-  high: Dyadic,
+  span: Span,
   // Whether those were all that it has within the limit.
   is_final: Bool,
   is_swept: Bool,
@@ -150,15 +150,26 @@ fn Entry.new(numbers: Network, id: Id, positions: [Int], limit: Count, is_swept:
   proved require numbers.has_given(id, 1)
   claim result.id == id and result.positions == positions and result.encloses(numbers)
 
-  Span { low, high, power } = take span.known(numbers, id, limit)
+  span = known_span(numbers, id, limit)
   is_final = numbers.is_finished(id) or numbers.size(id) >= limit
-  Entry { id, positions, low: Dyadic(low, power), high: Dyadic(high, power), is_final, is_swept }
+  Entry { id, positions, span, is_final, is_swept }
+}
+
+// Returns the span of the digits that a started number has given, up to the limit.
+fn known_span(numbers: Network, id: Id, limit: Count) -> Span {
+  proved require numbers.has_given(id, 1)
+  claim is_at_least(numbers, id, result.low.units())
+      and is_at_most(numbers, id, result.high.units()) by {
+    ends_hold(result, numbers, id)
+  }
+
+  Span(numbers, id, numbers.size(id).clamp(1, limit))  // The constant 0 has no digits.
 }
 
 fn comes_first(a: Entry, b: Entry) -> Bool {
   claim result == starts_lower(a, b)
 
-  a.low.is_below(b.low)
+  a.span.low.is_below(b.span.low)
 }
 
 // Entries that are linked by their overlaps. It's whole if all the others are above them.
@@ -226,9 +237,11 @@ fn Queue.pop_cluster(edit self, wanted: Int) -> Cluster {
   claim if result.is_whole { are_apart(result.members, @items()) }
 
   var members: List<Entry> = [@pop()], highest = 0, cutoff = Cutoff { wanted }
-  while @entries.peek() is some(next) and not members[highest].high.is_below(next.low) {
+  while @entries.peek() is some(next) and not members[highest].span.is_below(next.span) {
     invariant splits_into((old self).items(), @items(), members) and 0 <= highest < members.size
-    invariant every entry in members { entry.high.units() <= members[highest].high.units() }
+    invariant every entry in members {
+      entry.span.high.units() <= members[highest].span.high.units()
+    }
 
     if not members[0].is_swept and cutoff.excludes(members, next) {
       return Cluster { members, is_whole: false }
@@ -271,7 +284,7 @@ fn Queue.put_back_swept(
 
 // Returns whichever of two indexes has the entry that reaches higher.
 fn higher(entries: [Entry], a: Int, b: Int) -> Int {
-  if entries[a].high.is_below(entries[b].high) { b } else { a }
+  if entries[a].span.high.is_below(entries[b].span.high) { b } else { a }
 }
 
 // Takes a cluster's members in batches of `wanted` positions. Whatever is above all of one batch
@@ -292,10 +305,10 @@ fn Cutoff.excludes(edit self, members: [Entry], next: Entry) -> Bool {
   @size += members[last].positions.size
   if @size >= @wanted {
     @size = 0
-    if not (@lowest is some(at) and members[at].high.is_below(members[@top].high)) {
+    if not (@lowest is some(at) and members[at].span.high.is_below(members[@top].span.high)) {
       @lowest = @top
     }
   }
 
-  @lowest is some(at) and members[at].high.is_below(next.low)
+  @lowest is some(at) and members[at].span.is_below(next.span)
 }

@@ -1,8 +1,9 @@
-// What the queue keeps true as positions leave it and come back.
+// Why numbers are in order if their spans are apart, and what the queue keeps true as positions
+// leave it and come back.
 
 part of sorting
 
-spec fn starts_lower(a: Entry, b: Entry) -> Bool { a.low.units() < b.low.units() }
+spec fn starts_lower(a: Entry, b: Entry) -> Bool { a.span.low.units() < b.span.low.units() }
 
 spec fn have_started(numbers: Network, ids: [Id]) -> Bool {
   every id in ids { numbers.has_given(id, 1) }
@@ -35,10 +36,25 @@ spec fn is_among(entry: Entry, entries: [Entry]) -> Bool {
   any other in entries { identical(other, entry) }
 }
 
+// Whether a number's value is at most this many of the unit that Dyadics share.
+spec fn is_at_most(numbers: Network, id: Int, units: Int) -> Bool {
+  opaque
+  0 <= id < numbers.count() and every precision: Precision {
+    numbers.value(id, precision) <= units * precision.power(-least_bits)
+  }
+}
+
+spec fn is_at_least(numbers: Network, id: Int, units: Int) -> Bool {
+  opaque
+  0 <= id < numbers.count() and every precision: Precision {
+    numbers.value(id, precision) >= units * precision.power(-least_bits)
+  }
+}
+
 spec fn Entry.encloses(self, numbers: Network) -> Bool {
   numbers.has_given(@id, 1)
-    and span.is_at_least(numbers, @id, @low.units())
-    and span.is_at_most(numbers, @id, @high.units())
+    and is_at_least(numbers, @id, @span.low.units())
+    and is_at_most(numbers, @id, @span.high.units())
 }
 
 // Whether each entry's ends hold the value of the number that's at its positions.
@@ -52,8 +68,48 @@ spec fn are_in(numbers: Network, ids: [Id], entries: [Entry]) -> Bool {
 
 spec fn are_apart(lower: [Entry], upper: [Entry]) -> Bool {
   every x in lower {
-    every y in upper { x.high.units() < y.low.units() }
+    every y in upper { x.span.high.units() < y.span.low.units() }
   }
+}
+
+proof fn ends_hold(span: Span, numbers: Network, id: Int) {
+  require 0 <= id < numbers.count()
+  require every precision: Precision { span.encloses(numbers.value(id, precision), precision) }
+  claim is_at_least(numbers, id, span.low.units()) and is_at_most(numbers, id, span.high.units())
+
+  prove every precision: Precision {
+    span.low.value(precision) == span.low.units() * precision.power(-least_bits)
+      and span.high.value(precision) == span.high.units() * precision.power(-least_bits)
+  } by {
+    accuracy.power_scales(-least_bits, span.low.power + least_bits, precision)
+    accuracy.power_scales(-least_bits, span.high.power + least_bits, precision)
+  }
+}
+
+proof fn floor_stays(numbers: Network, earlier: Network, id: Int, units: Int) {
+  require numbers.continues(earlier), is_at_least(earlier, id, units)
+
+  about numbers.continues(earlier), is_at_least(earlier, id, units)
+  claim is_at_least(numbers, id, units)
+}
+
+proof fn ceiling_stays(numbers: Network, earlier: Network, id: Int, units: Int) {
+  require numbers.continues(earlier), is_at_most(earlier, id, units)
+
+  about numbers.continues(earlier), is_at_most(earlier, id, units)
+  claim is_at_most(numbers, id, units)
+}
+
+proof fn ceiling_rises(numbers: Network, id: Int, units: Int, more: Int) {
+  require is_at_most(numbers, id, units), units <= more
+
+  about is_at_most(numbers, id, units), is_at_most(numbers, id, more)
+  claim is_at_most(numbers, id, more)
+}
+
+proof fn ends_order(numbers: Network, x: Int, ceiling: Int, y: Int, floor: Int) {
+  require is_at_most(numbers, x, ceiling), is_at_least(numbers, y, floor), ceiling < floor
+  claim numbers.is_less(x, y)
 }
 
 proof fn has_each_once(positions: [Int], at: Int) {
@@ -86,7 +142,7 @@ proof fn gap_orders(
   has_position(rest, other)
   if members.first_where(entry => entry.positions.has(at)) is some(x)
       and rest.first_where(entry => entry.positions.has(other)) is some(y) {
-    span.gap_orders(numbers, x.id, x.high.units(), y.id, y.low.units())
+    ends_order(numbers, x.id, x.span.high.units(), y.id, y.span.low.units())
   }
 }
 
