@@ -143,6 +143,7 @@ type Entry {
   span: Span,
   // Whether those were all that it has within the limit.
   is_final: Bool,
+  // Whether the span was made after a sweep of its cluster.
   is_swept: Bool,
 }
 
@@ -175,7 +176,10 @@ fn comes_first(a: Entry, b: Entry) -> Bool {
 // Entries that are linked by their overlaps. It's whole if all the others are above them.
 type Cluster { members: List<Entry>, is_whole: Bool }
 
-// Whether it's whole, and no more digits could split it.
+// Whether it's whole, and no more digits could split it. A sweep reads on until it has set apart
+// every group that's wanted, so entries that still overlap after one are tied. They needn't all be
+// final, since a number that lies within a vaguer one's span is tied whatever its later digits are.
+// Sweeping those again would read nothing, and never end.
 fn Cluster.is_group(self) -> Bool {
   @is_whole
     and (@members.size == 1
@@ -229,9 +233,9 @@ fn Queue.pop(edit self) -> Entry {
   first
 }
 
-// Removes the first cluster, but stops at an entry that's above `wanted` of its positions. The last
-// group may yet reach that one, so a cluster that has been swept is removed whole. Nothing is then
-// swept more than twice.
+// Removes the first cluster, but stops at an entry that's above `wanted` of its positions, so that
+// no digits go to what isn't wanted. The last group may yet turn out to reach that entry. So a
+// cluster that has been swept is removed whole, and nothing is swept more than twice.
 fn Queue.pop_cluster(edit self, wanted: Int) -> Cluster {
   claim splits_into((old self).items(), @items(), result.members) and result.members.size > 0
   claim if result.is_whole { are_apart(result.members, @items()) }
@@ -243,8 +247,9 @@ fn Queue.pop_cluster(edit self, wanted: Int) -> Cluster {
       entry.span.high.units() <= members[highest].span.high.units()
     }
 
-    if not members[0].is_swept and cutoff.excludes(members, next) {
-      return Cluster { members, is_whole: false }
+    if not members[0].is_swept {
+      cutoff.add_last(members)
+      if cutoff.excludes(members, next) { return Cluster { members, is_whole: false } }
     }
 
     members.push(@pop())
@@ -298,8 +303,8 @@ type Cutoff {
   lowest: Int? = none,
 }
 
-// Adds the last member to the batch, and returns whether the next entry is above a full one.
-fn Cutoff.excludes(edit self, members: [Entry], next: Entry) -> Bool {
+// Adds the last member to the batch, and begins another if that fills it.
+fn Cutoff.add_last(edit self, members: [Entry]) {
   last = members.size - 1
   @top = if @size == 0 { last } else { higher(members, @top, last) }
   @size += members[last].positions.size
@@ -309,6 +314,9 @@ fn Cutoff.excludes(edit self, members: [Entry], next: Entry) -> Bool {
       @lowest = @top
     }
   }
+}
 
+// Whether an entry is above all of a full batch.
+fn Cutoff.excludes(self, members: [Entry], next: Entry) -> Bool {
   @lowest is some(at) and members[at].span.is_below(next.span)
 }
