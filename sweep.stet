@@ -7,6 +7,29 @@
 //
 // No order rests on this module. It only pulls digits, and sorting.stet makes the groups from
 // those.
+//
+// Here's an example, which sweep.tests follows step by step. The limit is 2, each number has more
+// digits past that, and the places are in units of 1 / 65,536.
+//
+//          exponent   digits    after column 1   after column 2
+//      A       0      1, -156       0 to 512         99 to 101
+//      B       0      1,  255       0 to 512        510 to 512
+//      C       0      3, -255     512 to 1024       512 to 514
+//      D      -9      200          99 to 100       99.5 to 100.5
+//
+// 1. A, B and C have a digit in column 1, and race there as *runners*. D is smaller, and its digits
+//    begin in column 2. Until then, one racer stands in for all such *latecomers*.
+// 2. Something is at most 100, which is the *ceiling*. C is wholly above that, so it waits in
+//    column 1's *level*. The others descend to a new level for column 2.
+// 3. That level measures its places from the ceiling, which becomes the first level's *focus*. Its
+//    *horizon* is 512, where the lowest that was left behind is waiting.
+// 4. A and B read a digit, and reach the limit. So each becomes two *marks*, one to open its range
+//    and one to close it. D joins the race.
+// 5. The sweep passes the mark at 99, so the level's *cover* is 101. D ends below that, and so is
+//    tied with A whatever its next digit is. It's passed without one. The mark at 101 leaves no
+//    range open, which ends the first group.
+// 6. The sweep passes the mark at 510, but the one at 512 is at the horizon. So C has to catch up,
+//    and only now reads its second digit. Its range opens where B's closes, so the two are tied.
 
 import ./network { Network }
 import ./node { Id }
@@ -93,7 +116,12 @@ type Level {
 
 // This stands for any place that a level's racers can't reach. Each is within 2^18 of one that was
 // there before it, and there are at most 2^32 numbers.
-const far = 1 << 54
+const far_bits = 54
+const far = 1 << far_bits
+
+// Scaling by this many columns takes every place but 0 past `far`, or all of them down to 0 or -1.
+// So any more would give the same, and would be too long a shift for an Int.
+const far_columns = far_bits / digit_bits + 1
 
 fn Level.lowest(self) -> Int { @waiting.peek()?.low else far }
 
@@ -133,12 +161,12 @@ type Step { from: Int, to: Int, focus: Int }
 
 // Returns a place in the next level's terms.
 fn Step.moved(self, place: Int) -> Int {
-  (distance, shift) = (place - @focus, digit_bits * min(@to - @from, 7))
+  (distance, shift) = (place - @focus, digit_bits * min(@to - @from, far_columns))
   if distance.abs() > far >> shift { far * distance.sign() } else { distance << shift }
 }
 
 // Returns a place in the units of a column that's this many earlier, rounded down.
-fn reduced(place: Int, columns: Int) -> Int { place >> (digit_bits * min(columns, 7)) }
+fn reduced(place: Int, columns: Int) -> Int { place >> (digit_bits * min(columns, far_columns)) }
 
 // An entrant whose first digit is in this column. `low` and `high` are the lowest of its own and
 // those of all that arrive after it.
@@ -205,26 +233,61 @@ fn Sweep.gather(edit self, edit numbers: Network, edit entrants: [Entrant]) -> I
 
   var ceiling = far, seen = 0
   loop {
-    edit level = @levels[@levels.size - 1]
-    if seen < @racers.size {
-      if @racers[seen].high < level.cover and @racers[seen].kind is :runner(index) {
-        @given += entrants[index].size
-        _ = @racers.swap_remove(seen)
-      } else {
-        ceiling = min(ceiling, @racers[seen].high)
-        seen += 1
-      }
-    } else if @racers.is_empty() and level.waiting.is_empty() {
-      _ = @levels.pop()
-    } else if level.horizon <= min(ceiling, level.lowest()) {
-      @catch_up(edit numbers, edit entrants)
-    } else if level.lowest() <= ceiling {
-      level.release(edit @racers)
+    ceiling = min(ceiling, @pass_covered(entrants, seen))
+    seen = @racers.size
+    if not @recall(edit numbers, edit entrants, ceiling) { break }
+  }
+
+  @levels[@levels.size - 1].keep_above(edit @racers, 0, ceiling)
+  ceiling
+}
+
+// Passes the runners from `first` on that end below the cover, and returns the lowest high of the
+// racers that are left there.
+inline fn Sweep.pass_covered(edit self, entrants: [Entrant], first: Int) -> Int {
+  cover = @levels[@levels.size - 1].cover
+  var ceiling = far, at = first
+  while at < @racers.size {
+    if @racers[at].high < cover and @racers[at].kind is :runner(index) {
+      @given += entrants[index].size
+      _ = @racers.swap_remove(at)
     } else {
-      level.keep_above(edit @racers, 0, ceiling)
-      return ceiling
+      ceiling = min(ceiling, @racers[at].high)
+      at += 1
     }
   }
+
+  ceiling
+}
+
+// Brings the lowest of those that are waiting toward the race. Returns false if they're all above
+// the ceiling.
+inline fn Sweep.recall(
+  edit self,
+  edit numbers: Network,
+  edit entrants: [Entrant],
+  ceiling: Int,
+) -> Bool fails Problem {
+  claim before Network.pull(_, _, count) { count <= old @limit }
+  claim succeeds or fails :out_of_range
+  claim numbers.continues(old numbers) and @limit == old @limit
+
+  @drop_empty_levels()
+  edit level = @levels[@levels.size - 1]
+  if level.horizon <= min(ceiling, level.lowest()) {
+    @catch_up(edit numbers, edit entrants)
+  } else if level.lowest() <= ceiling {
+    level.release(edit @racers)
+  } else {
+    return false
+  }
+
+  true
+}
+
+// Once all that was at the last level has been passed, the race goes back to an earlier one.
+inline fn Sweep.drop_empty_levels(edit self) {
+  while @racers.is_empty() and @levels[@levels.size - 1].waiting.is_empty() { _ = @levels.pop() }
 }
 
 // Moves the race on to the next column that could change it.
