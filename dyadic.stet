@@ -2,7 +2,7 @@
 
 part proofs/dyadic
 
-import big { Integer }
+import big { Integer, Nat }
 import ./slow { Precision, least_bits }
 
 // Stands for whole * 2^power. `zeros` is how many bits come before the lowest 1, if there is one.
@@ -14,13 +14,31 @@ pub type Dyadic { pub readonly whole: Whole, pub readonly power: Power, zeros: S
 pub type Whole = Integer where it.magnitude.limbs.size <= 1 << 30
 pub type Power = Int where -least_bits < it < least_bits
 
-pub fn Dyadic.new(take whole: Whole, power: Power) -> Dyadic {
+pub inline fn Dyadic.new(take whole: Whole, power: Power) -> Dyadic {
   claim result.whole == whole and result.power == power
 
-  var zeros = 0
-  while not whole.is_zero() and not whole.magnitude.has_bit(zeros) { zeros += 1 }
-
+  zeros = count_zeros(whole.magnitude)
   Dyadic { whole, power, zeros }
+}
+
+// Every span needs this for both its ends, and the lowest limb nearly always settles it.
+inline fn count_zeros(size: Nat) -> Size {
+  claim size.value() == 0 or has_zeros(size.value(), result)
+
+  limb = size.limbs.first() else return 0
+  if limb != 0 {
+    proof {
+      big.value_split_at_limb(size.limbs, 0)
+      limb_has_zeros(limb, big.limbs_value(size.limbs[1..]))
+    }
+
+    return limb.trailing_zeros()
+  }
+
+  var zeros = 0
+  while not size.has_bit(zeros) { zeros += 1 }
+
+  zeros
 }
 
 // Returns its value in the slow calculation's terms.

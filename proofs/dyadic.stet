@@ -7,6 +7,18 @@ spec fn has_zeros(number: Int, zeros: Int) -> Bool {
   number % big.power(2, zeros) == 0 and number / big.power(2, zeros) % 2 == 1
 }
 
+proof fn limb_has_zeros(limb: u64, above: Int) {
+  require limb != 0, above >= 0
+  claim has_zeros(limb + (1 << 64) * above, limb.trailing_zeros())
+
+  zeros = limb.trailing_zeros()
+  prove zeros < 64 and (limb >> zeros) & 1 == 1 and (limb >> zeros) << zeros == limb by bits
+  odd = Int(limb >> zeros)
+  big.exponents_add(2, zeros + 1, 63 - zeros)
+  prove limb + (1 << 64) * above
+    == (odd + 2 * big.power(2, 63 - zeros) * above) * big.power(2, zeros)
+}
+
 proof fn units_compare(x: Dyadic, y: Dyadic) {
   spec shifted = x.whole.magnitude.value() * big.power(2, x.power - y.power)
 
