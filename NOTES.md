@@ -15,15 +15,9 @@
 12. Sorting any list of up to 100,000 takes a few seconds at most, however many I want. Where a merge sort by `compare` would itself take seconds, it takes at most a few times as long. There and in `least`, listing a Number again costs next to nothing in time or memory, whatever the limit.
 
 ## Other rules
-- An infinite float or a NaN is refused with `:not_finite`.
 - A result that's out of range fails each time that its digits are asked for, and other numbers are unharmed. `least_first` needs a digit of every number in the list, so it fails even for one that I wouldn't get.
-- A count or a limit is from 1 to 2^30 digits, and a Calculator holds up to 2^32 numbers. Going past either is a panic, and so is a tag outside 0 to 2^32 - 1, or a count of places outside 0 to 100,000.
-- A limit is on the digits that are read from the numbers being compared or rounded. Their operands give one more for each operation in between, and `rescale`, `divide` and `sqrt` may read two past the limit once the sign is certain.
-- A result that comes out exact stops computing. Its later digits are 0, and aren't counted as computed. Nor are the digits of constants. Numbers that are known to be exactly equal are undecided at once, without running to the limit.
+- An exact result's later digits are 0, and aren't counted as computed. Nor are the digits of constants. Numbers that are known to be exactly equal are undecided at once, without running to the limit.
 - Asking `least_first` the same again computes nothing, except now and then for a number that lies within the range of vaguer ones in its group.
-- Wanting fewer than 1 from `least_first` is a panic even for an empty list.
-- Two numbers share a group just when `compare` leaves them undecided at the limit, or a chain of such pairs in the list links them.
-- Building the same formula twice makes two numbers, and each computes its own digits.
 - A result that's exactly zero, times an endless number, needn't be known to be zero. So `sqrt((1 - 1) * (1 / 3), 32)` fails with `:near_zero`, where the constant 0 would give 0.
 - The constant 0 has the exponent -2^60.
 - A negative prefix that's too small for any float gives -0 from `Prefix.to_float`.

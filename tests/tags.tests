@@ -3,7 +3,7 @@ import sim
 import tasks
 import ../msdf { Calculator, Number, Tag }
 
-test "README.md's first example gives the same with no tag and with the highest" {
+test "a root and a ratio give the same digits and orders with no tag and with the highest" {
   var math = if each(false, true) { Calculator(4_294_967_295) } else { Calculator() }
   root = math.sqrt(math.int(2), 32)
   ratio = math.divide(math.int(665_857), math.int(470_832), 32)

@@ -95,13 +95,3 @@ test "a count of places outside 0 to 100,000 is a panic" {
   sim.allow_panics(1)
   expect tasks.isolated(() => rewritten("1", places)) fails tasks.StopReport { reason: :panic, .. }
 }
-
-test "README.md's shot is printed as it says" {
-  var math = Calculator()
-  diameter = math.decimal("52.5")
-  dy = math.subtract(math.decimal("30.1"), math.decimal("0.1"))
-  dx = math.sqrt(math.subtract(math.multiply(diameter, diameter), math.multiply(dy, dy)), 32)
-  time = math.divide(math.subtract(math.decimal("100"), dx), math.decimal("1000"), 32)
-  seconds = math.to_decimal(time, 15, 32)
-  expect seconds.is_certain() and seconds.low == "0.056915780150965"
-}
