@@ -27,11 +27,7 @@ inline fn count_zeros(size: Nat) -> Size {
 
   limb = size.limbs.first() else return 0
   if limb != 0 {
-    proof {
-      big.value_split_at_limb(size.limbs, 0)
-      limb_has_zeros(limb, big.limbs_value(size.limbs[1..]))
-    }
-
+    proof limb_has_zeros(limb, big.limbs_value(size.limbs[1..]))
     return limb.trailing_zeros()
   }
 

@@ -37,7 +37,6 @@ pub simd fn find(edit numbers: Network, ids: [Id], limit: Count) -> List<Int> fa
   var contenders = List.filled_by(ids.size, at => at), depth = 0
   var with_repeats: List<Int>? = none  // The contenders, just before their repeats were dropped.
   while contenders.size > 1 and depth < limit {
-    invariant numbers.continues(old numbers) and depth >= 0
     invariant has_every_least(numbers, ids, with_repeats else contenders)
     invariant has_each_least_number(numbers, ids, contenders)
 
@@ -61,13 +60,9 @@ fn without_repeats(ids: [Id], positions: [Int]) -> List<Int> {
   claim every at in positions { has_number_at(ids, result, at) }
 
   var firsts = List<Int>(), seen = Set<Id>()
-  for done, at in positions {
+  for at in positions {
     invariant every id in seen {
       any first in firsts { 0 <= first < ids.size and ids[first] == id }
-    }
-
-    invariant every earlier in positions[..done] {
-      0 <= earlier < ids.size and seen.has(ids[earlier])
     }
 
     if seen.add(ids[at]) { firsts.push(at) }
@@ -90,8 +85,6 @@ inline fn leader_of(
 
   var leader = ids[contenders[0]]
   for at in contenders {
-    invariant numbers.continues(old numbers) and ids.has(leader)
-
     if overtakes(edit numbers, ids[at], leader, depth, limit) { leader = ids[at] }
   }
 
@@ -129,7 +122,6 @@ inline fn drop_losers(
 
   var kept: Size = 0
   for next in 0..contenders.size {
-    invariant numbers.continues(old numbers)
     invariant has_only_lost_losers(
       numbers,
       ids,

@@ -31,8 +31,6 @@ pub fn insert(edit numbers: Network, x: Id, limit: Count) -> Id fails Problem {
     numbers.pull(x, places)
     prefix = prefix * radix + numbers.at(x, places)
     proof {
-      network.keeps(numbers, earlier, x)
-      network.keeps(numbers, old numbers, x)
       stream.prefix_stays(numbers.record(x), earlier.record(x), places - 1)
       stream.sign_comes_out(numbers.record(x), (old numbers).record(x), limit, places)
     }

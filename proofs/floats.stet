@@ -51,7 +51,7 @@ proof fn kept_is_rounding(kept: Int, last: Int, value: Int, precision: Precision
   claim is_rounding(rank_from(kept, last), value, precision)
 
   rank = rank_from(kept, last)
-  ranks_mirror(rank, precision)
+  ranks_mirror(rank, precision)  // This is for the tie below, and the next for the one above.
   ranks_mirror(rank + 1, precision)
   prove (rank % 2 == 0) == (kept % 2 == 0)
   prove precision.reaches_rank(value, rank) by {

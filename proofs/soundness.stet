@@ -124,6 +124,8 @@ pub proof fn lead_stays_sound(out: Node, id: Int, nodes: [Node], before: [Node])
   if out.has_started() and out.x() < id and out.y() < id {
     (x, y, was_x, was_y) = (nodes[out.x()], nodes[out.y()], before[out.x()], before[out.y()])
     if out.is_sum() { adder.lead_stays(x, y, was_x, was_y, out) }
+
+    // Each kind of lead has its own reason.
     if out.kind == :multiply { multiplier.lead_stays(x, y, was_x, was_y, out) }
     if out.kind == :divide { divider.lead_stays(x, y, was_x, was_y, out) }
   }

@@ -99,10 +99,7 @@ pub proof fn sign_comes_out(stream: Stream, earlier: Stream, limit: Int, count: 
       stream.prefix(count).abs() >= radix * radix
     }
   } by {
-    if count >= limit + 2 and earlier.shows_sign_at(place) {
-      prefix_stays(stream, earlier, place)
-      prefixes_nest(stream, place, count)
-    }
+    if count >= limit + 2 and earlier.shows_sign_at(place) { prefixes_nest(stream, place, count) }
   }
 }
 

@@ -52,6 +52,8 @@ pub proof fn formula_stays(
   claim pipeline.formula(nodes[id]) == earlier.formula(before[id])
 
   number_continues(pipeline, nodes, earlier, before, id)
+
+  // A constant's formula is its digits, so it matters that those can't grow.
   if earlier.formula(before[id]) is :constant(_, _) { constant_is_finished(earlier, before, id) }
 }
 
@@ -116,13 +118,11 @@ proof fn lead_is_accurate(pipeline: Pipeline, nodes: [Node], id: Int, precision:
   (out, outs, formulas) =
     (pipeline.origin(nodes[id]), pipeline.record(nodes[id]), pipeline.formulas(nodes))
   record_has_lead(pipeline, nodes, id)
-  if nodes[id].kind == :staged { describes_stage(pipeline, nodes, nodes[id].stage_id()) }
   prove out.matches(outs) and out.has_started()
   prove out.x() < id and out.y() < id and is_lead(nodes[out.x()], nodes[out.y()], out)
   (x, y) = (nodes[out.x()], nodes[out.y()])
   record_has_lead(pipeline, nodes, out.x())
   record_has_lead(pipeline, nodes, out.y())
-  prove x.has_started() and y.has_started()
   (xs, ys) = (pipeline.record(x), pipeline.record(y))
   (a, b) = (slow.value(formulas, out.x(), precision), slow.value(formulas, out.y(), precision))
   if out.is_sum() {

@@ -139,12 +139,10 @@ proof fn digit_is_in_range(x: Node, y: Node, out: Node, size: Int) {
 
   // A digit times the divisor is the last residual, less the new one, plus what was just read.
   prove out.at(size) * divisor
-      == 65_536 * rest(x, y, out, size - 1)
-        - rest(x, y, out, size)
-        + x.at(size + 1) * (1 << out.shift) * power
-        - 256 * (y.at(size + 1) * out.prefix(size - 1)) by {
-    cases size
-  }
+    == 65_536 * rest(x, y, out, size - 1)
+      - rest(x, y, out, size)
+      + x.at(size + 1) * (1 << out.shift) * power
+      - 256 * (y.at(size + 1) * out.prefix(size - 1))
 
   stream.quotient_is_within(out.at(size), 255, divisor.abs())
 }
@@ -165,9 +163,7 @@ pub proof fn lead_is_quotient(x: Node, y: Node, out: Node, xs: Stream, ys: Strea
   stream.small_powers()
   prove outs.digits.size == size and outs.prefix(size + 1) == out.prefix(size) * 256
   prove stream_rest(outs, xs, ys, weight_of(out))
-      == rest(x, y, out, size) * radix_power(guard_places - size) by {
-    cases size
-  }
+    == rest(x, y, out, size) * radix_power(guard_places - size)
 }
 
 proof fn step_divides(

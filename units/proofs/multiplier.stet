@@ -145,8 +145,6 @@ pub proof fn lead_is_product(x: Node, y: Node, out: Node, xs: Stream, ys: Stream
   node.lead_has_prefixes(y, ys)
   node.lead_has_prefixes(out, outs)
   products.due_at_first(xs, ys, place)
-  stream.powers_multiply(place, guard_places - place)
-  prove outs.digits.size == out.size()
   prove due(xs, ys, place) == exact_total(x, y, place)
 }
 
@@ -255,7 +253,7 @@ pub proof fn product_stays(
 
   place = out.digits.size + 1
   stream.prefix_stays(x, was_x, place)
-  stream.prefix_stays(y, was_y, place)
+  stream.prefix_stays(y, was_y, place)  // The same goes for both factors.
   products.due_stays(x, y, was_x, was_y, place)
 }
 

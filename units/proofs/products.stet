@@ -178,8 +178,6 @@ pub proof fn due_gains_digit(later: Stream, x: Stream, y: Stream, place: Int) {
     == due(x, y, place) + later.digit(place - 1) * head_of(y, place, guard_places + 1)
 
   rows_share_digits(later, x, y, place, place - 2)
-  unfold due(later, y, place)
-  unfold rows(x, y, place, place) 2
 }
 
 proof fn rows_share_digits(later: Stream, x: Stream, y: Stream, place: Int, count: Int) {

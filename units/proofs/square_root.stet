@@ -238,6 +238,5 @@ proof fn errors_add_up(
       power,
     )
     stream.product_is_within(lost, (1 << 48) * power, c, c)
-    mul_monotonic(3 * ((1 << 40) + head) * power, (2 * root - 1) * (1 << 49), c)
   }
 }
