@@ -78,6 +78,8 @@ test "constants have the plain version's digits" (whole: Int, real: F64) {
   math.expect_same_digits()
 }
 
+fn twin_third(edit math: Twins) -> Twin { math.divide(math.int(1), math.int(3), 32) }
+
 // Returns a subtraction of its own that comes to an endless 0, plus a constant of one digit.
 fn nudged_zero(edit math: Twins, endless: Twin, digit: Int, exponent: Int) -> Twin {
   math.add(math.subtract(endless, endless), math.from_digits([Digit(digit)], exponent))
@@ -85,7 +87,7 @@ fn nudged_zero(edit math: Twins, endless: Twin, digit: Int, exponent: Int) -> Tw
 
 test "least takes the plain version's digits when a number that's listed again ties for long" {
   var math = Twins()
-  third = math.divide(math.int(1), math.int(3), 32)
+  third = twin_third(edit math)
   xs = [(0, -360), (-128, -480), (-128, -440), (-1, -360)].map(
     ((digit, exponent)) => nudged_zero(edit math, third, digit, exponent)
   )
@@ -97,7 +99,7 @@ test "least takes the plain version's digits on repeats that part near the 40th 
   var rng = random.new(each(0..3))
   for _ in 0..1000 {
     var math = Twins()
-    (third, depth) = (math.divide(math.int(1), math.int(3), 32), rng.between(20, 45))
+    (third, depth) = (twin_third(edit math), rng.between(20, 45))
     xs = List.filled_by(4, _ => {
       nudged_zero(edit math, third, [0, -1, -128][rng.below(3)], -8 * (depth + 5 * rng.below(4)))
     })
